@@ -1,0 +1,130 @@
+// Reads the time that a forum prints beside a post, such as "Fri Jan 08, 2027 6:12 am".
+import time
+import unicode
+
+pub type Day =
+  | dated(year: Int?, month: Int, day: Int)
+  // Whether 3/4/2027 is in March or April depends on the thread's other dates.
+  | numbered(first: Int, second: Int, year: Int)
+  | days_ago(Int)
+
+// `clock` counts the seconds since midnight. A stamp has a day, a clock or both.
+pub type Stamp = written(day: Day?, clock: Int?) | ago(Duration) | exact(Moment)
+
+const weekdays = ["monday", "tuesday", "wednesday", "thursday", "friday", "saturday", "sunday"]
+const fillers = ["at", "on", "posted", "-", "utc", "gmt", "est", "cst", "mst", "pst"]
+
+// Returns none unless all of the text is a time, so that a sentence isn't taken for one.
+pub fn read_stamp(text: Str) -> Stamp? {
+  if time.parse(text.trim()) is some(moment) { return :exact(moment) }
+
+  var words = unicode.words(text.lower_ascii().replace(",", " ")).map(word => Text(word))
+  words.retain(word => not is_filler(word))
+  if read_age(words) is some(age) { return :ago(age) }
+
+  clock = take_clock(edit words)
+  if words.is_empty() { return :written(none, try clock) }
+  :written(try read_day(words), clock)
+}
+
+pub fn Stamp.has_day_and_clock(self) -> Bool { self is :written(some(_), some(_)) | :exact(_) }
+
+fn is_filler(word: Str) -> Bool {
+  fillers.has(word) or weekdays.any(name => abbreviates(word, name))
+}
+
+fn abbreviates(word: Str, name: Str) -> Bool {
+  word.size >= 3 and name.starts_with(word.trim_suffix("."))
+}
+
+fn number_in(word: Str, low: Int, high: Int) -> Int? {
+  number = try word.parse_digits(10)
+  if low <= number <= high { number } else { none }
+}
+
+fn read_age(words: [Text]) -> Duration? {
+  if words is ["just", "now"] { return 0s }
+  [amount, unit, "ago"] = words else return none
+  count = if amount is "a" | "an" { 1 } else { try number_in(amount, 0, 999) }
+  (try length_of(unit.trim_suffix("s"))) * count
+}
+
+table length_of(unit: Str) -> Duration? {
+  "second" or "sec" => 1s
+  "minute" or "min" => 1m
+  "hour" or "hr"    => 1h
+  "day"             => 24h
+  "week"            => 168h
+  "month"           => 720h
+  "year"            => 8760h
+  else              => none
+}
+
+// Removes a time of day from the words, with the "am" or "pm" that follows it.
+fn take_clock(edit words: List<Text>) -> Int? {
+  at = try words.find_where(word => word.has(':'))
+  end = if words.get(at + 1) is some("am" | "pm" | "a.m." | "p.m.") { at + 2 } else { at + 1 }
+  clock = try read_clock(words[at..end].join("").replace(".", ""))
+  words.remove_range(at, end)
+  clock
+}
+
+fn read_clock(text: Str) -> Int? {
+  digits = text.trim_suffix("am").trim_suffix("pm")
+  (hours, minutes, seconds) = match digits.split(':').list() {
+    [hours, minutes] => (hours, minutes, "00")
+    [hours, minutes, seconds] => (hours, minutes, seconds)
+    else => return none
+  }
+
+  hour = if digits.size == text.size {
+    try number_in(hours, 0, 23)
+  } else {
+    (try number_in(hours, 1, 12)) % 12 + (if text.ends_with("pm") { 12 } else { 0 })
+  }
+
+  if minutes.size != 2 { return none }
+  hour * 3600 + (try number_in(minutes, 0, 59)) * 60 + (try number_in(seconds, 0, 59))
+}
+
+fn read_day(words: [Text]) -> Day? {
+  match words {
+    ["today"] => :days_ago(0)
+    ["yesterday"] => :days_ago(1)
+    [digits] => read_numbered_day(digits)
+    [first, second] => read_named_day(first, second, none)
+    [first, second, year] => read_named_day(first, second, try number_in(year, 1900, 2999))
+    else => none
+  }
+}
+
+// The month's name may come before the day or after it.
+fn read_named_day(first: Str, second: Str, year: Int?) -> Day? {
+  (name, ordinal) = if read_month(first) is none { (second, first) } else { (first, second) }
+  day = try number_in(ordinal.trim_end_chars(ascii_set("stndrh.")), 1, 31)
+  :dated(year, try read_month(name), day)
+}
+
+fn read_month(word: Str) -> Int? {
+  (try time.month_names.find_where(name => abbreviates(word, name.lower_ascii()))) + 1
+}
+
+fn read_numbered_day(text: Str) -> Day? {
+  [first, second, third] = text.split_in(ascii_set("-/.")) else return none
+  if number_in(first, 1900, 2999) is some(year) {
+    return :dated(year, try number_in(second, 1, 12), try number_in(third, 1, 31))
+  }
+
+  year = if third.size == 2 {
+    2000 + (try number_in(third, 0, 99))
+  } else {
+    try number_in(third, 1900, 2999)
+  }
+
+  if text.has('.') {
+    return :dated(year, try number_in(second, 1, 12), try number_in(first, 1, 31))
+  }
+
+  (a, b) = (try number_in(first, 1, 31), try number_in(second, 1, 31))
+  if min(a, b) > 12 { none } else { :numbered(a, b, year) }
+}
