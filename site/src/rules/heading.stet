@@ -1,0 +1,114 @@
+// Finds the lines at which posts begin. A heading has an author and a time.
+import unicode
+import ./stamp { Stamp, read_stamp }
+
+pub type Layout =
+  | ruled    // Rita — Jan 8, 6:12 am
+  | stacked  // The name is on one line, and the time is on the next.
+  | chat     // [06:12] Rita: Is it open?
+  | loose    // Rita, 6:12 am
+
+pub data Heading {
+  layout: Layout,
+  line: Size,
+  number: Int? = none,
+  author: Text,
+  stamp_text: Text,
+  stamp: Stamp,
+  // In a chat, the post begins on the heading's own line.
+  first_words: Text = "",
+}
+
+const rules = [" — ", " – ", " - ", " · ", " • ", " | ", " » ", "\t"]
+const loose_separators = [", ", " (", " on "]
+const longest_heading = 120
+
+// A line inside a post can look like a heading, as "Closed - 6:15" does. So only those count that
+// are laid out as most of the others are.
+pub fn find_headings(lines: [Str]) -> List<Heading> {
+  var found = List<Heading>()
+  for line in 0..lines.size {
+    is_used = found.last() is some(last) and last.end() > line
+    if not is_used and read_heading(lines, line) is some(heading) { found.push(heading) }
+  }
+
+  usual = Layout.all.max_by(layout => found.count(it => it.layout == layout)) else return []
+  found.retain(it => it.layout == usual)
+  if found.count(it => it.follows_gap(lines)) * 2 > found.size + 1 {
+    found.retain(it => it.follows_gap(lines) or it.line == 1 or it.stamp.has_day_and_clock())
+  }
+
+  found
+}
+
+// The line after the heading.
+pub fn Heading.end(self) -> Int {
+  @line + (if @layout is :stacked { 2 } else { 1 })
+}
+
+fn Heading.follows_gap(self, lines: [Str]) -> Bool { @line == 0 or lines[@line - 1].is_blank() }
+
+fn read_heading(lines: [Str], line: Size) -> Heading? {
+  text = unicode.trim(lines[line])
+  if text.starts_with("[") { return read_chat(text, line) }
+  if text.size > longest_heading { return none }
+  if read_inline(text, line, :ruled, rules) is some(heading) { return heading }
+  if read_inline(text, line, :loose, loose_separators) is some(heading) { return heading }
+  next = unicode.trim(try lines.get(line + 1))
+  if next.size > longest_heading { none } else { heading_of(:stacked, line, text, next) }
+}
+
+fn read_inline(text: Str, line: Size, layout: Layout, separators: [Str]) -> Heading? {
+  for separator in separators {
+    (name, some(rest)) = text.cut_text(separator) else continue
+    when = rest.replace(separator, if layout is :ruled { " " } else { separator })
+    if heading_of(layout, line, name, when.trim_suffix(")")) is some(heading) { return heading }
+  }
+
+  none
+}
+
+fn read_chat(text: Str, line: Size) -> Heading? {
+  (when, some(rest)) = text.trim_prefix("[").cut_text("] ") else return none
+  (name, some(words)) = rest.cut(if rest.starts_with("<") { '>' } else { ':' }) else return none
+  heading = try heading_of(:chat, line, name.trim_prefix("<"), when)
+  Heading { ..heading, first_words: words.trim_start() }
+}
+
+fn heading_of(layout: Layout, line: Size, name: Str, when: Str) -> Heading? {
+  (author, number_before) = without_number(name)
+  (stamp_text, number_after) = without_number(when)
+  plain_author = author.trim_prefix("Posted by ").trim_prefix("Post by ").trim_prefix("by ")
+  if not could_be_name(plain_author) { return none }
+  Heading {
+    layout,
+    line,
+    number: if number_before is none { number_after } else { number_before },
+    author: plain_author,
+    stamp_text,
+    stamp: try read_stamp(stamp_text),
+  }
+}
+
+// Takes out a post's number, such as "#12".
+fn without_number(text: Str) -> (Text, Int?) {
+  var number: Int? = none, others = List<Str>()
+  for word in unicode.words(text) {
+    if word.size <= 8 and word.strip_prefix("#")?.parse_digits(10) is some(found) {
+      number = found
+    } else {
+      others.push(word)
+    }
+  }
+
+  (others.join(" "), number)
+}
+
+fn could_be_name(text: Str) -> Bool {
+  has_letters = text.char_list().any(c => unicode.is_word_char(c))
+  has_sentence_marks = text.bytes.find_in(ascii_set(">:;?!,\"")) is not none
+  has_letters
+    and not has_sentence_marks
+    and unicode.words(text).size <= 4
+    and read_stamp(text) is none
+}

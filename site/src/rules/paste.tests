@@ -1,0 +1,62 @@
+const now = Moment.from_ms(1_800_000_000_000)
+
+fn summary(text: Str) -> List<Text> {
+  read_paste(text, now).posts.map(post => "{post.label()}: {post.body}")
+}
+
+test "each layout of heading is read" {
+  text = each(
+    "Rita — Jan 8, 2027 6:12 am\nOpen?\n\nOld Hank — Jan 8, 2027 6:20 am\nYes.",
+    "Post by Rita » Fri Jan 08, 2027 6:12 am\r\nOpen?\r\nPost by Old Hank » 6:20 am\r\nYes.\r\n",
+    "Rita\nYesterday at 6:12 PM\n\nOpen?\n\nOld Hank\n2 hours ago\nYes.",
+    "[06:12] Rita: Open?\n[06:20] <Old Hank> Yes.",
+    "Rita, Jan 8, 6:12\nOpen?\nOld Hank (6:20)\nYes.",
+  )
+  expect summary(text) == ["#1 Rita: Open?", "#2 Old Hank: Yes."]
+}
+
+test "a line in a post isn't a heading just because it has a time" {
+  line = each("Closed - 6:15", "Sorry, yesterday", "[06:15] Radio: closed", "> Rita - Jan 8 6:12")
+  text = "Rita - 6:12\nOpen?\n\nHank - 6:20\nNews:\n{line}\n\nDan - 6:30\nThanks."
+  expect summary(text) == ["#1 Rita: Open?", "#2 Hank: News:\n{line}", "#3 Dan: Thanks."]
+}
+
+test "the first line is the title, and other words before the first heading are a post" {
+  text = "\nKettle Pass\nIs it open?\n\nHank - 6:20\nYes."
+  expect read_paste(text, now).title == "Kettle Pass"
+  expect summary(text) == ["#1 Unknown: Is it open?", "#2 Hank: Yes."]
+}
+
+test "posts are put in order of time, and ties keep their order" {
+  expect summary("C - Jan 9 7:00\nc\nA - Jan 8 7:00\na\nB - Jan 8 7:00\nb")
+    == ["#1 A: a", "#2 B: b", "#3 C: c"]
+  expect summary("[9:04] E: e\n[9:03] D: d\n[9:03] C: c\n[9:02] B: b\n[9:01] A: a")
+    == ["#1 A: a", "#2 B: b", "#3 C: c", "#4 D: d", "#5 E: e"]
+}
+
+test "the forum's numbers are kept unless they clash" {
+  expect summary("#41 A · 7:00\na\nB · 7:05 · #43\nb") == ["#41 A: a", "#43 B: b"]
+  expect summary("#41 A · 7:00\na\n#41 B · 7:05\nb") == ["#1 A: a", "#2 B: b"]
+}
+
+test "a later paste leaves out the posts that the thread has, and carries on its clock" {
+  known = read_paste("A - 23:50\nThanks", now).posts
+  more = read_paste("A - 23:50\nThanks\nA - 0:10\nThanks", now, known: known)
+  expect more.repeats == 1 and more.posts.map(post => post.number) == [2]
+  expect more.posts[0].moment - known[0].moment == 20m
+}
+
+test "text with no headings has no posts" {
+  expect read_paste(each("", "Just a sentence.\nAnd another."), now).posts.is_empty()
+}
+
+test "whatever a post says comes through unchanged" (middles: List<Text>) {
+  // The ">" keeps a generated line from being a heading, which would rightly start a new post.
+  bodies = middles.map(text => "  >{text.replace("\r", "").replace("\n", "\n\n> ")}| ")
+  text = bodies.map(body => "Rita — Jan 8, 2027 6:12\n{body}\n").join("\n")
+  expect read_paste(text, now).posts.map(post => post.body) == bodies
+}
+
+test "no text makes the reader panic" (text: Text) {
+  _ = read_paste("{text}\nA - 7:00\n{text}", now)
+}
