@@ -1,0 +1,126 @@
+// Tells a post's own words from those that it quotes.
+import unicode
+
+// `credit` is what introduces a quotation, such as "Hank wrote:". It may be empty.
+pub type Passage = own(Text) | quoted(credit: Text, text: Text)
+
+const closing_tag = "[/quote]"
+
+// Some forums end a quotation with this when it's copied from the screen.
+const expander = "Click to expand"
+
+// A quotation inside another is left in that one's text.
+pub fn passages_of(body: Str) -> List<Passage> {
+  var passages = List<Passage>(), rest = body
+  while find_tagged(rest) is some(tagged) {
+    passages.append(read_lines(tagged.before.lines()))
+    passages.push(:quoted(tagged.credit, tagged.inside.trim()))
+    rest = tagged.after
+  }
+
+  passages.append(read_lines(rest.lines()))
+  passages
+}
+
+pub fn own_words(body: Str) -> Text {
+  passages_of(body).filter_map(it => if it is :own(text) { text } else { none }).join("\n")
+}
+
+// The parts of a text that are in double quotation marks, either straight or curly.
+pub fn in_quotation_marks(text: Str) -> List<Text> {
+  var found = List<Text>()
+  for paragraph in text.split_text("\n\n") {
+    var open: Text? = none, previous: Char = ' '
+    for c in paragraph.chars {
+      // A straight mark straight after a letter or a digit can't open anything. It may mean inches.
+      opens = c == '“' or (c == '"' and open is none and not unicode.is_word_char(previous))
+      if opens {
+        open = ""
+      } else if c is '"' | '”' {
+        if open.take() is some(words) { found.push(words) }
+      } else if edit open is some(words) {
+        words.push_char(c)
+      }
+
+      previous = c
+    }
+  }
+
+  found
+}
+
+data Tagged { before: Str, credit: Str, inside: Str, after: Str }
+
+// Finds the first "[quote=Name]…[/quote]". One that's never closed is left as plain text.
+fn find_tagged(text: Str) -> Tagged? {
+  lower = text.lower_ascii()
+  var depth = 0, start = 0
+  for at, byte in lower.bytes {
+    if byte != '[' { continue }
+    if ["[quote]", "[quote=", "[quote "].any(tag => lower[at..].starts_with(tag)) {
+      if depth == 0 { start = at }
+      depth += 1
+    } else if depth > 0 and lower[at..].starts_with(closing_tag) {
+      depth -= 1
+      if depth > 0 { continue }
+      (tag, inside) = text[start + "[quote".size..at].cut(']')
+      credit = tag.trim_chars(ascii_set("=\" "))
+      return Tagged {
+        before: text[..start],
+        credit,
+        inside: try inside,
+        after: text[at + closing_tag.size..],
+      }
+    }
+  }
+
+  none
+}
+
+fn read_lines(lines: [Str]) -> List<Passage> {
+  var passages = List<Passage>(), own_start = 0, at = 0
+  while at < lines.size {
+    (quotation, size) = read_quotation(lines[at..]) else {
+      at += 1
+      continue
+    }
+
+    add_own(edit passages, lines[own_start..at])
+    passages.push(quotation)
+    at += size
+    own_start = at
+  }
+
+  add_own(edit passages, lines[own_start..])
+  passages
+}
+
+fn add_own(edit passages: List<Passage>, lines: [Str]) {
+  first = lines.find_where(line => not line.is_blank()) else return
+  passages.push(:own(lines[first..].join("\n").trim_end()))
+}
+
+// Reads the quotation that the lines begin with, and counts the lines that it takes.
+fn read_quotation(lines: [Str]) -> (Passage, Int)? {
+  credit = if is_credit(lines[0]) { lines[0].trim() } else { "" }
+  start = if credit.is_empty() { 0 } else { try lines[1..].find_where(it => not it.is_blank()) + 1 }
+  rest = lines[start..]
+  if is_marked(rest[0]) {
+    size = rest.find_where(line => not is_marked(line)) else rest.size
+    text = rest[..size].map(line => line.trim_start()[1..].trim_prefix(" ")).join("\n")
+    return (:quoted(credit, text), start + size)
+  }
+
+  // A quotation that was copied from the screen has lost its marks, and is the next paragraph.
+  if credit.is_empty() { return none }
+  size = rest.find_where(line => line.is_blank() or line.starts_with(expander)) else rest.size
+  (:quoted(credit, rest[..size].join("\n")), start + size)
+}
+
+fn is_marked(line: Str) -> Bool { line.trim_start().starts_with(">") }
+
+fn is_credit(line: Str) -> Bool {
+  not is_marked(line)
+    and line.size <= 80
+    and [" wrote:", " said:", " writes:"].any(verb => line.trim_end().ends_with(verb))
+}

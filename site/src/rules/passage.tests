@@ -1,0 +1,51 @@
+import ./words { phrase_of }
+
+test "marked lines are a quotation, with the line that credits them" {
+  expect passages_of("Well.\nHank wrote:\n\n> Two feet\n>of snow\n\nNo way.")
+    == [:own("Well."), :quoted("Hank wrote:", "Two feet\nof snow"), :own("No way.")]
+}
+
+test "a quotation inside another stays in its text" {
+  expect passages_of("> > Open?\n> Yes.\nGood.") == [:quoted("", "> Open?\nYes."), :own("Good.")]
+  expect passages_of(`[QUOTE="Hank"][quote]Open?[/quote]Yes.[/QUOTE]Good.`)
+    == [:quoted("Hank", "[quote]Open?[/quote]Yes."), :own("Good.")]
+}
+
+test "a quotation that was copied from the screen ends with its paragraph" {
+  expect passages_of("Hank said:\nTwo feet\n\nNo way.")
+    == [:quoted("Hank said:", "Two feet"), :own("No way.")]
+  expect passages_of("Hank said:\nTwo feet\nClick to expand...\nNo way.")[0]
+    == :quoted("Hank said:", "Two feet")
+}
+
+test "a tag that's never closed, or a credit with nothing after it, is plain text" {
+  body = each("[quote]Open?", "Yes [/quote]", "Hank wrote:")
+  expect passages_of(body) == [:own(body)]
+}
+
+expect own_words("> Open?\nYes.\n> Icy?\nVery.") == "Yes.\nVery."
+
+expect in_quotation_marks(`6" of snow, "bare and wet" or “icy” and "unclosed`)
+  == ["bare and wet", "icy"]
+
+type Part = word(u8) | line | mark | open | close | credit
+
+test "every word of a post is in a passage, in order" (parts: List<Part>) {
+  body = parts
+    .map(part => match part {
+      :word(n) => " é{n} "
+      :line => "\n"
+      :mark => "\n> "
+      :open => "[quote=Dan]"
+      :close => "[/quote]"
+      :credit => "\nHank wrote:\n"
+    })
+    .join("")
+  shown = passages_of(body)
+    .map(passage => match passage {
+      :own(text) => text
+      :quoted(credit, text) => "{credit} {text}"
+    })
+    .join(" ")
+  expect phrase_of(shown.replace("quote", "")) == phrase_of(body.replace("quote", ""))
+}

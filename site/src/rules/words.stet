@@ -1,0 +1,66 @@
+// Splits text into words, so that posts can be compared whatever their capitals and punctuation.
+import unicode
+
+// `key` is the word in lower case. `start` and `end` are its place in the text, in bytes.
+pub data Word { key: Text, start: Size, end: Size }
+
+const common_word_list: Str = embed "common_words.txt"
+const common_words: List<Text> = common_word_list.words().list().map(word => Text(word)).sorted()
+
+pub fn words_of(text: Str) -> List<Word> {
+  var words = List<Word>(), rest = text, can_grow = false
+  while rest.next_char() is some(c) {
+    end = text.size - rest.size
+    is_in_word = unicode.is_word_char(c)
+    if is_in_word and (not can_grow or stands_alone(c)) {
+      words.push(Word { key: "", start: end - "{c}".size, end })
+    }
+
+    if is_in_word and edit words.last() is some(word) {
+      word.key.push_char(unicode.lower_char(c))
+      word.end = end
+    }
+
+    can_grow = is_in_word and not stands_alone(c)
+  }
+
+  words
+}
+
+// Chinese and Japanese have no spaces, so a quotation may begin at any character.
+fn stands_alone(c: Char) -> Bool { c is '\u{3040}'..='\u{9fff}' }
+
+// The words with one space on each side of each, as in " is it open ". So one phrase contains
+// another only where whole words match.
+pub fn phrase_of(text: Str) -> Text {
+  var phrase = " "
+  for word in words_of(text) { phrase.add("{word.key} ") }
+  phrase
+}
+
+pub fn is_common(key: Str) -> Bool {
+  common_words.get(common_words.partition_point(word => word < key)) == key
+}
+
+// The form in which a word that says something about the subject is counted, so that "chain" and
+// "chains" count as one. It's none for a word such as "the".
+pub fn keyword_of(key: Str) -> Text? {
+  if key.size < 3 or is_common(key) or key[0].is_digit() { return none }
+  for ending in ["ing", "ed", "s"] {
+    stem = key.strip_suffix(ending) else continue
+    if stem.size >= 3 and not key.ends_with("ss") { return stem }
+  }
+
+  key
+}
+
+pub fn keywords_of(text: Str) -> Set<Text> {
+  Set.of(words_of(text).filter_map(word => keyword_of(word.key)))
+}
+
+// The start of a text, on one line, cut between words.
+pub fn excerpt(text: Str, most_characters: Int) -> Text {
+  line = unicode.words(text).join(" ")
+  if line.char_count() <= most_characters { return line }
+  "{line.first_chars(most_characters).cut_last(' ').0.trim_end_chars(ascii_set(",.;:"))}…"
+}

@@ -1,0 +1,17 @@
+expect phrase_of("Don’t   STOP, Zoë!") == " don t stop zoë "
+expect phrase_of("峠は open") == " 峠 は open "
+
+expect words_of("é, bc")
+  == [Word { key: "é", start: 0, end: 2 }, Word { key: "bc", start: 4, end: 6 }]
+
+expect keywords_of("The chains and a chain, parked at 6am on the pass")
+  == Set.of<Text>(["chain", "park", "pass"])
+
+expect excerpt("Is the\npass open, or not?", 19) == "Is the pass open…"
+expect excerpt("Short.", 19) == "Short."
+
+test "each word's place holds that word" (text: Text) {
+  for word in words_of(text) {
+    expect unicode.lower_simple(text[word.start..word.end]) == word.key
+  }
+}
