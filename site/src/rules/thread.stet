@@ -1,0 +1,74 @@
+// A thread's posts in order of time, with what the page can tell about whom each one answers.
+// Posts are known by their positions here, which never change.
+import ./clue { Clue, strongest }
+import ./post { Post }
+import ./quoting { is_only_source, trace_quotation }
+import ./reading { Reading, read_post }
+import ./timing { guess_from_timing }
+
+// `guess` is the strongest of the clues. Only the opening post has none.
+pub data Evidence { clues: List<Clue>, guess: Clue? }
+
+pub type OutOfOrder {}
+
+pub type Thread { pub readonly readings: List<Reading>, pub readonly evidence: List<Evidence> }
+  claim @evidence.size == @readings.size
+  claim every later in 0..@readings.size {
+    every earlier in 0..later {
+      @readings[earlier].post.moment <= @readings[later].post.moment
+    }
+  }
+  claim every at in 0..@readings.size { points_back(@evidence[at], at) }
+  claim every at in 0..@readings.size {
+    follows_quotations(@evidence[at], @readings[at], @readings[..at])
+  }
+
+spec fn points_back(evidence: Evidence, at: Int) -> Bool {
+  (every clue in evidence.clues { clue.source < at })
+    and (if evidence.guess is some(guess) { guess.source < at } else { at == 0 })
+}
+
+// If a post has a quotation that just one earlier post could be the source of, the guess is a post
+// that it quotes in that way. Every other such post is among its clues.
+spec fn follows_quotations(evidence: Evidence, reading: Reading, earlier: [Reading]) -> Bool {
+  every quotation in reading.quotations {
+    every source in 0..earlier.size {
+      if is_only_source(earlier, quotation, source) {
+        evidence.guess is some(guess)
+          and guess.basis is :exact
+          and (any quoted in reading.quotations { is_only_source(earlier, quoted, guess.source) })
+          and (any clue in evidence.clues { clue.source == source and clue.basis is :exact })
+      }
+    }
+  }
+}
+
+pub fn Thread.new() -> Thread {
+  claim result.readings.is_empty()
+
+  Thread { readings: [], evidence: [] }
+}
+
+pub fn Thread.size(self) -> Size { @readings.size }
+pub fn Thread.post(self, at: Size) -> read Post { @readings[at].post }
+pub fn Thread.posts(self) -> List<Post> { @readings.map(reading => reading.post) }
+
+// A post that's older than the last one is refused, since others might have been answering it.
+pub fn Thread.add(edit self, post: Post) {
+  claim fails == ((old @readings).last() is some(last) and post.moment < last.post.moment)
+  claim if fails { identical(self, old self) } else { @posts() == old @posts() + [post] }
+
+  if @readings.last() is some(last) and post.moment < last.post.moment { fail OutOfOrder {} }
+  reading = read_post(post, @readings)
+  @evidence.push(weigh(reading, @readings))
+  @readings.push(reading)
+}
+
+fn weigh(reading: Reading, earlier: [Reading]) -> Evidence {
+  claim points_back(result, earlier.size)
+  claim follows_quotations(result, reading, earlier)
+
+  var clues = reading.quotations.filter_map(quotation => trace_quotation(quotation, earlier))
+  if guess_from_timing(reading, earlier) is some(clue) { clues.push(clue) }
+  Evidence { guess: strongest(clues), clues }
+}

@@ -1,0 +1,75 @@
+import ./helpers { post_of, thread_of }
+
+// The guess for the last post, such as "exact 0", with a question mark if it's doubtful.
+fn last_guess(lines: [Str]) -> Text {
+  guess = thread_of(lines).evidence.last()?.guess else return "none"
+  "{guess.basis.name} {guess.source}{if guess.is_doubtful { "?" } else { "" }}"
+}
+
+const ice = "Ann: Black ice below the north tunnel, so take it slow."
+const pie = "Bob: The pie at the summit diner is famous."
+
+test "a unique exact quotation outweighs timing and shared words" {
+  quotation = each(
+    "> black ice below\n",
+    "[quote]BLACK ICE, below[/quote]",
+    "“the north tunnel”",
+    "> Black ice … take it slow\n",
+    "Bob wrote:\n> take it slow\n",
+  )
+  expect last_guess([ice, pie, "Cy: {quotation} Famous summit diner pie!"]) == "exact 0"
+}
+
+test "part of a word, or one word in quotation marks, isn't a quotation" {
+  expect last_guess([ice, pie, "Cy: > lack ic\nHm."]) == "timing 1?"
+  expect last_guess([ice, pie, `Cy: Call that "slow"? Try the summit pie.`]) == "timing 1?"
+}
+
+test "a post that quoted the words first isn't their source" {
+  first = each("Bob: > north tunnel\nBad.", `Bob: "Below the north tunnel" is bad.`)
+  expect last_guess([ice, first, "Cy: > north tunnel\nWorse."]) == "exact 0"
+}
+
+test "a quotation of a reply leads to the reply, and not to what that quoted" {
+  reply = "Bob: > north tunnel\nSanded by now."
+  expect last_guess([ice, reply, pie, "Cy: > > north tunnel\n> Sanded by now.\nGood."]) == "exact 1"
+}
+
+test "a post that brings in a bulletin is its source" {
+  expect last_guess([
+    ice,
+    "Bob: > Chains required\nSays the sign.",
+    pie,
+    "Cy: > Chains required\nUgh.",
+  ]) == "exact 1"
+}
+
+test "words that two posts have are doubtful, unless the credit says whose they are" {
+  also = "Bob: Take it slow, everyone."
+  expect last_guess([ice, also, pie, "Cy: > take it slow\nWill do."]) == "shared 1?"
+  expect last_guess([ice, also, pie, "Cy: [quote=Ann]take it slow[/quote]Will do."]) == "shared 0"
+}
+
+test "a misquotation is traced, and is doubtful" {
+  expect last_guess([ice, pie, "Cy: > ice by the tunnel's north end\nThanks."]) == "loose 0?"
+}
+
+test "of two quotations the first is the guess, and a later post is never a source" {
+  expect last_guess([ice, pie, "Cy: > is famous\nYes.\n> Black ice\nNo."]) == "exact 1"
+  thread = thread_of([pie, "Cy: > Black ice\nWhere?", ice])
+  expect thread.evidence[1].guess?.basis == :timing
+}
+
+test "timing favors a recent post by someone else, and above all one with the same words" {
+  expect last_guess([ice]) == "none"
+  expect last_guess([ice, "Bob: Thanks."]) == "timing 0"
+  expect last_guess([ice, pie, "Cy: Thanks."]) == "timing 1?"
+  expect last_guess([ice, pie, "Cy: Which tunnel?"]) == "timing 0?"
+  expect last_guess([ice, pie, "Bob: Thanks."]) == "timing 0?"
+}
+
+test "an older post is refused" {
+  var thread = thread_of([ice, pie])
+  expect thread.add(post_of("Cy: Late.", 0)) fails OutOfOrder {}
+  expect thread.size() == 2
+}
