@@ -1,4 +1,5 @@
 // What a post says and what it quotes, in the form in which posts are compared.
+import ./name { Name, name_of }
 import ./passage { in_quotation_marks, own_words, passages_of }
 import ./post { Post }
 import ./words { keywords_of, phrase_of, words_of }
@@ -8,6 +9,7 @@ pub data Quotation { text: Text, credit: Text, pieces: List<Text>, is_inline: Bo
 
 pub data Reading {
   post: Post,
+  name: Name,
   own_text: Text,
   // The post's own words, and any that it brought in from outside the thread, such as a bulletin.
   phrase: Text,
@@ -35,7 +37,8 @@ pub fn read_post(post: Post, earlier: [Reading]) -> Reading {
   }
 
   keywords = keywords_of(said)
-  Reading { post, own_text, phrase: phrase_of(said), borrowed, keywords, quotations }
+  name = name_of(post.author)
+  Reading { post, name, own_text, phrase: phrase_of(said), borrowed, keywords, quotations }
 }
 
 // Whether the quotation is in this post word for word, and not as something that it quotes too.

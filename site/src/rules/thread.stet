@@ -1,6 +1,7 @@
 // A thread's posts in order of time, with what the page can tell about whom each one answers.
 // Posts are known by their positions here, which never change.
 import ./clue { Clue, strongest }
+import ./naming { trace_names }
 import ./post { Post }
 import ./quoting { is_only_source, trace_quotation }
 import ./reading { Reading, read_post }
@@ -69,6 +70,11 @@ fn weigh(reading: Reading, earlier: [Reading]) -> Evidence {
   claim follows_quotations(result, reading, earlier)
 
   var clues = reading.quotations.filter_map(quotation => trace_quotation(quotation, earlier))
+
+  // Naming someone adds nothing if the post quotes them too.
+  quoted = clues.map(clue => earlier[clue.source].post.author)
+  named = trace_names(reading, earlier)
+  clues.append(named.filter(clue => not quoted.has(earlier[clue.source].post.author)))
   if guess_from_timing(reading, earlier) is some(clue) { clues.push(clue) }
   Evidence { guess: strongest(clues), clues }
 }

@@ -68,6 +68,32 @@ test "timing favors a recent post by someone else, and above all one with the sa
   expect last_guess([ice, pie, "Bob: Thanks."]) == "timing 0?"
 }
 
+test "a name outweighs timing, whole or shortened" {
+  rita = "BigRigRita: Is it open?"
+  words = each("@bigrigrita yes", "BigRigRita, yes", "It is, Rita.", "@rita yes", "Rita's early.")
+  expect last_guess([rita, pie, "Cy: {words}"]) == "named 0"
+  expect last_guess(["Old Hank: Open?", pie, "Cy: Yes old hank"]) == "named 0"
+}
+
+test "a quotation outweighs a name" {
+  expect last_guess([ice, pie, "Cy: Bob, look:\n> Black ice"]) == "exact 0"
+}
+
+test "an ordinary word isn't a name, and nor is one that two authors share" {
+  dan = "DieselDan: Cheap diesel here."
+  expect last_guess([dan, pie, "Cy: Diesel and pie at the summit."]) == "timing 1?"
+  expect last_guess([dan, pie, "Cy: Diesel, try the summit pie."]) == "named 0"
+  expect last_guess(["Will: Open?", pie, "Cy: Will do."]) == "timing 1?"
+  expect last_guess([dan, "Dan Webb: Hello.", pie, "Cy: Thanks, Dan."]) == "timing 2?"
+  expect last_guess(["Dan: Hi.", "Dan Webb: Hello.", pie, "Cy: Thanks, Dan Webb."]) == "named 1"
+}
+
+test "of an author's posts, shared words pick one, or else the latest is a doubtful guess" {
+  later = "Ann: Parking is full."
+  expect last_guess([ice, later, pie, "Cy: Ann, which tunnel had ice?"]) == "named 0"
+  expect last_guess([ice, later, pie, "Cy: Thanks, Ann."]) == "named 1?"
+}
+
 test "an older post is refused" {
   var thread = thread_of([ice, pie])
   expect thread.add(post_of("Cy: Late.", 0)) fails OutOfOrder {}
