@@ -1,3 +1,4 @@
+import ./board { Board, Refusal }
 import ./post { Post }
 import ./thread { Thread }
 
@@ -12,4 +13,50 @@ pub fn post_of(line: Str, at: Int) -> Post {
   (author, body) = line.cut_text(": ")
   moment = Moment.from_ms(0) + 10m * at
   Post { number: at + 1, author, stamp: "{at}:00", moment, body: body else "" }
+}
+
+// A board on which each post quotes the one whose position is given for it.
+pub fn board_of(parents: [Int]) -> Board {
+  var board = Board("Main")
+  board.add(post_of("Ann: word0", 0))
+  for at, parent in parents {
+    board.add(post_of("Ann: > word{parent}\nword{at + 1}", at + 1))
+  }
+
+  board
+}
+
+// What a moderator might do. The numbers are wrapped to fit the board.
+pub type Step =
+  | add(quotes: u8, also_quotes: u8?)
+  | place(at: u8, parent: u8)
+  | detach(at: u8)
+  | reset(at: u8)
+  | lift(at: u8)
+  | move(at: u8, beside: u8)
+  | merge(at: u8)
+
+pub fn board_after(steps: [Step]) -> Board {
+  var board = board_of([0, 1, 0, 1, 3, 2])
+  for step in steps {
+    take_step(edit board, step) catch Refusal(_) {}
+  }
+
+  board
+}
+
+fn take_step(edit board: Board, step: Step) {
+  size = board.size()
+  match step {
+    :add(first, second) => {
+      more = if second is some(other) { "\n> word{other % size}" } else { "" }
+      board.add(post_of("Bob: > word{first % size}\nword{size}{more}", size))
+    }
+    :place(at, parent) => board.place_beneath(at % size, parent % size)
+    :detach(at) => board.reparent(at % size, :unattached)
+    :reset(at) => board.reparent(at % size, :inferred)
+    :lift(at) => _ = board.lift_out(at % size, "Tangent {board.titles.size}")
+    :move(at, beside) => board.move_branch(at % size, board.homes[beside % size])
+    :merge(at) => if board.homes[at % size] != 0 { board.merge(board.homes[at % size], 0) }
+  }
 }

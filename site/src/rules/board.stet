@@ -1,0 +1,237 @@
+// A thread as the moderator has arranged it: whom each post answers, and which topic it's in.
+// A topic is known by its position in `titles`, and one that has no posts isn't shown.
+import json { Json }
+import ./post { Post }
+import ./thread { Thread }
+
+pub const main_topic: Size = 0
+
+// What the moderator has said about a post's parent.
+pub type Choice = inferred | beneath(Size) | unattached
+Choice is Json
+
+pub type Refusal = not_earlier | opening_post | whole_topic
+
+pub type Board {
+  // The steps of Undo share the thread.
+  pub readonly thread: Frozen<Thread>,
+  pub readonly choices: List<Choice>,
+  // Each post's topic. There's one number for each post, so it can't be in two topics, or in none.
+  pub readonly homes: List<Size>,
+  pub readonly titles: List<Text>,
+}
+  claim fits(@thread.readings.size, @choices, @homes, @titles.size)
+  // Only a new choice replaces a choice.
+  claim every method except [choose, reparent, place_beneath] { @choices.starts_with(old @choices) }
+  // No post is ever dropped or edited.
+  claim every method { @thread.posts().starts_with((old @thread).posts()) }
+
+fn fits(posts: Size, choices: [Choice], homes: [Size], topics: Size) -> Bool {
+  choices.size == posts
+    and homes.size == posts
+    and topics > 0
+    and (every at in 0..posts { homes[at] < topics and is_possible(choices[at], at) })
+    and (posts == 0 or homes[0] == main_topic)
+}
+
+fn is_possible(choice: Choice, at: Int) -> Bool {
+  if choice is :beneath(parent) { parent < at } else { true }
+}
+
+pub fn Board.new(title: Str) -> Board {
+  Board { thread: Frozen.of(Thread()), choices: [], homes: [], titles: [title] }
+}
+
+// Returns none if the arrangement can't be one of this thread.
+pub fn Board.restore(
+  take thread: Thread,
+  choices: [Choice],
+  homes: [Size],
+  titles: [Text],
+) -> Board? {
+  claim (result is not none) == fits(thread.readings.size, choices, homes, titles.size)
+  claim if result is some(board) {
+    board.thread.posts() == thread.posts() and board.choices == choices and board.homes == homes
+  }
+
+  if not fits(thread.size(), choices, homes, titles.size) { return none }
+  Board { thread: Frozen.of(thread), choices, homes, titles }
+}
+
+pub fn Board.size(self) -> Size { @homes.size }
+pub fn Board.post(self, at: Size) -> read Post { @thread.readings[at].post }
+
+pub fn Board.parent(self, at: Size) -> Size? {
+  require at < @size()
+  claim if result is some(parent) { parent < at and @post(parent).moment <= @post(at).moment }
+  claim if @choices[at] is :beneath(chosen) { result == chosen }
+  claim if @choices[at] is :unattached { result is none }
+  claim if @choices[at] is :inferred { result == @thread.evidence[at].guess?.source }
+
+  match @choices[at] {
+    :beneath(parent) => parent
+    :unattached => none
+    :inferred => @thread.evidence[at].guess?.source
+  }
+}
+
+// The post that this one is shown beneath. That's its parent, if they're in the same topic.
+pub fn Board.above(self, at: Size) -> Size? {
+  require at < @size()
+
+  parent = try @parent(at)
+  if @homes[parent] == @homes[at] { parent } else { none }
+}
+
+pub fn Board.is_doubtful(self, at: Size) -> Bool {
+  @choices[at] is :inferred and @thread.evidence[at].guess?.is_doubtful == true
+}
+
+pub fn Board.count_in(self, topic: Size) -> Size { @homes.count(home => home == topic) }
+
+// The topics that have posts, with the main one first.
+pub fn Board.topics(self) -> List<Size> {
+  claim every topic: Size {
+    result.count(it => it == topic) == if @homes.has(topic) { 1 } else { 0 }
+  }
+
+  var topics = List<Size>()
+  for topic in 0..@titles.size {
+    invariant every other: Size {
+      topics.count(it => it == other) == if other < topic and @homes.has(other) { 1 } else { 0 }
+    }
+
+    if @homes.has(topic) { topics.push(topic) }
+  }
+
+  topics
+}
+
+// For each post, whether it's `root` or is shown somewhere beneath it.
+pub fn Board.branch(self, root: Size) -> List<Bool> {
+  require root < @size()
+  claim result.size == @size()
+  claim every at in 0..@size() {
+    result[at] == (at == root or (@above(at) is some(up) and result[up]))
+  }
+
+  var branch = List<Bool>()
+  for at in 0..@size() {
+    branch.push(at == root or (@above(at) is some(up) and branch[up]))
+  }
+
+  branch
+}
+
+pub fn Board.branch_size(self, root: Size) -> Size { @branch(root).count(is_in => is_in) }
+
+// A new post joins the topic of the post that it seems to answer.
+pub fn Board.add(edit self, post: Post) {
+  claim if succeeds { @thread.posts() == (old @thread).posts() + [post] }
+  claim @homes.starts_with(old @homes)
+
+  @thread.edit_value(thread => thread.add(post))
+  guess = @thread.evidence[@homes.size].guess
+  @homes.push(if guess is some(clue) { @homes[clue.source] } else { main_topic })
+  @choices.push(:inferred)
+}
+
+// Records whom a post answers, and leaves it in its topic.
+pub fn Board.choose(edit self, at: Size, choice: Choice) {
+  require at < @size()
+  claim fails == (choice is :beneath(parent) and parent >= at)
+  claim if fails { identical(self, old self) } else { has_chosen(old self, self, at, choice) }
+  claim @homes == old @homes
+
+  if not is_possible(choice, at) { fail Refusal.not_earlier }
+  @choices[at] = choice
+}
+
+// Makes a post a reply to another, and takes its branch to that one's topic.
+pub fn Board.place_beneath(edit self, at: Size, parent: Size) {
+  require at < @size(), parent < @size()
+  claim fails == (parent >= at)
+  claim if fails {
+    identical(self, old self)
+  } else {
+    has_chosen(old self, self, at, :beneath(parent))
+  }
+
+  claim if succeeds { @above(at) == parent }
+
+  @choose(at, :beneath(parent))
+  @move_branch(at, @homes[parent])
+}
+
+// A post that sits beneath its parent follows the new one. One that heads a branch stays where it
+// is, or correcting a tangent's first link would undo the tangent.
+pub fn Board.reparent(edit self, at: Size, choice: Choice) {
+  require at < @size()
+  claim fails == (choice is :beneath(parent) and parent >= at)
+  claim if fails { identical(self, old self) } else { has_chosen(old self, self, at, choice) }
+
+  is_nested = @above(at) is not none
+  @choose(at, choice)
+  if is_nested and @parent(at) is some(parent) { @move_branch(at, @homes[parent]) }
+}
+
+spec fn has_chosen(before: Board, after: Board, at: Size, choice: Choice) -> Bool {
+  after.choices.size == before.choices.size and every other in 0..before.choices.size {
+    after.choices[other] == if other == at { choice } else { before.choices[other] }
+  }
+}
+
+// Moves a post, with all that's beneath it, to a topic. Its parent stays its parent.
+pub fn Board.move_branch(edit self, root: Size, topic: Size) {
+  require root < @size(), topic < @titles.size
+  claim fails == (root == 0 and topic != main_topic)
+  claim if fails { identical(self, old self) } else { has_moved(old self, self, root, topic) }
+  claim @choices == old @choices and @titles == old @titles
+
+  if root == 0 and topic != main_topic { fail Refusal.opening_post }
+  branch = @branch(root)
+  @homes = List.filled_by(@size(), at => if branch[at] { topic } else { @homes[at] })
+}
+
+// No answer is stranded: each other post goes where the post above it goes, and one with no post
+// above it stays.
+spec fn has_moved(before: Board, after: Board, root: Size, topic: Size) -> Bool {
+  after.size() == before.size() and after.homes[root] == topic and every at in 0..before.size() {
+    at == root
+      or after.homes[at]
+        == if before.above(at) is some(up) { after.homes[up] } else { before.homes[at] }
+  }
+}
+
+// Makes a post and all that's beneath it a new topic, which is returned.
+pub fn Board.lift_out(edit self, root: Size, title: Str) -> Size {
+  require root < @size()
+  claim fails == (old @refusal_to_lift(root) is not none)
+  claim if fails { identical(self, old self) } else { has_moved(old self, self, root, result) }
+  claim if succeeds { not (old @homes).has(result) and @titles[result] == title }
+
+  if @refusal_to_lift(root) is some(refusal) { fail refusal }
+  @titles.push(title)
+  @move_branch(root, @titles.size - 1)
+  @titles.size - 1
+}
+
+pub fn Board.refusal_to_lift(self, root: Size) -> Refusal? {
+  if root == 0 { return :opening_post }
+  if @branch_size(root) == @count_in(@homes[root]) { :whole_topic } else { none }
+}
+
+// Puts all of a topic's posts in another.
+pub fn Board.merge(edit self, topic: Size, into: Size) {
+  require topic != main_topic, into < @titles.size
+  claim @homes == (old @homes).map(home => if home == topic { into } else { home })
+
+  for edit home in @homes {
+    if home == topic { home = into }
+  }
+}
+
+// A blank title is ignored.
+pub fn Board.rename(edit self, topic: Size, title: Str) {
+  if not title.is_blank() { @titles[topic] = title.trim() }
+}
