@@ -1,0 +1,20 @@
+// The open topic, as an outline of replies.
+import ../desk
+import ../rules/outline { Row }
+import ../rules/rails { Rail, rails_of }
+import ./post_card { PostCard }
+
+pub view Outline() {
+  live rails = rails_of(desk.rows)
+
+  <ol class="outline">
+    for place, row in desk.rows { <OutlineRow row={row} rails={@rails[place]}/> }
+  </ol>
+}
+
+view OutlineRow(row: Row, rails: [Rail]) {
+  <li aria-level={row.depth + 1} class.doubtful={desk.board.is_doubtful(row.at)}>
+    for step, rail in rails key step { <span class="rail {rail.name}"></span> }
+    <PostCard at={row.at}/>
+  </li>
+}

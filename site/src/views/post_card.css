@@ -1,0 +1,64 @@
+.post {
+  flex: 1;
+  min-width: 0;
+  padding: 0.55rem 0.85rem 0.7rem;
+  border: 1px solid var(--border);
+  border-radius: var(--radius);
+  background: var(--card);
+  scroll-margin: 4rem;
+}
+
+header {
+  display: flex;
+  flex-wrap: wrap;
+  align-items: center;
+  gap: 0.2rem 0.5rem;
+}
+
+header :global(.avatar) {
+  width: 1.6rem;
+  height: 1.6rem;
+  font-size: 0.65rem;
+}
+
+h3 {
+  margin: 0;
+  font: 600 0.92rem var(--font-sans);
+  overflow-wrap: anywhere;
+}
+
+.number { color: var(--topic); }
+.stamp { color: var(--muted-foreground); font-size: 0.75rem; }
+
+.reply-link {
+  display: inline-flex;
+  align-items: center;
+  gap: 0.3em;
+  margin-left: auto;
+  padding: 0.1rem 0.5rem;
+  border-radius: 1rem;
+  color: var(--muted-foreground);
+  font-size: 0.75rem;
+}
+
+.reply-link.doubtful { background: var(--warning-soft); color: var(--warning); font-weight: 600; }
+.reply-link.chosen { background: var(--secondary); color: var(--foreground); }
+
+.words {
+  display: grid;
+  gap: 0.35rem;
+  margin-top: 0.4rem;
+  font: 1rem/1.45 var(--font-words);
+}
+
+p { margin: 0; white-space: pre-wrap; overflow-wrap: anywhere; }
+
+blockquote {
+  margin: 0;
+  padding: 0 0 0 0.65rem;
+  border-left: 3px solid var(--accent);
+  color: var(--muted-foreground);
+  font-style: italic;
+}
+
+cite { font: 0.75rem var(--font-sans); }

@@ -1,0 +1,60 @@
+// One post in the outline.
+import avatar { Avatar }
+import icons { Icon }
+import ../desk
+import ../rules/link { link_of }
+import ../rules/passage { passages_of }
+
+pub view PostCard(at: Size) {
+  live post = desk.board.post(at)
+
+  <article id="post-{at}" class="post" aria-label={@post.label()}>
+    <header>
+      <Avatar name={@post.author} aria-hidden="true"/>
+      <h3><span class="number">"#{@post.number} "</span>{@post.author}</h3>
+      <small class="stamp">{@post.stamp}</small>
+      <LinkBadge at={at}/>
+    </header>
+    <Words body={@post.body}/>
+  </article>
+}
+
+view LinkBadge(at: Size) {
+  live link = link_of(desk.board, at)
+  live is_doubtful = desk.board.is_doubtful(at)
+
+  <span class="reply-link" class.doubtful={@is_doubtful} class.chosen={@link is :chosen}>
+    if desk.board.parent(at) is some(parent) {
+      <Icon
+        name={
+          if @is_doubtful {
+            icons.circle_question_mark
+          } else if @link is :chosen {
+            icons.pin
+          } else {
+            icons.reply
+          }
+        }
+      />
+      "{if @is_doubtful { "maybe " } else { "" }}to #{desk.board.post(parent).number} · {@link.words}"
+    } else {
+      {@link.words}
+    }
+  </span>
+}
+
+view Words(body: Str) {
+  live passages = passages_of(body)
+
+  <div class="words">
+    for place, passage in @passages key place {
+      match passage {
+        :own(text) => <p>{text}</p>
+        :quoted(credit, text) => <blockquote>
+          if not credit.is_empty() { <cite>{credit}</cite> }
+          <p>{text}</p>
+        </blockquote>
+      }
+    }
+  </div>
+}
