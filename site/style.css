@@ -18,3 +18,18 @@
 .topic-4 { --topic: light-dark(#0a7588, #5ad0e4); }
 .topic-5 { --topic: light-dark(#b03f21, #ff9a7c); }
 .topic-6 { --topic: light-dark(#566276, #aebbd0); }
+
+/* The panels on each side of the outline. */
+.panel { display: grid; grid-template-columns: minmax(0, 1fr); align-content: start; gap: 1.1rem; padding: 0.9rem 1rem; outline: none; }
+.panel section { display: grid; grid-template-columns: minmax(0, 1fr); justify-items: start; gap: 0.45rem; }
+.panel :is(h2, h3, p) { margin: 0; }
+.panel h2 { font-size: 1.15rem; }
+
+.panel h3 {
+  color: var(--muted-foreground);
+  font: 600 0.72rem var(--font-sans);
+  letter-spacing: 0.05em;
+  text-transform: uppercase;
+}
+
+.parent-matches { max-width: min(22rem, 90vw); }

@@ -4,7 +4,7 @@ with test_tabs
 
 test "the sample opens as an outline, with its doubtful links marked" {
   tab = open_tab("/")
-  expect tab.texts(css(".post .number")).join(" ")
+  expect tab.texts(css(".post-number")).join(" ")
     == "#1 #2 #4 #5 #8 #11 #17 #18 #10 #14 #24 #3 #6 #7 #9 #12 #13 #15 #16 #23 #19 #22 #20 #21"
   expect tab.texts(css(".reply-link.doubtful")) == [
     "maybe to #7 · by timing",

@@ -2,7 +2,7 @@
 import ./name { Name, name_of }
 import ./passage { in_quotation_marks, own_words, passages_of }
 import ./post { Post }
-import ./words { keywords_of, phrase_of, words_of }
+import ./words { excerpt, keywords_of, phrase_of, words_of }
 
 // `pieces` has a phrase for each stretch between the quotation's ellipses and blank lines.
 pub data Quotation { text: Text, credit: Text, pieces: List<Text>, is_inline: Bool }
@@ -12,6 +12,7 @@ pub data Reading {
   name: Name,
   own_text: Text,
   // The post's own words, and any that it brought in from outside the thread, such as a bulletin.
+  text: Text,
   phrase: Text,
   // What it took from earlier posts, inside its own sentences. It isn't the source of these.
   borrowed: List<Text>,
@@ -22,6 +23,7 @@ pub data Reading {
 // A single word in quotation marks is more often irony than a quotation.
 const fewest_inline_words = 2
 
+const gist_characters = 70
 const omissions = ["[snip]", "…", "...", "\n\n"]
 
 pub fn read_post(post: Post, earlier: [Reading]) -> Reading {
@@ -38,12 +40,26 @@ pub fn read_post(post: Post, earlier: [Reading]) -> Reading {
 
   keywords = keywords_of(said)
   name = name_of(post.author)
-  Reading { post, name, own_text, phrase: phrase_of(said), borrowed, keywords, quotations }
+  Reading {
+    post,
+    name,
+    own_text,
+    text: said,
+    phrase: phrase_of(said),
+    borrowed,
+    keywords,
+    quotations,
+  }
 }
 
 // Whether the quotation is in this post word for word, and not as something that it quotes too.
 pub fn Reading.is_source_of(self, quotation: Quotation) -> Bool {
   quotation.is_in(@phrase) and not @borrowed.any(phrase => quotation.is_in(phrase))
+}
+
+// Enough of the post to know it by.
+pub fn Reading.gist(self) -> Text {
+  excerpt(if @own_text.is_empty() { @post.body } else { @own_text }, gist_characters)
 }
 
 pub fn Reading.count_shared(self, keywords: Set<Text>) -> Int {

@@ -8,6 +8,9 @@
   scroll-margin: 4rem;
 }
 
+.post:hover { border-color: color-mix(in oklab, var(--topic) 45%, var(--border)); }
+.post.selected { border-color: var(--topic); box-shadow: 0 0 0 1px var(--topic); }
+
 header {
   display: flex;
   flex-wrap: wrap;
@@ -27,7 +30,7 @@ h3 {
   overflow-wrap: anywhere;
 }
 
-.number { color: var(--topic); }
+.post-number { color: var(--topic); }
 .stamp { color: var(--muted-foreground); font-size: 0.75rem; }
 
 .reply-link {

@@ -8,10 +8,28 @@ import ../rules/passage { passages_of }
 pub view PostCard(at: Size) {
   live post = desk.board.post(at)
 
-  <article id="post-{at}" class="post" aria-label={@post.label()}>
+  <article
+    id="post-{at}"
+    class="post"
+    class.selected={desk.selected == at}
+    aria-label={@post.label()}
+    on.click={desk.select(at)}
+  >
     <header>
       <Avatar name={@post.author} aria-hidden="true"/>
-      <h3><span class="number">"#{@post.number} "</span>{@post.author}</h3>
+      <h3>
+        // The card hears this button's click. The button is there for the keyboard.
+        <button
+          id="select-{at}"
+          type="button"
+          class="plain"
+          aria-pressed={desk.selected == at}
+          aria-label="Select {@post.label()}"
+        >
+          <span class="post-number">"#{@post.number} "</span>
+          {@post.author}
+        </button>
+      </h3>
       <small class="stamp">{@post.stamp}</small>
       <LinkBadge at={at}/>
     </header>

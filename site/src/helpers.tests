@@ -1,0 +1,21 @@
+import test_tabs { BrowserTab, css }
+
+// The open topic's posts as they're drawn, with a dash for each step in, as in "1 -2 --4 -3".
+pub fn shape(tab: BrowserTab) -> Text {
+  numbers = tab.texts(css(".post-number"))
+  List
+    .filled_by(numbers.size, place => {
+      level = tab.attribute(css(".outline > li:nth-of-type({place + 1})"), "aria-level")?.to_int()
+      "{"-".repeat((level else 0) - 1)}{numbers[place].trim_prefix("#")}"
+    })
+    .join(" ")
+}
+
+// The card of one of the sample's posts.
+pub fn card(number: Int, part: Str = "") -> Text { css("#post-{number - 1} {part}") }
+
+pub fn select(tab: BrowserTab, number: Int) { tab.click(card(number, "h3 button")) }
+
+pub fn link(tab: BrowserTab, number: Int) -> Text {
+  tab.texts(card(number, ".reply-link")).join("")
+}

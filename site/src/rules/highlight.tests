@@ -1,0 +1,18 @@
+import ./helpers { thread_of }
+
+fn marked(source: Str, reply: Str) -> Text {
+  readings = thread_of(["Ann: {source}", "Bob: {reply}"]).readings
+  spans = highlight(readings[0], readings[1])
+  spans.map(span => if span.is_marked { "[{span.text}]" } else { span.text }).join("")
+}
+
+expect marked("Slow, black ice. Black night.", "> slow black ice\nNight!")
+  == "[Slow, black ice]. Black night."
+
+expect marked("The chains are (very) old.", "Which chain is the one?")
+  == "The [chains] are (very) old."
+
+expect marked("👍", "Yes.") == "👍"
+
+expect marked("{"a ".repeat(50)}ice{" b".repeat(50)}", "> ice")
+  == "…{"a ".repeat(12)}[ice]{" b".repeat(27)}…"

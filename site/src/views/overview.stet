@@ -1,0 +1,26 @@
+// What's left to do, which shows while no post is selected.
+import icons { Icon }
+import ../desk
+
+pub view Overview() {
+  <div class="panel">
+    <section class="doubts">
+      if desk.doubts.is_empty() {
+        <h2>"No doubtful links"</h2>
+        <p class="muted">"Select any post to see why it's where it is."</p>
+      } else {
+        <h2>"{desk.doubts.size.with_noun("doubtful link", "doubtful links")}"</h2>
+        <p class="muted">"The page had to guess whom these posts answer. Pick one to settle it."</p>
+        for at in desk.doubts { <PostButton at={at} icon={icons.circle_question_mark}/> }
+      }
+    </section>
+  </div>
+}
+
+view PostButton(at: Size, icon: icons.Drawing) {
+  <button class="plain post-button" on.click={desk.go_to(at)}>
+    <Icon name={icon}/>
+    <strong>{desk.board.post(at).label()}</strong>
+    <span>{desk.board.thread.readings[at].gist()}</span>
+  </button>
+}

@@ -1,0 +1,27 @@
+import icons { Icon }
+import ../desk
+
+pub view Toolbar() {
+  <header>
+    <h1><Icon name={icons.split}/>"Untangle"</h1>
+    <p>"Turn a long thread into readable topics"</p>
+    <button
+      class="icon ghost"
+      aria-label="Undo"
+      data-tip="Undo"
+      disabled={not desk.can_undo}
+      on.click={desk.undo()}
+    >
+      <Icon name={icons.undo_2}/>
+    </button>
+    <button
+      class="icon ghost"
+      aria-label="Redo"
+      data-tip="Redo"
+      disabled={not desk.can_redo}
+      on.click={desk.redo()}
+    >
+      <Icon name={icons.redo_2}/>
+    </button>
+  </header>
+}
