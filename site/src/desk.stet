@@ -11,7 +11,7 @@ var history = undo.History<Board>.new(200)
 
 pub live topic = main_topic
 pub live rows = outline_of(@board, @topic)
-pub live doubts = List.filled_by(@board.size(), at => Size(at)).filter(at => @board.is_doubtful(at))
+pub live doubts = @board.positions().filter(at => @board.is_doubtful(at))
 pub live can_undo = @history.can_undo()
 pub live can_redo = @history.can_redo()
 

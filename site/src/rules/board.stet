@@ -59,6 +59,7 @@ pub fn Board.restore(
 }
 
 pub fn Board.size(self) -> Size { @homes.size }
+pub fn Board.positions(self) -> List<Size> { List.filled_by(@size(), at => Size(at)) }
 pub fn Board.post(self, at: Size) -> read Post { @thread.readings[at].post }
 
 pub fn Board.parent(self, at: Size) -> Size? {

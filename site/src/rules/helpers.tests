@@ -38,11 +38,13 @@ pub type Step =
 
 pub fn board_after(steps: [Step]) -> Board {
   var board = board_of([0, 1, 0, 1, 3, 2])
-  for step in steps {
-    take_step(edit board, step) catch Refusal(_) {}
-  }
-
+  for step in steps { try_step(edit board, step) }
   board
+}
+
+// A step that the board refuses does nothing.
+pub fn try_step(edit board: Board, step: Step) {
+  take_step(edit board, step) catch Refusal(_) {}
 }
 
 fn take_step(edit board: Board, step: Step) {
@@ -50,7 +52,8 @@ fn take_step(edit board: Board, step: Step) {
   match step {
     :add(first, second) => {
       more = if second is some(other) { "\n> word{other % size}" } else { "" }
-      board.add(post_of("Bob: > word{first % size}\nword{size}{more}", size))
+      post = post_of("Bob: > word{first % size}\nword{size}{more}", size)
+      board.add(Post { ..post, moment: board.post(size - 1).moment + 1m })
     }
     :place(at, parent) => board.place_beneath(at % size, parent % size)
     :detach(at) => board.reparent(at % size, :unattached)
