@@ -3,10 +3,11 @@
 .workspace {
   display: grid;
   flex: 1;
-  grid-template-columns: minmax(0, 1fr) clamp(17rem, 24vw, 24rem);
+  grid-template-columns: clamp(13rem, 18vw, 18rem) minmax(0, 1fr) clamp(17rem, 24vw, 24rem);
   min-height: 0;
 }
 
 .workspace > * { overflow-y: auto; }
-main { padding: 0.75rem 1.25rem 4rem; background: var(--muted); }
+nav { border-right: 1px solid var(--border); }
+main { background: var(--muted); }
 aside { border-left: 1px solid var(--border); background: var(--background); }

@@ -1,19 +1,19 @@
 import widgets/toasts { ToastList }
 import widgets/tooltips { Tooltips }
 import ./desk
+import ./views/colors { color_of }
 import ./views/inspector { Inspector }
-import ./views/outline_view { Outline }
 import ./views/overview { Overview }
 import ./views/toolbar { Toolbar }
+import ./views/topic_list { TopicList }
+import ./views/topic_view { TopicView }
 
 view Page() {
   <div class="page">
     <Toolbar/>
     <div class="workspace">
-      <main class="topic-0">
-        <h2>{desk.board.titles[desk.topic]}</h2>
-        <Outline/>
-      </main>
+      <nav aria-label="Topics"><TopicList/></nav>
+      <main id="reader" class="topic-{color_of(desk.topic)}"><TopicView/></main>
       <aside aria-label="Details" class.has-selection={desk.selected is not none}>
         if desk.selected is some(at) { <Inspector key={at} at={at}/> } else { <Overview/> }
       </aside>

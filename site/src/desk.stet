@@ -3,13 +3,19 @@ import extra/undo
 import widgets/toasts
 import ./rules/board { Board, Choice, Refusal, main_topic }
 import ./rules/outline { outline_of }
+import ./rules/pointer { is_bridge }
 import ./rules/sample { sample_board }
+import ./rules/tangent { title_for }
 
 pub var board = sample_board()
 pub var selected: Size? = none
 var history = undo.History<Board>.new(200)
+var opened_topic = main_topic
 
-pub live topic = main_topic
+// The topic that's shown. One that has lost all its posts gives way to the main one.
+pub live topic = if @board.homes.has(@opened_topic) { @opened_topic } else { main_topic }
+pub live topics = @board.topics()
+pub live bridges = @board.positions().filter(at => is_bridge(@board, at))
 pub live rows = outline_of(@board, @topic)
 pub live doubts = @board.positions().filter(at => @board.is_doubtful(at))
 pub live can_undo = @history.can_undo()
@@ -21,7 +27,14 @@ pub fn deselect() { @selected = none }
 // Selects a post that may be out of sight.
 pub fn go_to(at: Size) {
   select(at)
+  @opened_topic = @board.homes[at]
   Window.scroll_into_view("post-{at}")
+}
+
+pub fn open_topic(wanted: Size) {
+  @opened_topic = wanted
+  deselect()
+  Window.scroll("reader", 0, 0)
 }
 
 pub fn go_to_next_doubt() {
@@ -40,14 +53,46 @@ pub fn reparent(at: Size, choice: Choice) {
   go_to(at)
 }
 
-pub fn undo() { @history.undo(edit @board) }
-pub fn redo() { @history.redo(edit @board) }
+pub fn lift_out(at: Size) {
+  title = title_for(@board, at)
+  if change(board => _ = board.lift_out(at, title)) { report_move(at) }
+}
+
+pub fn move_branch(at: Size, destination: Size) {
+  if change(board => board.move_branch(at, destination)) { report_move(at) }
+}
+
+// The moderator stays in the topic that she's tidying, so she's told where the posts went.
+fn report_move(at: Size) {
+  posts = @board.branch_size(at).with_noun("post", "posts")
+  toasts.show("Moved {posts} to “{@board.titles[@board.homes[at]]}”.", kind: :success, duration: 3s)
+  deselect()
+}
+
+pub fn merge_back(tangent: Size) { change(board => board.merge(tangent, main_topic)) }
+pub fn rename(renamed: Size, title: Str) { change(board => board.rename(renamed, title)) }
+
+pub fn undo() {
+  if @history.undo(edit @board) { follow_selection() }
+}
+
+pub fn redo() {
+  if @history.redo(edit @board) { follow_selection() }
+}
+
+fn follow_selection() {
+  at = @selected else return
+  if at < @board.size() { go_to(at) } else { deselect() }
+}
 
 // Makes one step that can be undone, or says why it can't be made.
-fn change(make_change: fn(edit Board) fails Refusal) {
+fn change(make_change: fn(edit Board) fails Refusal) -> ignorable Bool {
   @history.change(edit @board, board => make_change(edit board)) catch refusal {
     toasts.show(reason_for(refusal), kind: :warning)
+    return false
   }
+
+  true
 }
 
 pub table reason_for(refusal: Refusal) -> Str {

@@ -19,3 +19,8 @@ pub fn select(tab: BrowserTab, number: Int) { tab.click(card(number, "h3 button"
 pub fn link(tab: BrowserTab, number: Int) -> Text {
   tab.texts(card(number, ".reply-link")).join("")
 }
+
+pub fn topics(tab: BrowserTab) -> List<Text> { tab.texts(css(".topic")) }
+pub fn open_topic(tab: BrowserTab, title: Str) { tab.click(css(".topic strong", text: title)) }
+
+pub const main_title = "Kettle Pass westbound: open tonight?"

@@ -1,6 +1,7 @@
 // Shows why the selected post is where it is, and lets the moderator correct that.
 import icons { Icon }
 import widgets/combobox { Combobox }
+import widgets/menus { Menu, MenuItem }
 import ../desk
 import ../rules/highlight { highlight }
 import ../rules/link { explain, link_from, other_candidates, search_earlier }
@@ -22,7 +23,10 @@ pub view Inspector(at: Size) {
       </button>
     </header>
     <Parent at={at}/>
-    if at > 0 { <OtherParents at={at}/> }
+    if at > 0 {
+      <OtherParents at={at}/>
+      <Moves at={at}/>
+    }
   </div>
 }
 
@@ -77,6 +81,36 @@ view OtherParents(at: Size) {
         "It isn't a reply"
       </button>
     }
+  </section>
+}
+
+view Moves(at: Size) {
+  live replies = desk.board.branch_size(at) - 1
+  live others = desk.topics.filter(topic => topic != desk.board.homes[at])
+
+  <section>
+    <h3>
+      if @replies == 0 {
+        "Move this post"
+      } else {
+        "Move it and its {@replies.with_noun("reply", "replies")}"
+      }
+    </h3>
+    <div class="row">
+      if desk.board.refusal_to_lift(at) is none {
+        <button class="small" on.click={desk.lift_out(at)}>
+          <Icon name={icons.split}/>"To a new topic"
+        </button>
+      }
+      if not @others.is_empty() {
+        <Menu class="small">
+          view label() { "To another topic" <Icon name={icons.chevron_down}/> }
+          for topic in @others {
+            <MenuItem on.click={desk.move_branch(at, topic)}>{desk.board.titles[topic]}</MenuItem>
+          }
+        </Menu>
+      }
+    </div>
   </section>
 }
 

@@ -1,0 +1,28 @@
+.topics { display: grid; gap: 0.25rem; width: 100%; border: 0; box-shadow: none; }
+
+.topics :global([role="tab"]) {
+  display: block;
+  height: auto;
+  margin: 0;
+  padding: 0;
+  border: 0;
+  box-shadow: none;
+  text-align: start;
+  white-space: normal;
+}
+
+.topic {
+  display: grid;
+  padding: 0.4rem 0.6rem;
+  border-left: 4px solid var(--topic);
+  border-radius: 4px var(--radius) var(--radius) 4px;
+  color: var(--foreground);
+}
+
+.topic:hover, .topic.open { background: color-mix(in oklab, var(--topic) 11%, var(--background)); }
+strong { font-size: 0.88rem; line-height: 1.3; overflow-wrap: anywhere; }
+small { color: var(--muted-foreground); font-size: 0.75rem; font-weight: 400; }
+
+.suggestion { display: flex; align-items: center; gap: 0.4rem; width: 100%; }
+.suggestion .plain { display: grid; flex: 1; min-width: 0; padding: 0.15rem 0; text-align: start; }
+.suggestion .plain:hover strong { text-decoration: underline; }

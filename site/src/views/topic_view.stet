@@ -1,0 +1,42 @@
+// The open topic: its title, and its outline.
+import icons { Icon }
+import widgets/tabs { Panel }
+import ../desk
+import ../rules/board { main_topic }
+import ./outline_view { Outline }
+
+pub view TopicView() {
+  <Panel id="topics" class="reader">
+    <header>
+      <Title key={desk.topic} topic={desk.topic}/>
+      if desk.topic != main_topic {
+        <button class="small ghost" on.click={desk.merge_back(desk.topic)}>
+          <Icon name={icons.merge}/>
+          "Merge back"
+        </button>
+      }
+    </header>
+    <Outline/>
+  </Panel>
+}
+
+view Title(topic: Size) {
+  // What has been typed and not yet entered.
+  var draft: Text? = none
+
+  fn finish() {
+    if @draft.take() is some(title) { desk.rename(topic, title) }
+  }
+
+  <label>
+    <input
+      aria-label="Topic title"
+      value={@draft else desk.board.titles[topic]}
+      on.input={@draft = value}
+      on.blur={finish()}
+      on.keydown.enter={finish()}
+      on.keydown.escape={@draft = none}
+    />
+    <Icon name={icons.pencil}/>
+  </label>
+}
