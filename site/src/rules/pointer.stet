@@ -4,7 +4,11 @@ import ./board { Board }
 import ./clue { Clue }
 
 // `back` leads to a post that this one answers, and `onward` to one that answers it.
-pub type Direction = back | onward
+pub table Direction | words: Str {
+  back              | "Answers"
+  onward            | "Answered by"
+}
+
 pub data Pointer { direction: Direction, key to: Size }
 
 // A post answers its parent, and any other post that it quotes or names.

@@ -14,6 +14,13 @@ pub view Overview() {
         for at in desk.doubts { <PostButton at={at} icon={icons.circle_question_mark}/> }
       }
     </section>
+    if not desk.bridges.is_empty() {
+      <section class="bridges">
+        <h2>"{desk.bridges.size.with_noun("post spans", "posts span")} topics"</h2>
+        <p class="muted">"Each stays in one topic, and has pointers to and from the others."</p>
+        for at in desk.bridges { <PostButton at={at} icon={icons.git_merge}/> }
+      </section>
+    }
   </div>
 }
 

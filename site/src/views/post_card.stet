@@ -4,9 +4,12 @@ import icons { Icon }
 import ../desk
 import ../rules/link { link_of }
 import ../rules/passage { passages_of }
+import ../rules/pointer { pointers_of }
+import ./post_notes { OtherSources, Pointers }
 
 pub view PostCard(at: Size) {
   live post = desk.board.post(at)
+  live pointers = pointers_of(desk.board, at)
 
   <article
     id="post-{at}"
@@ -33,7 +36,10 @@ pub view PostCard(at: Size) {
       <small class="stamp">{@post.stamp}</small>
       <LinkBadge at={at}/>
     </header>
+    <Pointers pointers={@pointers.filter(it => it.direction is :back)}/>
     <Words body={@post.body}/>
+    <OtherSources at={at}/>
+    <Pointers pointers={@pointers.filter(it => it.direction is :onward)}/>
   </article>
 }
 

@@ -24,5 +24,5 @@ strong { font-size: 0.88rem; line-height: 1.3; overflow-wrap: anywhere; }
 small { color: var(--muted-foreground); font-size: 0.75rem; font-weight: 400; }
 
 .suggestion { display: flex; align-items: center; gap: 0.4rem; width: 100%; }
-.suggestion .plain { display: grid; flex: 1; min-width: 0; padding: 0.15rem 0; text-align: start; }
+.suggestion .plain { display: grid; justify-content: start; gap: 0; flex: 1; min-width: 0; padding: 0.15rem 0; text-align: start; }
 .suggestion .plain:hover strong { text-decoration: underline; }
