@@ -1,6 +1,8 @@
 import widgets/toasts { ToastList }
 import widgets/tooltips { Tooltips }
+import ./carry
 import ./desk
+import ./views/carried { Carried }
 import ./views/colors { color_of }
 import ./views/inspector { Inspector }
 import ./views/overview { Overview }
@@ -9,7 +11,12 @@ import ./views/topic_list { TopicList }
 import ./views/topic_view { TopicView }
 
 view Page() {
-  <div class="page">
+  <div
+    class="page"
+    class.carrying={carry.held is not none}
+    on.keydown.escape={carry.cancel()}
+    on.touchmove={if carry.held is not none { event.prevent_default() }}
+  >
     <Toolbar/>
     <div class="workspace">
       <nav aria-label="Topics"><TopicList/></nav>
@@ -18,6 +25,7 @@ view Page() {
         if desk.selected is some(at) { <Inspector key={at} at={at}/> } else { <Overview/> }
       </aside>
     </div>
+    <Carried/>
     <ToastList/>
     <Tooltips/>
   </div>

@@ -2,6 +2,7 @@
 import extra/undo
 import widgets/toasts
 import ./rules/board { Board, Choice, Refusal, main_topic }
+import ./rules/drop { Target }
 import ./rules/outline { outline_of }
 import ./rules/pointer { is_bridge }
 import ./rules/sample { sample_board }
@@ -60,6 +61,14 @@ pub fn lift_out(at: Size) {
 
 pub fn move_branch(at: Size, destination: Size) {
   if change(board => board.move_branch(at, destination)) { report_move(at) }
+}
+
+pub fn drop(at: Size, target: Target) {
+  match target {
+    :post(parent) => if change(board => board.place_beneath(at, parent)) { go_to(at) }
+    :topic(destination) => move_branch(at, destination)
+    :new_topic => lift_out(at)
+  }
 }
 
 // The moderator stays in the topic that she's tidying, so she's told where the posts went.

@@ -11,7 +11,15 @@
 .post:hover { border-color: color-mix(in oklab, var(--topic) 45%, var(--border)); }
 .post.selected { border-color: var(--topic); box-shadow: 0 0 0 1px var(--topic); }
 
+.post.in-hand { border-style: dashed; border-color: var(--topic); opacity: 0.65; }
+.post.too-late { opacity: 0.35; }
+.post.aimed { border-color: var(--topic); box-shadow: 0 0 0 3px var(--topic); }
+
+.grip { display: flex; margin: -0.4rem -0.45rem -0.4rem -0.7rem; padding: 0.6rem 0.2rem; color: var(--input); touch-action: none; }
+
 header {
+  cursor: grab;
+  user-select: none;
   display: flex;
   flex-wrap: wrap;
   align-items: center;

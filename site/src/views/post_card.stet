@@ -1,7 +1,9 @@
 // One post in the outline.
 import avatar { Avatar }
 import icons { Icon }
+import ../carry
 import ../desk
+import ../rules/drop { Target }
 import ../rules/link { link_of }
 import ../rules/passage { passages_of }
 import ../rules/pointer { pointers_of }
@@ -15,10 +17,23 @@ pub view PostCard(at: Size) {
     id="post-{at}"
     class="post"
     class.selected={desk.selected == at}
+    class.in-hand={carry.is_carried(at)}
+    class.too-late={carry.is_too_late(at)}
+    class.aimed={carry.would_take(:post(at))}
+    data-drop={Target.post(at).code()}
     aria-label={@post.label()}
     on.click={desk.select(at)}
   >
-    <header>
+    <header on.pointerdown={carry.press(at, event)}>
+      <span
+        class="grip"
+        on.pointerdown={
+          event.stop_propagation()
+          carry.press(at, event, is_on_grip: true)
+        }
+      >
+        <Icon name={icons.grip_vertical}/>
+      </span>
       <Avatar name={@post.author} aria-hidden="true"/>
       <h3>
         // The card hears this button's click. The button is there for the keyboard.

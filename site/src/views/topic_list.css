@@ -23,6 +23,25 @@
 strong { font-size: 0.88rem; line-height: 1.3; overflow-wrap: anywhere; }
 small { color: var(--muted-foreground); font-size: 0.75rem; font-weight: 400; }
 
+.topic.aimed { box-shadow: 0 0 0 2px var(--topic); }
+
+.new-topic {
+  display: grid;
+  place-items: center;
+  gap: 0.3rem;
+  width: 100%;
+  padding: 0.8rem;
+  border: 2px dashed var(--border);
+  border-radius: var(--radius);
+  color: var(--muted-foreground);
+  font-size: 0.8rem;
+  text-align: center;
+  transition: background 0.15s, border-color 0.15s;
+}
+
+.new-topic.ready { border-color: var(--primary-text); color: var(--primary-text); }
+.new-topic.aimed { border-style: solid; background: var(--selected); }
+
 .suggestion { display: flex; align-items: center; gap: 0.4rem; width: 100%; }
 .suggestion .plain { display: grid; justify-content: start; gap: 0; flex: 1; min-width: 0; padding: 0.15rem 0; text-align: start; }
 .suggestion .plain:hover strong { text-decoration: underline; }

@@ -1,6 +1,9 @@
 // The topics, and the tangents that could become topics.
+import icons { Icon }
 import widgets/tabs { Tabs }
+import ../carry
 import ../desk
+import ../rules/drop { Target }
 import ../rules/tangent { Tangent, find_tangents }
 import ./colors { color_of }
 
@@ -21,6 +24,15 @@ pub view TopicList() {
       >
         view label(topic) { <TopicLabel topic={topic}/> }
       </Tabs>
+      <p
+        class="new-topic"
+        class.ready={carry.held is not none}
+        class.aimed={carry.would_take(:new_topic)}
+        data-drop={Target.new_topic.code()}
+      >
+        <Icon name={icons.split}/>
+        "Drag a post here to start a new topic"
+      </p>
     </section>
     if not @tangents.is_empty() {
       <section class="suggestions">
@@ -32,7 +44,12 @@ pub view TopicList() {
 }
 
 view TopicLabel(topic: Size) {
-  <span class="topic topic-{color_of(topic)}" class.open={topic == desk.topic}>
+  <span
+    class="topic topic-{color_of(topic)}"
+    class.open={topic == desk.topic}
+    class.aimed={carry.would_take(:topic(topic))}
+    data-drop={Target.topic(topic).code()}
+  >
     <strong>{desk.board.titles[topic]}</strong>
     <small>{desk.board.count_in(topic).with_noun("post", "posts")}</small>
   </span>
