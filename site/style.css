@@ -7,6 +7,7 @@
   --radius: 10px;
   --font-words: Charter, "Iowan Old Style", Georgia, "Liberation Serif", serif;
   --font-heading: var(--font-words);
+  --side-width: clamp(14rem, 18vw, 18rem);
   --doubt: var(--warning-mark);
 }
 

@@ -3,7 +3,7 @@
 .workspace {
   display: grid;
   flex: 1;
-  grid-template-columns: clamp(13rem, 18vw, 18rem) minmax(0, 1fr) clamp(17rem, 24vw, 24rem);
+  grid-template-columns: var(--side-width) minmax(0, 1fr) clamp(17rem, 24vw, 24rem);
   min-height: 0;
 }
 

@@ -6,6 +6,7 @@ import ./views/carried { Carried }
 import ./views/colors { color_of }
 import ./views/inspector { Inspector }
 import ./views/overview { Overview }
+import ./views/thread_map { ThreadMap }
 import ./views/toolbar { Toolbar }
 import ./views/topic_list { TopicList }
 import ./views/topic_view { TopicView }
@@ -18,6 +19,7 @@ view Page() {
     on.touchmove={if carry.held is not none { event.prevent_default() }}
   >
     <Toolbar/>
+    <ThreadMap/>
     <div class="workspace">
       <nav aria-label="Topics"><TopicList/></nav>
       <main id="reader" class="topic-{color_of(desk.topic)}"><TopicView/></main>

@@ -29,6 +29,7 @@ pub fn deselect() { @selected = none }
 pub fn go_to(at: Size) {
   select(at)
   @opened_topic = @board.homes[at]
+  Window.scroll_into_view("dot-{at}")
   Window.scroll_into_view("post-{at}")
 }
 
