@@ -34,3 +34,5 @@
 }
 
 .parent-matches { max-width: min(22rem, 90vw); }
+
+.wide-dialog { width: min(64rem, 100vw - 1rem); max-width: none; height: min(42rem, 100dvh - 1rem); max-height: none; }

@@ -6,6 +6,7 @@ import ./views/carried { Carried }
 import ./views/colors { color_of }
 import ./views/inspector { Inspector }
 import ./views/overview { Overview }
+import ./views/paste_dialog { PasteDialog }
 import ./views/thread_map { ThreadMap }
 import ./views/toolbar { Toolbar }
 import ./views/topic_list { TopicList }
@@ -16,6 +17,11 @@ view Page() {
     class="page"
     class.carrying={carry.held is not none}
     on.keydown.escape={carry.cancel()}
+    on.paste={
+      if event.in_text_field { return }
+      event.prevent_default()
+      paste_dialog.open_with(event.text)
+    }
     on.touchmove={if carry.held is not none { event.prevent_default() }}
   >
     <Toolbar/>
@@ -27,6 +33,7 @@ view Page() {
         if desk.selected is some(at) { <Inspector key={at} at={at}/> } else { <Overview/> }
       </aside>
     </div>
+    <PasteDialog/>
     <Carried/>
     <ToastList/>
     <Tooltips/>

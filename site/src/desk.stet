@@ -4,7 +4,9 @@ import widgets/toasts
 import ./rules/board { Board, Choice, Refusal, main_topic }
 import ./rules/drop { Target }
 import ./rules/outline { outline_of }
+import ./rules/paste { Paste }
 import ./rules/pointer { is_bridge }
+import ./rules/post { Post }
 import ./rules/sample { sample_board }
 import ./rules/tangent { title_for }
 
@@ -43,6 +45,19 @@ pub fn go_to_next_doubt() {
   after = @selected else 0
   if @doubts.first_where(at => at > after) is some(next) { return go_to(next) }
   if @doubts.first() is some(first) { go_to(first) }
+}
+
+pub fn start_thread(paste: Paste) {
+  var fresh = Board(if paste.title.is_empty() { "Untitled thread" } else { paste.title })
+  fresh.add_all(paste.posts) catch _ { panic("a paste is in order of time") }
+  open_topic(main_topic)
+  change(board => board = copy fresh)
+}
+
+pub fn add_posts(posts: [Post]) {
+  first = @board.size()
+  change(board => board.add_all(posts) catch _ { panic("the dialog refuses older posts") })
+  go_to(first)
 }
 
 pub fn confirm(at: Size) {

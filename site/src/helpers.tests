@@ -24,3 +24,9 @@ pub fn topics(tab: BrowserTab) -> List<Text> { tab.texts(css(".topic")) }
 pub fn open_topic(tab: BrowserTab, title: Str) { tab.click(css(".topic strong", text: title)) }
 
 pub const main_title = "Kettle Pass westbound: open tonight?"
+
+pub fn paste_thread(tab: BrowserTab, text: Str) {
+  tab.click("Paste a thread")
+  tab.paste("Posts", text)
+  tab.click("Untangle it")
+}

@@ -137,6 +137,12 @@ pub fn Board.add(edit self, post: Post) {
   @choices.push(:inferred)
 }
 
+pub fn Board.add_all(edit self, posts: [Post]) {
+  claim if succeeds { @thread.posts() == (old @thread).posts() + posts }
+
+  for post in posts { @add(post) }
+}
+
 // Records whom a post answers, and leaves it in its topic.
 pub fn Board.choose(edit self, at: Size, choice: Choice) {
   require at < @size()

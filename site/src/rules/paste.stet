@@ -8,6 +8,12 @@ import ./timeline { is_newest_first, moments_of }
 // `repeats` counts the posts that were left out because the thread has them already.
 pub data Paste { title: Text = "", posts: List<Post> = [], repeats: Int = 0 }
 
+pub table Problem | words: Str {
+  no_posts | "No posts were found in this text."
+  nothing_new | "The thread has all of these posts already."
+  too_old | "Some of these are older than the thread's last post. Only later posts can be added."
+}
+
 data Section { heading: Heading, body: Text }
 
 const longest_title = 140
@@ -28,6 +34,11 @@ pub fn read_paste(text: Str, now: Moment, known: [Post] = []) -> Paste {
   if not unsigned.is_empty() and not is_known { add_unsigned(edit posts, unsigned, known) }
   renumber(edit posts, known)
   Paste { title, posts, repeats: all.size - sections.size }
+}
+
+pub fn Paste.problem(self, known: [Post]) -> Problem? {
+  first = @posts.first() else return if @repeats > 0 { :nothing_new } else { :no_posts }
+  if known.last() is some(last) and first.moment < last.moment { :too_old } else { none }
 }
 
 // What comes before the first heading is a title, and perhaps a post whose heading wasn't copied.

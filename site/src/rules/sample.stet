@@ -8,9 +8,6 @@ pub fn sample_board() -> Board {
   // Each of the sample's dates is written in full, so it doesn't matter what time it is now.
   paste = read_paste(sample_text, Moment.from_ms(0))
   var board = Board(paste.title)
-  for post in paste.posts {
-    board.add(post) catch _ { panic("a paste is in order of time") }
-  }
-
+  board.add_all(paste.posts) catch _ { panic("a paste is in order of time") }
   board
 }

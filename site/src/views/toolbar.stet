@@ -1,5 +1,6 @@
 import icons { Icon }
 import ../desk
+import ./paste_dialog
 
 pub view Toolbar() {
   <header>
@@ -22,6 +23,10 @@ pub view Toolbar() {
       on.click={desk.redo()}
     >
       <Icon name={icons.redo_2}/>
+    </button>
+    <button aria-label="Paste a thread" on.click={paste_dialog.open()}>
+      <Icon name={icons.clipboard_paste}/>
+      <span class="wide-only">"Paste a thread"</span>
     </button>
   </header>
 }

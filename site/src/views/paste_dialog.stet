@@ -1,0 +1,181 @@
+// Takes in a thread, or more posts for this one, and shows what was found before it's used.
+import icons { Icon }
+import uploads { DropZone, FileButton }
+import widgets/dialog { Dialog }
+import ../desk
+import ../rules/paste { Paste, read_paste }
+import ../rules/sample { sample_text }
+import ../rules/words { excerpt }
+
+type Purpose = replace | extend
+
+const placeholder = """
+  Is Kettle Pass open?
+
+  Rita — Jan 6, 1:42 pm
+  How bad is the grade?
+
+  Hank — Jan 6, 1:51 pm
+  > How bad is the grade?
+  Seven percent for six miles.
+  """
+
+// The text outlasts the dialog, so that a stray click outside it loses nothing.
+var text = ""
+var purpose = Purpose.replace
+var file_problem = ""
+
+// The time on the moderator's own clock when the dialog was opened, or none if it's closed.
+var opened_at: Moment? = none
+
+pub fn open() {
+  @opened_at = Clock.now() + 1m * Window.utc_offset_minutes()
+  @file_problem = ""
+}
+
+// Text that's pasted on the page itself is added to any that's waiting here.
+pub fn open_with(pasted: Str) {
+  if pasted.is_blank() { return }
+  if not @text.contains(pasted) {
+    @text = if @text.is_blank() { pasted } else { "{@text}\n\n{pasted}" }
+  }
+
+  open()
+}
+
+fn close() { @opened_at = none }
+
+action read_file(file: File) {
+  restart if running
+
+  contents = await Files.read_text(file)
+  @file_problem = if contents is none { "{Files.name(file)} isn't a text file." } else { "" }
+  if contents is some(found) { @text = found }
+}
+
+fn read_first(files: [File]) {
+  if files.first() is some(file) { read_file(file) }
+}
+
+pub view PasteDialog() {
+  if @opened_at is some(now) {
+    <Dialog class="wide-dialog" aria-label="Paste a thread" on.close={close()}>
+      <PasteForm now={now}/>
+    </Dialog>
+  }
+}
+
+view PasteForm(now: Moment) {
+  live known = if @purpose is :extend { desk.board.thread.posts() } else { [] }
+  live paste = read_paste(@text, now, known: @known)
+  live problem = @paste.problem(@known)
+
+  fn submit() {
+    if @problem is not none { return }
+    if @purpose is :extend { desk.add_posts(@paste.posts) } else { desk.start_thread(@paste) }
+    @text = ""
+    @purpose = :replace
+    close()
+  }
+
+  <form on.submit={submit()}>
+    <header>
+      <h2>"Paste a thread"</h2>
+      <div class="segmented" role="group" aria-label="What the posts are for">
+        <button type="button" aria-pressed={@purpose is :replace} on.click={@purpose = :replace}>
+          "Start a new thread"
+        </button>
+        <button type="button" aria-pressed={@purpose is :extend} on.click={@purpose = :extend}>
+          "Add to this one"
+        </button>
+      </div>
+    </header>
+    <div class="halves">
+      <DropZone class="entry" on.files={read_first(value)}>
+        <textarea
+          aria-label="Posts"
+          autofocus
+          spellcheck="false"
+          placeholder={placeholder}
+          value={edit @text}
+        ></textarea>
+      </DropZone>
+      <div class="preview">
+        if not @file_problem.is_empty() {
+          <p class="alert warning" role="alert">{@file_problem}</p>
+        }
+        if @problem is some(found) and not @text.is_blank() {
+          <p class="alert warning" role="alert">{found.words}</p>
+        }
+        if @paste.posts.is_empty() { <Layouts/> } else { <Preview paste={@paste}/> }
+      </div>
+    </div>
+    <footer>
+      <FileButton
+        class="ghost"
+        accept=".txt,.md,text/plain"
+        multiple={false}
+        on.files={read_first(value)}
+      >
+        <Icon name={icons.file_text}/>
+        "Open a file"
+      </FileButton>
+      if @text.is_blank() {
+        <button type="button" class="ghost" on.click={@text = sample_text}>"Use the sample"</button>
+      }
+      <small>
+        if @purpose is :replace {
+          "This replaces the thread that's open."
+        } else {
+          "Your topics and choices are kept."
+        }
+      </small>
+      <button type="button" on.click={close()}>"Cancel"</button>
+      <button class="primary" disabled={@problem is not none}>
+        if @purpose is :replace { "Untangle it" } else { "Add the posts" }
+      </button>
+    </footer>
+  </form>
+}
+
+view Preview(paste: Paste) {
+  authors = Set.of(paste.posts.map(post => post.author)).size
+
+  <h3 role="status">
+    "{paste.posts.size.with_noun("post", "posts")} by {authors.with_noun("person", "people")}"
+    if paste.repeats > 0 { ", not counting {paste.repeats} that the thread has" }
+  </h3>
+  if not paste.title.is_empty() {
+    <p class="title">
+      "{if @purpose is :replace { "Title" } else { "Left out as a title" }}: {paste.title}"
+    </p>
+  }
+  <ol>
+    for post in paste.posts key post.number {
+      <li>
+        <strong>{post.label()}</strong>
+        <small>{post.stamp}</small>
+        <span>{excerpt(post.body, 90)}</span>
+      </li>
+    }
+  </ol>
+}
+
+view Layouts() {
+  <h3>"Begin each post with its author and time"</h3>
+  <p>"Any one of these layouts will do, with dates in most English forms."</p>
+  <ul>
+    <li><code>"Rita — Jan 6, 2027 1:42 pm"</code></li>
+    <li><code>"Post by Rita » Wed Jan 06, 2027 13:42"</code></li>
+    <li><code>"Rita\nYesterday at 1:42 PM"</code></li>
+    <li><code>"[13:42] Rita: Is it open?"</code></li>
+  </ul>
+  <p>
+    "Quotations can use "
+    <code>">"</code> ", "
+    <code>"[quote]"</code>
+    ", “quotation marks” or a line such as "
+    <code>"Rita said:"</code> "."
+  </p>
+  <p>"Nothing that you paste leaves this browser."</p>
+}

@@ -1,0 +1,95 @@
+import test_tabs { BrowserTab, css, open_tab, role }
+import ../helpers { link, main_title, paste_thread, select, shape, topics }
+
+with test_tabs
+
+const bread = """
+  Flat loaves
+
+  Ann - Jan 6, 2027 9:00
+  My starter smells of acetone.
+
+  Bob - Jan 6, 2027 9:10
+  Which flour?
+
+  Ann - Jan 6, 2027 9:20
+  > smells of acetone
+  Fixed it. <b>Fed it twice</b>.
+  """
+
+fn begin_adding(tab: BrowserTab, posts: Str) {
+  tab.click("Paste a thread")
+  tab.click("Add to this one")
+  tab.paste("Posts", posts)
+}
+
+test "a thread is previewed and untangled, and Undo brings back the last one" {
+  tab = open_tab("/")
+  select(tab, 24)
+  tab.click("Paste a thread")
+  expect tab.is_disabled("Untangle it")
+  tab.paste("Posts", bread)
+  expect tab.texts(css(".preview h3, .preview .title, .preview strong"))
+    == ["3 posts by 2 people", "Title: Flat loaves", "#1 Ann", "#2 Bob", "#3 Ann"]
+  tab.click("Untangle it")
+  expect topics(tab) == ["Flat loaves 3 posts"] and shape(tab) == "1 -2 -3"
+  expect tab.is_visible("Fixed it. <b>Fed it twice</b>.")
+  tab.click("Undo")
+  expect topics(tab) == ["{main_title} 24 posts"]
+}
+
+test "a thread of one post has a title and nothing to do" {
+  tab = open_tab("/")
+  paste_thread(tab, "Ann - 9:00\nAnyone there?")
+  expect topics(tab) == ["Untitled thread 1 post"] and tab.is_visible("No doubtful links")
+}
+
+test "text with no posts is explained, and is kept if the dialog is closed" {
+  tab = open_tab("/")
+  tab.click("Paste a thread")
+  tab.paste("Posts", "Just some words.")
+  expect tab.texts(role(:alert)) == ["No posts were found in this text."]
+  expect tab.is_disabled("Untangle it")
+  tab.press("escape")
+  tab.click("Paste a thread")
+  expect tab.value("Posts") == "Just some words."
+}
+
+test "added posts join their parents' topics, and choices stay" {
+  tab = open_tab("/")
+  select(tab, 17)
+  tab.click("Put it under #15 Priya")
+  tab.click("Lift out Parking")
+  begin_adding(tab, "{sample_text}\nZed — Jan 8, 2027 7:00\n> Plowed gravel\nIt's paved now.")
+  expect tab.texts(css(".preview h3"))
+    == ["1 post by 1 person, not counting 24 that the thread has"]
+  tab.click("Add the posts")
+  expect tab.value("Topic title") == "Parking" and shape(tab).ends_with("--19 --25")
+  expect link(tab, 17) == "to #15 · your choice" and link(tab, 25) == "to #15 · quotes it"
+}
+
+test "posts that are old, or that the thread has, can't be added" {
+  tab = open_tab("/")
+  (posts, problem) = each(
+    (bread, "Some of these are older than the thread's last post. Only later posts can be added."),
+    (sample_text, "The thread has all of these posts already."),
+  )
+  begin_adding(tab, posts)
+  expect tab.texts(role(:alert)) == [problem] and tab.is_disabled("Add the posts")
+}
+
+test "a text file can be dropped in, and another kind is refused" {
+  tab = open_tab("/")
+  tab.add_file("bread.txt", "text/plain", bread.bytes)
+  tab.add_file("loaf.png", "image/png", [0x89, 0xff, 0xfe])
+  tab.click("Paste a thread")
+  tab.drop_files("Posts", ["bread.txt"])
+  tab.drop_files("Posts", ["loaf.png"])
+  expect tab.is_visible("loaf.png isn't a text file.") and tab.value("Posts") == bread
+}
+
+test "pasting on the page opens the dialog" {
+  tab = open_tab("/")
+  tab.paste(css("h1"), bread)
+  expect tab.value("Posts") == bread
+}
