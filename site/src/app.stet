@@ -4,6 +4,7 @@ import ./carry
 import ./desk
 import ./views/carried { Carried }
 import ./views/colors { color_of }
+import ./views/export_dialog { ExportDialog }
 import ./views/inspector { Inspector }
 import ./views/overview { Overview }
 import ./views/paste_dialog { PasteDialog }
@@ -34,6 +35,7 @@ view Page() {
       </aside>
     </div>
     <PasteDialog/>
+    <ExportDialog/>
     <Carried/>
     <ToastList/>
     <Tooltips/>

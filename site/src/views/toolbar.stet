@@ -1,5 +1,6 @@
 import icons { Icon }
 import ../desk
+import ./export_dialog
 import ./paste_dialog
 
 pub view Toolbar() {
@@ -28,5 +29,6 @@ pub view Toolbar() {
       <Icon name={icons.clipboard_paste}/>
       <span class="wide-only">"Paste a thread"</span>
     </button>
+    <button class="primary" on.click={export_dialog.open()}>"Export"</button>
   </header>
 }
