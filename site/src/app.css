@@ -12,3 +12,4 @@ nav { border-right: 1px solid var(--border); }
 main { background: var(--muted); }
 aside { border-left: 1px solid var(--border); background: var(--background); }
 .carrying, .carrying :global(*) { cursor: grabbing; user-select: none; }
+.alert { margin: 0; border-radius: 0; }

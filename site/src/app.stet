@@ -26,6 +26,9 @@ view Page() {
     on.touchmove={if carry.held is not none { event.prevent_default() }}
   >
     <Toolbar/>
+    if desk.has_save_failed {
+      <p class="alert warning" role="alert">"This browser couldn't save your changes. Export them before you leave."</p>
+    }
     <ThreadMap/>
     <div class="workspace">
       <nav aria-label="Topics"><TopicList/></nav>

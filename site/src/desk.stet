@@ -1,4 +1,5 @@
 // What the moderator is working on. The views read this, and change it only by these functions.
+import storage
 import extra/undo
 import widgets/toasts
 import ./rules/board { Board, Choice, Refusal, main_topic }
@@ -8,9 +9,13 @@ import ./rules/paste { Paste }
 import ./rules/pointer { is_bridge }
 import ./rules/post { Post }
 import ./rules/sample { sample_board }
+import ./rules/saved { Saved }
 import ./rules/tangent { title_for }
 
-pub var board = sample_board()
+live store =
+  storage.slot("untangle", Saved {}, shows_notice: false, on.outside_change: take_outside_change())
+
+pub var board = saved_board()
 pub var selected: Size? = none
 var history = undo.History<Board>.new(200)
 var opened_topic = main_topic
@@ -21,6 +26,7 @@ pub live topics = @board.topics()
 pub live bridges = @board.positions().filter(at => is_bridge(@board, at))
 pub live rows = outline_of(@board, @topic)
 pub live doubts = @board.positions().filter(at => @board.is_doubtful(at))
+pub live has_save_failed = @store.has_failed
 pub live can_undo = @history.can_undo()
 pub live can_redo = @history.can_redo()
 
@@ -98,14 +104,15 @@ pub fn merge_back(tangent: Size) { change(board => board.merge(tangent, main_top
 pub fn rename(renamed: Size, title: Str) { change(board => board.rename(renamed, title)) }
 
 pub fn undo() {
-  if @history.undo(edit @board) { follow_selection() }
+  if @history.undo(edit @board) { after_undo() }
 }
 
 pub fn redo() {
-  if @history.redo(edit @board) { follow_selection() }
+  if @history.redo(edit @board) { after_undo() }
 }
 
-fn follow_selection() {
+fn after_undo() {
+  save()
   at = @selected else return
   if at < @board.size() { go_to(at) } else { deselect() }
 }
@@ -117,6 +124,7 @@ fn change(make_change: fn(edit Board) fails Refusal) -> ignorable Bool {
     return false
   }
 
+  save()
   true
 }
 
@@ -124,4 +132,24 @@ pub table reason_for(refusal: Refusal) -> Str {
   :not_earlier  => "A reply can't go beneath a later post."
   :opening_post => "The opening post stays in the main topic."
   :whole_topic  => "That's a whole topic already."
+}
+
+fn save() { @store.set(Saved.of_board(@board)) }
+fn saved_board() -> Board { @store.value.board() else sample_board() }
+
+// Undo would otherwise erase the other tab's work.
+fn take_outside_change() {
+  deselect()
+  @history.clear()
+  @board = saved_board()
+}
+
+task report_unreadable_save {
+  if @store.is_unreadable {
+    toasts.show(
+      "Your saved thread couldn't be read, so this is the sample.",
+      kind: :warning,
+      duration: 0s,
+    )
+  }
 }

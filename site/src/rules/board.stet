@@ -26,7 +26,7 @@ pub type Board {
   // No post is ever dropped or edited.
   claim every method { @thread.posts().starts_with((old @thread).posts()) }
 
-fn fits(posts: Size, choices: [Choice], homes: [Size], topics: Size) -> Bool {
+pub fn fits(posts: Size, choices: [Choice], homes: [Size], topics: Size) -> Bool {
   choices.size == posts
     and homes.size == posts
     and topics > 0
