@@ -6,6 +6,7 @@ import ./views/carried { Carried }
 import ./views/colors { color_of }
 import ./views/export_dialog { ExportDialog }
 import ./views/inspector { Inspector }
+import ./views/keys { KeysDialog }
 import ./views/overview { Overview }
 import ./views/paste_dialog { PasteDialog }
 import ./views/thread_map { ThreadMap }
@@ -17,7 +18,7 @@ view Page() {
   <div
     class="page"
     class.carrying={carry.held is not none}
-    on.keydown.escape={carry.cancel()}
+    on.keydown={keys.press(event)}
     on.paste={
       if event.in_text_field { return }
       event.prevent_default()
@@ -39,6 +40,7 @@ view Page() {
     </div>
     <PasteDialog/>
     <ExportDialog/>
+    <KeysDialog/>
     <Carried/>
     <ToastList/>
     <Tooltips/>
