@@ -28,13 +28,15 @@ view Page() {
   >
     <Toolbar/>
     if desk.has_save_failed {
-      <p class="alert warning" role="alert">"This browser couldn't save your changes. Export them before you leave."</p>
+      <p class="alert warning" role="alert">
+        "This browser couldn't save your changes. Export them before you leave."
+      </p>
     }
     <ThreadMap/>
     <div class="workspace">
       <nav aria-label="Topics"><TopicList/></nav>
       <main id="reader" class="topic-{color_of(desk.topic)}"><TopicView/></main>
-      <aside aria-label="Details" class.has-selection={desk.selected is not none}>
+      <aside id="details" aria-label="Details" class.has-selection={desk.selected is not none}>
         if desk.selected is some(at) { <Inspector key={at} at={at}/> } else { <Overview/> }
       </aside>
     </div>

@@ -1,4 +1,5 @@
 import test_tabs { css, open_tab }
+import ./helpers { card, paste_thread }
 
 with test_tabs
 
@@ -22,4 +23,26 @@ test "a post shows its quotation, with the credit, and then its own words" {
     "Pick your gear at the summit and stay in it.",
     "Which gear? I've got a ten-speed and a weak jake.",
   ]
+}
+
+test "posts can be shown one line each" {
+  tab = open_tab("/")
+  tab.click("One line each")
+  expect tab.count(css(".words")) == 0 and tab.count(css(".gist")) == 24
+  expect tab.texts(card(10, ".gist")) == ["Which gear? I've got a ten-speed and a weak jake."]
+}
+
+test "only the sample is called a sample" {
+  tab = open_tab("/")
+  expect tab.is_visible("This is a sample.")
+  paste_thread(tab, "Ann - 9:00\nAnyone there?")
+  expect not tab.is_visible("This is a sample.")
+}
+
+test "the page fits a phone, and the details don't hide the selected post" {
+  tab = open_tab("/")
+  tab.resize(360, 740)
+  tab.click("Review 4 doubts")
+  expect not tab.overflows_horizontally(css("html"))
+  expect not tab.bounding_box(card(9)).overlaps(tab.bounding_box(css("aside")))
 }

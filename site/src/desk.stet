@@ -8,7 +8,7 @@ import ./rules/outline { outline_of }
 import ./rules/paste { Paste }
 import ./rules/pointer { is_bridge }
 import ./rules/post { Post }
-import ./rules/sample { sample_board }
+import ./rules/sample { sample_board, sample_opening }
 import ./rules/saved { Saved }
 import ./rules/tangent { title_for }
 
@@ -26,11 +26,16 @@ pub live topics = @board.topics()
 pub live bridges = @board.positions().filter(at => is_bridge(@board, at))
 pub live rows = outline_of(@board, @topic)
 pub live doubts = @board.positions().filter(at => @board.is_doubtful(at))
+pub live is_sample = @board.post(0) == sample_opening
 pub live has_save_failed = @store.has_failed
 pub live can_undo = @history.can_undo()
 pub live can_redo = @history.can_redo()
 
-pub fn select(at: Size) { @selected = at }
+pub fn select(at: Size) {
+  if @selected != at { Window.scroll("details", 0, 0) }
+  @selected = at
+}
+
 pub fn deselect() { @selected = none }
 
 // Selects a post that may be out of sight.
@@ -44,7 +49,9 @@ pub fn go_to(at: Size) {
 pub fn open_topic(wanted: Size) {
   @opened_topic = wanted
   deselect()
-  Window.scroll("reader", 0, 0)
+
+  // On a phone it's the whole page that scrolls.
+  for id in ["reader", "html"] { Window.scroll(id, 0, 0) }
 }
 
 pub fn go_to_next_doubt() {

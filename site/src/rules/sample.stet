@@ -4,10 +4,13 @@ import ./paste { read_paste }
 
 pub const sample_text: Str = embed "sample.txt"
 
+// Each of the sample's dates is written in full, so it doesn't matter what time it is now.
+const pasted = read_paste(sample_text, Moment.from_ms(0))
+
+pub const sample_opening = pasted.posts[0]
+
 pub fn sample_board() -> Board {
-  // Each of the sample's dates is written in full, so it doesn't matter what time it is now.
-  paste = read_paste(sample_text, Moment.from_ms(0))
-  var board = Board(paste.title)
-  board.add_all(paste.posts) catch _ { panic("a paste is in order of time") }
+  var board = Board(pasted.title)
+  board.add_all(pasted.posts) catch _ { panic("a paste is in order of time") }
   board
 }

@@ -3,6 +3,7 @@ h2 { flex: 1; min-width: 0; overflow-wrap: anywhere; }
 
 .source {
   display: grid;
+  grid-template-columns: minmax(0, 1fr);
   gap: 0.15rem;
   width: 100%;
   padding: 0.55rem 0.7rem;
@@ -18,7 +19,7 @@ h2 { flex: 1; min-width: 0; overflow-wrap: anywhere; }
 .source small { color: var(--muted-foreground); font-weight: 400; }
 .doubtful .source { border: 1px dashed var(--doubt); }
 .extract { font: 0.92rem/1.4 var(--font-words); }
-.candidate .extract { color: var(--muted-foreground); }
+.candidate .extract { overflow: hidden; color: var(--muted-foreground); text-overflow: ellipsis; white-space: nowrap; }
 .reason { color: var(--muted-foreground); font-size: 0.85rem; }
 .confirm { border-color: var(--doubt); background: var(--warning-soft); }
 .take-back { justify-self: end; }
@@ -31,3 +32,15 @@ mark {
 }
 
 section :global(input) { width: 100%; }
+
+/* The moves stay in sight, however many other parents are offered. */
+@media (min-width: 56.01rem) and (min-height: 40rem) {
+  .moves {
+    position: sticky;
+    bottom: 0;
+    margin: 0 -1rem -0.9rem;
+    padding: 0.7rem 1rem;
+    border-top: 1px solid var(--border);
+    background: var(--background);
+  }
+}

@@ -88,7 +88,7 @@ view Moves(at: Size) {
   live replies = desk.board.branch_size(at) - 1
   live others = desk.topics.filter(topic => topic != desk.board.homes[at])
 
-  <section>
+  <section class="moves">
     <h3>
       if @replies == 0 {
         "Move this post"

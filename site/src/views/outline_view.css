@@ -6,6 +6,8 @@
   padding: 0;
 }
 
+.outline.brief { --space: 0.25rem; }
+
 li {
   display: flex;
   margin: 0;
@@ -27,7 +29,7 @@ li {
 }
 
 .elbow::after, .tee::after {
-  height: 2rem;
+  height: calc(var(--space) + 1.2rem);
   border-bottom: 2px solid var(--line);
   border-bottom-left-radius: 0.6rem;
 }

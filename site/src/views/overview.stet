@@ -1,9 +1,11 @@
 // What's left to do, which shows while no post is selected.
 import icons { Icon }
 import ../desk
+import ./paste_dialog
 
 pub view Overview() {
   <div class="panel">
+    if desk.is_sample { <Welcome/> }
     <section class="doubts">
       if desk.doubts.is_empty() {
         <h2>"No doubtful links"</h2>
@@ -22,6 +24,16 @@ pub view Overview() {
       </section>
     }
   </div>
+}
+
+view Welcome() {
+  <section class="welcome">
+    <p>
+      <strong>"This is a sample."</strong>
+      " Truckers began with a mountain pass and wandered off. Drag a tangent out, or drop a post on the one that it really answers."
+    </p>
+    <button class="link" on.click={paste_dialog.open()}>"Use your own thread"</button>
+  </section>
 }
 
 view PostButton(at: Size, icon: icons.Drawing) {

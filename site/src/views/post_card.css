@@ -73,3 +73,14 @@ blockquote {
 }
 
 cite { font: 0.75rem var(--font-sans); }
+
+.post.brief { padding-block: 0.25rem; }
+.brief header { flex-wrap: nowrap; }
+.brief h3, .brief .reply-link { flex: none; }
+.gist { overflow: hidden; font: 0.95rem var(--font-words); text-overflow: ellipsis; white-space: nowrap; }
+
+@media (max-width: 56rem) {
+  .post { padding-inline: 0.7rem 0.6rem; scroll-margin: 4.5rem 0 50dvh; }
+  .reply-link { margin-left: 0; }
+  .brief .reply-link, .brief :global(.avatar) { display: none; }
+}

@@ -9,53 +9,61 @@ import ../rules/passage { passages_of }
 import ../rules/pointer { pointers_of }
 import ./post_notes { OtherSources, Pointers }
 
-pub view PostCard(at: Size) {
-  live post = desk.board.post(at)
-  live pointers = pointers_of(desk.board, at)
-
-  <article
+pub view PostCard(at: Size, is_brief: Bool) {
+  // A click anywhere selects the post. The byline has a button for the keyboard.
+  <div
+    role="presentation"
     id="post-{at}"
     class="post"
+    class.brief={is_brief}
     class.selected={desk.selected == at}
     class.in-hand={carry.is_carried(at)}
     class.too-late={carry.is_too_late(at)}
     class.aimed={carry.would_take(:post(at))}
     data-drop={Target.post(at).code()}
-    aria-label={@post.label()}
     on.click={desk.select(at)}
   >
-    <header on.pointerdown={carry.press(at, event)}>
-      <span
-        class="grip"
-        on.pointerdown={
-          event.stop_propagation()
-          carry.press(at, event, is_on_grip: true)
-        }
-      >
-        <Icon name={icons.grip_vertical}/>
-      </span>
-      <Avatar name={@post.author} aria-hidden="true"/>
-      <h3>
-        // The card hears this button's click. The button is there for the keyboard.
-        <button
-          id="select-{at}"
-          type="button"
-          class="plain"
-          aria-pressed={desk.selected == at}
-          aria-label="Select {@post.label()}"
-        >
-          <span class="post-number">"#{@post.number} "</span>
-          {@post.author}
-        </button>
-      </h3>
+    <Byline at={at} is_brief={is_brief}/>
+    if not is_brief { <Contents at={at}/> }
+  </div>
+}
+
+// A post is dragged by this line, which leaves its words free to be selected.
+view Byline(at: Size, is_brief: Bool) {
+  live post = desk.board.post(at)
+
+  <header on.pointerdown={carry.press(at, event)}>
+    <span
+      class="grip"
+      on.pointerdown={
+        event.stop_propagation()
+        carry.press(at, event, is_on_grip: true)
+      }
+    ><Icon name={icons.grip_vertical}/></span>
+    <Avatar name={@post.author} aria-hidden="true"/>
+    <h3>
+      // The card hears this button's click.
+      <button id="select-{at}" class="plain" aria-pressed={desk.selected == at} aria-label="Select {@post.label()}">
+        <span class="post-number">"#{@post.number} "</span>
+        {@post.author}
+      </button>
+    </h3>
+    if is_brief {
+      <span class="gist">{desk.board.thread.readings[at].gist()}</span>
+    } else {
       <small class="stamp">{@post.stamp}</small>
-      <LinkBadge at={at}/>
-    </header>
-    <Pointers pointers={@pointers.filter(it => it.direction is :back)}/>
-    <Words body={@post.body}/>
-    <OtherSources at={at}/>
-    <Pointers pointers={@pointers.filter(it => it.direction is :onward)}/>
-  </article>
+    }
+    if not is_brief or desk.board.is_doubtful(at) { <LinkBadge at={at}/> }
+  </header>
+}
+
+view Contents(at: Size) {
+  live pointers = pointers_of(desk.board, at)
+
+  <Pointers pointers={@pointers.filter(it => it.direction is :back)}/>
+  <Words body={desk.board.post(at).body}/>
+  <OtherSources at={at}/>
+  <Pointers pointers={@pointers.filter(it => it.direction is :onward)}/>
 }
 
 view LinkBadge(at: Size) {

@@ -1,6 +1,7 @@
 .pointer {
   display: flex;
   align-items: start;
+  justify-content: start;
   gap: 0.4rem;
   width: 100%;
   margin-top: 0.4rem;

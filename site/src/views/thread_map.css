@@ -66,3 +66,8 @@ path.aside { stroke: var(--input); stroke-dasharray: 0.1 4; stroke-linecap: roun
 @media (prefers-reduced-motion: reduce) {
   .map { --glide: 0s; }
 }
+
+@media (max-width: 56rem) {
+  .map { grid-template-columns: minmax(0, 1fr); }
+  .key { display: none; }
+}

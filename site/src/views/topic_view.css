@@ -25,3 +25,11 @@ input {
 }
 
 input:hover, input:focus { border-color: var(--input); background: var(--card); }
+
+.doubt { background: var(--warning-soft); color: var(--warning); }
+
+@media (max-width: 56rem) {
+  .reader { padding: 0.5rem 0.6rem 1.5rem; }
+  label { flex-basis: 100%; }
+  input { margin-left: 0; font-size: 1.15rem; }
+}

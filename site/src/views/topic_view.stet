@@ -6,6 +6,8 @@ import ../rules/board { main_topic }
 import ./outline_view { Outline }
 
 pub view TopicView() {
+  var is_brief = false
+
   <Panel id="topics" class="reader">
     <header>
       <Title key={desk.topic} topic={desk.topic}/>
@@ -15,8 +17,17 @@ pub view TopicView() {
           "Merge back"
         </button>
       }
+      <button class="small ghost" aria-pressed={@is_brief} on.click={@is_brief = not @is_brief}>
+        <Icon name={icons.list_tree}/>
+        "One line each"
+      </button>
+      if not desk.doubts.is_empty() {
+        <button class="small doubt narrow-only" on.click={desk.go_to_next_doubt()}>
+          "Review {desk.doubts.size.with_noun("doubt", "doubts")}"
+        </button>
+      }
     </header>
-    <Outline/>
+    <Outline is_brief={@is_brief}/>
   </Panel>
 }
 
