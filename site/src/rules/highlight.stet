@@ -1,4 +1,5 @@
 // Picks out the words in an earlier post that tie a reply to it.
+import ./passage { passages_of }
 import ./reading { Quotation, Reading }
 import ./words { Word, keyword_of, keywords_of, words_of }
 
@@ -9,7 +10,7 @@ const words_shown = 40
 
 // An extract of the source. What the reply quotes is marked, or else the keywords that they share.
 pub fn highlight(source: Reading, reply: Reading) -> List<Span> {
-  text = source.text
+  text = running_text(source.post.body)
   words = words_of(text)
   if words.is_empty() { return [Span { text, is_marked: false }] }
 
@@ -22,6 +23,16 @@ pub fn highlight(source: Reading, reply: Reading) -> List<Span> {
   }
 
   spans_of(text, words, marks)
+}
+
+// The post without its markup, and with its quotations in quotation marks.
+fn running_text(body: Str) -> Text {
+  passages = passages_of(body).map(passage => match passage {
+    :own(text) => text
+    :quoted(_, text) => "“{text}”"
+  })
+
+  passages.join(" ")
 }
 
 fn mark_quotations(words: [Word], quotations: [Quotation]) -> List<Bool> {

@@ -12,7 +12,6 @@ pub data Reading {
   name: Name,
   own_text: Text,
   // The post's own words, and any that it brought in from outside the thread, such as a bulletin.
-  text: Text,
   phrase: Text,
   // What it took from earlier posts, inside its own sentences. It isn't the source of these.
   borrowed: List<Text>,
@@ -44,7 +43,6 @@ pub fn read_post(post: Post, earlier: [Reading]) -> Reading {
     post,
     name,
     own_text,
-    text: said,
     phrase: phrase_of(said),
     borrowed,
     keywords,

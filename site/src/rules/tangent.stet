@@ -40,8 +40,10 @@ pub fn title_for(board: Board, root: Size) -> Text {
   keywords.sort_by(it => (not opening.has(it), -scores[it]))
   keywords.truncate(if keywords.get(1) is some(second) and scores[second] > 4 { 2 } else { 1 })
   if keywords.is_empty() { return "From {board.post(root).label()}" }
-  text =
-    board.positions().filter(at => branch[at]).map(at => board.thread.readings[at].text).join("\n")
+  text = board.positions()
+    .filter(at => branch[at])
+    .map(at => board.thread.readings[at].own_text)
+    .join("\n")
   capitalized(phrase_from(keywords.map(keyword => usual_form(keyword, text)), text))
 }
 
