@@ -1,5 +1,7 @@
-import test_tabs { css, open_tab }
-import ./helpers { card, paste_thread }
+import random
+import test_tabs { BrowserTab, css, open_tab }
+import ./helpers { card, link, paste_thread, topics }
+import ./rules/sample { sample_text }
 
 with test_tabs
 
@@ -45,4 +47,53 @@ test "the page fits a phone, and the details don't hide the selected post" {
   tab.click("Review 4 doubts")
   expect not tab.overflows_horizontally(css("html"))
   expect not tab.bounding_box(card(9)).overlaps(tab.bounding_box(css("aside")))
+}
+
+// Each post has forty words, and a code word of its own. Every third quotes the one at half its
+// number, and the rest leave the page to guess.
+fn long_thread(size: Int) -> Text {
+  vocabulary = sample_text.words().list().filter(word => word.bytes.all(c => c is 'a'..='z'))
+  var text = "A long thread\n\n", rng = random.new(1)
+  for number in 1..=size {
+    time = Moment.from_ms(1_700_000_000_000) + 7m * number
+    text.add("Driver{number % 60} — {time}\n")
+    if number % 3 == 0 { text.add("> code{number / 2}\n") }
+    words = List.filled_by(40, _ => vocabulary[rng.below(vocabulary.size)])
+    text.add("code{number} {words.join(" ")}\n\n")
+  }
+
+  text
+}
+
+test "a thread of a thousand posts can be worked on" {
+  set_time_limit(180s)
+  tab = open_tab("/")
+  paste_thread(tab, long_thread(1000))
+  expect topics(tab) == ["A long thread 1,000 posts"]
+  tab.click("Show #999 Driver39")
+  expect link(tab, 999) == "to #499 · quotes it"
+  expect is_in_window(tab, card(999))
+  tab.click("Show #30 Driver30")
+  expect link(tab, 30) == "to #15 · quotes it"
+  tab.click("To a new topic")
+  expect topics(tab).size == 2
+  tab.press("n")
+  expect tab.is_visible("Yes, keep this link")
+  tab.press("y")
+  expect tab.is_visible("Reset to the guess")
+  tab.reload()
+  expect topics(tab).size == 2
+}
+
+fn is_in_window(tab: BrowserTab, target: Str) -> Bool {
+  box = tab.bounding_box(target)
+  box.y >= tab.bounding_box(css("#reader")).y and box.y + box.height <= 800.0
+}
+
+test "a long list of doubts is cut short until it's asked for" {
+  tab = open_tab("/")
+  paste_thread(tab, "Ann - 9:00\nYes.\nBob - 9:00\nNo.\n".repeat(5))
+  expect tab.is_visible("8 doubtful links") and tab.count(css(".post-button")) == 6
+  tab.click("Show 2 more")
+  expect tab.count(css(".post-button")) == 8
 }

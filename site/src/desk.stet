@@ -43,6 +43,7 @@ pub fn go_to(at: Size) {
   select(at)
   @opened_topic = @board.homes[at]
   Window.scroll_into_view("dot-{at}")
+  Window.reveal_row("outline", "{at}")
   Window.scroll_into_view("post-{at}")
 }
 

@@ -9,9 +9,9 @@ import ./timeline { is_newest_first, moments_of }
 pub data Paste { title: Text = "", posts: List<Post> = [], repeats: Int = 0 }
 
 pub table Problem | words: Str {
-  no_posts | "No posts were found in this text."
-  nothing_new | "The thread has all of these posts already."
-  too_old | "Some of these are older than the thread's last post. Only later posts can be added."
+  no_posts        | "No posts were found in this text."
+  nothing_new     | "The thread has all of these posts already."
+  too_old         | "Some of these are older than the thread's last post. Only later posts can be added."
 }
 
 data Section { heading: Heading, body: Text }

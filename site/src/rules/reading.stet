@@ -39,15 +39,7 @@ pub fn read_post(post: Post, earlier: [Reading]) -> Reading {
 
   keywords = keywords_of(said)
   name = name_of(post.author)
-  Reading {
-    post,
-    name,
-    own_text,
-    phrase: phrase_of(said),
-    borrowed,
-    keywords,
-    quotations,
-  }
+  Reading { post, name, own_text, phrase: phrase_of(said), borrowed, keywords, quotations }
 }
 
 // Whether the quotation is in this post word for word, and not as something that it quotes too.

@@ -4,11 +4,22 @@ import ../rules/outline { Row }
 import ../rules/rails { Rail, rails_of }
 import ./post_card { PostCard }
 
+const many_rows = 100
+
 pub view Outline(is_brief: Bool) {
   live rails = rails_of(desk.rows)
 
-  <ol class="outline" class.brief={is_brief}>
-    for place, row in desk.rows { <OutlineRow row={row} rails={@rails[place]} is_brief={is_brief}/> }
+  <ol id="outline" class="outline" class.brief={is_brief}>
+    // In a long topic, only the rows near the window are drawn.
+    if desk.rows.size > many_rows {
+      for place, row in desk.rows row_height 120 {
+        <OutlineRow row={row} rails={@rails[place]} is_brief={is_brief}/>
+      }
+    } else {
+      for place, row in desk.rows {
+        <OutlineRow row={row} rails={@rails[place]} is_brief={is_brief}/>
+      }
+    }
   </ol>
 }
 

@@ -3,6 +3,8 @@ import icons { Icon }
 import ../desk
 import ./paste_dialog
 
+const listed_at_first = 6
+
 pub view Overview() {
   <div class="panel">
     if desk.is_sample { <Welcome/> }
@@ -13,14 +15,14 @@ pub view Overview() {
       } else {
         <h2>"{desk.doubts.size.with_noun("doubtful link", "doubtful links")}"</h2>
         <p class="muted">"The page had to guess whom these posts answer. Pick one to settle it."</p>
-        for at in desk.doubts { <PostButton at={at} icon={icons.circle_question_mark}/> }
+        <PostList posts={desk.doubts} icon={icons.circle_question_mark}/>
       }
     </section>
     if not desk.bridges.is_empty() {
       <section class="bridges">
         <h2>"{desk.bridges.size.with_noun("post spans", "posts span")} topics"</h2>
         <p class="muted">"Each stays in one topic, and has pointers to and from the others."</p>
-        for at in desk.bridges { <PostButton at={at} icon={icons.git_merge}/> }
+        <PostList posts={desk.bridges} icon={icons.git_merge}/>
       </section>
     }
   </div>
@@ -34,6 +36,18 @@ view Welcome() {
     </p>
     <button class="link" on.click={paste_dialog.open()}>"Use your own thread"</button>
   </section>
+}
+
+view PostList(posts: [Size], icon: icons.Drawing) {
+  var shows_all = false
+  live shown = if @shows_all { posts.size } else { min(posts.size, listed_at_first) }
+
+  for at in posts[..@shown] { <PostButton at={at} icon={icon}/> }
+  if @shown < posts.size {
+    <button class="small ghost" on.click={@shows_all = true}>
+      "Show {posts.size - @shown} more"
+    </button>
+  }
 }
 
 view PostButton(at: Size, icon: icons.Drawing) {

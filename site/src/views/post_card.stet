@@ -39,11 +39,18 @@ view Byline(at: Size, is_brief: Bool) {
         event.stop_propagation()
         carry.press(at, event, is_on_grip: true)
       }
-    ><Icon name={icons.grip_vertical}/></span>
+    >
+      <Icon name={icons.grip_vertical}/>
+    </span>
     <Avatar name={@post.author} aria-hidden="true"/>
     <h3>
       // The card hears this button's click.
-      <button id="select-{at}" class="plain" aria-pressed={desk.selected == at} aria-label="Select {@post.label()}">
+      <button
+        id="select-{at}"
+        class="plain"
+        aria-pressed={desk.selected == at}
+        aria-label="Select {@post.label()}"
+      >
         <span class="post-number">"#{@post.number} "</span>
         {@post.author}
       </button>

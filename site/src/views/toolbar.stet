@@ -8,7 +8,12 @@ pub view Toolbar() {
   <header>
     <h1><Icon name={icons.split}/>"Untangle"</h1>
     <p>"Turn a long thread into readable topics"</p>
-    <button class="icon ghost wide-only" aria-label="Keyboard shortcuts" data-tip="Keyboard shortcuts" on.click={keys.show_help()}>
+    <button
+      class="icon ghost wide-only"
+      aria-label="Keyboard shortcuts"
+      data-tip="Keyboard shortcuts"
+      on.click={keys.show_help()}
+    >
       <Icon name={icons.keyboard}/>
     </button>
     <button
