@@ -1,4 +1,4 @@
-// Finds the lines at which posts begin. A heading has an author and a time.
+// Finds the lines at which posts begin. A heading has an author, and nearly always a time.
 import unicode
 import ./stamp { Stamp, read_stamp }
 
@@ -7,6 +7,8 @@ pub type Layout =
   | stacked  // The name is on one line, and the time is on the next.
   | chat     // [06:12] Rita: Is it open?
   | loose    // Rita, 6:12 am
+  | bare  // Rita 6:12 am
+  | undated  // Rita: Is it open?
 
 pub data Heading {
   layout: Layout,
@@ -15,12 +17,13 @@ pub data Heading {
   author: Text,
   stamp_text: Text,
   stamp: Stamp,
-  // In a chat, the post begins on the heading's own line.
+  // In some layouts, the post begins on the heading's own line.
   first_words: Text = "",
 }
 
 const rules = [" — ", " – ", " - ", " · ", " • ", " | ", " » ", "\t"]
 const loose_separators = [", ", " (", " on "]
+const most_words_in_name = 4
 const longest_heading = 120
 
 // A line inside a post can look like a heading, as "Closed - 6:15" does. So only those count that
@@ -30,6 +33,12 @@ pub fn find_headings(lines: [Str]) -> List<Heading> {
   for line in 0..lines.size {
     is_used = found.last() is some(last) and last.end() > line
     if not is_used and read_heading(lines, line) is some(heading) { found.push(heading) }
+  }
+
+  // A time is a much surer sign of a heading than a colon is, unless there are hardly any times.
+  undated = List.filled_by(lines.size, line => read_undated(lines[line], line)).filter_map(it => it)
+  if undated.size >= 2 and found.all(it => it.layout is :loose | :bare) and found.size * 2 < undated.size {
+    found = undated
   }
 
   usual = Layout.all.max_by(layout => found.count(it => it.layout == layout)) else return []
@@ -50,10 +59,11 @@ fn Heading.follows_gap(self, lines: [Str]) -> Bool { @line == 0 or lines[@line -
 
 fn read_heading(lines: [Str], line: Size) -> Heading? {
   text = unicode.trim(lines[line])
-  if text.starts_with("[") { return read_chat(text, line) }
+  if text.starts_with("[") and read_chat(text, line) is some(heading) { return heading }
   if text.size > longest_heading { return none }
   if read_inline(text, line, :ruled, rules) is some(heading) { return heading }
   if read_inline(text, line, :loose, loose_separators) is some(heading) { return heading }
+  if read_bare(text, line) is some(heading) { return heading }
   next = unicode.trim(try lines.get(line + 1))
   if next.size > longest_heading { none } else { heading_of(:stacked, line, text, next) }
 }
@@ -62,10 +72,29 @@ fn read_inline(text: Str, line: Size, layout: Layout, separators: [Str]) -> Head
   for separator in separators {
     (name, some(rest)) = text.cut_text(separator) else continue
     when = rest.replace(separator, if layout is :ruled { " " } else { separator })
-    if heading_of(layout, line, name, when.trim_suffix(")")) is some(heading) { return heading }
+    if heading_of(layout, line, name, when.trim_suffix(":").trim_suffix(")")) is some(heading) { return heading }
   }
 
   none
+}
+
+fn read_bare(text: Str, line: Size) -> Heading? {
+  if not text.has(':') { return none }
+  words = unicode.words(text)
+  for size in 1..min(words.size, most_words_in_name + 1) {
+    heading = heading_of(:bare, line, words[..size].join(" "), words[size..].join(" "))
+    if heading is not none { return heading }
+  }
+
+  none
+}
+
+fn read_undated(text: Str, line: Size) -> Heading? {
+  (author, some(rest)) = unicode.trim(text).cut(':') else return none
+  is_credit = author.ends_with(" wrote") or author.ends_with(" said")
+  if is_credit or not could_be_name(author) or not (rest.is_empty() or rest.starts_with(" ")) { return none }
+  stamp: Stamp = :written(none, none)
+  Heading { layout: :undated, line, author, stamp_text: "undated", stamp, first_words: rest.trim_start() }
 }
 
 fn read_chat(text: Str, line: Size) -> Heading? {
@@ -109,6 +138,6 @@ fn could_be_name(text: Str) -> Bool {
   has_sentence_marks = text.bytes.find_in(ascii_set(">:;?!,\"")) is not none
   has_letters
     and not has_sentence_marks
-    and unicode.words(text).size <= 4
+    and unicode.words(text).size <= most_words_in_name
     and read_stamp(text) is none
 }

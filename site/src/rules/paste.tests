@@ -10,7 +10,9 @@ test "each layout of heading is read" {
     "Post by Rita » Fri Jan 08, 2027 6:12 am\r\nOpen?\r\nPost by Old Hank » 6:20 am\r\nYes.\r\n",
     "Rita\nYesterday at 6:12 PM\n\nOpen?\n\nOld Hank\n2 hours ago\nYes.",
     "[06:12] Rita: Open?\n[06:20] <Old Hank> Yes.",
-    "Rita, Jan 8, 6:12\nOpen?\nOld Hank (6:20)\nYes.",
+    "Rita, Jan 8, 6:12\nOpen?\nOld Hank (6:20):\nYes.",
+    "Rita  6:12 AM\nOpen?\nOld Hank 6:20 AM\nYes.",
+    "Rita: Open?\nOld Hank:\nYes.",
   )
   expect summary(text) == ["#1 Rita: Open?", "#2 Old Hank: Yes."]
 }
@@ -19,6 +21,16 @@ test "a line in a post isn't a heading just because it has a time" {
   line = each("Closed - 6:15", "Sorry, yesterday", "[06:15] Radio: closed", "> Rita - Jan 8 6:12")
   text = "Rita - 6:12\nOpen?\n\nHank - 6:20\nNews:\n{line}\n\nDan - 6:30\nThanks."
   expect summary(text) == ["#1 Rita: Open?", "#2 Hank: News:\n{line}", "#3 Dan: Thanks."]
+}
+
+test "a thread with no times keeps its order, even if a post mentions one" {
+  expect summary("Rita: Open?\nHank: Yes.\nLeft Boise at 6:15\n[MOD] Dan: Hank said:\nYes.")
+    == ["#1 Rita: Open?", "#2 Hank: Yes.\nLeft Boise at 6:15", "#3 [MOD] Dan: Hank said:\nYes."]
+}
+
+test "colons in a post don't make it several, when the thread has times" {
+  body = "Roads: icy\nWind: strong\nChains: on"
+  expect summary("[MOD] Rita - 6:12\n{body}") == ["#1 [MOD] Rita: {body}"]
 }
 
 test "the first line is the title, and other words before the first heading are a post" {

@@ -8,7 +8,7 @@ pub type Day =
   | numbered(first: Int, second: Int, year: Int)
   | days_ago(Int)
 
-// `clock` counts the seconds since midnight. A stamp has a day, a clock or both.
+// `clock` counts the seconds since midnight. A stamp with neither a day nor a clock is undated.
 pub type Stamp = written(day: Day?, clock: Int?) | ago(Duration) | exact(Moment)
 
 const weekdays = ["monday", "tuesday", "wednesday", "thursday", "friday", "saturday", "sunday"]

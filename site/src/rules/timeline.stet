@@ -62,8 +62,9 @@ fn Calendar.moment_of(self, stamp: Stamp, previous: Moment) -> Moment {
       start = @start_of(day, previous)
       if start == midnight(previous) { previous } else { start }
     }
-    :written(none, clock) => {
-      same_day = midnight(previous) + 1s * (clock else 0)
+    :written(none, none) => previous
+    :written(none, some(clock)) => {
+      same_day = midnight(previous) + 1s * clock
       if same_day < previous { same_day + 24h } else { same_day }
     }
   }

@@ -169,6 +169,7 @@ view Layouts() {
     <li><code>"Post by Rita » Wed Jan 06, 2027 13:42"</code></li>
     <li><code>"Rita\nYesterday at 1:42 PM"</code></li>
     <li><code>"[13:42] Rita: Is it open?"</code></li>
+    <li><code>"Rita: With no times, posts keep their order."</code></li>
   </ul>
   <p>
     "Quotations can use "
