@@ -108,7 +108,13 @@ fn report_move(at: Size) {
   deselect()
 }
 
-pub fn merge_back(tangent: Size) { change(board => board.merge(tangent, main_topic)) }
+// A tangent goes back to the topic that has its first post's parent.
+pub fn merge_back(tangent: Size) {
+  first = @board.homes.find(tangent) else return
+  origin = if @board.parent(first) is some(parent) { @board.homes[parent] } else { main_topic }
+  if change(board => board.merge(tangent, origin)) { go_to(first) }
+}
+
 pub fn rename(renamed: Size, title: Str) { change(board => board.rename(renamed, title)) }
 
 pub fn undo() {

@@ -46,6 +46,15 @@ test "a topic that's merged back or undone goes, and the main one shows" {
   expect topics(tab) == ["{main_title} 24 posts"] and shape(tab) == before
 }
 
+test "a tangent of a tangent is merged back into that one" {
+  tab = open_tab("/")
+  for title in ["Diner and pie", "Parking"] { tab.click("Lift out {title}") }
+  open_topic(tab, "Parking")
+  tab.click("Merge back")
+  expect topics(tab) == ["{main_title} 15 posts", "Diner and pie 9 posts"]
+  expect tab.value("Topic title") == "Diner and pie"
+}
+
 test "a topic is renamed, but not to nothing" {
   tab = open_tab("/")
   tab.type("Topic title", " The pass ")
