@@ -97,3 +97,13 @@ test "a long list of doubts is cut short until it's asked for" {
   tab.click("Show 2 more")
   expect tab.count(css(".post-button")) == 8
 }
+
+test "clicking and typing at random breaks nothing, and loses no post" {
+  set_time_limit(240s)
+  tab = open_tab("/")
+  tab.click("Lift out Parking")
+  tab.run_random_steps(80)
+  tab.reload()
+  counts = tab.texts(css(".topic small")).map(text => text.cut(' ').0.to_int() else 0)
+  expect counts.sum() == 24 and tab.count(css(".dot")) == 24
+}

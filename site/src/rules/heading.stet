@@ -7,7 +7,7 @@ pub type Layout =
   | stacked  // The name is on one line, and the time is on the next.
   | chat     // [06:12] Rita: Is it open?
   | loose    // Rita, 6:12 am
-  | bare  // Rita 6:12 am
+  | bare     // Rita 6:12 am
   | undated  // Rita: Is it open?
 
 pub data Heading {
@@ -37,7 +37,9 @@ pub fn find_headings(lines: [Str]) -> List<Heading> {
 
   // A time is a much surer sign of a heading than a colon is, unless there are hardly any times.
   undated = List.filled_by(lines.size, line => read_undated(lines[line], line)).filter_map(it => it)
-  if undated.size >= 2 and found.all(it => it.layout is :loose | :bare) and found.size * 2 < undated.size {
+  if undated.size >= 2
+      and found.all(it => it.layout is :loose | :bare)
+      and found.size * 2 < undated.size {
     found = undated
   }
 
@@ -72,7 +74,9 @@ fn read_inline(text: Str, line: Size, layout: Layout, separators: [Str]) -> Head
   for separator in separators {
     (name, some(rest)) = text.cut_text(separator) else continue
     when = rest.replace(separator, if layout is :ruled { " " } else { separator })
-    if heading_of(layout, line, name, when.trim_suffix(":").trim_suffix(")")) is some(heading) { return heading }
+    if heading_of(layout, line, name, when.trim_suffix(":").trim_suffix(")")) is some(heading) {
+      return heading
+    }
   }
 
   none
@@ -92,9 +96,19 @@ fn read_bare(text: Str, line: Size) -> Heading? {
 fn read_undated(text: Str, line: Size) -> Heading? {
   (author, some(rest)) = unicode.trim(text).cut(':') else return none
   is_credit = author.ends_with(" wrote") or author.ends_with(" said")
-  if is_credit or not could_be_name(author) or not (rest.is_empty() or rest.starts_with(" ")) { return none }
+  if is_credit or not could_be_name(author) or not (rest.is_empty() or rest.starts_with(" ")) {
+    return none
+  }
+
   stamp: Stamp = :written(none, none)
-  Heading { layout: :undated, line, author, stamp_text: "undated", stamp, first_words: rest.trim_start() }
+  Heading {
+    layout: :undated,
+    line,
+    author,
+    stamp_text: "undated",
+    stamp,
+    first_words: rest.trim_start(),
+  }
 }
 
 fn read_chat(text: Str, line: Size) -> Heading? {

@@ -12,7 +12,10 @@ pub view TopicView() {
     <header>
       <Title key={desk.topic} topic={desk.topic}/>
       if desk.topic != main_topic {
-        <button class="small ghost" on.click={if event.click_count < 2 { desk.merge_back(desk.topic) }}>
+        <button
+          class="small ghost"
+          on.click={if event.click_count < 2 { desk.merge_back(desk.topic) }}
+        >
           <Icon name={icons.merge}/>
           "Merge back"
         </button>
