@@ -79,6 +79,9 @@ pub fn Board.parent(self, at: Size) -> Size? {
 // The post that this one is shown beneath. That's its parent, if they're in the same topic.
 pub fn Board.above(self, at: Size) -> Size? {
   require at < @size()
+  claim every other in 0..@size() {
+    (result == other) == (@parent(at) == other and @homes[other] == @homes[at])
+  }
 
   parent = try @parent(at)
   if @homes[parent] == @homes[at] { parent } else { none }
@@ -164,7 +167,9 @@ pub fn Board.place_beneath(edit self, at: Size, parent: Size) {
     has_chosen(old self, self, at, :beneath(parent))
   }
 
-  claim if succeeds { @above(at) == parent }
+  claim if succeeds {
+    @above(at) == parent and has_moved(old self, self, at, old @homes[parent])
+  }
 
   @choose(at, :beneath(parent))
   @move_branch(at, @homes[parent])
@@ -176,6 +181,7 @@ pub fn Board.reparent(edit self, at: Size, choice: Choice) {
   require at < @size()
   claim fails == (choice is :beneath(parent) and parent >= at)
   claim if fails { identical(self, old self) } else { has_chosen(old self, self, at, choice) }
+  claim if succeeds { has_moved(old self, self, at, @homes[at]) }
 
   is_nested = @above(at) is not none
   @choose(at, choice)
