@@ -16,10 +16,14 @@ test "the sample opens as an outline, with its doubtful links marked" {
     "maybe to #15 · loosely quotes it",
   ]
   expect tab.attribute(css("li:has(#post-3)"), "aria-level") == "3"
+  rails = ".through + .through + .elbow + #post-4, .through + .elbow + #post-9, .tee + #post-2"
+  expect tab.count(css(rails)) == 3
 }
 
 test "a post shows its quotation, with the credit, and then its own words" {
   tab = open_tab("/")
+  expect tab.texts(card(10, "h3")) == ["#10 BigRigRita"]
+  expect tab.texts(card(10, ".stamp")) == ["Jan 6, 2027 2:37 pm"]
   expect tab.texts(css("#post-9 cite, #post-9 .words p")) == [
     "Old Hank wrote:",
     "Pick your gear at the summit and stay in it.",

@@ -59,6 +59,16 @@ test "a drag that's canceled, or that ends where it began, changes nothing" {
   expect tab.is_disabled("Undo") and tab.count(css(".toast")) == 0
 }
 
+test "an undo in the middle of a drag ends the drag" {
+  tab = open_tall()
+  tab.click("Lift out Parking")
+  hold_over(tab, 4, css(".topic.topic-1"))
+  tab.press("ctrl+z")
+  expect tag(tab).is_empty()
+  tab.pointer_up()
+  expect topics(tab) == ["{main_title} 24 posts"]
+}
+
 test "a finger drags by the grip, and an interruption drops nothing" {
   tab = open_tall()
   for is_interrupted in [true, false] {

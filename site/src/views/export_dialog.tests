@@ -21,6 +21,7 @@ test "the download has every post once, with its words unchanged" {
   for title in ["Tire chains", "Diner and pie", "Parking"] { tab.click("Lift out {title}") }
   tab.click("Export")
   tab.click("Markdown")
+  expect tab.has_text(css("pre"), "**#1 BigRigRita · Jan 6, 2027 1:42 pm**")
   tab.click("Download all")
   file = tab.downloads()[0]
   expect file.name == "kettle-pass-westbound-open-tonight.md"

@@ -62,3 +62,19 @@ test "a post that isn't a reply starts a branch of its own" {
   tab.click("It isn't a reply")
   expect shape(tab).ends_with(" 20 -21") and link(tab, 20) == "not a reply"
 }
+
+test "the other parents on offer are those with a clue, the strongest first" {
+  tab = open_tab("/")
+  select(tab, 21)
+  expect tab.texts(css(".candidate strong"))
+    == ["#7 Flatbed Joe · quotes it", "#15 Priya · names the author", "#19 Flatbed Joe · by timing"]
+}
+
+test "keeping a link between topics moves nothing, even by a double click" {
+  tab = open_tab("/")
+  select(tab, 16)
+  tab.click("To a new topic")
+  tab.click("Show #16 NightOwlPete")
+  tab.double_click("Yes, keep this link")
+  expect link(tab, 16) == "to #15 · your choice" and shape(tab) == "16 -23"
+}

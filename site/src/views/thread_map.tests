@@ -1,4 +1,4 @@
-import test_tabs { css, open_tab, wait }
+import test_tabs { BoundingBox, css, open_tab, wait }
 import ../helpers { link, main_title, topics }
 
 with test_tabs
@@ -29,4 +29,18 @@ test "a post is put under one in another topic by dragging its dot" {
   tab.drag("Show #16 NightOwlPete", "Show #14 Old Hank")
   expect link(tab, 16) == "to #14 · your choice"
   expect topics(tab) == ["{main_title} 21 posts", "Parking 3 posts"]
+}
+
+test "a line that crosses between lanes ends at its two dots" {
+  tab = open_tab("/")
+  tab.click("Lift out Parking")
+  tab.reload()
+  line = tab.bounding_box(css(`path[data-link="12 11"]`))
+  (parent, reply) = (tab.bounding_box(css("#dot-11")), tab.bounding_box(css("#dot-12")))
+  expect (reply.y - parent.y - 57.0).abs() < 1.0
+  expect is_at(parent, line.x, line.y) and is_at(reply, line.x + line.width, line.y + line.height)
+}
+
+fn is_at(dot: BoundingBox, x: F64, y: F64) -> Bool {
+  (dot.x + dot.width / 2.0 - x).abs() < 1.0 and (dot.y + dot.height / 2.0 - y).abs() < 1.0
 }
