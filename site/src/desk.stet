@@ -133,6 +133,8 @@ fn after_undo() {
 
 // Makes one step that can be undone, or says why it can't be made.
 fn change(make_change: fn(edit Board) fails Refusal) -> ignorable Bool {
+  // A new topic may get the number of one that was open when it was undone.
+  @opened_topic = copy @topic
   @history.change(edit @board, board => make_change(edit board)) catch refusal {
     toasts.show(reason_for(refusal), kind: :warning)
     return false

@@ -44,6 +44,8 @@ test "a topic that's merged back or undone goes, and the main one shows" {
   open_topic(tab, "Parking")
   tab.click(each("Merge back", "Undo"))
   expect topics(tab) == ["{main_title} 24 posts"] and shape(tab) == before
+  tab.click("Lift out Tire chains")
+  expect tab.value("Topic title") == main_title
 }
 
 test "a tangent of a tangent is merged back into that one" {
