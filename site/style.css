@@ -21,8 +21,22 @@
 .topic-6 { --topic: light-dark(#566276, #aebbd0); }
 
 /* The panels on each side of the outline. */
-.panel { display: grid; grid-template-columns: minmax(0, 1fr); align-content: start; gap: 1.1rem; padding: 0.9rem 1rem; outline: none; }
-.panel section { display: grid; grid-template-columns: minmax(0, 1fr); justify-items: start; gap: 0.45rem; }
+.panel {
+  display: grid;
+  grid-template-columns: minmax(0, 1fr);
+  align-content: start;
+  gap: 1.1rem;
+  padding: 0.9rem 1rem;
+  outline: none;
+}
+
+.panel section {
+  display: grid;
+  grid-template-columns: minmax(0, 1fr);
+  justify-items: start;
+  gap: 0.45rem;
+}
+
 .panel :is(h2, h3, p) { margin: 0; }
 .panel h2 { font-size: 1.15rem; }
 
@@ -35,4 +49,9 @@
 
 .parent-matches { max-width: min(22rem, 90vw); }
 
-.wide-dialog { width: min(64rem, 100vw - 1rem); max-width: none; height: min(42rem, 100dvh - 1rem); max-height: none; }
+.wide-dialog {
+  width: min(64rem, 100vw - 1rem);
+  max-width: none;
+  height: min(42rem, 100dvh - 1rem);
+  max-height: none;
+}

@@ -19,7 +19,16 @@ aside { border-left: 1px solid var(--border); background: var(--background); }
 @media (max-width: 56rem) {
   .page { height: auto; min-height: 100dvh; }
   .workspace { display: block; }
-  nav { position: sticky; z-index: 2; top: 0; border-right: 0; border-bottom: 1px solid var(--border); background: var(--background); }
+
+  nav {
+    position: sticky;
+    z-index: 2;
+    top: 0;
+    border-right: 0;
+    border-bottom: 1px solid var(--border);
+    background: var(--background);
+  }
+
   aside { border-left: 0; }
   main:has(+ .has-selection) { padding-bottom: 45dvh; }
 

@@ -8,7 +8,14 @@
 header, footer { display: flex; flex-wrap: wrap; align-items: center; gap: 0.5rem; margin: 0; }
 h2 { flex: 1; margin: 0; }
 small { flex: 1 1 14rem; color: var(--muted-foreground); }
-.sheet { margin: 0; padding: 0; overflow-y: auto; border-radius: var(--radius); background: var(--muted); }
+
+.sheet {
+  margin: 0;
+  padding: 0;
+  overflow-y: auto;
+  border-radius: var(--radius);
+  background: var(--muted);
+}
 
 pre {
   margin: 0;

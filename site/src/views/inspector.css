@@ -19,7 +19,14 @@ h2 { flex: 1; min-width: 0; overflow-wrap: anywhere; }
 .source small { color: var(--muted-foreground); font-weight: 400; }
 .doubtful .source { border: 1px dashed var(--doubt); }
 .extract { font: 0.92rem/1.4 var(--font-words); }
-.candidate .extract { overflow: hidden; color: var(--muted-foreground); text-overflow: ellipsis; white-space: nowrap; }
+
+.candidate .extract {
+  overflow: hidden;
+  color: var(--muted-foreground);
+  text-overflow: ellipsis;
+  white-space: nowrap;
+}
+
 .reason { color: var(--muted-foreground); font-size: 0.85rem; }
 .confirm { border-color: var(--doubt); background: var(--warning-soft); }
 .take-back { justify-self: end; }

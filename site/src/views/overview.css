@@ -24,4 +24,10 @@
 
 .doubts :global(svg) { color: var(--doubt); }
 p { font-size: 0.85rem; }
-.welcome { padding: 0.7rem 0.8rem; border-radius: var(--radius); background: var(--selected); font-size: 0.85rem; }
+
+.welcome {
+  padding: 0.7rem 0.8rem;
+  border-radius: var(--radius);
+  background: var(--selected);
+  font-size: 0.85rem;
+}

@@ -1,9 +1,22 @@
-form { display: grid; grid-template-rows: auto minmax(0, 1fr) auto; gap: 0.9rem; max-width: none; height: 100%; }
+form {
+  display: grid;
+  grid-template-rows: auto minmax(0, 1fr) auto;
+  gap: 0.9rem;
+  max-width: none;
+  height: 100%;
+}
+
 header, footer { display: flex; flex-wrap: wrap; align-items: center; gap: 0.5rem; margin: 0; }
 h2 { flex: 1; margin: 0; white-space: nowrap; }
 footer small { flex: 1; color: var(--muted-foreground); text-align: end; }
 
-.halves { display: grid; grid-template-columns: repeat(2, minmax(0, 1fr)); gap: 1.25rem; min-height: 0; }
+.halves {
+  display: grid;
+  grid-template-columns: repeat(2, minmax(0, 1fr));
+  gap: 1.25rem;
+  min-height: 0;
+}
+
 .entry { display: grid; min-height: 0; padding: 0; border: 0; }
 
 textarea {
@@ -18,10 +31,26 @@ textarea {
 .preview { display: grid; align-content: start; gap: 0.6rem; overflow-y: auto; font-size: 0.88rem; }
 .preview > * { min-width: 0; margin: 0; }
 h3 { font-size: 1rem; }
-ol, ul { display: grid; grid-template-columns: minmax(0, 1fr); gap: 0.45rem; padding: 0; list-style: none; }
+
+ol, ul {
+  display: grid;
+  grid-template-columns: minmax(0, 1fr);
+  gap: 0.45rem;
+  padding: 0;
+  list-style: none;
+}
+
 li { margin: 0; }
 li small { margin-left: 0.5rem; color: var(--muted-foreground); }
-li span { display: block; overflow: hidden; color: var(--muted-foreground); text-overflow: ellipsis; white-space: nowrap; }
+
+li span {
+  display: block;
+  overflow: hidden;
+  color: var(--muted-foreground);
+  text-overflow: ellipsis;
+  white-space: nowrap;
+}
+
 li code { display: block; padding: 0.4rem 0.6rem; white-space: pre-wrap; }
 
 @media (max-width: 56rem) {

@@ -15,7 +15,13 @@
 .post.too-late { opacity: 0.35; }
 .post.aimed { border-color: var(--topic); box-shadow: 0 0 0 3px var(--topic); }
 
-.grip { display: flex; margin: -0.4rem -0.45rem -0.4rem -0.7rem; padding: 0.6rem 0.2rem; color: var(--input); touch-action: none; }
+.grip {
+  display: flex;
+  margin: -0.4rem -0.45rem -0.4rem -0.7rem;
+  padding: 0.6rem 0.2rem;
+  color: var(--input);
+  touch-action: none;
+}
 
 header {
   cursor: grab;
@@ -77,7 +83,13 @@ cite { font: 0.75rem var(--font-sans); }
 .post.brief { padding-block: 0.25rem; }
 .brief header { flex-wrap: nowrap; }
 .brief h3, .brief .reply-link { flex: none; }
-.gist { overflow: hidden; font: 0.95rem var(--font-words); text-overflow: ellipsis; white-space: nowrap; }
+
+.gist {
+  overflow: hidden;
+  font: 0.95rem var(--font-words);
+  text-overflow: ellipsis;
+  white-space: nowrap;
+}
 
 @media (max-width: 56rem) {
   .post { padding-inline: 0.7rem 0.6rem; scroll-margin: 4.5rem 0 50dvh; }

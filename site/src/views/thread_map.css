@@ -14,7 +14,14 @@ li.doubtful::before { border-top: 2px dashed var(--doubt); }
 li.aside::before { border-top: 2px dotted var(--input); }
 
 .scroller { max-height: 30dvh; overflow: auto; }
-.plot { position: relative; min-width: calc(var(--posts) * 30px); margin: 0 0.75rem; transition: height var(--glide); }
+
+.plot {
+  position: relative;
+  min-width: calc(var(--posts) * 30px);
+  margin: 0 0.75rem;
+  transition: height var(--glide);
+}
+
 svg { position: absolute; inset: 0; width: 100%; height: 100%; overflow: visible; }
 
 .lane {
@@ -60,7 +67,12 @@ path.aside { stroke: var(--input); stroke-dasharray: 0.1 4; stroke-linecap: roun
 
 .dot.in-doubt { box-shadow: 0 0 0 1.5px var(--background), 0 0 0 3.5px var(--doubt); }
 .dot:hover, .dot.aimed { scale: 1.2; }
-.dot.selected { box-shadow: 0 0 0 1.5px var(--background), 0 0 0 3.5px var(--foreground); scale: 1.2; }
+
+.dot.selected {
+  box-shadow: 0 0 0 1.5px var(--background), 0 0 0 3.5px var(--foreground);
+  scale: 1.2;
+}
+
 .dot.too-late { opacity: 0.3; }
 
 @media (prefers-reduced-motion: reduce) {

@@ -43,19 +43,51 @@ small { color: var(--muted-foreground); font-size: 0.75rem; font-weight: 400; }
 .new-topic.aimed { border-style: solid; background: var(--selected); }
 
 .suggestion { display: flex; align-items: center; gap: 0.4rem; width: 100%; }
-.suggestion .plain { display: grid; justify-content: start; gap: 0; flex: 1; min-width: 0; padding: 0.15rem 0; text-align: start; }
+
+.suggestion .plain {
+  display: grid;
+  justify-content: start;
+  gap: 0;
+  flex: 1;
+  min-width: 0;
+  padding: 0.15rem 0;
+  text-align: start;
+}
+
 .suggestion .plain:hover strong { text-decoration: underline; }
 
 @media (max-width: 56rem) {
-  .panel, .panel section, .topics { display: flex; flex: none; flex-direction: row; align-items: center; gap: 0.4rem; width: max-content; }
+  .panel, .panel section, .topics {
+    display: flex;
+    flex: none;
+    flex-direction: row;
+    align-items: center;
+    gap: 0.4rem;
+    width: max-content;
+  }
+
   .panel { padding: 0.45rem 0.75rem; }
   .panel h3 { display: none; }
   .topic { max-width: 9rem; padding-block: 0.25rem; }
   strong { overflow: hidden; text-overflow: ellipsis; white-space: nowrap; }
-  .suggestion { width: auto; padding: 0.1rem 0.3rem 0.1rem 0.6rem; border: 1px dashed var(--input); border-radius: var(--radius); }
+
+  .suggestion {
+    width: auto;
+    padding: 0.1rem 0.3rem 0.1rem 0.6rem;
+    border: 1px dashed var(--input);
+    border-radius: var(--radius);
+  }
 
   /* It shows only during a drag, where it's in reach however far the strip has been scrolled. */
   .new-topic { display: none; }
-  .new-topic.ready { position: fixed; inset: auto 0.75rem 5rem auto; display: grid; width: 9rem; background: var(--background); }
+
+  .new-topic.ready {
+    position: fixed;
+    inset: auto 0.75rem 5rem auto;
+    display: grid;
+    width: 9rem;
+    background: var(--background);
+  }
+
   .new-topic.aimed { background: var(--selected); }
 }
