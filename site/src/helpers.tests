@@ -30,3 +30,13 @@ pub fn paste_thread(tab: BrowserTab, text: Str) {
   tab.paste("Posts", text)
   tab.click("Untangle it")
 }
+
+// Each line is "Author: words". The posts are five minutes apart, and there are at most ten.
+pub fn paste_posts(tab: BrowserTab, lines: [Str]) {
+  posts = List.filled_by(lines.size, at => {
+    (author, words) = lines[at].cut_text(": ")
+    "{author} — Jan 6, 2027 1:{10 + 5 * at} pm\n{words else ""}"
+  })
+
+  paste_thread(tab, posts.join("\n\n"))
+}
