@@ -35,7 +35,7 @@ been cut into posts and end before anything is drawn, and they say nothing about
 | Its words are unchanged. | No move or choice drops or edits a post, and a topic's export contains each of its posts byte for byte. | That the words come through pasting, saving and drawing. |
 | A reply is never beneath a later post. | Posts are in order of time, a parent always comes before its reply, and no row of an outline is beneath a later one. Any earlier post is accepted as a parent. | Reading the forum's dates and times. |
 | A chosen parent stays chosen. | A choice is the post's parent. Choosing for one post leaves the others' choices alone, and so do moving, merging, renaming and adding posts. | Undo, reloading, and a second tab. |
-| A unique exact quotation outweighs timing. | If a post has a quotation that just one earlier post is the source of, then the page's guess is a post that it quotes in that way. | Finding the quotations, and deciding whether a post is their source. |
+| A unique exact quotation outweighs timing. | If a post has a quotation that just one earlier post is the source of, then the page's guess is a post that it quotes in that way. Words that just one post wrote, and no post before it had, are traced to that post, whatever later posts quote. | Finding the quotations, cutting them into sentences, and telling which words a post has and which of those it wrote. |
 | No answer is stranded. | A post that moves takes along all that's beneath it, and nothing else. If a reply ends up apart from its parent, or from the only source of an exact quotation, each has a pointer to the other. | Pointers for names and loose quotations, the list of posts that span topics, and writing pointers into the export. |
 
 The guesses from names and timing, the suggested tangents and titles, the map and all the controls
@@ -44,8 +44,16 @@ are only tested. The page tests include a thread of 1,000 posts, which takes abo
 ## What the brief left open
 
 - **Exact** means the same words in the same order, whatever the capitals and punctuation. An
-  ellipsis may skip words. Inside a sentence, a quotation needs two words. A post that only quoted
-  the words itself isn't their source.
+  ellipsis may skip words. Inside a sentence, a quotation needs two words.
+- **Who is the source.** Words that a post has only inside a quotation never make it their source if
+  an earlier post has them too, whether it trimmed them, misquoted them or joined them to someone
+  else's. A post that brings in a bulletin from outside is its source. A misquotation can't be told
+  from a bulletin, so a reply that copies the changed words leads to the post that changed them, and
+  a loose quotation may.
+- **A block that no one post is the source of** counts as one quotation for each of its sentences of
+  three words or more, in order. If none of those is in an earlier post, it's traced loosely. A sentence
+  ends at the end of a line, or at any ".", "?" or "!", even in "Mr." or "7.5". "It's" and "two-hour"
+  are one word each. Words in quotation marks aren't cut up.
 - **The order of clues** is a unique exact quotation, one that several posts share, a loose one, a
   name, and then timing. Of two equal clues the first gives the parent, and the post also answers the
   other. The moderator's choice outranks them all, but an exact quotation keeps its pointer.

@@ -14,7 +14,7 @@ pub fn highlight(source: Reading, reply: Reading) -> List<Span> {
   words = words_of(text)
   if words.is_empty() { return [Span { text, is_marked: false }] }
 
-  quotations = reply.quotations.filter(quotation => source.is_source_of(quotation))
+  quotations = reply.quotations.filter(quotation => source.has(quotation))
   keywords = keywords_of(reply.post.body)
   marks = if quotations.is_empty() {
     words.map(word => keyword_of(word.key) is some(keyword) and keywords.has(keyword))

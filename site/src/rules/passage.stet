@@ -26,27 +26,29 @@ pub fn own_words(body: Str) -> Text {
   passages_of(body).filter_map(it => if it is :own(text) { text } else { none }).join("\n")
 }
 
-// The parts of a text that are in double quotation marks, either straight or curly.
-pub fn in_quotation_marks(text: Str) -> List<Text> {
-  var found = List<Text>()
+// Tells the parts of a text that are in double quotation marks, straight or curly, from the rest.
+pub fn cut_at_quotation_marks(text: Str) -> List<Passage> {
+  var parts = List<Passage>()
   for paragraph in text.split_text("\n\n") {
-    var open: Text? = none, previous: Char = ' '
+    var part = "", is_open = false, previous: Char = ' '
     for c in paragraph.chars {
       // A straight mark straight after a letter or a digit can't open anything. It may mean inches.
-      opens = c == '“' or (c == '"' and open is none and not unicode.is_word_char(previous))
-      if opens {
-        open = ""
-      } else if c is '"' | '”' {
-        if open.take() is some(words) { found.push(words) }
-      } else if edit open is some(words) {
-        words.push_char(c)
+      opens = c == '“' or (c == '"' and not is_open and not unicode.is_word_char(previous))
+      if opens or (is_open and c is '"' | '”') {
+        parts.push(if opens { :own(part) } else { :quoted("", part) })
+        part = ""
+        is_open = opens
+      } else {
+        part.push_char(c)
       }
 
       previous = c
     }
+
+    parts.push(:own(part))
   }
 
-  found
+  parts
 }
 
 data Tagged { before: Str, credit: Str, inside: Str, after: Str }

@@ -25,8 +25,14 @@ test "a tag that's never closed, or a credit with nothing after it, is plain tex
 
 expect own_words("> Open?\nYes.\n> Icy?\nVery.") == "Yes.\nVery."
 
-expect in_quotation_marks(`6" of snow, "bare and wet" or “icy” and "unclosed`)
-  == ["bare and wet", "icy"]
+expect cut_at_quotation_marks(`6" of snow, "bare and wet" or “icy” and "unclosed`) == [
+  :own(`6" of snow, `),
+  :quoted("", "bare and wet"),
+  :own(" or "),
+  :quoted("", "icy"),
+  :own(" and "),
+  :own("unclosed"),
+]
 
 type Part = word(u8) | line | mark | open | close | credit
 

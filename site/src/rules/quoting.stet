@@ -1,14 +1,14 @@
 // Finds the posts that a post's quotations came from.
 import ./clue { Clue }
-import ./reading { Quotation, Reading }
+import ./reading { Quotation, Reading, is_source, sources_of }
 import ./words { keywords_of, phrase_of }
 
 const fewest_loose_keywords = 3
 
-// Whether this post, and no other of these, has the quotation word for word.
+// Whether this post, and no other of these, is a source of the quotation.
 pub spec fn is_only_source(earlier: [Reading], quotation: Quotation, source: Int) -> Bool {
   0 <= source < earlier.size
-    and every at in 0..earlier.size { earlier[at].is_source_of(quotation) == (at == source) }
+    and every at in 0..earlier.size { is_source(earlier, at, quotation) == (at == source) }
 }
 
 pub fn trace_quotation(quotation: Quotation, earlier: [Reading]) -> Clue? {
@@ -26,23 +26,34 @@ pub fn trace_quotation(quotation: Quotation, earlier: [Reading]) -> Clue? {
     }
   }
 
-  source = earlier.find_where(it => it.is_source_of(quotation))
-    else return trace_loosely(quotation, earlier)
-  last = earlier.find_last_where(it => it.is_source_of(quotation))
-  if last != source { return choose_among_sources(quotation, earlier) }
+  sources = sources_of(quotation, earlier)
+  source = sources.find(true) else return trace_loosely(quotation, earlier)
+  if sources.find_last(true) != source { return choose_among_sources(quotation, earlier, sources) }
   Clue { source, basis: :exact, words: quotation.text, is_doubtful: false }
 }
 
+// If one post wrote the words, and no post before it had them, they lead to that post. It doesn't
+// matter what the later posts quote.
+pub proof fn words_lead_to_their_writer(quotation: Quotation, earlier: [Reading], writer: Size) {
+  require writer < earlier.size
+  require every at in 0..earlier.size { earlier[at].wrote(quotation) == (at == writer) }
+  require every at in 0..writer { not earlier[at].has(quotation) }
+
+  claim trace_quotation(quotation, earlier) is some(clue)
+    and clue.source == writer
+    and clue.basis is :exact
+}
+
 // A credit such as "Hank wrote:" may leave just one of the posts. Otherwise the latest is taken.
-fn choose_among_sources(quotation: Quotation, earlier: [Reading]) -> Clue? {
+fn choose_among_sources(quotation: Quotation, earlier: [Reading], sources: [Bool]) -> Clue? {
   credit = phrase_of(quotation.credit)
-  is_credited = earlier.map(
-    it => it.is_source_of(quotation)
+  is_credited = List.filled_by(
+    earlier.size,
+    at => sources[at]
       and not credit.is_blank()
-      and credit.contains(phrase_of(it.post.author))
+      and credit.contains(phrase_of(earlier[at].post.author)),
   )
-  source =
-    is_credited.find_last(true) else (try earlier.find_last_where(it => it.is_source_of(quotation)))
+  source = is_credited.find_last(true) else (try sources.find_last(true))
   Clue {
     source,
     basis: :shared,

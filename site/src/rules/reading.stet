@@ -1,6 +1,6 @@
 // What a post says and what it quotes, in the form in which posts are compared.
 import ./name { Name, name_of }
-import ./passage { in_quotation_marks, own_words, passages_of }
+import ./passage { Passage, cut_at_quotation_marks, own_words, passages_of }
 import ./post { Post }
 import ./words { excerpt, keywords_of, phrase_of, words_of }
 
@@ -11,16 +11,18 @@ pub data Reading {
   post: Post,
   name: Name,
   own_text: Text,
-  // The post's own words, and any that it brought in from outside the thread, such as a bulletin.
+  // The post's own text, and any block that it quotes with words new to the thread, as in a
+  // bulletin.
   phrase: Text,
-  // What it took from earlier posts, inside its own sentences. It isn't the source of these.
-  borrowed: List<Text>,
+  // Just the words that are outside every quotation.
+  unquoted: Text,
   keywords: Set<Text>,
   quotations: List<Quotation>,
 }
 
 // A single word in quotation marks is more often irony than a quotation.
 const fewest_inline_words = 2
+const fewest_sentence_words = 3
 
 const gist_characters = 70
 const omissions = ["[snip]", "…", "...", "\n\n"]
@@ -28,23 +30,60 @@ const omissions = ["[snip]", "…", "...", "\n\n"]
 pub fn read_post(post: Post, earlier: [Reading]) -> Reading {
   claim result.post == post
 
+  passages = passages_of(post.body)
   own_text = own_words(post.body)
-  quotations = quotations_in(post.body)
-  var said = copy own_text, borrowed = List<Text>()
-  for quotation in quotations {
-    is_from_thread = earlier.any(reading => reading.is_source_of(quotation))
-    if quotation.is_inline and is_from_thread { borrowed.push(phrase_of(quotation.text)) }
-    if not quotation.is_inline and not is_from_thread { said.add("\n{quotation.text}") }
+  var quotations = List<Quotation>(), new_blocks = List<Text>()
+  for quotation in quotations_in(passages) {
+    if quotation.is_inline {
+      quotations.push(quotation)
+      continue
+    }
+
+    quotations.append(parts_to_trace(quotation, earlier))
+    if not quotation.is_taken_from(earlier) { new_blocks.push(quotation.text) }
   }
 
-  keywords = keywords_of(said)
-  name = name_of(post.author)
-  Reading { post, name, own_text, phrase: phrase_of(said), borrowed, keywords, quotations }
+  Reading {
+    post,
+    name: name_of(post.author),
+    own_text,
+    phrase: phrase_with(own_text, new_blocks),
+    unquoted: unquoted_phrase(passages),
+    keywords: keywords_of("{own_text}\n{new_blocks.join("\n")}"),
+    quotations,
+  }
 }
 
-// Whether the quotation is in this post word for word, and not as something that it quotes too.
-pub fn Reading.is_source_of(self, quotation: Quotation) -> Bool {
-  quotation.is_in(@phrase) and not @borrowed.any(phrase => quotation.is_in(phrase))
+// A post is the source of words that it wrote. It's the source of words that it only quoted if it
+// brought them into the thread.
+pub spec fn is_source(readings: [Reading], at: Int, quotation: Quotation) -> Bool {
+  readings[at].wrote(quotation)
+    or (readings[at].has(quotation) and not quotation.is_taken_from(readings[..at]))
+}
+
+// For each post, whether it's a source of the quotation.
+pub fn sources_of(quotation: Quotation, readings: [Reading]) -> List<Bool> {
+  claim result.size == readings.size
+  claim every at in 0..readings.size { result[at] == is_source(readings, at, quotation) }
+
+  // Nobody is credited with words that they only quoted, and that an earlier post has.
+  claim every at in 0..readings.size {
+    if result[at] and not readings[at].wrote(quotation) {
+      every before in 0..at { not readings[before].has(quotation) }
+    }
+  }
+
+  first = readings.find_where(it => it.has(quotation)) else return List.filled(readings.size, false)
+  is_brought_in = not quotation.is_taken_from(readings[..first])
+  List.filled_by(readings.size, at => {
+    at >= first and (readings[at].wrote(quotation) or (at == first and is_brought_in))
+  })
+}
+
+pub fn Reading.has(self, quotation: Quotation) -> Bool { quotation.is_in(@phrase) }
+
+pub fn Reading.wrote(self, quotation: Quotation) -> Bool {
+  @has(quotation) and quotation.is_in(@unquoted)
 }
 
 // Enough of the post to know it by.
@@ -63,14 +102,49 @@ pub fn Reading.count_shared(self, keywords: Set<Text>) -> Int {
 
 fn Quotation.is_in(self, phrase: Str) -> Bool { @pieces.all(piece => phrase.contains(piece)) }
 
-fn quotations_in(body: Str) -> List<Quotation> {
+// Whether these posts have all of its words, though it may have been trimmed or put together from
+// several. Short sentences in different posts are more likely to be there by chance.
+fn Quotation.is_taken_from(self, earlier: [Reading]) -> Bool {
+  if earlier.any(post => post.has(self)) { return true }
+  sentences = @sentences()
+  if sentences.any(sentence => sentence.can_stand_alone()) {
+    sentences.all(sentence => earlier.any(post => post.has(sentence)))
+  } else {
+    earlier.any(post => sentences.all(sentence => post.has(sentence)))
+  }
+}
+
+// A block that no one post is the source of may be trimmed, or quote several people.
+fn parts_to_trace(block: Quotation, earlier: [Reading]) -> List<Quotation> {
+  if sources_of(block, earlier).has(true) { return [block] }
+  sentences = block.sentences().filter(sentence => sentence.can_stand_alone())
+  if sentences.any(sentence => earlier.any(post => post.has(sentence))) {
+    sentences
+  } else {
+    [block]
+  }
+}
+
+fn Quotation.sentences(self) -> List<Quotation> {
+  @text.split_in(ascii_set(".?!\n"))
+    .map(sentence => quotation_of(sentence.trim(), @credit, @is_inline))
+    .filter(sentence => not sentence.pieces.is_empty())
+}
+
+// "It's" and "two-hour" are one word each here.
+fn Quotation.can_stand_alone(self) -> Bool {
+  joined = @text.replace("'", "").replace("’", "").replace("-", "")
+  words_of(joined).size >= fewest_sentence_words
+}
+
+fn quotations_in(passages: [Passage]) -> List<Quotation> {
   var quotations = List<Quotation>()
-  for passage in passages_of(body) {
+  for passage in passages {
     match passage {
       // What the quoted post was itself quoting says nothing about whom this one answers.
       :quoted(credit, text) => quotations.push(quotation_of(own_words(text), credit, false))
-      :own(text) => for inline in in_quotation_marks(text) {
-        if words_of(inline).size >= fewest_inline_words {
+      :own(text) => for part in cut_at_quotation_marks(text) {
+        if part is :quoted(_, inline) and is_more_than_irony(inline) {
           quotations.push(quotation_of(inline, "", true))
         }
       }
@@ -79,6 +153,29 @@ fn quotations_in(body: Str) -> List<Quotation> {
 
   quotations.filter(quotation => not quotation.pieces.is_empty())
 }
+
+// A "|" keeps the blocks apart, since no phrase is found across one.
+fn phrase_with(own_text: Str, blocks: [Text]) -> Text {
+  "{phrase_of(own_text)}{blocks.map(block => Text(phrase_of(block).trim_start())).join("| ")}"
+}
+
+// A "|" stands for each quotation that's inside a sentence.
+fn unquoted_phrase(passages: [Passage]) -> Text {
+  var phrase = " "
+  for passage in passages {
+    :own(text) = passage else continue
+    for part in cut_at_quotation_marks(text) {
+      match part {
+        :quoted(_, inline) if is_more_than_irony(inline) => phrase.add("| ")
+        :own(words) | :quoted(_, words) => phrase.add(phrase_of(words).trim_start())
+      }
+    }
+  }
+
+  phrase
+}
+
+fn is_more_than_irony(inline: Str) -> Bool { words_of(inline).size >= fewest_inline_words }
 
 fn quotation_of(text: Str, credit: Str, is_inline: Bool) -> Quotation {
   var stretches: List<Str> = [text]

@@ -30,6 +30,59 @@ test "a post that quoted the words first isn't their source" {
   expect last_guess([ice, first, "Cy: > north tunnel\nWorse."]) == "exact 0"
 }
 
+test "nor is one that trimmed them, however short they are, or misquoted them in a sentence" {
+  (first, quotation) = each(
+    ("> Open? Icy?\nYes.", "> Open? Icy?"),
+    (`"I've got apples on board," you say.`, "> apples on"),
+    ("> So is it steep?\nIn places.", "> apples on … is it steep"),
+  )
+  thread = thread_of(["Ann: Open? Apples on. Icy? Is it steep?", "Bob: {first}", "Cy: {quotation}"])
+  expect not thread.evidence[2].clues.any(
+    clue => clue.source == 1 and clue.basis is :exact | :shared
+  )
+}
+
+test "a post that quotes words and then says them itself is a source too" {
+  first = each("> take it slow\nYes, take it slow.", `"Take it slow." Yes, take it slow.`)
+  expect last_guess([ice, "Bob: {first}", pie, "Cy: > take it slow\nWill do."]) == "shared 1?"
+}
+
+test "a sentence that has a quotation inside it belongs to the post that wrote the sentence" {
+  sentence = `So "the north tunnel" is still there.`
+  expect last_guess([ice, "Bob: {sentence}", pie, "Cy: > {sentence}\nYes."]) == "exact 1"
+}
+
+test "a block's sentences of three words or more are traced one by one, in order" {
+  (block, guess) = each(
+    ("The pie at. Black ice below", "exact 1"),
+    ("Black ice below! The pie at", "exact 0"),
+    ("Who said this? The pie at", "exact 1"),
+    ("The pie\n> Black ice below", "exact 0"),
+    ("It's famous. Black ice below", "exact 0"),
+    ("Black ice. The pie.", "timing 0?"),
+    ("Ice by the tunnel. It's the north end.", "loose 0?"),
+  )
+  expect last_guess([ice, pie, "Di: It's famous.", "Cy: > {block}\nHm."]) == guess
+}
+
+test "two blocks that a post quotes apart aren't read as one" {
+  bob = "Bob: > So, take it slow.\nAnd:\n> The road is shut."
+  expect last_guess([ice, bob, "Cy: > Take it slow. The road is shut.\nOh."]) == "exact 0"
+}
+
+test "a block that one post has whole isn't cut up" {
+  both = "Take it slow. The plows have quit."
+  thread = thread_of([ice, "Bob: {both}", "Cy: > {both}\nWill do."])
+  expect thread.evidence[2].clues.map(clue => clue.basis) == [:exact, :timing]
+}
+
+test "each sentence keeps its block's credit, and may be a misquotation" {
+  block = "[quote=Ann]Take it slow. The famous pie of the summit.[/quote]Yes."
+  thread = thread_of([ice, "Di: Take it slow.", pie, "Cy: {block}"])
+  expect thread.evidence[3].clues[..2].map(clue => "{clue.basis.name} {clue.source}")
+    == ["shared 0", "loose 2"]
+}
+
 test "a quotation of a reply leads to the reply, and not to what that quoted" {
   reply = "Bob: > north tunnel\nSanded by now."
   expect last_guess([ice, reply, pie, "Cy: > > north tunnel\n> Sanded by now.\nGood."]) == "exact 1"
@@ -44,6 +97,17 @@ test "a post that brings in a bulletin is its source" {
   ]) == "exact 1"
 }
 
+test "a bulletin is still new if the thread has some of its words" {
+  (bulletin, quotation) = each(
+    ("Take it slow. Chains required.", "Take it slow. Chains required."),
+    ("Take it slow. Chains required.", "Chains required"),
+    ("The north tunnel is shut until noon.", "north tunnel … until noon"),
+    ("Black ice. Summit diner.", "Black ice. Summit diner."),
+  )
+  expect last_guess([ice, pie, "Di: > {bulletin}\nSays the sign.", "Cy: > {quotation}\nUgh."])
+    == "exact 2"
+}
+
 test "words that two posts have are doubtful, unless the credit says whose they are" {
   also = "Bob: Take it slow, everyone."
   expect last_guess([ice, also, pie, "Cy: > take it slow\nWill do."]) == "shared 1?"
@@ -51,7 +115,9 @@ test "words that two posts have are doubtful, unless the credit says whose they 
 }
 
 test "a misquotation is traced, and is doubtful" {
+  misquotation = "> ice by the tunnel's north side\nThanks."
   expect last_guess([ice, pie, "Cy: > ice by the tunnel's north end\nThanks."]) == "loose 0?"
+  expect last_guess([ice, "Bob: {misquotation}", "Cy: > tunnel ice, up north\nYes."]) == "loose 0?"
 }
 
 test "of two quotations the first is the guess, and a later post is never a source" {
