@@ -23,6 +23,36 @@ test "a line in a post isn't a heading just because it has a time" {
   expect summary(text) == ["#1 Rita: Open?", "#2 Hank: News:\n{line}", "#3 Dan: Thanks."]
 }
 
+test "a zone's name or “(edited)” after a time doesn't hide a post" {
+  (usual, last) = each(
+    ("MST", "MDT"),
+    ("MST", "EDT"),
+    ("MST", "ET"),
+    ("MST", "CET"),
+    ("MST", "AEST"),
+    ("MST", "UTC+1"),
+    ("MST", "(edited)"),
+    ("EDT", "EDT"),
+  )
+  text = """
+    Rita — Mar 7, 2026 9:42 pm {usual}
+    Is the pass open?
+
+    Hank — Mar 7, 2026 9:51 pm {usual}
+    Yes.
+
+    Tuck — Mar 8, 2026 7:05 am {last}
+    Closed now.
+    """
+  expect summary(text) == ["#1 Rita: Is the pass open?", "#2 Hank: Yes.", "#3 Tuck: Closed now."]
+}
+
+test "a long name, or one with punctuation, doesn't hide a post" {
+  names = ["Rita", "Haulin' Oats!", "Got Chains?", "Smith, J.", "Big Dan from the Dalles", "Al"]
+  posts = List.filled_by(6, at => "{names[at]} — Jan 6, 2027 1:{10 + 5 * at} pm\nHello.")
+  expect summary(posts.join("\n\n")) == List.filled_by(6, at => "#{at + 1} {names[at]}: Hello.")
+}
+
 test "a thread with no times keeps its order, even if a post mentions one" {
   expect summary("Rita: Open?\nHank: Yes.\nLeft Boise at 6:15\n[MOD] Dan: Hank said:\nYes.")
     == ["#1 Rita: Open?", "#2 Hank: Yes.\nLeft Boise at 6:15", "#3 [MOD] Dan: Hank said:\nYes."]
