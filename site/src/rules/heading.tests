@@ -1,0 +1,80 @@
+import time
+import ./paste { read_paste }
+
+table Form    | opener: Str  | separator: Str | closer: Str {
+  dash        | ""           | " — "          | ""
+  hyphen      | ""           | " - "          | ""
+  tab         | ""           | "\t"           | ""
+  comma       | ""           | ", "           | ""
+  parentheses | ""           | " ("           | "):"
+  on          | "Posted by " | " on "         | ""
+  space       | ""           | " "            | ""
+  chat        | "["          | "] "           | ":"
+}
+
+table When     | before: Str          | after: Str {
+  named        | "Mar 7, 2026 9"      | " pm"
+  no_year      | "Mar 7, 9"           | " PM"
+  numbered     | "2026-03-07 21"      | ""
+  with_seconds | "7 March 2026 at 21" | ":00"
+}
+
+table NamePart | words: Str {
+  plain        | "Dan"
+  shout        | "Oats!"
+  question     | "Chains?"
+  surname      | "Smith, J."
+  place        | "on Ice"
+  capitals     | "JR"
+}
+
+type Letter = u8 where it < 26
+type Letters = List<Letter> where 2 <= it.size <= 5
+type Zone = unnamed | letters(Letters) | utc(hours: Letter) | gmt(hours: Letter)
+
+data Byline { name: List<NamePart>, zone: Zone, is_edited: Bool } where 1 <= name.size <= 6
+type Bylines = List<Byline> where 1 <= it.size <= 6
+
+fn Byline.author(self) -> Text {
+  unicode.words(@name.map(part => part.words).join(" "))
+    .first_items(6)
+    .join(" ")
+    .trim_suffix(",")
+    .trim_suffix(" on")
+}
+
+fn Byline.ending(self) -> Text {
+  zone: Text = match @zone {
+    :unnamed => ""
+    :letters(letters) => " {letters.map(it => "{Char('A' + it)}").join("")}"
+    :utc(hours) => " UTC+{hours % 15}"
+    :gmt(hours) => " GMT-{(hours % 13).zero_pad(2)}:30"
+  }
+
+  "{if zone is " AM" | " PM" { "" } else { zone }}{if @is_edited { " (edited)" } else { "" }}"
+}
+
+fn heading(form: Form, author: Str, stamp: Str) -> Text {
+  (first, second) = if form is :chat { (stamp, author) } else { (author, stamp) }
+  "{form.opener}{first}{form.separator}{second}{form.closer}"
+}
+
+test "every post that's pasted is a post of its own, with its author, time and words" (
+  when: When,
+  bylines: Bylines,
+) {
+  form = each(Form.all)
+  start = time.parse("2026-03-07T21:10:00Z") else panic("not a time")
+  var text = "", expected = List<(Text, Moment, Text)>()
+  for at, byline in bylines {
+    line = heading(form, byline.author(), "{when.before}:{10 + at}{when.after}{byline.ending()}")
+
+    // A heading that's quoted isn't one.
+    body = "Words {at}.\n\n> {line}\n>{line}"
+    text.add("{line}\n{body}\n\n")
+    expected.push((byline.author(), start + 1m * at, body))
+  }
+
+  expect read_paste(text, start).posts.map(post => (post.author, post.moment, post.body))
+    == expected
+}
