@@ -61,10 +61,18 @@ are only tested. The page tests include a thread of 1,000 posts, which takes abo
   its parent, as a pointer. The opening post stays in the main topic.
 - **Time.** Posts are sorted by their times, and ties keep the order of the paste. A missing day or
   year comes from the post before. 3/4/2027 is in March, unless another date shows that days come
-  first. Time zones' names are ignored. Added posts can't be older than the thread's last.
+  first. Added posts can't be older than the thread's last.
+- **A zone's name** straight after a time of day is ignored, and so is "(edited)" after a time. A zone
+  is two to five capital letters other than AM and PM, or UTC or GMT with an offset. The time is read
+  as written, so posts from different zones may be out of order.
+- **A name** has up to four words, and none of `! ? , : ; " >`. In a one-line heading with both a date
+  and a time of day it may have six, and `! ? ,`. A heading that breaks these rules, or is over 160
+  bytes, stays in the post before it, so check the preview. A line that begins with ">" is never one.
 - **A paste has one layout of heading,** the one that most of its headings have, so that a line such as
-  "Closed - 6:15" stays in its post. A first line with no heading is the title. Signatures and a
-  forum's buttons aren't removed, since they can't be told from the author's words.
+  "Closed - 6:15" stays in its post. If the line has that very layout, it stays only if it lacks a date
+  or a time of day, and no blank line comes before it, though one does before nearly all of three or
+  more headings. A first line with no heading is the title. Signatures and a forum's buttons aren't
+  removed, since they can't be told from the author's words.
 - **Markup.** The outline draws `>` and `[quote]` as quotations. The export leaves a post's own markup as
   it was, and the format applies only to the lines that the page adds.
 - **One thread is kept at a time.** Replies more than eight deep are indented no further.

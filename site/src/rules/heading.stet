@@ -23,8 +23,14 @@ pub data Heading {
 
 const rules = [" — ", " – ", " - ", " · ", " • ", " | ", " » ", "\t"]
 const loose_separators = [", ", " (", " on "]
-const most_words_in_name = 4
-const longest_heading = 120
+const longest_heading = 160
+
+// What a name may look like. A line that has both a date and a time of day is seldom a sentence, so
+// it's given more room.
+table NameRule | most_words: Int | barred_marks: Str {
+  strict       | 4               | ">:;\"?!,"
+  roomy        | 6               | ">:;\""
+}
 
 // A line inside a post can look like a heading, as "Closed - 6:15" does. So only those count that
 // are laid out as most of the others are.
@@ -63,29 +69,51 @@ fn read_heading(lines: [Str], line: Size) -> Heading? {
   text = unicode.trim(lines[line])
   if text.starts_with("[") and read_chat(text, line) is some(heading) { return heading }
   if text.size > longest_heading { return none }
-  if read_inline(text, line, :ruled, rules) is some(heading) { return heading }
-  if read_inline(text, line, :loose, loose_separators) is some(heading) { return heading }
-  if read_bare(text, line) is some(heading) { return heading }
+  if read_ruled(text, line) is some(heading) { return heading }
+
+  // The comma in "Rita Jan 8, 6:12" is part of the time, so a reading that finds the date wins.
+  readings = [read_loose(text, line), read_bare(text, line)].filter_map(it => it)
+  if readings.max_by(it => it.stamp.has_day_and_clock()) is some(heading) { return heading }
   next = unicode.trim(try lines.get(line + 1))
   if next.size > longest_heading { none } else { heading_of(:stacked, line, text, next) }
 }
 
-fn read_inline(text: Str, line: Size, layout: Layout, separators: [Str]) -> Heading? {
-  for separator in separators {
-    (name, some(rest)) = text.cut_text(separator) else continue
-    when = rest.replace(separator, if layout is :ruled { " " } else { separator })
-    if heading_of(layout, line, name, when.trim_suffix(":").trim_suffix(")")) is some(heading) {
-      return heading
-    }
+fn read_ruled(text: Str, line: Size) -> Heading? {
+  for rule in rules {
+    (name, some(rest)) = text.cut_text(rule) else continue
+    heading = heading_of(:ruled, line, name, without_closing_marks(rest.replace(rule, " ")))
+    if heading is not none { return heading }
   }
 
   none
 }
 
+// A name such as "Smith, J." has a separator in it, so each one is tried, from the left.
+fn read_loose(text: Str, line: Size) -> Heading? {
+  for at in 0..text.size {
+    separator = loose_separators.first_where(it => text.bytes[at..].starts_with(it)) else continue
+    when = without_closing_marks(text[at + separator.size..])
+    if heading_of(:loose, line, text[..at], when) is some(heading) { return heading }
+  }
+
+  none
+}
+
+fn without_closing_marks(when: Str) -> Text {
+  without_edit_note(when).trim_suffix(":").trim_suffix(")")
+}
+
+fn without_edit_note(when: Str) -> Text {
+  (time, some(rest)) = when.cut_text("(edited)") else return when
+  if time.is_blank() { when } else { "{time.trim_end()}{rest}" }
+}
+
 fn read_bare(text: Str, line: Size) -> Heading? {
   if not text.has(':') { return none }
   words = unicode.words(text)
-  for size in 1..min(words.size, most_words_in_name + 1) {
+
+  // Three more words may come before the name, as in "#12 Posted by".
+  for size in 1..=min(words.size - 1, NameRule.roomy.most_words + 3) {
     heading = heading_of(:bare, line, words[..size].join(" "), words[size..].join(" "))
     if heading is not none { return heading }
   }
@@ -96,7 +124,9 @@ fn read_bare(text: Str, line: Size) -> Heading? {
 fn read_undated(text: Str, line: Size) -> Heading? {
   (author, some(rest)) = unicode.trim(text).cut(':') else return none
   is_credit = author.ends_with(" wrote") or author.ends_with(" said")
-  if is_credit or not could_be_name(author) or not (rest.is_empty() or rest.starts_with(" ")) {
+  if is_credit
+      or not could_be_name(author, :strict)
+      or not (rest.is_empty() or rest.starts_with(" ")) {
     return none
   }
 
@@ -120,16 +150,19 @@ fn read_chat(text: Str, line: Size) -> Heading? {
 
 fn heading_of(layout: Layout, line: Size, name: Str, when: Str) -> Heading? {
   (author, number_before) = without_number(name)
-  (stamp_text, number_after) = without_number(when)
   plain_author = author.trim_prefix("Posted by ").trim_prefix("Post by ").trim_prefix("by ")
-  if not could_be_name(plain_author) { return none }
+  if not could_be_name(plain_author, :roomy) { return none }
+  (stamp_text, number_after) = without_number(without_edit_note(when))
+  stamp = try read_stamp(stamp_text)
+  has_room = layout is not :stacked and stamp.has_day_and_clock()
+  if not has_room and not could_be_name(plain_author, :strict) { return none }
   Heading {
     layout,
     line,
     number: if number_before is none { number_after } else { number_before },
     author: plain_author,
     stamp_text,
-    stamp: try read_stamp(stamp_text),
+    stamp,
   }
 }
 
@@ -147,11 +180,11 @@ fn without_number(text: Str) -> (Text, Int?) {
   (others.join(" "), number)
 }
 
-fn could_be_name(text: Str) -> Bool {
+fn could_be_name(text: Str, rule: NameRule) -> Bool {
   has_letters = text.char_list().any(c => unicode.is_word_char(c))
-  has_sentence_marks = text.bytes.find_in(ascii_set(">:;?!,\"")) is not none
+  has_sentence_marks = text.bytes.any(c => rule.barred_marks.bytes.has(c))
   has_letters
     and not has_sentence_marks
-    and unicode.words(text).size <= most_words_in_name
+    and unicode.words(text).size <= rule.most_words
     and read_stamp(text) is none
 }

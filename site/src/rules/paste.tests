@@ -18,7 +18,14 @@ test "each layout of heading is read" {
 }
 
 test "a line in a post isn't a heading just because it has a time" {
-  line = each("Closed - 6:15", "Sorry, yesterday", "[06:15] Radio: closed", "> Rita - Jan 8 6:12")
+  line = each(
+    "Closed - 6:15",
+    "Closed - 6:15 MDT",
+    "Sorry, yesterday",
+    "[06:15] Radio: closed",
+    "> Rita - Jan 8 6:12",
+    "Well, I came over on Jan 8 at 6:12",
+  )
   text = "Rita - 6:12\nOpen?\n\nHank - 6:20\nNews:\n{line}\n\nDan - 6:30\nThanks."
   expect summary(text) == ["#1 Rita: Open?", "#2 Hank: News:\n{line}", "#3 Dan: Thanks."]
 }
@@ -51,6 +58,49 @@ test "a long name, or one with punctuation, doesn't hide a post" {
   names = ["Rita", "Haulin' Oats!", "Got Chains?", "Smith, J.", "Big Dan from the Dalles", "Al"]
   posts = List.filled_by(6, at => "{names[at]} — Jan 6, 2027 1:{10 + 5 * at} pm\nHello.")
   expect summary(posts.join("\n\n")) == List.filled_by(6, at => "#{at + 1} {names[at]}: Hello.")
+}
+
+test "a zone's name and “(edited)” are ignored in each layout" {
+  heading = each(
+    "Rita · 6:12 am EDT · (edited) · #4\n",
+    "Rita\nJan 8, 2027 6:12 am EDT (edited)\n",
+    "Rita\n2 hours ago (edited)\n",
+    "[06:12 EDT (edited)] Rita: ",
+    "Rita (6:12 EDT) (edited)\n",
+    "Rita 6:12 AM(edited)\n",
+    "Rita — 2027-01-08T06:12:00Z (edited)\n",
+  )
+  [post] = read_paste("{heading}Open? (edited)", now).posts else panic("not one post")
+  expect post.author == "Rita" and post.body == "Open? (edited)"
+}
+
+test "a post isn't added again just because it's now marked as edited" {
+  known = read_paste("A - 6:12 EDT\nThanks", now).posts
+  expect known[0].stamp == "6:12 EDT"
+  expect read_paste("A - 6:12 EDT (edited)\nThanks", now, known: known).repeats == 1
+}
+
+test "there's room for a long name with a long time" {
+  name = "Christopher Montgomery-Smythe, Interstate Refrigerated Transport Association"
+  text = "{name} — Wednesday, September 16, 2026 at 10:12:30 pm UTC+05:30 (edited)\nHello."
+  expect summary(text) == ["#1 {name}: Hello."]
+  expect summary("#12 Posted by {name} Sep 16, 2026 10:12\nHello.") == ["#12 {name}: Hello."]
+}
+
+test "a longer or punctuated name needs a date and a time of day on its own line" {
+  line = each(
+    "Closed again, sorry! - 6:15",
+    "Shut at the north end - Jan 6",
+    "One two three four five six seven - Jan 6, 2027 6:15",
+    "Note: shut - Jan 6, 2027 6:15",
+    "> Got Chains? - Jan 6, 2027 6:15",
+  )
+  expect summary("Rita - Jan 6, 2027 6:12\nNews.\n\n{line}") == ["#1 Rita: News.\n\n{line}"]
+}
+
+test "the last words of a post aren't a name just because a time comes next" {
+  body = "When did it shut?\nJan 6, 2027 6:15"
+  expect summary("Rita\nJan 6, 2027 6:20\n{body}") == ["#1 Rita: {body}"]
 }
 
 test "a thread with no times keeps its order, even if a post mentions one" {

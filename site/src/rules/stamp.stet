@@ -16,6 +16,12 @@ const fillers = ["at", "on", "posted", "-", "utc", "gmt", "est", "cst", "mst", "
 
 // Returns none unless all of the text is a time, so that a sentence isn't taken for one.
 pub fn read_stamp(text: Str) -> Stamp? {
+  // It's read whole first, since the "JAN" in "6:12 JAN 8" looks like a zone.
+  if read_whole(text) is some(stamp) { return stamp }
+  read_whole(try without_zone(text))
+}
+
+fn read_whole(text: Str) -> Stamp? {
   if time.parse(text.trim()) is some(moment) { return :exact(moment) }
 
   var words = unicode.words(text.lower_ascii().replace(",", " ")).map(word => Text(word))
@@ -28,6 +34,30 @@ pub fn read_stamp(text: Str) -> Stamp? {
 }
 
 pub fn Stamp.has_day_and_clock(self) -> Bool { self is :written(some(_), some(_)) | :exact(_) }
+
+// Takes out the zone's name that follows a time of day. It's none if there isn't one.
+fn without_zone(text: Str) -> Text? {
+  var words = unicode.words(text.replace(",", " ")).map(word => Text(word))
+  at = end_of_clock(words, try words.find_where(word => word.has(':')))
+  if not is_zone(try words.get(at)) { return none }
+  is_offset_apart = words[at] is "UTC" | "GMT"
+    and words.get(at + 1) is some(next)
+    and has_offset("{words[at]}{next}")
+  words.remove_range(at, if is_offset_apart { at + 2 } else { at + 1 })
+  words.join(" ")
+}
+
+fn is_zone(word: Str) -> Bool {
+  is_name = 2 <= word.size <= 5 and word.bytes.all(c => c is 'A'..='Z')
+  (is_name and word is not "AM" | "PM") or has_offset(word)
+}
+
+// Such as "UTC+1", "GMT-0700" or "UTC+05:30".
+fn has_offset(zone: Str) -> Bool {
+  ["UTC+", "UTC-", "UTC−", "GMT+", "GMT-", "GMT−"].any(
+    prefix => zone.strip_prefix(prefix)?.replace(":", "").parse_digits(10) is not none
+  )
+}
 
 fn is_filler(word: Str) -> Bool {
   fillers.has(word) or weekdays.any(name => abbreviates(word, name))
@@ -63,10 +93,15 @@ table length_of(unit: Str) -> Duration? {
 // Removes a time of day from the words, with the "am" or "pm" that follows it.
 fn take_clock(edit words: List<Text>) -> Int? {
   at = try words.find_where(word => word.has(':'))
-  end = if words.get(at + 1) is some("am" | "pm" | "a.m." | "p.m.") { at + 2 } else { at + 1 }
+  end = end_of_clock(words, at)
   clock = try read_clock(words[at..end].join("").replace(".", ""))
   words.remove_range(at, end)
   clock
+}
+
+fn end_of_clock(words: [Text], at: Int) -> Int {
+  next = words.get(at + 1)?.lower_ascii()
+  if next is some("am" | "pm" | "a.m." | "p.m.") { at + 2 } else { at + 1 }
 }
 
 fn read_clock(text: Str) -> Int? {

@@ -18,6 +18,25 @@ test "twelve in the morning is midnight" {
   expect read_stamp("12:05 pm") == :written(none, at(12, 5))
 }
 
+test "a zone's name after a time of day is ignored, and the time is read as written" {
+  zone = each("ET", "MDT", "ACWST", "est", "UTC+1", "GMT-0700", "UTC+05:30", "UTC −3")
+  expect read_stamp("Jan 8, 2027 6:12 pm {zone}") == :written(:dated(2027, 1, 8), at(18, 12))
+  expect read_stamp("18:12 {zone}, 8 Jan 2027") == :written(:dated(2027, 1, 8), at(18, 12))
+  expect read_stamp("6:12PM {zone}") == :written(none, at(18, 12))
+}
+
+test "capitals after a time that mean something else aren't a zone" {
+  expect read_stamp("6:12 PM") == :written(none, at(18, 12))
+  expect read_stamp("6:12 PM JAN 8") == :written(:dated(none, 1, 8), at(18, 12))
+  expect read_stamp("6:12 TODAY") == :written(:days_ago(0), at(6, 12))
+}
+
+test "nothing else is taken for a zone" {
+  ending = each("Z", "CLOSED", "Mdt", "mdt", "PM", "AM", "UTC+", "CET+1", "MDT +1", "NO WAY")
+  expect read_stamp("18:12 {ending}") is none
+  expect read_stamp(each("MDT 18:12", "Jan 8 MDT")) is none
+}
+
 test "other text isn't a time" {
   text = each("", "Monday", "25:00", "13:00 pm", "3:1", "closed at 6:12", "May", "13/13/2027")
   expect read_stamp(text) is none
