@@ -60,3 +60,23 @@ test "two short questions that are quoted together lead to the post that asked t
 test "the sample's bulletin belongs to the post that brought it in" {
   expect link(open_tab("/"), 21) == "to #20 · quotes it"
 }
+
+test "an answer straight after a quotation from the screen is the writer's own" {
+  answer = "Cables are legal too, my company issues nothing else and they work fine."
+  words = "Hank said:\nBe ready to hang iron.\n{answer}"
+  tab = open_tab("/")
+  paste_posts(tab, [
+    "Rita: Is the pass open?",
+    "Hank: Be ready to hang iron.",
+    "Tuck: Anybody know a good diner?",
+    "Dan: {words}",
+  ])
+  expect tab.texts(card(4, "blockquote p")) == ["Be ready to hang iron."]
+  expect tab.texts(card(4, ".words > p")) == [answer]
+  expect link(tab, 4) == "to #2 · quotes it"
+  select(tab, 4)
+  expect tab.texts(css(".parent mark")) == ["Be ready to hang iron"]
+  tab.click("Export")
+  tab.click("Copy this topic")
+  expect (tab.copied() else "").contains("\n{words}\n")
+}
