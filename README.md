@@ -54,6 +54,12 @@ are only tested. The page tests include a thread of 1,000 posts, which takes abo
   three words or more, in order. If none of those is in an earlier post, it's traced loosely. A sentence
   ends at the end of a line, or at any ".", "?" or "!", even in "Mr." or "7.5". "It's" and "two-hour"
   are one word each. Words in quotation marks aren't cut up.
+- **A quotation copied from the screen** follows a line such as "Hank said:", with no ">" marks. If no
+  "Click to expand" ends it, and its first line is word for word in an earlier post, it ends before the
+  first line that isn't in that post. Otherwise it's the whole paragraph. Of several such posts, one by
+  the author whose whole name is credited comes first, and then the one with the most lines. So a
+  misquoted first line takes the answer into the quotation, and so does an answer such as "Yes." that
+  the post has too. A later line that's misquoted is taken for the start of the answer.
 - **The order of clues** is a unique exact quotation, one that several posts share, a loose one, a
   name, and then timing. Of two equal clues the first gives the parent, and the post also answers the
   other. The moderator's choice outranks them all, but an exact quotation keeps its pointer.

@@ -1,5 +1,5 @@
 // Picks out the words in an earlier post that tie a reply to it.
-import ./passage { passages_of }
+import ./passage { Passage }
 import ./reading { Quotation, Reading }
 import ./words { Word, keyword_of, keywords_of, words_of }
 
@@ -10,7 +10,7 @@ const words_shown = 40
 
 // An extract of the source. What the reply quotes is marked, or else the keywords that they share.
 pub fn highlight(source: Reading, reply: Reading) -> List<Span> {
-  text = running_text(source.post.body)
+  text = running_text(source.passages)
   words = words_of(text)
   if words.is_empty() { return [Span { text, is_marked: false }] }
 
@@ -26,13 +26,13 @@ pub fn highlight(source: Reading, reply: Reading) -> List<Span> {
 }
 
 // The post without its markup, and with its quotations in quotation marks.
-fn running_text(body: Str) -> Text {
-  passages = passages_of(body).map(passage => match passage {
+fn running_text(passages: [Passage]) -> Text {
+  texts = passages.map(passage => match passage {
     :own(text) => text
     :quoted(_, text) => "“{text}”"
   })
 
-  passages.join(" ")
+  texts.join(" ")
 }
 
 fn mark_quotations(words: [Word], quotations: [Quotation]) -> List<Bool> {

@@ -12,6 +12,11 @@ expect marked("Slow, black ice. Black night.", "> slow black ice\nNight!")
 expect marked("The chains are (very) old.", "Which chain is the one?")
   == "The [chains] are (very) old."
 
+test "an answer after a quotation from the screen is outside the extract's quotation marks" {
+  readings = thread_of(["Ann: Icy.", "Bob: Ann said:\nIcy.\nNot now.", "Cy: Oh."]).readings
+  expect highlight(readings[1], readings[2]) == [Span { text: "“Icy.” Not now.", is_marked: false }]
+}
+
 expect marked("👍", "Yes.") == "👍"
 
 expect marked("{"a ".repeat(50)}ice{" b".repeat(50)}", "> ice")

@@ -1,5 +1,6 @@
 // Tells a post's own words from those that it quotes.
 import unicode
+import ./reading { Reading, count_copied_lines }
 
 // `credit` is what introduces a quotation, such as "Hank wrote:". It may be empty.
 pub type Passage = own(Text) | quoted(credit: Text, text: Text)
@@ -9,21 +10,22 @@ const closing_tag = "[/quote]"
 // Some forums end a quotation with this when it's copied from the screen.
 const expander = "Click to expand"
 
-// A quotation inside another is left in that one's text.
-pub fn passages_of(body: Str) -> List<Passage> {
+// A quotation inside another is left in that one's text. The earlier posts show where one ends if
+// nothing else does.
+pub fn passages_of(body: Str, earlier: [Reading]) -> List<Passage> {
   var passages = List<Passage>(), rest = body
   while find_tagged(rest) is some(tagged) {
-    passages.append(read_lines(tagged.before.lines()))
+    passages.append(read_lines(tagged.before.lines(), earlier))
     passages.push(:quoted(tagged.credit, tagged.inside.trim()))
     rest = tagged.after
   }
 
-  passages.append(read_lines(rest.lines()))
+  passages.append(read_lines(rest.lines(), earlier))
   passages
 }
 
-pub fn own_words(body: Str) -> Text {
-  passages_of(body).filter_map(it => if it is :own(text) { text } else { none }).join("\n")
+pub fn own_words(passages: [Passage]) -> Text {
+  passages.filter_map(it => if it is :own(text) { text } else { none }).join("\n")
 }
 
 // Tells the parts of a text that are in double quotation marks, straight or curly, from the rest.
@@ -79,10 +81,10 @@ fn find_tagged(text: Str) -> Tagged? {
   none
 }
 
-fn read_lines(lines: [Str]) -> List<Passage> {
+fn read_lines(lines: [Str], earlier: [Reading]) -> List<Passage> {
   var passages = List<Passage>(), own_start = 0, at = 0
   while at < lines.size {
-    (quotation, size) = read_quotation(lines[at..]) else {
+    (quotation, size) = read_quotation(lines[at..], earlier) else {
       at += 1
       continue
     }
@@ -103,7 +105,7 @@ fn add_own(edit passages: List<Passage>, lines: [Str]) {
 }
 
 // Reads the quotation that the lines begin with, and counts the lines that it takes.
-fn read_quotation(lines: [Str]) -> (Passage, Int)? {
+fn read_quotation(lines: [Str], earlier: [Reading]) -> (Passage, Int)? {
   credit = if is_credit(lines[0]) { lines[0].trim() } else { "" }
   start = if credit.is_empty() { 0 } else { try lines[1..].find_where(it => not it.is_blank()) + 1 }
   rest = lines[start..]
@@ -113,10 +115,20 @@ fn read_quotation(lines: [Str]) -> (Passage, Int)? {
     return (:quoted(credit, text), start + size)
   }
 
-  // A quotation that was copied from the screen has lost its marks, and is the next paragraph.
+  // A quotation that was copied from the screen has lost its marks.
   if credit.is_empty() { return none }
-  size = rest.find_where(line => line.is_blank() or line.starts_with(expander)) else rest.size
+  size = size_of_unmarked(credit, rest, earlier)
   (:quoted(credit, rest[..size].join("\n")), start + size)
+}
+
+// It's the next paragraph, unless an earlier post shows that the answer begins sooner.
+fn size_of_unmarked(credit: Str, lines: [Str], earlier: [Reading]) -> Int {
+  size = lines.find_where(line => line.is_blank() or line.starts_with(expander)) else lines.size
+  is_at_expander = lines.get(size) is some(next) and next.starts_with(expander)
+
+  // After a second credit, the expander ends the second quotation.
+  if is_at_expander and not lines[..size].any(is_credit) { return size }
+  count_copied_lines(credit, lines[..size], earlier) else size
 }
 
 fn is_marked(line: Str) -> Bool { line.trim_start().starts_with(">") }

@@ -1,29 +1,62 @@
+import ./helpers { thread_of }
 import ./words { phrase_of }
 
 test "marked lines are a quotation, with the line that credits them" {
-  expect passages_of("Well.\nHank wrote:\n\n> Two feet\n>of snow\n\nNo way.")
+  expect passages_of("Well.\nHank wrote:\n\n> Two feet\n>of snow\n\nNo way.", [])
     == [:own("Well."), :quoted("Hank wrote:", "Two feet\nof snow"), :own("No way.")]
 }
 
 test "a quotation inside another stays in its text" {
-  expect passages_of("> > Open?\n> Yes.\nGood.") == [:quoted("", "> Open?\nYes."), :own("Good.")]
-  expect passages_of(`[QUOTE="Hank"][quote]Open?[/quote]Yes.[/QUOTE]Good.`)
+  expect passages_of("> > Open?\n> Yes.\nGood.", [])
+    == [:quoted("", "> Open?\nYes."), :own("Good.")]
+  expect passages_of(`[QUOTE="Hank"][quote]Open?[/quote]Yes.[/QUOTE]Good.`, [])
     == [:quoted("Hank", "[quote]Open?[/quote]Yes."), :own("Good.")]
 }
 
 test "a quotation that was copied from the screen ends with its paragraph" {
-  expect passages_of("Hank said:\nTwo feet\n\nNo way.")
+  expect passages_of("Hank said:\nTwo feet\n\nNo way.", [])
     == [:quoted("Hank said:", "Two feet"), :own("No way.")]
-  expect passages_of("Hank said:\nTwo feet\nClick to expand...\nNo way.")[0]
+  expect passages_of("Hank said:\nTwo feet\nClick to expand...\nNo way.", [])[0]
     == :quoted("Hank said:", "Two feet")
+}
+
+const earlier_posts = [
+  "Rita: Is it open? Take it slow.\nGood luck.",
+  "Hank: > Is it open?\nTake it slow. Two feet of snow.\n:)\nHang iron.",
+  "Tuck: Take it slow. Agreed.",
+]
+
+test "it ends sooner, at the first line that isn't in the post that has its first line" {
+  (credit, quotation, answer) = each(
+    ("Hank said:", "Two feet of snow.\nHANG IRON", "No way.\nHang iron."),
+    ("Hank said:", "Two feet of snow.", "Good luck."),
+    ("Hank said:", "Take it slow.", "Agreed."),
+    ("Hank said:", "Is it open?\nTwo feet", "No way."),
+    ("Hank said:", "Two feet\n:)\n...\nHang iron.", ":("),
+    ("Somebody said:", "Take it slow.\nTwo feet", "No way."),
+  )
+  expect passages_of("{credit}\n{quotation}\n{answer}", thread_of(earlier_posts).readings)
+    == [:quoted(credit, quotation), :own(answer)]
+}
+
+test "it doesn't if its first line is in no post, or if something else ends it" {
+  (words, quotation) = each(
+    ("Three feet\nHang iron.\nNo way.", "Three feet\nHang iron.\nNo way."),
+    ("...\nThree feet", "...\nThree feet"),
+    ("Two feet\nor so\nClick to expand...\nNo way.", "Two feet\nor so"),
+    ("> Two feet\n> or so\nNo way.", "Two feet\nor so"),
+    ("Two feet\n\nHang iron.", "Two feet"),
+  )
+  expect passages_of("Hank said:\n{words}", thread_of(earlier_posts).readings)[0]
+    == :quoted("Hank said:", quotation)
 }
 
 test "a tag that's never closed, or a credit with nothing after it, is plain text" {
   body = each("[quote]Open?", "Yes [/quote]", "Hank wrote:")
-  expect passages_of(body) == [:own(body)]
+  expect passages_of(body, []) == [:own(body)]
 }
 
-expect own_words("> Open?\nYes.\n> Icy?\nVery.") == "Yes.\nVery."
+expect own_words(passages_of("> Open?\nYes.\n> Icy?\nVery.", [])) == "Yes.\nVery."
 
 expect cut_at_quotation_marks(`6" of snow, "bare and wet" or “icy” and "unclosed`) == [
   :own(`6" of snow, `),
@@ -47,7 +80,7 @@ test "every word of a post is in a passage, in order" (parts: List<Part>) {
       :credit => "\nHank wrote:\n"
     })
     .join("")
-  shown = passages_of(body)
+  shown = passages_of(body, thread_of(["Hank: é0 é1 é2"]).readings)
     .map(passage => match passage {
       :own(text) => text
       :quoted(credit, text) => "{credit} {text}"

@@ -1,7 +1,7 @@
 // Finds the posts that a post's quotations came from.
 import ./clue { Clue }
 import ./reading { Quotation, Reading, is_source, sources_of }
-import ./words { keywords_of, phrase_of }
+import ./words { keywords_of }
 
 const fewest_loose_keywords = 3
 
@@ -46,13 +46,8 @@ pub proof fn words_lead_to_their_writer(quotation: Quotation, earlier: [Reading]
 
 // A credit such as "Hank wrote:" may leave just one of the posts. Otherwise the latest is taken.
 fn choose_among_sources(quotation: Quotation, earlier: [Reading], sources: [Bool]) -> Clue? {
-  credit = phrase_of(quotation.credit)
-  is_credited = List.filled_by(
-    earlier.size,
-    at => sources[at]
-      and not credit.is_blank()
-      and credit.contains(phrase_of(earlier[at].post.author)),
-  )
+  is_credited =
+    List.filled_by(earlier.size, at => sources[at] and earlier[at].is_credited_by(quotation.credit))
   source = is_credited.find_last(true) else (try sources.find_last(true))
   Clue {
     source,

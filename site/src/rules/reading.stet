@@ -10,12 +10,15 @@ pub data Quotation { text: Text, credit: Text, pieces: List<Text>, is_inline: Bo
 pub data Reading {
   post: Post,
   name: Name,
+  passages: List<Passage>,
   own_text: Text,
   // The post's own text, and any block that it quotes with words new to the thread, as in a
   // bulletin.
   phrase: Text,
   // Just the words that are outside every quotation.
   unquoted: Text,
+  // Every word, as a copy from the screen would have them.
+  all_words: Text,
   keywords: Set<Text>,
   quotations: List<Quotation>,
 }
@@ -30,10 +33,10 @@ const omissions = ["[snip]", "…", "...", "\n\n"]
 pub fn read_post(post: Post, earlier: [Reading]) -> Reading {
   claim result.post == post
 
-  passages = passages_of(post.body)
-  own_text = own_words(post.body)
+  passages = passages_of(post.body, earlier)
+  own_text = own_words(passages)
   var quotations = List<Quotation>(), new_blocks = List<Text>()
-  for quotation in quotations_in(passages) {
+  for quotation in quotations_in(passages, earlier) {
     if quotation.is_inline {
       quotations.push(quotation)
       continue
@@ -50,6 +53,8 @@ pub fn read_post(post: Post, earlier: [Reading]) -> Reading {
     phrase: phrase_with(own_text, new_blocks),
     unquoted: unquoted_phrase(passages),
     keywords: keywords_of("{own_text}\n{new_blocks.join("\n")}"),
+    all_words: phrase_of(post.body),
+    passages,
     quotations,
   }
 }
@@ -84,6 +89,40 @@ pub fn Reading.has(self, quotation: Quotation) -> Bool { quotation.is_in(@phrase
 
 pub fn Reading.wrote(self, quotation: Quotation) -> Bool {
   @has(quotation) and quotation.is_in(@unquoted)
+}
+
+// Whether a credit such as "Hank wrote:" has the author's whole name.
+pub fn Reading.is_credited_by(self, credit: Str) -> Bool {
+  not credit.is_blank() and phrase_of(credit).contains(phrase_of(@post.author))
+}
+
+// How many of the lines, from the first on, are word for word in one earlier post. It's none if the
+// first isn't in any. Of several posts, those that the credit names come first, and then the one
+// that has the most lines.
+pub fn count_copied_lines(credit: Str, lines: [Str], earlier: [Reading]) -> Size? {
+  first = quotation_of(try lines.first(), credit, false)
+  if first.pieces.is_empty() { return none }
+  var posts = List<Size>()
+  for at, post in earlier {
+    if post.has_line(first) { posts.push(at) }
+  }
+
+  if posts.is_empty() { return none }
+  credited = posts.filter(at => earlier[at].is_credited_by(credit))
+  if not credited.is_empty() { posts = credited }
+  for count in 1..lines.size {
+    line = quotation_of(lines[count].trim(), credit, false)
+    posts.retain(at => earlier[at].has_line(line))
+    if posts.is_empty() { return count }
+  }
+
+  lines.size
+}
+
+// A line with no words, such as ":)", has to be there as it is, unless it's an ellipsis.
+fn Reading.has_line(self, line: Quotation) -> Bool {
+  if not line.pieces.is_empty() { return line.is_in(@all_words) }
+  omissions.has(line.text) or @post.body.contains(line.text)
 }
 
 // Enough of the post to know it by.
@@ -137,12 +176,13 @@ fn Quotation.can_stand_alone(self) -> Bool {
   words_of(joined).size >= fewest_sentence_words
 }
 
-fn quotations_in(passages: [Passage]) -> List<Quotation> {
+fn quotations_in(passages: [Passage], earlier: [Reading]) -> List<Quotation> {
   var quotations = List<Quotation>()
   for passage in passages {
     match passage {
       // What the quoted post was itself quoting says nothing about whom this one answers.
-      :quoted(credit, text) => quotations.push(quotation_of(own_words(text), credit, false))
+      :quoted(credit, text) =>
+        quotations.push(quotation_of(own_words(passages_of(text, earlier)), credit, false))
       :own(text) => for part in cut_at_quotation_marks(text) {
         if part is :quoted(_, inline) and is_more_than_irony(inline) {
           quotations.push(quotation_of(inline, "", true))

@@ -88,6 +88,13 @@ test "a quotation of a reply leads to the reply, and not to what that quoted" {
   expect last_guess([ice, reply, pie, "Cy: > > north tunnel\n> Sanded by now.\nGood."]) == "exact 1"
 }
 
+test "an answer after a quotation from the screen can be quoted, and can name someone" {
+  reply = "Cy: Ann said:\nBlack ice below\nSanded by now, Bob."
+  quotation = each("> Sanded by now", "> Ann said:\n> Black ice below\n> Sanded by now, Bob.")
+  expect last_guess([ice, pie, reply, "Di: {quotation}\nGood."]) == "exact 2"
+  expect thread_of([ice, pie, reply]).evidence[2].clues.any(clue => clue.basis is :named)
+}
+
 test "a post that brings in a bulletin is its source" {
   expect last_guess([
     ice,

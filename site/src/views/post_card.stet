@@ -5,7 +5,7 @@ import ../carry
 import ../desk
 import ../rules/drop { Target }
 import ../rules/link { link_of }
-import ../rules/passage { passages_of }
+import ../rules/passage { Passage }
 import ../rules/pointer { pointers_of }
 import ./post_notes { OtherSources, Pointers }
 
@@ -68,7 +68,7 @@ view Contents(at: Size) {
   live pointers = pointers_of(desk.board, at)
 
   <Pointers pointers={@pointers.filter(it => it.direction is :back)}/>
-  <Words body={desk.board.post(at).body}/>
+  <Words passages={desk.board.thread.readings[at].passages}/>
   <OtherSources at={at}/>
   <Pointers pointers={@pointers.filter(it => it.direction is :onward)}/>
 }
@@ -97,11 +97,9 @@ view LinkBadge(at: Size) {
   </span>
 }
 
-view Words(body: Str) {
-  live passages = passages_of(body)
-
+view Words(passages: [Passage]) {
   <div class="words">
-    for place, passage in @passages key place {
+    for place, passage in passages key place {
       match passage {
         :own(text) => <p>{text}</p>
         :quoted(credit, text) => <blockquote>
