@@ -81,7 +81,8 @@ are only tested. The page tests include a thread of 1,000 posts, which takes abo
   removed, since they can't be told from the author's words.
 - **Markup.** The outline draws `>` and `[quote]` as quotations. The export leaves a post's own markup as
   it was, and the format applies only to the lines that the page adds.
-- **One thread is kept at a time.** Replies more than eight deep are indented no further.
+- **One thread is kept at a time,** with its posts, topics and choices. Its guesses are made afresh when
+  it's opened, but its posts aren't cut again. Replies more than eight deep are indented no further.
 
 ## Stet's parts
 

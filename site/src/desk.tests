@@ -32,6 +32,31 @@ test "another tab's shorter thread replaces this one, with its selection" {
     and first.is_visible("No doubtful links")
 }
 
+// When this was saved, #3 and #4 were guessed to answer #2, and Tuck's heading wasn't recognized.
+const older_save = [
+  `{"posts":[`,
+  `{"number":1,"author":"Rita","stamp":"1:10 pm","moment":"2027-01-06T13:10:00.000Z",`,
+  `"body":"How bad is the grade? I have apples on. Is there any parking at the summit?"},`,
+  `{"number":2,"author":"Hank","stamp":"1:15 pm","moment":"2027-01-06T13:15:00.000Z",`,
+  `"body":"> How bad is the grade? Is there any parking at the summit?\nSeven percent, and no."},`,
+  `{"number":3,"author":"Dan","stamp":"1:20 pm","moment":"2027-01-06T13:20:00.000Z",`,
+  `"body":"> Is there any parking at the summit?\nTwo spots."},`,
+  `{"number":4,"author":"Al","stamp":"1:25 pm","moment":"2027-01-06T13:25:00.000Z",`,
+  `"body":"> How bad is the grade?\nSteep.\nTuck — 1:30 pm MDT\nClosed now."}],`,
+  `"choices":["inferred","inferred","inferred",{"beneath":1}],`,
+  `"homes":[0,0,1,0],"titles":["The pass","Parking"]}`,
+].join("")
+
+test "a save keeps its posts, topics and choices, even where the guesses have changed" {
+  tab = open_blank_tab()
+  tab.store(:local, "untangle", older_save)
+  tab.visit("/")
+  expect helpers.topics(tab) == ["The pass 3 posts", "Parking 1 post"]
+  expect helpers.shape(tab) == "1 -2 --4" and link(tab, 4) == "to #2 · your choice"
+  expect tab.texts(helpers.card(4, ".words > p")) == ["Steep. Tuck — 1:30 pm MDT Closed now."]
+  expect tab.texts(helpers.card(1, ".pointer")) == ["Answered by #3 Dan in Parking: Two spots."]
+}
+
 test "a damaged save is reported, and the sample opens" {
   tab = open_blank_tab()
   tab.store(:local, "untangle", `{"posts": 7}`)
