@@ -79,9 +79,10 @@ pub fn sources_of(quotation: Quotation, readings: [Reading]) -> List<Bool> {
   }
 
   first = readings.find_where(it => it.has(quotation)) else return List.filled(readings.size, false)
-  is_brought_in = not quotation.is_taken_from(readings[..first])
   List.filled_by(readings.size, at => {
-    at >= first and (readings[at].wrote(quotation) or (at == first and is_brought_in))
+    at >= first
+      and (readings[at].wrote(quotation)
+        or (at == first and not quotation.is_taken_from(readings[..at])))
   })
 }
 
