@@ -35,7 +35,7 @@ been cut into posts and end before anything is drawn, and they say nothing about
 | Its words are unchanged. | No move or choice drops or edits a post, and a topic's export contains each of its posts byte for byte. | That the words come through pasting, saving and drawing. |
 | A reply is never beneath a later post. | Posts are in order of time, a parent always comes before its reply, and no row of an outline is beneath a later one. Any earlier post is accepted as a parent. | Reading the forum's dates and times. |
 | A chosen parent stays chosen. | A choice is the post's parent. Choosing for one post leaves the others' choices alone, and so do moving, merging, renaming and adding posts. | Undo, reloading, and a second tab. |
-| A unique exact quotation outweighs timing. | If a post has a quotation that just one earlier post is the source of, then the page's guess is a post that it quotes in that way. Words that just one post wrote, and no post before it had, are traced to that post, whatever later posts quote. | Finding the quotations, cutting them into sentences, and telling which words a post has and which of those it wrote. |
+| A unique exact quotation outweighs timing. | If a post has a quotation that just one earlier post is the source of, then the page's guess is a post that it quotes in that way. Words that just one post wrote, and no post before it had, are traced to that post, whatever later posts quote. | Finding the quotations and where they end, cutting them into sentences, and telling which words a post has and which of those it wrote. |
 | No answer is stranded. | A post that moves takes along all that's beneath it, and nothing else. If a reply ends up apart from its parent, or from the only source of an exact quotation, each has a pointer to the other. | Pointers for names and loose quotations, the list of posts that span topics, and writing pointers into the export. |
 
 The guesses from names and timing, the suggested tangents and titles, the map and all the controls
@@ -48,8 +48,8 @@ are only tested. The page tests include a thread of 1,000 posts, which takes abo
 - **Who is the source.** Words that a post has only inside a quotation never make it their source if
   an earlier post has them too, whether it trimmed them, misquoted them or joined them to someone
   else's. A post that brings in a bulletin from outside is its source. A misquotation can't be told
-  from a bulletin, so a reply that copies the changed words leads to the post that changed them, and
-  a loose quotation may.
+  from a bulletin, so a reply that quotes the changed words leads to the post that changed them, and
+  so does a loose quotation that's closer to that post than to the original.
 - **A block that no one post is the source of** counts as one quotation for each of its sentences of
   three words or more, in order. If none of those is in an earlier post, it's traced loosely. A sentence
   ends at the end of a line, or at any ".", "?" or "!", even in "Mr." or "7.5". "It's" and "two-hour"
@@ -75,9 +75,10 @@ are only tested. The page tests include a thread of 1,000 posts, which takes abo
   and a time of day it may have six, and `! ? ,`. A heading that breaks these rules, or is over 160
   bytes, stays in the post before it, so check the preview. A line that begins with ">" is never one.
 - **A paste has one layout of heading,** the one that most of its headings have, so that a line such as
-  "Closed - 6:15" stays in its post. If the line has that very layout, it stays only if it lacks a date
-  or a time of day, and no blank line comes before it, though one does before nearly all of three or
-  more headings. A first line with no heading is the title. Signatures and a forum's buttons aren't
+  "Closed - 6:15" stays in its post. Dashes, bars and the like all count as one layout, and a line in
+  the headings' own layout can't always be told from them. It does start a post if it has both a date
+  and a time of day, if it follows a blank line, or if too few of the headings follow one, as in a paste
+  of two posts. A first line with no heading is the title. Signatures and a forum's buttons aren't
   removed, since they can't be told from the author's words.
 - **Markup.** The outline draws `>` and `[quote]` as quotations. The export leaves a post's own markup as
   it was, and the format applies only to the lines that the page adds.
