@@ -230,6 +230,9 @@ pub fn Board.lift_out(edit self, root: Size, title: Str) -> Size {
 }
 
 pub fn Board.refusal_to_lift(self, root: Size) -> Refusal? {
+  require root < @size()
+  claim never panics
+
   if root == 0 { return :opening_post }
   if @branch_size(root) == @count_in(@homes[root]) { :whole_topic } else { none }
 }

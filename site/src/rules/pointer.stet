@@ -72,6 +72,9 @@ pub fn pointers_of(board: Board, at: Size) -> List<Pointer> {
 }
 
 fn pointer_to(board: Board, at: Size, other: Size) -> Pointer? {
+  require at < board.size(), other < board.size()
+  claim never panics
+
   if board.homes[other] == board.homes[at] { return none }
   if other < at and is_answer(board, at, other) { return Pointer { direction: :back, to: other } }
   if other > at and is_answer(board, other, at) { return Pointer { direction: :onward, to: other } }

@@ -63,7 +63,13 @@ pub fn read_post(post: Post, earlier: [Reading]) -> Reading {
 // brought them into the thread.
 pub spec fn is_source(readings: [Reading], at: Int, quotation: Quotation) -> Bool {
   readings[at].wrote(quotation)
-    or (readings[at].has(quotation) and not quotation.is_taken_from(readings[..at]))
+    or (readings[at].has(quotation) and is_new_to(readings[..at], quotation))
+}
+
+// `is_taken_from` builds lists, so it could run out of memory. Thread's claim rests on this, and
+// without `returns`, every claim about a thread or a board would have to assume that it doesn't.
+spec fn is_new_to(earlier: [Reading], quotation: Quotation) -> Bool {
+  quotation.is_taken_from(earlier) returns _ and not quotation.is_taken_from(earlier)
 }
 
 // For each post, whether it's a source of the quotation.
@@ -145,6 +151,9 @@ fn Quotation.is_in(self, phrase: Str) -> Bool { @pieces.all(piece => phrase.cont
 // Whether these posts have all of its words, though it may have been trimmed or put together from
 // several. Short sentences in different posts are more likely to be there by chance.
 fn Quotation.is_taken_from(self, earlier: [Reading]) -> Bool {
+  claim never panics
+  claim terminates
+
   if earlier.any(post => post.has(self)) { return true }
   sentences = @sentences()
   if sentences.any(sentence => sentence.can_stand_alone()) {
