@@ -25,6 +25,10 @@ pub type Board {
   claim every method except [choose, reparent, place_beneath] { @choices.starts_with(old @choices) }
   // No post is ever dropped or edited.
   claim every method { @thread.posts().starts_with((old @thread).posts()) }
+  // Only adding posts changes the thread, and so the guesses.
+  claim every method except [add, add_all] { identical(@thread, old @thread) }
+  // Only renaming a topic changes its title.
+  claim every method except [rename] { @titles.starts_with(old @titles) }
 
 pub fn fits(posts: Size, choices: [Choice], homes: [Size], topics: Size) -> Bool {
   choices.size == posts
@@ -58,7 +62,12 @@ pub fn Board.restore(
   Board { thread: Frozen.of(thread), choices, homes, titles }
 }
 
-pub fn Board.size(self) -> Size { @homes.size }
+pub fn Board.size(self) -> Size {
+  claim result == @thread.readings.size
+
+  @homes.size
+}
+
 pub fn Board.positions(self) -> List<Size> { List.filled_by(@size(), at => Size(at)) }
 pub fn Board.post(self, at: Size) -> read Post { @thread.readings[at].post }
 
@@ -119,6 +128,10 @@ pub fn Board.branch(self, root: Size) -> List<Bool> {
     result[at] == (at == root or (@above(at) is some(up) and result[up]))
   }
 
+  claim every at in 0..@size() {
+    if result[at] { at >= root and @homes[at] == @homes[root] }
+  }
+
   var branch = List<Bool>()
   for at in 0..@size() {
     branch.push(at == root or (@above(at) is some(up) and branch[up]))
@@ -133,6 +146,7 @@ pub fn Board.branch_size(self, root: Size) -> Size { @branch(root).count(is_in =
 pub fn Board.add(edit self, post: Post) {
   claim if succeeds { @thread.posts() == (old @thread).posts() + [post] }
   claim @homes.starts_with(old @homes)
+  claim if succeeds { has_joined(self, old @size()) }
 
   @thread.edit_value(thread => thread.add(post))
   guess = @thread.evidence[@homes.size].guess
@@ -142,8 +156,16 @@ pub fn Board.add(edit self, post: Post) {
 
 pub fn Board.add_all(edit self, posts: [Post]) {
   claim if succeeds { @thread.posts() == (old @thread).posts() + posts }
+  claim @homes.starts_with(old @homes)
 
   for post in posts { @add(post) }
+}
+
+// The post has no chosen parent, and is shown beneath its guess.
+spec fn has_joined(board: Board, at: Size) -> Bool {
+  at < board.size()
+    and board.choices[at] is :inferred
+    and board.above(at) == board.thread.evidence[at].guess?.source
 }
 
 // Records whom a post answers, and leaves it in its topic.
@@ -181,7 +203,19 @@ pub fn Board.reparent(edit self, at: Size, choice: Choice) {
   require at < @size()
   claim fails == (choice is :beneath(parent) and parent >= at)
   claim if fails { identical(self, old self) } else { has_chosen(old self, self, at, choice) }
-  claim if succeeds { has_moved(old self, self, at, @homes[at]) }
+  claim if succeeds {
+    spec topic = if old @above(at) is not none and @parent(at) is some(parent) {
+      (old @homes)[parent]
+    } else {
+      (old @homes)[at]
+    }
+
+    has_moved(old self, self, at, topic)
+  }
+
+  // Correcting a link never parts a post from its parent, and never moves an earlier post.
+  claim if old @above(at) is not none { @above(at) == @parent(at) }
+  claim @homes[..at] == (old @homes)[..at]
 
   is_nested = @above(at) is not none
   @choose(at, choice)
@@ -200,6 +234,7 @@ pub fn Board.move_branch(edit self, root: Size, topic: Size) {
   claim fails == (root == 0 and topic != main_topic)
   claim if fails { identical(self, old self) } else { has_moved(old self, self, root, topic) }
   claim @choices == old @choices and @titles == old @titles
+  claim @homes[..root] == (old @homes)[..root]
 
   if root == 0 and topic != main_topic { fail Refusal.opening_post }
   branch = @branch(root)
@@ -232,9 +267,35 @@ pub fn Board.lift_out(edit self, root: Size, title: Str) -> Size {
 pub fn Board.refusal_to_lift(self, root: Size) -> Refusal? {
   require root < @size()
   claim never panics
+  claim (result == :opening_post) == (root == 0)
+
+  // Any other post can be lifted out, if that leaves a post behind.
+  claim if root > 0 {
+    (result is none)
+      == any at in 0..@size() { @homes[at] == @homes[root] and not @branch(root)[at] }
+  }
 
   if root == 0 { return :opening_post }
+  proof fills_topic(@branch(root), @homes, @homes[root])
   if @branch_size(root) == @count_in(@homes[root]) { :whole_topic } else { none }
+}
+
+// A part of a topic that's as large as the topic is all of it.
+proof fn fills_topic(part: [Bool], homes: [Size], topic: Size) {
+  require part.size == homes.size
+  require every at in 0..part.size {
+    if part[at] { homes[at] == topic }
+  }
+
+  claim part.count(is_in => is_in) <= homes.count(home => home == topic)
+  claim (part.count(is_in => is_in) == homes.count(home => home == topic))
+    == every at in 0..part.size {
+      if homes[at] == topic { part[at] }
+    }
+
+  if part.size > 0 {
+    fills_topic(part[..part.size - 1], homes[..homes.size - 1], topic)
+  }
 }
 
 // Puts all of a topic's posts in another.
@@ -249,5 +310,10 @@ pub fn Board.merge(edit self, topic: Size, into: Size) {
 
 // A blank title is ignored.
 pub fn Board.rename(edit self, topic: Size, title: Str) {
+  require topic < @titles.size
+  claim @homes == old @homes
+  claim @titles
+    == if title.is_blank() { old @titles } else { (old @titles).with_item_at(topic, title.trim()) }
+
   if not title.is_blank() { @titles[topic] = title.trim() }
 }

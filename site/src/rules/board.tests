@@ -41,6 +41,16 @@ test "a nested post follows its new parent, and a tangent's first post doesn't" 
   expect board.homes == [0, 0, 1, 0, 1, 1]
 }
 
+test "a post that's given back to the page's guess follows it, and one that's detached stays" {
+  var board = example()
+  _ = board.lift_out(3, "Parking")
+  board.place_beneath(4, 3)
+  var detached = copy board
+  detached.reparent(4, :unattached)
+  board.reparent(4, :inferred)
+  expect detached.homes == [0, 0, 0, 1, 1, 0] and board.homes == [0, 0, 0, 1, 0, 0]
+}
+
 test "a choice outlasts moves and new posts, until it's taken back" {
   var board = example()
   board.place_beneath(5, 3)
