@@ -43,6 +43,9 @@ fn mentions_in(reading: Reading, earlier: [Reading]) -> List<Mention> {
   speakers = one_for_each_author(earlier)
   var mentions = List<Mention>(), at = 0
   while at < words.size {
+    invariant 0 <= at
+    decreases words.size - at
+
     (author, size) = whole_name_at(text, words[at..], speakers)
       else (short_name_at(text, words[at], speakers, earlier), 1)
     if author is some(named)
@@ -64,6 +67,8 @@ data Speaker { author: Str, whole: [Text], parts: [Text] }
 
 // Longer names come first, so that "Dan Webb" isn't taken for "Dan".
 fn one_for_each_author(earlier: [Reading]) -> List<Speaker> {
+  claim every speaker in result { speaker.whole.size > 0 }
+
   var seen = Set<Text>(), speakers = List<Speaker>()
   for it in earlier {
     if seen.has(it.post.author) or it.name.whole.is_empty() { continue }
@@ -77,6 +82,10 @@ fn one_for_each_author(earlier: [Reading]) -> List<Speaker> {
 
 // Gives the author whose whole name the words begin with, and how many words that takes.
 fn whole_name_at(text: Str, words: [Word], speakers: [Speaker]) -> (Text?, Int)? {
+  require words.size > 0
+  proved require every speaker in speakers { speaker.whole.size > 0 }
+  claim if result is some((_, size)) { 0 < size <= words.size }
+
   first = words[0]
   for speaker in speakers {
     size = speaker.whole.size

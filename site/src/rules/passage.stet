@@ -57,9 +57,16 @@ data Tagged { before: Str, credit: Str, inside: Str, after: Str }
 
 // Finds the first "[quote=Name]…[/quote]". One that's never closed is left as plain text.
 fn find_tagged(text: Str) -> Tagged? {
+  claim never panics
+  claim if result is some(tagged) { tagged.after.size < text.size }
+
   lower = text.lower_ascii()
   var depth = 0, start = 0
   for at, byte in lower.bytes {
+    invariant 0 <= depth <= at
+    invariant if depth > 0 { 0 <= start < at and appears_at(lower, "[quote", start) }
+
+    prove byte == text[at].lower_ascii()
     if byte != '[' { continue }
     if ["[quote]", "[quote=", "[quote "].any(tag => lower[at..].starts_with(tag)) {
       if depth == 0 { start = at }
@@ -67,6 +74,16 @@ fn find_tagged(text: Str) -> Tagged? {
     } else if depth > 0 and lower[at..].starts_with(closing_tag) {
       depth -= 1
       if depth > 0 { continue }
+      prove lower[start + 1] == 'q'
+        and lower[start + 2] == 'u'
+        and lower[start + 3] == 'o'
+        and lower[start + 4] == 't'
+        and lower[start + 5] == 'e'
+      prove start + 6 <= at
+      proof utf8_match(lower, "[quote", start)
+      prove appears_at(lower, closing_tag, at)
+      proof utf8_match(lower, closing_tag, at)
+      prove every place in 0..=text.size { text.is_boundary(place) == lower.is_boundary(place) }
       (tag, inside) = text[start + "[quote".size..at].cut(']')
       credit = tag.trim_chars(ascii_set("=\" "))
       return Tagged {

@@ -32,6 +32,8 @@ const omissions = ["[snip]", "…", "...", "\n\n"]
 
 pub fn read_post(post: Post, earlier: [Reading]) -> Reading {
   claim result.post == post
+  claim never panics
+  claim terminates
 
   passages = passages_of(post.body, earlier)
   own_text = own_words(passages)

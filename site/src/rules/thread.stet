@@ -66,6 +66,8 @@ pub fn Thread.add(edit self, post: Post) {
 }
 
 fn weigh(reading: Reading, earlier: [Reading]) -> Evidence {
+  claim never panics
+  claim terminates
   claim points_back(result, earlier.size)
   claim follows_quotations(result, reading, earlier)
 

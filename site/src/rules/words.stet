@@ -8,6 +8,14 @@ const common_word_list: Str = embed "common_words.txt"
 const common_words: List<Text> = common_word_list.words().list().map(word => Text(word)).sorted()
 
 pub fn words_of(text: Str) -> List<Word> {
+  claim every word in result {
+    word.start < word.end <= text.size and word.is_whole_in(text)
+  }
+
+  claim every later in 0..result.size {
+    every earlier in 0..later { result[earlier].end <= result[later].start }
+  }
+
   var words = List<Word>(), rest = text, can_grow = false
   while rest.next_char() is some(c) {
     end = text.size - rest.size
@@ -25,6 +33,11 @@ pub fn words_of(text: Str) -> List<Word> {
   }
 
   words
+}
+
+// Whether cutting the word out splits no character.
+pub spec fn Word.is_whole_in(self, text: Str) -> Bool {
+  text.is_boundary(@start) and text.is_boundary(@end)
 }
 
 // Chinese and Japanese have no spaces, so a quotation may begin at any character.
