@@ -55,7 +55,10 @@ pub fn Board.restore(
 ) -> Board? {
   claim (result is not none) == fits(thread.readings.size, choices, homes, titles.size)
   claim if result is some(board) {
-    board.thread.posts() == thread.posts() and board.choices == choices and board.homes == homes
+    board.thread.posts() == thread.posts()
+      and board.choices == choices
+      and board.homes == homes
+      and board.titles == titles
   }
 
   if not fits(thread.size(), choices, homes, titles.size) { return none }

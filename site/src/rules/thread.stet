@@ -23,6 +23,26 @@ pub type Thread { pub readonly readings: List<Reading>, pub readonly evidence: L
   claim every at in 0..@readings.size {
     follows_quotations(@evidence[at], @readings[at], @readings[..at])
   }
+  claim every at in 0..@readings.size {
+    is_worked_out(@evidence[at], @readings[at], @readings[..at])
+  }
+
+// All that's known about a post comes from the post itself and those before it.
+spec fn is_worked_out(evidence: Evidence, reading: Reading, earlier: [Reading]) -> Bool {
+  read_post(reading.post, earlier) returns _
+    and weigh(reading, earlier) returns _
+    and (if read_post(reading.post, earlier) returns again { identical(again, reading) })
+    and (if weigh(reading, earlier) returns again { identical(again, evidence) })
+}
+
+// So the guesses needn't be saved.
+pub proof fn posts_decide_guesses(first: Thread, second: Thread, count: Size) {
+  require first.posts() == second.posts(), count <= first.size()
+  claim identical(first.readings[..count], second.readings[..count])
+  claim identical(first.evidence[..count], second.evidence[..count])
+
+  if count > 0 { posts_decide_guesses(first, second, count - 1) }
+}
 
 spec fn points_back(evidence: Evidence, at: Int) -> Bool {
   (every clue in evidence.clues { clue.source < at })
