@@ -13,6 +13,8 @@ pub fn outline_of(board: Board, topic: Size) -> List<Row> {
 
   claim is_nested(board, result)
   claim is_never_beneath_later(result)
+  claim is_oldest_first(board, result)
+  claim never panics
 
   var rows = List<Row>()
   for at in 0..board.size() {
@@ -24,6 +26,8 @@ pub fn outline_of(board: Board, topic: Size) -> List<Row> {
 
     invariant is_nested(board, rows)
     invariant is_never_beneath_later(rows)
+    invariant is_oldest_first(board, rows)
+    invariant every row in rows { row.depth <= row.at }
 
     if board.homes[at] != topic { continue }
     parent = board.above(at) else {
@@ -75,6 +79,17 @@ spec fn is_never_beneath_later(rows: [Row]) -> Bool {
   every lower in 0..rows.size {
     every upper in 0..lower {
       if is_beneath(rows, upper, lower) { rows[upper].at < rows[lower].at }
+    }
+  }
+}
+
+// Replies to one post are in order of time, and so are the posts that head a topic's branches.
+spec fn is_oldest_first(board: Board, rows: [Row]) -> Bool {
+  every lower in 0..rows.size {
+    every upper in 0..lower {
+      if board.above(rows[upper].at) == board.above(rows[lower].at) {
+        rows[upper].at < rows[lower].at
+      }
     }
   }
 }

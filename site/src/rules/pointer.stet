@@ -15,11 +15,30 @@ pub data Pointer { direction: Direction, key to: Size }
 pub fn is_answer(board: Board, reply: Size, source: Size) -> Bool {
   require reply < board.size()
   claim if result { source < reply }
+  claim if board.parent(reply) == source { result }
+
+  // Timing alone never makes a post the answer to any but its parent.
+  claim if result and board.parent(reply) != source {
+    any clue in board.thread.evidence[reply].clues {
+      clue.source == source and clue.basis is not :timing
+    }
+  }
+
+  // A name or a quotation counts until the moderator overrules it, and an exact one even then.
+  claim every clue in board.thread.evidence[reply].clues {
+    if clue.source == source and clue.basis is not :timing {
+      result or (clue.basis is not :exact and is_overruled(board, reply, source))
+    }
+  }
 
   board.parent(reply) == source
     or board.thread.evidence[reply].clues.any(
       clue => clue.source == source and still_counts(board, reply, clue)
     )
+}
+
+spec fn is_overruled(board: Board, reply: Size, source: Size) -> Bool {
+  board.choices[reply] is not :inferred and board.thread.evidence[reply].guess?.source == source
 }
 
 // A guess that the moderator has overruled no longer counts. An exact quotation isn't a guess.
@@ -34,9 +53,19 @@ fn still_counts(board: Board, reply: Size, clue: Clue) -> Bool {
 
 // The posts that this one answers, with its parent first.
 pub fn answered_by(board: Board, reply: Size) -> List<Size> {
+  require reply < board.size()
+  claim every source: Size { result.has(source) == is_answer(board, reply, source) }
+
   var sources = List<Size>()
   if board.parent(reply) is some(parent) { sources.push(parent) }
-  for clue in board.thread.evidence[reply].clues {
+  clues = board.thread.evidence[reply].clues
+  for done, clue in clues {
+    invariant every source: Size {
+      sources.has(source)
+        == (board.parent(reply) == source
+          or clues[..done].any(it => it.source == source and still_counts(board, reply, it)))
+    }
+
     if still_counts(board, reply, clue) { _ = sources.push_unique(clue.source) }
   }
 
@@ -45,12 +74,40 @@ pub fn answered_by(board: Board, reply: Size) -> List<Size> {
 
 // The topics of the posts that this one answers. With two or more, it's a bridge between them.
 pub fn topics_answered(board: Board, reply: Size) -> List<Size> {
+  require reply < board.size()
+  claim every topic: Size {
+    result.has(topic) == any source in 0..reply {
+      is_answer(board, reply, source) and board.homes[source] == topic
+    }
+  }
+
+  claim every later in 0..result.size { not result[..later].has(result[later]) }
+
   var topics = List<Size>()
-  for source in answered_by(board, reply) { _ = topics.push_unique(board.homes[source]) }
+  sources = answered_by(board, reply)
+  for done, source in sources {
+    invariant every topic: Size {
+      topics.has(topic) == sources[..done].any(it => board.homes[it] == topic)
+    }
+
+    _ = topics.push_unique(board.homes[source])
+  }
+
   topics
 }
 
-pub fn is_bridge(board: Board, reply: Size) -> Bool { topics_answered(board, reply).size >= 2 }
+pub fn is_bridge(board: Board, reply: Size) -> Bool {
+  require reply < board.size()
+  claim result == any first in 0..reply {
+    any second in 0..reply {
+      is_answer(board, reply, first)
+        and is_answer(board, reply, second)
+        and board.homes[first] != board.homes[second]
+    }
+  }
+
+  topics_answered(board, reply).size >= 2
+}
 
 // They're in order of time, so those that lead back come first.
 pub fn pointers_of(board: Board, at: Size) -> List<Pointer> {
@@ -63,6 +120,9 @@ pub fn pointers_of(board: Board, at: Size) -> List<Pointer> {
     if pointer_to(board, at, other) is some(pointer) { result.has(pointer) }
   }
 
+  claim every later in 1..result.size { result[later - 1].to < result[later].to }
+  claim never panics
+
   var pointers = List<Pointer>()
   for other in 0..board.size() {
     if pointer_to(board, at, other) is some(pointer) { pointers.push(pointer) }
@@ -74,6 +134,12 @@ pub fn pointers_of(board: Board, at: Size) -> List<Pointer> {
 fn pointer_to(board: Board, at: Size, other: Size) -> Pointer? {
   require at < board.size(), other < board.size()
   claim never panics
+  claim (result is not none)
+    == (board.homes[other] != board.homes[at]
+      and (is_answer(board, at, other) or is_answer(board, other, at)))
+  claim if result is some(pointer) {
+    pointer.to == other and (pointer.direction is :back) == (other < at)
+  }
 
   if board.homes[other] == board.homes[at] { return none }
   if other < at and is_answer(board, at, other) { return Pointer { direction: :back, to: other } }
