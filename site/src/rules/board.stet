@@ -72,7 +72,13 @@ pub fn Board.size(self) -> Size {
 }
 
 pub fn Board.positions(self) -> List<Size> { List.filled_by(@size(), at => Size(at)) }
-pub fn Board.post(self, at: Size) -> read Post { @thread.readings[at].post }
+
+pub fn Board.post(self, at: Size) -> read Post {
+  require at < @size()
+  claim result == @thread.posts()[at]
+
+  @thread.readings[at].post
+}
 
 pub fn Board.parent(self, at: Size) -> Size? {
   require at < @size()

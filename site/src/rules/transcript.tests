@@ -63,3 +63,50 @@ test "each post is written once, whatever has been done" (steps: List<Step>, for
   lines = all_transcripts(board, format).lines()
   for at in 0..board.size() { expect lines.count(line => line == "word{at}") == 1 }
 }
+
+// What a reader is told by a line that the page adds, or else the line itself.
+fn meaning_of(line: Str) -> Text {
+  (lead, some(rest)) = line.cut_last('#') else return line
+  if lead.contains("Answers") { return "back to {rest.cut(' ').0}" }
+  if lead.contains("Answered by") { return "on to {rest.cut(' ').0}" }
+  author = line.cut('#').1?.cut(' ').0 else ""
+  "post {author}{if lead.contains("replying to") { " under {rest.cut(' ').0}" } else { "" }}"
+}
+
+// In these boards, a post answers its parent and each post whose word it quotes.
+fn needs_pointer(board: Board, reply: Size, source: Size) -> Bool {
+  is_quoted = board.post(reply).body.lines().has("> word{source}")
+  board.homes[reply] != board.homes[source] and (is_quoted or board.parent(reply) == source)
+}
+
+fn expected_beneath(board: Board, topic: Size, above: Size?) -> List<Text> {
+  var lines = List<Text>()
+  for at in board.positions().filter(at => board.homes[at] == topic and board.above(at) == above) {
+    under = if board.parent(at) is some(parent) { " under {parent + 1}" } else { "" }
+    lines.push("post {at + 1}{under}")
+    for source in 0..at {
+      if needs_pointer(board, at, source) { lines.push("back to {source + 1}") }
+    }
+
+    for line in board.post(at).body.lines() { lines.push(line) }
+    for reply in at + 1..board.size() {
+      if needs_pointer(board, reply, at) { lines.push("on to {reply + 1}") }
+    }
+
+    lines.append(expected_beneath(board, topic, at))
+  }
+
+  lines
+}
+
+test "an export reads back as its topic's posts, in order, each between its pointers" (
+  steps: List<Step>,
+) {
+  board = board_after(steps)
+  format = each(Format.all)
+  for topic in board.topics() {
+    (_, posts) = transcript_of(board, topic, format).cut_text("\n\n")
+    lines = (posts else "").lines().filter(line => not line.is_empty())
+    expect lines.map(meaning_of) == expected_beneath(board, topic, none)
+  }
+}
