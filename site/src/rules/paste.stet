@@ -25,15 +25,21 @@ pub fn read_paste(text: Str, now: Moment, known: [Post] = []) -> Paste {
   first = headings.first() else return Paste {}
   (title, unsigned) = split_title(lines[..first.line])
 
-  all = cut_sections(lines, headings)
-  var sections = all.filter(section => not known.any(post => section.repeats(post)))
-  if is_newest_first(sections.map(it => it.heading.stamp), now) { sections.reverse() }
+  var all = cut_sections(lines, headings)
+  if is_newest_first(all.map(it => it.heading.stamp), now) { all.reverse() }
+  sections = without_repeats(all, known)
 
-  var posts = posts_of(sections, now, known.last()?.moment)
-  is_known = known.any(post => post.body == unsigned)
-  if not unsigned.is_empty() and not is_known { add_unsigned(edit posts, unsigned, known) }
+  var posts = posts_of(sections, now, known.last()?.moment), repeats = all.size - sections.size
+  if not unsigned.is_empty() {
+    if known.any(post => post.body == unsigned) {
+      repeats += 1
+    } else {
+      add_unsigned(edit posts, unsigned, known)
+    }
+  }
+
   renumber(edit posts, known)
-  Paste { title, posts, repeats: all.size - sections.size }
+  Paste { title, posts, repeats }
 }
 
 pub fn Paste.problem(self, known: [Post]) -> Problem? {
@@ -62,6 +68,18 @@ fn body_of(lines: [Str]) -> Text {
   first = lines.find_where(line => not line.is_blank()) else return ""
   last = lines.find_last_where(line => not line.is_blank()) else first
   lines[first..=last].join("\n")
+}
+
+// People repeat themselves, so each of the thread's posts accounts for just one section.
+fn without_repeats(sections: [Section], known: [Post]) -> List<Section> {
+  var fresh = List<Section>()
+  for at, section in sections {
+    is_repeat = known.first_where(post => section.repeats(post)) is some(post)
+      and sections[..at].count(it => it.repeats(post)) < known.count(it => section.repeats(it))
+    if not is_repeat { fresh.push(section) }
+  }
+
+  fresh
 }
 
 fn Section.repeats(self, post: Post) -> Bool {

@@ -138,6 +138,30 @@ test "a later paste leaves out the posts that the thread has, and carries on its
   expect more.posts[0].moment - known[0].moment == 20m
 }
 
+test "a new post isn't left out because its author has said the same thing before" {
+  (before, again) = each(
+    ("Rita: Yes.\nHank: Sure?", "Rita: Yes."),
+    ("Rita - 6:12\nYes.\nHank - 6:12\nSure?", "Rita - 6:12\nYes."),
+  )
+  more = read_paste("{before}\n{again}", now, known: read_paste(before, now).posts)
+  expect more.posts.map(post => "{post.label()}: {post.body}") == ["#3 Rita: Yes."]
+  expect more.repeats == 2
+}
+
+test "posts that are added from a newest-first page are put in order, however few are new" {
+  before = "[9:04] D: d\n[9:03] C: c\n[9:02] B: b\n[9:01] A: a"
+  known = read_paste(before, now).posts
+  more = read_paste("[9:06] F: f\n[9:05] E: e\n{before}", now, known: known)
+  expect more.posts.map(post => (post.body, post.moment - known[0].moment))
+    == [("e", 4m), ("f", 5m)]
+}
+
+test "words before the first heading are counted if they're left out as a repeat" {
+  known = read_paste("Rita - 6:10\nOpen?", now).posts
+  more = read_paste("Kettle Pass\nOpen?\nHank - 6:20\nYes.", now, known: known)
+  expect more.posts.map(post => post.body) == ["Yes."] and more.repeats == 1
+}
+
 test "text with no headings has no posts" {
   expect read_paste(each("", "Just a sentence.\nAnd another."), now).posts.is_empty()
 }
@@ -151,4 +175,19 @@ test "whatever a post says comes through unchanged" (middles: List<Text>) {
 
 test "no text makes the reader panic" (text: Text) {
   _ = read_paste("{text}\nA - 7:00\n{text}", now)
+}
+
+type Speaker = rita | hank
+type Remark = yes | no
+
+test "pasting a thread again as it grows gives the posts that one paste would" (
+  remarks: List<(Speaker, Remark)>,
+  cut: u8,
+) {
+  // With so few words and one time, many of the posts are alike.
+  posts = remarks.map(((speaker, remark)) => "{speaker.name} - 6:12\n{remark.name}")
+  known = read_paste(posts[..cut % (posts.size + 1)].join("\n"), now).posts
+  more = read_paste(posts.join("\n"), now, known: known)
+  expect known + more.posts == read_paste(posts.join("\n"), now).posts
+  expect more.repeats == known.size
 }
