@@ -35,22 +35,31 @@ table NameRule | most_words: Int | barred_marks: Str {
 // A line inside a post can look like a heading, as "Closed - 6:15" does. So only those count that
 // are laid out as most of the others are.
 pub fn find_headings(lines: [Str]) -> List<Heading> {
+  claim are_apart(result, lines.size)
+
   var found = List<Heading>()
   for line in 0..lines.size {
+    invariant are_apart(found, lines.size)
+    invariant every heading in found { heading.line < line }
+
     is_used = found.last() is some(last) and last.end() > line
     if not is_used and read_heading(lines, line) is some(heading) { found.push(heading) }
   }
 
   // A time is a much surer sign of a heading than a colon is, unless there are hardly any times.
   undated = List.filled_by(lines.size, line => read_undated(lines[line], line)).filter_map(it => it)
+  prove are_apart(undated, lines.size)
   if undated.size >= 2
       and found.all(it => it.layout is :loose | :bare)
       and found.size * 2 < undated.size {
     found = undated
   }
 
+  prove are_apart(found, lines.size)
+
   usual = Layout.all.max_by(layout => found.count(it => it.layout == layout)) else return []
   found.retain(it => it.layout == usual)
+  prove are_apart(found, lines.size)
   if found.count(it => it.follows_gap(lines)) * 2 > found.size + 1 {
     found.retain(it => it.follows_gap(lines) or it.line == 1 or it.stamp.has_day_and_clock())
   }
@@ -58,14 +67,26 @@ pub fn find_headings(lines: [Str]) -> List<Heading> {
   found
 }
 
+// The headings are in order and within the text, and no two share a line.
+pub spec fn are_apart(headings: [Heading], line_count: Int) -> Bool {
+  (every heading in headings { heading.end() <= line_count }) and every later in 0..headings.size {
+    every earlier in 0..later { headings[earlier].end() <= headings[later].line }
+  }
+}
+
 // The line after the heading.
 pub fn Heading.end(self) -> Int {
+  claim result == @line + 1 or (@layout is :stacked and result == @line + 2)
+
   @line + (if @layout is :stacked { 2 } else { 1 })
 }
 
 fn Heading.follows_gap(self, lines: [Str]) -> Bool { @line == 0 or lines[@line - 1].is_blank() }
 
 fn read_heading(lines: [Str], line: Size) -> Heading? {
+  require line < lines.size
+  claim if result is some(heading) { heading.line == line and heading.end() <= lines.size }
+
   text = unicode.trim(lines[line])
   if text.starts_with("[") and read_chat(text, line) is some(heading) { return heading }
   if text.size > longest_heading { return none }
@@ -122,6 +143,8 @@ fn read_bare(text: Str, line: Size) -> Heading? {
 }
 
 fn read_undated(text: Str, line: Size) -> Heading? {
+  claim if result is some(heading) { heading.line == line and heading.layout is :undated }
+
   (author, some(rest)) = unicode.trim(text).cut(':') else return none
   is_credit = author.ends_with(" wrote") or author.ends_with(" said")
   if is_credit
@@ -149,6 +172,8 @@ fn read_chat(text: Str, line: Size) -> Heading? {
 }
 
 fn heading_of(layout: Layout, line: Size, name: Str, when: Str) -> Heading? {
+  claim if result is some(heading) { heading.line == line and heading.layout == layout }
+
   (author, number_before) = without_number(name)
   plain_author = author.trim_prefix("Posted by ").trim_prefix("Post by ").trim_prefix("by ")
   if not could_be_name(plain_author, :roomy) { return none }

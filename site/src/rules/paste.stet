@@ -1,7 +1,7 @@
 // Cuts pasted text into posts, and puts them in order of time. A post's words are copied as they
 // are, apart from the blank lines around them.
 import unicode
-import ./heading { Heading, find_headings }
+import ./heading { Heading, are_apart, find_headings }
 import ./post { Post }
 import ./timeline { is_newest_first, moments_of }
 
@@ -49,12 +49,25 @@ pub fn Paste.problem(self, known: [Post]) -> Problem? {
 
 // What comes before the first heading is a title, and perhaps a post whose heading wasn't copied.
 fn split_title(lines: [Str]) -> (Text, Text) {
+  claim (result.0.is_empty() and is_body_of(result.1, lines)) or any start in 0..lines.size {
+    are_blank(lines[..start])
+      and result.0 == unicode.trim(lines[start])
+      and is_body_of(result.1, lines[start + 1..])
+  }
+
   start = lines.find_where(line => not line.is_blank()) else return ("", "")
   if lines[start].char_count() > longest_title { return ("", body_of(lines)) }
   (unicode.trim(lines[start]), body_of(lines[start + 1..]))
 }
 
 fn cut_sections(lines: [Str], headings: [Heading]) -> List<Section> {
+  proved require are_apart(headings, lines.size)
+  claim result.size == headings.size
+  claim every at in 0..headings.size {
+    result[at].heading == headings[at]
+      and is_body_of(result[at].body, [headings[at].first_words] + lines_under(lines, headings, at))
+  }
+
   List.filled_by(headings.size, at => {
     heading = headings[at]
     end = headings.get(at + 1)?.line else lines.size
@@ -64,9 +77,63 @@ fn cut_sections(lines: [Str], headings: [Heading]) -> List<Section> {
   })
 }
 
+spec fn lines_under(lines: [Str], headings: [Heading], at: Int) -> [Str] {
+  require are_apart(headings, lines.size), 0 <= at < headings.size
+
+  lines[headings[at].end()..if at + 1 < headings.size { headings[at + 1].line } else { lines.size }]
+}
+
+// What comes before the first heading, and then each heading and the lines under it, add up to the
+// text. So no line is lost or repeated.
+pub proof fn cuts_add_up(lines: [Str], headings: [Heading]) {
+  require are_apart(headings, lines.size), headings.size > 0
+  claim lines
+    == lines[..headings[0].line] + range_list(0, headings.size).flat_map(
+      at => lines[headings[at].line..headings[at].end()] + lines_under(lines, headings, at)
+    )
+
+  first_cuts_add_up(lines, headings, headings.size)
+}
+
+proof fn first_cuts_add_up(lines: [Str], headings: [Heading], count: Size) {
+  require are_apart(headings, lines.size), count <= headings.size, headings.size > 0
+  claim lines[..headings[0].line] + range_list(0, count).flat_map(
+    at => lines[headings[at].line..headings[at].end()] + lines_under(lines, headings, at)
+  ) == lines[..if count < headings.size { headings[count].line } else { lines.size }]
+
+  if count > 0 { first_cuts_add_up(lines, headings, count - 1) }
+}
+
+// The body is the lines byte for byte, without the blank ones at each end.
+spec fn is_body_of(body: [u8], lines: [[u8]]) -> Bool {
+  (body.is_empty() and are_blank(lines)) or any first in 0..lines.size {
+    any last in first..lines.size {
+      is_written_from(lines, first, last) and body == lines[first..last + 1].join("\n")
+    }
+  }
+}
+
+spec fn is_written_from(lines: [[u8]], first: Int, last: Int) -> Bool {
+  0 <= first <= last < lines.size
+    and not is_blank(lines[first])
+    and not is_blank(lines[last])
+    and every at in 0..lines.size { first <= at <= last or is_blank(lines[at]) }
+}
+
+spec fn are_blank(lines: [[u8]]) -> Bool {
+  every line in lines { is_blank(line) }
+}
+
+spec fn is_blank(line: [u8]) -> Bool {
+  every c in utf8_chars(line) { is_blank_char(c) }
+}
+
 fn body_of(lines: [Str]) -> Text {
+  claim is_body_of(result, lines)
+
   first = lines.find_where(line => not line.is_blank()) else return ""
   last = lines.find_last_where(line => not line.is_blank()) else first
+  prove is_written_from(lines, first, last)
   lines[first..=last].join("\n")
 }
 
