@@ -153,6 +153,7 @@ pub fn Board.branch_size(self, root: Size) -> Size { @branch(root).count(is_in =
 
 // A new post joins the topic of the post that it seems to answer.
 pub fn Board.add(edit self, post: Post) {
+  claim fails == (old @size() > 0 and post.moment < (old self).post(old @size() - 1).moment)
   claim if succeeds { @thread.posts() == (old @thread).posts() + [post] }
   claim @homes.starts_with(old @homes)
   claim if succeeds { has_joined(self, old @size()) }
@@ -166,6 +167,14 @@ pub fn Board.add(edit self, post: Post) {
 pub fn Board.add_all(edit self, posts: [Post]) {
   claim if succeeds { @thread.posts() == (old @thread).posts() + posts }
   claim @homes.starts_with(old @homes)
+
+  // It takes any paste that has no problem.
+  claim if posts.is_sorted_by(post => post.moment)
+      and (posts.is_empty()
+        or old @size() == 0
+        or (old self).post(old @size() - 1).moment <= posts[0].moment) {
+    succeeds
+  }
 
   for post in posts { @add(post) }
 }

@@ -20,6 +20,19 @@ const longest_title = 140
 
 // `known` has the posts of the thread that this text continues, if there is one.
 pub fn read_paste(text: Str, now: Moment, known: [Post] = []) -> Paste {
+  // Only a save that was edited by hand has numbers large enough to overflow.
+  claim never panics except [renumber]
+  claim terminates
+  claim result.posts.is_sorted_by(post => post.moment)
+  claim numbers_rise(result.posts, known)
+  claim if text.lines() returns lines
+      and find_headings(lines) returns headings
+      and headings is [first, ..]
+      and cut_sections(lines, headings) returns sections
+      and split_title(lines[..first.line]) returns (title, unsigned) {
+    result.title == title and accounts_for(result, sections, unsigned, known)
+  }
+
   lines = text.lines()
   headings = find_headings(lines)
   first = headings.first() else return Paste {}
@@ -42,7 +55,40 @@ pub fn read_paste(text: Str, now: Moment, known: [Post] = []) -> Paste {
   Paste { title, posts, repeats }
 }
 
+// Each section is one post, unless the thread has it already, and so are any unsigned words. There
+// are no other posts, and whatever is left out is counted.
+spec fn accounts_for(paste: Paste, sections: [Section], unsigned: Str, known: [Post]) -> Bool {
+  is_unsigned_new = not unsigned.is_empty() and every post in known { post.body != unsigned }
+  paste.posts.size + paste.repeats == sections.size + (if unsigned.is_empty() { 0 } else { 1 })
+    and every sample: Post {
+      copies_in(paste.posts, sample)
+        == max(copies_among(sections, sample) - copies_in(known, sample), 0)
+          + if is_unsigned_new and is_copy(sample, "Unknown", "undated", unsigned) { 1 } else { 0 }
+    }
+}
+
+spec fn copies_in(posts: [Post], sample: Post) -> Int {
+  posts.count(post => is_copy(sample, post.author, post.stamp, post.body))
+}
+
+spec fn copies_among(sections: [Section], sample: Post) -> Int {
+  sections.count(it => is_copy(sample, it.heading.author, it.heading.stamp_text, it.body))
+}
+
+spec fn is_copy(post: Post, author: Str, stamp: Str, body: Str) -> Bool {
+  post.author == author and post.stamp == stamp and post.body == body
+}
+
+spec fn numbers_rise(posts: [Post], known: [Post]) -> Bool {
+  every at in 0..posts.size {
+    posts[at].number > if at > 0 { posts[at - 1].number } else { known.last()?.number else 0 }
+  }
+}
+
 pub fn Paste.problem(self, known: [Post]) -> Problem? {
+  claim (result is none)
+    == (@posts.size > 0 and (known.is_empty() or known[known.size - 1].moment <= @posts[0].moment))
+
   first = @posts.first() else return if @repeats > 0 { :nothing_new } else { :no_posts }
   if known.last() is some(last) and first.moment < last.moment { :too_old } else { none }
 }
@@ -139,8 +185,20 @@ fn body_of(lines: [Str]) -> Text {
 
 // People repeat themselves, so each of the thread's posts accounts for just one section.
 fn without_repeats(sections: [Section], known: [Post]) -> List<Section> {
+  claim result.size <= sections.size
+  claim known.size > 0 or result == sections
+  claim every sample: Post {
+    copies_among(result, sample)
+      == max(copies_among(sections, sample) - copies_in(known, sample), 0)
+  }
+
   var fresh = List<Section>()
   for at, section in sections {
+    invariant every sample: Post {
+      copies_among(fresh, sample)
+        == max(copies_among(sections[..at], sample) - copies_in(known, sample), 0)
+    }
+
     is_repeat = known.first_where(post => section.repeats(post)) is some(post)
       and sections[..at].count(it => it.repeats(post)) < known.count(it => section.repeats(it))
     if not is_repeat { fresh.push(section) }
@@ -155,6 +213,9 @@ fn Section.repeats(self, post: Post) -> Bool {
 
 // Posts of the same moment stay in the order in which they were pasted.
 fn posts_of(sections: [Section], now: Moment, after: Moment?) -> List<Post> {
+  claim result.size == sections.size and result.is_sorted_by(post => post.moment)
+  claim every sample: Post { copies_in(result, sample) == copies_among(sections, sample) }
+
   moments = moments_of(sections.map(it => it.heading.stamp), now, after: after)
   posts = List.filled_by(sections.size, at => {
     Section { heading, body } = sections[at]
@@ -176,6 +237,14 @@ fn add_unsigned(edit posts: List<Post>, body: Str, known: [Post]) {
 
 // The forum's own numbers are kept if every post has one and they rise.
 fn renumber(edit posts: List<Post>, known: [Post]) {
+  claim numbers_rise(posts, known)
+  claim posts.size == old posts.size
+  claim every at in 0..posts.size {
+    posts[at] == Post { ..(old posts)[at], number: posts[at].number }
+  }
+
+  claim every sample: Post { copies_in(posts, sample) == copies_in(old posts, sample) }
+
   last = known.last()?.number else 0
   numbers = [last] + posts.map(post => post.number)
   if every at in 1..numbers.size { numbers[at - 1] < numbers[at] } { return }

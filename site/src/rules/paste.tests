@@ -1,3 +1,5 @@
+import ./words { words_of }
+
 const now = Moment.from_ms(1_800_000_000_000)
 
 fn summary(text: Str) -> List<Text> {
@@ -190,4 +192,44 @@ test "pasting a thread again as it grows gives the posts that one paste would" (
   more = read_paste(posts.join("\n"), now, known: known)
   expect known + more.posts == read_paste(posts.join("\n"), now).posts
   expect more.repeats == known.size
+}
+
+// Each layout of heading may turn up in any paste, so many of these lines only look like headings.
+type Line = ruled | stacked | chat | loose | bare | undated | words | quoted | blank | spaces
+
+// Every word that ends in "x" is used just once.
+fn Line.written(self, at: Int) -> Text {
+  match self {
+    :ruled => "Al{at}x — Jan 8, 2027 6:12"
+    :stacked => "Al{at}x\n6:12"
+    :chat => "[6:12] Al{at}x: one{at}x: > two{at}x"
+    :loose => "Al{at}x (6:12):"
+    :bare => "Al{at}x 6:12"
+    :undated => "Al{at}x: one{at}x: two{at}x"
+    :words => "  one{at}x, two{at}x."
+    :quoted => "> one{at}x"
+    :blank => ""
+    :spaces => " \u{a0}\t"
+  }
+}
+
+fn marked_words(text: Str) -> List<Text> {
+  words_of(text).map(word => word.key).filter(word => word.ends_with("x"))
+}
+
+test "wherever a paste is cut, each of its words is in the title, a name or a post, once" (
+  lines: List<Line>,
+  is_from_windows: Bool,
+) {
+  text = List.filled_by(lines.size, at => lines[at].written(at)).join("\n")
+  paste = read_paste(if is_from_windows { text.replace("\n", "\r\n") } else { text }, now)
+  if paste.posts.is_empty() {
+    expect not lines.any(line => line is :ruled | :chat) and paste.problem([]) == :no_posts
+    return
+  }
+
+  // The times are all the same, so the order is too.
+  kept = [paste.title] + paste.posts.map(post => "{post.author} {post.body}")
+  expect marked_words(kept.join(" ")) == marked_words(text)
+  expect paste.posts.all(post => text.contains(post.body))
 }

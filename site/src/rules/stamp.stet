@@ -2,11 +2,17 @@
 import time
 import unicode
 
-pub type Day =
-  | dated(year: Int?, month: Int, day: Int)
+pub type Month = Int where 1 <= it <= 12
+pub type DayOfMonth = Int where 1 <= it <= 31
+
+pub type DayForm =
+  | dated(year: Int?, month: Month, day: DayOfMonth)
   // Whether 3/4/2027 is in March or April depends on the thread's other dates.
-  | numbered(first: Int, second: Int, year: Int)
+  | numbered(first: DayOfMonth, second: DayOfMonth, year: Int)
   | days_ago(Int)
+
+// One of a numbered date's first two numbers has to be a month.
+pub type Day = DayForm where it is not :numbered(13..=31, 13..=31, _)
 
 // `clock` counts the seconds since midnight. A stamp with neither a day nor a clock is undated.
 pub type Stamp = written(day: Day?, clock: Int?) | ago(Duration) | exact(Moment)

@@ -1,7 +1,7 @@
 // Turns a thread's stamps into moments. A stamp often leaves out its day or its year, and those
 // come from the stamps around it.
 import time
-import ./stamp { Day, Stamp }
+import ./stamp { Day, DayOfMonth, Month, Stamp }
 
 // What a stamp is read against. `now` is the time on the moderator's own clock.
 data Calendar { now: Moment, is_day_first: Bool }
@@ -75,20 +75,20 @@ fn Calendar.start_of(self, day: Day, previous: Moment) -> Moment {
     :days_ago(days) => midnight(@now) - 24h * days
     :dated(some(year), month, number) => start_of_date(year, month, number)
     :dated(none, month, number) => nearest_date(month, number, previous)
-    :numbered(first, second, year) if @is_day_first and second <= 12 =>
+    :numbered(first, second, year) if first > 12 or (@is_day_first and second <= 12) =>
       start_of_date(year, second, first)
     :numbered(first, second, year) => start_of_date(year, first, second)
   }
 }
 
 // A day that its month doesn't have, such as February 30, runs on into the next month.
-fn start_of_date(year: Int, month: Int, day: Int) -> Moment {
-  first = time.Date.of(year.clamp(0, 9999), month, 1) else panic("read_stamp checks the month")
+fn start_of_date(year: Int, month: Month, day: DayOfMonth) -> Moment {
+  first = time.Date.of(year.clamp(0, 9999), month, 1) else panic("each month has a first day")
   first.start_of_day() + 24h * (day - 1)
 }
 
 // A date with no year is in the coming year only once it's over a month behind the last post.
-fn nearest_date(month: Int, day: Int, previous: Moment) -> Moment {
+fn nearest_date(month: Month, day: DayOfMonth, previous: Moment) -> Moment {
   year = time.date(previous).year
   this_year = start_of_date(year, month, day)
   if this_year < previous - 24h * 31 { start_of_date(year + 1, month, day) } else { this_year }
