@@ -13,8 +13,16 @@ const expander = "Click to expand"
 // A quotation inside another is left in that one's text. The earlier posts show where one ends if
 // nothing else does.
 pub fn passages_of(body: Str, earlier: [Reading]) -> List<Passage> {
+  claim if not body.lower_ascii().contains(closing_tag) { follows_marks(result, body.lines()) }
+  claim every tags: Tags {
+    if tags.come_first_in(body) { has_quotation(result, body.bytes[tags.from..tags.to].trim()) }
+  }
+
   var passages = List<Passage>(), rest = body
   while find_tagged(rest) is some(tagged) {
+    invariant (rest == body and passages.is_empty())
+      or (find_tagged(body) is some(first) and has_quotation(passages, first.inside.trim()))
+
     passages.append(read_lines(tagged.before.lines(), earlier))
     passages.push(:quoted(tagged.credit, tagged.inside.trim()))
     rest = tagged.after
@@ -22,6 +30,61 @@ pub fn passages_of(body: Str, earlier: [Reading]) -> List<Passage> {
 
   passages.append(read_lines(rest.lines(), earlier))
   passages
+}
+
+// Each block of ">" lines is a quotation, and a text that has no marks or credits is all its
+// author's.
+spec fn follows_marks(passages: [Passage], lines: [Str]) -> Bool {
+  (every from in 0..lines.size {
+    every to in from..=lines.size {
+      if is_block(lines, from, to) { has_quotation(passages, without_marks(lines[from..to])) }
+    }
+  })
+    and if every line in lines { not has_mark(line) and not is_credit(line) } {
+      every first in 0..lines.size {
+        if lines.find_where(line => not line.is_blank()) == first {
+          passages is [:own(text)] and text == lines[first..].join("\n").trim_end()
+        }
+      }
+    }
+}
+
+// A block is left out if it could be inside a quotation that was copied from the screen.
+spec fn is_block(lines: [Str], from: Int, to: Int) -> Bool {
+  0 <= from < to <= lines.size
+    and (every at in from..to { has_mark(lines[at]) })
+    and (from == 0 or not has_mark(lines[from - 1]))
+    and (to == lines.size or not has_mark(lines[to]))
+    and (from == 0 or lines[from - 1].is_blank() or every at in 0..from {
+      if is_credit(lines[at]) { has_mark(lines[at + 1]) }
+    })
+}
+
+spec fn has_mark(line: [u8]) -> Bool { line.trim_start().starts_with(">") }
+
+spec fn without_marks(lines: [[u8]]) -> [u8] {
+  lines.map(line => without_mark(line.trim_start())).join("\n")
+}
+
+spec fn without_mark(line: [u8]) -> [u8] {
+  line.strip_prefix("> ") else (line.strip_prefix(">") else line)
+}
+
+// Where "[quote…]" begins, and where the words between it and "[/quote]" begin and end.
+spec data Tags { open: Int, from: Int, to: Int }
+
+// There's no other "[" before the closing tag.
+spec fn Tags.come_first_in(self, text: [u8]) -> Bool {
+  lower = text.lower_ascii()
+  0 <= @open < @from <= @to
+    and (appears_at(lower, "[quote]", @open) or appears_at(lower, "[quote=", @open))
+    and appears_at(lower, closing_tag, @to)
+    and (every at in 0..@to { (lower[at] == '[') == (at == @open) })
+    and (every at in @open..@from { (text[at] == ']') == (at == @from - 1) })
+}
+
+spec fn has_quotation(passages: [Passage], words: [u8]) -> Bool {
+  any passage in passages { passage is :quoted(_, text) and text == words }
 }
 
 pub fn own_words(passages: [Passage]) -> Text {
@@ -58,13 +121,27 @@ data Tagged { before: Str, credit: Str, inside: Str, after: Str }
 // Finds the first "[quote=Name]…[/quote]". One that's never closed is left as plain text.
 fn find_tagged(text: Str) -> Tagged? {
   claim never panics
-  claim if result is some(tagged) { tagged.after.size < text.size }
+  claim if result is some(tagged) {
+    tagged.after.size < text.size and text.lower_ascii().contains(closing_tag)
+  }
+
+  claim every tags: Tags {
+    if tags.come_first_in(text) {
+      result is some(tagged) and tagged.inside == text.bytes[tags.from..tags.to]
+    }
+  }
 
   lower = text.lower_ascii()
   var depth = 0, start = 0
   for at, byte in lower.bytes {
     invariant 0 <= depth <= at
     invariant if depth > 0 { 0 <= start < at and appears_at(lower, "[quote", start) }
+    invariant every tags: Tags {
+      if tags.come_first_in(text) {
+        at <= tags.to
+          and if at > tags.open { depth == 1 and start == tags.open } else { depth == 0 }
+      }
+    }
 
     prove byte == text[at].lower_ascii()
     if byte != '[' { continue }
@@ -99,8 +176,21 @@ fn find_tagged(text: Str) -> Tagged? {
 }
 
 fn read_lines(lines: [Str], earlier: [Reading]) -> List<Passage> {
+  claim follows_marks(result, lines)
+
   var passages = List<Passage>(), own_start = 0, at = 0
   while at < lines.size {
+    invariant 0 <= own_start <= at <= lines.size
+    invariant every from in 0..at {
+      every to in from..=lines.size {
+        if is_block(lines, from, to) { has_quotation(passages, without_marks(lines[from..to])) }
+      }
+    }
+
+    invariant if every line in lines { not has_mark(line) and not is_credit(line) } {
+      own_start == 0 and passages.is_empty()
+    }
+
     (quotation, size) = read_quotation(lines[at..], earlier) else {
       at += 1
       continue
@@ -123,29 +213,77 @@ fn add_own(edit passages: List<Passage>, lines: [Str]) {
 
 // Reads the quotation that the lines begin with, and counts the lines that it takes.
 fn read_quotation(lines: [Str], earlier: [Reading]) -> (Passage, Int)? {
+  require lines.size > 0
+  claim if has_mark(lines[0]) { result is not none }
+  claim if result is some((passage, size)) {
+    0 < size <= lines.size
+      and (has_mark(lines[0]) or is_credit(lines[0]))
+      and every from in 0..size {
+        every to in from..=lines.size {
+          if is_block(lines, from, to) {
+            passage is :quoted(_, text) and text == without_marks(lines[from..to])
+          }
+        }
+      }
+  }
+
   credit = if is_credit(lines[0]) { lines[0].trim() } else { "" }
   start = if credit.is_empty() { 0 } else { try lines[1..].find_where(it => not it.is_blank()) + 1 }
   rest = lines[start..]
+  prove every at in 0..start { not has_mark(lines[at]) } by { marked_is_not_blank(lines[at]) }
   if is_marked(rest[0]) {
     size = rest.find_where(line => not is_marked(line)) else rest.size
-    text = rest[..size].map(line => line.trim_start()[1..].trim_prefix(" ")).join("\n")
-    return (:quoted(credit, text), start + size)
+    prove every from in 0..start + size {
+      every to in from..=lines.size {
+        if is_block(lines, from, to) { from == start and to == start + size }
+      }
+    }
+
+    return (:quoted(credit, block_text(rest[..size])), start + size)
   }
 
   // A quotation that was copied from the screen has lost its marks.
   if credit.is_empty() { return none }
   size = size_of_unmarked(credit, rest, earlier)
+  prove not has_mark(lines[1]) and is_credit(lines[0])
+  prove every from in 0..start + size {
+    every to in from..=lines.size { not is_block(lines, from, to) }
+  }
+
   (:quoted(credit, rest[..size].join("\n")), start + size)
 }
 
 // It's the next paragraph, unless an earlier post shows that the answer begins sooner.
 fn size_of_unmarked(credit: Str, lines: [Str], earlier: [Reading]) -> Int {
+  claim 0 <= result <= lines.size and every at in 0..result { not lines[at].is_blank() }
+
   size = lines.find_where(line => line.is_blank() or line.starts_with(expander)) else lines.size
   is_at_expander = lines.get(size) is some(next) and next.starts_with(expander)
 
   // After a second credit, the expander ends the second quotation.
   if is_at_expander and not lines[..size].any(is_credit) { return size }
   count_copied_lines(credit, lines[..size], earlier) else size
+}
+
+proof fn marked_is_not_blank(line: Str) {
+  claim if has_mark(line) { not line.is_blank() }
+
+  if has_mark(line) {
+    spec at = line.size - line.trim_start().size
+    prove line[at] == '>'
+    utf8_chars_cut(line, at)
+    prove utf8_chars(line.bytes[at..])[0] == '>'
+    prove utf8_chars(line)[utf8_chars(line.bytes[..at]).size] == '>'
+  }
+}
+
+fn block_text(lines: [Str]) -> Text {
+  proved require every line in lines { has_mark(line) }
+  claim result == without_marks(lines)
+
+  bare = lines.map(line => line.trim_start()[1..].trim_prefix(" "))
+  prove every at in 0..lines.size { bare[at] == without_mark(lines[at].trim_start()) }
+  bare.join("\n")
 }
 
 fn is_marked(line: Str) -> Bool { line.trim_start().starts_with(">") }

@@ -109,6 +109,8 @@ pub fn Reading.is_credited_by(self, credit: Str) -> Bool {
 // first isn't in any. Of several posts, those that the credit names come first, and then the one
 // that has the most lines.
 pub fn count_copied_lines(credit: Str, lines: [Str], earlier: [Reading]) -> Size? {
+  claim if result is some(count) { count <= lines.size }
+
   first = quotation_of(try lines.first(), credit, false)
   if first.pieces.is_empty() { return none }
   var posts = List<Size>()
