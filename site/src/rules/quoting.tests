@@ -63,3 +63,61 @@ test "quoted words lead to whoever wrote them, however others have quoted them s
     expect sources_for(quoted(numbers, :marked, false), lines) == writers
   }
 }
+
+// Each of these is part of another, so only whole words can tell them apart.
+table Term | lower: Str | upper: Str {
+  ice      | "icé"      | "ICÉ"
+  iced     | "icéd"     | "Icéd"
+  nice     | "nicé"     | "NICÉ"
+}
+
+table Gap   | text: Str {
+  space     | " "
+  comma     | ", "
+  stop      | ". "
+  dash      | "—"
+  line      | "\n"
+  paragraph | "!\n\n"
+  inches    | `" `
+}
+
+type Said = List<(Term, Bool, Gap)> where it.size <= 6
+type Earlier = List<Said> where 1 <= it.size <= 4
+type Quoted = List<Term> where 2 <= it.size <= 3
+
+fn has_run(said: Said, wanted: [Term]) -> Bool {
+  terms = said.map(it => it.0)
+  any start in 0..terms.size { terms[start..].starts_with(wanted) }
+}
+
+test "a quotation is exact just when one post has its words in a row, however it's marked" (
+  earlier: Earlier,
+  wanted: Quoted,
+) {
+  (opener, closer) = each(
+    ("> ", "\n"),
+    ("Well.\n\nSomebody wrote:\n  >", "\n\n"),
+    ("[QUOTE=Somebody]", "[/QUOTE]"),
+    ("Somebody said:\n", "\n\n"),
+    ("You say “", "”. "),
+    (`You say "`, `". `),
+  )
+  var lines = earlier.map(said => {
+    words = said.map(
+      ((term, is_upper, gap)) => "{if is_upper { term.upper } else { term.lower }}{gap.text}"
+    )
+    Text("Ann: {words.join("")}")
+  })
+
+  // Both the name and the timing point at Bob.
+  lines.push("Bob: Parking is full.")
+  lines.push("Cy: {opener}{wanted.map(it => it.lower).join(" ")}{closer}Bob, parking is full.")
+  guess = thread_of(lines.map(line => line[..])).evidence.last()?.guess else panic("no guess")
+
+  sources = List.filled_by(earlier.size, at => at).filter(at => has_run(earlier[at], wanted))
+  match sources {
+    [] => expect guess.basis is not :exact | :shared
+    [source] => expect guess.basis is :exact and guess.source == source and not guess.is_doubtful
+    else => expect guess.basis is :shared and guess.source == sources.last() and guess.is_doubtful
+  }
+}

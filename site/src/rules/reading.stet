@@ -34,18 +34,33 @@ pub fn read_post(post: Post, earlier: [Reading]) -> Reading {
   claim result.post == post
   claim never panics
   claim terminates
+  claim result.passages == passages_of(post.body, earlier)
+  claim result.own_text == own_words(result.passages)
+
+  // It has the words that are outside its blocks, and if it has no blocks, no others.
+  claim result.phrase.starts_with(phrase_of(result.own_text))
+  claim if result.passages.all(it => it is :own(_)) { result.phrase == phrase_of(result.own_text) }
+  claim is_unquoted_part(result.unquoted, result.passages)
+
+  // Each of its quotations is traced, and nothing else is.
+  claim every quotation in quotations_in(result.passages, earlier) {
+    is_traced(quotation, result.quotations, earlier)
+  }
+
+  claim every traced in result.quotations {
+    any quotation in quotations_in(result.passages, earlier) {
+      traced == quotation or quotation.sentences().has(traced)
+    }
+  }
 
   passages = passages_of(post.body, earlier)
   own_text = own_words(passages)
-  var quotations = List<Quotation>(), new_blocks = List<Text>()
-  for quotation in quotations_in(passages, earlier) {
-    if quotation.is_inline {
-      quotations.push(quotation)
-      continue
-    }
-
-    quotations.append(parts_to_trace(quotation, earlier))
-    if not quotation.is_taken_from(earlier) { new_blocks.push(quotation.text) }
+  found = quotations_in(passages, earlier)
+  quotations = found.flat_map(quotation => parts_to_trace(quotation, earlier))
+  new_blocks =
+    found.filter(it => not it.is_inline and not it.is_taken_from(earlier)).map(it => it.text)
+  prove every it in found {
+    every part in parts_to_trace(it, earlier) { quotations.has(part) }
   }
 
   Reading {
@@ -58,6 +73,70 @@ pub fn read_post(post: Post, earlier: [Reading]) -> Reading {
     all_words: phrase_of(post.body),
     passages,
     quotations,
+  }
+}
+
+// Only a block that has no source may be traced by its sentences instead.
+spec fn is_traced(quotation: Quotation, traced: [Quotation], earlier: [Reading]) -> Bool {
+  traced.has(quotation)
+    or (not quotation.is_inline
+      and (every at in 0..earlier.size { not is_source(earlier, at, quotation) })
+      and every sentence in quotation.sentences() {
+        if sentence.can_stand_alone() { traced.has(sentence) }
+      })
+}
+
+spec fn is_unquoted_part(unquoted: Str, passages: [Passage]) -> Bool {
+  (every passage in passages {
+    if passage is :own(text) {
+      every part in cut_at_quotation_marks(text) {
+        if part is :own(words) { unquoted.contains(phrase_of(words)) }
+      }
+    }
+  }) and if passages.all(it => it is :quoted(_, _)) { unquoted == " " }
+}
+
+// Whether a post has the words in its own text, outside any quotation marks.
+pub spec fn says_outright(passages: [Passage], quotation: Quotation) -> Bool {
+  quotation.is_in(phrase_of(own_words(passages))) and any passage in passages {
+    passage is :own(text) and any part in cut_at_quotation_marks(text) {
+      part is :own(words) and quotation.is_in(phrase_of(words))
+    }
+  }
+}
+
+pub proof fn wrote_what_it_says(post: Post, earlier: [Reading], quotation: Quotation) {
+  claim if read_post(post, earlier) returns reading and says_outright(reading.passages, quotation) {
+    reading.wrote(quotation)
+  }
+
+  if read_post(post, earlier) returns reading {
+    prove every words: Text {
+      if reading.unquoted.contains(words) and quotation.is_in(words) {
+        quotation.is_in(reading.unquoted)
+      }
+    }
+  }
+}
+
+pub proof fn traces_what_it_quotes(
+  post: Post,
+  earlier: [Reading],
+  quotation: Quotation,
+  source: Size,
+) {
+  require source < earlier.size,
+    is_source(earlier, source, quotation),
+    not quotation.pieces.is_empty()
+  claim if read_post(post, earlier) returns reading
+      and any passage in reading.passages { quotes(passage, quotation, earlier) } {
+    reading.quotations.has(quotation)
+  }
+
+  if read_post(post, earlier) returns reading {
+    prove if any passage in reading.passages { quotes(passage, quotation, earlier) } {
+      quotations_in(reading.passages, earlier).has(quotation)
+    }
   }
 }
 
@@ -168,13 +247,16 @@ fn Quotation.is_taken_from(self, earlier: [Reading]) -> Bool {
 }
 
 // A block that no one post is the source of may be trimmed, or quote several people.
-fn parts_to_trace(block: Quotation, earlier: [Reading]) -> List<Quotation> {
-  if sources_of(block, earlier).has(true) { return [block] }
-  sentences = block.sentences().filter(sentence => sentence.can_stand_alone())
+fn parts_to_trace(quotation: Quotation, earlier: [Reading]) -> List<Quotation> {
+  claim is_traced(quotation, result, earlier)
+  claim every part in result { part == quotation or quotation.sentences().has(part) }
+
+  if quotation.is_inline or sources_of(quotation, earlier).has(true) { return [quotation] }
+  sentences = quotation.sentences().filter(sentence => sentence.can_stand_alone())
   if sentences.any(sentence => earlier.any(post => post.has(sentence))) {
     sentences
   } else {
-    [block]
+    [quotation]
   }
 }
 
@@ -191,37 +273,80 @@ fn Quotation.can_stand_alone(self) -> Bool {
 }
 
 fn quotations_in(passages: [Passage], earlier: [Reading]) -> List<Quotation> {
-  var quotations = List<Quotation>()
-  for passage in passages {
-    match passage {
-      // What the quoted post was itself quoting says nothing about whom this one answers.
-      :quoted(credit, text) =>
-        quotations.push(quotation_of(own_words(passages_of(text, earlier)), credit, false))
-      :own(text) => for part in cut_at_quotation_marks(text) {
-        if part is :quoted(_, inline) and is_more_than_irony(inline) {
-          quotations.push(quotation_of(inline, "", true))
-        }
-      }
-    }
+  claim every quotation: Quotation {
+    result.has(quotation)
+      == (not quotation.pieces.is_empty()
+        and any passage in passages { quotes(passage, quotation, earlier) })
   }
 
-  quotations.filter(quotation => not quotation.pieces.is_empty())
+  claim every quotation in result {
+    quotation.is_inline or any passage in passages { passage is :quoted(_, _) }
+  }
+
+  passages.flat_map(passage => quoted_by(passage, earlier)).filter(it => not it.pieces.is_empty())
+}
+
+fn quoted_by(passage: Passage, earlier: [Reading]) -> List<Quotation> {
+  claim every quotation: Quotation { result.has(quotation) == quotes(passage, quotation, earlier) }
+  claim every quotation in result { quotation.is_inline == (passage is :own(_)) }
+
+  match passage {
+    // What the quoted post was itself quoting says nothing about whom this one answers.
+    :quoted(credit, text) => [quotation_of(own_words(passages_of(text, earlier)), credit, false)]
+    :own(text) => cut_at_quotation_marks(text)
+      .filter_map(part => if part is :quoted(_, inline) and is_more_than_irony(inline) {
+        quotation_of(inline, "", true)
+      } else {
+        none
+      })
+  }
+}
+
+// A block quotes its own words. The rest of a post quotes two words or more in quotation marks.
+pub spec fn quotes(passage: Passage, quotation: Quotation, earlier: [Reading]) -> Bool {
+  match passage {
+    :quoted(credit, text) =>
+      quotation == quotation_of(own_words(passages_of(text, earlier)), credit, false)
+    :own(text) => any part in cut_at_quotation_marks(text) {
+      part is :quoted(_, words)
+        and words_of(words).size >= 2
+        and quotation == quotation_of(words, "", true)
+    }
+  }
 }
 
 // A "|" keeps the blocks apart, since no phrase is found across one.
 fn phrase_with(own_text: Str, blocks: [Text]) -> Text {
+  claim result.starts_with(phrase_of(own_text))
+  claim if blocks.is_empty() { result == phrase_of(own_text) }
+
   "{phrase_of(own_text)}{blocks.map(block => Text(phrase_of(block).trim_start())).join("| ")}"
 }
 
 // A "|" stands for each quotation that's inside a sentence.
 fn unquoted_phrase(passages: [Passage]) -> Text {
+  claim is_unquoted_part(result, passages)
+
   var phrase = " "
-  for passage in passages {
+  for done, passage in passages {
+    invariant phrase.ends_with(" ") and is_unquoted_part(phrase, passages[..done])
+
     :own(text) = passage else continue
-    for part in cut_at_quotation_marks(text) {
+    parts = cut_at_quotation_marks(text)
+    spec before = phrase
+    for at, part in parts {
+      invariant phrase.ends_with(" ")
+      invariant every words: Text {
+        if before.contains(words) { phrase.contains(words) }
+      }
+
+      invariant every it in parts[..at] {
+        if it is :own(words) { phrase.contains(phrase_of(words)) }
+      }
+
       match part {
-        :quoted(_, inline) if is_more_than_irony(inline) => phrase.add("| ")
-        :own(words) | :quoted(_, words) => phrase.add(phrase_of(words).trim_start())
+        :quoted(_, inline) if is_more_than_irony(inline) => continue_with(edit phrase, " | ")
+        :own(words) | :quoted(_, words) => continue_with(edit phrase, phrase_of(words))
       }
     }
   }
@@ -229,11 +354,33 @@ fn unquoted_phrase(passages: [Passage]) -> Text {
   phrase
 }
 
+// The two phrases share the space between them.
+fn continue_with(edit phrase: Text, more: Str) {
+  proved require phrase.ends_with(" "), more.starts_with(" "), more.ends_with(" ")
+  claim phrase.ends_with(" ") and phrase.contains(more)
+  claim every words: Text {
+    if (old phrase).contains(words) { phrase.contains(words) }
+  }
+
+  phrase.add(more[1..])
+  prove appears_at(phrase, more, old phrase.size - 1)
+}
+
 fn is_more_than_irony(inline: Str) -> Bool { words_of(inline).size >= fewest_inline_words }
 
 fn quotation_of(text: Str, credit: Str, is_inline: Bool) -> Quotation {
+  claim result.text == text and result.credit == credit and result.is_inline == is_inline
+
+  // Without an ellipsis or a blank line, its words are looked for all together.
+  claim if not omissions.any(omission => text.contains(omission))
+      and not phrase_of(text).is_blank() {
+    result.pieces == [phrase_of(text)]
+  }
+
   var stretches: List<Str> = [text]
   for omission in omissions {
+    invariant if not omissions.any(it => text.contains(it)) { stretches == [text] }
+
     stretches = stretches.flat_map(it => it.split_text(omission))
   }
 

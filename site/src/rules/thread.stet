@@ -4,7 +4,9 @@ import ./clue { Clue, strongest }
 import ./naming { trace_names }
 import ./post { Post }
 import ./quoting { is_only_source, trace_quotation }
-import ./reading { Reading, read_post }
+import ./reading {
+  Quotation, Reading, quotes, read_post, says_outright, traces_what_it_quotes, wrote_what_it_says,
+}
 import ./timing { guess_from_timing }
 
 // `guess` is the strongest of the clues. Only the opening post has none.
@@ -62,6 +64,31 @@ spec fn follows_quotations(evidence: Evidence, reading: Reading, earlier: [Readi
       }
     }
   }
+}
+
+// The rule from end to end. If a reply quotes words that an earlier post says outright, and that no
+// other earlier post has, then that post is among its clues, and its guess isn't from timing.
+pub proof fn quotation_outweighs_timing(
+  thread: Thread,
+  reply: Size,
+  writer: Size,
+  quotation: Quotation,
+) {
+  require writer < reply < thread.size(), not quotation.pieces.is_empty()
+  require any passage in thread.readings[reply].passages {
+    quotes(passage, quotation, thread.readings[..reply])
+  }
+
+  require says_outright(thread.readings[writer].passages, quotation)
+  require every at in 0..reply { at == writer or not thread.readings[at].has(quotation) }
+
+  claim thread.evidence[reply].guess is some(guess) and guess.basis is :exact
+  claim any clue in thread.evidence[reply].clues { clue.source == writer and clue.basis is :exact }
+
+  wrote_what_it_says(thread.readings[writer].post, thread.readings[..writer], quotation)
+  prove is_only_source(thread.readings[..reply], quotation, writer)
+  traces_what_it_quotes(thread.readings[reply].post, thread.readings[..reply], quotation, writer)
+  prove thread.readings[reply].quotations.has(quotation)
 }
 
 pub fn Thread.new() -> Thread {

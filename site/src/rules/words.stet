@@ -16,8 +16,13 @@ pub fn words_of(text: Str) -> List<Word> {
     every earlier in 0..later { result[earlier].end <= result[later].start }
   }
 
+  claim result.is_empty() == not has_word(text)
+
   var words = List<Word>(), rest = text, can_grow = false
   while rest.next_char() is some(c) {
+    invariant has_word(text) == (not words.is_empty() or has_word(rest))
+    invariant if can_grow { not words.is_empty() }
+
     end = text.size - rest.size
     is_in_word = unicode.is_word_char(c)
     if is_in_word and (not can_grow or stands_alone(c)) {
@@ -35,6 +40,10 @@ pub fn words_of(text: Str) -> List<Word> {
   words
 }
 
+pub spec fn has_word(text: Str) -> Bool {
+  any c in text.chars { unicode.is_word_char(c) }
+}
+
 // Whether cutting the word out splits no character.
 pub spec fn Word.is_whole_in(self, text: Str) -> Bool {
   text.is_boundary(@start) and text.is_boundary(@end)
@@ -46,6 +55,9 @@ fn stands_alone(c: Char) -> Bool { c is '\u{3040}'..='\u{9fff}' }
 // The words with one space on each side of each, as in " is it open ". So one phrase contains
 // another only where whole words match.
 pub fn phrase_of(text: Str) -> Text {
+  claim result == " " + words_of(text).flat_map(word => word.key.bytes + " ")
+  claim result.starts_with(" ") and result.ends_with(" ")
+
   var phrase = " "
   for word in words_of(text) { phrase.add("{word.key} ") }
   phrase

@@ -15,3 +15,8 @@ test "each word's place holds that word" (text: Text) {
     expect unicode.lower_simple(text[word.start..word.end]) == word.key
   }
 }
+
+test "each letter and digit is in a word, and nothing else is" (text: Text) {
+  letters = words_of(text).flat_map(word => text[word.start..word.end].char_list())
+  expect letters == text.char_list().filter(c => unicode.is_word_char(c))
+}
