@@ -1,0 +1,211 @@
+// Compares the page with a plain model of the moderator's work, which shares no code with the
+// rules.
+import random
+import test_tabs { BrowserTab, css, open_tab }
+import ./helpers { card, link, paste_thread }
+
+with test_tabs
+
+// Each post after the first quotes the one at half its position.
+data Placed { parent: Int?, is_chosen: Bool = false, topic: Int }
+data Work { posts: List<Placed>, topics: Int }
+
+// The numbers are wrapped to fit the thread.
+type Edit = choose(u8, u8) | detach(u8) | reset(u8) | keep(u8) | lift(u8) | merge(u8) | add
+type Act = make(Edit) | undo | redo | reload | switch_tabs
+
+// Opening the page is what's slow, so the test takes a few long walks and not many short ones.
+fn walk(seed: u64) -> List<Act> {
+  var rng = random.new(seed)
+  List.filled_by(40, _ => {
+    (first, second) = (u8(rng.below(256)), u8(rng.below(256)))
+    match rng.below(15) {
+      0 | 1 => :make(:choose(first, second))
+      2 => :make(:detach(first))
+      3 => :make(:reset(first))
+      4 => :make(:keep(first))
+      5 | 6 => :make(:lift(first))
+      7 => :make(:merge(first))
+      8 => :make(:add)
+      9 | 10 => :undo
+      11 | 12 => :redo
+      13 => :reload
+      else => :switch_tabs
+    }
+  })
+}
+
+fn pasted_post(at: Int) -> Text {
+  "Ann - 9:{10 + at}\n{if at > 0 { "> word{at / 2}\n" } else { "" }}word{at}\n"
+}
+
+fn Work.above(self, at: Int) -> Int? {
+  parent = try @posts[at].parent
+  if @posts[parent].topic == @posts[at].topic { parent } else { none }
+}
+
+fn Work.is_within(self, at: Int, root: Int) -> Bool {
+  at == root or (@above(at) is some(up) and @is_within(up, root))
+}
+
+fn Work.carry(edit self, root: Int, topic: Int) {
+  is_carried = List.filled_by(@posts.size, at => @is_within(at, root))
+  for at, edit post in @posts {
+    if is_carried[at] { post.topic = topic }
+  }
+}
+
+fn Work.relink(edit self, at: Int, parent: Int?, is_chosen: Bool) {
+  if @above(at) is not none and parent is some(source) { @carry(at, @posts[source].topic) }
+  @posts[at] = Placed { ..@posts[at], parent, is_chosen }
+}
+
+fn Work.shape(self, topic: Int, above: Int?, depth: Int) -> List<Text> {
+  var rows = List<Text>()
+  for at, post in @posts {
+    if post.topic == topic and @above(at) == above {
+      rows.push("{"-".repeat(depth)}{at + 1}")
+      rows.append(@shape(topic, at, depth + 1))
+    }
+  }
+
+  rows
+}
+
+// Selects any post but the first.
+fn pick(tab: BrowserTab, work: Work, number: u8) -> Int {
+  at = 1 + Int(number) % (work.posts.size - 1)
+  open_topic(tab, work, work.posts[at].topic)
+  tab.click(card(at + 1, ".words"))
+  at
+}
+
+fn open_topic(tab: BrowserTab, work: Work, topic: Int) {
+  place = Set.of(work.posts.map(post => post.topic).filter(other => other <= topic)).size
+  tab.click(css("nav [role=tab]:nth-of-type({place})"))
+}
+
+fn make_edit(tab: BrowserTab, edit work: Work, step: Edit) {
+  match step {
+    :choose(number, other) => {
+      at = pick(tab, work, number)
+      tab.type("Find an earlier post", "#{Int(other) % at + 1}")
+      tab.press("enter")
+      work.relink(at, Int(other) % at, true)
+    }
+    :detach(number) => {
+      at = pick(tab, work, number)
+      if work.posts[at].parent is none { return }
+      tab.click("It isn't a reply")
+      work.relink(at, none, true)
+    }
+    :reset(number) => {
+      at = pick(tab, work, number)
+      if not work.posts[at].is_chosen { return }
+      tab.click("Reset to the guess")
+      work.relink(at, at / 2, false)
+    }
+    :keep(number) => {
+      at = pick(tab, work, number)
+      tab.press("y")
+      work.posts[at].is_chosen = true
+    }
+    :lift(number) => {
+      at = pick(tab, work, number)
+      leaves_a_post = any other in 0..work.posts.size {
+        work.posts[other].topic == work.posts[at].topic and not work.is_within(other, at)
+      }
+
+      tab.press("t")
+      if not leaves_a_post { return }
+      work.carry(at, work.topics)
+      work.topics += 1
+    }
+    :merge(number) => {
+      tangent = work.posts[pick(tab, work, number)].topic
+      if tangent == 0 { return }
+      tab.click("Merge back")
+      parent = work.posts.first_where(post => post.topic == tangent)?.parent
+      origin = work.posts[parent else 0].topic
+      for edit post in work.posts {
+        if post.topic == tangent { post.topic = origin }
+      }
+    }
+    :add => {
+      at = work.posts.size
+      tab.click("Paste a thread")
+      tab.click("Add to this one")
+      tab.paste("Posts", List.filled_by(at + 1, pasted_post).join(""))
+      tab.click("Add the posts")
+      work.posts.push(Placed { parent: at / 2, topic: work.posts[at / 2].topic })
+    }
+  }
+}
+
+fn expect_shown(tab: BrowserTab, work: Work) {
+  expect helpers.topics(tab).size == Set.of(work.posts.map(post => post.topic)).size
+  for topic in 0..work.topics {
+    if not work.posts.any(post => post.topic == topic) { continue }
+    open_topic(tab, work, topic)
+    expect helpers.shape(tab) == work.shape(topic, none, 0).join(" ")
+    for at, post in work.posts {
+      if at == 0 or post.topic != topic { continue }
+      expect link(tab, at + 1) == match post.parent {
+        some(parent) =>
+          "to #{parent + 1} · {if post.is_chosen { "your choice" } else { "quotes it" }}"
+        none => "not a reply"
+      }
+    }
+  }
+}
+
+test "two tabs show what a plain model does, through edits, Undo and reloads" {
+  set_time_limit(120s)
+  acts = walk(u64(each(0..10)))
+  tabs = [open_tab("/"), open_tab("/")]
+  paste_thread(tabs[0], List.filled_by(6, pasted_post).join(""))
+  tabs[0].reload()
+  posts = List.filled_by(6, at => Placed { parent: if at > 0 { at / 2 } else { none }, topic: 0 })
+  var work = Work { posts, topics: 1 }, past = List<Work>(), future = List<Work>()
+
+  // Only the tab that made the latest change can undo anything.
+  var current = 0, author = 0
+  for act in acts {
+    tab = tabs[current]
+    match act {
+      :make(step) => {
+        before = copy work
+        make_edit(tab, edit work, step)
+        if work == before { continue }
+        if author != current { past.clear() }
+        past.push(before)
+        future.clear()
+        author = current
+      }
+      :undo => if author == current and past.pop() is some(earlier) {
+        tab.click("Undo")
+        future.push(replace(edit work, earlier))
+      }
+      :redo => if author == current and future.pop() is some(later) {
+        tab.click("Redo")
+        past.push(replace(edit work, later))
+      }
+      :reload => {
+        tab.reload()
+        if author == current {
+          past.clear()
+          future.clear()
+        }
+      }
+      :switch_tabs => current = 1 - current
+    }
+
+    expect_shown(tabs[current], work)
+    for number, open in tabs {
+      expect open.is_disabled("Undo") == (author != number or past.is_empty())
+      expect open.is_disabled("Redo") == (author != number or future.is_empty())
+    }
+  }
+
+  expect_shown(tabs[1 - current], work)
+}
