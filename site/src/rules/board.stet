@@ -165,6 +165,7 @@ pub fn Board.add(edit self, post: Post) {
 }
 
 pub fn Board.add_all(edit self, posts: [Post]) {
+  claim never panics
   claim if succeeds { @thread.posts() == (old @thread).posts() + posts }
   claim @homes.starts_with(old @homes)
 
@@ -189,6 +190,7 @@ spec fn has_joined(board: Board, at: Size) -> Bool {
 // Records whom a post answers, and leaves it in its topic.
 pub fn Board.choose(edit self, at: Size, choice: Choice) {
   require at < @size()
+  claim never panics
   claim fails == (choice is :beneath(parent) and parent >= at)
   claim if fails { identical(self, old self) } else { has_chosen(old self, self, at, choice) }
   claim @homes == old @homes
@@ -200,6 +202,7 @@ pub fn Board.choose(edit self, at: Size, choice: Choice) {
 // Makes a post a reply to another, and takes its branch to that one's topic.
 pub fn Board.place_beneath(edit self, at: Size, parent: Size) {
   require at < @size(), parent < @size()
+  claim never panics
   claim fails == (parent >= at)
   claim if fails {
     identical(self, old self)
@@ -219,6 +222,7 @@ pub fn Board.place_beneath(edit self, at: Size, parent: Size) {
 // is, or correcting a tangent's first link would undo the tangent.
 pub fn Board.reparent(edit self, at: Size, choice: Choice) {
   require at < @size()
+  claim never panics
   claim fails == (choice is :beneath(parent) and parent >= at)
   claim if fails { identical(self, old self) } else { has_chosen(old self, self, at, choice) }
   claim if succeeds {
@@ -249,6 +253,7 @@ spec fn has_chosen(before: Board, after: Board, at: Size, choice: Choice) -> Boo
 // Moves a post, with all that's beneath it, to a topic. Its parent stays its parent.
 pub fn Board.move_branch(edit self, root: Size, topic: Size) {
   require root < @size(), topic < @titles.size
+  claim never panics
   claim fails == (root == 0 and topic != main_topic)
   claim if fails { identical(self, old self) } else { has_moved(old self, self, root, topic) }
   claim @choices == old @choices and @titles == old @titles
@@ -272,6 +277,7 @@ spec fn has_moved(before: Board, after: Board, root: Size, topic: Size) -> Bool 
 // Makes a post and all that's beneath it a new topic, which is returned.
 pub fn Board.lift_out(edit self, root: Size, title: Str) -> Size {
   require root < @size()
+  claim never panics
   claim fails == (old @refusal_to_lift(root) is not none)
   claim if fails { identical(self, old self) } else { has_moved(old self, self, root, result) }
   claim if succeeds { not (old @homes).has(result) and @titles[result] == title }
@@ -319,6 +325,7 @@ proof fn fills_topic(part: [Bool], homes: [Size], topic: Size) {
 // Puts all of a topic's posts in another.
 pub fn Board.merge(edit self, topic: Size, into: Size) {
   require topic != main_topic, into < @titles.size
+  claim never panics
   claim @homes == (old @homes).map(home => if home == topic { into } else { home })
 
   for edit home in @homes {
@@ -329,6 +336,7 @@ pub fn Board.merge(edit self, topic: Size, into: Size) {
 // A blank title is ignored.
 pub fn Board.rename(edit self, topic: Size, title: Str) {
   require topic < @titles.size
+  claim never panics
   claim @homes == old @homes
   claim @titles
     == if title.is_blank() { old @titles } else { (old @titles).with_item_at(topic, title.trim()) }
