@@ -300,26 +300,7 @@ pub fn Board.refusal_to_lift(self, root: Size) -> Refusal? {
   }
 
   if root == 0 { return :opening_post }
-  proof fills_topic(@branch(root), @homes, @homes[root])
   if @branch_size(root) == @count_in(@homes[root]) { :whole_topic } else { none }
-}
-
-// A part of a topic that's as large as the topic is all of it.
-proof fn fills_topic(part: [Bool], homes: [Size], topic: Size) {
-  require part.size == homes.size
-  require every at in 0..part.size {
-    if part[at] { homes[at] == topic }
-  }
-
-  claim part.count(is_in => is_in) <= homes.count(home => home == topic)
-  claim (part.count(is_in => is_in) == homes.count(home => home == topic))
-    == every at in 0..part.size {
-      if homes[at] == topic { part[at] }
-    }
-
-  if part.size > 0 {
-    fills_topic(part[..part.size - 1], homes[..homes.size - 1], topic)
-  }
 }
 
 // Puts all of a topic's posts in another.

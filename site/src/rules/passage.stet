@@ -151,6 +151,8 @@ fn find_tagged(text: Str) -> Tagged? {
     } else if depth > 0 and lower[at..].starts_with(closing_tag) {
       depth -= 1
       if depth > 0 { continue }
+
+      // The closing tag's "[" isn't one of the opening tag's letters, so the two don't overlap.
       prove lower[start + 1] == 'q'
         and lower[start + 2] == 'u'
         and lower[start + 3] == 'o'
@@ -233,23 +235,12 @@ fn read_quotation(lines: [Str], earlier: [Reading]) -> (Passage, Int)? {
   prove every at in 0..start { not has_mark(lines[at]) } by { marked_is_not_blank(lines[at]) }
   if is_marked(rest[0]) {
     size = rest.find_where(line => not is_marked(line)) else rest.size
-    prove every from in 0..start + size {
-      every to in from..=lines.size {
-        if is_block(lines, from, to) { from == start and to == start + size }
-      }
-    }
-
     return (:quoted(credit, block_text(rest[..size])), start + size)
   }
 
   // A quotation that was copied from the screen has lost its marks.
   if credit.is_empty() { return none }
   size = size_of_unmarked(credit, rest, earlier)
-  prove not has_mark(lines[1]) and is_credit(lines[0])
-  prove every from in 0..start + size {
-    every to in from..=lines.size { not is_block(lines, from, to) }
-  }
-
   (:quoted(credit, rest[..size].join("\n")), start + size)
 }
 
@@ -270,10 +261,7 @@ proof fn marked_is_not_blank(line: Str) {
 
   if has_mark(line) {
     spec at = line.size - line.trim_start().size
-    prove line[at] == '>'
     utf8_chars_cut(line, at)
-    prove utf8_chars(line.bytes[at..])[0] == '>'
-    prove utf8_chars(line)[utf8_chars(line.bytes[..at]).size] == '>'
   }
 }
 

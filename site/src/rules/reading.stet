@@ -132,12 +132,6 @@ pub proof fn traces_what_it_quotes(
       and any passage in reading.passages { quotes(passage, quotation, earlier) } {
     reading.quotations.has(quotation)
   }
-
-  if read_post(post, earlier) returns reading {
-    prove if any passage in reading.passages { quotes(passage, quotation, earlier) } {
-      quotations_in(reading.passages, earlier).has(quotation)
-    }
-  }
 }
 
 // A post is the source of words that it wrote. It's the source of words that it only quoted if it
@@ -328,18 +322,10 @@ fn unquoted_phrase(passages: [Passage]) -> Text {
   claim is_unquoted_part(result, passages)
 
   var phrase = " "
-  for done, passage in passages {
-    invariant phrase.ends_with(" ") and is_unquoted_part(phrase, passages[..done])
-
+  for passage in passages {
     :own(text) = passage else continue
     parts = cut_at_quotation_marks(text)
-    spec before = phrase
     for at, part in parts {
-      invariant phrase.ends_with(" ")
-      invariant every words: Text {
-        if before.contains(words) { phrase.contains(words) }
-      }
-
       invariant every it in parts[..at] {
         if it is :own(words) { phrase.contains(phrase_of(words)) }
       }

@@ -35,8 +35,6 @@ pub fn transcript_of(board: Board, topic: Size, format: Format) -> Text {
   entries = rows.map(row => entry(board, row.at, format))
   title = "{title_line(board.titles[topic], format)}\n"
   text = title + entries.join("")
-  proof joined_keeps_all(entries, "")
-  proof is_inside(title, entries.join(""), "")
   prove every at in 0..board.size() {
     if board.homes[at] == topic {
       any place in 0..rows.size { rows[place].at == at }
@@ -81,9 +79,7 @@ fn entry(board: Board, at: Size, format: Format) -> Text {
   gap = if format is :markdown { "\n\n" } else { "\n" }
   (before, after) = (notes(board, at, :back, format), notes(board, at, :onward, format))
   words = board.post(at).body
-  proof is_inside("\n" + heading, before, gap + words + after + "\n")
   proof is_inside("\n" + heading + before + gap, words, after + "\n")
-  proof is_inside("\n" + heading + before + gap + words, after, "\n")
   "\n{heading}{before}{gap}{words}{after}\n"
 }
 
@@ -174,6 +170,7 @@ proof fn is_inside(before: [u8], middle: [u8], after: [u8]) {
   }
 }
 
+// Joining texts keeps whatever is in each, and adds only the gaps.
 proof fn joined_keeps_all(texts: [Text], gap: Str) {
   claim every text in texts { texts.join(gap).contains(text) }
   claim every text in texts {
@@ -188,7 +185,6 @@ proof fn joined_keeps_all(texts: [Text], gap: Str) {
 
   if texts.size > 1 {
     joined_keeps_all(texts[..texts.size - 1], gap)
-    is_inside("", texts[..texts.size - 1].join(gap), gap + texts[texts.size - 1])
     is_inside(texts[..texts.size - 1].join(gap) + gap, texts[texts.size - 1], "")
   }
 }
