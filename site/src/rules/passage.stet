@@ -88,15 +88,31 @@ spec fn has_quotation(passages: [Passage], words: [u8]) -> Bool {
 }
 
 pub fn own_words(passages: [Passage]) -> Text {
+  claim every passage in passages {
+    if passage is :own(text) { result.contains(text) }
+  }
+
+  claim if passages is [:own(text)] { result == text }
+  claim if passages.all(it => it is :quoted(_, _)) { result.is_empty() }
+
   passages.filter_map(it => if it is :own(text) { text } else { none }).join("\n")
 }
 
 // Tells the parts of a text that are in double quotation marks, straight or curly, from the rest.
 pub fn cut_at_quotation_marks(text: Str) -> List<Passage> {
+  // A paragraph in which no mark could open a quotation is kept whole.
+  claim every paragraph in text.split_text("\n\n") {
+    if has_no_opening_mark(paragraph) { result.has(:own(paragraph)) }
+  }
+
   var parts = List<Passage>()
   for paragraph in text.split_text("\n\n") {
     var part = "", is_open = false, previous: Char = ' '
     for c in paragraph.chars {
+      invariant if has_no_opening_mark(paragraph) {
+        not is_open and part + _rest == paragraph and has_no_opening_mark(_rest)
+      }
+
       // A straight mark straight after a letter or a digit can't open anything. It may mean inches.
       opens = c == '“' or (c == '"' and not is_open and not unicode.is_word_char(previous))
       if opens or (is_open and c is '"' | '”') {
@@ -114,6 +130,10 @@ pub fn cut_at_quotation_marks(text: Str) -> List<Passage> {
   }
 
   parts
+}
+
+spec fn has_no_opening_mark(text: Str) -> Bool {
+  every c in text.chars { c != '“' and c != '"' }
 }
 
 data Tagged { before: Str, credit: Str, inside: Str, after: Str }

@@ -2,7 +2,7 @@
 import ./name { Name, name_of }
 import ./passage { Passage, cut_at_quotation_marks, own_words, passages_of }
 import ./post { Post }
-import ./words { excerpt, keywords_of, phrase_of, words_of }
+import ./words { excerpt, has_word, keywords_of, phrase_of, words_of }
 
 // `pieces` has a phrase for each stretch between the quotation's ellipses and blank lines.
 pub data Quotation { text: Text, credit: Text, pieces: List<Text>, is_inline: Bool }
@@ -358,8 +358,7 @@ fn quotation_of(text: Str, credit: Str, is_inline: Bool) -> Quotation {
   claim result.text == text and result.credit == credit and result.is_inline == is_inline
 
   // Without an ellipsis or a blank line, its words are looked for all together.
-  claim if not omissions.any(omission => text.contains(omission))
-      and not phrase_of(text).is_blank() {
+  claim if not omissions.any(omission => text.contains(omission)) and has_word(text) {
     result.pieces == [phrase_of(text)]
   }
 
@@ -370,6 +369,6 @@ fn quotation_of(text: Str, credit: Str, is_inline: Bool) -> Quotation {
     stretches = stretches.flat_map(it => it.split_text(omission))
   }
 
-  pieces = stretches.map(it => phrase_of(it)).filter(phrase => not phrase.is_blank())
+  pieces = stretches.map(it => phrase_of(it)).filter(phrase => phrase != " ")
   Quotation { text, credit, pieces, is_inline }
 }

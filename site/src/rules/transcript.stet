@@ -103,11 +103,15 @@ fn notes(board: Board, at: Size, direction: Direction, format: Format) -> Text {
     if pointer.direction == direction { result.contains(pointer_line(board, pointer, format)) }
   }
 
-  claim result.is_empty()
-    or any pointer in pointers_of(board, at) { pointer.direction == direction }
+  // There's no room for anything else.
+  claim result.size == pointers_of(board, at)
+    .filter(it => it.direction == direction)
+    .sum(it => pointer_line(board, it, format).size)
 
   pointers = pointers_of(board, at).filter(pointer => pointer.direction == direction)
-  pointers.map(pointer => pointer_line(board, pointer, format)).join("")
+  lines = pointers.map(pointer => pointer_line(board, pointer, format))
+  proof joined_keeps_all(lines, "")
+  lines.join("")
 }
 
 fn pointer_line(board: Board, pointer: Pointer, format: Format) -> Text {

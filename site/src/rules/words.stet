@@ -57,6 +57,7 @@ fn stands_alone(c: Char) -> Bool { c is '\u{3040}'..='\u{9fff}' }
 pub fn phrase_of(text: Str) -> Text {
   claim result == " " + words_of(text).flat_map(word => word.key.bytes + " ")
   claim result.starts_with(" ") and result.ends_with(" ")
+  claim (result == " ") == not has_word(text)
 
   var phrase = " "
   for word in words_of(text) { phrase.add("{word.key} ") }
