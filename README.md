@@ -26,20 +26,36 @@ Every drag has a button that does the same, changes can be undone until the page
 
 ## The rules, and what's proved
 
-The rules are in site/src/rules, which has no vars or views. The proofs begin once the paste has
-been cut into posts and end before anything is drawn, and they say nothing about a call that panics.
+The rules are in site/src/rules, which has no vars or views. The proofs begin with the pasted text,
+and end with the outline, the export and the save. What the page draws, and which rule each control
+calls, are only tested.
 
 | Rule | Proved | Only tested |
 |-|-|-|
-| Every post is in exactly one topic. | Each post has one topic, that topic is listed once, and its outline has each of its posts once and no others. | That the paste is cut at the right lines, and that the export writes each post just once. |
-| Its words are unchanged. | No move or choice drops or edits a post, and a topic's export contains each of its posts byte for byte. | That the words come through pasting, saving and drawing. |
-| A reply is never beneath a later post. | Posts are in order of time, a parent always comes before its reply, and no row of an outline is beneath a later one. Any earlier post is accepted as a parent. | Reading the forum's dates and times. |
-| A chosen parent stays chosen. | A choice is the post's parent. Choosing for one post leaves the others' choices alone, and so do moving, merging, renaming and adding posts. | Undo, reloading, and a second tab. |
-| A unique exact quotation outweighs timing. | If a post has a quotation that just one earlier post is the source of, then the page's guess is a post that it quotes in that way. Words that just one post wrote, and no post before it had, are traced to that post, whatever later posts quote. | Finding the quotations and where they end, cutting them into sentences, and telling which words a post has and which of those it wrote. |
-| No answer is stranded. | A post that moves takes along all that's beneath it, and nothing else. If a reply ends up apart from its parent, or from the only source of an exact quotation, each has a pointer to the other. | Pointers for names and loose quotations, the list of posts that span topics, and writing pointers into the export. |
+| Every post is in exactly one topic. | Each heading that's found starts one post, unless the thread has that post already, and whatever is left out is counted. Each post has one topic, that topic is listed once, and its outline has each of its posts once and no others. | Which lines are headings. |
+| Its words are unchanged. | Each line of a paste comes before the first heading, is part of a heading, or is under just one. A post has the lines under its heading byte for byte, apart from the line endings and the blank lines around them. No move or choice drops or edits a post. | Words that share a line with their heading, and drawing the words. |
+| A reply is never beneath a later post. | A paste's posts are put in order of time, a parent always comes before its reply, and no row of an outline is beneath a later one. Any earlier post is accepted as a parent. | Reading the forum's dates and times, the order of ties, and telling that a page is newest first. |
+| A chosen parent stays chosen. | A choice is the post's parent. Choosing for one post leaves the others' choices alone, and so do moving, merging, renaming and adding posts. | Undo, and a second tab. |
+| A unique exact quotation outweighs timing. | If a post has a quotation that just one earlier post is the source of, then the page's guess is a post that it quotes in that way. A post is the source of words that it says outside any quotation. Words that just one post wrote, and no post before it had, are traced to that post, whatever later posts quote. Which quotations are proved to be found is said below. | Splitting text into words, ellipses, sentences, bulletins, and that a post isn't taken to have written what it only quotes. |
+| No answer is stranded. | A post that moves takes along all that's beneath it, and nothing else. One that's beneath its parent follows a new parent to its topic, and any other stays, unless it's dragged. If a reply ends up apart from its parent, or from a post that it was found to quote or name, each has a pointer to the other, unless that was an inexact guess that the moderator has settled otherwise. A post is listed as spanning topics just when it answers posts in two. | Finding the names and the loose quotations. |
+| Each topic is exported in reading order. | After its title, an export has each of the topic's posts once, with its byline, its words byte for byte and its pointers, and nothing else. Each post is followed by its replies, oldest first. The download has each topic once. | The wording and escaping of the lines that the page adds. A pointer's line has an extract of the other post. |
+| Work outlasts a reload. | A board that's saved as JSON and opened again has the same posts, topics, titles and chosen parents, and the same guesses if the page hasn't changed. | That each change is saved, the browser's storage, and saves from older versions. |
+
+**Finding quotations.** Two kinds of markup are proved to be read as a quotation: a block of `>` lines
+in a post with no `[/quote]`, and a `[quote]` that has no other `[` before its end. That leaves out a
+block with no blank line before it, if it comes after a quotation copied from the screen. The other
+tags, quotation marks and quotations from the screen are only tested. Whatever is read as a quotation
+is proved to be looked for in the earlier posts, whole or by its sentences, and without any quotation
+that's inside it. A test compares each kind with a plain search of the words.
+
+**Panics.** Reading a paste, adding posts, each move and choice, the outline, the pointers, the export,
+and saving and opening are proved not to panic, given posts and topics that exist and enough memory.
+The one exception is numbering new posts after a save whose numbers were edited to be near 2^63. That
+the page only passes posts and topics that exist is checked at run time.
 
 The guesses from names and timing, the suggested tangents and titles, the map and all the controls
-are only tested. The page tests include a thread of 1,000 posts, which takes about two seconds to open.
+are only tested. The page tests compare two tabs with a plain model, and include a thread of 1,000
+posts, which takes about two seconds to open.
 
 ## What the brief left open
 
@@ -68,6 +84,10 @@ are only tested. The page tests include a thread of 1,000 posts, which takes abo
 - **Time.** Posts are sorted by their times, and ties keep the order of the paste. A missing day or
   year comes from the post before. 3/4/2027 is in March, unless another date shows that days come
   first. Added posts can't be older than the thread's last.
+- **A repeat** in added posts has the same author, written time and words as a post in the thread, and
+  is left out. Each post accounts for one repeat, so if someone says the same thing again under the same
+  time, paste the earlier one too. Words before the first heading are a repeat if any post is just those
+  words. The preview counts the repeats.
 - **A zone's name** straight after a time of day is ignored, and so is "(edited)" after a time. A zone
   is two to five capital letters other than AM and PM, or UTC or GMT with an offset. The time is read
   as written, so posts from different zones may be out of order.
@@ -79,7 +99,8 @@ are only tested. The page tests include a thread of 1,000 posts, which takes abo
   the headings' own layout can't always be told from them. It does start a post if it has both a date
   and a time of day, if it follows a blank line, or if too few of the headings follow one, as in a paste
   of two posts. A first line with no heading is the title. Signatures and a forum's buttons aren't
-  removed, since they can't be told from the author's words.
+  removed, since they can't be told from the author's words. Words on a heading's own line lose the
+  spaces around them.
 - **Markup.** The outline draws `>` and `[quote]` as quotations. The export leaves a post's own markup as
   it was, and the format applies only to the lines that the page adds.
 - **One thread is kept at a time,** with its posts, topics and choices. Its guesses are made afresh when
