@@ -1,3 +1,4 @@
+import ./paste { read_paste }
 import ./stamp { read_stamp }
 
 fn moment(text: Str) -> Moment { time.parse("{text}:00Z") else panic("not a moment") }
@@ -42,4 +43,41 @@ test "a thread that runs backward is told from one that runs overnight" {
   expect is_newest_first(stamps(["11:00", "10:00", "09:30", "09:00"]), now())
   expect not is_newest_first(stamps(["22:00", "07:00"]), now())
   expect not is_newest_first(stamps(["09:00", "09:30", "23:00", "01:00"]), now())
+}
+
+// Post 0 is the oldest. It's pasted first, or last if `is_reversed`.
+fn pasted(times: [Text], is_reversed: Bool = false, is_numbered: Bool = false) -> Text {
+  posts = List.filled_by(
+    times.size,
+    at => "{if is_numbered { "#{at + 1} " } else { "" }}Al - {times[at]}\n{at}",
+  )
+  (if is_reversed { posts.reversed() } else { posts }).join("\n\n")
+}
+
+fn order_of(text: Str) -> List<Int?> {
+  read_paste(text, now()).posts.map(post => post.body.to_int())
+}
+
+test "a thread stays in order if its forum names weekdays, leaves out years or puts days first" {
+  times: List<Text> = each(
+    ["Sunday at 9:00 PM", "Monday at 6:00 PM", "Tuesday at 10:00 AM", "Wednesday at 8:00 AM"],
+    ["Sun 21:00", "Mon 18:00", "Tue 10:00", "Yesterday 8:00"],
+    ["Jan 20, 2026", "Jan 25, 2026", "Jan 5", "Jan 6"],
+    ["Dec 30", "Dec 31", "Jan 1", "Jan 2"],
+    ["Jun 3", "Aug 3", "Oct 1", "Dec 2"],
+    ["Jan 5, 2027", "Jan 6, 2027", "Jan 6, 2027", "Jan 7, 2027"],
+    ["10/1/2026", "11/1/2026", "12/1/2026", "1/2/2026"],
+  )
+  expect order_of(pasted(times, is_reversed: each(false, true))) == [0, 1, 2, 3]
+}
+
+test "falling numbers show that a short page is newest first" {
+  times: List<Text> = each(["9:01", "9:03", "9:05"], ["Jan 6", "Jan 6", "Jan 6"])
+  expect order_of(pasted(times, is_reversed: true, is_numbered: true)) == [0, 1, 2]
+}
+
+test "a date in the thread shows that days come first in the posts that are added to it" {
+  known = read_paste("Al - 13/4/2026 9:00\nOpen?", now()).posts
+  more = read_paste("Bo - 3/5/2026 9:00\nYes.", now(), known: known)
+  expect more.posts.map(post => post.moment) == [moment("2026-05-03T09:00")]
 }
