@@ -1,3 +1,4 @@
+import time
 import ./board { Board, Refusal }
 import ./post { Post }
 import ./thread { Thread }
@@ -62,4 +63,46 @@ fn take_step(edit board: Board, step: Step) {
     :move(at, beside) => board.move_branch(at % size, board.homes[beside % size])
     :merge(at) => if board.homes[at % size] != 0 { board.merge(board.homes[at % size], 0) }
   }
+}
+
+// The ways in which forums print a post's time. All but the last two change as the post gets older.
+pub type Forum = weekdays | this_year | ages | no_years | in_full
+
+pub fn Forum.prints(self, moment: Moment, now: Moment) -> Text {
+  (date, age) = (time.date(moment), now - moment)
+  days = Int(time.date(now).day_number()) - Int(date.day_number())
+  day = "{time.month_names[date.month - 1]} {date.day}"
+  clock = Text(time.format(moment)[11..16])
+  match self {
+    :no_years => "{day} {clock}"
+    :in_full => "{day}, {date.year} {clock}"
+    _ if age < 1h => "{age.ms() / 1m.ms()} minutes ago"
+    :ages | :this_year if age < 24h => "{age.ms() / 1h.ms()} hours ago"
+    :ages if age < 720h => "{age.ms() / 24h.ms()} days ago"
+    :ages => "{age.ms() / 720h.ms()} months ago"
+    :this_year if date.year == time.date(now).year => day
+    :weekdays if days < 2 => "{["Today", "Yesterday"][days]} at {clock}"
+    :weekdays if days < 7 =>
+      "{["Mon", "Tue", "Wed", "Thu", "Fri", "Sat", "Sun"][date.weekday() - 1]} at {clock}"
+    else => "{day}, {date.year}"
+  }
+}
+
+pub type Gap = minutes(u8) | hours(u8) | days(u8)
+pub type Gaps = List<Gap> where 2 <= it.size <= 7
+
+// The moments of a thread's posts, oldest first, each of which is a gap before the next or `now`.
+pub fn moments_before(now: Moment, gaps: [Gap]) -> List<Moment> {
+  var moments = List<Moment>()
+  for gap in gaps {
+    length = match gap {
+      :minutes(count) => 1m * Int(count)
+      :hours(count) => 1h * Int(count % 48)
+      :days(count) => 24h * Int(count % 50)
+    }
+
+    moments.insert(0, (moments.first() else now) - length)
+  }
+
+  moments
 }

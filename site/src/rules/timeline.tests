@@ -1,3 +1,4 @@
+import ./helpers { Forum, Gaps, moments_before }
 import ./paste { read_paste }
 import ./stamp { read_stamp }
 
@@ -80,4 +81,19 @@ test "a date in the thread shows that days come first in the posts that are adde
   known = read_paste("Al - 13/4/2026 9:00\nOpen?", now()).posts
   more = read_paste("Bo - 3/5/2026 9:00\nYes.", now(), known: known)
   expect more.posts.map(post => post.moment) == [moment("2026-05-03T09:00")]
+}
+
+test "posts come out in the order that they were written, however the forum prints their times" (
+  gaps: Gaps,
+) {
+  set_time_limit(120s)
+  (forum, is_reversed, is_numbered) = (each(Forum.all), each(false, true), each(false, true))
+  moments = moments_before(now(), gaps)
+  times = moments.map(moment => forum.prints(moment, now()))
+
+  // With only one step back, a page that's newest first can't be told from two in the wrong order.
+  days = Set.of(moments.map(moment => time.date(moment))).size
+  if is_reversed and not is_numbered and (days < 3 or Set.of(times).size < 3) { return }
+  expect order_of(pasted(times, is_reversed: is_reversed, is_numbered: is_numbered))
+    == List.filled_by(times.size, at => some(Int(at)))
 }
