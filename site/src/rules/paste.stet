@@ -3,6 +3,7 @@
 import unicode
 import ./heading { Heading, are_apart, find_headings }
 import ./post { Post }
+import ./stamp { read_stamp }
 import ./timeline { is_newest_first, moments_of }
 
 // `repeats` counts the posts that were left out because the thread has them already.
@@ -39,10 +40,10 @@ pub fn read_paste(text: Str, now: Moment, known: [Post] = []) -> Paste {
   (title, unsigned) = split_title(lines[..first.line])
 
   var all = cut_sections(lines, headings)
-  if is_newest_first(all.map(it => it.heading.stamp), now) { all.reverse() }
+  if runs_backward(headings, now) { all.reverse() }
   sections = without_repeats(all, known)
 
-  var posts = posts_of(sections, now, known.last()?.moment), repeats = all.size - sections.size
+  var posts = posts_of(sections, now, known), repeats = all.size - sections.size
   if not unsigned.is_empty() {
     if known.any(post => post.body == unsigned) {
       repeats += 1
@@ -183,6 +184,13 @@ fn body_of(lines: [Str]) -> Text {
   lines[first..=last].join("\n")
 }
 
+fn runs_backward(headings: [Heading], now: Moment) -> Bool {
+  numbers = headings.filter_map(heading => heading.number)
+  numbers_fall = numbers.size == headings.size
+    and every at in 1..numbers.size { numbers[at] < numbers[at - 1] }
+  is_newest_first(headings.map(heading => heading.stamp), now, numbers_fall: numbers_fall)
+}
+
 // People repeat themselves, so each of the thread's posts accounts for just one section.
 fn without_repeats(sections: [Section], known: [Post]) -> List<Section> {
   claim result.size <= sections.size
@@ -212,11 +220,17 @@ fn Section.repeats(self, post: Post) -> Bool {
 }
 
 // Posts of the same moment stay in the order in which they were pasted.
-fn posts_of(sections: [Section], now: Moment, after: Moment?) -> List<Post> {
+fn posts_of(sections: [Section], now: Moment, known: [Post]) -> List<Post> {
   claim result.size == sections.size and result.is_sorted_by(post => post.moment)
   claim every sample: Post { copies_in(result, sample) == copies_among(sections, sample) }
 
-  moments = moments_of(sections.map(it => it.heading.stamp), now, after: after)
+  moments = moments_of(
+    sections.map(it => it.heading.stamp),
+    now,
+    earlier: known.filter_map(post => read_stamp(post.stamp)),
+    after: known.last()?.moment,
+  )
+
   posts = List.filled_by(sections.size, at => {
     Section { heading, body } = sections[at]
     number = heading.number else 0

@@ -10,6 +10,8 @@ pub type DayForm =
   // Whether 3/4/2027 is in March or April depends on the thread's other dates.
   | numbered(first: DayOfMonth, second: DayOfMonth, year: Int)
   | days_ago(Int)
+  // Monday is 1.
+  | weekday(Int)
 
 // One of a numbered date's first two numbers has to be a month.
 pub type Day = DayForm where it is not :numbered(13..=31, 13..=31, _)
@@ -31,15 +33,19 @@ fn read_whole(text: Str) -> Stamp? {
   if time.parse(text.trim()) is some(moment) { return :exact(moment) }
 
   var words = unicode.words(text.lower_ascii().replace(",", " ")).map(word => Text(word))
-  words.retain(word => not is_filler(word))
+  weekday = words.filter_map(word => read_weekday(word)).first()
+  words.retain(word => not fillers.has(word) and read_weekday(word) is none)
   if read_age(words) is some(age) { return :ago(age) }
 
   clock = take_clock(edit words)
-  if words.is_empty() { return :written(none, try clock) }
+  if words.is_empty() { return :written(weekday, try clock) }
   :written(try read_day(words), clock)
 }
 
-pub fn Stamp.has_day_and_clock(self) -> Bool { self is :written(some(_), some(_)) | :exact(_) }
+// A weekday doesn't count, since sentences often end with one and a time.
+pub fn Stamp.has_day_and_clock(self) -> Bool {
+  self is :written(some(_), some(_)) | :exact(_) and self is not :written(some(:weekday(_)), _)
+}
 
 // Takes out the zone's name that follows a time of day. It's none if there isn't one.
 fn without_zone(text: Str) -> Text? {
@@ -65,8 +71,8 @@ fn has_offset(zone: Str) -> Bool {
   )
 }
 
-fn is_filler(word: Str) -> Bool {
-  fillers.has(word) or weekdays.any(name => abbreviates(word, name))
+fn read_weekday(word: Str) -> Day? {
+  :weekday((try weekdays.find_where(name => abbreviates(word, name))) + 1)
 }
 
 fn abbreviates(word: Str, name: Str) -> Bool {

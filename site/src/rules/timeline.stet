@@ -3,16 +3,22 @@
 import time
 import ./stamp { Day, DayOfMonth, Month, Stamp }
 
+const week = 168h
+
 // What a stamp is read against. `now` is the time on the moderator's own clock.
 data Calendar { now: Moment, is_day_first: Bool }
 
-// The stamps are taken to run forward in time. `after` is the moment of the post before them, if
-// they continue a thread.
-pub fn moments_of(stamps: [Stamp], now: Moment, after: Moment? = none) -> List<Moment> {
+// The stamps are taken to run forward in time. If they continue a thread, `earlier` has its stamps,
+// and `after` is the moment of its last post.
+pub fn moments_of(
+  stamps: [Stamp],
+  now: Moment,
+  earlier: [Stamp] = [],
+  after: Moment? = none,
+) -> List<Moment> {
   claim result.size == stamps.size
 
-  is_day_first = stamps.any(stamp => stamp is :written(some(:numbered(13..=31, _, _)), _))
-  calendar = Calendar { now, is_day_first }
+  calendar = Calendar { now, is_day_first: is_day_first(earlier + stamps) }
   var previous = after else calendar.first_midnight(stamps)
   var moments = List<Moment>()
   for stamp in stamps {
@@ -23,34 +29,68 @@ pub fn moments_of(stamps: [Stamp], now: Moment, after: Moment? = none) -> List<M
   moments
 }
 
-// Some forums list the newest post first. A step back or two may only be the clock passing
-// midnight.
-pub fn is_newest_first(stamps: [Stamp], now: Moment) -> Bool {
-  moments = moments_of(stamps, now)
-  var forward = 0, back = 0
+// Days come first if a date can only be read that way, or if only that puts the dates in order.
+fn is_day_first(stamps: [Stamp]) -> Bool {
+  dates = stamps.filter_map(stamp => if stamp is :written(some(:numbered(first, second, year)), _) {
+    (year, first, second)
+  } else {
+    none
+  })
+
+  if dates.any(((_, first, _)) => first > 12) { return true }
+  if dates.any(((_, _, second)) => second > 12) or runs_one_way(dates) { return false }
+  runs_one_way(dates.map(((year, first, second)) => (year, second, first)))
+}
+
+fn runs_one_way(dates: [(Int, DayOfMonth, DayOfMonth)]) -> Bool {
+  dates.is_sorted_by(it => it) or dates.reversed().is_sorted_by(it => it)
+}
+
+// Some forums list the newest post first. One step back may only be two pages in the wrong order,
+// and a clock that goes back twice may only be passing midnight.
+pub fn is_newest_first(stamps: [Stamp], now: Moment, numbers_fall: Bool = false) -> Bool {
+  moments = moments_of(stamps.map(stamp => most_recent(stamp, now)), now)
+  var forward = 0, back = 0, wraps = 0
   for at in 1..stamps.size {
-    has_wrapped =
-      stamps[at] is :written(none, _) and midnight(moments[at]) > midnight(moments[at - 1])
-    if has_wrapped or moments[at] < moments[at - 1] {
+    if stamps[at] is :written(none, _) and midnight(moments[at]) > midnight(moments[at - 1]) {
+      wraps += 1
+    } else if moments[at] < moments[at - 1] {
       back += 1
     } else if moments[at] > moments[at - 1] {
       forward += 1
     }
   }
 
-  back >= 3 and back > 2 * forward
+  (numbers_fall and forward == 0)
+    or ((back >= 2 or back + wraps >= 3) and back + wraps > 2 * forward)
 }
+
+// Taken by itself, a weekday is in the past week, and a date with no year is in the past year.
+fn most_recent(stamp: Stamp, now: Moment) -> Stamp {
+  match stamp {
+    :written(some(:weekday(weekday)), clock) => :written(:days_ago(days_since(weekday, now)), clock)
+    :written(some(:dated(none, month, day)), clock) => {
+      year = time.date(now).year
+      is_ahead = is_still_to_come(start_of_date(year, month, day), now)
+      :written(:dated(if is_ahead { year - 1 } else { year }, month, day), clock)
+    }
+    else => stamp
+  }
+}
+
+fn days_since(weekday: Int, now: Moment) -> Int {
+  (time.date(now).weekday() - weekday - 1).floor_mod(7) + 1
+}
+
+// The forum's clock may be up to a day ahead of the moderator's.
+fn is_still_to_come(moment: Moment, now: Moment) -> Bool { moment > now + 24h }
 
 fn midnight(moment: Moment) -> Moment { time.date(moment).start_of_day() }
 
 // The start of the first day that any stamp names, or else of today.
 fn Calendar.first_midnight(self, stamps: [Stamp]) -> Moment {
   dated = stamps.first_where(stamp => stamp is not :written(none, _)) else return midnight(@now)
-  moment = @moment_of(dated, @now)
-
-  // A date with no year is in the past.
-  is_ahead = dated is :written(some(:dated(none, _, _)), _) and moment > @now + 24h
-  midnight(if is_ahead { moment - 24h * 365 } else { moment })
+  midnight(@moment_of(most_recent(dated, @now), @now))
 }
 
 fn Calendar.moment_of(self, stamp: Stamp, previous: Moment) -> Moment {
@@ -73,8 +113,12 @@ fn Calendar.moment_of(self, stamp: Stamp, previous: Moment) -> Moment {
 fn Calendar.start_of(self, day: Day, previous: Moment) -> Moment {
   match day {
     :days_ago(days) => midnight(@now) - 24h * days
+    :weekday(weekday) => {
+      last_week = midnight(@now) - 24h * days_since(weekday, @now)
+      last_week + week * max((midnight(previous) - last_week).ms().ceil_div(week.ms()), 0)
+    }
     :dated(some(year), month, number) => start_of_date(year, month, number)
-    :dated(none, month, number) => nearest_date(month, number, previous)
+    :dated(none, month, number) => @nearest_date(month, number, previous)
     :numbered(first, second, year) if first > 12 or (@is_day_first and second <= 12) =>
       start_of_date(year, second, first)
     :numbered(first, second, year) => start_of_date(year, first, second)
@@ -87,9 +131,11 @@ fn start_of_date(year: Int, month: Month, day: DayOfMonth) -> Moment {
   first.start_of_day() + 24h * (day - 1)
 }
 
-// A date with no year is in the coming year only once it's over a month behind the last post.
-fn nearest_date(month: Month, day: DayOfMonth, previous: Moment) -> Moment {
+// A date with no year that's behind the last post is in the next year. If it's behind by less than
+// a month, and that would put it in the future, it's only out of order.
+fn Calendar.nearest_date(self, month: Month, day: DayOfMonth, previous: Moment) -> Moment {
   year = time.date(previous).year
-  this_year = start_of_date(year, month, day)
-  if this_year < previous - 24h * 31 { start_of_date(year + 1, month, day) } else { this_year }
+  (this_year, next_year) = (start_of_date(year, month, day), start_of_date(year + 1, month, day))
+  is_out_of_order = this_year >= previous - 24h * 31 and is_still_to_come(next_year, @now)
+  if this_year >= midnight(previous) or is_out_of_order { this_year } else { next_year }
 }
