@@ -233,3 +233,36 @@ test "wherever a paste is cut, each of its words is in the title, a name or a po
   expect marked_words(kept.join(" ")) == marked_words(text)
   expect paste.posts.all(post => text.contains(post.body))
 }
+
+test "a post isn't added again just because the forum now prints its time differently" {
+  (before, after, later) = each(
+    ("2 hours ago", "3 hours ago", 90m),
+    ("Today at 6:12", "Yesterday at 6:12", 24h),
+    ("Yesterday at 6:12", "Jan 14, 2027", 720h),
+  )
+  known = read_paste("Rita\n{before}\nOpen?", now).posts
+  more = read_paste("Rita\n{after}\nOpen?\n\nHank\njust now\nYes.", now + later, known: known)
+  expect more.posts.map(post => post.body) == ["Yes."] and more.repeats == 1
+}
+
+test "the same words at another time are a new post" {
+  (before, after) = each(
+    ("2 hours ago", "5 minutes ago"),
+    ("Today at 6:12", "Today at 6:13"),
+    ("Jan 13, 2027", "Yesterday at 6:12"),
+  )
+  known = read_paste("Rita\n{before}\nThanks", now).posts
+  expect read_paste("Rita\n{after}\nThanks", now, known: known).posts.size == 1
+}
+
+test "a paste of only new posts keeps one that's the same as an old post" {
+  known = read_paste("Rita: Open?\nHank: Yes.\nDan: Icy.", now).posts
+  more = read_paste("Rita: Chains?\nHank: Yes.", now, known: known)
+  expect more.posts.map(post => post.body) == ["Chains?", "Yes."] and more.repeats == 0
+}
+
+test "the rest are still repeats if the thread's first or last post has been edited" {
+  known = read_paste("Rita: Open?\nHank: Yes.\nDan: Icy.", now).posts
+  text = each("Rita: Open now?\nHank: Yes.\nDan: Icy.", "Rita: Open?\nHank: Yes.\nDan: Very icy.")
+  expect read_paste(text, now, known: known).repeats == 2
+}
