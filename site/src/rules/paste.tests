@@ -1,3 +1,4 @@
+import ./helpers { Forum, Gaps, moments_before }
 import ./words { words_of }
 
 const now = Moment.from_ms(1_800_000_000_000)
@@ -265,4 +266,44 @@ test "the rest are still repeats if the thread's first or last post has been edi
   known = read_paste("Rita: Open?\nHank: Yes.\nDan: Icy.", now).posts
   text = each("Rita: Open now?\nHank: Yes.\nDan: Icy.", "Rita: Open?\nHank: Yes.\nDan: Very icy.")
   expect read_paste(text, now, known: known).repeats == 2
+}
+
+fn printed(forum: Forum, moments: [Moment], words: [Text], at_time: Moment) -> Text {
+  List
+    .filled_by(moments.size, at => "Al\n{forum.prints(moments[at], at_time)}\n{words[at]}")
+    .join("\n\n")
+}
+
+test "each post is in the thread once, however much later it's pasted again" (
+  gaps: Gaps,
+  cut: u8,
+  overlap: u8,
+) {
+  set_time_limit(120s)
+  (forum, are_alike) = (each(Forum.all), each(false, true))
+  moments = moments_before(now, gaps)
+  words = List.filled_by(gaps.size, at => if are_alike { Text("Yes.") } else { "Post {at}." })
+
+  // The first paste is made just before the next post is written.
+  end = 1 + Int(cut) % (gaps.size - 1)
+  known = read_paste(printed(forum, moments[..end], words, moments[end]), moments[end]).posts
+  start = if are_alike { 0 } else { Int(overlap) % (end + 1) }
+  more = read_paste(printed(forum, moments[start..], words[start..], now), now, known: known)
+  expect more.problem(known) is none and (known + more.posts).map(post => post.body) == words
+}
+
+test "a paste that picks up where the thread ends loses none of its posts" (
+  before: List<(Speaker, Remark)>,
+  after: List<(Speaker, Remark)>,
+) {
+  time = each(":", " - 6:12")
+  (old_posts, new_posts) =
+    (said(before, time) + ["Al{time}\nBye"], ["Al{time}\nHi"] + said(after, time))
+  known = read_paste(old_posts.join("\n"), now).posts
+  more = read_paste((new_posts + ["Al{time}\nOh"]).join("\n"), now, known: known)
+  expect more.posts.size == after.size + 2 and more.repeats == 0
+}
+
+fn said(remarks: [(Speaker, Remark)], time: Str) -> List<Text> {
+  remarks.map(((speaker, remark)) => "{speaker.name}{time}\n{remark.name}")
 }
