@@ -3,8 +3,8 @@
 import unicode
 import ./heading { Heading, are_apart, find_headings }
 import ./post { Post }
-import ./stamp { read_stamp }
-import ./timeline { is_newest_first, moments_of }
+import ./stamp { Stamp, read_stamp }
+import ./timeline { is_newest_first, moments_of, period_of }
 
 // `repeats` counts the posts that were left out because the thread has them already.
 pub data Paste { title: Text = "", posts: List<Post> = [], repeats: Int = 0 }
@@ -30,8 +30,10 @@ pub fn read_paste(text: Str, now: Moment, known: [Post] = []) -> Paste {
       and find_headings(lines) returns headings
       and headings is [first, ..]
       and cut_sections(lines, headings) returns sections
+      and oldest_first(sections, now) returns all
+      and overlap_of(all, now, known) returns overlap
       and split_title(lines[..first.line]) returns (title, unsigned) {
-    result.title == title and accounts_for(result, sections, unsigned, known)
+    result.title == title and accounts_for(result, sections, overlap, unsigned, known)
   }
 
   lines = text.lines()
@@ -39,9 +41,8 @@ pub fn read_paste(text: Str, now: Moment, known: [Post] = []) -> Paste {
   first = headings.first() else return Paste {}
   (title, unsigned) = split_title(lines[..first.line])
 
-  var all = cut_sections(lines, headings)
-  if runs_backward(headings, now) { all.reverse() }
-  sections = without_repeats(all, known)
+  all = oldest_first(cut_sections(lines, headings), now)
+  sections = without_repeats(all, overlap_of(all, now, known))
 
   var posts = posts_of(sections, now, known), repeats = all.size - sections.size
   if not unsigned.is_empty() {
@@ -58,12 +59,18 @@ pub fn read_paste(text: Str, now: Moment, known: [Post] = []) -> Paste {
 
 // Each section is one post, unless the thread has it already, and so are any unsigned words. There
 // are no other posts, and whatever is left out is counted.
-spec fn accounts_for(paste: Paste, sections: [Section], unsigned: Str, known: [Post]) -> Bool {
+spec fn accounts_for(
+  paste: Paste,
+  sections: [Section],
+  overlap: [Post],
+  unsigned: Str,
+  known: [Post],
+) -> Bool {
   is_unsigned_new = not unsigned.is_empty() and every post in known { post.body != unsigned }
   paste.posts.size + paste.repeats == sections.size + (if unsigned.is_empty() { 0 } else { 1 })
     and every sample: Post {
       copies_in(paste.posts, sample)
-        == max(copies_among(sections, sample) - copies_in(known, sample), 0)
+        == max(copies_among(sections, sample) - copies_in(overlap, sample), 0)
           + if is_unsigned_new and is_copy(sample, "Unknown", "undated", unsigned) { 1 } else { 0 }
     }
 }
@@ -184,12 +191,76 @@ fn body_of(lines: [Str]) -> Text {
   lines[first..=last].join("\n")
 }
 
-fn runs_backward(headings: [Heading], now: Moment) -> Bool {
-  numbers = headings.filter_map(heading => heading.number)
-  numbers_fall = numbers.size == headings.size
+fn oldest_first(sections: [Section], now: Moment) -> List<Section> {
+  claim result == sections or result == sections.reversed()
+
+  numbers = sections.filter_map(it => it.heading.number)
+  numbers_fall = numbers.size == sections.size
     and every at in 1..numbers.size { numbers[at] < numbers[at - 1] }
-  is_newest_first(headings.map(heading => heading.stamp), now, numbers_fall: numbers_fall)
+  is_backward =
+    is_newest_first(sections.map(it => it.heading.stamp), now, numbers_fall: numbers_fall)
+  if is_backward { sections.reversed() } else { sections }
 }
+
+// The thread's posts as this paste would have them. If it neither begins with one of them nor has
+// the last, then it picks up where the thread ends, and has none.
+fn overlap_of(sections: [Section], now: Moment, known: [Post]) -> List<Post> {
+  claim result.is_empty() or are_restamped(result, known, sections)
+  claim if restamped(known, sections, now) returns posts {
+    result == posts
+      or (result.is_empty()
+        and (every post in posts { sections.is_empty() or not sections[0].repeats(post) })
+        and every section in sections { not section.repeats(posts[posts.size - 1]) })
+  }
+
+  posts = restamped(known, sections, now)
+  begins_inside = sections.first() is some(first) and posts.any(post => first.repeats(post))
+  has_last = posts.last() is some(last) and sections.any(section => section.repeats(last))
+  if begins_inside or has_last { posts } else { [] }
+}
+
+// "Today" becomes "Yesterday", so each post takes the stamp of the first section that could be it.
+fn restamped(known: [Post], sections: [Section], now: Moment) -> List<Post> {
+  claim are_restamped(result, known, sections)
+
+  moments = moments_of(sections.map(it => it.heading.stamp), now, earlier: stamps_of(known))
+  var posts = List<Post>(), is_taken = List.filled(sections.size, false)
+  for done, post in known {
+    invariant are_restamped(posts, known[..done], sections)
+
+    var stamp = post.stamp
+    for at, section in sections {
+      if is_taken[at] or not section.could_be(post, moments[at]) { continue }
+      is_taken[at] = true
+      stamp = section.heading.stamp_text
+      break
+    }
+
+    posts.push(Post { ..post, stamp })
+  }
+
+  posts
+}
+
+// So a section is only ever left out for a post of the thread that has its author and its words.
+spec fn are_restamped(posts: [Post], known: [Post], sections: [Section]) -> Bool {
+  posts.size == known.size and every at in 0..known.size {
+    posts[at].author == known[at].author
+      and posts[at].body == known[at].body
+      and (posts[at].stamp == known[at].stamp
+        or any section in sections { section.repeats(posts[at]) })
+  }
+}
+
+fn Section.could_be(self, post: Post, moment: Moment) -> Bool {
+  if @heading.author != post.author or @body != post.body { return false }
+  @heading.stamp_text == post.stamp
+    or (period_of(@heading.stamp, moment) is some(period)
+      and read_stamp(post.stamp) is some(stamp)
+      and period_of(stamp, post.moment)?.overlaps(period) == true)
+}
+
+fn stamps_of(posts: [Post]) -> List<Stamp> { posts.filter_map(post => read_stamp(post.stamp)) }
 
 // People repeat themselves, so each of the thread's posts accounts for just one section.
 fn without_repeats(sections: [Section], known: [Post]) -> List<Section> {
@@ -221,13 +292,14 @@ fn Section.repeats(self, post: Post) -> Bool {
 
 // Posts of the same moment stay in the order in which they were pasted.
 fn posts_of(sections: [Section], now: Moment, known: [Post]) -> List<Post> {
+  claim never panics
   claim result.size == sections.size and result.is_sorted_by(post => post.moment)
   claim every sample: Post { copies_in(result, sample) == copies_among(sections, sample) }
 
   moments = moments_of(
     sections.map(it => it.heading.stamp),
     now,
-    earlier: known.filter_map(post => read_stamp(post.stamp)),
+    earlier: stamps_of(known),
     after: known.last()?.moment,
   )
 

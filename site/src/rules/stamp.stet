@@ -4,14 +4,14 @@ import unicode
 
 pub type Month = Int where 1 <= it <= 12
 pub type DayOfMonth = Int where 1 <= it <= 31
+pub type Weekday = Int where 1 <= it <= 7  // Monday is 1.
 
 pub type DayForm =
   | dated(year: Int?, month: Month, day: DayOfMonth)
   // Whether 3/4/2027 is in March or April depends on the thread's other dates.
   | numbered(first: DayOfMonth, second: DayOfMonth, year: Int)
   | days_ago(Int)
-  // Monday is 1.
-  | weekday(Int)
+  | weekday(Weekday)
 
 // One of a numbered date's first two numbers has to be a month.
 pub type Day = DayForm where it is not :numbered(13..=31, 13..=31, _)

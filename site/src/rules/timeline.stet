@@ -1,9 +1,13 @@
 // Turns a thread's stamps into moments. A stamp often leaves out its day or its year, and those
 // come from the stamps around it.
 import time
-import ./stamp { Day, DayOfMonth, Month, Stamp }
+import ./stamp { Day, DayOfMonth, Month, Stamp, Weekday }
 
 const week = 168h
+const age_units = [8760h, 720h, week, 24h, 1h]
+
+// An age is counted from when the forum's page was loaded, which is a little before it's pasted.
+const time_to_paste = 10m
 
 // What a stamp is read against. `now` is the time on the moderator's own clock.
 data Calendar { now: Moment, is_day_first: Bool }
@@ -78,12 +82,32 @@ fn most_recent(stamp: Stamp, now: Moment) -> Stamp {
   }
 }
 
-fn days_since(weekday: Int, now: Moment) -> Int {
+fn days_since(weekday: Weekday, now: Moment) -> Int {
   (time.date(now).weekday() - weekday - 1).floor_mod(7) + 1
 }
 
 // The forum's clock may be up to a day ahead of the moderator's.
 fn is_still_to_come(moment: Moment, now: Moment) -> Bool { moment > now + 24h }
+
+// The moments at which a post may have been written.
+pub data Period { from: Moment, to: Moment }
+
+pub fn Period.overlaps(self, other: Period) -> Bool { @from <= other.to and other.from <= @to }
+
+// `moment` is what the stamp was read as. A stamp with no day says too little to have a period.
+pub fn period_of(stamp: Stamp, moment: Moment) -> Period? {
+  match stamp {
+    :written(none, _) => none
+    :written(_, none) => Period { from: midnight(moment), to: midnight(moment) + 24h - 1s }
+    :written(_, _) | :exact(_) => Period { from: moment, to: moment }
+
+    // Some forums round an age down, and others to the nearest unit.
+    :ago(age) => {
+      unit = age_units.first_where(it => age >= it and age.ms() % it.ms() == 0) else 1m
+      Period { from: moment - unit - time_to_paste, to: moment + unit / 2 + time_to_paste }
+    }
+  }
+}
 
 fn midnight(moment: Moment) -> Moment { time.date(moment).start_of_day() }
 
