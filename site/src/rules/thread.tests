@@ -88,6 +88,21 @@ test "a quotation of a reply leads to the reply, and not to what that quoted" {
   expect last_guess([ice, reply, pie, "Cy: > > north tunnel\n> Sanded by now.\nGood."]) == "exact 1"
 }
 
+test "a block that holds nothing but a quotation quotes that" {
+  block = each(
+    "> Ann wrote:\n> Black ice below",
+    ">> Black ice below",
+    "[quote]Ann said:\nBlack ice below[/quote]",
+  )
+  expect last_guess([ice, pie, "Cy: {block}\nFamous summit diner pie!"]) == "exact 0"
+}
+
+test "a tag inside a block of marked lines stays in that block" {
+  reply = "[quote]north tunnel[/quote] Sanded by now."
+  posts = [ice, "Bob: {reply}", "Cy: > {reply}\nGood.", "Di: > Sanded by now\nOh."]
+  expect last_guess(posts[..3]) == "exact 1" and last_guess(posts) == "exact 1"
+}
+
 test "an answer after a quotation from the screen can be quoted, and can name someone" {
   reply = "Cy: Ann said:\nBlack ice below\nSanded by now, Bob."
   quotation = each("> Sanded by now", "> Ann said:\n> Black ice below\n> Sanded by now, Bob.")
