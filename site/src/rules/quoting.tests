@@ -121,3 +121,35 @@ test "a quotation is exact just when one post has its words in a row, however it
     else => expect guess.basis is :shared and guess.source == sources.last() and guess.is_doubtful
   }
 }
+
+type Wrapper = marked | credited | credit_inside | tagged
+type Wrappers = List<Wrapper> where 1 <= it.size <= 4
+
+fn Wrapper.around(self, words: Str) -> Text {
+  marked = "> {words.replace("\n", "\n> ")}"
+  match self {
+    :marked => marked
+    :credited => "Somebody wrote:\n{marked}"
+    :credit_inside => "> Somebody wrote:\n{marked}"
+    :tagged => "[quote=Somebody]{words}[/quote]"
+  }
+}
+
+test "however quotations are nested, a reply leads to the outermost words that it quotes" (
+  layers: List<Wrappers>,
+) {
+  // Each post quotes the whole of the one before it.
+  var body = "Road0 open", lines: List<Text> = ["Ann: {body}"]
+  for wrappers in layers.first_items(4) {
+    for wrapper in wrappers { body = wrapper.around(body) }
+    body.add("\n\nRoad{lines.size} open")
+    lines.push("Bob: {body}")
+  }
+
+  thread = thread_of(lines.map(line => line[..]))
+  for at in 1..lines.size {
+    expect thread.readings[at].own_text.trim() == "Road{at} open"
+    guess = thread.evidence[at].guess else panic("no guess")
+    expect guess.basis is :exact and guess.source == at - 1
+  }
+}
