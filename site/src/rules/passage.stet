@@ -32,6 +32,17 @@ pub fn passages_of(body: Str, earlier: [Reading]) -> List<Passage> {
   passages
 }
 
+// A credit at the top of a block is the block's own, if a tag or another credit comes next.
+pub fn passages_inside(block: Str, earlier: [Reading]) -> List<Passage> {
+  claim if not is_credit(block.cut('\n').0) { result == passages_of(block, earlier) }
+
+  (first, after) = block.cut('\n')
+  rest = after else ""
+  is_spare =
+    is_credit(first) and (is_credit(rest.cut('\n').0) or rest.lower_ascii().starts_with("[quote"))
+  passages_of(if is_spare { rest } else { block }, earlier)
+}
+
 // Each block of ">" lines is a quotation, and a text that has no marks or credits is all its
 // author's.
 spec fn follows_marks(passages: [Passage], lines: [Str]) -> Bool {
@@ -73,12 +84,13 @@ spec fn without_mark(line: [u8]) -> [u8] {
 // Where "[quote…]" begins, and where the words between it and "[/quote]" begin and end.
 spec data Tags { open: Int, from: Int, to: Int }
 
-// There's no other "[" before the closing tag.
+// There's no other "[" before the closing tag, and the opening tag isn't on a ">" line.
 spec fn Tags.come_first_in(self, text: [u8]) -> Bool {
   lower = text.lower_ascii()
   0 <= @open < @from <= @to
     and (appears_at(lower, "[quote]", @open) or appears_at(lower, "[quote=", @open))
     and appears_at(lower, closing_tag, @to)
+    and not has_mark(text[(text[..@open].find_last('\n') else -1) + 1..@open])
     and (every at in 0..@to { (lower[at] == '[') == (at == @open) })
     and (every at in @open..@from { (text[at] == ']') == (at == @from - 1) })
 }
@@ -138,7 +150,8 @@ spec fn has_no_opening_mark(text: Str) -> Bool {
 
 data Tagged { before: Str, credit: Str, inside: Str, after: Str }
 
-// Finds the first "[quote=Name]…[/quote]". One that's never closed is left as plain text.
+// Finds the first "[quote=Name]…[/quote]". One that's never closed is left as plain text, and one
+// on a ">" line is left to that line's block.
 fn find_tagged(text: Str) -> Tagged? {
   claim never panics
   claim if result is some(tagged) {
@@ -166,6 +179,7 @@ fn find_tagged(text: Str) -> Tagged? {
     prove byte == text[at].lower_ascii()
     if byte != '[' { continue }
     if ["[quote]", "[quote=", "[quote "].any(tag => lower[at..].starts_with(tag)) {
+      if depth == 0 and is_on_marked_line(text, at) { continue }
       if depth == 0 { start = at }
       depth += 1
     } else if depth > 0 and lower[at..].starts_with(closing_tag) {
@@ -195,6 +209,11 @@ fn find_tagged(text: Str) -> Tagged? {
   }
 
   none
+}
+
+fn is_on_marked_line(text: [u8], at: Size) -> Bool {
+  line_start = (text[..at].find_last('\n') else -1) + 1
+  text[line_start..at].trim_start().starts_with(">")
 }
 
 fn read_lines(lines: [Str], earlier: [Reading]) -> List<Passage> {

@@ -1,6 +1,6 @@
 // What a post says and what it quotes, in the form in which posts are compared.
 import ./name { Name, name_of }
-import ./passage { Passage, cut_at_quotation_marks, own_words, passages_of }
+import ./passage { Passage, cut_at_quotation_marks, own_words, passages_inside, passages_of }
 import ./post { Post }
 import ./words { excerpt, has_word, keywords_of, phrase_of, words_of }
 
@@ -26,6 +26,9 @@ pub data Reading {
 // A single word in quotation marks is more often irony than a quotation.
 const fewest_inline_words = 2
 const fewest_sentence_words = 3
+
+// Any marks that are deeper than this are left in, and count as punctuation.
+const deepest_wrapping = 8
 
 const gist_characters = 70
 const omissions = ["[snip]", "…", "...", "\n\n"]
@@ -285,8 +288,7 @@ fn quoted_by(passage: Passage, earlier: [Reading]) -> List<Quotation> {
   claim every quotation in result { quotation.is_inline == (passage is :own(_)) }
 
   match passage {
-    // What the quoted post was itself quoting says nothing about whom this one answers.
-    :quoted(credit, text) => [quotation_of(own_words(passages_of(text, earlier)), credit, false)]
+    :quoted(credit, text) => [quotation_of(outermost_words(text, earlier), credit, false)]
     :own(text) => cut_at_quotation_marks(text)
       .filter_map(part => if part is :quoted(_, inline) and is_more_than_irony(inline) {
         quotation_of(inline, "", true)
@@ -296,11 +298,37 @@ fn quoted_by(passage: Passage, earlier: [Reading]) -> List<Quotation> {
   }
 }
 
-// A block quotes its own words. The rest of a post quotes two words or more in quotation marks.
+// What the quoted post was itself quoting says nothing about whom this one answers, unless the
+// block has nothing else.
+fn outermost_words(block: Str, earlier: [Reading]) -> Text {
+  claim never panics
+  claim terminates
+  claim if own_words(passages_inside(block, earlier)) returns own and has_word(own) {
+    result == own
+  }
+
+  var text = Text(block)
+  for depth in 0..deepest_wrapping {
+    invariant if own_words(passages_inside(block, earlier)) returns own and has_word(own) {
+      depth == 0 and text == block
+    }
+
+    passages = passages_inside(text, earlier)
+    words = own_words(passages)
+    if not words_of(words).is_empty() { return words }
+    inner = passages.filter_map(it => if it is :quoted(_, quoted) { quoted } else { none })
+    text = inner.join("\n\n")
+  }
+
+  text
+}
+
+// A block quotes its outermost words. The rest of a post quotes two words or more in quotation
+// marks.
 pub spec fn quotes(passage: Passage, quotation: Quotation, earlier: [Reading]) -> Bool {
   match passage {
     :quoted(credit, text) =>
-      quotation == quotation_of(own_words(passages_of(text, earlier)), credit, false)
+      quotation == quotation_of(outermost_words(text, earlier), credit, false)
     :own(text) => any part in cut_at_quotation_marks(text) {
       part is :quoted(_, words)
         and words_of(words).size >= 2

@@ -92,6 +92,8 @@ test "a block that holds nothing but a quotation quotes that" {
   block = each(
     "> Ann wrote:\n> Black ice below",
     ">> Black ice below",
+    "> Ann wrote:\n> [quote]Black ice below[/quote]",
+    "> Di wrote:\n> Ann wrote:\n> > Black ice below",
     "[quote]Ann said:\nBlack ice below[/quote]",
   )
   expect last_guess([ice, pie, "Cy: {block}\nFamous summit diner pie!"]) == "exact 0"
