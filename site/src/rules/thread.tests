@@ -20,6 +20,17 @@ test "a unique exact quotation outweighs timing and shared words" {
   expect last_guess([ice, pie, "Cy: {quotation} Famous summit diner pie!"]) == "exact 0"
 }
 
+test "the words on each side of an ellipsis have to be in that order" {
+  other = "Bob: Take it slow on black ice."
+  expect last_guess([ice, other, "Cy: > Black ice … take it slow\nWill do."]) == "exact 0"
+  expect last_guess([ice, pie, "Cy: > take it slow … Black ice\nWill do."]) == "loose 0?"
+}
+
+test "a word with an apostrophe or a hyphen is one word in quotation marks" {
+  word = each("two-hour", "it's", "it’s")
+  expect last_guess(["Ann: Yes, {word}.", pie, "Cy: Bob, did you say “{word}”?"]) == "named 1"
+}
+
 test "part of a word, or one word in quotation marks, isn't a quotation" {
   expect last_guess([ice, pie, "Cy: > lack ic\nHm."]) == "timing 1?"
   expect last_guess([ice, pie, `Cy: Call that "slow"? Try the summit pie.`]) == "timing 1?"
