@@ -226,7 +226,19 @@ pub fn Reading.count_shared(self, keywords: Set<Text>) -> Int {
   count
 }
 
-fn Quotation.is_in(self, phrase: Str) -> Bool { @pieces.all(piece => phrase.contains(piece)) }
+fn Quotation.is_in(self, phrase: Str) -> Bool {
+  claim result == come_in_order(@pieces, phrase, 0)
+
+  @pieces.all(piece => phrase.contains(piece))
+}
+
+// Each piece comes after the one before it, though the two may share the space between them.
+spec fn come_in_order(pieces: [Text], phrase: [u8], from: Int) -> Bool {
+  pieces.is_empty() or any at in from..=phrase.size {
+    appears_at(phrase, pieces[0], at)
+      and come_in_order(pieces[1..], phrase, at + max(pieces[0].size - 1, 0))
+  }
+}
 
 // Whether these posts have all of its words, though it may have been trimmed or put together from
 // several. Short sentences in different posts are more likely to be there by chance.
