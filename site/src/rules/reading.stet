@@ -114,9 +114,14 @@ pub proof fn wrote_what_it_says(post: Post, earlier: [Reading], quotation: Quota
   }
 
   if read_post(post, earlier) returns reading {
+    order_is_kept(quotation.pieces, phrase_of(reading.own_text), 0, reading.phrase, 0)
     prove every words: Text {
       if reading.unquoted.contains(words) and quotation.is_in(words) {
         quotation.is_in(reading.unquoted)
+      }
+    } by {
+      if reading.unquoted.find_bytes(words) is some(offset) {
+        order_is_kept(quotation.pieces, words, 0, reading.unquoted, offset)
       }
     }
   }
@@ -228,8 +233,18 @@ pub fn Reading.count_shared(self, keywords: Set<Text>) -> Int {
 
 fn Quotation.is_in(self, phrase: Str) -> Bool {
   claim result == come_in_order(@pieces, phrase, 0)
+  claim never panics
+  claim terminates
 
-  @pieces.all(piece => phrase.contains(piece))
+  var from = 0
+  for done, piece in @pieces {
+    invariant 0 <= from <= phrase.size
+    invariant come_in_order(@pieces, phrase, 0) == come_in_order(@pieces[done..], phrase, from)
+
+    from += (phrase.bytes[from..].find_bytes(piece) else return false) + max(piece.size - 1, 0)
+  }
+
+  true
 }
 
 // Each piece comes after the one before it, though the two may share the space between them.
@@ -237,6 +252,21 @@ spec fn come_in_order(pieces: [Text], phrase: [u8], from: Int) -> Bool {
   pieces.is_empty() or any at in from..=phrase.size {
     appears_at(phrase, pieces[0], at)
       and come_in_order(pieces[1..], phrase, at + max(pieces[0].size - 1, 0))
+  }
+}
+
+proof fn order_is_kept(pieces: [Text], part: [u8], from: Int, whole: [u8], offset: Int) {
+  require appears_at(whole, part, offset), 0 <= from
+  claim if come_in_order(pieces, part, from) { come_in_order(pieces, whole, offset + from) }
+
+  if not pieces.is_empty() {
+    prove every at in from..=part.size {
+      if come_in_order(pieces[1..], part, at + max(pieces[0].size - 1, 0)) {
+        come_in_order(pieces[1..], whole, offset + at + max(pieces[0].size - 1, 0))
+      }
+    } by {
+      order_is_kept(pieces[1..], part, at + max(pieces[0].size - 1, 0), whole, offset)
+    }
   }
 }
 
@@ -275,10 +305,11 @@ fn Quotation.sentences(self) -> List<Quotation> {
     .filter(sentence => not sentence.pieces.is_empty())
 }
 
+fn Quotation.can_stand_alone(self) -> Bool { count_words(@text) >= fewest_sentence_words }
+
 // "It's" and "two-hour" are one word each here.
-fn Quotation.can_stand_alone(self) -> Bool {
-  joined = @text.replace("'", "").replace("’", "").replace("-", "")
-  words_of(joined).size >= fewest_sentence_words
+fn count_words(text: Str) -> Size {
+  words_of(text.replace("'", "").replace("’", "").replace("-", "")).size
 }
 
 fn quotations_in(passages: [Passage], earlier: [Reading]) -> List<Quotation> {
@@ -343,7 +374,7 @@ pub spec fn quotes(passage: Passage, quotation: Quotation, earlier: [Reading]) -
       quotation == quotation_of(outermost_words(text, earlier), credit, false)
     :own(text) => any part in cut_at_quotation_marks(text) {
       part is :quoted(_, words)
-        and words_of(words).size >= 2
+        and count_words(words) >= 2
         and quotation == quotation_of(words, "", true)
     }
   }
@@ -392,7 +423,7 @@ fn continue_with(edit phrase: Text, more: Str) {
   prove appears_at(phrase, more, old phrase.size - 1)
 }
 
-fn is_more_than_irony(inline: Str) -> Bool { words_of(inline).size >= fewest_inline_words }
+fn is_more_than_irony(inline: Str) -> Bool { count_words(inline) >= fewest_inline_words }
 
 fn quotation_of(text: Str, credit: Str, is_inline: Bool) -> Quotation {
   claim result.text == text and result.credit == credit and result.is_inline == is_inline
