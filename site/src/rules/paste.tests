@@ -57,6 +57,17 @@ test "a zone's name or “(edited)” after a time doesn't hide a post" {
   expect summary(text) == ["#1 Rita: Is the pass open?", "#2 Hank: Yes.", "#3 Tuck: Closed now."]
 }
 
+test "nor does a vague or shortened age, or a no-break space" {
+  heading = each(
+    "Hank — A moment ago",
+    "Hank — about 1 hour ago",
+    "Hank — 5m ago",
+    "Hank\u{a0}—\u{a0}Today",
+  )
+  expect summary("Rita — Yesterday\nOpen?\n\n{heading}\nYes.")
+    == ["#1 Rita: Open?", "#2 Hank: Yes."]
+}
+
 test "a long name, or one with punctuation, doesn't hide a post" {
   names = ["Rita", "Haulin' Oats!", "Got Chains?", "Smith, J.", "Big Dan from the Dalles", "Al"]
   posts = List.filled_by(6, at => "{names[at]} — Jan 6, 2027 1:{10 + 5 * at} pm\nHello.")
