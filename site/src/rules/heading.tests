@@ -78,3 +78,26 @@ test "every post that's pasted is a post of its own, with its author, time and w
   expect read_paste(text, start).posts.map(post => (post.author, post.moment, post.body))
     == expected
 }
+
+test "a post's age is read however it's worded, and whichever spaces it has" {
+  form = each(Form.dash, Form.hyphen, Form.comma, Form.parentheses)
+  (words, age) = each(
+    ("a moment", 0s),
+    ("moments", 0s),
+    ("a few seconds", 0s),
+    ("a minute", 1m),
+    ("5m", 5m),
+    ("5 min.", 5m),
+    ("12h", 12h),
+    ("2 hr.", 2h),
+    ("3d", 72h),
+    ("2w", 336h),
+    ("2mo", 1440h),
+    ("1 yr", 8760h),
+  )
+  hedge = each("", "About ", "over ", "almost ", "less than ")
+  line = heading(form, "Old Hank", "{hedge}{words} ago").replace(" ", each(" ", "\u{a0}"))
+  now = Moment.from_ms(1_800_000_000_000)
+  expect read_paste("{line}\nYes.", now).posts.map(post => (post.author, post.moment, post.body))
+    == [("Old Hank", now - age, "Yes.")]
+}
