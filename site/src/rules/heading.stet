@@ -87,8 +87,9 @@ fn read_heading(lines: [Str], line: Size) -> Heading? {
   require line < lines.size
   claim if result is some(heading) { heading.line == line and heading.end() <= lines.size }
 
-  text = unicode.trim(lines[line])
-  if text.starts_with("[") and read_chat(text, line) is some(heading) { return heading }
+  written = unicode.trim(lines[line])
+  if written.starts_with("[") and read_chat(written, line) is some(heading) { return heading }
+  text = written.replace("\u{a0}", " ")
   if text.size > longest_heading { return none }
   if read_ruled(text, line) is some(heading) { return heading }
 

@@ -21,6 +21,7 @@ pub type Stamp = written(day: Day?, clock: Int?) | ago(Duration) | exact(Moment)
 
 const weekdays = ["monday", "tuesday", "wednesday", "thursday", "friday", "saturday", "sunday"]
 const fillers = ["at", "on", "posted", "-", "utc", "gmt", "est", "cst", "mst", "pst"]
+const hedges = ["about", "over", "almost", "less", "than"]
 
 // Returns none unless all of the text is a time, so that a sentence isn't taken for one.
 pub fn read_stamp(text: Str) -> Stamp? {
@@ -85,21 +86,33 @@ fn number_in(word: Str, low: Int, high: Int) -> Int? {
 }
 
 fn read_age(words: [Text]) -> Duration? {
-  if words is ["just", "now"] { return 0s }
-  [amount, unit, "ago"] = words else return none
+  match words.filter(word => not hedges.has(word)) {
+    ["just", "now"] | ["moments", "ago"] | ["a", "moment", "ago"] => 0s
+    ["a", "few", "seconds", "ago"] => 0s
+    [amount, unit, "ago"] => age_of(amount, unit)
+    [joined, "ago"] => {
+      unit = joined.trim_start_chars(ascii_set("0123456789"))
+      age_of(joined.trim_suffix(unit), unit)
+    }
+    else => none
+  }
+}
+
+fn age_of(amount: Str, unit: Str) -> Duration? {
   count = if amount is "a" | "an" { 1 } else { try number_in(amount, 0, 999) }
-  (try length_of(unit.trim_suffix("s"))) * count
+  singular = if unit == "s" { unit } else { unit.trim_suffix(".").trim_suffix("s") }
+  (try length_of(singular)) * count
 }
 
 table length_of(unit: Str) -> Duration? {
-  "second" or "sec" => 1s
-  "minute" or "min" => 1m
-  "hour" or "hr"    => 1h
-  "day"             => 24h
-  "week"            => 168h
-  "month"           => 720h
-  "year"            => 8760h
-  else              => none
+  "second" or "sec" or "s" => 1s
+  "minute" or "min" or "m" => 1m
+  "hour" or "hr" or "h"    => 1h
+  "day" or "d"             => 24h
+  "week" or "w"            => 168h
+  "month" or "mo"          => 720h
+  "year" or "yr" or "y"    => 8760h
+  else                     => none
 }
 
 // Removes a time of day from the words, with the "am" or "pm" that follows it.
