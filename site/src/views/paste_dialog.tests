@@ -1,4 +1,4 @@
-import test_tabs { BrowserTab, css, open_tab, role }
+import test_tabs { BrowserTab, becomes_true, css, open_tab, role }
 import ../helpers { link, main_title, paste_thread, select, shape, topics }
 
 with test_tabs
@@ -92,4 +92,25 @@ test "pasting on the page opens the dialog" {
   tab = open_tab("/")
   tab.paste(css("h1"), bread)
   expect tab.value("Posts") == bread
+}
+
+test "text that's waiting in the dialog is kept, however more is brought in" {
+  tab = open_tab("/")
+  tab.add_file("two.txt", "text/plain", "Bob - 9:05\nTwo".bytes)
+  tab.add_file("three.txt", "text/plain", "Cy - 9:10\nThree".bytes)
+  tab.click("Paste a thread")
+  tab.type("Posts", "Ann - 9:00\nOne")
+  match each("one drop", "two drops", "pastes") {
+    "one drop" => tab.drop_files("Posts", ["two.txt", "three.txt"])
+    "two drops" => for name in ["two.txt", "three.txt"] { tab.drop_files("Posts", [name]) }
+    else => for text in ["Bob - 9:05\nTwo", "Cy - 9:10\nThree"] {
+      tab.click("Cancel")
+      tab.paste(css("h1"), text)
+    }
+  }
+
+  expect becomes_true(
+    5s,
+    () => tab.value("Posts") == "Ann - 9:00\nOne\n\nBob - 9:05\nTwo\n\nCy - 9:10\nThree",
+  )
 }
