@@ -33,28 +33,32 @@ pub fn open() {
   @file_problem = ""
 }
 
-// Text that's pasted on the page itself is added to any that's waiting here.
 pub fn open_with(pasted: Str) {
   if pasted.is_blank() { return }
-  if not @text.contains(pasted) {
-    @text = if @text.is_blank() { pasted } else { "{@text}\n\n{pasted}" }
-  }
-
+  add_text(pasted)
   open()
+}
+
+// A file, or text that's pasted on the page itself, is added to any text that's waiting here.
+fn add_text(more: Str) {
+  if @text.contains(more) { return }
+  @text = if @text.is_blank() { more } else { "{@text}\n\n{more}" }
 }
 
 fn close() { @opened_at = none }
 
 action read_file(file: File) {
-  restart if running
+  queue if running
 
-  contents = await Files.read_text(file)
-  @file_problem = if contents is none { "{Files.name(file)} isn't a text file." } else { "" }
-  if contents is some(found) { @text = found }
+  match await Files.read_text(file) {
+    some(contents) => add_text(contents)
+    none => @file_problem = "{Files.name(file)} isn't a text file."
+  }
 }
 
-fn read_first(files: [File]) {
-  if files.first() is some(file) { read_file(file) }
+fn read_files(files: [File]) {
+  @file_problem = ""
+  for file in files { read_file(file) }
 }
 
 pub view PasteDialog() {
@@ -91,7 +95,7 @@ view PasteForm(now: Moment) {
       </div>
     </header>
     <div class="halves">
-      <DropZone class="entry" on.files={read_first(value)}>
+      <DropZone class="entry" on.files={read_files(value)}>
         <textarea
           aria-label="Posts"
           autofocus
@@ -115,7 +119,7 @@ view PasteForm(now: Moment) {
         class="ghost"
         accept=".txt,.md,text/plain"
         multiple={false}
-        on.files={read_first(value)}
+        on.files={read_files(value)}
       >
         <Icon name={icons.file_text}/>
         "Open a file"
