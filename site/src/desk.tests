@@ -72,3 +72,14 @@ test "work goes on when storage is full, with a warning" {
   expect helpers.topics(tab).size == 2
   expect tab.is_visible("This browser couldn't save your changes. Export them before you leave.")
 }
+
+test "a half-typed title doesn't go to a thread that another tab has pasted since" {
+  (first, second) = (open_tab("/"), open_tab("/"))
+  first.type("Topic title", "The pass")
+  title = each("Flat loaves", main_title)
+  paste_thread(second, "{title}\nAnn - 9:00\nAnyone there?")
+  first.click("One line each")
+  expect helpers.topics(second) == ["{title} 1 post"] and first.value("Topic title") == title
+  second.click("Undo")
+  expect helpers.topics(first) == ["{main_title} 24 posts"]
+}
