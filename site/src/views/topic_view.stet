@@ -10,7 +10,8 @@ pub view TopicView() {
 
   <Panel id="topics" class="reader">
     <header>
-      <Title key={desk.topic} topic={desk.topic}/>
+      // A half-typed title is dropped if another tab replaces the thread.
+      <Title key={(desk.topic, desk.board.post(0))} topic={desk.topic}/>
       if desk.topic != main_topic {
         <button
           class="small ghost"
