@@ -106,6 +106,12 @@ pub fn Board.above(self, at: Size) -> Size? {
 }
 
 pub fn Board.is_doubtful(self, at: Size) -> Bool {
+  require at < @size()
+  claim if @choices[at] is not :inferred { not result }
+  claim if at > 1 and @choices[at] is :inferred and @thread.evidence[at].guess is some(guess) {
+    result or guess.basis is not :timing | :loose
+  }
+
   @choices[at] is :inferred and @thread.evidence[at].guess?.is_doubtful == true
 }
 

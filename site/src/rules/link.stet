@@ -67,7 +67,15 @@ pub fn other_candidates(board: Board, at: Size) -> List<Clue> {
 
 // The posts before this one that have the query in their number, author or words, latest first.
 pub fn search_earlier(board: Board, at: Size, query: Str) -> List<Size> {
+  require at < board.size()
   claim every found in result { found < at }
+
+  // So any earlier post can be chosen without dragging.
+  claim every earlier in 0..at {
+    if "{board.thread.readings[earlier].post.number}" == phrase_of(query).trim_end().trim() {
+      result.has(earlier)
+    }
+  }
 
   wanted = phrase_of(query).trim_end()
   var by_label = List<Size>(), by_words = List<Size>()

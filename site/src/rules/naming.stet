@@ -12,12 +12,22 @@ data Mention { author: Text, written: Text }
 // There's one clue for each author who's named, in the order that they're named.
 pub fn trace_names(reading: Reading, earlier: [Reading]) -> List<Clue> {
   claim every clue in result { clue.source < earlier.size and clue.basis is :named }
+  claim if mentions_in(reading, earlier) returns mentions {
+    every mention in mentions {
+      if earlier.any(it => it.post.author == mention.author) {
+        any clue in result { earlier[clue.source].post.author == mention.author }
+      }
+    }
+  }
 
   mentions_in(reading, earlier).filter_map(mention => choose_post(mention, reading, earlier))
 }
 
 fn choose_post(mention: Mention, reading: Reading, earlier: [Reading]) -> Clue? {
   claim if result is some(clue) { clue.source < earlier.size and clue.basis is :named }
+  claim if earlier.any(it => it.post.author == mention.author) {
+    result is some(clue) and earlier[clue.source].post.author == mention.author
+  }
 
   shared = earlier.map(it => if it.post.author == mention.author {
     it.count_shared(reading.keywords)

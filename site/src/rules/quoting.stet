@@ -15,6 +15,8 @@ pub fn trace_quotation(quotation: Quotation, earlier: [Reading]) -> Clue? {
   claim if result is some(clue) {
     clue.source < earlier.size
       and (if clue.basis is :exact { is_only_source(earlier, quotation, clue.source) })
+      and clue.basis is not :timing
+      and (if clue.basis is :loose { clue.is_doubtful })
   }
 
   claim every source in 0..earlier.size {

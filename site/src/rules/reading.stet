@@ -223,6 +223,8 @@ pub fn Reading.gist(self) -> Text {
 }
 
 pub fn Reading.count_shared(self, keywords: Set<Text>) -> Int {
+  claim result >= 0
+
   var count = 0
   for keyword in keywords {
     if @keywords.has(keyword) { count += 1 }

@@ -22,6 +22,7 @@ pub type Thread { pub readonly readings: List<Reading>, pub readonly evidence: L
     }
   }
   claim every at in 0..@readings.size { points_back(@evidence[at], at) }
+  claim every at in 0..@readings.size { admits_doubt(@evidence[at], at) }
   claim every at in 0..@readings.size {
     follows_quotations(@evidence[at], @readings[at], @readings[..at])
   }
@@ -49,6 +50,13 @@ pub proof fn posts_decide_guesses(first: Thread, second: Thread, count: Size) {
 spec fn points_back(evidence: Evidence, at: Int) -> Bool {
   (every clue in evidence.clues { clue.source < at })
     and (if evidence.guess is some(guess) { guess.source < at } else { at == 0 })
+}
+
+// A guess from timing or from a loose quotation is never sure, if there's another post to answer.
+spec fn admits_doubt(evidence: Evidence, at: Int) -> Bool {
+  if at > 1 and evidence.guess is some(guess) and guess.basis is :timing | :loose {
+    guess.is_doubtful
+  }
 }
 
 // If a post has a quotation that just one earlier post could be the source of, the guess is a post
@@ -115,7 +123,7 @@ pub fn Thread.add(edit self, post: Post) {
 fn weigh(reading: Reading, earlier: [Reading]) -> Evidence {
   claim never panics
   claim terminates
-  claim points_back(result, earlier.size)
+  claim points_back(result, earlier.size) and admits_doubt(result, earlier.size)
   claim follows_quotations(result, reading, earlier)
 
   var clues = reading.quotations.filter_map(quotation => trace_quotation(quotation, earlier))

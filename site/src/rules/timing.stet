@@ -9,6 +9,7 @@ const afterthought = 5m
 pub fn guess_from_timing(reading: Reading, earlier: [Reading]) -> Clue? {
   claim (result is none) == earlier.is_empty()
   claim if result is some(clue) { clue.source < earlier.size and clue.basis is :timing }
+  claim if earlier.size > 1 { result?.is_doubtful == true }
 
   if earlier.is_empty() { return none }
   var source: Size = earlier.size - 1
