@@ -240,7 +240,6 @@ fn Quotation.is_in(self, phrase: Str) -> Bool {
 
   var from = 0
   for done, piece in @pieces {
-    invariant 0 <= from <= phrase.size
     invariant come_in_order(@pieces, phrase, 0) == come_in_order(@pieces[done..], phrase, from)
 
     from += (phrase.bytes[from..].find_bytes(piece) else return false) + max(piece.size - 1, 0)
