@@ -32,21 +32,23 @@ calls, are only tested.
 
 | Rule | Proved | Only tested |
 |-|-|-|
-| Every post is in exactly one topic. | Each heading that's found starts one post, unless the thread has that post already, and whatever is left out is counted. Each post has one topic, that topic is listed once, and its outline has each of its posts once and no others. | Which lines are headings. |
+| Every post is in exactly one topic. | Each heading that's found starts one post, unless it's taken for a repeat of one in the thread that has the same author and words, and whatever is left out is counted. Each post has one topic, that topic is listed once, and its outline has each of its posts once and no others. | Which lines are headings, and whether two times could be the same. |
 | Its words are unchanged. | Each line of a paste comes before the first heading, is part of a heading, or is under just one. A post has the lines under its heading byte for byte, apart from the line endings and the blank lines around them. No move or choice drops or edits a post. | Words that share a line with their heading, and drawing the words. |
 | A reply is never beneath a later post. | A paste's posts are put in order of time, a parent always comes before its reply, and no row of an outline is beneath a later one. Any earlier post is accepted as a parent. | Reading the forum's dates and times, the order of ties, and telling that a page is newest first. |
 | A chosen parent stays chosen. | A choice is the post's parent. Choosing for one post leaves the others' choices alone, and so do moving, merging, renaming and adding posts. | Undo, and a second tab. |
-| A unique exact quotation outweighs timing. | If a post has a quotation that just one earlier post is the source of, then the page's guess is a post that it quotes in that way. A post is the source of words that it says outside any quotation. Words that just one post wrote, and no post before it had, are traced to that post, whatever later posts quote. Which quotations are proved to be found is said below. | Splitting text into words, ellipses, sentences, bulletins, and that a post isn't taken to have written what it only quotes. |
+| A unique exact quotation outweighs timing. | If a post has a quotation that just one earlier post is the source of, then the page's guess is a post that it quotes in that way. A post is the source of words that it says, in that order, outside any quotation. Words that just one post wrote, and no post before it had, are traced to that post, whatever later posts quote. Which quotations are proved to be found is said below. | Splitting text into words, ellipses, sentences, bulletins, and that a post isn't taken to have written what it only quotes. |
+| Doubtful links are marked. | A guess from timing or from a loose quotation is doubtful if there's another post that it could answer. A choice never is. | Doubts about names, and about words that several posts have. |
 | No answer is stranded. | A post that moves takes along all that's beneath it, and nothing else. One that's beneath its parent follows a new parent to its topic, and any other stays, unless it's dragged. If a reply ends up apart from its parent, or from a post that it was found to quote or name, each has a pointer to the other, unless that was an inexact guess that the moderator has settled otherwise. A post is listed as spanning topics just when it answers posts in two. | Finding the names and the loose quotations. |
 | Each topic is exported in reading order. | After its title, an export has each of the topic's posts once, with its byline, its words byte for byte and its pointers, and nothing else. Each post is followed by its replies, oldest first. The download has each topic once. | The wording and escaping of the lines that the page adds. A pointer's line has an extract of the other post. |
 | Work outlasts a reload. | A board that's saved as JSON and opened again has the same posts, topics, titles and chosen parents, and the same guesses if the page hasn't changed. | That each change is saved, the browser's storage, and saves from older versions. |
 
 **Finding quotations.** Two kinds of markup are proved to be read as a quotation: a block of `>` lines
-in a post with no `[/quote]`, and a `[quote]` that has no other `[` before its end. That leaves out a
-block with no blank line before it, if it comes after a quotation copied from the screen. The other
-tags, quotation marks and quotations from the screen are only tested. Whatever is read as a quotation
-is proved to be looked for in the earlier posts, whole or by its sentences, and without any quotation
-that's inside it. A test compares each kind with a plain search of the words.
+in a post with no `[/quote]`, and a `[quote]` that has no other `[` before its end and isn't on a `>`
+line. That leaves out a block with no blank line before it, if it comes after a quotation copied from
+the screen. The other tags, quotation marks and quotations from the screen are only tested. A block's
+own words, without any quotation that's inside it, are proved to be looked for in the earlier posts,
+whole or by their sentences. What's looked for if it has none, or if it begins with a credit, is only
+tested. A test compares each kind with a plain search of the words.
 
 **Panics.** Reading a paste, adding posts, each move and choice, the outline, the pointers, the export,
 and saving and opening are proved not to panic, given posts and topics that exist and enough memory.
@@ -57,10 +59,33 @@ The guesses from names and timing, the suggested tangents and titles, the map an
 are only tested. The page tests compare two tabs with a plain model, and include a thread of 1,000
 posts, which takes about two seconds to open.
 
+## Questions for the owner
+
+Each of these can still bend one of the rules, and mending it means a guess or a new control.
+
+- **Should a post that's been edited on the forum replace the old one?** Today it's a new post. So it's
+  there twice, or the paste is refused as too old.
+- **Should the preview let the moderator overrule a repeat?** If times don't tell them apart, a new
+  "Yes." is still left out if it's like the thread's last post, or if it begins the paste and is like
+  any. Pasting the whole thread avoids that.
+- **Should the preview let her set the order?** A reply can come before its question when the clocks go
+  back, when a short newest-first page has no numbers, and when times of day that pass midnight come
+  before the first date. A thread whose dates were wrongly read month first may refuse later posts.
+- **Should it let her split and join posts?** A heading that's quoted between `[quote]` tags cuts its post
+  in two. One that's in another layout, or lacks the usual blank line, stays in the post before it. In a
+  thread with no times, "Note: …" starts a post, and one post can't be added by itself.
+- **Should markup be ignored in a quotation?** One isn't exact if only one side has `[i]` tags, or has
+  "dont" for "don't". Single quotation marks aren't read, nor is any `[quote]` after an unclosed one.
+- **Should the forum's numbers be kept when a post has none?** Today a second line above the first
+  heading becomes an unsigned post, and all the posts are then numbered from 1.
+- **Should saves outlast a crash?** A browser that's killed may lose the last minute of them. A title
+  that's still being typed is lost on a reload.
+
 ## What the brief left open
 
 - **Exact** means the same words in the same order, whatever the capitals and punctuation. An
-  ellipsis may skip words. Inside a sentence, a quotation needs two words.
+  ellipsis may skip words. Inside a sentence, a quotation needs two words. A block that holds nothing
+  but a quotation, as `>> words` does, quotes that.
 - **Who is the source.** Words that a post has only inside a quotation never make it their source if
   an earlier post has them too, whether it trimmed them, misquoted them or joined them to someone
   else's. A post that brings in a bulletin from outside is its source. A misquotation can't be told
@@ -82,12 +107,16 @@ posts, which takes about two seconds to open.
 - **A post that answers two topics** stays in one, and is never copied. A post that's lifted out keeps
   its parent, as a pointer. The opening post stays in the main topic.
 - **Time.** Posts are sorted by their times, and ties keep the order of the paste. A missing day or
-  year comes from the post before. 3/4/2027 is in March, unless another date shows that days come
-  first. Added posts can't be older than the thread's last.
-- **A repeat** in added posts has the same author, written time and words as a post in the thread, and
-  is left out. Each post accounts for one repeat, so if someone says the same thing again under the same
-  time, paste the earlier one too. Words before the first heading are a repeat if any post is just those
-  words. The preview counts the repeats.
+  year comes from the post before, and a weekday is in the past week. 3/4/2027 is in March, unless
+  another date shows that days come first, or only that puts the dates in order. Added posts can't be
+  older than the thread's last.
+- **A page is newest first** if it mostly runs backward, with two steps back in its dates or three in
+  its times of day, or if its post numbers fall and its times never rise.
+- **A repeat** in added posts has the same author and words as a post in the thread, and a time that's
+  written the same or could be the same, as "Today" and a later "Yesterday" could. It's left out, and the
+  preview counts it. Each post accounts for one repeat. A paste that neither begins with one of the
+  thread's posts nor has its last has no repeats. Words before the first heading are a repeat if any
+  post is just those words.
 - **A zone's name** straight after a time of day is ignored, and so is "(edited)" after a time. A zone
   is two to five capital letters other than AM and PM, or UTC or GMT with an offset. The time is read
   as written, so posts from different zones may be out of order.
@@ -101,6 +130,7 @@ posts, which takes about two seconds to open.
   of two posts. A first line with no heading is the title. Signatures and a forum's buttons aren't
   removed, since they can't be told from the author's words. Words on a heading's own line lose the
   spaces around them.
+- **Files,** and text that's pasted on the page itself, are added to any text that's in the dialog.
 - **Markup.** The outline draws `>` and `[quote]` as quotations. The export leaves a post's own markup as
   it was, and the format applies only to the lines that the page adds.
 - **One thread is kept at a time,** with its posts, topics and choices. Its guesses are made afresh when
