@@ -40,3 +40,17 @@ pub fn paste_posts(tab: BrowserTab, lines: [Str]) {
 
   paste_thread(tab, posts.join("\n\n"))
 }
+
+pub const kettle_pass = """
+  Ann - Jan 6, 2027 9:00 am
+  Is Kettle Pass open to doubles today?
+
+  Bob - Jan 6, 2027 9:10 am
+  Chains are required from mile 12.
+
+  Cy - Jan 6, 2027 9:20 am
+  The diner has pie again.
+  """
+
+// That thread with a fourth post.
+pub fn with_dee(thread: Str, words: Str) -> Text { "{thread}\n\nDee - Jan 6, 2027 9:30 am\n{words}" }

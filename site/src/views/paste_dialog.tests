@@ -1,5 +1,7 @@
 import test_tabs { BrowserTab, becomes_true, css, open_tab, role }
-import ../helpers { link, main_title, paste_thread, select, shape, topics }
+import ../helpers {
+  kettle_pass, link, main_title, open_topic, paste_thread, select, shape, topics, with_dee,
+}
 
 with test_tabs
 
@@ -113,4 +115,51 @@ test "text that's waiting in the dialog is kept, however more is brought in" {
     5s,
     () => tab.value("Posts") == "Ann - 9:00\nOne\n\nBob - 9:05\nTwo\n\nCy - 9:10\nThree",
   )
+}
+
+fn words_shown(tab: BrowserTab) -> List<Text> { tab.texts(css(".words")) }
+
+test "posts that were edited on the forum take their new words, and the work on them is kept" {
+  tab = open_tab("/")
+  paste_thread(tab, kettle_pass)
+  select(tab, 3)
+  tab.type("Find an earlier post", "#1")
+  tab.press("enter")
+  tab.click("To a new topic")
+  edited = "{kettle_pass.replace("mile 12", "mile 14")} Edit: sold out."
+  begin_adding(tab, with_dee(edited, "Thanks, Bob."))
+  expect tab.texts(role(:alert)).is_empty()
+  expect tab.texts(css(".preview h3"))
+    == ["1 post by 1 person and 2 edits, not counting 1 that the thread has"]
+  expect tab.texts(css(".preview strong")) == ["#2 Bob", "#3 Cy", "#4 Dee"]
+  expect tab.texts(css(".preview dd")) == [
+    "Chains are required from mile 12.",
+    "Chains are required from mile 14.",
+    "The diner has pie again.",
+    "The diner has pie again. Edit: sold out.",
+  ]
+
+  tab.click("Add the posts")
+  expect shape(tab) == "1 -2 --4" and words_shown(tab)[1] == "Chains are required from mile 14."
+  open_topic(tab, "From #3 Cy")
+  expect words_shown(tab) == ["The diner has pie again. Edit: sold out."]
+  expect link(tab, 3) == "to #1 · your choice"
+
+  tab.click("Undo")
+  expect words_shown(tab) == ["The diner has pie again."] and link(tab, 3) == "to #1 · your choice"
+  open_topic(tab, "Untitled thread")
+  expect shape(tab) == "1 -2" and words_shown(tab)[1] == "Chains are required from mile 12."
+}
+
+test "an edit is accepted by itself, is previewed whole, and changes the guesses" {
+  tab = open_tab("/")
+  paste_thread(tab, kettle_pass)
+  words = "{"The diner has pie again. ".repeat(9)}And it's “open to doubles”."
+  begin_adding(tab, kettle_pass.replace("The diner has pie again.", words))
+  expect tab.texts(css(".preview h3")) == ["1 edit, not counting 2 that the thread has"]
+  expect tab.texts(css(".preview dd")) == ["The diner has pie again.", words]
+  tab.click("Add the posts")
+  tab.reload()
+  expect shape(tab) == "1 -2 -3" and words_shown(tab)[2] == words
+  expect link(tab, 3) == "to #1 · quotes it"
 }
