@@ -1,5 +1,6 @@
 import time
 import ./board { Board, Refusal }
+import ./paste { read_paste }
 import ./post { Post }
 import ./thread { Thread }
 
@@ -25,6 +26,12 @@ pub fn board_of(parents: [Int]) -> Board {
   }
 
   board
+}
+
+// The thread's posts once the text has been added to them, or none if it's refused.
+pub fn after_adding(known: [Post], text: Str, now: Moment) -> List<Post>? {
+  paste = read_paste(text, now, known: known)
+  if paste.problem(known) is none { known + paste.posts } else { none }
 }
 
 // What a moderator might do. The numbers are wrapped to fit the board.
