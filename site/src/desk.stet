@@ -7,7 +7,6 @@ import ./rules/drop { Target }
 import ./rules/outline { outline_of }
 import ./rules/paste { Paste }
 import ./rules/pointer { is_bridge }
-import ./rules/post { Post }
 import ./rules/sample { sample_board, sample_opening }
 import ./rules/saved { Saved }
 import ./rules/tangent { title_for }
@@ -68,9 +67,13 @@ pub fn start_thread(paste: Paste) {
   change(board => board = copy fresh)
 }
 
-pub fn add_posts(posts: [Post]) {
-  first = @board.size()
-  change(board => board.add_all(posts) catch _ { panic("the dialog refuses older posts") })
+pub fn add_paste(paste: Paste) {
+  first = if paste.posts.is_empty() { paste.edits[0].at } else { @board.size() }
+  change(board => {
+    board.revise(paste.known) catch _ { panic("a paste keeps the thread's order") }
+    board.add_all(paste.posts) catch _ { panic("the dialog refuses older posts") }
+  })
+
   go_to(first)
 }
 

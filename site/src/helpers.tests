@@ -53,4 +53,6 @@ pub const kettle_pass = """
   """
 
 // That thread with a fourth post.
-pub fn with_dee(thread: Str, words: Str) -> Text { "{thread}\n\nDee - Jan 6, 2027 9:30 am\n{words}" }
+pub fn with_dee(thread: Str, words: Str) -> Text {
+  "{thread}\n\nDee - Jan 6, 2027 9:30 am\n{words}"
+}

@@ -23,10 +23,11 @@ pub type Board {
   claim fits(@thread.readings.size, @choices, @homes, @titles.size)
   // Only a new choice replaces a choice.
   claim every method except [choose, reparent, place_beneath] { @choices.starts_with(old @choices) }
-  // No post is ever dropped or edited.
-  claim every method { @thread.posts().starts_with((old @thread).posts()) }
-  // Only adding posts changes the thread, and so the guesses.
-  claim every method except [add, add_all] { identical(@thread, old @thread) }
+  // No post is ever dropped, and only revising changes one.
+  claim every method { @homes.size >= old @homes.size }
+  claim every method except [revise] { @thread.posts().starts_with((old @thread).posts()) }
+  // Only adding or revising posts changes the thread, and so the guesses.
+  claim every method except [add, add_all, revise] { identical(@thread, old @thread) }
   // Only renaming a topic changes its title.
   claim every method except [rename] { @titles.starts_with(old @titles) }
 
@@ -184,6 +185,20 @@ pub fn Board.add_all(edit self, posts: [Post]) {
   }
 
   for post in posts { @add(post) }
+}
+
+// Takes another version of each post, and makes the guesses afresh.
+pub fn Board.revise(edit self, posts: [Post]) {
+  require posts.size == @size()
+  claim never panics
+  claim succeeds == posts.is_sorted_by(post => post.moment)
+  claim if fails { identical(self, old self) } else { @thread.posts() == posts }
+  claim @choices == old @choices and @homes == old @homes and @titles == old @titles
+
+  if posts == @thread.posts() { return }
+  var thread = Thread()
+  for post in posts { thread.add(post) }
+  @thread = Frozen.of(thread)
 }
 
 // The post has no chosen parent, and is shown beneath its guess.

@@ -2,12 +2,23 @@
 // are, apart from the blank lines around them.
 import unicode
 import ./heading { Heading, are_apart, find_headings }
-import ./post { Post }
-import ./stamp { Stamp, read_stamp }
-import ./timeline { is_newest_first, moments_of, period_of }
+import ./overlap { Overlap, is_sound, overlap_of }
+import ./post { Post, unsigned_post }
+import ./stamp { read_stamp }
+import ./timeline { is_newest_first, moments_of }
 
+// `known` has the thread's posts as the paste leaves them, and `posts` has those to add after them.
 // `repeats` counts the posts that were left out because the thread has them already.
-pub data Paste { title: Text = "", posts: List<Post> = [], repeats: Int = 0 }
+pub data Paste {
+  title: Text = "",
+  known: List<Post> = [],
+  posts: List<Post> = [],
+  edits: List<Edit> = [],
+  repeats: Int = 0,
+}
+
+// The thread's post at this position has been given other words on the forum.
+pub data Edit { key at: Size, post: Post, new_words: Text }
 
 pub table Problem | words: Str {
   no_posts        | "No posts were found in this text."
@@ -26,53 +37,90 @@ pub fn read_paste(text: Str, now: Moment, known: [Post] = []) -> Paste {
   claim terminates
   claim result.posts.is_sorted_by(post => post.moment)
   claim numbers_rise(result.posts, known)
+  claim keeps_all_but_edits(result, known)
   claim if text.lines() returns lines
       and find_headings(lines) returns headings
       and headings is [first, ..]
       and cut_sections(lines, headings) returns sections
       and oldest_first(sections, now) returns all
-      and overlap_of(all, now, known) returns overlap
-      and split_title(lines[..first.line]) returns (title, unsigned) {
-    result.title == title and accounts_for(result, sections, overlap, unsigned, known)
+      and split_title(lines[..first.line]) returns (title, unsigned)
+      and posts_of(all, now, known, none) returns pasted
+      and overlap_of(pasted, unsigned, known) returns overlap {
+    result.title == title and accounts_for(result, all, unsigned, overlap)
   }
 
   lines = text.lines()
   headings = find_headings(lines)
-  first = headings.first() else return Paste {}
+  first = headings.first() else return Paste { known }
   (title, unsigned) = split_title(lines[..first.line])
 
   all = oldest_first(cut_sections(lines, headings), now)
-  sections = without_repeats(all, overlap_of(all, now, known))
+  pasted = posts_of(all, now, known, none)
+  overlap = overlap_of(pasted, unsigned, known)
+  revised = with_edits(known, pasted, unsigned, overlap)
+  edits = edits_between(known, revised)
 
-  var posts = posts_of(sections, now, known), repeats = all.size - sections.size
-  if not unsigned.is_empty() {
-    if known.any(post => post.body == unsigned) {
-      repeats += 1
-    } else {
-      add_unsigned(edit posts, unsigned, known)
-    }
+  // Posts of the same moment stay in the order in which they were pasted.
+  var posts = posts_of(without_known(all, overlap.places), now, known, known.last()?.moment)
+  posts.sort_by(post => post.moment)
+  if not unsigned.is_empty() and overlap.unsigned_place is none {
+    add_unsigned(edit posts, unsigned, known)
   }
 
   renumber(edit posts, known)
-  Paste { title, posts, repeats }
+  found = all.size + (if unsigned.is_empty() { 0 } else { 1 })
+  Paste { title, known: revised, posts, edits, repeats: found - posts.size - edits.size }
 }
 
-// Each section is one post, unless the thread has it already, and so are any unsigned words. There
-// are no other posts, and whatever is left out is counted.
-spec fn accounts_for(
-  paste: Paste,
-  sections: [Section],
-  overlap: [Post],
-  unsigned: Str,
-  known: [Post],
-) -> Bool {
-  is_unsigned_new = not unsigned.is_empty() and every post in known { post.body != unsigned }
-  paste.posts.size + paste.repeats == sections.size + (if unsigned.is_empty() { 0 } else { 1 })
+// No post of the thread is lost, and all that changes in one is its words, as an edit shows them.
+spec fn keeps_all_but_edits(paste: Paste, known: [Post]) -> Bool {
+  paste.known.size == known.size and every at in 0..known.size {
+    spec words = paste.known[at].body
+    paste.known[at] == Post { ..known[at], body: words }
+      and (words != known[at].body) == (any it in paste.edits {
+        it.at == at and it.post == known[at] and it.new_words == words
+      })
+  }
+}
+
+// Each section is one new post, or else the thread's post that it's taken for now has its words.
+// The same goes for any unsigned words. There are no other posts, and whatever is left out is
+// counted.
+spec fn accounts_for(paste: Paste, sections: [Section], unsigned: Str, overlap: Overlap) -> Bool {
+  is_unsigned_new = not unsigned.is_empty() and overlap.unsigned_place is none
+  paste.posts.size + paste.edits.size + paste.repeats
+      == sections.size + (if unsigned.is_empty() { 0 } else { 1 })
+    and overlap.places.size == sections.size
+    and (every at in 0..sections.size {
+      if overlap.places[at] is some(place) {
+        place < paste.known.size
+          and paste.known[place].author == sections[at].heading.author
+          and paste.known[place].body == sections[at].body
+      }
+    })
+    and (if overlap.unsigned_place is some(place) {
+      place < paste.known.size and paste.known[place].body == unsigned
+    })
     and every sample: Post {
       copies_in(paste.posts, sample)
-        == max(copies_among(sections, sample) - copies_in(overlap, sample), 0)
+        == new_copies(sections, overlap.places, sections.size, sample)
           + if is_unsigned_new and is_copy(sample, "Unknown", "undated", unsigned) { 1 } else { 0 }
     }
+}
+
+// How many of the first sections are copies of the sample, and aren't in the thread.
+spec fn new_copies(sections: [Section], places: [Size?], count: Int, sample: Post) -> Int {
+  require 0 <= count <= sections.size, places.size == sections.size
+
+  range_list(0, count).count(
+    at => places[at] is none
+      and is_copy(
+        sample,
+        sections[at].heading.author,
+        sections[at].heading.stamp_text,
+        sections[at].body,
+      )
+  )
 }
 
 spec fn copies_in(posts: [Post], sample: Post) -> Int {
@@ -93,12 +141,20 @@ spec fn numbers_rise(posts: [Post], known: [Post]) -> Bool {
   }
 }
 
-pub fn Paste.problem(self, known: [Post]) -> Problem? {
+pub fn Paste.problem(self) -> Problem? {
   claim (result is none)
-    == (@posts.size > 0 and (known.is_empty() or known[known.size - 1].moment <= @posts[0].moment))
+    == if @posts.is_empty() {
+      @edits.size > 0
+    } else {
+      @known.is_empty() or @known[@known.size - 1].moment <= @posts[0].moment
+    }
 
-  first = @posts.first() else return if @repeats > 0 { :nothing_new } else { :no_posts }
-  if known.last() is some(last) and first.moment < last.moment { :too_old } else { none }
+  if @posts.first() is some(first) {
+    return if @known.last() is some(last) and first.moment < last.moment { :too_old } else { none }
+  }
+
+  if not @edits.is_empty() { return none }
+  if @repeats > 0 { :nothing_new } else { :no_posts }
 }
 
 // What comes before the first heading is a title, and perhaps a post whose heading wasn't copied.
@@ -202,114 +258,57 @@ fn oldest_first(sections: [Section], now: Moment) -> List<Section> {
   if is_backward { sections.reversed() } else { sections }
 }
 
-// The thread's posts as this paste would have them. If it neither begins with one of them nor has
-// the last, then it picks up where the thread ends, and has none.
-fn overlap_of(sections: [Section], now: Moment, known: [Post]) -> List<Post> {
-  claim result.is_empty() or are_restamped(result, known, sections)
-  claim if restamped(known, sections, now) returns posts {
-    result == posts
-      or (result.is_empty()
-        and (every post in posts { sections.is_empty() or not sections[0].repeats(post) })
-        and every section in sections { not section.repeats(posts[posts.size - 1]) })
+fn with_edits(known: [Post], pasted: [Post], unsigned: Str, overlap: Overlap) -> List<Post> {
+  proved require is_sound(overlap, pasted, unsigned, known)
+
+  List.filled_by(known.size, place => {
+    if overlap.unsigned_place == place { return Post { ..known[place], body: unsigned } }
+    at = overlap.places.find(place) else return known[place]
+    Post { ..known[place], body: pasted[at].body }
+  })
+}
+
+fn edits_between(known: [Post], revised: [Post]) -> List<Edit> {
+  var edits = List<Edit>()
+  for at, post in known {
+    if revised[at].body != post.body { edits.push(Edit { at, post, new_words: revised[at].body }) }
   }
 
-  posts = restamped(known, sections, now)
-  begins_inside = sections.first() is some(first) and posts.any(post => first.repeats(post))
-  has_last = posts.last() is some(last) and sections.any(section => section.repeats(last))
-  if begins_inside or has_last { posts } else { [] }
+  edits
 }
 
-// "Today" becomes "Yesterday", so each post takes the stamp of the first section that could be it.
-fn restamped(known: [Post], sections: [Section], now: Moment) -> List<Post> {
-  claim are_restamped(result, known, sections)
-
-  moments = moments_of(sections.map(it => it.heading.stamp), now, earlier: stamps_of(known))
-  var posts = List<Post>(), is_taken = List.filled(sections.size, false)
-  for done, post in known {
-    invariant are_restamped(posts, known[..done], sections)
-
-    var stamp = post.stamp
-    for at, section in sections {
-      if is_taken[at] or not section.could_be(post, moments[at]) { continue }
-      is_taken[at] = true
-      stamp = section.heading.stamp_text
-      break
-    }
-
-    posts.push(Post { ..post, stamp })
-  }
-
-  posts
-}
-
-// So a section is only ever left out for a post of the thread that has its author and its words.
-spec fn are_restamped(posts: [Post], known: [Post], sections: [Section]) -> Bool {
-  posts.size == known.size and every at in 0..known.size {
-    posts[at].author == known[at].author
-      and posts[at].body == known[at].body
-      and (posts[at].stamp == known[at].stamp
-        or any section in sections { section.repeats(posts[at]) })
-  }
-}
-
-fn Section.could_be(self, post: Post, moment: Moment) -> Bool {
-  if @heading.author != post.author or @body != post.body { return false }
-  @heading.stamp_text == post.stamp
-    or (period_of(@heading.stamp, moment) is some(period)
-      and read_stamp(post.stamp) is some(stamp)
-      and period_of(stamp, post.moment)?.overlaps(period) == true)
-}
-
-fn stamps_of(posts: [Post]) -> List<Stamp> { posts.filter_map(post => read_stamp(post.stamp)) }
-
-// People repeat themselves, so each of the thread's posts accounts for just one section.
-fn without_repeats(sections: [Section], known: [Post]) -> List<Section> {
+fn without_known(sections: [Section], places: [Size?]) -> List<Section> {
+  proved require places.size == sections.size
   claim result.size <= sections.size
-  claim known.size > 0 or result == sections
   claim every sample: Post {
-    copies_among(result, sample)
-      == max(copies_among(sections, sample) - copies_in(known, sample), 0)
+    copies_among(result, sample) == new_copies(sections, places, sections.size, sample)
   }
 
   var fresh = List<Section>()
   for at, section in sections {
     invariant every sample: Post {
-      copies_among(fresh, sample)
-        == max(copies_among(sections[..at], sample) - copies_in(known, sample), 0)
+      copies_among(fresh, sample) == new_copies(sections, places, at, sample)
     }
 
-    is_repeat = known.first_where(post => section.repeats(post)) is some(post)
-      and sections[..at].count(it => it.repeats(post)) < known.count(it => section.repeats(it))
-    if not is_repeat { fresh.push(section) }
+    if places[at] is none { fresh.push(section) }
   }
 
   fresh
 }
 
-fn Section.repeats(self, post: Post) -> Bool {
-  @heading.author == post.author and @heading.stamp_text == post.stamp and @body == post.body
-}
-
-// Posts of the same moment stay in the order in which they were pasted.
-fn posts_of(sections: [Section], now: Moment, known: [Post]) -> List<Post> {
+// A time of day with no date is read as the first such time from `after` on.
+fn posts_of(sections: [Section], now: Moment, known: [Post], after: Moment?) -> List<Post> {
   claim never panics
-  claim result.size == sections.size and result.is_sorted_by(post => post.moment)
+  claim result.size == sections.size
   claim every sample: Post { copies_in(result, sample) == copies_among(sections, sample) }
 
-  moments = moments_of(
-    sections.map(it => it.heading.stamp),
-    now,
-    earlier: stamps_of(known),
-    after: known.last()?.moment,
-  )
-
-  posts = List.filled_by(sections.size, at => {
+  earlier = known.filter_map(post => read_stamp(post.stamp))
+  moments = moments_of(sections.map(it => it.heading.stamp), now, earlier: earlier, after: after)
+  List.filled_by(sections.size, at => {
     Section { heading, body } = sections[at]
     number = heading.number else 0
     Post { number, author: heading.author, stamp: heading.stamp_text, moment: moments[at], body }
   })
-
-  posts.sorted_by(post => post.moment)
 }
 
 fn add_unsigned(edit posts: List<Post>, body: Str, known: [Post]) {
@@ -318,7 +317,7 @@ fn add_unsigned(edit posts: List<Post>, body: Str, known: [Post]) {
     (none, none) => return
   }
 
-  posts.insert(0, Post { number: 0, author: "Unknown", stamp: "undated", moment, body })
+  posts.insert(0, unsigned_post(moment, body))
 }
 
 // The forum's own numbers are kept if every post has one and they rise.

@@ -236,7 +236,7 @@ test "wherever a paste is cut, each of its words is in the title, a name or a po
   text = List.filled_by(lines.size, at => lines[at].written(at)).join("\n")
   paste = read_paste(if is_from_windows { text.replace("\n", "\r\n") } else { text }, now)
   if paste.posts.is_empty() {
-    expect not lines.any(line => line is :ruled | :chat) and paste.problem([]) == :no_posts
+    expect not lines.any(line => line is :ruled | :chat) and paste.problem() == :no_posts
     return
   }
 
@@ -300,7 +300,7 @@ test "each post is in the thread once, however much later it's pasted again" (
   known = read_paste(printed(forum, moments[..end], words, moments[end]), moments[end]).posts
   start = if are_alike { 0 } else { Int(overlap) % (end + 1) }
   more = read_paste(printed(forum, moments[start..], words[start..], now), now, known: known)
-  expect more.problem(known) is none and (known + more.posts).map(post => post.body) == words
+  expect more.problem() is none and (known + more.posts).map(post => post.body) == words
 }
 
 test "a paste that picks up where the thread ends loses none of its posts" (
@@ -358,7 +358,7 @@ test "a thread that's pasted again says what the forum now says, and each post k
   from = Int(cut) % (page.size - 1)
   var after = copy before
   for at in from..page.size {
-    if page[at].is_edited { after[at].1.add(" Edit: no.") }
+    if page[at].is_edited { after[at].1.add(" Or not.") }
   }
 
   for speaker in more.first_items(3) { after.push((speaker, "New {after.size}.")) }

@@ -6,3 +6,10 @@ Post is Json
 
 // Such as "#7 Marisol".
 pub fn Post.label(self) -> Text { "#{@number} {@author}" }
+
+// Words that were pasted without a heading.
+pub fn unsigned_post(moment: Moment, body: Str) -> Post {
+  Post { number: 0, author: "Unknown", stamp: "undated", moment, body }
+}
+
+pub fn Post.is_unsigned(self) -> Bool { @author == "Unknown" and @stamp == "undated" }

@@ -51,6 +51,11 @@ li span {
   white-space: nowrap;
 }
 
+dl { display: grid; grid-template-columns: auto minmax(0, 1fr); gap: 0.15rem 0.6rem; margin: 0; }
+dt, dd { margin: 0; }
+dt, dd.was { color: var(--muted-foreground); font-weight: normal; }
+dd { overflow-wrap: anywhere; white-space: pre-wrap; }
+
 li code { display: block; padding: 0.4rem 0.6rem; white-space: pre-wrap; }
 
 @media (max-width: 56rem) {

@@ -3,7 +3,7 @@ import icons { Icon }
 import uploads { DropZone, FileButton }
 import widgets/dialog { Dialog }
 import ../desk
-import ../rules/paste { Paste, read_paste }
+import ../rules/paste { Edit, Paste, read_paste }
 import ../rules/sample { sample_text }
 import ../rules/words { excerpt }
 
@@ -72,11 +72,11 @@ pub view PasteDialog() {
 view PasteForm(now: Moment) {
   live known = if @purpose is :extend { desk.board.thread.posts() } else { [] }
   live paste = read_paste(@text, now, known: @known)
-  live problem = @paste.problem(@known)
+  live problem = @paste.problem()
 
   fn submit() {
     if @problem is not none { return }
-    if @purpose is :extend { desk.add_posts(@paste.posts) } else { desk.start_thread(@paste) }
+    if @purpose is :extend { desk.add_paste(@paste) } else { desk.start_thread(@paste) }
     @text = ""
     @purpose = :replace
     close()
@@ -111,7 +111,11 @@ view PasteForm(now: Moment) {
         if @problem is some(found) and not @text.is_blank() {
           <p class="alert warning" role="alert">{found.words}</p>
         }
-        if @paste.posts.is_empty() { <Layouts/> } else { <Preview paste={@paste}/> }
+        if @paste.posts.is_empty() and @paste.edits.is_empty() {
+          <Layouts/>
+        } else {
+          <Preview paste={@paste}/>
+        }
       </div>
     </div>
     <footer>
@@ -146,7 +150,11 @@ view Preview(paste: Paste) {
   authors = Set.of(paste.posts.map(post => post.author)).size
 
   <h3 role="status">
-    "{paste.posts.size.with_noun("post", "posts")} by {authors.with_noun("person", "people")}"
+    if paste.posts.size > 0 {
+      "{paste.posts.size.with_noun("post", "posts")} by {authors.with_noun("person", "people")}"
+      if paste.edits.size > 0 { " and " }
+    }
+    if paste.edits.size > 0 { {paste.edits.size.with_noun("edit", "edits")} }
     if paste.repeats > 0 { ", not counting {paste.repeats} that the thread has" }
   </h3>
   if not paste.title.is_empty() {
@@ -155,6 +163,7 @@ view Preview(paste: Paste) {
     </p>
   }
   <ol>
+    for change in paste.edits { <Edited change={change}/> }
     for post in paste.posts key post.number {
       <li>
         <strong>{post.label()}</strong>
@@ -163,6 +172,20 @@ view Preview(paste: Paste) {
       </li>
     }
   </ol>
+}
+
+// The words are shown whole, since an edit is often at their end.
+view Edited(change: Edit) {
+  <li>
+    <strong>{change.post.label()}</strong>
+    <small>"{change.post.stamp} · edited"</small>
+    <dl>
+      <dt>"Was"</dt>
+      <dd class="was">{change.post.body}</dd>
+      <dt>"Now"</dt>
+      <dd>{change.new_words}</dd>
+    </dl>
+  </li>
 }
 
 view Layouts() {

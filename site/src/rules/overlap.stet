@@ -1,0 +1,194 @@
+// Finds which of a paste's posts the thread has already, with the same words or with older ones.
+import ./post { Post }
+import ./stamp { read_stamp }
+import ./timeline { Period, period_of }
+
+// `places` has the position in the thread of each pasted post that's a repeat or an edit, and
+// `unsigned_place` has that of the words before the first heading.
+pub data Overlap { places: List<Size?>, unsigned_place: Size? = none }
+
+data Entry { post: Post, period: Period? }
+
+pub fn overlap_of(pasted: [Post], unsigned: Str, known: [Post]) -> Overlap {
+  claim never panics
+  claim terminates
+  claim is_sound(result, pasted, unsigned, known)
+  claim misses_no_repeat(result.places, pasted, known) or picks_up_at_end(result, pasted, known)
+  claim if known.any(post => post.body == unsigned) and not unsigned.is_empty() {
+    result.unsigned_place is some(place) and known[place].body == unsigned
+  }
+
+  (entries, thread) = (pasted.map(entry_of), known.map(entry_of))
+  order = pasted.sorted_indexes((first, second) => first.moment < second.moment)
+  opening: Size? = if unsigned.is_empty() {
+    none
+  } else {
+    known.find_where(it => it.body == unsigned)
+  }
+
+  var places = find_repeats(entries, thread, order)
+  add_edits(edit places, entries, thread, order, opening, 1)
+  add_edits(edit places, entries, thread, order.reversed(), opening, -1)
+  if not overlaps(places, entries, thread, order, opening) {
+    places = List.filled(pasted.size, none)
+  }
+
+  if unsigned.is_empty() or opening is not none {
+    return Overlap { places, unsigned_place: opening }
+  }
+
+  first = order.first() else return Overlap { places }
+  before = Size.of((places[first] else 0) - 1) else return Overlap { places }
+  is_edit = known[before].is_unsigned() and not places.has(before)
+  Overlap { places, unsigned_place: if is_edit { before } else { none } }
+}
+
+// A pasted post is only ever taken for one by the same author, and no post of the thread is given
+// two sets of words.
+pub spec fn is_sound(overlap: Overlap, pasted: [Post], unsigned: Str, known: [Post]) -> Bool {
+  are_paired(overlap.places, pasted, known)
+    and if overlap.unsigned_place is some(place) {
+      place < known.size
+        and not unsigned.is_empty()
+        and (known[place].body == unsigned or known[place].is_unsigned())
+        and every at in 0..pasted.size {
+          overlap.places[at] != place or pasted[at].body == unsigned
+        }
+    }
+}
+
+spec fn are_paired(places: [Size?], pasted: [Post], known: [Post]) -> Bool {
+  places.size == pasted.size and every at in 0..pasted.size {
+    if places[at] is some(place) {
+      place < known.size
+        and known[place].author == pasted[at].author
+        and every other in 0..pasted.size { other == at or places[other] != place }
+    }
+  }
+}
+
+// A copy of one of the thread's posts is only new if another pasted post accounts for that one.
+spec fn misses_no_repeat(places: [Size?], pasted: [Post], known: [Post]) -> Bool {
+  places.size == pasted.size and every at in 0..pasted.size {
+    every place in 0..known.size {
+      if are_copies(pasted[at], known[place]) { places[at] is not none or places.has(place) }
+    }
+  }
+}
+
+spec fn picks_up_at_end(overlap: Overlap, pasted: [Post], known: [Post]) -> Bool {
+  (every place in overlap.places { place is none })
+    and (every post in known { pasted.is_empty() or not are_copies(pasted[0], post) })
+    and (every post in pasted {
+      known.is_empty() or not are_copies(post, known[known.size - 1])
+    })
+}
+
+spec fn are_copies(first: Post, second: Post) -> Bool {
+  first.author == second.author and first.stamp == second.stamp and first.body == second.body
+}
+
+// A paste that neither begins with one of the thread's posts nor has its last picks up where the
+// thread ends. It's only known to begin with an edit if a time or a repeat before that shows it.
+fn overlaps(
+  places: [Size?],
+  pasted: [Entry],
+  known: [Entry],
+  order: [Int],
+  opening: Size?,
+) -> Bool {
+  (some(first), some(last)) = (pasted.first(), known.last()) else return false
+  if known.any(it => first.repeats(it)) or pasted.any(it => it.repeats(last)) { return true }
+  place = places[order[0]] else return false
+  known[place].post.moment < last.post.moment or (place > 0 and opening == place - 1)
+}
+
+// People repeat themselves, so each of the thread's posts accounts for just one pasted post. Those
+// that line up are paired first.
+fn find_repeats(pasted: [Entry], known: [Entry], order: [Int]) -> List<Size?> {
+  var places: List<Size?> = List.filled(pasted.size, none)
+  var is_taken = List.filled(known.size, false)
+  start = likeliest_start(pasted, known, order)
+  for step, at in order {
+    place = start + step
+    if not (0 <= place < known.size and pasted[at].repeats(known[place])) { continue }
+    places[at] = place
+    is_taken[place] = true
+  }
+
+  for at, entry in pasted {
+    if places[at] is not none { continue }
+    for place, post in known {
+      if is_taken[place] or not entry.repeats(post) { continue }
+      places[at] = place
+      is_taken[place] = true
+      break
+    }
+  }
+
+  places
+}
+
+// The position in the thread from which the paste lines up the most repeats, and then the fewest
+// posts that don't fit, and the closest times. Of equal ones it's the latest, so that a new post
+// isn't made an edit.
+fn likeliest_start(pasted: [Entry], known: [Entry], order: [Int]) -> Int {
+  var best = (0, 0, 0s, known.size)
+  for start in 1 - order.size..known.size {
+    before_thread = max(-start, 0)
+    var repeats = 0, misfits = before_thread, drift = 0s
+    for step in before_thread..min(order.size, known.size - start) {
+      (entry, other) = (pasted[order[step]], known[start + step])
+      if entry.repeats(other) {
+        repeats += 1
+        drift += (entry.post.moment - other.post.moment).abs()
+      } else if not entry.could_be(other) {
+        misfits += 1
+      }
+    }
+
+    best = max(best, (repeats, -misfits, -drift, start))
+  }
+
+  best.3
+}
+
+// Goes through the paste and the thread together, from each repeat, forward or backward. `opening`
+// is the post that the words before the first heading repeat.
+fn add_edits(
+  edit places: List<Size?>,
+  pasted: [Entry],
+  known: [Entry],
+  order: [Int],
+  opening: Size?,
+  direction: Int,
+) {
+  var neighbor = if direction > 0 { opening } else { none }
+  for at in order {
+    if places[at] is none
+        and neighbor is some(beside)
+        and Size.of(beside + direction) is some(place)
+        and place < known.size
+        and pasted[at].could_be(known[place])
+        and opening != place
+        and not places.has(place) {
+      places[at] = place
+    }
+
+    neighbor = places[at]
+  }
+}
+
+fn entry_of(post: Post) -> Entry {
+  stamp = read_stamp(post.stamp) else return Entry { post, period: none }
+  Entry { post, period: period_of(stamp, post.moment) }
+}
+
+fn Entry.repeats(self, other: Entry) -> Bool { @could_be(other) and @post.body == other.post.body }
+
+// "Today" becomes "Yesterday", so the stamps needn't be written the same.
+fn Entry.could_be(self, other: Entry) -> Bool {
+  @post.author == other.post.author
+    and (@post.stamp == other.post.stamp
+      or (@period is some(period) and other.period?.overlaps(period) == true))
+}

@@ -1,0 +1,60 @@
+import ./helpers { after_adding }
+import ./paste { read_paste }
+
+const now = Moment.from_ms(1_800_000_000_000)
+
+// The words of each post once the second text has been added to the first, as in "a|b".
+fn words_after(first: Str, second: Str) -> Text {
+  posts = after_adding(read_paste(first, now).posts, second, now) else return "refused"
+  posts.map(post => post.body).join("|")
+}
+
+test "an edit has the author, the time and the place of a post that the paste doesn't repeat" {
+  (second, words) = each(
+    ("A - 9:00\na\nB - 9:10\nx\nC - 9:20\ny", "a|x|y"),
+    ("A - 9:00\nx\nB - 9:10\ny\nC - 9:20\nc", "x|y|c"),
+    ("A - 9:00\nx\nB - 9:10\nb\nC - 9:20\ny", "x|b|y"),
+    ("B - 9:10\nb\nD - 9:20\nx", "a|b|c|x"),
+    ("B - 9:10\nb\nC - 9:21\nx", "a|b|c|x"),
+    ("A - 9:00\na\nC - 9:20\nx", "a|b|c|x"),
+    ("A - 9:00\na\nB - 9:10\nb\nC - 9:20\nx\nC - 9:20\nc", "a|b|c|x"),
+  )
+  expect words_after("A - 9:00\na\nB - 9:10\nb\nC - 9:20\nc", second) == words
+}
+
+test "a paste with no repeats has no edits" {
+  first = "A - Jan 6 9:00\na\nB - Jan 6 9:10\nb"
+  expect words_after(first, "A - Jan 6 9:00\nx\nB - Jan 6 9:10\ny") == "refused"
+  expect words_after(first, "B - Jan 6 9:10\ny") == "a|b|y"
+}
+
+test "of posts that are alike, a repeat is of the one that lines up, or else of the latest" {
+  (first, second, words) = each(
+    ("B: Yes\nA: a\nB: Yes", "B: No\nA: a\nB: Yes", "No|a|Yes"),
+    ("B: No\nA: a\nB: Yes", "B: Yes\nA: a\nB: Yes", "Yes|a|Yes"),
+    ("B: Yes\nA: a\nB: Yes", "B: Yes\nA: x", "Yes|a|Yes|x"),
+    ("B: Yes\nA: a\nB: Yes\nC: c", "B: Yes\nA: x", "Yes|x|Yes|c"),
+  )
+  expect words_after(first, second) == words
+}
+
+test "a post's place is in the order of time, however the paste has its pages" {
+  first = "C - Jan 9 7:00\nc\nA - Jan 8 7:00\na\nB - Jan 8 8:00\nb"
+  expect words_after(first, first.replace("\nc", "\nx")) == "a|b|x"
+}
+
+test "words before the first heading can be edited, and can be the repeat that an edit follows" {
+  first = "Title\nPage 1 of 1\nA - 9:00\na"
+  expect words_after(first, "Title\nPage 1 of 2\nA - 9:00\na") == "Page 1 of 2|a"
+  expect words_after(first, "Title\nPage 1 of 1\nA - 9:00\nx") == "Page 1 of 1|x"
+  expect words_after(first, "Title\nPage 2 of 2\nB - 9:10\nb") == "Page 1 of 1|a|Page 2 of 2|b"
+}
+
+test "of posts that are alike and could be of one time, a repeat is of the closest" {
+  first = "B - 24 days ago\nYes\nB - 21 days ago\nYes"
+  expect words_after(first, "B - 24 days ago\nYes\nB - 21 days ago\nNo") == "Yes|No"
+}
+
+test "but not if that leaves a post before the thread's first" {
+  expect words_after("B - 32 hours ago\nYes", "B - Jan 13\nYes\nB - Jan 14\nYes") == "Yes|Yes"
+}
