@@ -1,6 +1,6 @@
 import test_tabs { BrowserTab, becomes_true, css, open_tab, role }
 import ../helpers {
-  kettle_pass, link, main_title, open_topic, paste_thread, select, shape, topics, with_dee,
+  card, kettle_pass, link, main_title, open_topic, paste_thread, select, shape, topics, with_dee,
 }
 
 with test_tabs
@@ -162,4 +162,20 @@ test "an edit is accepted by itself, is previewed whole, and changes the guesses
   tab.reload()
   expect shape(tab) == "1 -2 -3" and words_shown(tab)[2] == words
   expect link(tab, 3) == "to #1 · quotes it"
+}
+
+const all_new = "These are all new posts"
+
+test "a new “Yes.” that looks like a repeat is kept if the posts are said to be new" {
+  tab = open_tab("/")
+  paste_thread(tab, "Ann: Open?\n\nBob: Yes.\n\nAnn: Chains?")
+  begin_adding(tab, "Bob: Yes.\n\nAnn: Thanks.")
+  expect tab.texts(css(".preview h3")) == ["1 edit, not counting 1 that the thread has"]
+  expect tab.texts(css(".preview dd")) == ["Chains?", "Thanks."]
+  expect not tab.is_checked(all_new)
+  tab.click(all_new)
+  expect tab.texts(css(".preview h3, .preview dd")) == ["2 posts by 2 people"]
+  tab.click("Add the posts")
+  expect tab.count(css(".dot")) == 5 and tab.texts(card(3, ".words")) == ["Chains?"]
+  expect tab.texts(card(4, ".words")) == ["Yes."] and tab.texts(card(5, ".words")) == ["Thanks."]
 }
