@@ -179,3 +179,21 @@ test "a new “Yes.” that looks like a repeat is kept if the posts are said to
   expect tab.count(css(".dot")) == 5 and tab.texts(card(3, ".words")) == ["Chains?"]
   expect tab.texts(card(4, ".words")) == ["Yes."] and tab.texts(card(5, ".words")) == ["Thanks."]
 }
+
+test "whichever posts look like repeats, all of a paste can be added, and no old post changes" {
+  posts: List<Text> = ["Ann - 9:00\nOpen?", "Bob - 9:00\nYes.", "Cy - 9:00\nIcy."]
+  from = each(0..3)
+  (before, after) = each(("", ""), ("Title\nPage 1\n", ""), ("", "\nCy - 9:00\nThanks."))
+  tab = open_tab("/")
+  paste_thread(tab, "Title\nPage 1\n{posts.join("\n")}")
+  begin_adding(tab, "{before}{posts[from..=max(from, 1)].join("\n")}{after}")
+  tab.click(all_new)
+  tab.click("Add the posts")
+
+  var words: List<Text> = ["Page 1", "Open?", "Yes.", "Icy."]
+  if not before.is_empty() { words.push("Page 1") }
+  for post in posts[from..=max(from, 1)] { words.push(post.lines()[1]) }
+  if not after.is_empty() { words.push("Thanks.") }
+  expect tab.count(css(".dot")) == words.size
+  for at, said in words { expect tab.texts(card(at + 1, ".words")) == [said] }
+}
