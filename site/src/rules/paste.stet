@@ -30,14 +30,16 @@ data Section { heading: Heading, body: Text }
 
 const longest_title = 140
 
-// `known` has the posts of the thread that this text continues, if there is one.
-pub fn read_paste(text: Str, now: Moment, known: [Post] = []) -> Paste {
+// `known` has the posts of the thread that this text continues, if there is one. `are_all_new` is the
+// moderator's word that the text has none of them.
+pub fn read_paste(text: Str, now: Moment, known: [Post] = [], are_all_new: Bool = false) -> Paste {
   // Only a save that was edited by hand has numbers large enough to overflow.
   claim never panics except [renumber]
   claim terminates
   claim result.posts.is_sorted_by(post => post.moment)
   claim numbers_rise(result.posts, known)
   claim keeps_all_but_edits(result, known)
+  claim if are_all_new { result.repeats == 0 and result.edits.is_empty() }
   claim if text.lines() returns lines
       and find_headings(lines) returns headings
       and headings is [first, ..]
@@ -45,7 +47,7 @@ pub fn read_paste(text: Str, now: Moment, known: [Post] = []) -> Paste {
       and oldest_first(sections, now) returns all
       and split_title(lines[..first.line]) returns (title, unsigned)
       and posts_of(all, now, known, none) returns pasted
-      and overlap_of(pasted, unsigned, known) returns overlap {
+      and overlap_of(pasted, unsigned, if are_all_new { [] } else { known }) returns overlap {
     result.title == title and accounts_for(result, all, unsigned, overlap)
   }
 
@@ -56,7 +58,7 @@ pub fn read_paste(text: Str, now: Moment, known: [Post] = []) -> Paste {
 
   all = oldest_first(cut_sections(lines, headings), now)
   pasted = posts_of(all, now, known, none)
-  overlap = overlap_of(pasted, unsigned, known)
+  overlap = overlap_of(pasted, unsigned, if are_all_new { [] } else { known })
   revised = with_edits(known, pasted, unsigned, overlap)
   edits = edits_between(known, revised)
 

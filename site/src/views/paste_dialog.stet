@@ -70,9 +70,23 @@ pub view PasteDialog() {
 }
 
 view PasteForm(now: Moment) {
+  var are_all_new = false
   live known = if @purpose is :extend { desk.board.thread.posts() } else { [] }
-  live paste = read_paste(@text, now, known: @known)
+  live found = read_paste(@text, now, known: @known)
+  live paste = if @are_all_new {
+    read_paste(@text, now, known: @known, are_all_new: true)
+  } else {
+    @found
+  }
+
   live problem = @paste.problem()
+
+  // The moderator's word was about the text that was there.
+  task untick {
+    restart on @text
+
+    @are_all_new = false
+  }
 
   fn submit() {
     if @problem is not none { return }
@@ -108,8 +122,13 @@ view PasteForm(now: Moment) {
         if not @file_problem.is_empty() {
           <p class="alert warning" role="alert">{@file_problem}</p>
         }
-        if @problem is some(found) and not @text.is_blank() {
-          <p class="alert warning" role="alert">{found.words}</p>
+        if @problem is some(problem) and not @text.is_blank() {
+          <p class="alert warning" role="alert">{problem.words}</p>
+        }
+        if @found.repeats > 0 {
+          <label>
+            <input type="checkbox" checked={edit @are_all_new}/>"These are all new posts"
+          </label>
         }
         if @paste.posts.is_empty() and @paste.edits.is_empty() {
           <Layouts/>

@@ -197,3 +197,19 @@ test "whichever posts look like repeats, all of a paste can be added, and no old
   expect tab.count(css(".dot")) == words.size
   for at, said in words { expect tab.texts(card(at + 1, ".words")) == [said] }
 }
+
+test "the checkbox comes with repeats, is for one paste, and lets in nothing that's too old" {
+  tab = open_tab("/")
+  paste_thread(tab, kettle_pass)
+  begin_adding(tab, with_dee("", "Thanks."))
+  expect not tab.is_visible(all_new)
+  tab.type("Posts", with_dee(kettle_pass, "Thanks."))
+  tab.click(all_new)
+  expect tab.has_text(role(:alert), "older than") and tab.is_disabled("Add the posts")
+  tab.type("Posts", "Cy - Jan 6, 2027 9:20 am\nThe diner has pie again.")
+  expect not tab.is_checked(all_new) and tab.is_disabled("Add the posts")
+  tab.click(all_new)
+  tab.click("Add the posts")
+  begin_adding(tab, kettle_pass)
+  expect not tab.is_checked(all_new) and tab.count(css(".dot")) == 4
+}
