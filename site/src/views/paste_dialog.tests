@@ -213,3 +213,24 @@ test "the checkbox comes with repeats, is for one paste, and lets in nothing tha
   begin_adding(tab, kettle_pass)
   expect not tab.is_checked(all_new) and tab.count(css(".dot")) == 4
 }
+
+test "the forum's numbers are kept when a page's own line is an unsigned post" {
+  tab = open_tab("/")
+  numbered = kettle_pass
+    .replace("Ann -", "#41 Ann -")
+    .replace("Bob -", "#42 Bob -")
+    .replace("Cy -", "#43 Cy -")
+  paste_thread(tab, "Kettle Pass\nPage 3 of 3\n\n{numbered}")
+  expect tab.texts(css(".post h3")) == ["#A Unknown", "#41 Ann", "#42 Bob", "#43 Cy"]
+  begin_adding(tab, "Kettle Pass\nPage 4 of 4\n\n#44 Dee - Jan 6, 2027 9:30 am\nSo it says.")
+  expect tab.texts(css(".preview strong")) == ["#B Unknown", "#44 Dee"]
+  tab.click("Add the posts")
+  tab.reload()
+  expect tab.texts(css(".dot")) == ["A", "41", "42", "43", "B", "44"]
+  expect tab.texts(card(6, "h3")) == ["#44 Dee"] and link(tab, 6) == "maybe to #B · by timing"
+  select(tab, 6)
+  tab.type("Find an earlier post", "#A")
+  tab.press("enter")
+  tab.click("Export")
+  expect tab.has_text(css("pre"), "#44 Dee · Jan 6, 2027 9:30 am · replying to #A Unknown")
+}
