@@ -30,8 +30,8 @@ data Section { heading: Heading, body: Text }
 
 const longest_title = 140
 
-// `known` has the posts of the thread that this text continues, if there is one. `are_all_new` is the
-// moderator's word that the text has none of them.
+// `known` has the posts of the thread that this text continues, if there is one. `are_all_new` is
+// the moderator's word that the text has none of them.
 pub fn read_paste(text: Str, now: Moment, known: [Post] = [], are_all_new: Bool = false) -> Paste {
   // Only a save that was edited by hand has numbers large enough to overflow.
   claim never panics except [renumber]

@@ -377,3 +377,32 @@ test "a thread that's pasted again says what the forum now says, and each post k
   expect thread.map(post => (post.author, post.body)) == after.map(it => (Text(it.0.name), it.1))
   for at, post in known { expect Post { ..thread[at], body: post.body } == post }
 }
+
+// A post's number is this much more than the one before it, and it may not have been copied.
+data Numbered { step: u8, is_shown: Bool }
+data Sheet { has_unsigned: Bool, posts: List<Numbered> } where 1 <= posts.size <= 4
+type Sheets = List<Sheet> where 1 <= it.size <= 4
+
+test "the forum's numbers are kept from page to page, and no two posts share a label" (
+  sheets: Sheets,
+  first: u8,
+) {
+  // A post says its own number, if it's shown. The first page shows at least one.
+  var thread = List<Post>(), number = Int(first % 3) - 1
+  for page, sheet in sheets {
+    var text = if sheet.has_unsigned { Text("Title\nPage {page}\n") } else { "" }
+    for at, post in sheet.posts {
+      number += 1 + post.step % 2
+      is_shown = post.is_shown or (page == 0 and at == sheet.posts.size - 1)
+      mark = if is_shown { Text("#{number}") } else { "" }
+      text.add("{mark} Al - Jan 6, 2027 9:{10 + number}\n{mark}\n")
+    }
+
+    longer = after_adding(thread, text, now) else panic("it's refused")
+    expect longer.starts_with(thread)
+    thread = longer
+  }
+
+  expect thread.all(post => not post.body.starts_with("#") or post.label() == "{post.body} Al")
+  expect Set.of(thread.map(post => Text(post.label().cut(' ').0))).size == thread.size
+}
