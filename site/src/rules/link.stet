@@ -72,7 +72,8 @@ pub fn search_earlier(board: Board, at: Size, query: Str) -> List<Size> {
 
   // So any earlier post can be chosen without dragging.
   claim every earlier in 0..at {
-    if "{board.thread.readings[earlier].post.number}" == phrase_of(query).trim_end().trim() {
+    if board.thread.readings[earlier].post.mark().lower_ascii()
+        == phrase_of(query).trim_end().trim() {
       result.has(earlier)
     }
   }
@@ -81,7 +82,7 @@ pub fn search_earlier(board: Board, at: Size, query: Str) -> List<Size> {
   var by_label = List<Size>(), by_words = List<Size>()
   for earlier in reverse 0..at {
     reading = board.thread.readings[earlier]
-    if "{reading.post.number}" == wanted.trim() {
+    if reading.post.mark().lower_ascii() == wanted.trim() {
       by_label.insert(0, earlier)
     } else if phrase_of(reading.post.author).contains(wanted.trim()) {
       by_label.push(earlier)

@@ -2,8 +2,9 @@
 // are, apart from the blank lines around them.
 import unicode
 import ./heading { Heading, are_apart, find_headings }
+import ./numbering { numbers_rise, renumber }
 import ./overlap { Overlap, is_sound, overlap_of }
-import ./post { Post, unsigned_post }
+import ./post { Numbering, Post, unsigned_post }
 import ./stamp { read_stamp }
 import ./timeline { is_newest_first, moments_of }
 
@@ -135,12 +136,6 @@ spec fn copies_among(sections: [Section], sample: Post) -> Int {
 
 spec fn is_copy(post: Post, author: Str, stamp: Str, body: Str) -> Bool {
   post.author == author and post.stamp == stamp and post.body == body
-}
-
-spec fn numbers_rise(posts: [Post], known: [Post]) -> Bool {
-  every at in 0..posts.size {
-    posts[at].number > if at > 0 { posts[at - 1].number } else { known.last()?.number else 0 }
-  }
 }
 
 pub fn Paste.problem(self) -> Problem? {
@@ -308,8 +303,15 @@ fn posts_of(sections: [Section], now: Moment, known: [Post], after: Moment?) -> 
   moments = moments_of(sections.map(it => it.heading.stamp), now, earlier: earlier, after: after)
   List.filled_by(sections.size, at => {
     Section { heading, body } = sections[at]
-    number = heading.number else 0
-    Post { number, author: heading.author, stamp: heading.stamp_text, moment: moments[at], body }
+    numbering: Numbering = if heading.number is none { :counted } else { :forum }
+    Post {
+      number: heading.number else 0,
+      numbering,
+      author: heading.author,
+      stamp: heading.stamp_text,
+      moment: moments[at],
+      body,
+    }
   })
 }
 
@@ -320,20 +322,4 @@ fn add_unsigned(edit posts: List<Post>, body: Str, known: [Post]) {
   }
 
   posts.insert(0, unsigned_post(moment, body))
-}
-
-// The forum's own numbers are kept if every post has one and they rise.
-fn renumber(edit posts: List<Post>, known: [Post]) {
-  claim numbers_rise(posts, known)
-  claim posts.size == old posts.size
-  claim every at in 0..posts.size {
-    posts[at] == Post { ..(old posts)[at], number: posts[at].number }
-  }
-
-  claim every sample: Post { copies_in(posts, sample) == copies_in(old posts, sample) }
-
-  last = known.last()?.number else 0
-  numbers = [last] + posts.map(post => post.number)
-  if every at in 1..numbers.size { numbers[at - 1] < numbers[at] } { return }
-  for at, edit post in posts { post.number = last + at + 1 }
 }

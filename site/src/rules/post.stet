@@ -1,11 +1,38 @@
 import json { Json }
 
-// `number` is what readers call the post, and `stamp` is its time as the forum wrote it.
-pub data Post { number: Int, author: Text, stamp: Text, moment: Moment, body: Text }
+// Where a post's number comes from. A post that has none, among the forum's numbers, gets a letter.
+pub type Numbering = counted | forum | lettered
+Numbering is Json
+
+// `number` is what readers call the post, or for a letter, how many others come before it. `stamp`
+// is its time as the forum wrote it.
+pub data Post {
+  number: Int,
+  numbering: Numbering = :counted,
+  author: Text,
+  stamp: Text,
+  moment: Moment,
+  body: Text,
+}
+
 Post is Json
 
+pub fn Post.is_lettered(self) -> Bool { @numbering is :lettered }
+
+// Such as "7" or "B". After "Z" comes "A2".
+pub fn Post.mark(self) -> Text {
+  if not @is_lettered() { return "{@number}" }
+  (letter, round) = (Char('A' + @number.floor_mod(26)), @number.floor_div(26) + 1)
+  if round == 1 { "{letter}" } else { "{letter}{round}" }
+}
+
+pub proof fn marks_differ(first: Post, second: Post) {
+  require first.is_lettered() != second.is_lettered() or first.number != second.number
+  claim first.mark() != second.mark()
+}
+
 // Such as "#7 Marisol".
-pub fn Post.label(self) -> Text { "#{@number} {@author}" }
+pub fn Post.label(self) -> Text { "#{@mark()} {@author}" }
 
 // Words that were pasted without a heading.
 pub fn unsigned_post(moment: Moment, body: Str) -> Post {

@@ -86,9 +86,9 @@ fn entry(board: Board, at: Size, format: Format) -> Text {
 // Indenting would change the words, so each post says whom it answers instead.
 fn byline(board: Board, at: Size) -> Text {
   require at < board.size()
-  claim result.starts_with("#{board.post(at).number} {board.post(at).author} · ")
+  claim result.starts_with("#{board.post(at).mark()} {board.post(at).author} · ")
   claim if board.parent(at) is some(parent) {
-    result.ends_with("replying to #{board.post(parent).number} {board.post(parent).author}")
+    result.ends_with("replying to #{board.post(parent).mark()} {board.post(parent).author}")
   }
 
   post = board.post(at)
@@ -121,7 +121,7 @@ fn pointer_line(board: Board, pointer: Pointer, format: Format) -> Text {
   claim if format is :plain {
     spec post = board.post(pointer.to)
     result.starts_with(
-      "\n[{pointer.direction.words} #{post.number} {post.author} in “{board.titles[board.homes[pointer.to]]}”"
+      "\n[{pointer.direction.words} #{post.mark()} {post.author} in “{board.titles[board.homes[pointer.to]]}”"
     )
   }
 

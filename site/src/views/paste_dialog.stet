@@ -183,7 +183,7 @@ view Preview(paste: Paste) {
   }
   <ol>
     for change in paste.edits { <Edited change={change}/> }
-    for post in paste.posts key post.number {
+    for post in paste.posts key post.mark() {
       <li>
         <strong>{post.label()}</strong>
         <small>{post.stamp}</small>

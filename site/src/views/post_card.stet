@@ -51,7 +51,7 @@ view Byline(at: Size, is_brief: Bool) {
         aria-pressed={desk.selected == at}
         aria-label="Select {@post.label()}"
       >
-        <span class="post-number">"#{@post.number} "</span>
+        <span class="post-number">"#{@post.mark()} "</span>
         {@post.author}
       </button>
     </h3>
@@ -90,7 +90,7 @@ view LinkBadge(at: Size) {
           }
         }
       />
-      "{if @is_doubtful { "maybe " } else { "" }}to #{desk.board.post(parent).number} · {@link.words}"
+      "{if @is_doubtful { "maybe " } else { "" }}to #{desk.board.post(parent).mark()} · {@link.words}"
     } else {
       {@link.words}
     }

@@ -67,6 +67,6 @@ view Dot(at: Size, point: Point) {
     on.pointerdown={carry.press(at, event)}
     on.click={desk.go_to(at)}
   >
-    "{@reading.post.number}"
+    {@reading.post.mark()}
   </button>
 }

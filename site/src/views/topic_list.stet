@@ -59,7 +59,7 @@ view Suggestion(tangent: Tangent) {
   <div class="suggestion">
     <button class="plain" data-tip="Show where it starts" on.click={desk.go_to(tangent.root)}>
       <strong>{tangent.title}</strong>
-      <small>"{tangent.size} posts, from #{desk.board.post(tangent.root).number}"</small>
+      <small>"{tangent.size} posts, from #{desk.board.post(tangent.root).mark()}"</small>
     </button>
     // The next suggestion takes this one's place, so a double click mustn't count twice.
     <button
