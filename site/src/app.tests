@@ -1,6 +1,6 @@
 import random
 import test_tabs { BrowserTab, css, open_tab }
-import ./helpers { card, link, paste_thread, topics }
+import ./helpers { card, kettle_pass, link, paste_thread, topics, with_dee }
 import ./rules/sample { sample_text }
 
 with test_tabs
@@ -110,4 +110,28 @@ test "clicking and typing at random breaks nothing, and loses no post" {
   tab.reload()
   counts = tab.texts(css(".topic small")).map(text => text.cut(' ').0.to_int() else 0)
   expect counts.sum() == 24 and tab.count(css(".dot")) == 24
+}
+
+test "an exact quotation is found through tags, apostrophes, single marks and an unclosed tag" {
+  words = each(
+    "> Chains are required from mile 12.\n\nOn the trailer too?",
+    `"dont stop" is easy to say.`,
+    "What does 'from mile 12' mean for a bobtail?",
+    "Use the [quote] button, folks.\n[quote]Don't stop on the grade.[/quote] Agreed.",
+  )
+  chains = "Chains are [b]required[/b] from mile 12. Don't stop on the grade."
+  tab = open_tab("/")
+  paste_thread(
+    tab,
+    with_dee(kettle_pass.replace("Chains are required from mile 12.", chains), words),
+  )
+  expect link(tab, 4) == "to #2 · quotes it"
+  tab.click("Export")
+  expect tab.has_text(css("pre"), chains)
+}
+
+test "apostrophes that only look like quotation marks quote nothing" {
+  tab = open_tab("/")
+  paste_thread(tab, with_dee(kettle_pass, "Hang 'em before mile 12, I'm haulin' doubles."))
+  expect link(tab, 4).ends_with(" · by timing") and not tab.has_text(card(4), "Also answers")
 }
