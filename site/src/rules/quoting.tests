@@ -153,3 +153,58 @@ test "however quotations are nested, a reply leads to the outermost words that i
     expect guess.basis is :exact and guess.source == at - 1
   }
 }
+
+table Format | opener: Str                   | closer: Str {
+  plain      | ""                            | ""
+  bold       | "[b]"                         | "[/b]"
+  italic     | "[I]"                         | "[/I]"
+  underlined | "[u]"                         | "[/u]"
+  struck     | "[s]"                         | "[/s]"
+  colored    | "[color=#c00]"                | "[/color]"
+  sized      | "[size]"                      | "[/size]"
+  typeface   | `[font="Times New Roman"]`    | "[/font]"
+  linked     | "[url=http://a.example/...?]" | "[/url]"
+}
+
+table Apostrophe | text: Str {
+  dropped        | ""
+  straight       | "'"
+  curly          | "’"
+}
+
+// How one side writes the words. The tags go around those from one place up to another.
+data Styling { format: Format, from: u8, to: u8, apostrophe: Apostrophe }
+
+fn Styling.written(self, words: Str) -> Text {
+  (from, to) = (Int(@from) % (words.size + 1), Int(@to) % (words.size + 1))
+  (start, end) = (min(from, to), max(from, to))
+  "{words[..start]}{@format.opener}{words[start..end]}{@format.closer}{words[end..]}".replace(
+    "'",
+    @apostrophe.text,
+  )
+}
+
+test "a unique exact quotation outweighs timing, however either side is formatted" (
+  source: Styling,
+  reply: Styling,
+) {
+  (opener, closer) = each(
+    ("\n> ", "\n"),
+    ("[quote]", "[/quote]"),
+    ("\nAnn said:\n", "\n\n"),
+    (`"`, `"`),
+    ("'", "'"),
+    ("‘", "’"),
+  )
+  before =
+    each("", "Use the [quote] button. ", "Hang 'em, all 6\" of 'em. ", "I'm haulin' [/quote] ")
+  lines: List<Text> = [
+    "Ann: {source.written("Well, don't stop at the drivers' lounge, folks.")}",
+    "Bob: Parking is full at the drivers' end. Don't stop at all.",
+    "Cy: {before}{opener}{reply.written("don't stop at the drivers' lounge")}{closer} Parking's full.",
+  ]
+  thread = thread_of(lines.map(line => line[..]))
+  guess = thread.evidence[2].guess else panic("no guess")
+  expect guess.basis is :exact and guess.source == 0 and not guess.is_doubtful
+  expect thread.posts().map(post => "{post.author}: {post.body}") == lines
+}
