@@ -1,7 +1,7 @@
 // Picks out the words in an earlier post that tie a reply to it.
 import ./passage { Passage }
 import ./reading { Quotation, Reading }
-import ./words { Word, keyword_of, keywords_of, words_of }
+import ./words { Word, keyword_of, keywords_of, without_formatting, words_of }
 
 pub data Span { text: Text, is_marked: Bool }
 
@@ -15,7 +15,7 @@ pub fn highlight(source: Reading, reply: Reading) -> List<Span> {
   if words.is_empty() { return [Span { text, is_marked: false }] }
 
   quotations = reply.quotations.filter(quotation => source.has(quotation))
-  keywords = keywords_of(reply.post.body)
+  keywords = keywords_of(without_formatting(reply.post.body))
   marks = if quotations.is_empty() {
     words.map(word => keyword_of(word.key) is some(keyword) and keywords.has(keyword))
   } else {

@@ -2,7 +2,7 @@
 import ./name { Name, name_of }
 import ./passage { Passage, cut_at_quotation_marks, own_words, passages_inside, passages_of }
 import ./post { Post }
-import ./words { excerpt, has_word, keywords_of, phrase_of, words_of }
+import ./words { excerpt, has_word, keywords_of, phrase_of, without_formatting, words_of }
 
 // `pieces` has a phrase for each stretch between the quotation's ellipses and blank lines.
 pub data Quotation { text: Text, credit: Text, pieces: List<Text>, is_inline: Bool }
@@ -10,6 +10,8 @@ pub data Quotation { text: Text, credit: Text, pieces: List<Text>, is_inline: Bo
 pub data Reading {
   post: Post,
   name: Name,
+  // The post as it's drawn. All that follows is without its formatting tags.
+  as_written: List<Passage>,
   passages: List<Passage>,
   own_text: Text,
   // The post's own text, and any block that it quotes with words new to the thread, as in a
@@ -37,7 +39,8 @@ pub fn read_post(post: Post, earlier: [Reading]) -> Reading {
   claim result.post == post
   claim never panics
   claim terminates
-  claim result.passages == passages_of(post.body, earlier)
+  claim result.as_written == passages_of(post.body, earlier)
+  claim result.passages == passages_of(without_formatting(post.body), earlier)
   claim result.own_text == own_words(result.passages)
 
   // It has the words that are outside its blocks, and if it has no blocks, no others.
@@ -56,7 +59,8 @@ pub fn read_post(post: Post, earlier: [Reading]) -> Reading {
     }
   }
 
-  passages = passages_of(post.body, earlier)
+  body = without_formatting(post.body)
+  passages = passages_of(body, earlier)
   own_text = own_words(passages)
   found = quotations_in(passages, earlier)
   quotations = found.flat_map(quotation => parts_to_trace(quotation, earlier))
@@ -69,11 +73,12 @@ pub fn read_post(post: Post, earlier: [Reading]) -> Reading {
   Reading {
     post,
     name: name_of(post.author),
+    as_written: if body == post.body { passages } else { passages_of(post.body, earlier) },
     own_text,
     phrase: phrase_with(own_text, new_blocks),
     unquoted: unquoted_phrase(passages),
     keywords: keywords_of("{own_text}\n{new_blocks.join("\n")}"),
-    all_words: phrase_of(post.body),
+    all_words: phrase_of(body),
     passages,
     quotations,
   }
@@ -192,7 +197,7 @@ pub fn Reading.is_credited_by(self, credit: Str) -> Bool {
 pub fn count_copied_lines(credit: Str, lines: [Str], earlier: [Reading]) -> Size? {
   claim if result is some(count) { count <= lines.size }
 
-  first = quotation_of(try lines.first(), credit, false)
+  first = quotation_of(without_formatting(try lines.first()), credit, false)
   if first.pieces.is_empty() { return none }
   var posts = List<Size>()
   for at, post in earlier {
@@ -203,7 +208,7 @@ pub fn count_copied_lines(credit: Str, lines: [Str], earlier: [Reading]) -> Size
   credited = posts.filter(at => earlier[at].is_credited_by(credit))
   if not credited.is_empty() { posts = credited }
   for count in 1..lines.size {
-    line = quotation_of(lines[count].trim(), credit, false)
+    line = quotation_of(without_formatting(lines[count]).trim(), credit, false)
     posts.retain(at => earlier[at].has_line(line))
     if posts.is_empty() { return count }
   }
@@ -219,7 +224,8 @@ fn Reading.has_line(self, line: Quotation) -> Bool {
 
 // Enough of the post to know it by.
 pub fn Reading.gist(self) -> Text {
-  excerpt(if @own_text.is_empty() { @post.body } else { @own_text }, gist_characters)
+  words = own_words(@as_written)
+  excerpt(if words.is_empty() { @post.body } else { words }, gist_characters)
 }
 
 pub fn Reading.count_shared(self, keywords: Set<Text>) -> Int {

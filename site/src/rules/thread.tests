@@ -200,3 +200,9 @@ test "an older post is refused" {
   expect thread.add(post_of("Cy: Late.", 0)) fails OutOfOrder {}
   expect thread.size() == 2
 }
+
+test "formatting tags don't hide a quotation's marks, and aren't words in common" {
+  expect last_guess([ice, pie, "Cy: [i]> Black ice below[/i]\nSummit pie."]) == "exact 0"
+  red = "[color=red][size=9]Go[/size][/color]"
+  expect last_guess(["Ann: {red}", pie, "Cy: {red}"]) == "timing 1?"
+}

@@ -7,6 +7,32 @@ pub data Word { key: Text, start: Size, end: Size }
 const common_word_list: Str = embed "common_words.txt"
 const common_words: List<Text> = common_word_list.words().list().map(word => Text(word)).sorted()
 
+const formatting_tags = ["b", "i", "u", "s", "color", "size", "font", "url"]
+
+// Takes out tags such as "[b]", "[/b]" and "[color=red]". One may be in the middle of a word.
+pub fn without_formatting(text: Str) -> Text {
+  claim never panics
+  claim terminates
+  claim if not text.has('[') { result == text }
+
+  (start, some(rest)) = text.cut('[') else return text
+  var plain = Text(start)
+  for part in rest.split('[') {
+    if part.cut(']') is (tag, some(after)) and is_formatting(tag) {
+      plain.add(after)
+    } else {
+      plain.add("[{part}")
+    }
+  }
+
+  plain
+}
+
+fn is_formatting(tag: Str) -> Bool {
+  name = tag.trim_prefix("/").cut('=').0
+  not tag.has('\n') and formatting_tags.any(it => name.equals_no_case_ascii(it))
+}
+
 pub fn words_of(text: Str) -> List<Word> {
   claim every word in result {
     word.start < word.end <= text.size and word.is_whole_in(text)

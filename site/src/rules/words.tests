@@ -20,3 +20,10 @@ test "each letter and digit is in a word, and nothing else is" (text: Text) {
   letters = words_of(text).flat_map(word => text[word.start..word.end].char_list())
   expect letters == text.char_list().filter(c => unicode.is_word_char(c))
 }
+
+expect without_formatting("un[B]believ[/b]able [url=a.example]link[/url]") == "unbelievable link"
+
+test "other brackets aren't formatting" {
+  text = each("[snip]", "[bold]", "[quote=b]", "[b", "b]", "[[]]", "[size=1\n2]")
+  expect without_formatting(text) == text
+}

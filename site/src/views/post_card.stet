@@ -68,7 +68,7 @@ view Contents(at: Size) {
   live pointers = pointers_of(desk.board, at)
 
   <Pointers pointers={@pointers.filter(it => it.direction is :back)}/>
-  <Words passages={desk.board.thread.readings[at].passages}/>
+  <Words passages={desk.board.thread.readings[at].as_written}/>
   <OtherSources at={at}/>
   <Pointers pointers={@pointers.filter(it => it.direction is :onward)}/>
 }

@@ -80,3 +80,13 @@ test "an answer straight after a quotation from the screen is the writer's own" 
   tab.click("Copy this topic")
   expect (tab.copied() else "").contains("\n{words}\n")
 }
+
+test "a post is drawn with its formatting tags" {
+  tab = open_tab("/")
+  paste_posts(tab, [
+    "Rita: Is it [b]open[/b]?",
+    "Hank: Rita said:\n[i]Is it open?[/i]\n[u]Yes.[/u]",
+  ])
+  expect tab.texts(css(".words > p")) == ["Is it [b]open[/b]?", "[u]Yes.[/u]"]
+  expect tab.texts(css("blockquote p")) == ["[i]Is it open?[/i]"]
+}
