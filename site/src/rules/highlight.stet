@@ -11,10 +11,10 @@ const words_shown = 40
 // An extract of the source. What the reply quotes is marked, or else the keywords that they share.
 pub fn highlight(source: Reading, reply: Reading) -> List<Span> {
   text = running_text(source.passages)
-  words = words_of(text)
+  quotations = reply.quotations.filter(quotation => source.has(quotation))
+  words = words_of(text, ignores_apostrophes: not quotations.is_empty())
   if words.is_empty() { return [Span { text, is_marked: false }] }
 
-  quotations = reply.quotations.filter(quotation => source.has(quotation))
   keywords = keywords_of(without_formatting(reply.post.body))
   marks = if quotations.is_empty() {
     words.map(word => keyword_of(word.key) is some(keyword) and keywords.has(keyword))

@@ -23,3 +23,5 @@ expect marked("{"a ".repeat(50)}ice{" b".repeat(50)}", "> ice")
   == "…{"a ".repeat(12)}[ice]{" b".repeat(27)}…"
 
 expect marked("Look:\n> Pass shut\nGo round.", "> Pass shut") == "Look: “[Pass shut]” Go round."
+
+expect marked("So [b]don't[/b] stop here.", "> dont stop") == "So [don't stop] here."

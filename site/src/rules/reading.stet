@@ -188,7 +188,9 @@ pub fn Reading.wrote(self, quotation: Quotation) -> Bool {
 
 // Whether a credit such as "Hank wrote:" has the author's whole name.
 pub fn Reading.is_credited_by(self, credit: Str) -> Bool {
-  not credit.is_blank() and phrase_of(credit).contains(phrase_of(@post.author))
+  not credit.is_blank()
+    and phrase_of(credit, ignores_apostrophes: false)
+      .contains(phrase_of(@post.author, ignores_apostrophes: false))
 }
 
 // How many of the lines, from the first on, are word for word in one earlier post. It's none if the

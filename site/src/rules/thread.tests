@@ -206,3 +206,8 @@ test "formatting tags don't hide a quotation's marks, and aren't words in common
   red = "[color=red][size=9]Go[/size][/color]"
   expect last_guess(["Ann: {red}", pie, "Cy: {red}"]) == "timing 1?"
 }
+
+test "a credit has a name that an apostrophe follows" {
+  also = "Bob: Take it slow, everyone."
+  expect last_guess([ice, also, "Cy: Ann's post said:\n> take it slow\nWill do."]) == "shared 0"
+}

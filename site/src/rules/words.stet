@@ -33,7 +33,8 @@ fn is_formatting(tag: Str) -> Bool {
   not tag.has('\n') and formatting_tags.any(it => name.equals_no_case_ascii(it))
 }
 
-pub fn words_of(text: Str) -> List<Word> {
+// "Rita's" is "rita" and "s", so that it has a name, or else it's "ritas".
+pub fn words_of(text: Str, ignores_apostrophes: Bool = false) -> List<Word> {
   claim every word in result {
     word.start < word.end <= text.size and word.is_whole_in(text)
   }
@@ -44,7 +45,7 @@ pub fn words_of(text: Str) -> List<Word> {
 
   claim result.is_empty() == not has_word(text)
 
-  var words = List<Word>(), rest = text, can_grow = false
+  var words = List<Word>(), rest = text, can_grow = false, was_in_word = false
   while rest.next_char() is some(c) {
     invariant has_word(text) == (not words.is_empty() or has_word(rest))
     invariant if can_grow { not words.is_empty() }
@@ -60,7 +61,9 @@ pub fn words_of(text: Str) -> List<Word> {
       word.end = end
     }
 
-    can_grow = is_in_word and not stands_alone(c)
+    is_ignored = ignores_apostrophes and was_in_word and c is '\'' | '’' | '‘'
+    if not is_ignored { can_grow = is_in_word and not stands_alone(c) }
+    was_in_word = is_in_word
   }
 
   words
@@ -80,13 +83,15 @@ fn stands_alone(c: Char) -> Bool { c is '\u{3040}'..='\u{9fff}' }
 
 // The words with one space on each side of each, as in " is it open ". So one phrase contains
 // another only where whole words match.
-pub fn phrase_of(text: Str) -> Text {
-  claim result == " " + words_of(text).flat_map(word => word.key.bytes + " ")
+pub fn phrase_of(text: Str, ignores_apostrophes: Bool = true) -> Text {
+  claim result
+    == " " + words_of(text, ignores_apostrophes: ignores_apostrophes)
+      .flat_map(word => word.key.bytes + " ")
   claim result.starts_with(" ") and result.ends_with(" ")
   claim (result == " ") == not has_word(text)
 
   var phrase = " "
-  for word in words_of(text) { phrase.add("{word.key} ") }
+  for word in words_of(text, ignores_apostrophes: ignores_apostrophes) { phrase.add("{word.key} ") }
   phrase
 }
 

@@ -1,4 +1,5 @@
-expect phrase_of("Don’t   STOP, Zoë!") == " don t stop zoë "
+expect phrase_of("Don’t   STOP, Zoë!") == " dont stop zoë "
+expect phrase_of("'Em drivers' o'clock''s") == " em drivers oclock s "
 expect phrase_of("峠は open") == " 峠 は open "
 
 expect words_of("é, bc")

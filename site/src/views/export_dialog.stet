@@ -73,7 +73,10 @@ action copy_topic(transcript: Text) {
 }
 
 fn download() {
-  name = phrase_of(desk.board.titles[0]).first_chars(60).trim().replace(" ", "-")
+  name = phrase_of(desk.board.titles[0], ignores_apostrophes: false)
+    .first_chars(60)
+    .trim()
+    .replace(" ", "-")
   file_name = "{if name.is_empty() { "thread" } else { name }}.{@format.extension}"
   Files.download(File([all_transcripts(desk.board, @format)], file_name))
 }
