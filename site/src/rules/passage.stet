@@ -150,8 +150,8 @@ spec fn has_no_opening_mark(text: Str) -> Bool {
 
 data Tagged { before: Str, credit: Str, inside: Str, after: Str }
 
-// Finds the first "[quote=Name]…[/quote]". One that's never closed is left as plain text, and one
-// on a ">" line is left to that line's block.
+// Finds the first "[quote=Name]…[/quote]". One that's never closed is passed over as plain text,
+// and one on a ">" line is left to that line's block.
 fn find_tagged(text: Str) -> Tagged? {
   claim never panics
   claim if result is some(tagged) {
@@ -165,47 +165,56 @@ fn find_tagged(text: Str) -> Tagged? {
   }
 
   lower = text.lower_ascii()
-  var depth = 0, start = 0
-  for at, byte in lower.bytes {
-    invariant 0 <= depth <= at
-    invariant if depth > 0 { 0 <= start < at and appears_at(lower, "[quote", start) }
+  if not lower.contains(closing_tag) { return none }
+  for start in 0..lower.size {
     invariant every tags: Tags {
-      if tags.come_first_in(text) {
-        at <= tags.to
-          and if at > tags.open { depth == 1 and start == tags.open } else { depth == 0 }
-      }
+      if tags.come_first_in(text) { start <= tags.open }
     }
 
-    prove byte == text[at].lower_ascii()
-    if byte != '[' { continue }
-    if ["[quote]", "[quote=", "[quote "].any(tag => lower[at..].starts_with(tag)) {
-      if depth == 0 and is_on_marked_line(text, at) { continue }
-      if depth == 0 { start = at }
-      depth += 1
-    } else if depth > 0 and lower[at..].starts_with(closing_tag) {
-      depth -= 1
-      if depth > 0 { continue }
-
-      // The closing tag's "[" isn't one of the opening tag's letters, so the two don't overlap.
-      prove lower[start + 1] == 'q'
-        and lower[start + 2] == 'u'
-        and lower[start + 3] == 'o'
-        and lower[start + 4] == 't'
-        and lower[start + 5] == 'e'
-      prove start + 6 <= at
-      proof utf8_match(lower, "[quote", start)
-      prove appears_at(lower, closing_tag, at)
-      proof utf8_match(lower, closing_tag, at)
-      prove every place in 0..=text.size { text.is_boundary(place) == lower.is_boundary(place) }
-      (tag, inside) = text[start + "[quote".size..at].cut(']')
-      credit = tag.trim_chars(ascii_set("=\" "))
-      return Tagged {
-        before: text[..start],
-        credit,
-        inside: try inside,
-        after: text[at + closing_tag.size..],
-      }
+    if not opens_at(lower, start) or is_on_marked_line(text, start) { continue }
+    end = find_closing(lower, start) else continue
+    proof utf8_match(lower, "[quote", start)
+    proof utf8_match(lower, closing_tag, end)
+    prove every place in 0..=text.size { text.is_boundary(place) == lower.is_boundary(place) }
+    (tag, some(inside)) = text[start + "[quote".size..end].cut(']') else continue
+    return Tagged {
+      before: text[..start],
+      credit: tag.trim_chars(ascii_set("=\" ")),
+      inside,
+      after: text[end + closing_tag.size..],
     }
+  }
+
+  none
+}
+
+fn opens_at(lower: [u8], at: Size) -> Bool {
+  require at < lower.size
+  claim if result { appears_at(lower, "[quote", at) }
+
+  lower[at] == '[' and ["[quote]", "[quote=", "[quote "].any(tag => lower[at..].starts_with(tag))
+}
+
+// Where the tag that opens at `start` is closed. Each closing tag belongs to the nearest open one.
+fn find_closing(lower: [u8], start: Size) -> Size? {
+  require start + "[quote".size <= lower.size
+  claim never panics
+  claim if result is some(end) {
+    start + "[quote".size <= end and appears_at(lower, closing_tag, end)
+  }
+
+  claim every end in start + "[quote".size..lower.size {
+    if appears_at(lower, closing_tag, end) and every at in start + 1..end { lower[at] != '[' } {
+      result == end
+    }
+  }
+
+  var depth = 1
+  for at in start + "[quote".size..lower.size {
+    if lower[at] != '[' { continue }
+    if opens_at(lower, at) { depth += 1 }
+    if lower[at..].starts_with(closing_tag) { depth -= 1 }
+    if depth == 0 { return at }
   }
 
   none

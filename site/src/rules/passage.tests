@@ -88,3 +88,9 @@ test "every word of a post is in a passage, in order" (parts: List<Part>) {
     .join(" ")
   expect phrase_of(shown.replace("quote", "")) == phrase_of(body.replace("quote", ""))
 }
+
+test "a tag that's never closed, or has no end, doesn't hide a later one" {
+  stray = each("Use the [quote] button.", "[quote=Dan][QUOTE]", "[quote me [/quote]")
+  expect passages_of("{stray}\n[quote=Al][quote]a[/quote]b[/quote]c", [])
+    == [:own(stray), :quoted("Al", "[quote]a[/quote]b"), :own("c")]
+}
