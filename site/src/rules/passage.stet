@@ -1,6 +1,6 @@
 // Tells a post's own words from those that it quotes.
 import unicode
-import ./reading { Reading, count_copied_lines }
+import ./reading { Reading, count_copied_lines, is_in_any }
 
 // `credit` is what introduces a quotation, such as "Hank wrote:". It may be empty.
 pub type Passage = own(Text) | quoted(credit: Text, text: Text)
@@ -110,32 +110,44 @@ pub fn own_words(passages: [Passage]) -> Text {
   passages.filter_map(it => if it is :own(text) { text } else { none }).join("\n")
 }
 
-// Tells the parts of a text that are in double quotation marks, straight or curly, from the rest.
-pub fn cut_at_quotation_marks(text: Str) -> List<Passage> {
+// Tells the parts of a text that are in quotation marks, straight or curly, from the rest.
+pub fn cut_at_quotation_marks(text: Str, earlier: [Reading]) -> List<Passage> {
   // A paragraph in which no mark could open a quotation is kept whole.
   claim every paragraph in text.split_text("\n\n") {
-    if has_no_opening_mark(paragraph) { result.has(:own(paragraph)) }
+    if has_no_opening_mark(paragraph, ' ') { result.has(:own(paragraph)) }
   }
 
   var parts = List<Passage>()
   for paragraph in text.split_text("\n\n") {
-    var part = "", is_open = false, previous: Char = ' '
-    for c in paragraph.chars {
-      invariant if has_no_opening_mark(paragraph) {
-        not is_open and part + _rest == paragraph and has_no_opening_mark(_rest)
+    var part = "", rest = paragraph, previous: Char = ' '
+    while rest.next_char() is some(c) {
+      invariant if has_no_opening_mark(paragraph, ' ') {
+        part + rest == paragraph and has_no_opening_mark(rest, previous)
       }
 
-      // A straight mark straight after a letter or a digit can't open anything. It may mean inches.
-      opens = c == '“' or (c == '"' and not is_open and not unicode.is_word_char(previous))
-      if opens or (is_open and c is '"' | '”') {
-        parts.push(if opens { :own(part) } else { :quoted("", part) })
+      // A mark straight after a letter or a digit may be an apostrophe, or mean inches.
+      follows_word = unicode.is_word_char(previous)
+      previous = c
+      is_double = c == '“' or (c == '"' and not follows_word)
+      found = if is_double {
+        cut_double(rest)
+      } else if c is '\'' | '‘' and not follows_word {
+        cut_single(rest, earlier)
+      } else {
+        none
+      }
+
+      if is_double or found is not none {
+        parts.push(:own(part))
         part = ""
-        is_open = opens
       } else {
         part.push_char(c)
       }
 
-      previous = c
+      if found is some((inside, after)) {
+        parts.push(:quoted("", inside))
+        rest = after
+      }
     }
 
     parts.push(:own(part))
@@ -144,8 +156,46 @@ pub fn cut_at_quotation_marks(text: Str) -> List<Passage> {
   parts
 }
 
-spec fn has_no_opening_mark(text: Str) -> Bool {
-  every c in text.chars { c != '“' and c != '"' }
+// `previous` is the character before the text.
+spec fn has_no_opening_mark(text: Str, previous: Char) -> Bool {
+  chars = text.char_list()
+  every at in 0..chars.size {
+    chars[at] is not '“' | '"'
+      and (chars[at] is not '\'' | '‘'
+        or unicode.is_word_char(if at > 0 { chars[at - 1] } else { previous }))
+  }
+}
+
+// Gives what comes before the closing mark and after it, unless another quotation opens first.
+fn cut_double(text: Str) -> (Str, Str)? {
+  claim if result is some((_, after)) { after.size <= text.size }
+
+  var rest = text
+  loop {
+    inside = text.first_bytes(text.size - rest.size)
+    c = try rest.next_char()
+    if c is '"' | '”' { return (inside, rest) }
+    if c == '“' { return none }
+  }
+}
+
+// Any single mark may be an apostrophe. So the closing one is the last on the line that leaves
+// words which an earlier post has.
+fn cut_single(text: Str, earlier: [Reading]) -> (Str, Str)? {
+  claim if result is some((_, after)) { after.size <= text.size }
+
+  var rest = text, found: (Str, Str)? = none
+  loop {
+    inside = text.first_bytes(text.size - rest.size)
+    c = rest.next_char() else return found
+    if c == '\n' { return found }
+    if c is not '\'' | '’' or rest.first_chars(1).char_list().any(it => unicode.is_word_char(it)) {
+      continue
+    }
+
+    if not is_in_any(inside, earlier) { return found }
+    found = (inside, rest)
+  }
 }
 
 data Tagged { before: Str, credit: Str, inside: Str, after: Str }

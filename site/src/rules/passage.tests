@@ -58,7 +58,7 @@ test "a tag that's never closed, or a credit with nothing after it, is plain tex
 
 expect own_words(passages_of("> Open?\nYes.\n> Icy?\nVery.", [])) == "Yes.\nVery."
 
-expect cut_at_quotation_marks(`6" of snow, "bare and wet" or “icy” and "unclosed`) == [
+expect cut_at_quotation_marks(`6" of snow, "bare and wet" or “icy” and "unclosed`, []) == [
   :own(`6" of snow, `),
   :quoted("", "bare and wet"),
   :own(" or "),

@@ -46,7 +46,7 @@ pub fn read_post(post: Post, earlier: [Reading]) -> Reading {
   // It has the words that are outside its blocks, and if it has no blocks, no others.
   claim result.phrase.starts_with(phrase_of(result.own_text))
   claim if result.passages.all(it => it is :own(_)) { result.phrase == phrase_of(result.own_text) }
-  claim is_unquoted_part(result.unquoted, result.passages)
+  claim is_unquoted_part(result.unquoted, result.passages, earlier)
 
   // Each of its quotations is traced, and nothing else is.
   claim every quotation in quotations_in(result.passages, earlier) {
@@ -76,7 +76,7 @@ pub fn read_post(post: Post, earlier: [Reading]) -> Reading {
     as_written: if body == post.body { passages } else { passages_of(post.body, earlier) },
     own_text,
     phrase: phrase_with(own_text, new_blocks),
-    unquoted: unquoted_phrase(passages),
+    unquoted: unquoted_phrase(passages, earlier),
     keywords: keywords_of("{own_text}\n{new_blocks.join("\n")}"),
     all_words: phrase_of(body),
     passages,
@@ -94,10 +94,10 @@ spec fn is_traced(quotation: Quotation, traced: [Quotation], earlier: [Reading])
       })
 }
 
-spec fn is_unquoted_part(unquoted: Str, passages: [Passage]) -> Bool {
+spec fn is_unquoted_part(unquoted: Str, passages: [Passage], earlier: [Reading]) -> Bool {
   (every passage in passages {
     if passage is :own(text) {
-      every part in cut_at_quotation_marks(text) {
+      every part in cut_at_quotation_marks(text, earlier) {
         if part is :own(words) { unquoted.contains(phrase_of(words)) }
       }
     }
@@ -105,16 +105,17 @@ spec fn is_unquoted_part(unquoted: Str, passages: [Passage]) -> Bool {
 }
 
 // Whether a post has the words in its own text, outside any quotation marks.
-pub spec fn says_outright(passages: [Passage], quotation: Quotation) -> Bool {
+pub spec fn says_outright(passages: [Passage], quotation: Quotation, earlier: [Reading]) -> Bool {
   quotation.is_in(phrase_of(own_words(passages))) and any passage in passages {
-    passage is :own(text) and any part in cut_at_quotation_marks(text) {
+    passage is :own(text) and any part in cut_at_quotation_marks(text, earlier) {
       part is :own(words) and quotation.is_in(phrase_of(words))
     }
   }
 }
 
 pub proof fn wrote_what_it_says(post: Post, earlier: [Reading], quotation: Quotation) {
-  claim if read_post(post, earlier) returns reading and says_outright(reading.passages, quotation) {
+  claim if read_post(post, earlier) returns reading
+      and says_outright(reading.passages, quotation, earlier) {
     reading.wrote(quotation)
   }
 
@@ -191,6 +192,12 @@ pub fn Reading.is_credited_by(self, credit: Str) -> Bool {
   not credit.is_blank()
     and phrase_of(credit, ignores_apostrophes: false)
       .contains(phrase_of(@post.author, ignores_apostrophes: false))
+}
+
+// Whether one of the posts has the words exactly.
+pub fn is_in_any(words: Str, posts: [Reading]) -> Bool {
+  quotation = quotation_of(words, "", true)
+  posts.any(post => post.has(quotation))
 }
 
 // How many of the lines, from the first on, are word for word in one earlier post. It's none if the
@@ -341,7 +348,7 @@ fn quoted_by(passage: Passage, earlier: [Reading]) -> List<Quotation> {
 
   match passage {
     :quoted(credit, text) => [quotation_of(outermost_words(text, earlier), credit, false)]
-    :own(text) => cut_at_quotation_marks(text)
+    :own(text) => cut_at_quotation_marks(text, earlier)
       .filter_map(part => if part is :quoted(_, inline) and is_more_than_irony(inline) {
         quotation_of(inline, "", true)
       } else {
@@ -381,7 +388,7 @@ pub spec fn quotes(passage: Passage, quotation: Quotation, earlier: [Reading]) -
   match passage {
     :quoted(credit, text) =>
       quotation == quotation_of(outermost_words(text, earlier), credit, false)
-    :own(text) => any part in cut_at_quotation_marks(text) {
+    :own(text) => any part in cut_at_quotation_marks(text, earlier) {
       part is :quoted(_, words)
         and count_words(words) >= 2
         and quotation == quotation_of(words, "", true)
@@ -398,13 +405,13 @@ fn phrase_with(own_text: Str, blocks: [Text]) -> Text {
 }
 
 // A "|" stands for each quotation that's inside a sentence.
-fn unquoted_phrase(passages: [Passage]) -> Text {
-  claim is_unquoted_part(result, passages)
+fn unquoted_phrase(passages: [Passage], earlier: [Reading]) -> Text {
+  claim is_unquoted_part(result, passages, earlier)
 
   var phrase = " "
   for passage in passages {
     :own(text) = passage else continue
-    parts = cut_at_quotation_marks(text)
+    parts = cut_at_quotation_marks(text, earlier)
     for at, part in parts {
       invariant every it in parts[..at] {
         if it is :own(words) { phrase.contains(phrase_of(words)) }

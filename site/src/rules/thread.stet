@@ -87,7 +87,7 @@ pub proof fn quotation_outweighs_timing(
     quotes(passage, quotation, thread.readings[..reply])
   }
 
-  require says_outright(thread.readings[writer].passages, quotation)
+  require says_outright(thread.readings[writer].passages, quotation, thread.readings[..writer])
   require every at in 0..reply { at == writer or not thread.readings[at].has(quotation) }
 
   claim thread.evidence[reply].guess is some(guess) and guess.basis is :exact

@@ -211,3 +211,28 @@ test "a credit has a name that an apostrophe follows" {
   also = "Bob: Take it slow, everyone."
   expect last_guess([ice, also, "Cy: Ann's post said:\n> take it slow\nWill do."]) == "shared 0"
 }
+
+test "single marks quote two words or more that an earlier post has, on one line" {
+  (words, guess) = each(
+    ("Is 'take it slow' all?", "exact 0"),
+    ("Hang 'em and ‘take it slow', I'm haulin' on.", "exact 0"),
+    (`So 'the "north tunnel", so take' it is.`, "exact 0"),
+    (`An unclosed " and then 'take it slow'.`, "exact 0"),
+    ("Call that 'slow'?", "timing 1?"),
+    ("Is 'take it\nslow' all?", "timing 1?"),
+    ("Is'take it slow' all?", "timing 1?"),
+    ("Is 'take it slow'all?", "timing 1?"),
+    ("Is 'black north tunnel ice' all?", "timing 0?"),
+  )
+  expect last_guess([ice, pie, "Cy: {words} Summit diner pie."]) == guess
+}
+
+test "words in single marks are their author's own, unless they're a quotation" {
+  expect last_guess([ice, "Bob: 'Take it slow', eh?", "Cy: > Take it slow\nYes."]) == "exact 0"
+  expect last_guess([ice, "Bob: 'Take it easy', eh?", "Cy: > Take it easy\nYes."]) == "exact 1"
+}
+
+test "single marks inside double ones are part of that quotation" {
+  bob = "Bob: Is 'take it slow' all?"
+  expect last_guess([ice, bob, `Cy: "Is 'take it slow' all?" Yes.`]) == "exact 1"
+}
