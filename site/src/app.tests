@@ -135,3 +135,15 @@ test "apostrophes that only look like quotation marks quote nothing" {
   paste_thread(tab, with_dee(kettle_pass, "Hang 'em before mile 12, I'm haulin' doubles."))
   expect link(tab, 4).ends_with(" · by timing") and not tab.has_text(card(4), "Also answers")
 }
+
+test "a heading that's quoted between tags stays in its post" {
+  tab = open_tab("/")
+  quotation = "Ann - Jan 6, 2027 9:00 am\nIs Kettle Pass open to doubles today?"
+  words = "[quote]\n{quotation}\n[/quote]\nNo, singles only."
+  paste_thread(tab, with_dee(kettle_pass, words))
+  expect topics(tab) == ["Untitled thread 4 posts"] and link(tab, 4) == "to #1 · quotes it"
+  tab.click("Export")
+  tab.click("Copy this topic")
+  expect tab.copied()?.contains("#4 Dee · Jan 6, 2027 9:30 am · replying to #1 Ann\n{words}\n")
+    == true
+}
