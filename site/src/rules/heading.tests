@@ -1,4 +1,5 @@
 import time
+import ./helpers { thread_of }
 import ./paste { read_paste }
 
 table Form    | opener: Str  | separator: Str | closer: Str {
@@ -100,4 +101,53 @@ test "a post's age is read however it's worded, and whichever spaces it has" {
   now = Moment.from_ms(1_800_000_000_000)
   expect read_paste("{line}\nYes.", now).posts.map(post => (post.author, post.moment, post.body))
     == [("Old Hank", now - age, "Yes.")]
+}
+
+// A heading, and what comes between it and the post's words.
+fn Layout.written(self, at: Int) -> Text {
+  (author, time) = ("Al{at}", "Jan 6, 2027 9:{10 + at}")
+  match self {
+    :ruled => "{author} - {time}\n"
+    :stacked => "{author}\n{time}\n"
+    :chat => "[{time}] {author}: "
+    :loose => "{author} ({time}):\n"
+    :bare => "{author} {time}\n"
+    :undated => "{author}: "
+  }
+}
+
+table Tags    | opener: Str                    | closer: Str {
+  own_lines   | "[quote]\n"                    | "\n[/quote]\n"
+  same_lines  | "[QUOTE]"                      | "[/QUOTE] "
+  with_gaps   | "[quote=Somebody] \n\n"        | "\n\n[/quote]\n\n"
+  after_words | "So. [quote]\n"                | "[/quote]\n"
+  after_a_tag | "[quote] is a tag.\n[quote]\n" | "\n[/quote]\n"
+}
+
+// A post quotes the whole of an earlier one, heading and all. The number is wrapped to fit.
+data Reply { source: u8, tags: Tags, ends_with_tag: Bool }
+type Replies = List<Reply> where 1 <= it.size <= 4
+
+test "a post that quotes another's heading is one post, and answers that one" (replies: Replies) {
+  layout = each(Layout.all)
+  var bodies: List<Text> = ["Road0 open."], sources = List<Int>()
+  for reply in replies {
+    source = Int(reply.source) % bodies.size
+    quoted = "{layout.written(source)}{bodies[source].replace("[quote] is a tag.", "")}"
+    words = "{reply.tags.opener}{quoted.trim_suffix(" [quote]")}{reply.tags.closer}Road{bodies.size} open."
+    bodies.push(if reply.ends_with_tag { "{words} [quote]" } else { words })
+    sources.push(source)
+  }
+
+  text = List.filled_by(bodies.size, at => "{layout.written(at)}{bodies[at]}").join("\n\n")
+  posts = read_paste(text, Moment.from_ms(1_800_000_000_000)).posts
+  expect posts.map(post => post.body) == bodies
+
+  lines = posts.map(post => "{post.author}: {post.body}")
+  evidence = thread_of(lines.map(line => line[..])).evidence
+  for at, source in sources {
+    expect evidence[at + 1].guess is some(guess)
+      and guess.basis is :exact
+      and guess.source == source
+  }
 }
