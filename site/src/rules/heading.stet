@@ -1,6 +1,8 @@
 // Finds the lines at which posts begin. A heading has an author, and nearly always a time.
 import unicode
+import ./passage { begins_with_tagged }
 import ./stamp { Stamp, read_stamp }
+import ./words { without_formatting }
 
 pub type Layout =
   | ruled    // Rita — Jan 8, 6:12 am
@@ -46,9 +48,13 @@ pub fn find_headings(lines: [Str]) -> List<Heading> {
     if not is_used and read_heading(lines, line) is some(heading) { found.push(heading) }
   }
 
+  drop_quoted(edit found, lines)
+
   // A time is a much surer sign of a heading than a colon is, unless there are hardly any times.
-  undated = List.filled_by(lines.size, line => read_undated(lines[line], line)).filter_map(it => it)
+  var undated =
+    List.filled_by(lines.size, line => read_undated(lines[line], line)).filter_map(it => it)
   prove are_apart(undated, lines.size)
+  drop_quoted(edit undated, lines)
   if undated.size >= 2
       and found.all(it => it.layout is :loose | :bare)
       and found.size * 2 < undated.size {
@@ -64,7 +70,47 @@ pub fn find_headings(lines: [Str]) -> List<Heading> {
     found.retain(it => it.follows_gap(lines) or it.line == 1 or it.stamp.has_day_and_clock())
   }
 
+  // A line that only looked like the next heading may have hidden where a quotation ends.
+  drop_quoted(edit found, lines)
   found
+}
+
+// A heading that's the first thing inside a [quote] starts no post, if the tag closes before the
+// next one that does.
+fn drop_quoted(edit headings: List<Heading>, lines: [Str]) {
+  proved require are_apart(headings, lines.size)
+  claim are_apart(headings, lines.size)
+
+  var quoted = Set<Size>(), end = lines.size
+  for heading in reverse headings {
+    if heading.is_quoted(lines[..end]) { quoted.add(heading.line) } else { end = heading.line }
+  }
+
+  headings.retain(it => not quoted.has(it.line))
+}
+
+fn Heading.is_quoted(self, lines: [Str]) -> Bool {
+  require @line < lines.size
+
+  // A tag on the heading's own line has been read as part of the name.
+  if @author.lower_ascii().contains("[quote") {
+    rest = lines[@line..].join("\n").lower_ascii().cut_text("[quote").1 else return false
+    return begins_with_tagged("[quote{rest}")
+  }
+
+  above =
+    lines[..@line].find_last_where(it => not without_formatting(it).is_blank()) else return false
+  line = unicode.trim(without_formatting(lines[above])).lower_ascii()
+  tag = line.cut_last_text("[quote").1 else return false
+  tag.cut(']').1 == "" and begins_with_tagged("[quote{tag}{lines[@line..].join("\n")}")
+}
+
+// Gives the author of the heading that a quotation begins with, and the words under it.
+pub fn cut_heading(quotation: Str) -> (Text, Text)? {
+  lines = quotation.lines()
+  if lines.is_empty() { return none }
+  heading = read_heading(lines, 0) else (try read_undated(lines[0], 0))
+  (heading.author, "{heading.first_words}\n{lines[heading.end()..].join("\n")}".trim_start())
 }
 
 // The headings are in order and within the text, and no two share a line.

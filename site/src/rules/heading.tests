@@ -119,7 +119,7 @@ fn Layout.written(self, at: Int) -> Text {
 table Tags    | opener: Str                    | closer: Str {
   own_lines   | "[quote]\n"                    | "\n[/quote]\n"
   same_lines  | "[QUOTE]"                      | "[/QUOTE] "
-  with_gaps   | "[quote=Somebody] \n\n"        | "\n\n[/quote]\n\n"
+  with_gaps   | "[quote=Somebody]\n \n"        | "\n\n[/quote]\n\n"
   after_words | "So. [quote]\n"                | "[/quote]\n"
   after_a_tag | "[quote] is a tag.\n[quote]\n" | "\n[/quote]\n"
 }
@@ -133,7 +133,7 @@ test "a post that quotes another's heading is one post, and answers that one" (r
   var bodies: List<Text> = ["Road0 open."], sources = List<Int>()
   for reply in replies {
     source = Int(reply.source) % bodies.size
-    quoted = "{layout.written(source)}{bodies[source].replace("[quote] is a tag.", "")}"
+    quoted = "{layout.written(source)}{bodies[source].trim_prefix("[quote] is a tag.\n")}"
     words = "{reply.tags.opener}{quoted.trim_suffix(" [quote]")}{reply.tags.closer}Road{bodies.size} open."
     bodies.push(if reply.ends_with_tag { "{words} [quote]" } else { words })
     sources.push(source)

@@ -238,6 +238,8 @@ fn find_tagged(text: Str) -> Tagged? {
   none
 }
 
+pub fn begins_with_tagged(text: Str) -> Bool { find_tagged(text)?.before == "" }
+
 fn opens_at(lower: [u8], at: Size) -> Bool {
   require at < lower.size
   claim if result { appears_at(lower, "[quote", at) }

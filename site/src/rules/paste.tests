@@ -406,3 +406,18 @@ test "the forum's numbers are kept from page to page, and no two posts share a l
   expect thread.all(post => not post.body.starts_with("#") or post.label() == "{post.body} Al")
   expect Set.of(thread.map(post => Text(post.label().cut(' ').0))).size == thread.size
 }
+
+test "a heading after a [quote] starts a post, unless it's first in a tag that closes in time" {
+  (before, after) = each(
+    ("[quote]", "Yes.\n\nCy - 6:30\n[/quote]"),
+    ("[quote]", "[quote]Open?[/quote] Yes."),
+    ("[quote]Open?", "Yes.[/quote]"),
+    ("[quote]Open?[/quote]", "Yes.[/quote]"),
+  )
+  expect summary("Rita - 6:12\n{before}\n\nHank - 6:20\n{after}")[0] == "#1 Rita: {before}"
+}
+
+test "a line that only looks like a heading doesn't end a quotation of one" {
+  body = "[quote]\nRita - 6:12\nShut, 6:15\n[/quote]\nStill?"
+  expect summary("Rita - 6:12\nShut.\nHank - 6:20\n{body}") == ["#1 Rita: Shut.", "#2 Hank: {body}"]
+}

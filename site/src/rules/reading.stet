@@ -1,4 +1,5 @@
 // What a post says and what it quotes, in the form in which posts are compared.
+import ./heading { cut_heading }
 import ./name { Name, name_of }
 import ./passage { Passage, cut_at_quotation_marks, own_words, passages_inside, passages_of }
 import ./post { Post }
@@ -347,7 +348,7 @@ fn quoted_by(passage: Passage, earlier: [Reading]) -> List<Quotation> {
   claim every quotation in result { quotation.is_inline == (passage is :own(_)) }
 
   match passage {
-    :quoted(credit, text) => [quotation_of(outermost_words(text, earlier), credit, false)]
+    :quoted(credit, text) => [quotation_in_block(text, credit, earlier)]
     :own(text) => cut_at_quotation_marks(text, earlier)
       .filter_map(part => if part is :quoted(_, inline) and is_more_than_irony(inline) {
         quotation_of(inline, "", true)
@@ -355,6 +356,24 @@ fn quoted_by(passage: Passage, earlier: [Reading]) -> List<Quotation> {
         none
       })
   }
+}
+
+// A heading that was copied with the words only says whose they are, unless a post has it too.
+fn quotation_in_block(block: Str, credit: Str, earlier: [Reading]) -> Quotation {
+  claim never panics
+  claim terminates
+  claim not result.is_inline
+  claim if quotation_of(outermost_words(block, earlier), credit, false) returns whole {
+    result == whole or (cut_heading(block) is not none and not earlier.any(it => it.has(whole)))
+  }
+
+  whole = quotation_of(outermost_words(block, earlier), credit, false)
+  (author, words) = cut_heading(block) else return whole
+  if not earlier.any(it => it.post.author == author) or earlier.any(it => it.has(whole)) {
+    return whole
+  }
+
+  quotation_of(outermost_words(words, earlier), author, false)
 }
 
 // What the quoted post was itself quoting says nothing about whom this one answers, unless the
@@ -386,8 +405,7 @@ fn outermost_words(block: Str, earlier: [Reading]) -> Text {
 // marks.
 pub spec fn quotes(passage: Passage, quotation: Quotation, earlier: [Reading]) -> Bool {
   match passage {
-    :quoted(credit, text) =>
-      quotation == quotation_of(outermost_words(text, earlier), credit, false)
+    :quoted(credit, text) => quotation == quotation_in_block(text, credit, earlier)
     :own(text) => any part in cut_at_quotation_marks(text, earlier) {
       part is :quoted(_, words)
         and count_words(words) >= 2

@@ -236,3 +236,9 @@ test "single marks inside double ones are part of that quotation" {
   bob = "Bob: Is 'take it slow' all?"
   expect last_guess([ice, bob, `Cy: "Is 'take it slow' all?" Yes.`]) == "exact 1"
 }
+
+test "a quoted heading credits its author, unless it's among the words of a post" {
+  also = "Bob: Take it slow, everyone."
+  expect last_guess([ice, also, "Cy: [quote]Ann - 0:00\ntake it slow[/quote]"]) == "shared 0"
+  expect last_guess([ice, "Bob: Ann: take it slow", "Cy: > Ann: take it slow"]) == "exact 1"
+}
