@@ -234,3 +234,14 @@ test "the forum's numbers are kept when a page's own line is an unsigned post" {
   tab.click("Export")
   expect tab.has_text(css("pre"), "#44 Dee · Jan 6, 2027 9:30 am · replying to #A Unknown")
 }
+
+test "a thread that puts days first takes a post of the 13th" {
+  tab = open_tab("/")
+  first = "Ann - 3/4/2027 9:00\nOpen?\n\nBob - 12/4/2027 9:00\nYes."
+  paste_thread(tab, first)
+  begin_adding(tab, "{each("", first)}\n\nCy - 13/4/2027 9:00\nIcy.")
+  expect tab.texts(role(:alert)).is_empty()
+  tab.click("Add the posts")
+  tab.reload()
+  expect tab.texts(css(".post h3")) == ["#1 Ann", "#2 Bob", "#3 Cy"]
+}
