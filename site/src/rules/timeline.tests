@@ -1,5 +1,6 @@
-import ./helpers { Forum, Gaps, moments_before }
+import ./helpers { Forum, Gaps, after_adding, moments_before }
 import ./paste { read_paste }
+import ./post { Post }
 import ./stamp { read_stamp }
 
 fn moment(text: Str) -> Moment { time.parse("{text}:00Z") else panic("not a moment") }
@@ -96,4 +97,35 @@ test "posts come out in the order that they were written, however the forum prin
   if is_reversed and not is_numbered and (days < 3 or Set.of(times).size < 3) { return }
   expect order_of(pasted(times, is_reversed: is_reversed, is_numbered: is_numbered))
     == List.filled_by(times.size, at => some(Int(at)))
+}
+
+// A post is up to a week after the one before it. One on the same day may have just its time.
+data Later { days: u8, has_date: Bool, has_unsigned: Bool, begins_page: Bool }
+type Laters = List<Later> where 1 <= it.size <= 8
+
+test "a day-first thread takes each later page, and its dates are right once they show the order" (
+  start: u8,
+  laters: Laters,
+) {
+  (has_clock, is_whole) = (each(true, false), each(false, true))
+  var thread = List<Post>(), written = List<Moment>(), text = "", is_shown = false
+  var when = moment("2026-04-01T00:00") + 24h * (start % 12)
+  for at, later in laters {
+    when += 24h * (later.days % 8) + (if has_clock { 1m } else { 0s })
+    date = time.date(when)
+    is_shown = is_shown or date.day > 12
+    written.push(when)
+    if text.is_empty() and later.has_unsigned { text.add("Title\nPage {at}\n") }
+    has_date = later.has_date or at == 0 or later.days % 8 > 0 or not has_clock
+    day = if has_date { Text("{date.day}/{date.month}/2026") } else { "" }
+    text.add("Al - {day} {if has_clock { time.format(when)[11..16] } else { "" }}\nPost {at}\n")
+    if laters.get(at + 1)?.begins_page == false { continue }
+
+    thread = after_adding(thread, text, now()) else panic("it's refused")
+    signed = thread.filter(post => not post.is_unsigned())
+    expect signed.map(post => post.body) == List.filled_by(at + 1, it => Text("Post {it}"))
+    expect thread.is_sorted_by(post => post.moment)
+    if is_shown { expect signed.map(post => post.moment) == written }
+    if not is_whole { text = "" }
+  }
 }
