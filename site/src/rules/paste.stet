@@ -5,8 +5,8 @@ import ./heading { Heading, are_apart, find_headings }
 import ./numbering { numbers_rise, renumber }
 import ./overlap { Overlap, is_sound, overlap_of }
 import ./post { Numbering, Post, unsigned_post }
-import ./stamp { read_stamp }
-import ./timeline { is_newest_first, moments_of }
+import ./stamp { Stamp }
+import ./timeline { is_newest_first, moments_of, redated, stamps_of }
 
 // `known` has the thread's posts as the paste leaves them, and `posts` has those to add after them.
 // `repeats` counts the posts that were left out because the thread has them already.
@@ -40,6 +40,10 @@ pub fn read_paste(text: Str, now: Moment, known: [Post] = [], are_all_new: Bool 
   claim result.posts.is_sorted_by(post => post.moment)
   claim numbers_rise(result.posts, known)
   claim keeps_all_but_edits(result, known)
+  claim if known.is_sorted_by(post => post.moment) {
+    result.known.is_sorted_by(post => post.moment)
+  }
+
   claim if are_all_new { result.repeats == 0 and result.edits.is_empty() }
   claim if text.lines() returns lines
       and find_headings(lines) returns headings
@@ -47,8 +51,10 @@ pub fn read_paste(text: Str, now: Moment, known: [Post] = [], are_all_new: Bool 
       and cut_sections(lines, headings) returns sections
       and oldest_first(sections, now) returns all
       and split_title(lines[..first.line]) returns (title, unsigned)
-      and posts_of(all, now, known, none) returns pasted
-      and overlap_of(pasted, unsigned, if are_all_new { [] } else { known }) returns overlap {
+      and all.map(it => it.heading.stamp) returns stamps
+      and redated(known, stamps) returns thread
+      and posts_of(all, now, stamps_of(known) + stamps, none) returns pasted
+      and overlap_of(pasted, unsigned, if are_all_new { [] } else { thread }) returns overlap {
     result.title == title and accounts_for(result, all, unsigned, overlap)
   }
 
@@ -58,16 +64,19 @@ pub fn read_paste(text: Str, now: Moment, known: [Post] = [], are_all_new: Bool 
   (title, unsigned) = split_title(lines[..first.line])
 
   all = oldest_first(cut_sections(lines, headings), now)
-  pasted = posts_of(all, now, known, none)
-  overlap = overlap_of(pasted, unsigned, if are_all_new { [] } else { known })
-  revised = with_edits(known, pasted, unsigned, overlap)
+  stamps = all.map(it => it.heading.stamp)
+  thread = redated(known, stamps)
+  context = stamps_of(known) + stamps
+  pasted = posts_of(all, now, context, none)
+  overlap = overlap_of(pasted, unsigned, if are_all_new { [] } else { thread })
+  revised = with_edits(thread, pasted, unsigned, overlap)
   edits = edits_between(known, revised)
 
   // Posts of the same moment stay in the order in which they were pasted.
-  var posts = posts_of(without_known(all, overlap.places), now, known, known.last()?.moment)
+  var posts = posts_of(without_known(all, overlap.places), now, context, thread.last()?.moment)
   posts.sort_by(post => post.moment)
   if not unsigned.is_empty() and overlap.unsigned_place is none {
-    add_unsigned(edit posts, unsigned, known)
+    add_unsigned(edit posts, unsigned, thread)
   }
 
   renumber(edit posts, known)
@@ -75,11 +84,12 @@ pub fn read_paste(text: Str, now: Moment, known: [Post] = [], are_all_new: Bool 
   Paste { title, known: revised, posts, edits, repeats: found - posts.size - edits.size }
 }
 
-// No post of the thread is lost, and all that changes in one is its words, as an edit shows them.
+// No post of the thread is lost. All that changes in one is how its date is read, and its words, as
+// an edit shows them.
 spec fn keeps_all_but_edits(paste: Paste, known: [Post]) -> Bool {
   paste.known.size == known.size and every at in 0..known.size {
     spec words = paste.known[at].body
-    paste.known[at] == Post { ..known[at], body: words }
+    paste.known[at] == Post { ..known[at], moment: paste.known[at].moment, body: words }
       and (words != known[at].body) == (any it in paste.edits {
         it.at == at and it.post == known[at] and it.new_words == words
       })
@@ -293,14 +303,14 @@ fn without_known(sections: [Section], places: [Size?]) -> List<Section> {
   fresh
 }
 
-// A time of day with no date is read as the first such time from `after` on.
-fn posts_of(sections: [Section], now: Moment, known: [Post], after: Moment?) -> List<Post> {
+// `context` has the stamps that show whether days come first. A time of day with no date is read as
+// the first such time from `after` on.
+fn posts_of(sections: [Section], now: Moment, context: [Stamp], after: Moment?) -> List<Post> {
   claim never panics
   claim result.size == sections.size
   claim every sample: Post { copies_in(result, sample) == copies_among(sections, sample) }
 
-  earlier = known.filter_map(post => read_stamp(post.stamp))
-  moments = moments_of(sections.map(it => it.heading.stamp), now, earlier: earlier, after: after)
+  moments = moments_of(sections.map(it => it.heading.stamp), now, earlier: context, after: after)
   List.filled_by(sections.size, at => {
     Section { heading, body } = sections[at]
     numbering: Numbering = if heading.number is none { :counted } else { :forum }

@@ -1,7 +1,8 @@
 // Turns a thread's stamps into moments. A stamp often leaves out its day or its year, and those
 // come from the stamps around it.
 import time
-import ./stamp { Day, DayOfMonth, Month, Stamp, Weekday }
+import ./post { Post }
+import ./stamp { Day, DayOfMonth, Month, Stamp, Weekday, read_stamp }
 
 const week = 168h
 const age_units = [8760h, 720h, week, 24h, 1h]
@@ -33,14 +34,62 @@ pub fn moments_of(
   moments
 }
 
+pub fn stamps_of(posts: [Post]) -> List<Stamp> { posts.filter_map(post => read_stamp(post.stamp)) }
+
+// A thread's posts, with its dates read again if the added ones show that days come first, and that
+// keeps the posts in their order.
+pub fn redated(posts: [Post], added: [Stamp]) -> List<Post> {
+  claim never panics
+  claim terminates
+  claim result == posts or result.is_sorted_by(post => post.moment)
+  claim result.size == posts.size and every at in 0..posts.size {
+    result[at] == Post { ..posts[at], moment: result[at].moment }
+  }
+
+  stamps = stamps_of(posts)
+  has_month_first = stamps.any(it => it is :written(some(:numbered(_, 13..=31, _)), _))
+  if has_month_first or not is_day_first(stamps + added) { return posts }
+
+  // A post with no day moves with the last that has one, or else with the first.
+  shifts = posts.map(shift_to_day_first)
+  var shift = shifts.filter_map(it => it).first() else 0s, moved = posts.list()
+  for at, edit post in moved {
+    shift = shifts[at] else shift
+    post.moment += shift
+  }
+
+  // Unsigned words were given the moment of the post after them.
+  for at in reverse 1..posts.size {
+    if posts[at - 1].is_unsigned() and posts[at - 1].moment == posts[at].moment {
+      moved[at - 1].moment = moved[at].moment
+    }
+  }
+
+  if moved.is_sorted_by(post => post.moment) { moved } else { posts }
+}
+
+// It's none if the post's stamp has no day.
+fn shift_to_day_first(post: Post) -> Duration? {
+  match try read_stamp(post.stamp) {
+    :written(none, _) => none
+    :written(some(:numbered(day, month, year)), _) if month <= 12 =>
+      start_of_date(year, month, day) - midnight(post.moment)
+    else => 0s
+  }
+}
+
 // Days come first if a date can only be read that way, or if only that puts the dates in order.
 fn is_day_first(stamps: [Stamp]) -> Bool {
-  dates = stamps.filter_map(stamp => if stamp is :written(some(:numbered(first, second, year)), _) {
-    (year, first, second)
-  } else {
-    none
-  })
+  all_dates = stamps.filter_map(
+    stamp => if stamp is :written(some(:numbered(first, second, year)), _) {
+      (year, first, second)
+    } else {
+      none
+    }
+  )
 
+  // A paste may go over dates that the thread has.
+  dates = Set.of(all_dates).into_list()
   if dates.any(((_, first, _)) => first > 12) { return true }
   if dates.any(((_, _, second)) => second > 12) or runs_one_way(dates) { return false }
   runs_one_way(dates.map(((year, first, second)) => (year, second, first)))

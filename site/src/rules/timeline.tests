@@ -129,3 +129,24 @@ test "a day-first thread takes each later page, and its dates are right once the
     if not is_whole { text = "" }
   }
 }
+
+// The days of a thread's posts once the second dates have been added to the first.
+fn days_after(first: [Text], second: [Text]) -> Text {
+  known = read_paste(pasted(first), now()).posts
+  posts = after_adding(known, pasted(second), now()) else return "refused"
+  posts.map(post => Text(time.format(post.moment)[5..10])).join(" ")
+}
+
+test "a thread's dates are read again only if they can be, and stay in order" {
+  expect days_after(["3/4/2026", "12/4/2026"], ["1/5/2026"]) == "04-03 04-12 05-01"
+  expect days_after(["3/4/2026", "12/4/2026"], ["3/4/2026", "12/4/2026", "1/5/2026"])
+    == "04-03 04-12 05-01"
+  expect days_after(["3/4/2026", "4/3/2026"], ["13/4/2026"]) == "03-04 04-03 04-13"
+  expect days_after(["1/2/2026", "4/13/2026"], ["14/4/2026"]) == "01-02 04-13 04-14"
+  expect days_after(["3/4/2026", "12/4/2026"], ["12/13/2026"]) == "03-04 12-04 12-13"
+  expect days_after(["3/4/2026", "12/4/2026"], ["13/3/2026"]) == "refused"
+}
+
+test "a repeat can show that days come first" {
+  expect days_after(["Apr 28, 2026"], ["28/4/2026", "3/5/2026"]) == "04-28 05-03"
+}
