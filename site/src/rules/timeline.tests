@@ -150,3 +150,11 @@ test "a thread's dates are read again only if they can be, and stay in order" {
 test "a repeat can show that days come first" {
   expect days_after(["Apr 28, 2026"], ["28/4/2026", "3/5/2026"]) == "04-28 05-03"
 }
+
+test "an age comes after the times of day above it, whenever they're pasted" {
+  text = "Ann - 23:50\nOpen?\n\nBob - 0:10\nYes.\n\nCy - 2 minutes ago\nIcy."
+  for minute in 0..24 * 60 {
+    posts = read_paste(text, now() + 1m * minute).posts
+    expect posts.map(post => post.author) == ["Ann", "Bob", "Cy"]
+  }
+}
