@@ -158,3 +158,36 @@ test "an age comes after the times of day above it, whenever they're pasted" {
     expect posts.map(post => post.author) == ["Ann", "Bob", "Cy"]
   }
 }
+
+// How many minutes each post is before the next. That's under a day.
+type Pauses = List<u16> where 1 <= it.size <= 5
+
+test "times of day before the first date or age are on the days that they were written" (
+  pauses: Pauses,
+  hour: u8,
+) {
+  paste_time = now() + 1h * Int(hour % 24)
+  var written = [paste_time - 2m].list()
+  for pause in pauses { written.insert(0, written[0] - 1m * Int(pause % 1440)) }
+  times = written[..pauses.size].map(it => Text(time.format(it)[11..16]))
+  last = written[pauses.size]
+  (is_age, is_padded) = (each(true, false), each(false, true))
+  ending: List<Text> = if is_age {
+    ["2 minutes ago"]
+  } else if is_padded {
+    ["{time.date(last)}", time.format(last)]
+  } else {
+    [Forum.in_full.prints(last, paste_time)]
+  }
+
+  // Times of day that mostly run backward are a page that's newest first.
+  steps = List.filled_by(times.size - 1, at => (times[at], times[at + 1]))
+  back = steps.count(((first, second)) => second < first)
+  if back >= 3 or (back == 2 and not is_age and steps.all(((first, second)) => second <= first)) {
+    return
+  }
+
+  posts = read_paste(pasted(times + ending), paste_time).posts
+  expect posts.map(post => post.body.to_int()) == List.filled_by(posts.size, at => some(Int(at)))
+  expect posts[..pauses.size].map(post => post.moment) == written[..pauses.size]
+}
