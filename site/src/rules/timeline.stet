@@ -24,14 +24,7 @@ pub fn moments_of(
   claim result.size == stamps.size
 
   calendar = Calendar { now, is_day_first: is_day_first(earlier + stamps) }
-  var previous = after else calendar.first_midnight(stamps)
-  var moments = List<Moment>()
-  for stamp in stamps {
-    previous = calendar.moment_of(stamp, previous)
-    moments.push(previous)
-  }
-
-  moments
+  calendar.moments_from(after else calendar.latest_start(stamps), stamps)
 }
 
 pub fn stamps_of(posts: [Post]) -> List<Stamp> { posts.filter_map(post => read_stamp(post.stamp)) }
@@ -102,7 +95,9 @@ fn runs_one_way(dates: [(Int, DayOfMonth, DayOfMonth)]) -> Bool {
 // Some forums list the newest post first. One step back may only be two pages in the wrong order,
 // and a clock that goes back twice may only be passing midnight.
 pub fn is_newest_first(stamps: [Stamp], now: Moment, numbers_fall: Bool = false) -> Bool {
-  moments = moments_of(stamps.map(stamp => most_recent(stamp, now)), now)
+  calendar = Calendar { now, is_day_first: is_day_first(stamps) }
+  recent = stamps.map(stamp => most_recent(stamp, now))
+  moments = calendar.moments_from(calendar.first_midnight(recent), recent)
   var forward = 0, back = 0, wraps = 0
   for at in 1..stamps.size {
     if stamps[at] is :written(none, _) and midnight(moments[at]) > midnight(moments[at - 1]) {
@@ -112,6 +107,16 @@ pub fn is_newest_first(stamps: [Stamp], now: Moment, numbers_fall: Bool = false)
     } else if moments[at] > moments[at - 1] {
       forward += 1
     }
+  }
+
+  // Times of day can be put before any date, so one step back from them shows little. They could be
+  // today's posts, though, if they all run backward and aren't above a recent age.
+  if back == 1
+      and stamps.find_where(has_day) is some(at)
+      and at > 0
+      and moments[at] < moments[at - 1]
+      and (forward > 0 or (stamps[at] is :ago(age) and age < 24h)) {
+    back = 0
   }
 
   (numbers_fall and forward == 0)
@@ -162,8 +167,38 @@ fn midnight(moment: Moment) -> Moment { time.date(moment).start_of_day() }
 
 // The start of the first day that any stamp names, or else of today.
 fn Calendar.first_midnight(self, stamps: [Stamp]) -> Moment {
-  dated = stamps.first_where(stamp => stamp is not :written(none, _)) else return midnight(@now)
+  dated = stamps.first_where(has_day) else return midnight(@now)
   midnight(@moment_of(most_recent(dated, @now), @now))
+}
+
+// Times of day that come before the first date or age fall on the latest days that keep the order.
+// The last of them is on that day, or else on the day before.
+fn Calendar.latest_start(self, stamps: [Stamp]) -> Moment {
+  day = @first_midnight(stamps)
+  first_dated = stamps.find_where(has_day) else return day
+  last = @moments_from(day, stamps[..first_dated]).last() else return day
+  start = day - (midnight(last) - day)
+  steps_back = [start, start - 24h].map(it => count_steps_back(@moments_from(it, stamps)))
+  if steps_back[0] <= steps_back[1] { start } else { start - 24h }
+}
+
+fn has_day(stamp: Stamp) -> Bool { stamp is not :written(none, _) }
+
+fn count_steps_back(moments: [Moment]) -> Int {
+  var steps = 0
+  for at in 1..moments.size {
+    if moments[at] < moments[at - 1] { steps += 1 }
+  }
+
+  steps
+}
+
+fn Calendar.moments_from(self, start: Moment, stamps: [Stamp]) -> List<Moment> {
+  claim result.size == stamps.size
+
+  var moments = List<Moment>()
+  for stamp in stamps { moments.push(@moment_of(stamp, moments.last() else start)) }
+  moments
 }
 
 fn Calendar.moment_of(self, stamp: Stamp, previous: Moment) -> Moment {

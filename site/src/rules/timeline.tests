@@ -191,3 +191,11 @@ test "times of day before the first date or age are on the days that they were w
   expect posts.map(post => post.body.to_int()) == List.filled_by(posts.size, at => some(Int(at)))
   expect posts[..pauses.size].map(post => post.moment) == written[..pauses.size]
 }
+
+test "today's times of day above earlier dates are still a page that's newest first" {
+  times: List<Text> = each(
+    ["Yesterday 20:00", "9:00", "9:30", "14:05"],
+    ["Jan 5 10:00", "Yesterday 20:00", "9:30", "14:05"],
+  )
+  expect order_of(pasted(times, is_reversed: true)) == [0, 1, 2, 3]
+}
