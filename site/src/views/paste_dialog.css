@@ -51,7 +51,14 @@ li span {
   white-space: nowrap;
 }
 
-dl { display: grid; grid-template-columns: auto minmax(0, 1fr); gap: 0.15rem 0.6rem; margin: 0; }
+dl {
+  display: grid;
+  grid-template-columns: auto minmax(0, 1fr);
+  align-items: baseline;
+  gap: 0.15rem 0.6rem;
+  margin: 0;
+}
+
 dt, dd { margin: 0; }
 dt, dd.was { color: var(--muted-foreground); font-weight: normal; }
 dd { overflow-wrap: anywhere; white-space: pre-wrap; }
