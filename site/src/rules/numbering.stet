@@ -25,7 +25,32 @@ pub fn renumber(edit posts: List<Post>, known: [Post]) {
     or last_number > known.size
     or (forum_numbers_rise(posts)
       and posts.any(it => it.numbering is :forum and it.number > last_number))
-  for edit post in posts {
+  for at, edit post in posts {
+    invariant numbers_rise(posts[..at], known)
+    invariant every it in known {
+      it.number <= if it.is_lettered() { last_letter } else { last_number }
+    }
+
+    invariant every it in posts[..at] {
+      it.number <= if it.is_lettered() { last_letter } else { last_number }
+    }
+
+    invariant every it in posts[..at] { (it.numbering is :counted) == not is_by_forum }
+    invariant if is_by_forum {
+      last_number == highest(known, false) or any before in 0..at {
+        (old posts)[before].numbering is :forum and (old posts)[before].number == last_number
+      }
+    }
+
+    invariant if forum_numbers_rise(old posts) {
+      every before in 0..at {
+        if (old posts)[before].numbering is :forum
+            and (old posts)[before].number > highest(known, false) {
+          posts[before] == (old posts)[before]
+        }
+      }
+    }
+
     if not is_by_forum {
       last_number = max(last_number, 0) + 1
       post = Post { ..post, number: last_number, numbering: :counted }
@@ -73,10 +98,36 @@ pub proof fn labels_are_unique(posts: [Post], known: [Post], at: Size, other: Po
 }
 
 fn forum_numbers_rise(posts: [Post]) -> Bool {
-  numbers = posts.filter(post => post.numbering is :forum).map(post => post.number)
-  every at in 1..numbers.size { numbers[at - 1] < numbers[at] }
+  claim result == every later in 0..posts.size {
+    every earlier in 0..later {
+      if posts[earlier].numbering is :forum and posts[later].numbering is :forum {
+        posts[earlier].number < posts[later].number
+      }
+    }
+  }
+
+  var last: Int? = none
+  for at, post in posts {
+    invariant every it in posts[..at] {
+      if it.numbering is :forum { last is some(number) and it.number <= number }
+    }
+
+    invariant if last is some(number) {
+      any it in posts[..at] { it.numbering is :forum and it.number == number }
+    }
+
+    if post.numbering is not :forum { continue }
+    if last is some(number) and post.number <= number { return false }
+    last = post.number
+  }
+
+  true
 }
 
 fn highest(posts: [Post], is_lettered: Bool) -> Int {
+  claim every post in posts { post.is_lettered() != is_lettered or post.number <= result }
+  claim result == -1
+    or any post in posts { post.is_lettered() == is_lettered and post.number == result }
+
   posts.filter(post => post.is_lettered() == is_lettered).map(post => post.number).max() else -1
 }

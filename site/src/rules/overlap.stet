@@ -13,12 +13,19 @@ pub fn overlap_of(pasted: [Post], unsigned: Str, known: [Post]) -> Overlap {
   claim never panics
   claim terminates
   claim is_sound(result, pasted, unsigned, known)
-  claim misses_no_repeat(result.places, pasted, known) or picks_up_at_end(result, pasted, known)
+  claim misses_no_repeat(result.places, pasted, known)
+    or picks_up_at_end(result.places, pasted, known)
   claim if known.any(post => post.body == unsigned) and not unsigned.is_empty() {
     result.unsigned_place is some(place) and known[place].body == unsigned
   }
 
-  (entries, thread) = (pasted.map(entry_of), known.map(entry_of))
+  // A paste with no repeats has no edits.
+  claim if (every post in known {
+    post.body != unsigned and every it in pasted { it.body != post.body }
+  }) {
+    result.unsigned_place is none and every place in result.places { place is none }
+  }
+
   order = pasted.sorted_indexes((first, second) => first.moment < second.moment)
   opening: Size? = if unsigned.is_empty() {
     none
@@ -26,13 +33,7 @@ pub fn overlap_of(pasted: [Post], unsigned: Str, known: [Post]) -> Overlap {
     known.find_where(it => it.body == unsigned)
   }
 
-  var places = find_repeats(entries, thread, order)
-  add_edits(edit places, entries, thread, order, opening, 1)
-  add_edits(edit places, entries, thread, order.reversed(), opening, -1)
-  if not overlaps(places, entries, thread, order, opening) {
-    places = List.filled(pasted.size, none)
-  }
-
+  places = places_of(pasted, known, order, opening)
   if unsigned.is_empty() or opening is not none {
     return Overlap { places, unsigned_place: opening }
   }
@@ -43,10 +44,47 @@ pub fn overlap_of(pasted: [Post], unsigned: Str, known: [Post]) -> Overlap {
   Overlap { places, unsigned_place: if is_edit { before } else { none } }
 }
 
+// `order` has the pasted posts' positions in order of time. `opening` is the post that the words
+// before the first heading repeat.
+fn places_of(pasted: [Post], known: [Post], order: [Int], opening: Size?) -> List<Size?> {
+  proved require order.size == pasted.size, every at in order { 0 <= at < pasted.size }
+  claim are_paired(result, pasted.size, known.size)
+  claim every at in 0..pasted.size {
+    if result[at] is some(place) {
+      known[place].author == pasted[at].author
+        and (opening != place or known[place].body == pasted[at].body)
+    }
+  }
+
+  claim misses_no_repeat(result, pasted, known) or picks_up_at_end(result, pasted, known)
+  claim if opening is none
+      and (every post in known {
+        every it in pasted { it.body != post.body }
+      }) {
+    every place in result { place is none }
+  }
+
+  (entries, thread) = (pasted.map(entry_of), known.map(entry_of))
+  var places = find_repeats(entries, thread, order)
+  prove misses_no_repeat(places, pasted, known)
+  add_edits(edit places, entries, thread, order, opening, 1)
+  prove misses_no_repeat(places, pasted, known)
+  add_edits(edit places, entries, thread, order.reversed(), opening, -1)
+  prove misses_no_repeat(places, pasted, known)
+  if overlaps(places, entries, thread, order, opening) {
+    places
+  } else {
+    List.filled(pasted.size, none)
+  }
+}
+
 // A pasted post is only ever taken for one by the same author, and no post of the thread is given
 // two sets of words.
 pub spec fn is_sound(overlap: Overlap, pasted: [Post], unsigned: Str, known: [Post]) -> Bool {
-  are_paired(overlap.places, pasted, known)
+  are_paired(overlap.places, pasted.size, known.size)
+    and (every at in 0..pasted.size {
+      if overlap.places[at] is some(place) { known[place].author == pasted[at].author }
+    })
     and if overlap.unsigned_place is some(place) {
       place < known.size
         and not unsigned.is_empty()
@@ -57,27 +95,30 @@ pub spec fn is_sound(overlap: Overlap, pasted: [Post], unsigned: Str, known: [Po
     }
 }
 
-spec fn are_paired(places: [Size?], pasted: [Post], known: [Post]) -> Bool {
-  places.size == pasted.size and every at in 0..pasted.size {
+spec fn are_paired(places: [Size?], pasted: Int, known: Int) -> Bool {
+  places.size == pasted and every at in 0..pasted {
     if places[at] is some(place) {
-      place < known.size
-        and known[place].author == pasted[at].author
-        and every other in 0..pasted.size { other == at or places[other] != place }
+      place < known and every other in 0..pasted { other == at or places[other] != place }
     }
   }
 }
 
-// A copy of one of the thread's posts is only new if another pasted post accounts for that one.
+// A copy of one of the thread's posts is a repeat, unless another pasted post repeats that one.
 spec fn misses_no_repeat(places: [Size?], pasted: [Post], known: [Post]) -> Bool {
-  places.size == pasted.size and every at in 0..pasted.size {
+  are_paired(places, pasted.size, known.size) and every at in 0..pasted.size {
     every place in 0..known.size {
-      if are_copies(pasted[at], known[place]) { places[at] is not none or places.has(place) }
+      if are_copies(pasted[at], known[place]) {
+        (places[at] is some(own) and known[own].body == pasted[at].body)
+          or any other in 0..pasted.size {
+            places[other] == place and pasted[other].body == pasted[at].body
+          }
+      }
     }
   }
 }
 
-spec fn picks_up_at_end(overlap: Overlap, pasted: [Post], known: [Post]) -> Bool {
-  (every place in overlap.places { place is none })
+spec fn picks_up_at_end(places: [Size?], pasted: [Post], known: [Post]) -> Bool {
+  (every place in places { place is none })
     and (every post in known { pasted.is_empty() or not are_copies(pasted[0], post) })
     and (every post in pasted {
       known.is_empty() or not are_copies(post, known[known.size - 1])
@@ -97,6 +138,14 @@ fn overlaps(
   order: [Int],
   opening: Size?,
 ) -> Bool {
+  claim result or every post in known {
+    pasted.is_empty() or not are_copies(pasted[0].post, post.post)
+  }
+
+  claim result or every it in pasted {
+    known.is_empty() or not are_copies(it.post, known[known.size - 1].post)
+  }
+
   (some(first), some(last)) = (pasted.first(), known.last()) else return false
   if known.any(it => first.repeats(it)) or pasted.any(it => it.repeats(last)) { return true }
   place = places[order[0]] else return false
@@ -106,27 +155,66 @@ fn overlaps(
 // People repeat themselves, so each of the thread's posts accounts for just one pasted post. Those
 // that line up are paired first.
 fn find_repeats(pasted: [Entry], known: [Entry], order: [Int]) -> List<Size?> {
+  proved require every at in order { 0 <= at < pasted.size }
+  claim are_repeats(result, pasted, known)
+  claim every at in 0..pasted.size {
+    every place in 0..known.size {
+      if pasted[at].repeats(known[place]) { result[at] is not none or result.has(place) }
+    }
+  }
+
   var places: List<Size?> = List.filled(pasted.size, none)
   var is_taken = List.filled(known.size, false)
   start = likeliest_start(pasted, known, order)
   for step, at in order {
+    invariant are_repeats(places, pasted, known) and is_taken.size == known.size
+    invariant every place in 0..known.size { is_taken[place] == places.has(place) }
+    invariant every place in 0..known.size {
+      if is_taken[place] { place < start + step }
+    }
+
     place = start + step
-    if not (0 <= place < known.size and pasted[at].repeats(known[place])) { continue }
+    if places[at] is not none
+        or not (0 <= place < known.size and pasted[at].repeats(known[place])) {
+      continue
+    }
+
     places[at] = place
     is_taken[place] = true
   }
 
   for at, entry in pasted {
-    if places[at] is not none { continue }
-    for place, post in known {
-      if is_taken[place] or not entry.repeats(post) { continue }
-      places[at] = place
-      is_taken[place] = true
-      break
+    invariant are_repeats(places, pasted, known) and is_taken.size == known.size
+    invariant every place in 0..known.size { is_taken[place] == places.has(place) }
+    invariant every before in 0..at {
+      every place in 0..known.size {
+        if pasted[before].repeats(known[place]) { places[before] is not none or is_taken[place] }
+      }
     }
+
+    if places[at] is not none { continue }
+    place = first_free(entry, known, is_taken) else continue
+    places[at] = place
+    is_taken[place] = true
   }
 
   places
+}
+
+fn first_free(entry: Entry, known: [Entry], is_taken: [Bool]) -> Size? {
+  require is_taken.size == known.size
+
+  for place, post in known {
+    if not is_taken[place] and entry.repeats(post) { return place }
+  }
+
+  none
+}
+
+spec fn are_repeats(places: [Size?], pasted: [Entry], known: [Entry]) -> Bool {
+  are_paired(places, pasted.size, known.size) and every at in 0..pasted.size {
+    if places[at] is some(place) { pasted[at].repeats(known[place]) }
+  }
 }
 
 // The position in the thread from which the paste lines up the most repeats, and then the fewest
@@ -153,8 +241,7 @@ fn likeliest_start(pasted: [Entry], known: [Entry], order: [Int]) -> Int {
   best.3
 }
 
-// Goes through the paste and the thread together, from each repeat, forward or backward. `opening`
-// is the post that the words before the first heading repeat.
+// Goes through the paste and the thread together, from each repeat, forward or backward.
 fn add_edits(
   edit places: List<Size?>,
   pasted: [Entry],
@@ -163,8 +250,18 @@ fn add_edits(
   opening: Size?,
   direction: Int,
 ) {
+  proved require are_paired(places, pasted.size, known.size)
+  proved require every at in order { 0 <= at < pasted.size }
+  claim only_adds_edits(old places, places, pasted, known, opening)
+  claim if opening is none and (every it in old places { it is none }) { places == old places }
+
   var neighbor = if direction > 0 { opening } else { none }
   for at in order {
+    invariant only_adds_edits(old places, places, pasted, known, opening)
+    invariant if opening is none and (every it in old places { it is none }) {
+      places == old places and neighbor is none
+    }
+
     if places[at] is none
         and neighbor is some(beside)
         and Size.of(beside + direction) is some(place)
@@ -179,7 +276,27 @@ fn add_edits(
   }
 }
 
+spec fn only_adds_edits(
+  before: [Size?],
+  after: [Size?],
+  pasted: [Entry],
+  known: [Entry],
+  opening: Size?,
+) -> Bool {
+  before.size == pasted.size
+    and are_paired(after, pasted.size, known.size)
+    and every at in 0..pasted.size {
+      after[at] == before[at]
+        or (before[at] is none
+          and after[at] is some(place)
+          and opening != place
+          and pasted[at].could_be(known[place]))
+    }
+}
+
 fn entry_of(post: Post) -> Entry {
+  claim result.post == post
+
   stamp = read_stamp(post.stamp) else return Entry { post, period: none }
   Entry { post, period: period_of(stamp, post.moment) }
 }

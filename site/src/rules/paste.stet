@@ -5,8 +5,8 @@ import ./heading { Heading, are_apart, find_headings }
 import ./numbering { numbers_rise, renumber }
 import ./overlap { Overlap, is_sound, overlap_of }
 import ./post { Numbering, Post, unsigned_post }
-import ./stamp { Stamp }
-import ./timeline { is_newest_first, moments_of, redated, stamps_of }
+import ./stamp { Stamp, read_stamp }
+import ./timeline { is_newest_first, moments_of, redated }
 
 // `known` has the thread's posts as the paste leaves them, and `posts` has those to add after them.
 // `repeats` counts the posts that were left out because the thread has them already.
@@ -51,9 +51,9 @@ pub fn read_paste(text: Str, now: Moment, known: [Post] = [], are_all_new: Bool 
       and cut_sections(lines, headings) returns sections
       and oldest_first(sections, now) returns all
       and split_title(lines[..first.line]) returns (title, unsigned)
-      and all.map(it => it.heading.stamp) returns stamps
-      and redated(known, stamps) returns thread
-      and posts_of(all, now, stamps_of(known) + stamps, none) returns pasted
+      and context_of(all, known) returns context
+      and redated(known, context) returns thread
+      and posts_of(all, now, context, none) returns pasted
       and overlap_of(pasted, unsigned, if are_all_new { [] } else { thread }) returns overlap {
     result.title == title and accounts_for(result, all, unsigned, overlap)
   }
@@ -64,22 +64,18 @@ pub fn read_paste(text: Str, now: Moment, known: [Post] = [], are_all_new: Bool 
   (title, unsigned) = split_title(lines[..first.line])
 
   all = oldest_first(cut_sections(lines, headings), now)
-  stamps = all.map(it => it.heading.stamp)
-  thread = redated(known, stamps)
-  context = stamps_of(known) + stamps
+  context = context_of(all, known)
+  thread = redated(known, context)
   pasted = posts_of(all, now, context, none)
   overlap = overlap_of(pasted, unsigned, if are_all_new { [] } else { thread })
   revised = with_edits(thread, pasted, unsigned, overlap)
   edits = edits_between(known, revised)
 
-  // Posts of the same moment stay in the order in which they were pasted.
-  var posts = posts_of(without_known(all, overlap.places), now, context, thread.last()?.moment)
-  posts.sort_by(post => post.moment)
-  if not unsigned.is_empty() and overlap.unsigned_place is none {
-    add_unsigned(edit posts, unsigned, thread)
-  }
-
+  new_unsigned = if overlap.unsigned_place is none { unsigned[..] } else { "" }
+  var posts = new_posts(without_known(all, overlap.places), new_unsigned, now, context, thread)
+  spec unnumbered = posts
   renumber(edit posts, known)
+  prove every sample: Post { copies_in(posts, sample) == copies_in(unnumbered, sample) }
   found = all.size + (if unsigned.is_empty() { 0 } else { 1 })
   Paste { title, known: revised, posts, edits, repeats: found - posts.size - edits.size }
 }
@@ -87,12 +83,9 @@ pub fn read_paste(text: Str, now: Moment, known: [Post] = [], are_all_new: Bool 
 // No post of the thread is lost. All that changes in one is how its date is read, and its words, as
 // an edit shows them.
 spec fn keeps_all_but_edits(paste: Paste, known: [Post]) -> Bool {
-  paste.known.size == known.size and every at in 0..known.size {
-    spec words = paste.known[at].body
-    paste.known[at] == Post { ..known[at], moment: paste.known[at].moment, body: words }
-      and (words != known[at].body) == (any it in paste.edits {
-        it.at == at and it.post == known[at] and it.new_words == words
-      })
+  are_edits(paste.edits, known, paste.known, known.size) and every at in 0..known.size {
+    paste.known[at]
+      == Post { ..known[at], moment: paste.known[at].moment, body: paste.known[at].body }
   }
 }
 
@@ -265,8 +258,25 @@ fn oldest_first(sections: [Section], now: Moment) -> List<Section> {
   if is_backward { sections.reversed() } else { sections }
 }
 
+// All the dates in the thread and the paste have a say in whether days come first.
+fn context_of(sections: [Section], known: [Post]) -> List<Stamp> {
+  known.filter_map(post => read_stamp(post.stamp)) + sections.map(it => it.heading.stamp)
+}
+
 fn with_edits(known: [Post], pasted: [Post], unsigned: Str, overlap: Overlap) -> List<Post> {
   proved require is_sound(overlap, pasted, unsigned, known)
+  claim result.size == known.size
+  claim every place in 0..known.size {
+    result[place] == Post { ..known[place], body: result[place].body }
+      and (result[place] == known[place]
+        or overlap.unsigned_place == place
+        or overlap.places.has(place))
+  }
+
+  claim if overlap.unsigned_place is some(place) { result[place].body == unsigned }
+  claim every at in 0..pasted.size {
+    if overlap.places[at] is some(place) { result[place].body == pasted[at].body }
+  }
 
   List.filled_by(known.size, place => {
     if overlap.unsigned_place == place { return Post { ..known[place], body: unsigned } }
@@ -276,17 +286,38 @@ fn with_edits(known: [Post], pasted: [Post], unsigned: Str, overlap: Overlap) ->
 }
 
 fn edits_between(known: [Post], revised: [Post]) -> List<Edit> {
+  require revised.size == known.size
+  claim are_edits(result, known, revised, known.size)
+
   var edits = List<Edit>()
   for at, post in known {
+    invariant are_edits(edits, known, revised, at)
+
     if revised[at].body != post.body { edits.push(Edit { at, post, new_words: revised[at].body }) }
   }
 
   edits
 }
 
+// There's an edit for each of the first posts whose words differ, with both sets, and no other
+// edit.
+spec fn are_edits(edits: [Edit], known: [Post], revised: [Post], count: Int) -> Bool {
+  count <= known.size == revised.size
+    and (every it in edits {
+      it.at < count
+        and it.post == known[it.at]
+        and it.new_words == revised[it.at].body
+        and it.new_words != it.post.body
+    })
+    and every at in 0..count {
+      revised[at].body == known[at].body or any it in edits { it.at == at }
+    }
+}
+
 fn without_known(sections: [Section], places: [Size?]) -> List<Section> {
   proved require places.size == sections.size
   claim result.size <= sections.size
+  claim if every place in places { place is none } { result.size == sections.size }
   claim every sample: Post {
     copies_among(result, sample) == new_copies(sections, places, sections.size, sample)
   }
@@ -303,12 +334,42 @@ fn without_known(sections: [Section], places: [Size?]) -> List<Section> {
   fresh
 }
 
-// `context` has the stamps that show whether days come first. A time of day with no date is read as
-// the first such time from `after` on.
+// Posts of the same moment stay in the order in which they were pasted.
+fn new_posts(
+  sections: [Section],
+  unsigned: Str,
+  now: Moment,
+  context: [Stamp],
+  known: [Post],
+) -> List<Post> {
+  proved require sections.size > 0 or known.size > 0
+  claim never panics
+  claim result.is_sorted_by(post => post.moment)
+  claim result.size == sections.size + (if unsigned.is_empty() { 0 } else { 1 })
+  claim every sample: Post {
+    copies_in(result, sample)
+      == copies_among(sections, sample)
+        + if not unsigned.is_empty() and is_copy(sample, "Unknown", "undated", unsigned) {
+          1
+        } else {
+          0
+        }
+  }
+
+  var posts = posts_of(sections, now, context, known.last()?.moment)
+  posts.sort_by(post => post.moment)
+  if not unsigned.is_empty() { add_unsigned(edit posts, unsigned, known) }
+  posts
+}
+
+// A time of day with no date is read as the first such time from `after` on.
 fn posts_of(sections: [Section], now: Moment, context: [Stamp], after: Moment?) -> List<Post> {
   claim never panics
   claim result.size == sections.size
   claim every sample: Post { copies_in(result, sample) == copies_among(sections, sample) }
+  claim every at in 0..sections.size {
+    result[at].author == sections[at].heading.author and result[at].body == sections[at].body
+  }
 
   moments = moments_of(sections.map(it => it.heading.stamp), now, earlier: context, after: after)
   List.filled_by(sections.size, at => {

@@ -13,8 +13,8 @@ const time_to_paste = 10m
 // What a stamp is read against. `now` is the time on the moderator's own clock.
 data Calendar { now: Moment, is_day_first: Bool }
 
-// The stamps are taken to run forward in time. If they continue a thread, `earlier` has its stamps,
-// and `after` is the moment of its last post.
+// The stamps are taken to run forward in time. `earlier` has others that may show that days come
+// first. If they continue a thread, `after` is the moment of its last post.
 pub fn moments_of(
   stamps: [Stamp],
   now: Moment,
@@ -27,11 +27,9 @@ pub fn moments_of(
   calendar.moments_from(after else calendar.latest_start(stamps), stamps)
 }
 
-pub fn stamps_of(posts: [Post]) -> List<Stamp> { posts.filter_map(post => read_stamp(post.stamp)) }
-
-// A thread's posts, with its dates read again if the added ones show that days come first, and that
-// keeps the posts in their order.
-pub fn redated(posts: [Post], added: [Stamp]) -> List<Post> {
+// A thread's posts, with its dates read again if days come first, and that keeps the posts in their
+// order. `context` has the thread's stamps, and then those that are being added.
+pub fn redated(posts: [Post], context: [Stamp]) -> List<Post> {
   claim never panics
   claim terminates
   claim result == posts or result.is_sorted_by(post => post.moment)
@@ -39,9 +37,10 @@ pub fn redated(posts: [Post], added: [Stamp]) -> List<Post> {
     result[at] == Post { ..posts[at], moment: result[at].moment }
   }
 
-  stamps = stamps_of(posts)
-  has_month_first = stamps.any(it => it is :written(some(:numbered(_, 13..=31, _)), _))
-  if has_month_first or not is_day_first(stamps + added) { return posts }
+  if not is_day_first(context) { return posts }
+  if posts.any(it => read_stamp(it.stamp) is some(:written(some(:numbered(_, 13..=31, _)), _))) {
+    return posts
+  }
 
   // A post with no day moves with the last that has one, or else with the first.
   shifts = posts.map(shift_to_day_first)
