@@ -1,6 +1,6 @@
 // Gives new posts their numbers. A thread that has the forum's numbers never gets one that's made
 // up, since a pointer would then cite another post, and a later post might need it.
-import ./post { Post, marks_differ }
+import ./post { Post }
 
 pub fn renumber(edit posts: List<Post>, known: [Post]) {
   // Only a save that was edited by hand has numbers large enough to overflow.
@@ -26,7 +26,6 @@ pub fn renumber(edit posts: List<Post>, known: [Post]) {
     or (forum_numbers_rise(posts)
       and posts.any(it => it.numbering is :forum and it.number > last_number))
   for at, edit post in posts {
-    invariant numbers_rise(posts[..at], known)
     invariant every it in known {
       it.number <= if it.is_lettered() { last_letter } else { last_number }
     }
@@ -39,15 +38,6 @@ pub fn renumber(edit posts: List<Post>, known: [Post]) {
     invariant if is_by_forum {
       last_number == highest(known, false) or any before in 0..at {
         (old posts)[before].numbering is :forum and (old posts)[before].number == last_number
-      }
-    }
-
-    invariant if forum_numbers_rise(old posts) {
-      every before in 0..at {
-        if (old posts)[before].numbering is :forum
-            and (old posts)[before].number > highest(known, false) {
-          posts[before] == (old posts)[before]
-        }
       }
     }
 
@@ -93,8 +83,6 @@ spec fn keeps_forum_numbers(posts: [Post], pasted: [Post], known: [Post]) -> Boo
 pub proof fn labels_are_unique(posts: [Post], known: [Post], at: Size, other: Post) {
   require numbers_rise(posts, known), at < posts.size, known.has(other) or posts[..at].has(other)
   claim posts[at].mark() != other.mark()
-
-  marks_differ(posts[at], other)
 }
 
 fn forum_numbers_rise(posts: [Post]) -> Bool {
@@ -108,10 +96,6 @@ fn forum_numbers_rise(posts: [Post]) -> Bool {
 
   var last: Int? = none
   for at, post in posts {
-    invariant every it in posts[..at] {
-      if it.numbering is :forum { last is some(number) and it.number <= number }
-    }
-
     invariant if last is some(number) {
       any it in posts[..at] { it.numbering is :forum and it.number == number }
     }

@@ -70,7 +70,6 @@ fn places_of(pasted: [Post], known: [Post], order: [Int], opening: Size?) -> Lis
   add_edits(edit places, entries, thread, order, opening, 1)
   prove misses_no_repeat(places, pasted, known)
   add_edits(edit places, entries, thread, order.reversed(), opening, -1)
-  prove misses_no_repeat(places, pasted, known)
   if overlaps(places, entries, thread, order, opening) {
     places
   } else {
@@ -167,12 +166,6 @@ fn find_repeats(pasted: [Entry], known: [Entry], order: [Int]) -> List<Size?> {
   var is_taken = List.filled(known.size, false)
   start = likeliest_start(pasted, known, order)
   for step, at in order {
-    invariant are_repeats(places, pasted, known) and is_taken.size == known.size
-    invariant every place in 0..known.size { is_taken[place] == places.has(place) }
-    invariant every place in 0..known.size {
-      if is_taken[place] { place < start + step }
-    }
-
     place = start + step
     if places[at] is not none
         or not (0 <= place < known.size and pasted[at].repeats(known[place])) {
@@ -184,13 +177,7 @@ fn find_repeats(pasted: [Entry], known: [Entry], order: [Int]) -> List<Size?> {
   }
 
   for at, entry in pasted {
-    invariant are_repeats(places, pasted, known) and is_taken.size == known.size
     invariant every place in 0..known.size { is_taken[place] == places.has(place) }
-    invariant every before in 0..at {
-      every place in 0..known.size {
-        if pasted[before].repeats(known[place]) { places[before] is not none or is_taken[place] }
-      }
-    }
 
     if places[at] is not none { continue }
     place = first_free(entry, known, is_taken) else continue

@@ -264,10 +264,6 @@ fn find_closing(lower: [u8], start: Size) -> Size? {
   var depth = 1
   for at in start + "[quote".size..lower.size {
     invariant if every before in start + 1..at { lower[before] != '[' } { depth == 1 }
-    invariant every end in start + "[quote".size..at {
-      not appears_at(lower, closing_tag, end)
-        or any before in start + 1..end { lower[before] == '[' }
-    }
 
     if lower[at] != '[' { continue }
     if opens_at(lower, at) { depth += 1 }

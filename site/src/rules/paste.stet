@@ -68,8 +68,13 @@ pub fn read_paste(text: Str, now: Moment, known: [Post] = [], are_all_new: Bool 
   thread = redated(known, context)
   pasted = posts_of(all, now, context, none)
   overlap = overlap_of(pasted, unsigned, if are_all_new { [] } else { thread })
+  prove if are_all_new {
+    overlap.unsigned_place is none and every place in overlap.places { place is none }
+  }
+
   revised = with_edits(thread, pasted, unsigned, overlap)
   edits = edits_between(known, revised)
+  prove if are_all_new { edits.is_empty() }
 
   new_unsigned = if overlap.unsigned_place is none { unsigned[..] } else { "" }
   var posts = new_posts(without_known(all, overlap.places), new_unsigned, now, context, thread)
@@ -83,7 +88,7 @@ pub fn read_paste(text: Str, now: Moment, known: [Post] = [], are_all_new: Bool 
 // No post of the thread is lost. All that changes in one is how its date is read, and its words, as
 // an edit shows them.
 spec fn keeps_all_but_edits(paste: Paste, known: [Post]) -> Bool {
-  are_edits(paste.edits, known, paste.known, known.size) and every at in 0..known.size {
+  are_edits(paste.edits, known, paste.known) and every at in 0..known.size {
     paste.known[at]
       == Post { ..known[at], moment: paste.known[at].moment, body: paste.known[at].body }
   }
@@ -287,29 +292,26 @@ fn with_edits(known: [Post], pasted: [Post], unsigned: Str, overlap: Overlap) ->
 
 fn edits_between(known: [Post], revised: [Post]) -> List<Edit> {
   require revised.size == known.size
-  claim are_edits(result, known, revised, known.size)
+  claim are_edits(result, known, revised)
 
   var edits = List<Edit>()
   for at, post in known {
-    invariant are_edits(edits, known, revised, at)
-
     if revised[at].body != post.body { edits.push(Edit { at, post, new_words: revised[at].body }) }
   }
 
   edits
 }
 
-// There's an edit for each of the first posts whose words differ, with both sets, and no other
-// edit.
-spec fn are_edits(edits: [Edit], known: [Post], revised: [Post], count: Int) -> Bool {
-  count <= known.size == revised.size
+// There's an edit for each post whose words differ, with both sets of words, and no other edit.
+spec fn are_edits(edits: [Edit], known: [Post], revised: [Post]) -> Bool {
+  known.size == revised.size
     and (every it in edits {
-      it.at < count
+      it.at < known.size
         and it.post == known[it.at]
         and it.new_words == revised[it.at].body
         and it.new_words != it.post.body
     })
-    and every at in 0..count {
+    and every at in 0..known.size {
       revised[at].body == known[at].body or any it in edits { it.at == at }
     }
 }

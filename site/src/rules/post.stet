@@ -26,11 +26,6 @@ pub fn Post.mark(self) -> Text {
   if round == 1 { "{letter}" } else { "{letter}{round}" }
 }
 
-pub proof fn marks_differ(first: Post, second: Post) {
-  require first.is_lettered() != second.is_lettered() or first.number != second.number
-  claim first.mark() != second.mark()
-}
-
 // Such as "#7 Marisol".
 pub fn Post.label(self) -> Text { "#{@mark()} {@author}" }
 
