@@ -6,12 +6,21 @@ import ./helpers { card, link, paste_thread }
 
 with test_tabs
 
-// Each post after the first quotes the one at half its position.
-data Placed { parent: Int?, is_chosen: Bool = false, topic: Int }
+// Each post after the first quotes the one at half its position, until it's edited on the forum.
+data Placed { quotes: Int, parent: Int?, is_chosen: Bool = false, topic: Int }
 data Work { posts: List<Placed>, topics: Int }
 
 // The numbers are wrapped to fit the thread.
-type Edit = choose(u8, u8) | detach(u8) | reset(u8) | keep(u8) | lift(u8) | merge(u8) | add
+type Edit =
+  | choose(u8, u8)
+  | detach(u8)
+  | reset(u8)
+  | keep(u8)
+  | lift(u8)
+  | merge(u8)
+  | add
+  | revise(u8, u8)
+
 type Act = make(Edit) | undo | redo | reload | switch_tabs
 
 // Opening the page is what's slow, so the test takes a few long walks and not many short ones.
@@ -19,7 +28,7 @@ fn walk(seed: u64) -> List<Act> {
   var rng = random.new(seed)
   List.filled_by(40, _ => {
     (first, second) = (u8(rng.below(256)), u8(rng.below(256)))
-    match rng.below(15) {
+    match rng.below(16) {
       0 | 1 => :make(:choose(first, second))
       2 => :make(:detach(first))
       3 => :make(:reset(first))
@@ -30,13 +39,26 @@ fn walk(seed: u64) -> List<Act> {
       9 | 10 => :undo
       11 | 12 => :redo
       13 => :reload
+      14 => :make(:revise(first, second))
       else => :switch_tabs
     }
   })
 }
 
-fn pasted_post(at: Int) -> Text {
-  "Ann - 9:{10 + at}\n{if at > 0 { "> word{at / 2}\n" } else { "" }}word{at}\n"
+fn Work.pasted(self) -> Text {
+  var text = ""
+  for at, post in @posts {
+    text.add("Ann - 9:{10 + at}\n{if at > 0 { "> word{post.quotes}\n" } else { "" }}word{at}\n")
+  }
+
+  text
+}
+
+fn paste_again(tab: BrowserTab, work: Work) {
+  tab.click("Paste a thread")
+  tab.click("Add to this one")
+  tab.paste("Posts", work.pasted())
+  tab.click("Add the posts")
 }
 
 fn Work.above(self, at: Int) -> Int? {
@@ -103,7 +125,7 @@ fn make_edit(tab: BrowserTab, edit work: Work, step: Edit) {
       at = pick(tab, work, number)
       if not work.posts[at].is_chosen { return }
       tab.click("Reset to the guess")
-      work.relink(at, at / 2, false)
+      work.relink(at, work.posts[at].quotes, false)
     }
     :keep(number) => {
       at = pick(tab, work, number)
@@ -133,11 +155,17 @@ fn make_edit(tab: BrowserTab, edit work: Work, step: Edit) {
     }
     :add => {
       at = work.posts.size
-      tab.click("Paste a thread")
-      tab.click("Add to this one")
-      tab.paste("Posts", List.filled_by(at + 1, pasted_post).join(""))
-      tab.click("Add the posts")
-      work.posts.push(Placed { parent: at / 2, topic: work.posts[at / 2].topic })
+      work.posts.push(Placed { quotes: at / 2, parent: at / 2, topic: work.posts[at / 2].topic })
+      paste_again(tab, work)
+    }
+
+    // An edited post stays in its topic, and keeps a parent that was chosen.
+    :revise(number, other) => {
+      at = 1 + Int(number) % (work.posts.size - 1)
+      if work.posts[at].quotes == Int(other) % at { return }
+      work.posts[at].quotes = Int(other) % at
+      if not work.posts[at].is_chosen { work.posts[at].parent = Int(other) % at }
+      paste_again(tab, work)
     }
   }
 }
@@ -163,10 +191,15 @@ test "two tabs show what a plain model does, through edits, Undo and reloads" {
   set_time_limit(120s)
   acts = walk(u64(each(0..10)))
   tabs = [open_tab("/"), open_tab("/")]
-  paste_thread(tabs[0], List.filled_by(6, pasted_post).join(""))
-  tabs[0].reload()
-  posts = List.filled_by(6, at => Placed { parent: if at > 0 { at / 2 } else { none }, topic: 0 })
+  posts = List.filled_by(6, at => Placed {
+    quotes: at / 2,
+    parent: if at > 0 { at / 2 } else { none },
+    topic: 0,
+  })
+
   var work = Work { posts, topics: 1 }, past = List<Work>(), future = List<Work>()
+  paste_thread(tabs[0], work.pasted())
+  tabs[0].reload()
 
   // Only the tab that made the latest change can undo anything.
   var current = 0, author = 0
