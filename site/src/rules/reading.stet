@@ -326,7 +326,7 @@ fn Quotation.can_stand_alone(self) -> Bool { count_words(@text) >= fewest_senten
 
 // "It's" and "two-hour" are one word each here.
 fn count_words(text: Str) -> Size {
-  words_of(text.replace("'", "").replace("’", "").replace("-", "")).size
+  words_of(text.replace("-", ""), ignores_apostrophes: true).size
 }
 
 fn quotations_in(passages: [Passage], earlier: [Reading]) -> List<Quotation> {

@@ -27,7 +27,7 @@ test "the words on each side of an ellipsis have to be in that order" {
 }
 
 test "a word with an apostrophe or a hyphen is one word in quotation marks" {
-  word = each("two-hour", "it's", "it’s")
+  word = each("two-hour", "it's", "it’s", "it‘s")
   expect last_guess(["Ann: Yes, {word}.", pie, "Cy: Bob, did you say “{word}”?"]) == "named 1"
 }
 
