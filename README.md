@@ -13,7 +13,8 @@ written in Stet, whose pages are experimental. It has been tried only in Chromiu
 It opens with a sample, in which truckers wander from a mountain pass to chains, pie and parking.
 
 1. **Paste a thread.** Each post begins with its author, and usually a time. The dialog lists the
-   layouts, and previews what it found. Later posts can be added without losing your work.
+   layouts, and previews what it found. Later posts can be added, and edited ones brought up to date,
+   without losing your work.
 2. **Settle the doubts,** which are amber. Select a post to see why it's where it is. Keep the link,
    pick another parent, or drag the post onto the earlier one that it answers.
 3. **Lift out tangents.** Drag a post to "start a new topic", or take a suggestion. Its replies go
@@ -32,25 +33,27 @@ calls, are only tested.
 
 | Rule | Proved | Only tested |
 |-|-|-|
-| Every post is in exactly one topic. | Each heading that's found starts one post, unless it's taken for a repeat of one in the thread that has the same author and words, and whatever is left out is counted. Each post has one topic, that topic is listed once, and its outline has each of its posts once and no others. | Which lines are headings, and whether two times could be the same. |
-| Its words are unchanged. | Each line of a paste comes before the first heading, is part of a heading, or is under just one. A post has the lines under its heading byte for byte, apart from the line endings and the blank lines around them. No move or choice drops or edits a post. | Words that share a line with their heading, and drawing the words. |
-| A reply is never beneath a later post. | A paste's posts are put in order of time, a parent always comes before its reply, and no row of an outline is beneath a later one. Any earlier post is accepted as a parent. | Reading the forum's dates and times, the order of ties, and telling that a page is newest first. |
-| A chosen parent stays chosen. | A choice is the post's parent. Choosing for one post leaves the others' choices alone, and so do moving, merging, renaming and adding posts. | Undo, and a second tab. |
-| A unique exact quotation outweighs timing. | If a post has a quotation that just one earlier post is the source of, then the page's guess is a post that it quotes in that way. A post is the source of words that it says, in that order, outside any quotation. Words that just one post wrote, and no post before it had, are traced to that post, whatever later posts quote. Which quotations are proved to be found is said below. | Splitting text into words, ellipses, sentences, bulletins, and that a post isn't taken to have written what it only quotes. |
+| Every post is in exactly one topic. | Each heading that's found starts one post, unless it's taken for a post in the thread that has the same author, and that then has its words. No two headings are taken for the same post, and whatever is left out is counted. If the moderator says that they're all new, none is left out. Each post has one topic, that topic is listed once, and its outline has each of its posts once and no others. | Which lines are headings, whether two times could be the same, and which post an edit is of. |
+| Its words are unchanged. | Each line of a paste comes before the first heading, is part of a heading, or is under just one. A post has the lines under its heading byte for byte, apart from the line endings and the blank lines around them. No move or choice drops or edits a post. A paste drops none, and changes a post's words just when it lists an edit with the old words and the new. A paste that has no post's words has no edits. | Words that share a line with their heading, drawing the words, and that the preview draws each edit. |
+| No two posts share a number or label. | A new post's number or letter is no other post's, and a paste changes none that the thread has. If a paste's numbers rise, each that's above the thread's is kept. No number is made up once a paste has kept one of the forum's. | Reading the numbers, and telling that an older save has the forum's. |
+| A reply is never beneath a later post. | A paste's posts are put in order of time, a parent always comes before its reply, and no row of an outline is beneath a later one. Any earlier post is accepted as a parent. Reading a thread's dates again keeps its posts in their order. | Reading the forum's dates and times, the order of ties, and telling that a page is newest first. |
+| A chosen parent stays chosen. | A choice is the post's parent. Choosing for one post leaves the others' choices alone, and so do moving, merging, renaming, adding posts and taking edits. | Undo, and a second tab. |
+| A unique exact quotation outweighs timing. | If a post has a quotation that just one earlier post is the source of, then the page's guess is a post that it quotes in that way. A post is the source of words that it says, in that order, outside any quotation. Words that just one post wrote, and no post before it had, are traced to that post, whatever later posts quote. Which quotations are proved to be found is said below. | Taking out formatting tags, splitting text into words, apostrophes, ellipses, sentences, bulletins, and that a post isn't taken to have written what it only quotes. |
 | Doubtful links are marked. | A guess from timing or from a loose quotation is doubtful if there's another post that it could answer. A choice never is. | Doubts about names, and about words that several posts have. |
 | No answer is stranded. | A post that moves takes along all that's beneath it, and nothing else. One that's beneath its parent follows a new parent to its topic, and any other stays, unless it's dragged. If a reply ends up apart from its parent, or from a post that it was found to quote or name, each has a pointer to the other, unless that was an inexact guess that the moderator has settled otherwise. A post is listed as spanning topics just when it answers posts in two. | Finding the names and the loose quotations. |
 | Each topic is exported in reading order. | After its title, an export has each of the topic's posts once, with its byline, its words byte for byte and its pointers, and nothing else. Each post is followed by its replies, oldest first. The download has each topic once. | The wording and escaping of the lines that the page adds. A pointer's line has an extract of the other post. |
 | Work outlasts a reload. | A board that's saved as JSON and opened again has the same posts, topics, titles and chosen parents, and the same guesses if the page hasn't changed. | That each change is saved, the browser's storage, and saves from older versions. |
 
-**Finding quotations.** Two kinds of markup are proved to be read as a quotation: a block of `>` lines
-in a post with no `[/quote]`, and a `[quote]` that has no other `[` before its end and isn't on a `>`
-line. That leaves out a block with no blank line before it, if it comes after a quotation copied from
-the screen. The other tags, quotation marks and quotations from the screen are only tested. A block's
-own words, without any quotation that's inside it, are proved to be looked for in the earlier posts,
-whole or by their sentences. What's looked for if it has none, or if it begins with a credit, is only
-tested. A test compares each kind with a plain search of the words.
+**Finding quotations.** Once a post's formatting tags are taken out, two kinds of markup are proved to
+be read as a quotation: a block of `>` lines in a post with no `[/quote]`, and a `[quote]` that has no
+other `[` before its end and isn't on a `>` line. That leaves out a block with no blank line before it,
+if it comes after a quotation copied from the screen. The other tags, quotation marks and quotations
+from the screen are only tested. A block's own words, without any quotation that's inside it, are proved
+to be looked for in the earlier posts, whole or by their sentences. What's looked for if it has none, or
+if it begins with a credit or a heading, is only tested. A test compares each kind with a plain search
+of the words.
 
-**Panics.** Reading a paste, adding posts, each move and choice, the outline, the pointers, the export,
+**Panics.** Reading a paste, adding posts and edits, each move and choice, the outline, the pointers, the export,
 and saving and opening are proved not to panic, given posts and topics that exist and enough memory.
 The one exception is numbering new posts after a save whose numbers were edited to be near 2^63. That
 the page only passes posts and topics that exist is checked at run time.
@@ -59,33 +62,35 @@ The guesses from names and timing, the suggested tangents and titles, the map an
 are only tested. The page tests compare two tabs with a plain model, and include a thread of 1,000
 posts, which takes about two seconds to open.
 
-## Questions for the owner
+## Limits
 
-Each of these can still bend one of the rules, and mending it means a guess or a new control.
+Each of these can bend one of the rules, so check the preview.
 
-- **Should a post that's been edited on the forum replace the old one?** Today it's a new post. So it's
-  there twice, or the paste is refused as too old.
-- **Should the preview let the moderator overrule a repeat?** If times don't tell them apart, a new
-  "Yes." is still left out if it's like the thread's last post, or if it begins the paste and is like
-  any. Pasting the whole thread avoids that.
-- **Should the preview let her set the order?** A reply can come before its question when the clocks go
-  back, when a short newest-first page has no numbers, and when times of day that pass midnight come
-  before the first date. A thread whose dates were wrongly read month first may refuse later posts.
-- **Should it let her split and join posts?** A heading that's quoted between `[quote]` tags cuts its post
-  in two. One that's in another layout, or lacks the usual blank line, stays in the post before it. In a
-  thread with no times, "Note: …" starts a post, and one post can't be added by itself.
-- **Should markup be ignored in a quotation?** One isn't exact if only one side has `[i]` tags, or has
-  "dont" for "don't". Single quotation marks aren't read, nor is any `[quote]` after an unclosed one.
-- **Should the forum's numbers be kept when a post has none?** Today a second line above the first
-  heading becomes an unsigned post, and all the posts are then numbered from 1.
-- **Should saves outlast a crash?** A browser that's killed may lose the last minute of them. A title
-  that's still being typed is lost on a reload.
+- **When the clocks go back,** a reply can come before its question, as with 1:50 EDT and 1:10 EST.
+- **A short page that's newest first** can come out backward, unless each post has its number.
+- **A heading in another layout, or with no blank line before it** where the others have one, can stay
+  in the post before it.
+- **In a thread with no times,** "Note: …" starts a post, and one post can't be added by itself.
+- **A browser that's killed** may lose the last minute of saves.
+- **A title that's still being typed** is lost on a reload.
+- **An edited post is taken for a new one** if it has no repeat beside it, as when it's pasted alone. So
+  it's there twice, or the paste is refused as too old.
+
+The limits on long names, "Closed - 6:15" and misquotations are with their rules below.
 
 ## What the brief left open
 
 - **Exact** means the same words in the same order, whatever the capitals and punctuation. An
   ellipsis may skip words. Inside a sentence, a quotation needs two words. A block that holds nothing
-  but a quotation, as `>> words` does, quotes that.
+  but a quotation, as `>> words` does, quotes that. The tags b, i, u, s, color, size, font and url aren't
+  words, and an apostrophe inside a word is ignored, though "Rita's" still names Rita.
+- **Single quotation marks** on one line hold a quotation only if an earlier post has the words exactly.
+  The opening mark follows no letter or digit, and the closing one precedes none. Of several closing marks
+  it's the last that fits. Marks inside another quotation are part of that one.
+- **A `[/quote]`** closes the nearest `[quote]` that's open. One that's never closed is plain words.
+- **A quoted heading** starts no post if it's the first thing inside a `[quote]` that closes before the
+  next heading that does. At the top of any block, a heading by an earlier author is read as the credit,
+  unless a post has the whole block, heading and all.
 - **Who is the source.** Words that a post has only inside a quotation never make it their source if
   an earlier post has them too, whether it trimmed them, misquoted them or joined them to someone
   else's. A post that brings in a bulletin from outside is its source. A misquotation can't be told
@@ -108,15 +113,27 @@ Each of these can still bend one of the rules, and mending it means a guess or a
   its parent, as a pointer. The opening post stays in the main topic.
 - **Time.** Posts are sorted by their times, and ties keep the order of the paste. A missing day or
   year comes from the post before, and a weekday is in the past week. 3/4/2027 is in March, unless
-  another date shows that days come first, or only that puts the dates in order. Added posts can't be
-  older than the thread's last.
+  another date shows that days come first, or only that puts the dates in order. If added dates show
+  it, the thread's are read again too, so long as they all can be and its posts keep their order. Times of
+  day before a new thread's first date or age are on the latest days that keep the paste's order. Added
+  posts can't be older than the thread's last.
 - **A page is newest first** if it mostly runs backward, with two steps back in its dates or three in
-  its times of day, or if its post numbers fall and its times never rise.
+  its times of day, or if its post numbers fall and its times never rise. Times of day above the first
+  date are a step back if they could be today's posts, as in "14:05, 9:30, 9:00, Yesterday".
 - **A repeat** in added posts has the same author and words as a post in the thread, and a time that's
   written the same or could be the same, as "Today" and a later "Yesterday" could. It's left out, and the
   preview counts it. Each post accounts for one repeat. A paste that neither begins with one of the
-  thread's posts nor has its last has no repeats. Words before the first heading are a repeat if any
-  post is just those words.
+  thread's posts nor has its last has no repeats. It may begin with an edit, if that post's time is before
+  the last's. Words before the first heading are a repeat if any post is just those words. Of posts that
+  are alike, a repeat is of the one that lines up best with the rest of the paste, or else of the latest.
+- **An edit** is a pasted post that isn't a repeat, of a post that the paste doesn't repeat. It has the
+  same author, a time that could be the same, and the same place directly before or after a repeat or
+  another edit. The thread's post takes the new words, and keeps its number, time, topic and any chosen
+  parent. The guesses are made afresh, and one Undo takes back the whole paste.
+- **"These are all new posts"** is offered whenever there are repeats, and turns off repeats and edits.
+  It's unticked again if the text changes. Posts that are too old are still refused.
+- **Numbers.** The forum's are kept if they rise. From then on, a post that has none, or whose number isn't
+  above the last, is #A, #B and so on, with #A2 after #Z. Any other thread is counted from 1.
 - **A zone's name** straight after a time of day is ignored, and so is "(edited)" after a time. A zone
   is two to five capital letters other than AM and PM, or UTC or GMT with an offset. The time is read
   as written, so posts from different zones may be out of order.
@@ -146,3 +163,5 @@ widgets for dialogs, toasts, tabs, menus, tooltips, shortcuts and the combobox. 
 - **extra/panes** keeps its panes side by side, and on a phone these become a strip and a sheet.
 - **extra/zoomable** is for a picture. The map only scrolls sideways, and a drag in it moves a post.
 - **extra/code_view** is for code, and the export is prose.
+- **extra/diff_view** merges two versions of prose into one text, and has controls of its own for files.
+  The preview of an edit has to show the old words and the new, each whole, and may have no more controls.
