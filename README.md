@@ -36,7 +36,7 @@ calls, are only tested.
 | Every post is in exactly one topic. | Each heading that's found starts one post, unless it's taken for a post in the thread that has the same author, and that then has its words. No two headings are taken for the same post, and whatever is left out is counted. If the moderator says that they're all new, none is left out. Each post has one topic, that topic is listed once, and its outline has each of its posts once and no others. | Which lines are headings, whether two times could be the same, and which post an edit is of. |
 | Its words are unchanged. | Each line of a paste comes before the first heading, is part of a heading, or is under just one. A post has the lines under its heading byte for byte, apart from the line endings and the blank lines around them. No move or choice drops or edits a post. A paste drops none, and changes a post's words just when it lists an edit with the old words and the new. A paste that has no post's words has no edits. | Words that share a line with their heading, drawing the words, and that the preview draws each edit. |
 | No two posts share a number or label. | A new post's number or letter is no other post's, and a paste changes none that the thread has. If a paste's numbers rise, each that's above the thread's is kept. No number is made up once a paste has kept one of the forum's. | Reading the numbers, and telling that an older save has the forum's. |
-| A reply is never beneath a later post. | A paste's posts are put in order of time, a parent always comes before its reply, and no row of an outline is beneath a later one. Any earlier post is accepted as a parent. Reading a thread's dates again keeps its posts in their order. | Reading the forum's dates and times, the order of ties, and telling that a page is newest first. |
+| A reply is never beneath a later post. | A paste's posts are put in order of time, a parent always comes before its reply, and no row of an outline is beneath a later one. Any earlier post is accepted as a parent. That reading a thread's dates again keeps its posts in their order is checked each time. | Reading the forum's dates and times, the order of ties, and telling that a page is newest first. |
 | A chosen parent stays chosen. | A choice is the post's parent. Choosing for one post leaves the others' choices alone, and so do moving, merging, renaming, adding posts and taking edits. | Undo, and a second tab. |
 | A unique exact quotation outweighs timing. | If a post has a quotation that just one earlier post is the source of, then the page's guess is a post that it quotes in that way. A post is the source of words that it says, in that order, outside any quotation. Words that just one post wrote, and no post before it had, are traced to that post, whatever later posts quote. Which quotations are proved to be found is said below. | Taking out formatting tags, splitting text into words, apostrophes, ellipses, sentences, bulletins, and that a post isn't taken to have written what it only quotes. |
 | Doubtful links are marked. | A guess from timing or from a loose quotation is doubtful if there's another post that it could answer. A choice never is. | Doubts about names, and about words that several posts have. |

@@ -12,6 +12,10 @@ pub fn renumber(edit posts: List<Post>, known: [Post]) {
       == Post { ..(old posts)[at], number: posts[at].number, numbering: posts[at].numbering }
   }
 
+  claim every at in 0..posts.size {
+    posts[at].numbering is not :forum or posts[at] == (old posts)[at]
+  }
+
   claim numbers_rise(posts, known)
   claim keeps_forum_numbers(posts, old posts, known)
   claim if known.any(it => it.numbering is :forum) or posts.any(it => it.numbering is :forum) {

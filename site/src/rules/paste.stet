@@ -95,13 +95,14 @@ spec fn keeps_all_but_edits(paste: Paste, known: [Post]) -> Bool {
 }
 
 // Each section is one new post, or else the thread's post that it's taken for now has its words.
-// The same goes for any unsigned words. There are no other posts, and whatever is left out is
-// counted.
+// The same goes for any unsigned words. There are no other posts or edits, and whatever is left out
+// is counted.
 spec fn accounts_for(paste: Paste, sections: [Section], unsigned: Str, overlap: Overlap) -> Bool {
   is_unsigned_new = not unsigned.is_empty() and overlap.unsigned_place is none
   paste.posts.size + paste.edits.size + paste.repeats
       == sections.size + (if unsigned.is_empty() { 0 } else { 1 })
     and overlap.places.size == sections.size
+    and (every it in paste.edits { overlap.places.has(it.at) or overlap.unsigned_place == it.at })
     and (every at in 0..sections.size {
       if overlap.places[at] is some(place) {
         place < paste.known.size
