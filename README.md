@@ -13,8 +13,8 @@ written in Stet, whose pages are experimental. It has been tried only in Chromiu
 It opens with a sample, in which truckers wander from a mountain pass to chains, pie and parking.
 
 1. **Paste a thread.** Each post begins with its author, and usually a time. The dialog lists the
-   layouts, and previews what it found. Later posts can be added, and edited ones brought up to date,
-   without losing your work.
+   layouts, and previews what it found and what it set aside. More pages can be added in any order, and
+   edited posts brought up to date, without losing your work.
 2. **Settle the doubts,** which are amber. Select a post to see why it's where it is. Keep the link,
    pick another parent, or drag the post onto the earlier one that it answers.
 3. **Lift out tangents.** Drag a post to "start a new topic", or take a suggestion. Its replies go
@@ -73,8 +73,25 @@ Each of these can bend one of the rules, so check the preview.
 - **In a thread with no times,** "Note: …" starts a post, and one post can't be added by itself.
 - **A browser that's killed** may lose the last minute of saves.
 - **A title that's still being typed** is lost on a reload.
-- **An edited post is taken for a new one** if it has no repeat beside it, as when it's pasted alone. So
-  it's there twice, or the paste is refused as too old.
+- **An edited post is taken for a new one** if it has neither the forum's number nor a repeat beside it.
+  So it's there twice.
+- **Without the forum's numbers, a missed post can be taken for a repeat or an edit** of one by the same
+  author that could be of the same time. Tick "These are all new posts". Pages of one day with no times
+  of day, and no post in common, stay in the order in which they were added.
+- **If the forum has renumbered its posts,** one can be taken for an edit of the post that had its number.
+- **A missed page needs its dates in full.** Added times are read on from the thread's last post, even
+  between repeats. So a time of day with no date, a weekday, or a date with no year can land after that
+  post, and a date with no time of day, on that post's day, takes its time. A missed page of dates such
+  as 1/6/2027 can look as if days came first.
+- **Add one page at a time.** If two are pasted together, the second's title and "Page 2 of 2" stay in the
+  post above them in Profiles, and so do that post's buttons.
+- **A profile is told only by the blank line above it.** Without one, a short last paragraph of the post
+  before is taken for the author, and so is a title or an avatar's letter directly above the name.
+- **An author's own last line is set aside** if it's "Reply" or the like in Profiles, or "Top" with no
+  "Top" of the forum's after it. Words before the first post are set aside in both, even if they're the
+  end of a post. "Read it as plain text" keeps them.
+- **A "Click to expand" whose own credit wasn't copied** ends the quotation before it, which then takes in
+  the answer between them.
 
 The limits on long names, "Closed - 6:15" and misquotations are with their rules below.
 
@@ -100,8 +117,10 @@ The limits on long names, "Closed - 6:15" and misquotations are with their rules
   three words or more, in order. If none of those is in an earlier post, it's traced loosely. A sentence
   ends at the end of a line, or at any ".", "?" or "!", even in "Mr." or "7.5". "It's" and "two-hour"
   are one word each. Words in quotation marks aren't cut up.
-- **A quotation copied from the screen** follows a line such as "Hank said:", with no ">" marks. If no
-  "Click to expand" ends it, and its first line is word for word in an earlier post, it ends before the
+- **A quotation copied from the screen** follows a credit, with no ">" marks. A credit is a line such as
+  "Hank said:", "Hank said: ↑", "Hank wrote: ↑" with or without a time, or "Originally Posted by Hank".
+  "Click to expand" ends the quotation, even after blank lines, unless another credit comes first. Both
+  lines stay in the words. If nothing ends it, and its first line is word for word in an earlier post, it ends before the
   first line that isn't in that post. Otherwise it's the whole paragraph. Of several such posts, one by
   the author whose whole name is credited comes first, and then the one with the most lines. So a
   misquoted first line takes the answer into the quotation, and so does an answer such as "Yes." that
@@ -111,29 +130,42 @@ The limits on long names, "Closed - 6:15" and misquotations are with their rules
   other. The moderator's choice outranks them all, but an exact quotation keeps its pointer.
 - **A post that answers two topics** stays in one, and is never copied. A post that's lifted out keeps
   its parent, as a pointer. The opening post stays in the main topic.
-- **Time.** Posts are sorted by their times, and ties keep the order of the paste. A missing day or
+- **Time.** Posts are sorted by their times. A missing day or
   year comes from the post before, and a weekday is in the past week. 3/4/2027 is in March, unless
   another date shows that days come first, or only that puts the dates in order. If added dates show
   it, the thread's are read again too, so long as they all can be and its posts keep their order. Times of
-  day before a new thread's first date or age are on the latest days that keep the paste's order. Added
-  posts can't be older than the thread's last.
+  day before a new thread's first date or age are on the latest days that keep the paste's order.
+- **A new post goes in at its time,** and the preview says where, unless that's the end. Ties go by the
+  forum's numbers, then by the paste's order, and otherwise the thread's own come first. Words before the
+  first heading have the time of the paste's earliest post. A new post joins its parent's topic, and the
+  earliest opens the thread, in the main topic. The thread's own posts keep their order, labels, topics
+  and chosen parents. So pages with the forum's numbers, and dates such as "Jan 6, 2027", give the same
+  posts, order and guesses in whatever order they're added.
 - **A page is newest first** if it mostly runs backward, with two steps back in its dates or three in
   its times of day, or if its post numbers fall and its times never rise. Times of day above the first
   date are a step back if they could be today's posts, as in "14:05, 9:30, 9:00, Yesterday".
 - **A repeat** in added posts has the same author and words as a post in the thread, and a time that's
   written the same or could be the same, as "Today" and a later "Yesterday" could. It's left out, and the
-  preview counts it. Each post accounts for one repeat. A paste that neither begins with one of the
-  thread's posts nor has its last has no repeats. It may begin with an edit, if that post's time is before
-  the last's. Words before the first heading are a repeat if any post is just those words. Of posts that
-  are alike, a repeat is of the one that lines up best with the rest of the paste, or else of the latest.
+  preview counts it. Each post accounts for one repeat. Words before the first heading are a repeat if any
+  post is just those words. Of posts that are alike, a repeat is of the one that lines up best with the
+  rest of the paste, or else of the latest.
+- **Repeats are found wherever the paste overlaps the thread.** But people repeat themselves, so a paste
+  that could pick up where the thread ends has none. It can't if it begins with one of the thread's posts,
+  has its last, is older than that, or has a repeat that's older or has a date and a time of day. Nor can
+  it if it ends with one of the thread's posts or has its first, though with no dates that takes both.
+- **The forum's number settles it.** A post with the number and the author of one in the thread, and a
+  time that could be the same, is a repeat or an edit of it, even alone. Posts with different numbers are
+  different posts, unless the paste gives one of the thread's numbers to another author or time, which
+  shows that the forum has renumbered them. A number that the page counted isn't the forum's.
 - **An edit** is a pasted post that isn't a repeat, of a post that the paste doesn't repeat. It has the
-  same author, a time that could be the same, and the same place directly before or after a repeat or
-  another edit. The thread's post takes the new words, and keeps its number, time, topic and any chosen
-  parent. The guesses are made afresh, and one Undo takes back the whole paste.
-- **"These are all new posts"** is offered whenever there are repeats, and turns off repeats and edits.
-  It's unticked again if the text changes. Posts that are too old are still refused.
-- **Numbers.** The forum's are kept if they rise. From then on, a post that has none, or whose number isn't
-  above the last, is #A, #B and so on, with #A2 after #Z. Any other thread is counted from 1.
+  same author, a time that could be the same, and either the same number or the same place directly before
+  or after a repeat or another edit. The thread's post takes the new words, and keeps its number, time,
+  topic and any chosen parent. Guesses and pointers are made afresh, and one Undo takes back the whole paste.
+- **"These are all new posts"** is offered whenever there are repeats or edits, and turns off both. It's
+  unticked again if the text changes.
+- **Numbers.** A new post keeps the forum's number, unless a post in the thread or an earlier new one has
+  it. Any other is #A, #B and so on, with #A2 after #Z, if it goes before the thread's last post, or if the
+  thread or the paste has kept any of the forum's numbers. The rest are counted from 1.
 - **A zone's name** straight after a time of day is ignored, and so is "(edited)" after a time. A zone
   is two to five capital letters other than AM and PM, or UTC or GMT with an offset. The time is read
   as written, so posts from different zones may be out of order.
@@ -144,9 +176,25 @@ The limits on long names, "Closed - 6:15" and misquotations are with their rules
   "Closed - 6:15" stays in its post. Dashes, bars and the like all count as one layout, and a line in
   the headings' own layout can't always be told from them. It does start a post if it has both a date
   and a time of day, if it follows a blank line, or if too few of the headings follow one, as in a paste
-  of two posts. A first line with no heading is the title. Signatures and a forum's buttons aren't
-  removed, since they can't be told from the author's words. Words on a heading's own line lose the
-  spaces around them.
+  of two posts. A first line with no heading is the title. Signatures stay in the words, and so do a
+  forum's buttons, except in the two layouts below. Words on a heading's own line lose the spaces around
+  them.
+- **Lines that are set aside** are in no post, give no clue, and aren't exported or kept. Every other line
+  that isn't blank is in the title, a heading or one post's words. The preview counts and shows them, and
+  offers "Read it as plain text", which sets nothing aside and knows neither layout below. It's unticked
+  again if the text changes. In any layout, "Page 3 of 3" before the first heading is set aside.
+- **Profiles** and **Top** each apply only if more than half of a paste's posts are in them. The first line
+  is the title, unless it begins a profile or a heading, and the other lines before the first post are set
+  aside.
+  - In Profiles, a heading is a time alone on a line, with "#12" or "#1,234" alone on the next. The lines
+    above it are the profile, back to a blank line, or for the first post to "Page 3 of 3" or the start of
+    the paste. Its first line is the author, and the rest are set aside. With no such blank line since the
+    last heading, or no name, the author is Unknown and the lines stay where they are. A post's closing
+    lines are set aside if they begin "Reactions:", or have only the words Like, Reply, Quote, Report and
+    Share, with those capitals, and with spaces, "·", "•" or "|" between them. Its first line never is.
+  - In Top, headings begin "Post by", and everything from a post's last line that's just "Top" to the next
+    heading is set aside. Between such a heading and its first "Top", no other kind starts a post. A first
+    line that's the first author's name begins a profile.
 - **Files,** and text that's pasted on the page itself, are added to any text that's in the dialog.
 - **Markup.** The outline draws `>` and `[quote]` as quotations. The export leaves a post's own markup as
   it was, and the format applies only to the lines that the page adds.
