@@ -147,3 +147,14 @@ test "a heading that's quoted between tags stays in its post" {
   expect tab.copied()?.contains("#4 Dee · Jan 6, 2027 9:30 am · replying to #1 Ann\n{words}\n")
     == true
 }
+
+test "“Originally Posted by” leads to the post that's quoted, and stays in the words" {
+  tab = open_tab("/")
+  words = "Originally Posted by Bob\nChains are required from mile 12.\nOn the trailer too?"
+  paste_thread(tab, with_dee(kettle_pass, words))
+  expect link(tab, 4) == "to #2 · quotes it"
+  expect tab.texts(css("#post-3 cite, #post-3 .words p")).join("\n") == words
+  tab.click("Export")
+  tab.click("Copy this topic")
+  expect tab.copied()?.contains("\n{words}\n") == true
+}

@@ -1,6 +1,6 @@
 // Finds the lines at which posts begin. A heading has an author, and nearly always a time.
 import unicode
-import ./passage { begins_with_tagged }
+import ./passage { begins_with_tagged, credit_opener }
 import ./stamp { Stamp, read_stamp }
 import ./words { without_formatting }
 
@@ -136,7 +136,7 @@ fn read_heading(lines: [Str], line: Size) -> Heading? {
   written = unicode.trim(lines[line])
   if written.starts_with("[") and read_chat(written, line) is some(heading) { return heading }
   text = written.replace("\u{a0}", " ")
-  if text.size > longest_heading { return none }
+  if text.size > longest_heading or text.starts_with(credit_opener) { return none }
   if read_ruled(text, line) is some(heading) { return heading }
 
   // The comma in "Rita Jan 8, 6:12" is part of the time, so a reading that finds the date wins.

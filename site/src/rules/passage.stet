@@ -1,6 +1,7 @@
 // Tells a post's own words from those that it quotes.
 import unicode
 import ./reading { Reading, count_copied_lines, is_in_any }
+import ./stamp { read_stamp }
 
 // `credit` is what introduces a quotation, such as "Hank wrote:". It may be empty.
 pub type Passage = own(Text) | quoted(credit: Text, text: Text)
@@ -9,6 +10,10 @@ const closing_tag = "[/quote]"
 
 // Some forums end a quotation with this when it's copied from the screen.
 const expander = "Click to expand"
+
+// Others begin a credit with these words, or end it with this link to the post, and perhaps a time.
+pub const credit_opener = "Originally Posted by "
+pub const credit_arrow = "↑"
 
 // A quotation inside another is left in that one's text. The earlier posts show where one ends if
 // nothing else does.
@@ -66,9 +71,11 @@ spec fn is_block(lines: [Str], from: Int, to: Int) -> Bool {
     and (every at in from..to { has_mark(lines[at]) })
     and (from == 0 or not has_mark(lines[from - 1]))
     and (to == lines.size or not has_mark(lines[to]))
-    and (from == 0 or lines[from - 1].is_blank() or every at in 0..from {
-      if is_credit(lines[at]) { has_mark(lines[at + 1]) }
-    })
+    and (from == 0
+      or (lines[from - 1].is_blank() and not lines[to..].any(is_expander))
+      or every at in 0..from {
+        if is_credit(lines[at]) { has_mark(lines[at + 1]) }
+      })
 }
 
 spec fn has_mark(line: [u8]) -> Bool { line.trim_start().starts_with(">") }
@@ -346,17 +353,23 @@ fn read_quotation(lines: [Str], earlier: [Reading]) -> (Passage, Int)? {
   (:quoted(credit, rest[..size].join("\n")), start + size)
 }
 
-// It's the next paragraph, unless an earlier post shows that the answer begins sooner.
+// It runs to the expander. Without one it's the next paragraph, unless an earlier post shows that
+// the answer begins sooner.
 fn size_of_unmarked(credit: Str, lines: [Str], earlier: [Reading]) -> Int {
-  claim 0 <= result <= lines.size and every at in 0..result { not lines[at].is_blank() }
-
-  size = lines.find_where(line => line.is_blank() or line.starts_with(expander)) else lines.size
-  is_at_expander = lines.get(size) is some(next) and next.starts_with(expander)
+  claim 0 <= result <= lines.size
+  claim lines[result..].any(is_expander) or every at in 0..result { not lines[at].is_blank() }
 
   // After a second credit, the expander ends the second quotation.
-  if is_at_expander and not lines[..size].any(is_credit) { return size }
+  if lines.find_where(line => is_expander(line) or is_credit(line)) is some(end)
+      and is_expander(lines[end]) {
+    return (lines[..end].find_last_where(line => not line.is_blank()) else -1) + 1
+  }
+
+  size = lines.find_where(line => line.is_blank() or is_expander(line)) else lines.size
   count_copied_lines(credit, lines[..size], earlier) else size
 }
+
+fn is_expander(line: Str) -> Bool { line.starts_with(expander) }
 
 proof fn marked_is_not_blank(line: Str) {
   claim if has_mark(line) { not line.is_blank() }
@@ -379,7 +392,11 @@ fn block_text(lines: [Str]) -> Text {
 fn is_marked(line: Str) -> Bool { line.trim_start().starts_with(">") }
 
 fn is_credit(line: Str) -> Bool {
+  (start, after_arrow) = line.cut_text(credit_arrow)
+  has_link = after_arrow is some(time) and (time.is_blank() or read_stamp(time) is not none)
+  credit = if has_link { unicode.trim(start) } else { line }
   not is_marked(line)
-    and line.size <= 80
-    and [" wrote:", " said:", " writes:"].any(verb => line.trim_end().ends_with(verb))
+    and credit.size <= 80
+    and ([" wrote:", " said:", " writes:"].any(verb => credit.trim_end().ends_with(verb))
+      or credit.trim().starts_with(credit_opener))
 }

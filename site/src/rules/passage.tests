@@ -94,3 +94,39 @@ test "a tag that's never closed, or has no end, doesn't hide a later one" {
   expect passages_of("{stray}\n[quote=Al][quote]a[/quote]b[/quote]c", [])
     == [:own(stray), :quoted("Al", "[quote]a[/quote]b"), :own("c")]
 }
+
+test "a forum's credit works as “Hank said:” does" {
+  credit = each(
+    "Hank said: ↑",
+    "Hank wrote: ↑",
+    "Hank wrote:\u{a0}↑Wed Jan 06, 2027 9:00 am",
+    "Hank wrote: ↑ 2 hours ago",
+    "Originally Posted by Hank",
+  )
+  words = each(
+    "Two feet of snow.\nNo way.",
+    "Two feet of snow.\n\nNo way.",
+    "> Two feet of snow.\nNo way.",
+  )
+  expect passages_of("{credit}\n{words}", thread_of(earlier_posts).readings)
+    == [:quoted(credit, "Two feet of snow."), :own("No way.")]
+}
+
+test "a line that only resembles one is its author's own" {
+  body = "{each("Hank said: ↑ is the way", "Look ↑", "Originally Posted by ", "Hank said: 9:00")}\nNo way."
+  expect passages_of(body, []) == [:own(body)]
+}
+
+test "“Click to expand” ends a quotation after blank lines, unless another credit comes first" {
+  credit = each("Hank said:", "Hank said: ↑", "Originally Posted by Hank")
+  ending = "Click to expand...\nNo way."
+  expect passages_of("{credit}\nTwo feet\n\n> Icy?\n\nHang iron.\n\n{ending}", [])
+    == [:quoted(credit, "Two feet\n\n> Icy?\n\nHang iron."), :own(ending)]
+  expect passages_of("{credit}\nTwo feet\n\nReally?\nTuck said: ↑\nAgreed.\n\nGo.\n{ending}", [])
+    == [
+      :quoted(credit, "Two feet"),
+      :own("Really?"),
+      :quoted("Tuck said: ↑", "Agreed.\n\nGo."),
+      :own(ending),
+    ]
+}

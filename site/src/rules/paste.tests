@@ -421,3 +421,8 @@ test "a line that only looks like a heading doesn't end a quotation of one" {
   body = "[quote]\nRita - 6:12\nShut, 6:15\n[/quote]\nStill?"
   expect summary("Rita - 6:12\nShut.\nHank - 6:20\n{body}") == ["#1 Rita: Shut.", "#2 Hank: {body}"]
 }
+
+test "a credit isn't a heading, even if the words that it quotes are a time" {
+  body = "Originally Posted by Rita\n6:15\nThat early?"
+  expect summary("Rita\n6:12\nShut at:\n6:15\nHank\n6:20\n{body}")[1] == "#2 Hank: {body}"
+}

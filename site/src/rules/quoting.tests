@@ -99,6 +99,8 @@ test "a quotation is exact just when one post has its words in a row, however it
     ("Well.\n\nSomebody wrote:\n  >", "\n\n"),
     ("[QUOTE=Somebody]", "[/QUOTE]"),
     ("Somebody said:\n", "\n\n"),
+    ("Somebody wrote: ↑Jan 6, 2027 9:00 am\n", "\n\n"),
+    ("Originally Posted by Somebody\n", "\n\nClick to expand...\n"),
     ("You say “", "”. "),
     (`You say "`, `". `),
   )

@@ -1,7 +1,7 @@
 // What a post says and what it quotes, in the form in which posts are compared.
 import ./heading { cut_heading }
 import ./name { Name, name_of }
-import ./passage { Passage, cut_at_quotation_marks, own_words, passages_inside, passages_of }
+import ./passage { Passage, credit_arrow, cut_at_quotation_marks, own_words, passages_inside, passages_of }
 import ./post { Post }
 import ./words { excerpt, has_word, keywords_of, phrase_of, without_formatting, words_of }
 
@@ -188,10 +188,11 @@ pub fn Reading.wrote(self, quotation: Quotation) -> Bool {
   @has(quotation) and quotation.is_in(@unquoted)
 }
 
-// Whether a credit such as "Hank wrote:" has the author's whole name.
+// Whether a credit such as "Hank wrote:" has the author's whole name. The "Jan" of a time after its
+// arrow is nobody's name.
 pub fn Reading.is_credited_by(self, credit: Str) -> Bool {
   not credit.is_blank()
-    and phrase_of(credit, ignores_apostrophes: false)
+    and phrase_of(credit.cut_text(credit_arrow).0, ignores_apostrophes: false)
       .contains(phrase_of(@post.author, ignores_apostrophes: false))
 }
 

@@ -242,3 +242,9 @@ test "a quoted heading credits its author, unless it's among the words of a post
   expect last_guess([ice, also, "Cy: [quote]Ann - 0:00\ntake it slow[/quote]"]) == "shared 0"
   expect last_guess([ice, "Bob: Ann: take it slow", "Cy: > Ann: take it slow"]) == "exact 1"
 }
+
+test "a forum's credit says whose words they are, and its time names nobody" {
+  credit = each("Ann said: ↑", "Ann wrote: ↑Wed Jan 06, 2027 9:00 am", "Originally Posted by Ann")
+  also = "Jan: Take it slow, everyone."
+  expect last_guess([ice, also, "Cy: {credit}\ntake it slow\nWill do."]) == "shared 0"
+}
