@@ -44,10 +44,10 @@ test "a post's place is in the order of time, however the paste has its pages" {
 }
 
 test "words before the first heading can be edited, and can be the repeat that an edit follows" {
-  first = "Title\nPage 1 of 1\nA - 9:00\na"
-  expect words_after(first, "Title\nPage 1 of 2\nA - 9:00\na") == "Page 1 of 2|a"
-  expect words_after(first, "Title\nPage 1 of 1\nA - 9:00\nx") == "Page 1 of 1|x"
-  expect words_after(first, "Title\nPage 2 of 2\nB - 9:10\nb") == "Page 1 of 1|a|Page 2 of 2|b"
+  first = "Title\nPart 1 of 1\nA - 9:00\na"
+  expect words_after(first, "Title\nPart 1 of 2\nA - 9:00\na") == "Part 1 of 2|a"
+  expect words_after(first, "Title\nPart 1 of 1\nA - 9:00\nx") == "Part 1 of 1|x"
+  expect words_after(first, "Title\nPart 2 of 2\nB - 9:10\nb") == "Part 1 of 1|a|Part 2 of 2|b"
 }
 
 test "of posts that are alike and could be of one time, a repeat is of the closest" {

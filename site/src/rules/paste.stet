@@ -1,7 +1,8 @@
 // Cuts pasted text into posts, and puts them in order of time. A post's words are copied as they
 // are, apart from the blank lines around them.
 import unicode
-import ./heading { Heading, are_apart, find_headings }
+import ./clutter { Line, kept, set_aside, sift }
+import ./heading { Heading, are_apart }
 import ./numbering { numbers_rise, renumber }
 import ./overlap { Overlap, is_sound, overlap_of }
 import ./post { Numbering, Post, unsigned_post }
@@ -12,6 +13,7 @@ import ./timeline { is_newest_first, moments_of, redated }
 // `repeats` counts the posts that were left out because the thread has them already.
 pub data Paste {
   title: Text = "",
+  set_aside: List<Text> = [],
   known: List<Post> = [],
   posts: List<Post> = [],
   edits: List<Edit> = [],
@@ -32,8 +34,15 @@ data Section { heading: Heading, body: Text }
 const longest_title = 140
 
 // `known` has the posts of the thread that this text continues, if there is one. `are_all_new` is
-// the moderator's word that the text has none of them.
-pub fn read_paste(text: Str, now: Moment, known: [Post] = [], are_all_new: Bool = false) -> Paste {
+// the moderator's word that the text has none of them, and `is_plain` that nothing is to be set
+// aside.
+pub fn read_paste(
+  text: Str,
+  now: Moment,
+  known: [Post] = [],
+  are_all_new: Bool = false,
+  is_plain: Bool = false,
+) -> Paste {
   // Only a save that was edited by hand has numbers large enough to overflow.
   claim never panics except [renumber]
   claim terminates
@@ -45,25 +54,29 @@ pub fn read_paste(text: Str, now: Moment, known: [Post] = [], are_all_new: Bool 
   }
 
   claim if are_all_new { result.repeats == 0 and result.edits.is_empty() }
-  claim if text.lines() returns lines
-      and find_headings(lines) returns headings
-      and headings is [first, ..]
-      and cut_sections(lines, headings) returns sections
+  claim if is_plain { result.set_aside.is_empty() }
+  claim if text.lines() returns texts
+      and sift(texts, is_plain) returns sifted
+      and sifted.headings is [first, ..]
+      and cut_sections(sifted.lines, sifted.headings) returns sections
       and oldest_first(sections, now) returns all
-      and split_title(lines[..first.line]) returns (title, unsigned)
+      and kept(sifted.lines[..first.line]) returns opening
+      and split_title(opening) returns (title, unsigned)
+      and set_aside(sifted.lines) returns aside
       and context_of(all, known) returns context
       and redated(known, context) returns thread
       and posts_of(all, now, context, none) returns pasted
       and overlap_of(pasted, unsigned, if are_all_new { [] } else { thread }) returns overlap {
-    result.title == title and accounts_for(result, all, unsigned, overlap)
+    result.title == title
+      and result.set_aside == aside
+      and accounts_for(result, all, unsigned, overlap)
   }
 
-  lines = text.lines()
-  headings = find_headings(lines)
-  first = headings.first() else return Paste { known }
-  (title, unsigned) = split_title(lines[..first.line])
+  sifted = sift(text.lines(), is_plain)
+  first = sifted.headings.first() else return Paste { known }
+  (title, unsigned) = split_title(kept(sifted.lines[..first.line]))
 
-  all = oldest_first(cut_sections(lines, headings), now)
+  all = oldest_first(cut_sections(sifted.lines, sifted.headings), now)
   context = context_of(all, known)
   thread = redated(known, context)
   pasted = posts_of(all, now, context, none)
@@ -82,7 +95,8 @@ pub fn read_paste(text: Str, now: Moment, known: [Post] = [], are_all_new: Bool 
   renumber(edit posts, known)
   prove every sample: Post { copies_in(posts, sample) == copies_in(unnumbered, sample) }
   found = all.size + (if unsigned.is_empty() { 0 } else { 1 })
-  Paste { title, known: revised, posts, edits, repeats: found - posts.size - edits.size }
+  repeats = found - posts.size - edits.size
+  Paste { title, set_aside: set_aside(sifted.lines), known: revised, posts, edits, repeats }
 }
 
 // No post of the thread is lost. All that changes in one is how its date is read, and its words, as
@@ -176,24 +190,31 @@ fn split_title(lines: [Str]) -> (Text, Text) {
   (unicode.trim(lines[start]), body_of(lines[start + 1..]))
 }
 
-fn cut_sections(lines: [Str], headings: [Heading]) -> List<Section> {
+fn cut_sections(lines: [Line], headings: [Heading]) -> List<Section> {
   proved require are_apart(headings, lines.size)
   claim result.size == headings.size
   claim every at in 0..headings.size {
     result[at].heading == headings[at]
-      and is_body_of(result[at].body, [headings[at].first_words] + lines_under(lines, headings, at))
+      and is_body_of(
+        result[at].body,
+        [headings[at].first_words] + words_among(lines_under(lines, headings, at)),
+      )
   }
 
   List.filled_by(headings.size, at => {
     heading = headings[at]
     end = headings.get(at + 1)?.line else lines.size
     var own_lines: List<Str> = [heading.first_words]
-    own_lines.extend(lines[heading.end()..end])
+    own_lines.append(kept(lines[heading.end()..end]))
     Section { heading, body: body_of(own_lines) }
   })
 }
 
-spec fn lines_under(lines: [Str], headings: [Heading], at: Int) -> [Str] {
+spec fn words_among(lines: [Line]) -> [Str] {
+  lines.filter(line => not line.is_aside).map(line => line.text)
+}
+
+spec fn lines_under(lines: [Line], headings: [Heading], at: Int) -> [Line] {
   require are_apart(headings, lines.size), 0 <= at < headings.size
 
   lines[headings[at].end()..if at + 1 < headings.size { headings[at + 1].line } else { lines.size }]
@@ -201,7 +222,7 @@ spec fn lines_under(lines: [Str], headings: [Heading], at: Int) -> [Str] {
 
 // What comes before the first heading, and then each heading and the lines under it, add up to the
 // text. So no line is lost or repeated.
-pub proof fn cuts_add_up(lines: [Str], headings: [Heading]) {
+pub proof fn cuts_add_up(lines: [Line], headings: [Heading]) {
   require are_apart(headings, lines.size), headings.size > 0
   claim lines
     == lines[..headings[0].line] + range_list(0, headings.size).flat_map(
@@ -211,7 +232,7 @@ pub proof fn cuts_add_up(lines: [Str], headings: [Heading]) {
   first_cuts_add_up(lines, headings, headings.size)
 }
 
-proof fn first_cuts_add_up(lines: [Str], headings: [Heading], count: Size) {
+proof fn first_cuts_add_up(lines: [Line], headings: [Heading], count: Size) {
   require are_apart(headings, lines.size), count <= headings.size, headings.size > 0
   claim lines[..headings[0].line] + range_list(0, count).flat_map(
     at => lines[headings[at].line..headings[at].end()] + lines_under(lines, headings, at)

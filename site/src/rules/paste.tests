@@ -207,10 +207,10 @@ test "pasting a thread again as it grows gives the posts that one paste would" (
 }
 
 // Each layout of heading may turn up in any paste, so many of these lines only look like headings.
-type Line = ruled | stacked | chat | loose | bare | undated | words | quoted | blank | spaces
+type Drawn = ruled | stacked | chat | loose | bare | undated | words | quoted | blank | spaces
 
 // Every word that ends in "x" is used just once.
-fn Line.written(self, at: Int) -> Text {
+fn Drawn.written(self, at: Int) -> Text {
   match self {
     :ruled => "Al{at}x — Jan 8, 2027 6:12"
     :stacked => "Al{at}x\n6:12"
@@ -230,7 +230,7 @@ fn marked_words(text: Str) -> List<Text> {
 }
 
 test "wherever a paste is cut, each of its words is in the title, a name or a post, once" (
-  lines: List<Line>,
+  lines: List<Drawn>,
   is_from_windows: Bool,
 ) {
   text = List.filled_by(lines.size, at => lines[at].written(at)).join("\n")

@@ -63,6 +63,8 @@ dt, dd { margin: 0; }
 dt, dd.was { color: var(--muted-foreground); font-weight: normal; }
 dd { overflow-wrap: anywhere; white-space: pre-wrap; }
 
+pre { margin: 0.4rem 0 0; overflow-wrap: anywhere; white-space: pre-wrap; }
+
 li code { display: block; padding: 0.4rem 0.6rem; white-space: pre-wrap; }
 
 @media (max-width: 56rem) {

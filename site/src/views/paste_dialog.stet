@@ -71,10 +71,17 @@ pub view PasteDialog() {
 
 view PasteForm(now: Moment) {
   var are_all_new = false
+  var is_plain = false
   live known = if @purpose is :extend { desk.board.thread.posts() } else { [] }
-  live found = read_paste(@text, now, known: @known)
+  live sifted = read_paste(@text, now, known: @known)
+  live found = if @is_plain {
+    read_paste(@text, now, known: @known, is_plain: true)
+  } else {
+    @sifted
+  }
+
   live paste = if @are_all_new {
-    read_paste(@text, now, known: @known, are_all_new: true)
+    read_paste(@text, now, known: @known, are_all_new: true, is_plain: @is_plain)
   } else {
     @found
   }
@@ -86,6 +93,7 @@ view PasteForm(now: Moment) {
     restart on @text
 
     @are_all_new = false
+    @is_plain = false
   }
 
   fn submit() {
@@ -129,6 +137,15 @@ view PasteForm(now: Moment) {
           <label>
             <input type="checkbox" checked={edit @are_all_new}/>"These are all new posts"
           </label>
+        }
+        if not @sifted.set_aside.is_empty() {
+          <label><input type="checkbox" checked={edit @is_plain}/>"Read it as plain text"</label>
+        }
+        if not @paste.set_aside.is_empty() {
+          <details>
+            <summary>"{@paste.set_aside.size.with_noun("line", "lines")} set aside"</summary>
+            <pre>{@paste.set_aside.join("\n")}</pre>
+          </details>
         }
         if @paste.posts.is_empty() and @paste.edits.is_empty() {
           <Layouts/>

@@ -165,6 +165,7 @@ test "an edit is accepted by itself, is previewed whole, and changes the guesses
 }
 
 const all_new = "These are all new posts"
+const plain = "Read it as plain text"
 
 test "a new “Yes.” that looks like a repeat is kept if the posts are said to be new" {
   tab = open_tab("/")
@@ -220,9 +221,13 @@ test "the forum's numbers are kept when a page's own line is an unsigned post" {
     .replace("Ann -", "#41 Ann -")
     .replace("Bob -", "#42 Bob -")
     .replace("Cy -", "#43 Cy -")
-  paste_thread(tab, "Kettle Pass\nPage 3 of 3\n\n{numbered}")
+  tab.click("Paste a thread")
+  tab.paste("Posts", "Kettle Pass\nPage 3 of 3\n\n{numbered}")
+  tab.click(plain)
+  tab.click("Untangle it")
   expect tab.texts(css(".post h3")) == ["#A Unknown", "#41 Ann", "#42 Bob", "#43 Cy"]
   begin_adding(tab, "Kettle Pass\nPage 4 of 4\n\n#44 Dee - Jan 6, 2027 9:30 am\nSo it says.")
+  tab.click(plain)
   expect tab.texts(css(".preview strong")) == ["#B Unknown", "#44 Dee"]
   tab.click("Add the posts")
   tab.reload()
@@ -244,4 +249,20 @@ test "a thread that puts days first takes a post of the 13th" {
   tab.click("Add the posts")
   tab.reload()
   expect tab.texts(css(".post h3")) == ["#1 Ann", "#2 Bob", "#3 Cy"]
+}
+
+test "lines that are set aside are counted and shown, unless that text is read as plain" {
+  tab = open_tab("/")
+  tab.click("Paste a thread")
+  tab.paste("Posts", "Kettle Pass\nPage 3 of 3\n\n{kettle_pass}")
+  expect tab.texts(css(".preview strong")) == ["#1 Ann", "#2 Bob", "#3 Cy"]
+  tab.click(css("summary", text: "1 line set aside"))
+  expect tab.is_visible("Page 3 of 3") and not tab.is_checked(plain)
+  tab.click(plain)
+  expect tab.texts(css(".preview strong")) == ["#1 Unknown", "#2 Ann", "#3 Bob", "#4 Cy"]
+  expect tab.count(css("summary")) == 0
+  tab.type("Posts", "Page 2 of 3\n{kettle_pass}")
+  expect not tab.is_checked(plain) and tab.is_visible("1 line set aside")
+  tab.type("Posts", kettle_pass)
+  expect not tab.is_visible(plain) and tab.count(css("summary")) == 0
 }
