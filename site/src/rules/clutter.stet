@@ -4,7 +4,10 @@ import ./heading { Heading, are_apart, find_headings }
 
 pub data Line { text: Str, is_aside: Bool }
 
-pub data Sifted { lines: List<Line>, headings: List<Heading> }
+// The layouts of a page that's copied straight from a forum.
+pub type Style = top
+
+pub data Sifted { style: Style?, headings: List<Heading>, lines: List<Line> }
 
 // `is_plain` is the moderator's word that none of the lines are the forum's own.
 pub fn sift(texts: [Str], is_plain: Bool) -> Sifted {
@@ -15,14 +18,91 @@ pub fn sift(texts: [Str], is_plain: Bool) -> Sifted {
     every line in result.lines { not line.is_aside }
   }
 
-  headings = find_headings(texts)
-  start: Size = if not is_plain and headings.first() is some(first) { first.line } else { 0 }
-  lines = List.filled_by(texts.size, at => Line {
-    text: texts[at],
-    is_aside: at < start and is_page_number(texts[at]),
+  usual = find_headings(texts)
+  (style, headings) = if is_plain { (none, usual) } else { choose_style(texts, usual) }
+  is_aside = if is_plain {
+    List.filled(texts.size, false)
+  } else {
+    find_clutter(texts, style, headings)
+  }
+
+  lines = List.filled_by(texts.size, at => Line { text: texts[at], is_aside: is_aside[at] })
+  Sifted { style, headings, lines }
+}
+
+// `usual` has the headings that the text has if it's in neither style.
+fn choose_style(texts: [Str], usual: [Heading]) -> (Style?, List<Heading>) {
+  proved require are_apart(usual, texts.size)
+  claim are_apart(result.1, texts.size)
+
+  if top_headings(texts, usual) is some(headings) { return (:top, headings) }
+  (none, usual)
+}
+
+// It's none unless most of the posts begin "Post by" and have a "Top".
+fn top_headings(texts: [Str], usual: [Heading]) -> List<Heading>? {
+  proved require are_apart(usual, texts.size)
+  claim if result is some(headings) { are_apart(headings, texts.size) }
+
+  if not texts.any(is_top) { return none }
+
+  // Lines such as "Posts: 312" may have outnumbered the headings.
+  var headings: List<Heading> = if usual.any(it => it.layout is :undated) {
+    find_headings(texts, needs_times: true)
+  } else {
+    usual
+  }
+
+  // Until its first "Top", a post's words are its own, even if they look like "Closed - 6:15".
+  posted = headings.filter(it => is_post_by(texts[it.line]))
+  spans = List.filled_by(posted.size, at => {
+    (posted[at].line, posted[at].end() + (under(texts, posted, at).find_where(is_top) else 0))
   })
 
-  Sifted { lines, headings }
+  headings.retain(it => not spans.any(((from, to)) => from < it.line < to))
+  are_in_style = List.filled_by(
+    headings.size,
+    at => is_post_by(texts[headings[at].line]) and under(texts, headings, at).any(is_top),
+  )
+  if are_in_style.count(it => it) * 2 > headings.size { headings } else { none }
+}
+
+// For each line, whether it's set aside.
+fn find_clutter(texts: [Str], style: Style?, headings: [Heading]) -> List<Bool> {
+  proved require are_apart(headings, texts.size)
+  claim result.size == texts.size
+
+  first = headings.first() else return List.filled(texts.size, false)
+  var is_aside = List.filled_by(texts.size, at => at < first.line and is_page_number(texts[at]))
+  forum = style else return is_aside
+
+  // A page that was copied from its first profile on has no title.
+  title = texts[..first.line].find_where(it => not it.is_blank() and not is_page_number(it))
+  is_aside[..first.line].fill(true)
+  if title is some(at) and unicode.trim(texts[at]) != first.author { is_aside[at] = false }
+
+  for at, heading in headings {
+    own = under(texts, headings, at)
+    is_aside[heading.end() + forum.end_of_words(own)..heading.end() + own.size].fill(true)
+  }
+
+  is_aside
+}
+
+// Where the forum's own lines begin, among those under a heading.
+fn Style.end_of_words(self, texts: [Str]) -> Size {
+  claim result <= texts.size
+
+  match self {
+    :top => texts.find_last_where(is_top) else texts.size
+  }
+}
+
+fn under(texts: [Str], headings: [Heading], at: Size) -> [Str] {
+  require at < headings.size
+  proved require are_apart(headings, texts.size)
+
+  texts[headings[at].end()..headings.get(at + 1)?.line else texts.size]
 }
 
 pub fn kept(lines: [Line]) -> List<Str> {
@@ -39,3 +119,6 @@ fn is_page_number(line: Str) -> Bool {
   [page, number, of, count] = words else return false
   page == "page" and of == "of" and [number, count].all(it => it.parse_digits(10) is not none)
 }
+
+fn is_top(line: Str) -> Bool { unicode.trim(line) == "Top" }
+fn is_post_by(line: Str) -> Bool { unicode.words(line).join(" ").starts_with("Post by ") }

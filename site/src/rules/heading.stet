@@ -36,7 +36,7 @@ table NameRule | most_words: Int | barred_marks: Str {
 
 // A line inside a post can look like a heading, as "Closed - 6:15" does. So only those count that
 // are laid out as most of the others are.
-pub fn find_headings(lines: [Str]) -> List<Heading> {
+pub fn find_headings(lines: [Str], needs_times: Bool = false) -> List<Heading> {
   claim are_apart(result, lines.size)
 
   var found = List<Heading>()
@@ -55,7 +55,8 @@ pub fn find_headings(lines: [Str]) -> List<Heading> {
     List.filled_by(lines.size, line => read_undated(lines[line], line)).filter_map(it => it)
   prove are_apart(undated, lines.size)
   drop_quoted(edit undated, lines)
-  if undated.size >= 2
+  if not needs_times
+      and undated.size >= 2
       and found.all(it => it.layout is :loose | :bare)
       and found.size * 2 < undated.size {
     found = undated

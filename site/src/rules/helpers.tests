@@ -113,3 +113,28 @@ pub fn moments_before(now: Moment, gaps: [Gap]) -> List<Moment> {
 
   moments
 }
+
+pub const top_page = """
+  Kettle Pass
+  Ann
+  Posts: 312
+  Post by Ann » Wed Jan 06, 2027 9:00 am
+
+  Is Kettle Pass open to doubles today?
+  Top
+  Bob
+  Joined: Tue Mar 03, 2015 8:10 am
+  Re: Kettle Pass
+  Post by Bob » Wed Jan 06, 2027 9:10 am
+
+  Chains are required from mile 12.
+  Top
+  Cy
+  Re: Kettle Pass
+  Post by Cy » Wed Jan 06, 2027 9:20 am
+
+  Ann wrote: ↑Wed Jan 06, 2027 9:00 am
+  Is Kettle Pass open to doubles today?
+  No, singles only.
+  Top
+  """

@@ -61,7 +61,7 @@ pub fn read_paste(
       and cut_sections(sifted.lines, sifted.headings) returns sections
       and oldest_first(sections, now) returns all
       and kept(sifted.lines[..first.line]) returns opening
-      and split_title(opening) returns (title, unsigned)
+      and split_title(opening, sifted.style is not none) returns (title, unsigned)
       and set_aside(sifted.lines) returns aside
       and context_of(all, known) returns context
       and redated(known, context) returns thread
@@ -74,7 +74,7 @@ pub fn read_paste(
 
   sifted = sift(text.lines(), is_plain)
   first = sifted.headings.first() else return Paste { known }
-  (title, unsigned) = split_title(kept(sifted.lines[..first.line]))
+  (title, unsigned) = split_title(kept(sifted.lines[..first.line]), sifted.style is not none)
 
   all = oldest_first(cut_sections(sifted.lines, sifted.headings), now)
   context = context_of(all, known)
@@ -178,7 +178,8 @@ pub fn Paste.problem(self) -> Problem? {
 }
 
 // What comes before the first heading is a title, and perhaps a post whose heading wasn't copied.
-fn split_title(lines: [Str]) -> (Text, Text) {
+// On a forum's page it's only the title, however long.
+fn split_title(lines: [Str], is_from_forum: Bool) -> (Text, Text) {
   claim (result.0.is_empty() and is_body_of(result.1, lines)) or any start in 0..lines.size {
     are_blank(lines[..start])
       and result.0 == unicode.trim(lines[start])
@@ -186,7 +187,7 @@ fn split_title(lines: [Str]) -> (Text, Text) {
   }
 
   start = lines.find_where(line => not line.is_blank()) else return ("", "")
-  if lines[start].char_count() > longest_title { return ("", body_of(lines)) }
+  if not is_from_forum and lines[start].char_count() > longest_title { return ("", body_of(lines)) }
   (unicode.trim(lines[start]), body_of(lines[start + 1..]))
 }
 

@@ -2,6 +2,7 @@ import test_tabs { BrowserTab, becomes_true, css, open_tab, role }
 import ../helpers {
   card, kettle_pass, link, main_title, open_topic, paste_thread, select, shape, topics, with_dee,
 }
+import ../rules/helpers as pages { top_page }
 
 with test_tabs
 
@@ -265,4 +266,28 @@ test "lines that are set aside are counted and shown, unless that text is read a
   expect not tab.is_checked(plain) and tab.is_visible("1 line set aside")
   tab.type("Posts", kettle_pass)
   expect not tab.is_visible(plain) and tab.count(css("summary")) == 0
+}
+
+test "a Top page is cut at its headings, or else as plain text" {
+  tab = open_tab("/")
+  tab.click("Paste a thread")
+  tab.paste("Posts", top_page)
+  expect tab.texts(css("summary, .preview strong"))
+    == ["10 lines set aside", "#1 Ann", "#2 Bob", "#3 Cy"]
+  tab.click(plain)
+  expect tab.texts(css("summary, .preview strong")) == ["#1 Unknown", "#2 Ann", "#3 Bob", "#4 Cy"]
+  tab.click(plain)
+  tab.click("Untangle it")
+  expect tab.texts(card(2, ".words")) == ["Chains are required from mile 12."]
+  expect link(tab, 3) == "to #1 · quotes it"
+}
+
+test "“Top” and “Like Reply” stay in the posts of any other layout" {
+  tab = open_tab("/")
+  tab.click("Paste a thread")
+  tab.paste("Posts", kettle_pass.replace("today?", "today?\nTop").replace("12.", "12.\nLike Reply"))
+  expect not tab.is_visible(plain) and tab.count(css("summary")) == 0
+  tab.click("Untangle it")
+  expect words_shown(tab)[..2]
+    == ["Is Kettle Pass open to doubles today? Top", "Chains are required from mile 12. Like Reply"]
 }
