@@ -1,13 +1,18 @@
 // Tells a forum's own lines from the posts. They're set aside, and the preview shows them.
 import unicode
-import ./heading { Heading, are_apart, find_headings }
+import ./heading {
+  Heading, are_apart, find_headings, find_numbered_times, read_name, read_numbered_time,
+}
 
 pub data Line { text: Str, is_aside: Bool }
 
 // The layouts of a page that's copied straight from a forum.
-pub type Style = top
+pub type Style = profiles | top
 
 pub data Sifted { style: Style?, headings: List<Heading>, lines: List<Line> }
+
+const buttons = ["Like", "Reply", "Quote", "Report", "Share"]
+const button_separators = ["·", "•", "|"]
 
 // `is_plain` is the moderator's word that none of the lines are the forum's own.
 pub fn sift(texts: [Str], is_plain: Bool) -> Sifted {
@@ -35,8 +40,51 @@ fn choose_style(texts: [Str], usual: [Heading]) -> (Style?, List<Heading>) {
   proved require are_apart(usual, texts.size)
   claim are_apart(result.1, texts.size)
 
+  if profile_headings(texts, usual) is some(headings) { return (:profiles, headings) }
   if top_headings(texts, usual) is some(headings) { return (:top, headings) }
   (none, usual)
+}
+
+// It's none unless most of the posts begin with a time and a number.
+fn profile_headings(texts: [Str], usual: [Heading]) -> List<Heading>? {
+  proved require are_apart(usual, texts.size)
+  claim if result is some(headings) { are_apart(headings, texts.size) }
+
+  times = find_numbered_times(texts)
+  headings = List.filled_by(times.size, at => {
+    with_profile(times[at], texts, if at > 0 { times[at - 1].end() } else { 0 })
+  })
+
+  first = try headings.first()
+
+  // Once a profile has a name, "Note: …" or "Closed - 6:15" in a post isn't counted as another
+  // post. Nor is a profile that's quoted.
+  has_name = headings.any(it => it.profile_size > 0)
+  others = usual.count(other => {
+    is_likely = other.layout is not :undated
+      and (other.line < first.line or other.follows_gap(texts) or other.stamp.has_day_and_clock())
+    (is_likely or not has_name)
+      and not headings.any(it => other.line < it.end() and it.line < other.end())
+      and read_numbered_time(texts, other.end() - 1) is none
+  })
+
+  if headings.size > others { headings } else { none }
+}
+
+// `from` is the line after the last heading, or 0 if there's none.
+fn with_profile(heading: Heading, texts: [Str], from: Size) -> Heading {
+  proved require heading.layout is :profile and heading.profile_size == 0
+  proved require from <= heading.line < texts.size
+  claim from <= result.line and result.end() == heading.end()
+
+  gap = texts[from..heading.line].find_last_where(
+    it => it.is_blank() or (from == 0 and is_page_number(it))
+  )
+  if gap is none and from > 0 { return heading }
+  line = from + (gap else -1) + 1
+  if line == heading.line { return heading }
+  author = read_name(texts[line]) else return heading
+  Heading { ..heading, line, author, profile_size: heading.line - line }
 }
 
 // It's none unless most of the posts begin "Post by" and have a "Top".
@@ -76,12 +124,16 @@ fn find_clutter(texts: [Str], style: Style?, headings: [Heading]) -> List<Bool> 
   var is_aside = List.filled_by(texts.size, at => at < first.line and is_page_number(texts[at]))
   forum = style else return is_aside
 
-  // A page that was copied from its first profile on has no title.
+  // A Top page that was copied from its first profile on has no title.
   title = texts[..first.line].find_where(it => not it.is_blank() and not is_page_number(it))
   is_aside[..first.line].fill(true)
-  if title is some(at) and unicode.trim(texts[at]) != first.author { is_aside[at] = false }
+  if title is some(at) and (forum is not :top or read_name(texts[at]) != first.author) {
+    is_aside[at] = false
+  }
 
   for at, heading in headings {
+    if heading.profile_size > 1 { is_aside[heading.line + 1..heading.end() - 2].fill(true) }
+
     own = under(texts, headings, at)
     is_aside[heading.end() + forum.end_of_words(own)..heading.end() + own.size].fill(true)
   }
@@ -94,6 +146,10 @@ fn Style.end_of_words(self, texts: [Str]) -> Size {
   claim result <= texts.size
 
   match self {
+    :profiles => {
+      first = texts.find_where(it => not it.is_blank()) else return texts.size
+      (texts.find_last_where(it => not it.is_blank() and not is_closing(it)) else first) + 1
+    }
     :top => texts.find_last_where(is_top) else texts.size
   }
 }
@@ -118,6 +174,14 @@ fn is_page_number(line: Str) -> Bool {
   words = unicode.words(line.lower_ascii().replace(",", "")).map(word => Text(word))
   [page, number, of, count] = words else return false
   page == "page" and of == "of" and [number, count].all(it => it.parse_digits(10) is not none)
+}
+
+fn is_closing(line: Str) -> Bool {
+  words = unicode.words(line)
+  unicode.trim(line).starts_with("Reactions:")
+    or (words.first() is some(first)
+      and buttons.has(first)
+      and words.all(word => buttons.has(word) or button_separators.has(word)))
 }
 
 fn is_top(line: Str) -> Bool { unicode.trim(line) == "Top" }

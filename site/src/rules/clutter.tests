@@ -1,4 +1,4 @@
-import ./helpers { top_page }
+import ./helpers { page_1, top_page }
 import ./paste { read_paste }
 
 const now = Moment.from_ms(1_800_000_000_000)
@@ -63,4 +63,54 @@ test "Top applies only if most of the posts are in it, and the others are still 
   expect parts("{al}\n{bo}\n{other}")
     == ("", ["#1 Al: Yes.", "#2 Bo: No.", "#3 Cy: Icy."], ["Top", "Top"])
   expect parts("{al}\n{other}") == ("", ["#1 Al: Yes.\nTop", "#2 Cy: Icy."], [])
+}
+
+test "a profile gives the author, and the rest of it is set aside with the buttons" {
+  (title, posts, aside) = parts(page_1)
+  expect title == "Kettle Pass"
+    and posts == [
+      "#1 Ann: Is Kettle Pass open to doubles today?",
+      "#2 Bob: {chains}\n\nThe plows quit at dusk.",
+    ]
+  expect aside.join("|")
+    == "Page 1 of 2|Light Load Member|Messages: 312|Like Reply|Road Train Member|Joined: Mar 3, 2015|Reactions: Ann|Like Reply"
+  expect read_paste(page_1, now, is_plain: true).posts.map(post => post.author)
+    == ["Unknown", "Messages", "Joined", "Reactions"]
+}
+
+test "the first profile may begin the paste, or follow the page's number" {
+  post = "Al\nJoined\nMar 3, 2015\nToday at 9:00 (edited)\n#1,204\nYes."
+  expect parts(post) == ("", ["#1204 Al: Yes."], ["Joined", "Mar 3, 2015"])
+  expect parts("Title\nLog in\nPage 2 of 2\n{post}")
+    == ("Title", ["#1204 Al: Yes."], ["Log in", "Page 2 of 2", "Joined", "Mar 3, 2015"])
+}
+
+test "with no blank line above a profile, or no name, its lines stay in the post before" {
+  between = each("\nBo\nMember", "\n\nGot chains?\nMember", "\n\nBo\nMember\n")
+  expect parts("Al\nJan 6\n#1\nOpen?{between}\nJan 6 (edited)\n#2\nYes.")
+    == ("", ["#1 Al: Open?{between.trim_end()}", "#2 Unknown: Yes."], [])
+}
+
+test "only a post's closing lines are set aside, and never its first" {
+  (words, closing) = each(
+    ("Like", "Like Reply"),
+    ("Reactions: mixed.", "Reactions: Bo and Cy\n\nLike · Quote · Share\nReport"),
+    ("Yes.\nLike Reply\n-- \nAl's Hauling", "Reply"),
+    ("Yes.\nReply soon", "Share"),
+    ("Yes.\nReport!", "Share"),
+    ("[quote]\nOpen?\n[/quote]", "Share"),
+    ("Roads: icy\nWind: strong\nClosed - 6:15\nOpen - 9:15", "Share"),
+  )
+  (_, posts, aside) = parts("Al\nJan 6\n#1\n\n{words}\n{closing}\n")
+  expect posts == ["#1 Al: {words}"] and aside.join("\n") == closing.replace("\n\n", "\n")
+}
+
+test "Profiles applies only if most of the posts are in it" {
+  text = each(
+    "Al - 9:00\nThe bus:\n\nExpress\n6:15\n#12\nReply",
+    "Title\nAl - 9:00\nOpen?\nBo - 9:10\nThe bus:\n\nExpress\n6:15\n#12\nReply",
+    "Al\nJan 6\n#1\nOpen?\nReply\n\nBo\nJan 6\nYes.",
+    "Al: Open?\nBo: The bus:\n6:15\n#12\nReply",
+  )
+  expect parts(text) == parts(text, is_plain: true)
 }

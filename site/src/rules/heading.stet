@@ -1,6 +1,7 @@
 // Finds the lines at which posts begin. A heading has an author, and nearly always a time.
 import unicode
-import ./passage { begins_with_tagged, credit_opener }
+import ./passage { begins_with_tagged, closing_tag, credit_opener }
+import ./post { unknown_author }
 import ./stamp { Stamp, read_stamp }
 import ./words { without_formatting }
 
@@ -11,6 +12,7 @@ pub type Layout =
   | loose    // Rita, 6:12 am
   | bare     // Rita 6:12 am
   | undated  // Rita: Is it open?
+  | profile  // The name begins a profile, and then the time and the number have a line each.
 
 pub data Heading {
   layout: Layout,
@@ -21,6 +23,8 @@ pub data Heading {
   stamp: Stamp,
   // In some layouts, the post begins on the heading's own line.
   first_words: Text = "",
+  // How many lines of a profile come before the time, with the name.
+  profile_size: Size = 0,
 }
 
 const rules = [" — ", " – ", " - ", " · ", " • ", " | ", " » ", "\t"]
@@ -76,6 +80,42 @@ pub fn find_headings(lines: [Str], needs_times: Bool = false) -> List<Heading> {
   found
 }
 
+// Finds each time that's alone on a line, with a number alone on the next. Their profiles are still
+// to be found, so their authors are unknown.
+pub fn find_numbered_times(lines: [Str]) -> List<Heading> {
+  claim are_apart(result, lines.size)
+  claim every heading in result { heading.layout is :profile and heading.profile_size == 0 }
+
+  var found = List<Heading>()
+  for line in 0..lines.size {
+    invariant are_apart(found, lines.size)
+    invariant every heading in found { heading.line < line }
+
+    is_used = found.last() is some(last) and last.end() > line
+    if not is_used and read_numbered_time(lines, line) is some(heading) { found.push(heading) }
+  }
+
+  drop_quoted(edit found, lines)
+  found
+}
+
+pub fn read_numbered_time(lines: [Str], line: Size) -> Heading? {
+  require line < lines.size
+
+  next = unicode.trim(try lines.get(line + 1))
+  if not next.starts_with("#") or lines[line].size > longest_heading { return none }
+  ("", some(number)) = without_number(next.replace(",", "")) else return none
+  stamp_text = unicode.words(without_edit_note(lines[line])).join(" ")
+  stamp = try read_stamp(stamp_text)
+  Heading { layout: :profile, line, number, author: unknown_author, stamp_text, stamp }
+}
+
+// The name that's alone on a line, if it has one.
+pub fn read_name(line: Str) -> Text? {
+  name = unicode.words(line).join(" ")
+  if name.size <= longest_heading and could_be_name(name, :strict) { name } else { none }
+}
+
 // A heading that's the first thing inside a [quote] starts no post, if the tag closes before the
 // next one that does.
 fn drop_quoted(edit headings: List<Heading>, lines: [Str]) {
@@ -93,6 +133,8 @@ fn drop_quoted(edit headings: List<Heading>, lines: [Str]) {
 fn Heading.is_quoted(self, lines: [Str]) -> Bool {
   require @line < lines.size
 
+  if @layout is :profile { return is_in_quoted_profile(lines, @line) }
+
   // A tag on the heading's own line has been read as part of the name.
   if @author.lower_ascii().contains("[quote") {
     rest = lines[@line..].join("\n").lower_ascii().cut_text("[quote").1 else return false
@@ -106,10 +148,29 @@ fn Heading.is_quoted(self, lines: [Str]) -> Bool {
   tag.cut(']').1 == "" and begins_with_tagged("[quote{tag}{lines[@line..].join("\n")}")
 }
 
+// Only the profile, which has no blank line or tag in it, comes between the tag and the time.
+fn is_in_quoted_profile(lines: [Str], line: Size) -> Bool {
+  require line < lines.size
+
+  rest = lines[line..].join("\n")
+  if not rest.lower_ascii().contains(closing_tag) { return false }
+  above = lines[..line].join("\n").lower_ascii().cut_last_text("[quote").1 else return false
+  profile = above.cut(']').1?.trim_start() else return false
+  not profile.contains(closing_tag)
+    and not profile.lines().any(it => it.is_blank())
+    and begins_with_tagged("[quote{above}\n{rest}")
+}
+
 // Gives the author of the heading that a quotation begins with, and the words under it.
 pub fn cut_heading(quotation: Str) -> (Text, Text)? {
   lines = quotation.lines()
   if lines.is_empty() { return none }
+  for line in 1..(lines.find_where(it => it.is_blank()) else lines.size) {
+    if read_numbered_time(lines, line) is not none and read_name(lines[0]) is some(author) {
+      return (author, lines[line + 2..].join("\n").trim_start())
+    }
+  }
+
   heading = read_heading(lines, 0) else (try read_undated(lines[0], 0))
   (heading.author, "{heading.first_words}\n{lines[heading.end()..].join("\n")}".trim_start())
 }
@@ -123,12 +184,18 @@ pub spec fn are_apart(headings: [Heading], line_count: Int) -> Bool {
 
 // The line after the heading.
 pub fn Heading.end(self) -> Int {
-  claim result == @line + 1 or (@layout is :stacked and result == @line + 2)
+  claim result == @line + 1
+    or (@layout is :stacked and result == @line + 2)
+    or (@layout is :profile and result == @line + @profile_size + 2)
 
-  @line + (if @layout is :stacked { 2 } else { 1 })
+  match @layout {
+    :stacked => @line + 2
+    :profile => @line + @profile_size + 2
+    else => @line + 1
+  }
 }
 
-fn Heading.follows_gap(self, lines: [Str]) -> Bool { @line == 0 or lines[@line - 1].is_blank() }
+pub fn Heading.follows_gap(self, lines: [Str]) -> Bool { @line == 0 or lines[@line - 1].is_blank() }
 
 fn read_heading(lines: [Str], line: Size) -> Heading? {
   require line < lines.size

@@ -113,6 +113,7 @@ fn Layout.written(self, at: Int) -> Text {
     :loose => "{author} ({time}):\n"
     :bare => "{author} {time}\n"
     :undated => "{author}: "
+    :profile => "{author}\nBobtail Member\n{time}\n#{at + 1}\n"
   }
 }
 

@@ -138,3 +138,58 @@ pub const top_page = """
   No, singles only.
   Top
   """
+
+pub const page_1 = """
+  Kettle Pass
+  Page 1 of 2
+
+  Ann
+  Light Load Member
+  Messages: 312
+  Jan 6, 2027
+  #1
+  Is Kettle Pass open to doubles today?
+  Like Reply
+
+  Bob
+  Road Train Member
+  Joined: Mar 3, 2015
+  Jan 6, 2027
+  #2
+  Chains are required from mile 12.
+
+  The plows quit at dusk.
+  Reactions: Ann
+  Like Reply
+  """
+
+pub const page_2 = """
+  Kettle Pass
+  Page 2 of 2
+
+  Cy
+  Bobtail Member
+  Jan 6, 2027
+  #3
+  The diner has pie again.
+  Like Reply
+
+  Dee
+  Road Train Member
+  Jan 6, 2027
+  #4
+  Bob said: ↑
+  Chains are required from mile 12.
+
+  The plows quit at dusk.
+  Click to expand...
+  On the trailer too?
+  Like Reply
+
+  Ed
+  Bobtail Member
+  Jan 7, 2027
+  #5
+  "The plows quit at dusk" is out of date.
+  Like Reply
+  """

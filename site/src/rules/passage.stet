@@ -6,7 +6,7 @@ import ./stamp { read_stamp }
 // `credit` is what introduces a quotation, such as "Hank wrote:". It may be empty.
 pub type Passage = own(Text) | quoted(credit: Text, text: Text)
 
-const closing_tag = "[/quote]"
+pub const closing_tag = "[/quote]"
 
 // Some forums end a quotation with this when it's copied from the screen.
 const expander = "Click to expand"

@@ -29,9 +29,11 @@ pub fn Post.mark(self) -> Text {
 // Such as "#7 Marisol".
 pub fn Post.label(self) -> Text { "#{@mark()} {@author}" }
 
+pub const unknown_author = "Unknown"
+
 // Words that were pasted without a heading.
 pub fn unsigned_post(moment: Moment, body: Str) -> Post {
-  Post { number: 0, author: "Unknown", stamp: "undated", moment, body }
+  Post { number: 0, author: unknown_author, stamp: "undated", moment, body }
 }
 
-pub fn Post.is_unsigned(self) -> Bool { @author == "Unknown" and @stamp == "undated" }
+pub fn Post.is_unsigned(self) -> Bool { @author == unknown_author and @stamp == "undated" }

@@ -2,7 +2,7 @@ import test_tabs { BrowserTab, becomes_true, css, open_tab, role }
 import ../helpers {
   card, kettle_pass, link, main_title, open_topic, paste_thread, select, shape, topics, with_dee,
 }
-import ../rules/helpers as pages { top_page }
+import ../rules/helpers as pages { page_1, page_2, top_page }
 
 with test_tabs
 
@@ -290,4 +290,23 @@ test "“Top” and “Like Reply” stay in the posts of any other layout" {
   tab.click("Untangle it")
   expect words_shown(tab)[..2]
     == ["Is Kettle Pass open to doubles today? Top", "Chains are required from mile 12. Like Reply"]
+}
+
+test "pages of profiles become a thread with none of the forum's own lines" {
+  tab = open_tab("/")
+  tab.click("Paste a thread")
+  tab.paste("Posts", page_1)
+  expect tab.texts(css("summary, .preview .title, .preview strong"))
+    == ["8 lines set aside", "Title: Kettle Pass", "#1 Ann", "#2 Bob"]
+  tab.click("Untangle it")
+  begin_adding(tab, page_2)
+  tab.click("Add the posts")
+  expect tab.texts(css(".post h3")) == ["#1 Ann", "#2 Bob", "#3 Cy", "#4 Dee", "#5 Ed"]
+  expect link(tab, 4) == "to #2 · quotes it" and link(tab, 5) == "to #2 · quotes it"
+  tab.click("Export")
+  tab.click("Copy this topic")
+  export = tab.copied() else panic("nothing was copied")
+  dee = "Bob said: ↑\nChains are required from mile 12.\n\nThe plows quit at dusk.\nClick to expand...\nOn the trailer too?"
+  expect export.contains("replying to #2 Bob\n{dee}\n\n")
+  expect not export.contains("Member") and not export.contains("Like Reply")
 }
