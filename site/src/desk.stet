@@ -70,7 +70,10 @@ pub fn start_thread(paste: Paste) {
 pub fn add_paste(paste: Paste) {
   first = if paste.posts.is_empty() { paste.edits[0].at } else { @board.size() }
   change(board => {
-    board.revise(paste.known) catch _ { panic("a paste keeps the thread's order") }
+    board.revise(paste.known, board.positions()) catch _ {
+      panic("a paste keeps the thread's order")
+    }
+
     board.add_all(paste.posts) catch _ { panic("the dialog refuses older posts") }
   })
 

@@ -21,8 +21,10 @@ pub type Board {
   pub readonly titles: List<Text>,
 }
   claim fits(@thread.readings.size, @choices, @homes, @titles.size)
-  // Only a new choice replaces a choice.
-  claim every method except [choose, reparent, place_beneath] { @choices.starts_with(old @choices) }
+  // Only a new choice replaces a choice. Revising may give it another position.
+  claim every method except [choose, reparent, place_beneath, revise] {
+    @choices.starts_with(old @choices)
+  }
   // No post is ever dropped, and only revising changes one.
   claim every method { @homes.size >= old @homes.size }
   claim every method except [revise] { @thread.posts().starts_with((old @thread).posts()) }
@@ -176,7 +178,7 @@ pub fn Board.add_all(edit self, posts: [Post]) {
   claim if succeeds { @thread.posts() == (old @thread).posts() + posts }
   claim @homes.starts_with(old @homes)
 
-  // It takes any paste that has no problem.
+  // It takes any posts that are in order, and no older than its last.
   claim if posts.is_sorted_by(post => post.moment)
       and (posts.is_empty()
         or old @size() == 0
@@ -187,18 +189,54 @@ pub fn Board.add_all(edit self, posts: [Post]) {
   for post in posts { @add(post) }
 }
 
-// Takes another version of each post, and makes the guesses afresh.
-pub fn Board.revise(edit self, posts: [Post]) {
-  require posts.size == @size()
+// Takes another version of each post, with any new ones among them, and makes the guesses afresh.
+// `places` has the position that each of the board's posts now has.
+pub fn Board.revise(edit self, posts: [Post], places: [Size]) {
+  require places.size == @size(), are_places(places, posts.size)
   claim never panics
   claim succeeds == posts.is_sorted_by(post => post.moment)
   claim if fails { identical(self, old self) } else { @thread.posts() == posts }
-  claim @choices == old @choices and @homes == old @homes and @titles == old @titles
+  claim if succeeds { keeps_work(old self, self, places) }
+  claim if succeeds {
+    every at in 0..posts.size { places.has(at) or has_joined(self, at) }
+  }
 
-  if posts == @thread.posts() { return }
-  var thread = Thread()
-  for post in posts { thread.add(post) }
-  @thread = Frozen.of(thread)
+  // Posts that only come after the thread's change none of its guesses.
+  var thread: Thread = if posts.starts_with(@thread.posts()) { copy @thread } else { Thread() }
+  for post in posts[thread.size()..] { thread.add(post) }
+
+  var choices = List<Choice>(), homes = List<Size>(), was: Size = 0
+  for at, evidence in thread.evidence {
+    if places.get(was) == at {
+      choices.push(
+        if @choices[was] is :beneath(parent) { :beneath(places[parent]) } else { @choices[was] }
+      )
+      homes.push(@homes[was])
+      was += 1
+    } else {
+      choices.push(:inferred)
+      homes.push(if evidence.guess is some(clue) { homes[clue.source] } else { main_topic })
+    }
+  }
+
+  self = Board { thread: Frozen.of(thread), choices, homes, titles: @titles }
+}
+
+// The positions rise, and are within a thread of this size.
+pub fn are_places(places: [Size], size: Size) -> Bool {
+  every at in 0..places.size {
+    places[at] < size and (at == 0 or places[at - 1] < places[at])
+  }
+}
+
+// Each post is in the topic that it was in, and a chosen parent is the same post.
+spec fn keeps_work(before: Board, after: Board, places: [Size]) -> Bool {
+  every at in 0..before.size() {
+    after.homes[places[at]] == before.homes[at] and match before.choices[at] {
+      :beneath(parent) => after.choices[places[at]] == :beneath(places[parent])
+      else => after.choices[places[at]] == before.choices[at]
+    }
+  }
 }
 
 // The post has no chosen parent, and is shown beneath its guess.

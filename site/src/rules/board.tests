@@ -62,3 +62,16 @@ test "a choice outlasts moves and new posts, until it's taken back" {
   board.reparent(5, :inferred)
   expect board.parent(5) == 2
 }
+
+test "posts that come in among the others join their parents, and leave topics and choices alone" {
+  var board = example()
+  board.place_beneath(5, 3)
+  _ = board.lift_out(3, "Parking")
+  var posts = board.thread.posts()
+  posts.insert(4, post_of("Bob: > word3", 3))
+  posts.insert(0, post_of("Bob: Hello.", 0))
+  board.revise(posts, [1, 2, 3, 4, 6, 7])
+  expect board.homes == [0, 0, 0, 0, 1, 1, 0, 1]
+  expect board.positions().map(at => board.parent(at)) == [none, 0, 1, 2, 1, 4, 2, 4]
+  expect board.choices.count(it => it is not :inferred) == 1 and board.choices[7] == :beneath(4)
+}

@@ -1,5 +1,5 @@
 // A thread's posts in order of time, with what the page can tell about whom each one answers.
-// Posts are known by their positions here, which never change.
+// Posts are known by their positions here. To put one among them, the thread is made again.
 import ./clue { Clue, strongest }
 import ./naming { trace_names }
 import ./post { Post }
