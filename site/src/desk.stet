@@ -68,13 +68,10 @@ pub fn start_thread(paste: Paste) {
 }
 
 pub fn add_paste(paste: Paste) {
-  first = if paste.posts.is_empty() { paste.edits[0].at } else { @board.size() }
+  first = paste.slots.first() else paste.edits[0].at
+  merged = paste.merged()
   change(board => {
-    board.revise(paste.known, board.positions()) catch _ {
-      panic("a paste keeps the thread's order")
-    }
-
-    board.add_all(paste.posts) catch _ { panic("the dialog refuses older posts") }
+    board.revise(merged.posts, merged.places) catch _ { panic("a paste keeps the thread's order") }
   })
 
   go_to(first)
@@ -124,17 +121,22 @@ pub fn merge_back(tangent: Size) {
 pub fn rename(renamed: Size, title: Str) { change(board => board.rename(renamed, title)) }
 
 pub fn undo() {
-  if @history.undo(edit @board) { after_undo() }
+  mark = selected_mark()
+  if @history.undo(edit @board) { after_undo(mark) }
 }
 
 pub fn redo() {
-  if @history.redo(edit @board) { after_undo() }
+  mark = selected_mark()
+  if @history.redo(edit @board) { after_undo(mark) }
 }
 
-fn after_undo() {
+// A paste may have moved the selected post to another position.
+fn selected_mark() -> Text? { @board.post(try @selected).mark() }
+
+fn after_undo(mark: Text?) {
   save()
-  at = @selected else return
-  if at < @board.size() { go_to(at) } else { deselect() }
+  found = @board.positions().first_where(at => @board.post(at).mark() == mark)
+  if found is some(at) { go_to(at) } else { deselect() }
 }
 
 // Makes one step that can be undone, or says why it can't be made.

@@ -31,7 +31,7 @@ pub fn board_of(parents: [Int]) -> Board {
 // The thread's posts once the text has been added to them, or none if it's refused.
 pub fn after_adding(known: [Post], text: Str, now: Moment) -> List<Post>? {
   paste = read_paste(text, now, known: known)
-  if paste.problem() is none { paste.known + paste.posts } else { none }
+  if paste.problem() is none { paste.merged().posts } else { none }
 }
 
 // What a moderator might do. The numbers are wrapped to fit the board.

@@ -2,7 +2,8 @@
 // up, since a pointer would then cite another post, and a later post might need it.
 import ./post { Post }
 
-pub fn renumber(edit posts: List<Post>, known: [Post]) {
+// The first `inserted` posts go before the thread's last.
+pub fn renumber(edit posts: List<Post>, known: [Post], inserted: Size = 0) {
   // Only a save that was edited by hand has numbers large enough to overflow.
   claim never panics except [renumber]
   claim terminates
@@ -16,100 +17,66 @@ pub fn renumber(edit posts: List<Post>, known: [Post]) {
     posts[at].numbering is not :forum or posts[at] == (old posts)[at]
   }
 
-  claim numbers_rise(posts, known)
-  claim keeps_forum_numbers(posts, old posts, known)
+  claim are_labeled_apart(posts, known)
+  claim every at in 0..posts.size {
+    (posts[at].numbering is :forum) == has_free_number(old posts, at, known)
+  }
+
+  claim every at in 0..posts.size { at >= inserted or posts[at].numbering is not :counted }
   claim if known.any(it => it.numbering is :forum) or posts.any(it => it.numbering is :forum) {
     every post in posts { post.numbering is not :counted }
   }
 
   var last_number = highest(known, false), last_letter = highest(known, true)
-
-  // In an older save, only the numbers themselves show that they're the forum's.
-  is_by_forum = known.any(post => post.numbering is not :counted)
-    or last_number > known.size
-    or (forum_numbers_rise(posts)
-      and posts.any(it => it.numbering is :forum and it.number > last_number))
+  var taken = Set.of(known.filter(it => not it.is_lettered()).map(it => it.number))
+  is_by_forum = is_older_save(known)
+    or known.any(it => it.numbering is :forum)
+    or posts.any(it => it.numbering is :forum and not taken.has(it.number))
   for at, edit post in posts {
-    invariant every it in known {
-      it.number <= if it.is_lettered() { last_letter } else { last_number }
-    }
-
-    invariant every it in posts[..at] {
-      it.number <= if it.is_lettered() { last_letter } else { last_number }
-    }
-
-    invariant every it in posts[..at] { (it.numbering is :counted) == not is_by_forum }
-    invariant if is_by_forum {
-      last_number == highest(known, false) or any before in 0..at {
-        (old posts)[before].numbering is :forum and (old posts)[before].number == last_number
-      }
-    }
-
-    if not is_by_forum {
-      last_number = max(last_number, 0) + 1
-      post = Post { ..post, number: last_number, numbering: :counted }
-    } else if post.numbering is :forum and post.number > last_number {
-      last_number = post.number
-    } else {
+    if post.numbering is :forum and not taken.has(post.number) {
+      taken.add(post.number)
+    } else if is_by_forum or at < inserted {
       last_letter += 1
       post = Post { ..post, number: last_letter, numbering: :lettered }
+    } else {
+      last_number = max(last_number, 0) + 1
+      post = Post { ..post, number: last_number, numbering: :counted }
     }
   }
 }
 
-// The numbers rise, and so do the letters.
-pub spec fn numbers_rise(posts: [Post], known: [Post]) -> Bool {
+// In an older save, only the numbers themselves show that they're the forum's.
+fn is_older_save(posts: [Post]) -> Bool {
+  counted = posts.count(it => it.numbering is :counted)
+  posts.any(it => it.numbering is :counted and it.number > counted)
+}
+
+pub spec fn are_labeled_apart(posts: [Post], known: [Post]) -> Bool {
   every at in 0..posts.size {
-    (every earlier in known { comes_before(earlier, posts[at]) })
-      and every before in 0..at { comes_before(posts[before], posts[at]) }
+    (every other in known { not is_labeled_alike(other, posts[at]) })
+      and every before in 0..at { not is_labeled_alike(posts[before], posts[at]) }
   }
 }
 
-spec fn comes_before(first: Post, second: Post) -> Bool {
-  first.is_lettered() != second.is_lettered() or first.number < second.number
+spec fn is_labeled_alike(first: Post, second: Post) -> Bool {
+  first.is_lettered() == second.is_lettered() and first.number == second.number
 }
 
-// If the forum's numbers rise, each is kept, unless the thread is past it already.
-spec fn keeps_forum_numbers(posts: [Post], pasted: [Post], known: [Post]) -> Bool {
-  posts.size == pasted.size
-    and if forum_numbers_rise(pasted) {
-      every at in 0..posts.size {
-        if pasted[at].numbering is :forum
-            and pasted[at].number >= 0
-            and every earlier in known { comes_before(earlier, pasted[at]) } {
-          posts[at] == pasted[at]
-        }
-      }
+// The post has the forum's number, and neither the thread nor an earlier new post has that.
+spec fn has_free_number(pasted: [Post], at: Int, known: [Post]) -> Bool {
+  pasted[at].numbering is :forum
+    and (every other in known { not is_labeled_alike(other, pasted[at]) })
+    and every before in 0..at {
+      pasted[before].numbering is not :forum or pasted[before].number != pasted[at].number
     }
 }
 
 // No new post is called what any other post is.
 pub proof fn labels_are_unique(posts: [Post], known: [Post], at: Size, other: Post) {
-  require numbers_rise(posts, known), at < posts.size, known.has(other) or posts[..at].has(other)
+  require are_labeled_apart(posts, known),
+    at < posts.size,
+    known.has(other) or posts[..at].has(other)
   claim posts[at].mark() != other.mark()
-}
-
-fn forum_numbers_rise(posts: [Post]) -> Bool {
-  claim result == every later in 0..posts.size {
-    every earlier in 0..later {
-      if posts[earlier].numbering is :forum and posts[later].numbering is :forum {
-        posts[earlier].number < posts[later].number
-      }
-    }
-  }
-
-  var last: Int? = none
-  for at, post in posts {
-    invariant if last is some(number) {
-      any it in posts[..at] { it.numbering is :forum and it.number == number }
-    }
-
-    if post.numbering is not :forum { continue }
-    if last is some(number) and post.number <= number { return false }
-    last = post.number
-  }
-
-  true
 }
 
 fn highest(posts: [Post], is_lettered: Bool) -> Int {
@@ -118,4 +85,16 @@ fn highest(posts: [Post], is_lettered: Bool) -> Int {
     or any post in posts { post.is_lettered() == is_lettered and post.number == result }
 
   posts.filter(post => post.is_lettered() == is_lettered).map(post => post.number).max() else -1
+}
+
+// Each post's number on the forum, if that's known.
+pub fn forum_numbers(posts: [Post]) -> List<Int?> {
+  claim result.size == posts.size
+
+  is_older = is_older_save(posts)
+  posts.map(it => if it.numbering is :forum or (is_older and not it.is_lettered()) {
+    it.number
+  } else {
+    none
+  })
 }

@@ -18,7 +18,7 @@ test "posts are counted until the forum's numbers come, and lettered from then o
   expect marks_after([], ["#1 #2", "-", "#3"]) == "1 2 A 3"
 }
 
-test "an added number that doesn't rise gives way, and moves no other" {
+test "an added number that's taken gives way, and moves no other" {
   expect marks_after([], ["#41 #43", "#43 #44 #44 #45"]) == "41 43 A 44 B 45"
 }
 

@@ -17,14 +17,14 @@ test "an edit has the author, the time and the place of a post that the paste do
     ("B - 9:10\nb\nD - 9:20\nx", "a|b|c|x"),
     ("B - 9:10\nb\nC - 9:21\nx", "a|b|c|x"),
     ("A - 9:00\na\nC - 9:20\nx", "a|b|c|x"),
-    ("A - 9:00\na\nB - 9:10\nb\nC - 9:20\nx\nC - 9:20\nc", "a|b|c|x"),
+    ("A - 9:00\na\nB - 9:10\nb\nC - 9:20\nx\nC - 9:20\nc", "a|b|x|c"),
   )
   expect words_after("A - 9:00\na\nB - 9:10\nb\nC - 9:20\nc", second) == words
 }
 
 test "a paste with no repeats has no edits" {
   first = "A - Jan 6 9:00\na\nB - Jan 6 9:10\nb"
-  expect words_after(first, "A - Jan 6 9:00\nx\nB - Jan 6 9:10\ny") == "refused"
+  expect words_after(first, "A - Jan 6 9:00\nx\nB - Jan 6 9:10\ny") == "a|x|b|y"
   expect words_after(first, "B - Jan 6 9:10\ny") == "a|b|y"
 }
 

@@ -3,19 +3,22 @@
 import unicode
 import ./clutter { Line, kept, set_aside, sift }
 import ./heading { Heading, are_apart }
-import ./numbering { numbers_rise, renumber }
+import ./merging { Arrival, Merged, fit_among, in_order, merge, slots_of }
+import ./numbering { are_labeled_apart, renumber }
 import ./overlap { Overlap, is_sound, overlap_of }
 import ./post { Numbering, Post, unsigned_post }
 import ./stamp { Stamp, read_stamp }
 import ./timeline { is_newest_first, moments_of, redated }
 
-// `known` has the thread's posts as the paste leaves them, and `posts` has those to add after them.
+// `known` has the thread's posts as the paste leaves them, and `posts` has the new ones.
+// `slots` says how many of the thread's posts come before each of those.
 // `repeats` counts the posts that were left out because the thread has them already.
 pub data Paste {
   title: Text = "",
   set_aside: List<Text> = [],
   known: List<Post> = [],
   posts: List<Post> = [],
+  slots: List<Size> = [],
   edits: List<Edit> = [],
   repeats: Int = 0,
 }
@@ -26,7 +29,6 @@ pub data Edit { key at: Size, post: Post, new_words: Text }
 pub table Problem | words: Str {
   no_posts        | "No posts were found in this text."
   nothing_new     | "The thread has all of these posts already."
-  too_old         | "Some of these are older than the thread's last post. Only later posts can be added."
 }
 
 data Section { heading: Heading, body: Text }
@@ -47,10 +49,11 @@ pub fn read_paste(
   claim never panics except [renumber]
   claim terminates
   claim result.posts.is_sorted_by(post => post.moment)
-  claim numbers_rise(result.posts, known)
+  claim are_labeled_apart(result.posts, known)
   claim keeps_all_but_edits(result, known)
   claim if known.is_sorted_by(post => post.moment) {
     result.known.is_sorted_by(post => post.moment)
+      and fit_among(result.posts, result.slots, result.known)
   }
 
   claim if are_all_new { result.repeats == 0 and result.edits.is_empty() }
@@ -90,13 +93,15 @@ pub fn read_paste(
   prove if are_all_new { edits.is_empty() }
 
   new_unsigned = if overlap.unsigned_place is none { unsigned[..] } else { "" }
-  var posts = new_posts(without_known(all, overlap.places), new_unsigned, now, context, thread)
+  arrivals = new_posts(all, overlap.places, new_unsigned, now, context, thread)
+  var posts = arrivals.map(it => it.post)
+  slots = slots_of(arrivals, thread, overlap.places)
   spec unnumbered = posts
-  renumber(edit posts, known)
+  renumber(edit posts, known, inserted: slots.count(slot => slot < known.size))
   prove every sample: Post { copies_in(posts, sample) == copies_in(unnumbered, sample) }
   found = all.size + (if unsigned.is_empty() { 0 } else { 1 })
   repeats = found - posts.size - edits.size
-  Paste { title, set_aside: set_aside(sifted.lines), known: revised, posts, edits, repeats }
+  Paste { title, set_aside: set_aside(sifted.lines), known: revised, posts, slots, edits, repeats }
 }
 
 // No post of the thread is lost. All that changes in one is how its date is read, and its words, as
@@ -162,20 +167,14 @@ spec fn is_copy(post: Post, author: Str, stamp: Str, body: Str) -> Bool {
 }
 
 pub fn Paste.problem(self) -> Problem? {
-  claim (result is none)
-    == if @posts.is_empty() {
-      @edits.size > 0
-    } else {
-      @known.is_empty() or @known[@known.size - 1].moment <= @posts[0].moment
-    }
+  claim (result is none) == (@posts.size > 0 or @edits.size > 0)
 
-  if @posts.first() is some(first) {
-    return if @known.last() is some(last) and first.moment < last.moment { :too_old } else { none }
-  }
-
-  if not @edits.is_empty() { return none }
+  if not @posts.is_empty() or not @edits.is_empty() { return none }
   if @repeats > 0 { :nothing_new } else { :no_posts }
 }
+
+// The whole thread, as the paste leaves it.
+pub fn Paste.merged(self) -> Merged { merge(@known, @posts, @slots) }
 
 // What comes before the first heading is a title, and perhaps a post whose heading wasn't copied.
 // On a forum's page it's only the title, however long.
@@ -339,41 +338,54 @@ spec fn are_edits(edits: [Edit], known: [Post], revised: [Post]) -> Bool {
     }
 }
 
-fn without_known(sections: [Section], places: [Size?]) -> List<Section> {
+// Gives the sections that the thread lacks, and their positions in the paste.
+fn without_known(sections: [Section], places: [Size?]) -> (List<Section>, List<Size>) {
   proved require places.size == sections.size
-  claim result.size <= sections.size
-  claim if every place in places { place is none } { result.size == sections.size }
+  claim result.1.size == result.0.size <= sections.size
+  claim if every place in places { place is none } { result.0.size == sections.size }
   claim every sample: Post {
-    copies_among(result, sample) == new_copies(sections, places, sections.size, sample)
+    copies_among(result.0, sample) == new_copies(sections, places, sections.size, sample)
   }
 
-  var fresh = List<Section>()
+  var fresh = List<Section>(), turns = List<Size>()
   for at, section in sections {
     invariant every sample: Post {
       copies_among(fresh, sample) == new_copies(sections, places, at, sample)
     }
 
-    if places[at] is none { fresh.push(section) }
+    if places[at] is not none { continue }
+    fresh.push(section)
+    turns.push(at)
   }
 
-  fresh
+  (fresh, turns)
 }
 
-// Posts of the same moment stay in the order in which they were pasted.
+// The posts that the thread lacks, in order. Unsigned words have the time of the paste's earliest
+// post, whether or not that's new.
 fn new_posts(
   sections: [Section],
+  places: [Size?],
   unsigned: Str,
   now: Moment,
   context: [Stamp],
   known: [Post],
-) -> List<Post> {
-  proved require sections.size > 0 or known.size > 0
+) -> List<Arrival> {
+  proved require sections.size == places.size > 0
+  proved require every place in places {
+    if place is some(it) { it < known.size }
+  }
+
   claim never panics
-  claim result.is_sorted_by(post => post.moment)
-  claim result.size == sections.size + (if unsigned.is_empty() { 0 } else { 1 })
+  claim result.is_sorted_by(it => it.post.moment)
+  claim result.size <= sections.size + (if unsigned.is_empty() { 0 } else { 1 })
+  claim if every place in places { place is none } {
+    result.size == sections.size + (if unsigned.is_empty() { 0 } else { 1 })
+  }
+
   claim every sample: Post {
-    copies_in(result, sample)
-      == copies_among(sections, sample)
+    copies_in(result.map(it => it.post), sample)
+      == new_copies(sections, places, sections.size, sample)
         + if not unsigned.is_empty() and is_copy(sample, "Unknown", "undated", unsigned) {
           1
         } else {
@@ -381,10 +393,13 @@ fn new_posts(
         }
   }
 
-  var posts = posts_of(sections, now, context, known.last()?.moment)
-  posts.sort_by(post => post.moment)
-  if not unsigned.is_empty() { add_unsigned(edit posts, unsigned, known) }
-  posts
+  (fresh, turns) = without_known(sections, places)
+  var arrivals = in_order(posts_of(fresh, now, context, known.last()?.moment), turns)
+  if unsigned.is_empty() { return arrivals }
+  moments = arrivals.map(it => it.post.moment) + places.filter_map(it => known[try it].moment)
+  earliest = moments.min() else panic("each section is new or known")
+  arrivals.insert(0, Arrival { post: unsigned_post(earliest, unsigned), turn: -1, rank: -1 })
+  arrivals
 }
 
 // A time of day with no date is read as the first such time from `after` on.
@@ -409,13 +424,4 @@ fn posts_of(sections: [Section], now: Moment, context: [Stamp], after: Moment?) 
       body,
     }
   })
-}
-
-fn add_unsigned(edit posts: List<Post>, body: Str, known: [Post]) {
-  moment = match (posts.first(), known.last()) {
-    (some(post), _) | (none, some(post)) => post.moment
-    (none, none) => return
-  }
-
-  posts.insert(0, unsigned_post(moment, body))
 }

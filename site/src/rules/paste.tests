@@ -142,7 +142,8 @@ test "posts are put in order of time, and ties keep their order" {
 
 test "the forum's numbers are kept unless they clash" {
   expect summary("#41 A · 7:00\na\nB · 7:05 · #43\nb") == ["#41 A: a", "#43 B: b"]
-  expect summary("#41 A · 7:00\na\n#41 B · 7:05\nb") == ["#1 A: a", "#2 B: b"]
+  expect summary("#41 A · 7:00\na\n#41 B · 7:05\nb") == ["#41 A: a", "#A B: b"]
+  expect summary("#43 A · 7:00\na\n#41 B · 7:05\nb") == ["#43 A: a", "#41 B: b"]
 }
 
 test "a later paste leaves out the posts that the thread has, and carries on its clock" {

@@ -1,7 +1,9 @@
 // What a post says and what it quotes, in the form in which posts are compared.
 import ./heading { cut_heading }
 import ./name { Name, name_of }
-import ./passage { Passage, credit_arrow, cut_at_quotation_marks, own_words, passages_inside, passages_of }
+import ./passage {
+  Passage, credit_arrow, cut_at_quotation_marks, own_words, passages_inside, passages_of,
+}
 import ./post { Post }
 import ./words { excerpt, has_word, keywords_of, phrase_of, without_formatting, words_of }
 

@@ -144,7 +144,7 @@ test "a thread's dates are read again only if they can be, and stay in order" {
   expect days_after(["3/4/2026", "4/3/2026"], ["13/4/2026"]) == "03-04 04-03 04-13"
   expect days_after(["1/2/2026", "4/13/2026"], ["14/4/2026"]) == "01-02 04-13 04-14"
   expect days_after(["3/4/2026", "12/4/2026"], ["12/13/2026"]) == "03-04 12-04 12-13"
-  expect days_after(["3/4/2026", "12/4/2026"], ["13/3/2026"]) == "refused"
+  expect days_after(["3/4/2026", "12/4/2026"], ["13/3/2026"]) == "03-13 04-03 04-12"
 }
 
 test "a repeat can show that days come first" {

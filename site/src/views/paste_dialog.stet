@@ -184,6 +184,7 @@ view PasteForm(now: Moment) {
 
 view Preview(paste: Paste) {
   authors = Set.of(paste.posts.map(post => post.author)).size
+  thread = paste.merged().posts
 
   <h3 role="status">
     if paste.posts.size > 0 {
@@ -200,10 +201,16 @@ view Preview(paste: Paste) {
   }
   <ol>
     for change in paste.edits { <Edited change={change}/> }
-    for post in paste.posts key post.mark() {
+    for at, post in paste.posts key post.mark() {
+      place = paste.slots[at] + at
       <li>
         <strong>{post.label()}</strong>
         <small>{post.stamp}</small>
+        if paste.slots[at] < paste.known.size {
+          <small class="badge primary">
+            if place == 0 { "opens the thread" } else { "goes after #{thread[place - 1].mark()}" }
+          </small>
+        }
         <span>{excerpt(post.body, 90)}</span>
       </li>
     }

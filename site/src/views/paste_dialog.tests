@@ -71,14 +71,11 @@ test "added posts join their parents' topics, and choices stay" {
   expect link(tab, 17) == "to #15 · your choice" and link(tab, 25) == "to #15 · quotes it"
 }
 
-test "posts that are old, or that the thread has, can't be added" {
+test "posts that the thread has can't be added" {
   tab = open_tab("/")
-  (posts, problem) = each(
-    (bread, "Some of these are older than the thread's last post. Only later posts can be added."),
-    (sample_text, "The thread has all of these posts already."),
-  )
-  begin_adding(tab, posts)
-  expect tab.texts(role(:alert)) == [problem] and tab.is_disabled("Add the posts")
+  begin_adding(tab, sample_text)
+  expect tab.texts(role(:alert)) == ["The thread has all of these posts already."]
+  expect tab.is_disabled("Add the posts")
 }
 
 test "a text file can be dropped in, and another kind is refused" {
@@ -200,14 +197,15 @@ test "whichever posts look like repeats, all of a paste can be added, and no old
   for at, said in words { expect tab.texts(card(at + 1, ".words")) == [said] }
 }
 
-test "the checkbox comes with repeats, is for one paste, and lets in nothing that's too old" {
+test "the checkbox comes with repeats, is for one paste, and lets in older posts too" {
   tab = open_tab("/")
   paste_thread(tab, kettle_pass)
   begin_adding(tab, with_dee("", "Thanks."))
   expect not tab.is_visible(all_new)
   tab.type("Posts", with_dee(kettle_pass, "Thanks."))
   tab.click(all_new)
-  expect tab.has_text(role(:alert), "older than") and tab.is_disabled("Add the posts")
+  expect tab.texts(css(".preview strong")) == ["#A Ann", "#B Bob", "#4 Cy", "#5 Dee"]
+  expect not tab.is_disabled("Add the posts")
   tab.type("Posts", "Cy - Jan 6, 2027 9:20 am\nThe diner has pie again.")
   expect not tab.is_checked(all_new) and tab.is_disabled("Add the posts")
   tab.click(all_new)
@@ -309,4 +307,56 @@ test "pages of profiles become a thread with none of the forum's own lines" {
   dee = "Bob said: ↑\nChains are required from mile 12.\n\nThe plows quit at dusk.\nClick to expand...\nOn the trailer too?"
   expect export.contains("replying to #2 Bob\n{dee}\n\n")
   expect not export.contains("Member") and not export.contains("Like Reply")
+}
+
+fn expect_both_pages(tab: BrowserTab) {
+  expect topics(tab).map(it => it.ends_with(" 3 posts")) == [true, false]
+    and shape(tab) == "1 -2 --3"
+  expect link(tab, 1) == "opens the thread"
+  expect tab.texts(card(2, ".pointer")).any(it => it.starts_with("Answered by #5 Ed"))
+  tab.click(css("nav [role=tab]:nth-of-type(2)"))
+  expect shape(tab) == "4 5" and link(tab, 4) == "to #3 · your choice"
+  expect link(tab, 5) == "to #2 · quotes it"
+  expect tab.texts(card(5, ".pointer")).any(it => it.starts_with("Answers #2 Bob"))
+}
+
+test "a missed first page opens the thread, and leaves the work on the second alone" {
+  tab = open_tab("/")
+  paste_thread(tab, page_2)
+  expect shape(tab) == "3 -4 --5" and link(tab, 1) == "opens the thread"
+  select(tab, 2)
+  tab.press("y")
+  tab.click("To a new topic")
+  before = topics(tab)
+  begin_adding(tab, page_1)
+  expect tab.texts(css(".preview strong, .preview .badge"))
+    == ["#1 Ann", "opens the thread", "#2 Bob", "goes after #1"]
+  tab.click("Add the posts")
+  expect_both_pages(tab)
+  if each(true, false) {
+    tab.reload()
+    return expect_both_pages(tab)
+  }
+
+  // The selection follows its post, which has another position.
+  select(tab, 4)
+  tab.click("Undo")
+  expect topics(tab) == before and shape(tab) == "4 -5" and link(tab, 2) == "to #3 · your choice"
+  expect tab.texts(css(".post.selected h3")) == ["#4 Dee"]
+}
+
+test "a missed post gets a letter, and the count goes on after it" {
+  tab = open_tab("/")
+  [ann, bob, cy] = kettle_pass.split_text("\n\n") else panic("not three posts")
+  paste_thread(tab, "{ann}\n\n{cy}")
+  begin_adding(tab, bob)
+  expect tab.texts(css(".preview strong, .preview .badge")) == ["#A Bob", "goes after #1"]
+  tab.click("Add the posts")
+  expect tab.texts(css(".dot")) == ["1", "A", "2"]
+    and tab.texts(css(".post.selected h3")) == ["#A Bob"]
+  begin_adding(tab, with_dee(kettle_pass, "Thanks, Bob."))
+  expect tab.texts(css(".preview h3, .preview strong, .preview .badge"))
+    == ["1 post by 1 person, not counting 3 that the thread has", "#3 Dee"]
+  tab.click("Add the posts")
+  expect link(tab, 4).starts_with("to #A")
 }

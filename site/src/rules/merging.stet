@@ -1,0 +1,112 @@
+// Puts each new post in at its time. Ties go by the forum's numbers, then by the paste's order, and
+// otherwise the thread's own come first. Those never change their order.
+import ./board { are_places }
+import ./numbering { forum_numbers }
+import ./post { Post }
+
+// A new post. `turn` is its position in the paste. `rank` is its number on the forum, or else that
+// of the tied post that it follows in the paste, or -1.
+pub data Arrival { post: Post, turn: Int, rank: Int }
+
+// `places` has the position in `posts` of each post that the thread had.
+pub data Merged { posts: List<Post>, places: List<Size> }
+
+pub fn in_order(posts: [Post], turns: [Size]) -> List<Arrival> {
+  proved require turns.size == posts.size
+  claim result.is_sorted_by(it => it.post.moment)
+
+  var arrivals = List<Arrival>(), ranks = Map<Moment, Int>()
+  for at, post in posts {
+    if post.numbering is :forum { ranks[post.moment] = post.number }
+    arrivals.push(Arrival { post, turn: turns[at], rank: ranks.get(post.moment) else -1 })
+  }
+
+  arrivals.sort_by(it => (it.post.moment, it.rank))
+  arrivals
+}
+
+// For each new post, how many of the thread's come before it. `places` has the position in the
+// thread of each pasted post that's a repeat or an edit.
+pub fn slots_of(arrivals: [Arrival], known: [Post], places: [Size?]) -> List<Size> {
+  claim never panics
+  claim result.size == arrivals.size
+  claim if arrivals.is_sorted_by(it => it.post.moment) and known.is_sorted_by(it => it.moment) {
+    fit_among(arrivals.map(it => it.post), result, known)
+  }
+
+  numbers = forum_numbers(known)
+  turns = List.filled_by(known.size, place => places.find(place))
+  var slots = arrivals.map(it => latest_slot(it, known, numbers, turns))
+  for at in reverse 1..slots.size { slots[at - 1] = min(slots[at - 1], slots[at]) }
+  slots
+}
+
+// `numbers` has each known post's number on the forum, and `turns` its position in the paste.
+fn latest_slot(arrival: Arrival, known: [Post], numbers: [Int?], turns: [Int?]) -> Size {
+  proved require numbers.size == known.size and turns.size == known.size
+  claim result <= known.size
+  claim if known.is_sorted_by(it => it.moment) { fits_at(arrival.post, result, known) }
+
+  var from = known.partition_point(it => it.moment < arrival.post.moment)
+  var to = from + known[from..].partition_point(it => it.moment <= arrival.post.moment)
+
+  // Each rule narrows down the room that the one before it left.
+  if arrival.post.numbering is :forum
+      and numbers[from..to].find_where(it => it is some(number) and number > arrival.rank)
+        is some(higher) {
+    to = from + higher
+  }
+
+  from += (numbers[from..to].find_last_where(it => it is some(number) and number < arrival.rank)
+      else -1)
+    + 1
+  from += (turns[from..to].find_last_where(it => it is some(turn) and turn < arrival.turn) else -1)
+    + 1
+  from + (turns[from..to].find_where(it => it is not none) else to - from)
+}
+
+// Each new post goes in at its time, and after the new posts before it.
+pub spec fn fit_among(posts: [Post], slots: [Size], known: [Post]) -> Bool {
+  slots.size == posts.size and every at in 0..posts.size {
+    fits_at(posts[at], slots[at], known) and (at == 0 or slots[at - 1] <= slots[at])
+  }
+}
+
+spec fn fits_at(post: Post, slot: Size, known: [Post]) -> Bool {
+  slot <= known.size
+    and (slot == 0 or known[slot - 1].moment <= post.moment)
+    and (slot == known.size or post.moment <= known[slot].moment)
+}
+
+pub fn merge(known: [Post], added: [Post], slots: [Size]) -> Merged {
+  require slots.size == added.size
+  claim never panics
+  claim terminates
+  claim result.posts.size == known.size + added.size
+  claim result.places.size == known.size and are_places(result.places, result.posts.size)
+  claim every at in 0..known.size { result.posts[result.places[at]] == known[at] }
+  claim if fit_among(added, slots, known) {
+    every at in 0..added.size {
+      result.posts[slots[at] + at] == added[at] and not result.places.has(slots[at] + at)
+    }
+  }
+
+  claim if fit_among(added, slots, known)
+      and known.is_sorted_by(it => it.moment)
+      and added.is_sorted_by(it => it.moment) {
+    result.posts.is_sorted_by(it => it.moment)
+  }
+
+  var posts = List<Post>(), places = List<Size>()
+  for at in 0..known.size + added.size {
+    next = at - places.size
+    if next < added.size and (slots[next] <= places.size or places.size == known.size) {
+      posts.push(added[next])
+    } else {
+      posts.push(known[places.size])
+      places.push(at)
+    }
+  }
+
+  Merged { posts, places }
+}
