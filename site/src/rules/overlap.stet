@@ -122,14 +122,19 @@ spec fn picks_up_at_end(places: [Size?], pasted: [Post], known: [Post]) -> Bool 
     and (every post in pasted {
       known.is_empty() or not are_copies(post, known[known.size - 1])
     })
+    and every it in pasted {
+      every post in known {
+        if are_copies(it, post) { post.moment >= known[known.size - 1].moment }
+      }
+    }
 }
 
 spec fn are_copies(first: Post, second: Post) -> Bool {
   first.author == second.author and first.stamp == second.stamp and first.body == second.body
 }
 
-// A paste that neither begins with one of the thread's posts nor has its last picks up where the
-// thread ends. It's only known to begin with an edit if a time or a repeat before that shows it.
+// A paste that could pick up where the thread ends is taken to, even if someone says the same thing
+// in both. It's only known to begin with an edit if a time or a repeat before that shows it.
 fn overlaps(
   places: [Size?],
   pasted: [Entry],
@@ -145,10 +150,32 @@ fn overlaps(
     known.is_empty() or not are_copies(it.post, known[known.size - 1].post)
   }
 
+  claim result or every it in pasted {
+    every post in known {
+      if are_copies(it.post, post.post) { post.post.moment >= known[known.size - 1].post.moment }
+    }
+  }
+
   (some(first), some(last)) = (pasted.first(), known.last()) else return false
   if known.any(it => first.repeats(it)) or pasted.any(it => it.repeats(last)) { return true }
-  place = places[order[0]] else return false
-  known[place].post.moment < last.post.moment or (place > 0 and opening == place - 1)
+  if places[order[0]] is some(place)
+      and (known[place].post.moment < last.post.moment or (place > 0 and opening == place - 1)) {
+    return true
+  }
+
+  if known.any(
+    post => (post.post.moment < last.post.moment or post.has_exact_time())
+      and pasted.any(it => it.repeats(post))
+  ) {
+    return true
+  }
+
+  // With dates, any one sign will do that the paste comes before some of the thread.
+  (earliest, latest) = (pasted[order[0]], pasted[order[order.size - 1]])
+  ends_inside = known.any(it => latest.repeats(it))
+  has_first = pasted.any(it => it.repeats(known[0]))
+  if earliest.period is none { return ends_inside and has_first }
+  ends_inside or has_first or earliest.post.moment < last.post.moment
 }
 
 // People repeat themselves, so each of the thread's posts accounts for just one pasted post. Those
@@ -288,6 +315,7 @@ fn entry_of(post: Post) -> Entry {
   Entry { post, period: period_of(stamp, post.moment) }
 }
 
+fn Entry.has_exact_time(self) -> Bool { @period is some(period) and period.from == period.to }
 fn Entry.repeats(self, other: Entry) -> Bool { @could_be(other) and @post.body == other.post.body }
 
 // "Today" becomes "Yesterday", so the stamps needn't be written the same.

@@ -58,3 +58,38 @@ test "of posts that are alike and could be of one time, a repeat is of the close
 test "but not if that leaves a post before the thread's first" {
   expect words_after("B - 32 hours ago\nYes", "B - Jan 13\nYes\nB - Jan 14\nYes") == "Yes|Yes"
 }
+
+// Each word is a post, such as "b6". Its letter is its author and its words, and the rest its time.
+fn page(posts: Str, time: Str) -> Text {
+  posts.words()
+    .list()
+    .map(post => "{post[..1]} - {time.replace("_", post[1..])}\n{post[..1]}")
+    .join("\n")
+}
+
+test "repeats are found wherever the paste overlaps the thread" {
+  time = each("Jan _, 2027", "Jan _, 2027 9:00")
+  (first, second, words) = each(
+    ("a1 c3 e5", "b2 c3 d4", "a|b|c|d|e"),
+    ("b6 c6 d6", "a6 b6", "a|b|c|d"),
+    ("b6 d6", "a6 b6 c6", "a|b|d|c"),
+    ("a6 c6 d6", "b6 c6", "a|b|c|d"),
+    ("a4 c6 e6", "b5 c6 d6", "a|b|c|e|d"),
+  )
+  expect words_after(page(first, time), page(second, time)) == words
+}
+
+test "a paste with no dates overlaps if it runs into the thread's start, or has an older post" {
+  expect words_after("B: b\nC: c\nD: d", "A: a\nB: b\nC: c") == "a|b|c|d"
+  expect words_after(page("a1 c3 e5", "_:00"), page("x2 c3 y4", "_:00")) == "a|c|e|x|y"
+}
+
+test "the next page of a day may say something again, unless its time of day is the same too" {
+  (time, words) = each(("Jan _, 2027", "a|b|c|x|b|y"), ("Jan _, 2027 9:00", "a|x|b|c|y"))
+  expect words_after(page("a6 b6 c6", time), page("x6 b6 y6", time)) == words
+}
+
+test "an edit is found in the middle of a paste that begins with a missed post" {
+  first = "B - Jan 6 9:10\nb\nC - Jan 6 9:20\nc\nD - Jan 6 9:30\nd"
+  expect words_after(first, "A - Jan 6 9:00\na\nB - Jan 6 9:10\nx\nC - Jan 6 9:20\nc") == "a|x|c|d"
+}

@@ -360,3 +360,14 @@ test "a missed post gets a letter, and the count goes on after it" {
   tab.click("Add the posts")
   expect link(tab, 4).starts_with("to #A")
 }
+
+test "a post that ties with the thread's first opens it, if the paste has it first" {
+  tab = open_tab("/")
+  [ann, bob, cy] = kettle_pass.split_text("\n\n") else panic("not three posts")
+  paste_thread(tab, "{bob}\n\n{cy}")
+  begin_adding(tab, "{ann.replace("9:00", "9:10")}\n\n{bob}")
+  expect tab.texts(css(".preview h3")) == ["1 post by 1 person, not counting 1 that the thread has"]
+  tab.click("Add the posts")
+  expect tab.texts(css(".post h3")) == ["#A Ann", "#1 Bob", "#2 Cy"]
+    and link(tab, 1) == "opens the thread"
+}
