@@ -29,9 +29,8 @@ pub fn renumber(edit posts: List<Post>, known: [Post], inserted: Size = 0) {
 
   var last_number = highest(known, false), last_letter = highest(known, true)
   var taken = Set.of(known.filter(it => not it.is_lettered()).map(it => it.number))
-  is_by_forum = is_older_save(known)
-    or known.any(it => it.numbering is :forum)
-    or posts.any(it => it.numbering is :forum and not taken.has(it.number))
+  is_by_forum =
+    has_forum_numbers(known) or posts.any(it => it.numbering is :forum and not taken.has(it.number))
   for at, edit post in posts {
     if post.numbering is :forum and not taken.has(post.number) {
       taken.add(post.number)
@@ -43,6 +42,10 @@ pub fn renumber(edit posts: List<Post>, known: [Post], inserted: Size = 0) {
       post = Post { ..post, number: last_number, numbering: :counted }
     }
   }
+}
+
+pub fn has_forum_numbers(posts: [Post]) -> Bool {
+  posts.any(it => it.numbering is :forum) or is_older_save(posts)
 }
 
 // In an older save, only the numbers themselves show that they're the forum's.
@@ -90,6 +93,13 @@ fn highest(posts: [Post], is_lettered: Bool) -> Int {
 // Each post's number on the forum, if that's known.
 pub fn forum_numbers(posts: [Post]) -> List<Int?> {
   claim result.size == posts.size
+  claim every at in 0..posts.size {
+    if result[at] is some(number) {
+      number == posts[at].number and not posts[at].is_lettered() and has_forum_numbers(posts)
+    } else {
+      posts[at].numbering is not :forum
+    }
+  }
 
   is_older = is_older_save(posts)
   posts.map(it => if it.numbering is :forum or (is_older and not it.is_lettered()) {

@@ -6,7 +6,8 @@ const now = Moment.from_ms(1_800_000_000_000)
 fn marks_after(known: [Post], pages: [Str]) -> Text {
   var thread = known.list()
   for number, page in pages {
-    posts = page.words().list().map(word => "{word.trim_prefix("-")} Al - 9:00\nPage {number}")
+    posts =
+      page.words().list().map(word => "{word.trim_prefix("-")} Al{number} - 9:00\nPage {number}")
     thread = after_adding(thread, posts.join("\n"), now) else panic("it's refused")
   }
 

@@ -1,4 +1,5 @@
 // Finds which of a paste's posts the thread has already, with the same words or with older ones.
+import ./numbering { forum_numbers, has_forum_numbers }
 import ./post { Post }
 import ./stamp { read_stamp }
 import ./timeline { Period, period_of }
@@ -7,22 +8,26 @@ import ./timeline { Period, period_of }
 // `unsigned_place` has that of the words before the first heading.
 pub data Overlap { places: List<Size?>, unsigned_place: Size? = none }
 
-data Entry { post: Post, period: Period? }
+// `number` is the forum's.
+data Entry { post: Post, period: Period?, number: Int? }
 
 pub fn overlap_of(pasted: [Post], unsigned: Str, known: [Post]) -> Overlap {
   claim never panics
   claim terminates
   claim is_sound(result, pasted, unsigned, known)
-  claim misses_no_repeat(result.places, pasted, known)
+  claim goes_by_numbers(result.places, pasted, known, result.unsigned_place)
+  claim are_numbered(pasted, known)
+    or misses_no_repeat(result.places, pasted, known)
     or picks_up_at_end(result.places, pasted, known)
   claim if known.any(post => post.body == unsigned) and not unsigned.is_empty() {
     result.unsigned_place is some(place) and known[place].body == unsigned
   }
 
-  // A paste with no repeats has no edits.
-  claim if (every post in known {
-    post.body != unsigned and every it in pasted { it.body != post.body }
-  }) {
+  // A paste with no repeats has no edits, unless the forum's numbers show them.
+  claim if not are_numbered(pasted, known)
+      and (every post in known {
+        post.body != unsigned and every it in pasted { it.body != post.body }
+      }) {
     result.unsigned_place is none and every place in result.places { place is none }
   }
 
@@ -56,25 +61,103 @@ fn places_of(pasted: [Post], known: [Post], order: [Int], opening: Size?) -> Lis
     }
   }
 
-  claim misses_no_repeat(result, pasted, known) or picks_up_at_end(result, pasted, known)
+  claim goes_by_numbers(result, pasted, known, opening)
+  claim are_numbered(pasted, known)
+    or misses_no_repeat(result, pasted, known)
+    or picks_up_at_end(result, pasted, known)
   claim if opening is none
+      and not are_numbered(pasted, known)
       and (every post in known {
         every it in pasted { it.body != post.body }
       }) {
     every place in result { place is none }
   }
 
-  (entries, thread) = (pasted.map(entry_of), known.map(entry_of))
-  var places = find_repeats(entries, thread, order)
-  prove misses_no_repeat(places, pasted, known)
+  thread = entries_of(known, forum_numbers(known))
+  var entries =
+    entries_of(pasted, pasted.map(it => if it.numbering is :forum { it.number } else { none }))
+  var places = pair_by_number(entries, thread, opening)
+  shares_number = places.any(it => it is not none)
+
+  // Deleting a post may have moved the later ones up, and then different numbers show nothing.
+  if entries.any(entry => thread.any(it => entry.clashes_with(it))) {
+    entries = entries.map(it => Entry { ..it, number: none })
+  }
+
+  add_repeats(edit places, entries, thread, order)
+  prove are_numbered(pasted, known) or misses_no_repeat(places, pasted, known)
   add_edits(edit places, entries, thread, order, opening, 1)
-  prove misses_no_repeat(places, pasted, known)
+  prove are_numbered(pasted, known) or misses_no_repeat(places, pasted, known)
   add_edits(edit places, entries, thread, order.reversed(), opening, -1)
-  if overlaps(places, entries, thread, order, opening) {
+  if shares_number or overlaps(places, entries, thread, order, opening) {
     places
   } else {
     List.filled(pasted.size, none)
   }
+}
+
+spec fn are_numbered(pasted: [Post], known: [Post]) -> Bool {
+  pasted.any(it => it.numbering is :forum) and has_forum_numbers(known)
+}
+
+// A post is taken for the one with its number, author and time, unless the words before the first
+// heading repeat that one. If the thread has none of the paste's numbers, no post that has a number
+// is taken for another that has.
+spec fn goes_by_numbers(places: [Size?], pasted: [Post], known: [Post], opening: Size?) -> Bool {
+  places.size == pasted.size and every at in 0..pasted.size {
+    every place in 0..known.size {
+      if pasted[at].numbering is :forum and known[place].numbering is :forum {
+        (if is_only_with_number(pasted, at)
+            and is_only_with_number(known, place)
+            and pasted[at].number == known[place].number
+            and pasted[at].author == known[place].author
+            and pasted[at].stamp == known[place].stamp
+            and opening != place {
+          places[at] == place
+        })
+          and (places[at] != place or any post in known {
+            any it in pasted { it.numbering is :forum and it.number == post.number }
+          })
+      }
+    }
+  }
+}
+
+spec fn is_only_with_number(posts: [Post], at: Int) -> Bool {
+  every other in 0..posts.size {
+    other == at or posts[other].is_lettered() or posts[other].number != posts[at].number
+  }
+}
+
+// If the paste has a post twice, the copy that has the thread's words is the one that's paired.
+fn pair_by_number(pasted: [Entry], known: [Entry], opening: Size?) -> List<Size?> {
+  claim are_paired(result, pasted.size, known.size)
+  claim every at in 0..pasted.size {
+    if result[at] is some(place) {
+      pasted[at].is_by_number(known[place])
+        and (opening != place or pasted[at].post.body == known[place].post.body)
+    }
+  }
+
+  claim every at in 0..pasted.size {
+    if known.find_where(it => pasted[at].is_by_number(it)) is some(place) {
+      opening == place or result.has(place)
+    }
+  }
+
+  var places: List<Size?> = List.filled(pasted.size, none)
+  for at, entry in pasted {
+    place = known.find_where(it => entry.is_by_number(it)) else continue
+    is_repeat = entry.post.body == known[place].post.body
+    if places.find(place) is some(other) {
+      if not is_repeat { continue }
+      places[other] = none
+    }
+
+    if is_repeat or opening != place { places[at] = place }
+  }
+
+  places
 }
 
 // A pasted post is only ever taken for one by the same author, and no post of the thread is given
@@ -180,22 +263,24 @@ fn overlaps(
 
 // People repeat themselves, so each of the thread's posts accounts for just one pasted post. Those
 // that line up are paired first.
-fn find_repeats(pasted: [Entry], known: [Entry], order: [Int]) -> List<Size?> {
+fn add_repeats(edit places: List<Size?>, pasted: [Entry], known: [Entry], order: [Int]) {
+  proved require are_paired(places, pasted.size, known.size)
   proved require every at in order { 0 <= at < pasted.size }
-  claim are_repeats(result, pasted, known)
+  claim only_adds_repeats(old places, places, pasted, known)
   claim every at in 0..pasted.size {
     every place in 0..known.size {
-      if pasted[at].repeats(known[place]) { result[at] is not none or result.has(place) }
+      if pasted[at].repeats(known[place]) { places[at] is not none or places.has(place) }
     }
   }
 
-  var places: List<Size?> = List.filled(pasted.size, none)
-  var is_taken = List.filled(known.size, false)
+  var is_taken = List.filled_by(known.size, place => places.has(place))
   start = likeliest_start(pasted, known, order)
   for step, at in order {
     place = start + step
     if places[at] is not none
-        or not (0 <= place < known.size and pasted[at].repeats(known[place])) {
+        or not (0 <= place < known.size
+          and not is_taken[place]
+          and pasted[at].repeats(known[place])) {
       continue
     }
 
@@ -211,8 +296,6 @@ fn find_repeats(pasted: [Entry], known: [Entry], order: [Int]) -> List<Size?> {
     places[at] = place
     is_taken[place] = true
   }
-
-  places
 }
 
 fn first_free(entry: Entry, known: [Entry], is_taken: [Bool]) -> Size? {
@@ -225,10 +308,18 @@ fn first_free(entry: Entry, known: [Entry], is_taken: [Bool]) -> Size? {
   none
 }
 
-spec fn are_repeats(places: [Size?], pasted: [Entry], known: [Entry]) -> Bool {
-  are_paired(places, pasted.size, known.size) and every at in 0..pasted.size {
-    if places[at] is some(place) { pasted[at].repeats(known[place]) }
-  }
+spec fn only_adds_repeats(
+  before: [Size?],
+  after: [Size?],
+  pasted: [Entry],
+  known: [Entry],
+) -> Bool {
+  before.size == pasted.size
+    and are_paired(after, pasted.size, known.size)
+    and every at in 0..pasted.size {
+      after[at] == before[at]
+        or (before[at] is none and after[at] is some(place) and pasted[at].repeats(known[place]))
+    }
 }
 
 // The position in the thread from which the paste lines up the most repeats, and then the fewest
@@ -308,18 +399,42 @@ spec fn only_adds_edits(
     }
 }
 
-fn entry_of(post: Post) -> Entry {
-  claim result.post == post
+fn entries_of(posts: [Post], numbers: [Int?]) -> List<Entry> {
+  proved require numbers.size == posts.size
+  claim result.size == posts.size
+  claim every at in 0..posts.size {
+    result[at].post == posts[at] and result[at].number == numbers[at]
+  }
 
-  stamp = read_stamp(post.stamp) else return Entry { post, period: none }
-  Entry { post, period: period_of(stamp, post.moment) }
+  List.filled_by(posts.size, at => {
+    post = posts[at]
+    period = if read_stamp(post.stamp) is some(stamp) {
+      period_of(stamp, post.moment)
+    } else {
+      none
+    }
+
+    Entry { post, period, number: numbers[at] }
+  })
 }
 
 fn Entry.has_exact_time(self) -> Bool { @period is some(period) and period.from == period.to }
 fn Entry.repeats(self, other: Entry) -> Bool { @could_be(other) and @post.body == other.post.body }
 
-// "Today" becomes "Yesterday", so the stamps needn't be written the same.
 fn Entry.could_be(self, other: Entry) -> Bool {
+  (@number is none or other.number is none or @number == other.number) and @has_byline_of(other)
+}
+
+fn Entry.is_by_number(self, other: Entry) -> Bool {
+  @number is not none and @number == other.number and @has_byline_of(other)
+}
+
+fn Entry.clashes_with(self, other: Entry) -> Bool {
+  @number is not none and @number == other.number and not @has_byline_of(other)
+}
+
+// "Today" becomes "Yesterday", so the stamps needn't be written the same.
+fn Entry.has_byline_of(self, other: Entry) -> Bool {
   @post.author == other.post.author
     and (@post.stamp == other.post.stamp
       or (@period is some(period) and other.period?.overlaps(period) == true))

@@ -93,3 +93,35 @@ test "an edit is found in the middle of a paste that begins with a missed post" 
   first = "B - Jan 6 9:10\nb\nC - Jan 6 9:20\nc\nD - Jan 6 9:30\nd"
   expect words_after(first, "A - Jan 6 9:00\na\nB - Jan 6 9:10\nx\nC - Jan 6 9:20\nc") == "a|x|c|d"
 }
+
+test "a post with the number, author and time of one in the thread is that post, even alone" {
+  first = "#1 A - Jan 6\na\n#2 B - Jan 6\nb\n#3 B - Jan 6\nc"
+  (second, words) = each(
+    ("#2 B - Jan 6\nx", "a|x|c"),
+    ("#2 B - Jan 6 9:00\nc", "a|c|c"),
+    ("#2 B - Jan 6\nb", "refused"),
+    ("#1 A - Jan 6\nx\n#3 B - Jan 6\ny", "x|b|y"),
+    ("#2 B - Jan 6\nx\n#2 B - Jan 6\nb", "a|x|b|c"),
+    ("#2 C - Jan 6\nx", "a|b|x|c"),
+    ("#2 B - Jan 7\nx", "a|b|c|x"),
+  )
+  expect words_after(first, second) == words
+}
+
+test "a number that the page counted isn't the forum's, but one in an older save may be" {
+  (number, words) = each((1, "a|x"), (41, "x"))
+  saved = [Post { ..read_paste("A - Jan 6\na", now).posts[0], number }]
+  posts = after_adding(saved, "#{number} A - Jan 6\nx", now) else panic("it's refused")
+  expect posts.map(post => post.body).join("|") == words
+}
+
+test "posts with different numbers are neither repeats nor edits of each other" {
+  first = "#1 A - Jan 6\nYes\n#3 A - Jan 6\nNo"
+  expect words_after(first, "#4 A - Jan 6\nNo") == "Yes|No|No"
+  expect words_after(first, "#1 A - Jan 6\nYes\n#2 A - Jan 6\nx") == "Yes|x|No"
+}
+
+test "unless the forum has renumbered them" {
+  first = "#1 A - Jan 6\na\n#2 B - Jan 6\nb\n#3 C - Jan 6\nc"
+  expect words_after(first, "#1 A - Jan 6\na\n#2 C - Jan 6\nc\n#3 D - Jan 7\nd") == "a|b|c|d"
+}

@@ -133,7 +133,7 @@ view PasteForm(now: Moment) {
         if @problem is some(problem) and not @text.is_blank() {
           <p class="alert warning" role="alert">{problem.words}</p>
         }
-        if @found.repeats > 0 {
+        if @found.repeats > 0 or @found.edits.size > 0 {
           <label>
             <input type="checkbox" checked={edit @are_all_new}/>"These are all new posts"
           </label>

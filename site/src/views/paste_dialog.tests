@@ -371,3 +371,17 @@ test "a post that ties with the thread's first opens it, if the paste has it fir
   expect tab.texts(css(".post h3")) == ["#A Ann", "#1 Bob", "#2 Cy"]
     and link(tab, 1) == "opens the thread"
 }
+
+test "a numbered post that's pasted alone is an edit, unless it's said to be new" {
+  tab = open_tab("/")
+  paste_thread(tab, page_1)
+  begin_adding(tab, page_2)
+  tab.click("Add the posts")
+  begin_adding(tab, "Bob{page_1.cut_text("Bob").1 else ""}".replace("mile 12", "mile 14"))
+  expect tab.texts(css(".preview h3, .preview strong")) == ["1 edit", "#2 Bob"]
+  tab.click(all_new)
+  expect tab.texts(css(".preview h3, .preview strong")) == ["1 post by 1 person", "#A Bob"]
+  tab.click(all_new)
+  tab.click("Add the posts")
+  expect tab.count(css(".dot")) == 5 and tab.has_text(card(2, ".words"), "mile 14")
+}
