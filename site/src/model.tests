@@ -6,8 +6,17 @@ import ./helpers { card, link, paste_thread }
 
 with test_tabs
 
-// Each post after the first quotes the one at half its position, until it's edited on the forum.
-data Placed { quotes: Int, parent: Int?, is_chosen: Bool = false, topic: Int }
+// Each post after the first quotes the one at half its position, until it's edited on the forum or
+// a missed post comes in before it.
+data Placed {
+  mark: Text,
+  minute: Int,
+  quotes: Int,
+  parent: Int?,
+  is_chosen: Bool = false,
+  topic: Int,
+}
+
 data Work { posts: List<Placed>, topics: Int }
 
 // The numbers are wrapped to fit the thread.
@@ -19,6 +28,7 @@ type Edit =
   | lift(u8)
   | merge(u8)
   | add
+  | insert(u8)
   | revise(u8, u8)
 
 type Act = make(Edit) | undo | redo | reload | switch_tabs
@@ -28,7 +38,7 @@ fn walk(seed: u64) -> List<Act> {
   var rng = random.new(seed)
   List.filled_by(40, _ => {
     (first, second) = (u8(rng.below(256)), u8(rng.below(256)))
-    match rng.below(16) {
+    match rng.below(17) {
       0 | 1 => :make(:choose(first, second))
       2 => :make(:detach(first))
       3 => :make(:reset(first))
@@ -40,6 +50,7 @@ fn walk(seed: u64) -> List<Act> {
       11 | 12 => :redo
       13 => :reload
       14 => :make(:revise(first, second))
+      15 => :make(:insert(first))
       else => :switch_tabs
     }
   })
@@ -48,10 +59,16 @@ fn walk(seed: u64) -> List<Act> {
 fn Work.pasted(self) -> Text {
   var text = ""
   for at, post in @posts {
-    text.add("Ann - 9:{10 + at}\n{if at > 0 { "> word{post.quotes}\n" } else { "" }}word{at}\n")
+    text.add("Ann - Jan 6, 2027 9:{10 + post.minute}\n")
+    if at > 0 { text.add("> word{@posts[post.quotes].mark}\n") }
+    text.add("word{post.mark}\n")
   }
 
   text
+}
+
+fn Work.reply_at(self, at: Int, mark: Str, minute: Int) -> Placed {
+  Placed { mark, minute, quotes: at / 2, parent: at / 2, topic: @posts[at / 2].topic }
 }
 
 fn paste_again(tab: BrowserTab, work: Work) {
@@ -86,7 +103,7 @@ fn Work.shape(self, topic: Int, above: Int?, depth: Int) -> List<Text> {
   var rows = List<Text>()
   for at, post in @posts {
     if post.topic == topic and @above(at) == above {
-      rows.push("{"-".repeat(depth)}{at + 1}")
+      rows.push("{"-".repeat(depth)}{post.mark}")
       rows.append(@shape(topic, at, depth + 1))
     }
   }
@@ -111,7 +128,7 @@ fn make_edit(tab: BrowserTab, edit work: Work, step: Edit) {
   match step {
     :choose(number, other) => {
       at = pick(tab, work, number)
-      tab.type("Find an earlier post", "#{Int(other) % at + 1}")
+      tab.type("Find an earlier post", "#{work.posts[Int(other) % at].mark}")
       tab.press("enter")
       work.relink(at, Int(other) % at, true)
     }
@@ -155,7 +172,21 @@ fn make_edit(tab: BrowserTab, edit work: Work, step: Edit) {
     }
     :add => {
       at = work.posts.size
-      work.posts.push(Placed { quotes: at / 2, parent: at / 2, topic: work.posts[at / 2].topic })
+      minute = work.posts[at - 1].minute + 1
+      work.posts.push(work.reply_at(at, "{minute + 1}", minute))
+      paste_again(tab, work)
+    }
+
+    // A missed post has the time of the one after it, so the paste's order decides.
+    :insert(number) => {
+      at = 1 + Int(number) % (work.posts.size - 1)
+      letters = work.posts.count(post => post.mark.to_int() is none)
+      for edit post in work.posts {
+        if post.quotes >= at { post.quotes += 1 }
+        if post.parent is some(parent) and parent >= at { post.parent = parent + 1 }
+      }
+
+      work.posts.insert(at, work.reply_at(at, "{Char('A' + letters)}", work.posts[at].minute))
       paste_again(tab, work)
     }
 
@@ -179,8 +210,7 @@ fn expect_shown(tab: BrowserTab, work: Work) {
     for at, post in work.posts {
       if at == 0 or post.topic != topic { continue }
       expect link(tab, at + 1) == match post.parent {
-        some(parent) =>
-          "to #{parent + 1} · {if post.is_chosen { "your choice" } else { "quotes it" }}"
+        some(parent) => "to #{work.posts[parent].mark} · {if post.is_chosen { "your choice" } else { "quotes it" }}"
         none => "not a reply"
       }
     }
@@ -192,6 +222,8 @@ test "two tabs show what a plain model does, through edits, Undo and reloads" {
   acts = walk(u64(each(0..10)))
   tabs = [open_tab("/"), open_tab("/")]
   posts = List.filled_by(6, at => Placed {
+    mark: "{at + 1}",
+    minute: at,
     quotes: at / 2,
     parent: if at > 0 { at / 2 } else { none },
     topic: 0,

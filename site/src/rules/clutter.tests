@@ -1,5 +1,6 @@
 import ./helpers { page_1, top_page }
 import ./paste { read_paste }
+import ./words { words_of }
 
 const now = Moment.from_ms(1_800_000_000_000)
 
@@ -113,4 +114,61 @@ test "Profiles applies only if most of the posts are in it" {
     "Al: Open?\nBo: The bus:\n6:15\n#12\nReply",
   )
   expect parts(text) == parts(text, is_plain: true)
+}
+
+type Drawn =
+  | name
+  | detail
+  | words
+  | blank
+  | page
+  | buttons
+  | reactions
+  | top
+  | post_by
+  | numbered_time
+  | ruled
+
+// Every word that ends in "x" is used just once.
+fn Drawn.written(self, at: Int) -> Text {
+  match self {
+    :name => "Al{at}x"
+    :detail => "Joined: year{at}x"
+    :words => "Is road{at}x open?"
+    :blank => " "
+    :page => "Page {at} of 99"
+    :buttons => "Like Reply"
+    :reactions => "Reactions: Al{at}x"
+    :top => "Top"
+    :post_by => "Post by Al{at}x » Jan 6, 2027"
+    :numbered_time => "Jan 6, 2027\n#{at}"
+    :ruled => "Al{at}x - Jan 6, 2027"
+  }
+}
+
+// The words that no heading has, apart from its name.
+fn counted_words(text: Str) -> List<Text> {
+  words_of(text)
+    .map(word => word.key)
+    .filter(it => it.ends_with("x") or it is "top" | "like" | "page")
+    .sorted()
+}
+
+test "each line is in the title, a heading, one post or the lines that are set aside" (
+  lines: List<Drawn>,
+) {
+  // Without one kind of heading or the other, a forum's layout applies more often.
+  left_out = each(Drawn.post_by, :numbered_time, :ruled)
+  text = List
+    .filled_by(lines.size, at => if lines[at] == left_out {
+      Text("Top")
+    } else {
+      lines[at].written(at)
+    })
+    .join("\n")
+  paste = read_paste(text, now)
+  if paste.posts.is_empty() { return }
+  found = [paste.title] + paste.posts.map(post => "{post.author} {post.body}") + paste.set_aside
+  expect counted_words(found.join(" ")) == counted_words(text)
+  expect paste.posts.all(post => post.is_unsigned() or text.contains(post.body))
 }

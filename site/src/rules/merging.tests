@@ -1,4 +1,5 @@
-import ./helpers { after_adding }
+import ./board { Board }
+import ./helpers { Step, after_adding, try_step }
 import ./paste { read_paste }
 
 const now = Moment.from_ms(1_800_000_000_000)
@@ -50,4 +51,91 @@ test "ties in an older save go by its numbers, if they're plainly the forum's" {
   saved = read_paste(page("a#41 c#43"), now).posts.map(post => Post { ..post, numbering: :counted })
   posts = after_adding(saved, page("b#42"), now) else panic("it's refused")
   expect posts.map(post => post.number) == [41, 42, 43]
+}
+
+type Speaker = rita | hank
+type Remark = yes | no | quotes(u8)
+
+// With so few authors, words and days, many posts differ only in their numbers.
+data Posted { speaker: Speaker, remark: Remark, is_next_day: Bool, skips_number: Bool }
+type Posts = List<Posted> where 2 <= it.size <= 9
+
+// A page has some of the posts, and is followed by something that the moderator does.
+data Copied { from: u8, size: u8, is_newest_first: Bool, step: Step }
+type Copies = List<Copied> where 1 <= it.size <= 6
+
+fn written(posts: [Posted], has_profiles: Bool) -> List<Text> {
+  var texts = List<Text>(), day = 1, number = 0
+  for at, post in posts {
+    day += if post.is_next_day { 1 } else { 0 }
+    number += if post.skips_number { 2 } else { 1 }
+    words: Text = match post.remark {
+      :quotes(other) => "> road{Int(other) % (at + 1)} open\nIs road{at} open?"
+      else => if post.remark is :yes { "Yes." } else { "No." }
+    }
+
+    texts.push(
+      if has_profiles {
+        "{post.speaker.name}\nMember\nJan {day}, 2027\n#{number}\n{words}\nLike Reply"
+      } else {
+        "#{number} {post.speaker.name} - Jan {day}, 2027\n{words}"
+      }
+    )
+  }
+
+  texts
+}
+
+// What the moderator has made of each post, by its label.
+fn work_on(board: Board) -> List<Text> {
+  board.positions().map(at => {
+    choice: Text = match board.choices[at] {
+      :beneath(parent) => board.post(parent).label()
+      :unattached => "none"
+      :inferred => "guess"
+    }
+
+    "{board.post(at).label()} in {board.homes[at]} under {choice}"
+  })
+}
+
+test "numbered pages give one thread in any order, and adding one undoes no work" (
+  posts: Posts,
+  copies: Copies,
+) {
+  set_time_limit(120s)
+  texts = written(posts, each(true, false))
+  var board = Board("Main"), is_copied = List.filled(texts.size, false)
+  for copied in copies {
+    from = Int(copied.from) % texts.size
+    to = min(from + 1 + copied.size % 4, texts.size)
+    is_copied[from..to].fill(true)
+    sheet = if copied.is_newest_first { texts[from..to].reversed() } else { texts[from..to].list() }
+    text = "Title\nPage 1 of 9\n\n{sheet.join("\n\n")}"
+    (merged, before) = (read_paste(text, now, known: board.thread.posts()).merged(), work_on(board))
+    board.revise(merged.posts, merged.places)
+    expect work_on(board).filter(it => before.has(it)) == before
+    if copied.step is not :add(_, _) { try_step(edit board, copied.step) }
+  }
+
+  all = List.filled_by(texts.size, at => at).filter(at => is_copied[at]).map(at => texts[at])
+  var at_once = Board("Main")
+  at_once.add_all(read_paste(all.join("\n\n"), now).posts)
+  expect board.size() == all.size and board.thread == at_once.thread
+}
+
+test "whichever posts were missed, pasting the whole thread puts it in the paste's order" (
+  posts: List<(Speaker, Bool, Bool)>,
+) {
+  var all = List<Text>(), first = List<Text>(), minute = 10
+  for at, (speaker, is_later, was_missed) in posts.first_items(12) {
+    minute += if is_later { 1 } else { 0 }
+    all.push("{speaker.name} - Jan 6, 2027 9:{minute}\n{at}")
+    if not was_missed { first.push(all[at]) }
+  }
+
+  known = read_paste(first.join("\n"), now).posts
+  thread = read_paste(all.join("\n"), now, known: known).merged().posts
+  expect thread.map(post => post.body) == List.filled_by(all.size, at => Text("{at}"))
+  expect thread.filter(post => known.has(post)) == known
 }
