@@ -203,14 +203,32 @@ pub fn Board.revise(edit self, posts: [Post], places: [Size]) {
 
   // Posts that only come after the thread's change none of its guesses.
   var thread: Thread = if posts.starts_with(@thread.posts()) { copy @thread } else { Thread() }
-  for post in posts[thread.size()..] { thread.add(post) }
+  for at in thread.size()..posts.size {
+    invariant thread.posts() == posts[..at]
+
+    thread.add(posts[at])
+  }
 
   var choices = List<Choice>(), homes = List<Size>(), was: Size = 0
   for at, evidence in thread.evidence {
+    invariant was <= places.size and (was == places.size or at <= places[was])
+    invariant choices.size == at and homes.size == at
+    invariant every it in 0..at { homes[it] < @titles.size and is_possible(choices[it], it) }
+    invariant at == 0 or homes[0] == main_topic
+    invariant every it in 0..was {
+      places[it] < at
+        and homes[places[it]] == @homes[it]
+        and choices[places[it]] == moved(@choices[it], places)
+    }
+
+    invariant every it in 0..at {
+      places.has(it)
+        or (choices[it] is :inferred
+          and if thread.evidence[it].guess is some(clue) { homes[it] == homes[clue.source] })
+    }
+
     if places.get(was) == at {
-      choices.push(
-        if @choices[was] is :beneath(parent) { :beneath(places[parent]) } else { @choices[was] }
-      )
+      choices.push(moved(@choices[was], places))
       homes.push(@homes[was])
       was += 1
     } else {
@@ -222,11 +240,17 @@ pub fn Board.revise(edit self, posts: [Post], places: [Size]) {
   self = Board { thread: Frozen.of(thread), choices, homes, titles: @titles }
 }
 
+fn moved(choice: Choice, places: [Size]) -> Choice {
+  if choice is :beneath(parent) { :beneath(places[parent]) } else { choice }
+}
+
 // The positions rise, and are within a thread of this size.
 pub fn are_places(places: [Size], size: Size) -> Bool {
-  every at in 0..places.size {
-    places[at] < size and (at == 0 or places[at - 1] < places[at])
+  claim result == every later in 0..places.size {
+    places[later] < size and every earlier in 0..later { places[earlier] < places[later] }
   }
+
+  places.all(place => place < size) and every at in 1..places.size { places[at - 1] < places[at] }
 }
 
 // Each post is in the topic that it was in, and a chosen parent is the same post.

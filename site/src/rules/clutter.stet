@@ -23,6 +23,12 @@ pub fn sift(texts: [Str], is_plain: Bool) -> Sifted {
     every line in result.lines { not line.is_aside }
   }
 
+  claim if is_plain and find_headings(texts) returns headings {
+    result.style is none and result.headings == headings
+  }
+
+  claim spares_posts(result.lines.map(line => line.is_aside), texts, result.style, result.headings)
+
   usual = find_headings(texts)
   (style, headings) = if is_plain { (none, usual) } else { choose_style(texts, usual) }
   is_aside = if is_plain {
@@ -119,6 +125,7 @@ fn top_headings(texts: [Str], usual: [Heading]) -> List<Heading>? {
 fn find_clutter(texts: [Str], style: Style?, headings: [Heading]) -> List<Bool> {
   proved require are_apart(headings, texts.size)
   claim result.size == texts.size
+  claim spares_posts(result, texts, style, headings)
 
   first = headings.first() else return List.filled(texts.size, false)
   var is_aside = List.filled_by(texts.size, at => at < first.line and is_page_number(texts[at]))
@@ -132,7 +139,16 @@ fn find_clutter(texts: [Str], style: Style?, headings: [Heading]) -> List<Bool> 
   }
 
   for at, heading in headings {
-    if heading.profile_size > 1 { is_aside[heading.line + 1..heading.end() - 2].fill(true) }
+    invariant is_aside.size == texts.size
+    invariant if at < headings.size {
+      every line in headings[at].line..texts.size { not is_aside[line] }
+    }
+
+    invariant every done in 0..at { spares_post(is_aside, texts, forum, headings, done) }
+
+    if heading.layout is :profile and heading.profile_size > 1 {
+      is_aside[heading.line + 1..heading.end() - 2].fill(true)
+    }
 
     own = under(texts, headings, at)
     is_aside[heading.end() + forum.end_of_words(own)..heading.end() + own.size].fill(true)
@@ -141,9 +157,49 @@ fn find_clutter(texts: [Str], style: Style?, headings: [Heading]) -> List<Bool> 
   is_aside
 }
 
+// In any other layout, nothing is set aside from the first heading on.
+spec fn spares_posts(is_aside: [Bool], texts: [Str], style: Style?, headings: [Heading]) -> Bool {
+  is_aside.size == texts.size
+    and are_apart(headings, texts.size)
+    and if style is some(forum) {
+      every at in 0..headings.size { spares_post(is_aside, texts, forum, headings, at) }
+    } else {
+      every line in 0..texts.size {
+        if is_aside[line] { headings.size > 0 and line < headings[0].line }
+      }
+    }
+}
+
+// A post never loses its author's line, or a line from among its words. In Profiles it keeps its
+// first line, and in Top all that's above any "Top".
+spec fn spares_post(
+  is_aside: [Bool],
+  texts: [Str],
+  style: Style,
+  headings: [Heading],
+  at: Int,
+) -> Bool {
+  require is_aside.size == texts.size, are_apart(headings, texts.size), 0 <= at < headings.size
+
+  start = headings[at].end()
+  end = if at + 1 < headings.size { headings[at + 1].line } else { texts.size }
+  not is_aside[headings[at].line] and every line in start..end {
+    if is_aside[line] {
+      (every later in line..end { is_aside[later] }) and match style {
+        :profiles => any before in start..line { not texts[before].is_blank() }
+        :top => every later in line + 1..end { not is_top(texts[later]) }
+      }
+    }
+  }
+}
+
 // Where the forum's own lines begin, among those under a heading.
 fn Style.end_of_words(self, texts: [Str]) -> Size {
   claim result <= texts.size
+  claim result == texts.size or match self {
+    :profiles => any at in 0..result { not texts[at].is_blank() }
+    :top => every at in result + 1..texts.size { not is_top(texts[at]) }
+  }
 
   match self {
     :profiles => {
@@ -166,6 +222,11 @@ pub fn kept(lines: [Line]) -> List<Str> {
 }
 
 pub fn set_aside(lines: [Line]) -> List<Text> {
+  claim result.size == lines.count(line => line.is_aside and not line.text.is_blank())
+  claim every line in lines {
+    not line.is_aside or line.text.is_blank() or result.has(line.text)
+  }
+
   lines.filter(line => line.is_aside and not line.text.is_blank()).map(line => Text(line.text))
 }
 

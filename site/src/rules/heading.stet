@@ -89,7 +89,9 @@ pub fn find_numbered_times(lines: [Str]) -> List<Heading> {
   var found = List<Heading>()
   for line in 0..lines.size {
     invariant are_apart(found, lines.size)
-    invariant every heading in found { heading.line < line }
+    invariant every heading in found {
+      heading.line < line and heading.layout is :profile and heading.profile_size == 0
+    }
 
     is_used = found.last() is some(last) and last.end() > line
     if not is_used and read_numbered_time(lines, line) is some(heading) { found.push(heading) }
@@ -101,6 +103,11 @@ pub fn find_numbered_times(lines: [Str]) -> List<Heading> {
 
 pub fn read_numbered_time(lines: [Str], line: Size) -> Heading? {
   require line < lines.size
+  claim if result is some(heading) {
+    heading.layout is :profile
+      and heading.profile_size == 0
+      and heading.line == line < lines.size - 1
+  }
 
   next = unicode.trim(try lines.get(line + 1))
   if not next.starts_with("#") or lines[line].size > longest_heading { return none }
@@ -121,6 +128,7 @@ pub fn read_name(line: Str) -> Text? {
 fn drop_quoted(edit headings: List<Heading>, lines: [Str]) {
   proved require are_apart(headings, lines.size)
   claim are_apart(headings, lines.size)
+  claim every heading in headings { (old headings).has(heading) }
 
   var quoted = Set<Size>(), end = lines.size
   for heading in reverse headings {

@@ -14,9 +14,12 @@ pub data Merged { posts: List<Post>, places: List<Size> }
 pub fn in_order(posts: [Post], turns: [Size]) -> List<Arrival> {
   proved require turns.size == posts.size
   claim result.is_sorted_by(it => it.post.moment)
+  claim is_permutation(result.map(it => it.post), posts)
 
   var arrivals = List<Arrival>(), ranks = Map<Moment, Int>()
   for at, post in posts {
+    invariant arrivals.map(it => it.post) == posts[..at]
+
     if post.numbering is :forum { ranks[post.moment] = post.number }
     arrivals.push(Arrival { post, turn: turns[at], rank: ranks.get(post.moment) else -1 })
   }
@@ -37,7 +40,17 @@ pub fn slots_of(arrivals: [Arrival], known: [Post], places: [Size?]) -> List<Siz
   numbers = forum_numbers(known)
   turns = List.filled_by(known.size, place => places.find(place))
   var slots = arrivals.map(it => latest_slot(it, known, numbers, turns))
-  for at in reverse 1..slots.size { slots[at - 1] = min(slots[at - 1], slots[at]) }
+  for at in reverse 1..slots.size {
+    invariant slots.size == arrivals.size
+    invariant every later in at + 1..slots.size { slots[later - 1] <= slots[later] }
+    invariant if arrivals.is_sorted_by(it => it.post.moment)
+        and known.is_sorted_by(it => it.moment) {
+      every it in 0..slots.size { fits_at(arrivals[it].post, slots[it], known) }
+    }
+
+    slots[at - 1] = min(slots[at - 1], slots[at])
+  }
+
   slots
 }
 
@@ -99,6 +112,28 @@ pub fn merge(known: [Post], added: [Post], slots: [Size]) -> Merged {
 
   var posts = List<Post>(), places = List<Size>()
   for at in 0..known.size + added.size {
+    invariant posts.size == at and places.size <= known.size and 0 <= at - places.size <= added.size
+    invariant are_places(places, at)
+    invariant every it in 0..places.size { posts[places[it]] == known[it] }
+    invariant if fit_among(added, slots, known) {
+      (at - places.size == added.size or places.size <= slots[at - places.size])
+        and every it in 0..at - places.size {
+          slots[it] + it < at
+            and posts[slots[it] + it] == added[it]
+            and not places.has(slots[it] + it)
+        }
+    }
+
+    invariant if fit_among(added, slots, known)
+        and known.is_sorted_by(it => it.moment)
+        and added.is_sorted_by(it => it.moment) {
+      posts.is_sorted_by(it => it.moment)
+        and if posts.last() is some(last) {
+          (places.size == known.size or last.moment <= known[places.size].moment)
+            and (at - places.size == added.size or last.moment <= added[at - places.size].moment)
+        }
+    }
+
     next = at - places.size
     if next < added.size and (slots[next] <= places.size or places.size == known.size) {
       posts.push(added[next])

@@ -3,7 +3,7 @@
 import ./post { Post }
 
 // The first `inserted` posts go before the thread's last.
-pub fn renumber(edit posts: List<Post>, known: [Post], inserted: Size = 0) {
+pub fn renumber(edit posts: List<Post>, known: [Post], inserted: Size) {
   // Only a save that was edited by hand has numbers large enough to overflow.
   claim never panics except [renumber]
   claim terminates
@@ -32,6 +32,28 @@ pub fn renumber(edit posts: List<Post>, known: [Post], inserted: Size = 0) {
   is_by_forum =
     has_forum_numbers(known) or posts.any(it => it.numbering is :forum and not taken.has(it.number))
   for at, edit post in posts {
+    invariant every it in known {
+      it.number <= if it.is_lettered() { last_letter } else { last_number }
+    }
+
+    invariant every it in posts[..at] {
+      (if it.is_lettered() { it.number <= last_letter })
+        and (if it.numbering is :counted { not is_by_forum and it.number <= last_number })
+        and (if it.numbering is :forum { is_by_forum and taken.has(it.number) })
+    }
+
+    invariant every number: Int {
+      taken.has(number)
+        == (known.any(it => not it.is_lettered() and it.number == number) or any before in 0..at {
+          (old posts)[before].numbering is :forum and (old posts)[before].number == number
+        })
+    }
+
+    invariant are_labeled_apart(posts[..at], known)
+    invariant every before in 0..at {
+      (posts[before].numbering is :forum) == has_free_number(old posts, before, known)
+    }
+
     if post.numbering is :forum and not taken.has(post.number) {
       taken.add(post.number)
     } else if is_by_forum or at < inserted {

@@ -147,6 +147,14 @@ fn pair_by_number(pasted: [Entry], known: [Entry], opening: Size?) -> List<Size?
 
   var places: List<Size?> = List.filled(pasted.size, none)
   for at, entry in pasted {
+    invariant every done in 0..at {
+      if known.find_where(it => pasted[done].is_by_number(it)) is some(place) {
+        opening == place or places.has(place)
+      }
+    }
+
+    invariant every later in at..pasted.size { places[later] is none }
+
     place = known.find_where(it => entry.is_by_number(it)) else continue
     is_repeat = entry.post.body == known[place].post.body
     if places.find(place) is some(other) {
@@ -225,17 +233,11 @@ fn overlaps(
   order: [Int],
   opening: Size?,
 ) -> Bool {
-  claim result or every post in known {
-    pasted.is_empty() or not are_copies(pasted[0].post, post.post)
-  }
-
-  claim result or every it in pasted {
-    known.is_empty() or not are_copies(it.post, known[known.size - 1].post)
-  }
-
+  claim result or every post in known { pasted.is_empty() or not pasted[0].repeats(post) }
+  claim result or every it in pasted { known.is_empty() or not it.repeats(known[known.size - 1]) }
   claim result or every it in pasted {
     every post in known {
-      if are_copies(it.post, post.post) { post.post.moment >= known[known.size - 1].post.moment }
+      if it.repeats(post) { post.post.moment >= known[known.size - 1].post.moment }
     }
   }
 

@@ -72,7 +72,8 @@ spec fn is_block(lines: [Str], from: Int, to: Int) -> Bool {
     and (from == 0 or not has_mark(lines[from - 1]))
     and (to == lines.size or not has_mark(lines[to]))
     and (from == 0
-      or (lines[from - 1].is_blank() and not lines[to..].any(is_expander))
+      or (lines[from - 1].is_blank()
+        and every at in from..lines.size { not is_expander(lines[at]) })
       or every at in 0..from {
         if is_credit(lines[at]) { has_mark(lines[at + 1]) }
       })
@@ -357,7 +358,8 @@ fn read_quotation(lines: [Str], earlier: [Reading]) -> (Passage, Int)? {
 // the answer begins sooner.
 fn size_of_unmarked(credit: Str, lines: [Str], earlier: [Reading]) -> Int {
   claim 0 <= result <= lines.size
-  claim lines[result..].any(is_expander) or every at in 0..result { not lines[at].is_blank() }
+  claim (any at in result..lines.size { is_expander(lines[at]) })
+    or every at in 0..result { not lines[at].is_blank() }
 
   // After a second credit, the expander ends the second quotation.
   if lines.find_where(line => is_expander(line) or is_credit(line)) is some(end)

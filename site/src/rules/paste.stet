@@ -50,6 +50,10 @@ pub fn read_paste(
   claim terminates
   claim result.posts.is_sorted_by(post => post.moment)
   claim are_labeled_apart(result.posts, known)
+  claim result.slots.size == result.posts.size and every at in 0..result.posts.size {
+    result.slots[at] >= known.size or result.posts[at].numbering is not :counted
+  }
+
   claim keeps_all_but_edits(result, known)
   claim if known.is_sorted_by(post => post.moment) {
     result.known.is_sorted_by(post => post.moment)
@@ -91,13 +95,15 @@ pub fn read_paste(
   revised = with_edits(thread, pasted, unsigned, overlap)
   edits = edits_between(known, revised)
   prove if are_all_new { edits.is_empty() }
+  prove every it in edits { overlap.places.has(it.at) or overlap.unsigned_place == it.at }
 
   new_unsigned = if overlap.unsigned_place is none { unsigned[..] } else { "" }
   arrivals = new_posts(all, overlap.places, new_unsigned, now, context, thread)
   var posts = arrivals.map(it => it.post)
   slots = slots_of(arrivals, thread, overlap.places)
   spec unnumbered = posts
-  renumber(edit posts, known, inserted: slots.count(slot => slot < known.size))
+  inserted = (slots.find_last_where(slot => slot < known.size) else -1) + 1
+  renumber(edit posts, known, inserted)
   prove every sample: Post { copies_in(posts, sample) == copies_in(unnumbered, sample) }
   found = all.size + (if unsigned.is_empty() { 0 } else { 1 })
   repeats = found - posts.size - edits.size
