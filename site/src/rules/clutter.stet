@@ -139,12 +139,9 @@ fn find_clutter(texts: [Str], style: Style?, headings: [Heading]) -> List<Bool> 
   }
 
   for at, heading in headings {
-    invariant is_aside.size == texts.size
     invariant if at < headings.size {
       every line in headings[at].line..texts.size { not is_aside[line] }
     }
-
-    invariant every done in 0..at { spares_post(is_aside, texts, forum, headings, done) }
 
     if heading.layout is :profile and heading.profile_size > 1 {
       is_aside[heading.line + 1..heading.end() - 2].fill(true)

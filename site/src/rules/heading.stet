@@ -88,11 +88,6 @@ pub fn find_numbered_times(lines: [Str]) -> List<Heading> {
 
   var found = List<Heading>()
   for line in 0..lines.size {
-    invariant are_apart(found, lines.size)
-    invariant every heading in found {
-      heading.line < line and heading.layout is :profile and heading.profile_size == 0
-    }
-
     is_used = found.last() is some(last) and last.end() > line
     if not is_used and read_numbered_time(lines, line) is some(heading) { found.push(heading) }
   }

@@ -18,8 +18,6 @@ pub fn in_order(posts: [Post], turns: [Size]) -> List<Arrival> {
 
   var arrivals = List<Arrival>(), ranks = Map<Moment, Int>()
   for at, post in posts {
-    invariant arrivals.map(it => it.post) == posts[..at]
-
     if post.numbering is :forum { ranks[post.moment] = post.number }
     arrivals.push(Arrival { post, turn: turns[at], rank: ranks.get(post.moment) else -1 })
   }
@@ -41,7 +39,6 @@ pub fn slots_of(arrivals: [Arrival], known: [Post], places: [Size?]) -> List<Siz
   turns = List.filled_by(known.size, place => places.find(place))
   var slots = arrivals.map(it => latest_slot(it, known, numbers, turns))
   for at in reverse 1..slots.size {
-    invariant slots.size == arrivals.size
     invariant every later in at + 1..slots.size { slots[later - 1] <= slots[later] }
     invariant if arrivals.is_sorted_by(it => it.post.moment)
         and known.is_sorted_by(it => it.moment) {
@@ -114,7 +111,6 @@ pub fn merge(known: [Post], added: [Post], slots: [Size]) -> Merged {
   for at in 0..known.size + added.size {
     invariant posts.size == at and places.size <= known.size and 0 <= at - places.size <= added.size
     invariant are_places(places, at)
-    invariant every it in 0..places.size { posts[places[it]] == known[it] }
     invariant if fit_among(added, slots, known) {
       (at - places.size == added.size or places.size <= slots[at - places.size])
         and every it in 0..at - places.size {

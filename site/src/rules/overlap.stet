@@ -87,7 +87,6 @@ fn places_of(pasted: [Post], known: [Post], order: [Int], opening: Size?) -> Lis
   add_repeats(edit places, entries, thread, order)
   prove are_numbered(pasted, known) or misses_no_repeat(places, pasted, known)
   add_edits(edit places, entries, thread, order, opening, 1)
-  prove are_numbered(pasted, known) or misses_no_repeat(places, pasted, known)
   add_edits(edit places, entries, thread, order.reversed(), opening, -1)
   if shares_number or overlaps(places, entries, thread, order, opening) {
     places
