@@ -238,9 +238,11 @@ view Layouts() {
     <li><code>"Rita — Jan 6, 2027 1:42 pm"</code></li>
     <li><code>"Post by Rita » Wed Jan 06, 2027 13:42"</code></li>
     <li><code>"Rita\nYesterday at 1:42 PM"</code></li>
+    <li><code>"Rita\nRoad Train Member\nJan 6, 2027\n#12"</code></li>
     <li><code>"[13:42] Rita: Is it open?"</code></li>
     <li><code>"Rita: With no times, posts keep their order."</code></li>
   </ul>
+  <p>"A page that's copied straight from the forum has its profiles and buttons set aside."</p>
   <p>
     "Quotations can use "
     <code>">"</code> ", "
