@@ -157,7 +157,8 @@ fn is_in_quoted_profile(lines: [Str], line: Size) -> Bool {
 
   rest = lines[line..].join("\n")
   if not rest.lower_ascii().contains(closing_tag) { return false }
-  above = lines[..line].join("\n").lower_ascii().cut_last_text("[quote").1 else return false
+  start = lines[..line].find_last_where(it => it.lower_ascii().contains("[quote")) else return false
+  above = lines[start..line].join("\n").lower_ascii().cut_last_text("[quote").1 else return false
   profile = above.cut(']').1?.trim_start() else return false
   not profile.contains(closing_tag)
     and not profile.lines().any(it => it.is_blank())
