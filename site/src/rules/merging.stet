@@ -29,6 +29,10 @@ pub fn in_order(posts: [Post], turns: [Size]) -> List<Arrival> {
 // For each new post, how many of the thread's come before it. `places` has the position in the
 // thread of each pasted post that's a repeat or an edit.
 pub fn slots_of(arrivals: [Arrival], known: [Post], places: [Size?]) -> List<Size> {
+  proved require every place in places {
+    if place is some(at) { at < known.size }
+  }
+
   claim never panics
   claim result.size == arrivals.size
   claim if arrivals.is_sorted_by(it => it.post.moment) and known.is_sorted_by(it => it.moment) {
@@ -36,7 +40,11 @@ pub fn slots_of(arrivals: [Arrival], known: [Post], places: [Size?]) -> List<Siz
   }
 
   numbers = forum_numbers(known)
-  turns = List.filled_by(known.size, place => places.find(place))
+  var turns: List<Int?> = List.filled(known.size, none)
+  for turn, place in places {
+    if place is some(at) { turns[at] = turn }
+  }
+
   var slots = arrivals.map(it => latest_slot(it, known, numbers, turns))
   for at in reverse 1..slots.size {
     invariant every later in at + 1..slots.size { slots[later - 1] <= slots[later] }

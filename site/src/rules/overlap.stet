@@ -80,7 +80,7 @@ fn places_of(pasted: [Post], known: [Post], order: [Int], opening: Size?) -> Lis
   shares_number = places.any(it => it is not none)
 
   // Deleting a post may have moved the later ones up, and then different numbers show nothing.
-  if entries.any(entry => thread.any(it => entry.clashes_with(it))) {
+  if entries.any(entry => entry.number is not none and thread.any(it => entry.clashes_with(it))) {
     entries = entries.map(it => Entry { ..it, number: none })
   }
 
@@ -154,6 +154,7 @@ fn pair_by_number(pasted: [Entry], known: [Entry], opening: Size?) -> List<Size?
 
     invariant every later in at..pasted.size { places[later] is none }
 
+    if entry.number is none { continue }
     place = known.find_where(it => entry.is_by_number(it)) else continue
     is_repeat = entry.post.body == known[place].post.body
     if places.find(place) is some(other) {
@@ -274,7 +275,8 @@ fn add_repeats(edit places: List<Size?>, pasted: [Entry], known: [Entry], order:
     }
   }
 
-  var is_taken = List.filled_by(known.size, place => places.has(place))
+  numbered = places.filter_map(it => it)
+  var is_taken = List.filled_by(known.size, place => numbered.has(place))
   start = likeliest_start(pasted, known, order)
   for step, at in order {
     place = start + step
