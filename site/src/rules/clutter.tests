@@ -111,6 +111,7 @@ test "Profiles applies only if most of the posts are in it" {
     "Al - 9:00\nThe bus:\n\nExpress\n6:15\n#12\nReply",
     "Title\nAl - 9:00\nOpen?\nBo - 9:10\nThe bus:\n\nExpress\n6:15\n#12\nReply",
     "Al\nJan 6\n#1\nOpen?\nReply\n\nBo\nJan 6\nYes.",
+    "Al\nMember\nJan 6\n#1\nOpen?\nReply\n\nBo - Jan 6\nYes.",
     "Al: Open?\nBo: The bus:\n6:15\n#12\nReply",
   )
   expect parts(text) == parts(text, is_plain: true)

@@ -106,7 +106,7 @@ spec fn goes_by_numbers(places: [Size?], pasted: [Post], known: [Post], opening:
   places.size == pasted.size and every at in 0..pasted.size {
     every place in 0..known.size {
       if pasted[at].numbering is :forum and known[place].numbering is :forum {
-        (if is_only_with_number(pasted, at)
+        (if pasted.count(it => it.numbering is :forum and it.number == pasted[at].number) == 1
             and is_only_with_number(known, place)
             and pasted[at].number == known[place].number
             and pasted[at].author == known[place].author
