@@ -34,8 +34,10 @@ calls, are only tested.
 | Rule | Proved | Only tested |
 |-|-|-|
 | Every post is in exactly one topic. | Each heading that's found starts one post, unless it's taken for a post in the thread that has the same author, and that then has its words. No two headings are taken for the same post, and whatever is left out is counted. If the moderator says that they're all new, none is left out. Each post has one topic, that topic is listed once, and its outline has each of its posts once and no others. | Which lines are headings, whether two times could be the same, and which post an edit is of. |
-| Its words are unchanged. | Each line of a paste comes before the first heading, is part of a heading, or is under just one. A post has the lines under its heading byte for byte, apart from the line endings and the blank lines around them. No move or choice drops or edits a post. A paste drops none, and changes a post's words just when it lists an edit with the old words and the new. A paste that has no post's words has no edits. | Words that share a line with their heading, drawing the words, and that the preview draws each edit. |
-| No two posts share a number or label. | A new post's number or letter is no other post's, and a paste changes none that the thread has. If a paste's numbers rise, each that's above the thread's is kept. No number is made up once a paste has kept one of the forum's. | Reading the numbers, and telling that an older save has the forum's. |
+| Its words are unchanged. | Each line of a paste comes before the first heading, is part of a heading, or is under just one. A post has the lines under its heading byte for byte, apart from the line endings, the blank lines around them and any that are set aside. No move or choice drops or edits a post. A paste drops none, and changes a post's words just when it lists an edit with the old words and the new. A paste that has no post's words has no edits, unless it and the thread both have the forum's numbers. | Words that share a line with their heading, drawing the words, and that the preview draws each edit. |
+| No line is lost by being set aside. | Each line that's set aside and isn't blank is listed. None comes from among a post's words, but only from their end: in Profiles never the first line, in Top nothing above the last "Top", and in any other layout nothing at all. Plain text sets nothing aside. | Which layout applies, which lines are the forum's own, that a profile's other lines are listed, and that the preview draws the list. |
+| Pages can be added in any order. | A paste that has a new post or an edit is never refused. Merging keeps each of the thread's posts, in their order, and puts each new one in at its time. No post changes its label, topic or chosen parent, and a new one joins its parent's topic. The same posts in the same order have the same guesses. A post is taken for the one with its number, author and time as written, if neither side has that number twice and the words before the first heading don't repeat that one. | The order of ties, and so that numbered pages give one thread in any order. Where a paste overlaps the thread, and Undo. |
+| No two posts share a number or label. | A new post's number or letter is no other post's, and a paste changes none that the thread has. The forum's number is kept just when neither the thread nor an earlier new post has it. No number is made up for a post that goes before the thread's last, or once a paste has kept one of the forum's. | Reading the numbers, and telling that an older save has the forum's. |
 | A reply is never beneath a later post. | A paste's posts are put in order of time, a parent always comes before its reply, and no row of an outline is beneath a later one. Any earlier post is accepted as a parent. That reading a thread's dates again keeps its posts in their order is checked each time. | Reading the forum's dates and times, the order of ties, and telling that a page is newest first. |
 | A chosen parent stays chosen. | A choice is the post's parent. Choosing for one post leaves the others' choices alone, and so do moving, merging, renaming, adding posts and taking edits. | Undo, and a second tab. |
 | A unique exact quotation outweighs timing. | If a post has a quotation that just one earlier post is the source of, then the page's guess is a post that it quotes in that way. A post is the source of words that it says, in that order, outside any quotation. Words that just one post wrote, and no post before it had, are traced to that post, whatever later posts quote. Which quotations are proved to be found is said below. | Taking out formatting tags, splitting text into words, apostrophes, ellipses, sentences, bulletins, and that a post isn't taken to have written what it only quotes. |
@@ -46,12 +48,12 @@ calls, are only tested.
 
 **Finding quotations.** Once a post's formatting tags are taken out, two kinds of markup are proved to
 be read as a quotation: a block of `>` lines in a post with no `[/quote]`, and a `[quote]` that has no
-other `[` before its end and isn't on a `>` line. That leaves out a block with no blank line before it,
-if it comes after a quotation copied from the screen. The other tags, quotation marks and quotations
-from the screen are only tested. A block's own words, without any quotation that's inside it, are proved
-to be looked for in the earlier posts, whole or by their sentences. What's looked for if it has none, or
-if it begins with a credit or a heading, is only tested. A test compares each kind with a plain search
-of the words.
+other `[` before its end and isn't on a `>` line. That leaves out a block that comes after a quotation
+copied from the screen, if it has no blank line before it or has "Click to expand" anywhere after it.
+The other tags, quotation marks and quotations from the screen are only tested. A block's own words,
+without any quotation that's inside it, are proved to be looked for in the earlier posts, whole or by
+their sentences. What's looked for if it has none, or if it begins with a credit or a heading, is only
+tested. A test compares each kind with a plain search of the words.
 
 **Panics.** Reading a paste, adding posts and edits, each move and choice, the outline, the pointers, the export,
 and saving and opening are proved not to panic, given posts and topics that exist and enough memory.
@@ -81,8 +83,8 @@ Each of these can bend one of the rules, so check the preview.
 - **If the forum has renumbered its posts,** one can be taken for an edit of the post that had its number.
 - **A missed page needs its dates in full.** Added times are read on from the thread's last post, even
   between repeats. So a time of day with no date, a weekday, or a date with no year can land after that
-  post, and a date with no time of day, on that post's day, takes its time. A missed page of dates such
-  as 1/6/2027 can look as if days came first.
+  post, and a date with no time of day, on that post's day, takes its time. An age such as "2 days
+  ago" is only as exact as its unit. A missed page of dates such as 1/6/2027 can look as if days came first.
 - **Add one page at a time.** If two are pasted together, the second's title and "Page 2 of 2" stay in the
   post above them in Profiles, and so do that post's buttons.
 - **A profile is told only by the blank line above it.** Without one, a short last paragraph of the post
@@ -153,6 +155,7 @@ The limits on long names, "Closed - 6:15" and misquotations are with their rules
   that could pick up where the thread ends has none. It can't if it begins with one of the thread's posts,
   has its last, is older than that, or has a repeat that's older or has a date and a time of day. Nor can
   it if it ends with one of the thread's posts or has its first, though with no dates that takes both.
+  It may also begin with an edit, if that post's time is before the last's.
 - **The forum's number settles it.** A post with the number and the author of one in the thread, and a
   time that could be the same, is a repeat or an edit of it, even alone. Posts with different numbers are
   different posts, unless the paste gives one of the thread's numbers to another author or time, which
