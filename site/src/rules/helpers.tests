@@ -193,3 +193,25 @@ pub const page_2 = """
   "The plows quit at dusk" is out of date.
   Like Reply
   """
+
+const authors = ["Ann", "Bob", "Cy", "Dee"]
+const remarks = [
+  "Is Kettle Pass open to doubles today?",
+  "Chains are required from mile 12.",
+  "The diner has pie again.",
+  "Bob said: ↑\nChains are required from mile 12.\nClick to expand...\nOn the trailer too?",
+]
+
+pub const weekday_times = [
+  "Monday at 9:00 AM",
+  "Tuesday at 9:10 AM",
+  "Wednesday at 8:00 AM",
+  "Thursday at 1:00 PM",
+]
+
+// Some of the posts #1 to #4, with their profiles. `times` has the times of all four.
+pub fn profiles(numbers: [Int], times: [Str] = weekday_times) -> Text {
+  numbers
+    .map(it => "{authors[it - 1]}\nRoad Train Member\n{times[it - 1]}\n#{it}\n{remarks[it - 1]}")
+    .join("\n\n")
+}

@@ -2,7 +2,7 @@ import test_tabs { BrowserTab, becomes_true, css, open_tab, role }
 import ../helpers {
   card, kettle_pass, link, main_title, open_topic, paste_thread, select, shape, topics, with_dee,
 }
-import ../rules/helpers as pages { page_1, page_2, top_page }
+import ../rules/helpers as pages { page_1, page_2, profiles, top_page }
 
 with test_tabs
 
@@ -384,4 +384,31 @@ test "a numbered post that's pasted alone is an edit, unless it's said to be new
   tab.click(all_new)
   tab.click("Add the posts")
   expect tab.count(css(".dot")) == 5 and tab.has_text(card(2, ".words"), "mile 14")
+}
+
+test "a missed page of weekdays goes where its numbers put it, and is linked to its answers" {
+  tab = open_tab("/")
+  paste_thread(tab, profiles([3, 4]))
+  begin_adding(tab, profiles([1, 2]))
+  expect tab.texts(css(".preview strong, .preview .badge"))
+    == ["#1 Ann", "opens the thread", "#2 Bob", "goes after #1"]
+  tab.click("Add the posts")
+  if each(false, true) { tab.reload() }
+  expect tab.texts(css(".dot")) == ["1", "2", "3", "4"] and link(tab, 4) == "to #2 · quotes it"
+  expect tab.has_text(card(1), "Monday at 9:00 AM") and link(tab, 1) == "opens the thread"
+}
+
+test "a missed post of a weekday joins the main topic, and leaves a tangent alone" {
+  tab = open_tab("/")
+  paste_thread(tab, profiles([1, 3, 4]))
+  select(tab, 3)
+  tab.type("Find an earlier post", "#3")
+  tab.press("enter")
+  select(tab, 2)
+  tab.click("To a new topic")
+  begin_adding(tab, profiles([2]))
+  tab.click("Add the posts")
+  expect tab.texts(css(".dot")) == ["1", "2", "3", "4"] and shape(tab) == "1 -2"
+  tab.click(css("nav [role=tab]:nth-of-type(2)"))
+  expect shape(tab) == "3 -4" and link(tab, 4) == "to #3 · your choice"
 }
