@@ -1,5 +1,5 @@
 import time
-import ./helpers { after_adding, profiles, weekday_times }
+import ./helpers { Forum, Gap, after_adding, moments_before, profiles, weekday_times }
 import ./paste { read_paste }
 import ./post { Post }
 
@@ -41,4 +41,71 @@ test "dates that rule out the order of the numbers still decide" {
   times = ["Jan 7, 2027", "Jan 8, 2027", "Jan 5, 2027", "Jan 6, 2027"]
   (first, second) = (profiles([1, 2], times), profiles([3, 4], times))
   expect marks(thread_after(each([first, second], [second, first]))) == "3 4 1 2"
+}
+
+// Each of these leaves something open, however old the post is.
+type Form = forum(Forum) | time_of_day | weekday | no_year | date | month_first | day_first
+
+fn Form.prints(self, moment: Moment, now: Moment) -> Text {
+  (date, clock) = (time.date(moment), Text(time.format(moment)[11..16]))
+  match self {
+    :forum(forum) => forum.prints(moment, now)
+    :time_of_day => clock
+    :weekday => "{["Mon", "Tue", "Wed", "Thu", "Fri", "Sat", "Sun"][date.weekday() - 1]} {clock}"
+    :no_year => "{time.month_names[date.month - 1]} {date.day}"
+    :date => "{date}"
+    :month_first => "{date.month}/{date.day}/{date.year}"
+    :day_first => "{date.day}/{date.month}/{date.year}"
+  }
+}
+
+// A post is `gap` before the next. It's first copied in the paste whose turn it has.
+data Written { gap: Gap, turn: u8, form: Form }
+type Writings = List<Written> where 2 <= it.size <= 8
+
+// Some time after the last post or paste, the moderator copies the posts whose turn it is, and
+// perhaps some that the thread has.
+data Copying { hours_later: u8, again: u8 }
+type Copyings = List<Copying> where 2 <= it.size <= 4
+
+fn positions(posts: [Post]) -> List<Int> { posts.filter_map(post => post.body.to_int()) }
+
+fn expect_numbers_to_rise(posts: [Written], copyings: [Copying]) {
+  moments = moments_before(saturday(), posts.map(it => it.gap))
+  var thread = List<Post>(), now = saturday()
+  for turn, copying in copyings {
+    now += 1h * Int(copying.hours_later % 72)
+    so_far = range_of(posts.size).filter(at => posts[at].turn % copyings.size <= turn)
+    had = positions(thread)
+    copied = so_far.filter(at => not had.has(at) or (copying.again >> at) & 1 == 1)
+    text = copied.map(at => "#{at + 1} Al - {posts[at].form.prints(moments[at], now)}\n{at}")
+    thread = read_paste(text.join("\n\n"), now, known: thread).merged().posts
+
+    // A new thread is read by its times alone, and keeps the order that they give it.
+    if had.is_empty() and positions(thread) != so_far { return }
+    expect positions(thread) == so_far
+  }
+}
+
+fn range_of(size: Size) -> List<Int> { List.filled_by(size, at => Int(at)) }
+
+test "numbered posts come out in order, however their times are printed and whenever they're added" (
+  posts: Writings,
+  copyings: Copyings,
+) {
+  set_time_limit(120s)
+  forms: List<Form> = [:time_of_day, :weekday, :no_year, :date, :month_first, :day_first]
+  form = each(forms + Forum.all.map(it => Form.forum(it)))
+  expect_numbers_to_rise(posts.map(it => Written { ..it, form }), copyings)
+}
+
+test "and even if each post's time is printed in another way" (
+  posts: Writings,
+  copyings: Copyings,
+) {
+  set_time_limit(120s)
+
+  // No forum puts days first in some dates, and months in others.
+  mixed = posts.map(it => if it.form is :day_first { Written { ..it, form: :date } } else { it })
+  expect_numbers_to_rise(mixed, copyings)
 }
