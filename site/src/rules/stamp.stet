@@ -5,6 +5,7 @@ import unicode
 pub type Month = Int where 1 <= it <= 12
 pub type DayOfMonth = Int where 1 <= it <= 31
 pub type Weekday = Int where 1 <= it <= 7  // Monday is 1.
+pub type SecondOfDay = Int where 0 <= it < 86_400
 
 pub type DayForm =
   | dated(year: Int?, month: Month, day: DayOfMonth)
@@ -16,8 +17,8 @@ pub type DayForm =
 // One of a numbered date's first two numbers has to be a month.
 pub type Day = DayForm where it is not :numbered(13..=31, 13..=31, _)
 
-// `clock` counts the seconds since midnight. A stamp with neither a day nor a clock is undated.
-pub type Stamp = written(day: Day?, clock: Int?) | ago(Duration) | exact(Moment)
+// A stamp with neither a day nor a clock is undated.
+pub type Stamp = written(day: Day?, clock: SecondOfDay?) | ago(Duration) | exact(Moment)
 
 const weekdays = ["monday", "tuesday", "wednesday", "thursday", "friday", "saturday", "sunday"]
 const fillers = ["at", "on", "posted", "-", "utc", "gmt", "est", "cst", "mst", "pst"]
@@ -116,7 +117,7 @@ table length_of(unit: Str) -> Duration? {
 }
 
 // Removes a time of day from the words, with the "am" or "pm" that follows it.
-fn take_clock(edit words: List<Text>) -> Int? {
+fn take_clock(edit words: List<Text>) -> SecondOfDay? {
   at = try words.find_where(word => word.has(':'))
   end = end_of_clock(words, at)
   clock = try read_clock(words[at..end].join("").replace(".", ""))
@@ -129,7 +130,7 @@ fn end_of_clock(words: [Text], at: Int) -> Int {
   if next is some("am" | "pm" | "a.m." | "p.m.") { at + 2 } else { at + 1 }
 }
 
-fn read_clock(text: Str) -> Int? {
+fn read_clock(text: Str) -> SecondOfDay? {
   digits = text.trim_suffix("am").trim_suffix("pm")
   (hours, minutes, seconds) = match digits.split(':').list() {
     [hours, minutes] => (hours, minutes, "00")

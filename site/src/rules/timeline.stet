@@ -4,7 +4,7 @@ import time
 import ./post { Post }
 import ./stamp { Day, DayOfMonth, Month, Stamp, Weekday, read_stamp }
 
-const week = 168h
+pub const week = 168h
 const age_units = [8760h, 720h, week, 24h, 1h]
 
 // An age is counted from when the forum's page was loaded, which is a little before it's pasted.
@@ -140,7 +140,7 @@ fn days_since(weekday: Weekday, now: Moment) -> Int {
 }
 
 // The forum's clock may be up to a day ahead of the moderator's.
-fn is_still_to_come(moment: Moment, now: Moment) -> Bool { moment > now + 24h }
+pub fn is_still_to_come(moment: Moment, now: Moment) -> Bool { moment > now + 24h }
 
 // The moments at which a post may have been written.
 pub data Period { from: Moment, to: Moment }
@@ -233,7 +233,7 @@ fn Calendar.start_of(self, day: Day, previous: Moment) -> Moment {
 }
 
 // A day that its month doesn't have, such as February 30, runs on into the next month.
-fn start_of_date(year: Int, month: Month, day: DayOfMonth) -> Moment {
+pub fn start_of_date(year: Int, month: Month, day: DayOfMonth) -> Moment {
   first = time.Date.of(year.clamp(0, 9999), month, 1) else panic("each month has a first day")
   first.start_of_day() + 24h * (day - 1)
 }
