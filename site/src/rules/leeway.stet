@@ -2,8 +2,8 @@
 // times that put them in a given order.
 import time
 import ./post { Post }
-import ./stamp { DayOfMonth, Month, SecondOfDay, read_stamp }
-import ./timeline { Period, is_still_to_come, period_of, start_of_date, week }
+import ./stamp { DayOfMonth, Month, SecondOfDay }
+import ./timeline { Period, is_still_to_come, period_of, stamp_of, start_of_date, week }
 
 // `moment` is how the time is read for now, and `others` is what else it could mean.
 pub data Leeway { moment: Moment, others: Others }
@@ -22,7 +22,7 @@ pub fn leeway_of(post: Post, now: Moment) -> Leeway {
   claim never panics
   claim result.moment == post.moment
 
-  others: Others = match read_stamp(post.stamp) else :written(none, none) {
+  others: Others = match stamp_of(post) {
     :written(none, some(_)) => :daily
     :written(some(:weekday(_)), _) => :weekly
     :written(some(:dated(none, month, day)), clock) => {
@@ -30,7 +30,7 @@ pub fn leeway_of(post: Post, now: Moment) -> Leeway {
       is_ahead = is_still_to_come(start_of_date(year, month, day), now)
       :yearly(Anniversary { month, day, clock, last_year: if is_ahead { year - 1 } else { year } })
     }
-    stamp => :within(period_of(stamp, post.moment) else all_time)
+    stamp => :within(period_of(stamp, post) else all_time)
   }
 
   Leeway { moment: post.moment, others }

@@ -1,4 +1,5 @@
-import ./timeline { moments_of }
+import ./stamp { read_stamp }
+import ./timeline { calendar_of }
 
 fn moment(text: Str) -> Moment { time.parse("{text}:00Z") else panic("not a moment") }
 fn now() -> Moment { moment("2027-01-09T13:00") }
@@ -9,7 +10,7 @@ fn shown(found: Moment?) -> Text {
 
 // The time as it's read by itself.
 fn leeway(stamp: Str) -> Leeway {
-  read = moments_of([read_stamp(stamp) else :written(none, none)], now())[0]
+  read = calendar_of([], now()).moments_of([read_stamp(stamp) else :written(none, none)])[0]
   leeway_of(Post { number: 1, author: "Al", stamp, moment: read, body: "" }, now())
 }
 

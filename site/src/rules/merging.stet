@@ -2,11 +2,16 @@
 // otherwise the thread's own come first. Those never change their order.
 import ./board { are_places }
 import ./numbering { forum_numbers }
+import ./overlap { shows_renumbering }
 import ./post { Post }
 
 // A new post. `turn` is its position in the paste. `rank` is its number on the forum, or else that
 // of the tied post that it follows in the paste, or -1.
 pub data Arrival { post: Post, turn: Int, rank: Int }
+
+// What a paste can be placed by. For each of the thread's posts, `numbers` has its number on the
+// forum, unless that has renumbered them, and `turns` has its position in the paste.
+pub data Landmarks { numbers: List<Int?>, turns: List<Int?> } where numbers.size == turns.size
 
 // `places` has the position in `posts` of each post that the thread had.
 pub data Merged { posts: List<Post>, places: List<Size> }
@@ -26,26 +31,61 @@ pub fn in_order(posts: [Post], turns: [Size]) -> List<Arrival> {
   arrivals
 }
 
-// For each new post, how many of the thread's come before it. `places` has the position in the
-// thread of each pasted post that's a repeat or an edit.
-pub fn slots_of(arrivals: [Arrival], known: [Post], places: [Size?]) -> List<Size> {
+// `places` has the position in the thread of each pasted post that's a repeat or an edit.
+pub fn landmarks_of(pasted: [Post], known: [Post], places: [Size?]) -> Landmarks {
   proved require every place in places {
     if place is some(at) { at < known.size }
   }
 
+  claim result.numbers.size == known.size
+
+  var turns: List<Int?> = List.filled(known.size, none)
+  for turn, place in places {
+    if place is some(at) { turns[at] = turn }
+  }
+
+  is_renumbered = shows_renumbering(pasted, known)
+  Landmarks {
+    numbers: if is_renumbered { List.filled(known.size, none) } else { forum_numbers(known) },
+    turns,
+  }
+}
+
+pub fn Landmarks.go_by_number(self, added: [Post]) -> Bool {
+  @numbers.any(it => it is not none) and added.any(it => it.numbering is :forum)
+}
+
+// The least and the most of the thread's posts that can go before a new one, within the limits
+// given. Each rule narrows down the room that the one before it left.
+pub fn Landmarks.room_for(self, arrival: Arrival, least: Size, most: Size) -> (Size, Size) {
+  proved require least <= most <= @numbers.size
+  claim least <= result.0 <= result.1 <= most
+
+  var from = least, to = most
+  from += (@numbers[from..to].find_last_where(it => it is some(number) and number < arrival.rank)
+      else -1)
+    + 1
+  if arrival.post.numbering is :forum
+      and @numbers[from..to].find_where(it => it is some(number) and number > arrival.rank)
+        is some(higher) {
+    to = from + higher
+  }
+
+  from += (@turns[from..to].find_last_where(it => it is some(turn) and turn < arrival.turn) else -1)
+    + 1
+  (from, from + (@turns[from..to].find_where(it => it is not none) else to - from))
+}
+
+// For each new post, how many of the thread's come before it.
+pub fn slots_of(arrivals: [Arrival], known: [Post], landmarks: Landmarks) -> List<Size> {
+  proved require landmarks.numbers.size == known.size
   claim never panics
   claim result.size == arrivals.size
   claim if arrivals.is_sorted_by(it => it.post.moment) and known.is_sorted_by(it => it.moment) {
     fit_among(arrivals.map(it => it.post), result, known)
   }
 
-  numbers = forum_numbers(known)
-  var turns: List<Int?> = List.filled(known.size, none)
-  for turn, place in places {
-    if place is some(at) { turns[at] = turn }
-  }
-
-  var slots = arrivals.map(it => latest_slot(it, known, numbers, turns))
+  var slots = arrivals.map(it => latest_slot(it, known, landmarks))
   for at in reverse 1..slots.size {
     invariant every later in at + 1..slots.size { slots[later - 1] <= slots[later] }
     invariant if arrivals.is_sorted_by(it => it.post.moment)
@@ -59,28 +99,14 @@ pub fn slots_of(arrivals: [Arrival], known: [Post], places: [Size?]) -> List<Siz
   slots
 }
 
-// `numbers` has each known post's number on the forum, and `turns` its position in the paste.
-fn latest_slot(arrival: Arrival, known: [Post], numbers: [Int?], turns: [Int?]) -> Size {
-  proved require numbers.size == known.size and turns.size == known.size
+fn latest_slot(arrival: Arrival, known: [Post], landmarks: Landmarks) -> Size {
+  proved require landmarks.numbers.size == known.size
   claim result <= known.size
   claim if known.is_sorted_by(it => it.moment) { fits_at(arrival.post, result, known) }
 
-  var from = known.partition_point(it => it.moment < arrival.post.moment)
-  var to = from + known[from..].partition_point(it => it.moment <= arrival.post.moment)
-
-  // Each rule narrows down the room that the one before it left.
-  if arrival.post.numbering is :forum
-      and numbers[from..to].find_where(it => it is some(number) and number > arrival.rank)
-        is some(higher) {
-    to = from + higher
-  }
-
-  from += (numbers[from..to].find_last_where(it => it is some(number) and number < arrival.rank)
-      else -1)
-    + 1
-  from += (turns[from..to].find_last_where(it => it is some(turn) and turn < arrival.turn) else -1)
-    + 1
-  from + (turns[from..to].find_where(it => it is not none) else to - from)
+  from = known.partition_point(it => it.moment < arrival.post.moment)
+  to = from + known[from..].partition_point(it => it.moment <= arrival.post.moment)
+  landmarks.room_for(arrival, from, to).1
 }
 
 // Each new post goes in at its time, and after the new posts before it.

@@ -23,7 +23,7 @@ test "ties go by the forum's numbers, then by the paste's order, and then the th
     ("a#1 c#3", "a#1 c#3 b#2", "a1 b2 c3"),
     ("a#1 d#4", "b c#3 e", "a1 bA c3 d4 eB"),
     ("a#1 x d#4", "c#3", "a1 xA c3 d4"),
-    ("a#1 b#2 c#3", "x#2", "a1 b2 xA c3"),
+    ("a#1 b#2 c#3", "x#2", "a1 b2 c3 xA"),
     ("a c e", "a b c d e f", "a1 bA c2 dB e3 f4"),
     ("a b c", "c x b", "a1 b2 c3 x4"),
     ("a b", "x y", "a1 b2 x3 y4"),
@@ -32,9 +32,10 @@ test "ties go by the forum's numbers, then by the paste's order, and then the th
   expect labels_after(page(first), page(second)) == labels
 }
 
-test "a time comes before any number" {
-  expect labels_after("#2 A - Jan 6 9:00\na\n#3 C - Jan 6 9:20\nc", "#9 B - Jan 6 9:10\nb")
-    == "a2 b9 c3"
+test "a time comes before any number, unless it can be read to fit" {
+  (day, labels) = each(("Jan 6, 2027", "a2 b9 c3"), ("Jan 6", "a2 c3 b9"))
+  expect labels_after("#2 A - {day} 9:00\na\n#3 C - {day} 9:20\nc", "#9 B - {day} 9:10\nb")
+    == labels
 }
 
 test "words before the first heading go in before the paste's earliest post" {
@@ -43,7 +44,7 @@ test "words before the first heading go in before the paste's earliest post" {
   expect labels_after(first, "Title\nx\nC - Jan 6 9:05\nc") == "a1 xA cB b2"
 }
 
-test "a time of day with no date is still read on from the thread's last post" {
+test "with nothing to place it by, a time of day is read on from the thread's last post" {
   expect labels_after("A - 9:00\na\nC - 9:20\nc", "B - 9:10\nb") == "a1 c2 b3"
 }
 

@@ -1,8 +1,7 @@
 // Finds which of a paste's posts the thread has already, with the same words or with older ones.
 import ./numbering { forum_numbers, has_forum_numbers }
 import ./post { Post }
-import ./stamp { read_stamp }
-import ./timeline { Period, period_of }
+import ./timeline { Period, period_of, stamp_of }
 
 // `places` has the position in the thread of each pasted post that's a repeat or an edit, and
 // `unsigned_place` has that of the words before the first heading.
@@ -78,11 +77,7 @@ fn places_of(pasted: [Post], known: [Post], order: [Int], opening: Size?) -> Lis
     entries_of(pasted, pasted.map(it => if it.numbering is :forum { it.number } else { none }))
   var places = pair_by_number(entries, thread, opening)
   shares_number = places.any(it => it is not none)
-
-  // Deleting a post may have moved the later ones up, and then different numbers show nothing.
-  if entries.any(entry => entry.number is not none and thread.any(it => entry.clashes_with(it))) {
-    entries = entries.map(it => Entry { ..it, number: none })
-  }
+  if shows_renumbering(pasted, known) { entries = entries.map(it => Entry { ..it, number: none }) }
 
   add_repeats(edit places, entries, thread, order)
   prove are_numbered(pasted, known) or misses_no_repeat(places, pasted, known)
@@ -93,6 +88,17 @@ fn places_of(pasted: [Post], known: [Post], order: [Int], opening: Size?) -> Lis
   } else {
     List.filled(pasted.size, none)
   }
+}
+
+// The paste gives one of the thread's numbers to another author or time. Deleting a post may have
+// moved the later ones up, and then numbers show nothing.
+pub fn shows_renumbering(pasted: [Post], known: [Post]) -> Bool {
+  numbers = forum_numbers(known)
+  pasted.any(
+    post => post.numbering is :forum
+      and numbers.find(post.number) is some(place)
+      and not entry_of(post, none).has_byline_of(entry_of(known[place], none))
+  )
 }
 
 spec fn are_numbered(pasted: [Post], known: [Post]) -> Bool {
@@ -409,16 +415,11 @@ fn entries_of(posts: [Post], numbers: [Int?]) -> List<Entry> {
     result[at].post == posts[at] and result[at].number == numbers[at]
   }
 
-  List.filled_by(posts.size, at => {
-    post = posts[at]
-    period = if read_stamp(post.stamp) is some(stamp) {
-      period_of(stamp, post.moment)
-    } else {
-      none
-    }
+  List.filled_by(posts.size, at => entry_of(posts[at], numbers[at]))
+}
 
-    Entry { post, period, number: numbers[at] }
-  })
+fn entry_of(post: Post, number: Int?) -> Entry {
+  Entry { post, period: period_of(stamp_of(post), post), number }
 }
 
 fn Entry.has_exact_time(self) -> Bool { @period is some(period) and period.from == period.to }
@@ -430,10 +431,6 @@ fn Entry.could_be(self, other: Entry) -> Bool {
 
 fn Entry.is_by_number(self, other: Entry) -> Bool {
   @number is not none and @number == other.number and @has_byline_of(other)
-}
-
-fn Entry.clashes_with(self, other: Entry) -> Bool {
-  @number is not none and @number == other.number and not @has_byline_of(other)
 }
 
 // "Today" becomes "Yesterday", so the stamps needn't be written the same.

@@ -102,7 +102,7 @@ test "a post with the number, author and time of one in the thread is that post,
     ("#2 B - Jan 6\nb", "refused"),
     ("#1 A - Jan 6\nx\n#3 B - Jan 6\ny", "x|b|y"),
     ("#2 B - Jan 6\nx\n#2 B - Jan 6\nb", "a|x|b|c"),
-    ("#2 C - Jan 6\nx", "a|b|x|c"),
+    ("#2 C - Jan 6\nx", "a|b|c|x"),
     ("#2 B - Jan 7\nx", "a|b|c|x"),
   )
   expect words_after(first, second) == words

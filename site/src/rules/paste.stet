@@ -3,12 +3,13 @@
 import unicode
 import ./clutter { Line, kept, set_aside, sift }
 import ./heading { Heading, are_apart }
-import ./merging { Arrival, Merged, fit_among, in_order, merge, slots_of }
+import ./merging { Arrival, Merged, fit_among, in_order, landmarks_of, merge, slots_of }
 import ./numbering { are_labeled_apart, renumber }
 import ./overlap { Overlap, is_sound, overlap_of }
-import ./post { Numbering, Post, unsigned_post }
-import ./stamp { Stamp, read_stamp }
-import ./timeline { is_newest_first, moments_of, redated }
+import ./placing { place_posts }
+import ./post { Numbering, Post, is_retimed, unsigned_post }
+import ./stamp { read_stamp }
+import ./timeline { Calendar, calendar_of, is_newest_first, redated }
 
 // `known` has the thread's posts as the paste leaves them, and `posts` has the new ones.
 // `slots` says how many of the thread's posts come before each of those.
@@ -70,9 +71,9 @@ pub fn read_paste(
       and kept(sifted.lines[..first.line]) returns opening
       and split_title(opening, sifted.style is not none) returns (title, unsigned)
       and set_aside(sifted.lines) returns aside
-      and context_of(all, known) returns context
-      and redated(known, context) returns thread
-      and posts_of(all, now, context, none) returns pasted
+      and calendar_for(all, known, now) returns calendar
+      and redated(known, calendar) returns thread
+      and posts_of(all, calendar, none) returns pasted
       and overlap_of(pasted, unsigned, if are_all_new { [] } else { thread }) returns overlap {
     result.title == title
       and result.set_aside == aside
@@ -84,23 +85,33 @@ pub fn read_paste(
   (title, unsigned) = split_title(kept(sifted.lines[..first.line]), sifted.style is not none)
 
   all = oldest_first(cut_sections(sifted.lines, sifted.headings), now)
-  context = context_of(all, known)
-  thread = redated(known, context)
-  pasted = posts_of(all, now, context, none)
+  calendar = calendar_for(all, known, now)
+  thread = redated(known, calendar)
+  pasted = posts_of(all, calendar, none)
   overlap = overlap_of(pasted, unsigned, if are_all_new { [] } else { thread })
   prove if are_all_new {
     overlap.unsigned_place is none and every place in overlap.places { place is none }
   }
 
-  revised = with_edits(thread, pasted, unsigned, overlap)
+  (fresh, turns) = without_known(all, overlap.places)
+  landmarks = landmarks_of(pasted, thread, overlap.places)
+  placed = place_posts(
+    posts_of(fresh, calendar, thread.last()?.moment),
+    turns,
+    thread,
+    landmarks,
+    calendar,
+  )
+
+  revised = with_edits(placed.known, pasted, unsigned, overlap)
   edits = edits_between(known, revised)
   prove if are_all_new { edits.is_empty() }
   prove every it in edits { overlap.places.has(it.at) or overlap.unsigned_place == it.at }
 
   new_unsigned = if overlap.unsigned_place is none { unsigned[..] } else { "" }
-  arrivals = new_posts(all, overlap.places, new_unsigned, now, context, thread)
+  arrivals = with_unsigned(in_order(placed.added, turns), new_unsigned, overlap.places, revised)
   var posts = arrivals.map(it => it.post)
-  slots = slots_of(arrivals, thread, overlap.places)
+  slots = slots_of(arrivals, revised, landmarks)
   spec unnumbered = posts
   inserted = (slots.find_last_where(slot => slot < known.size) else -1) + 1
   renumber(edit posts, known, inserted)
@@ -110,12 +121,11 @@ pub fn read_paste(
   Paste { title, set_aside: set_aside(sifted.lines), known: revised, posts, slots, edits, repeats }
 }
 
-// No post of the thread is lost. All that changes in one is how its date is read, and its words, as
+// No post of the thread is lost. All that changes in one is how its time is read, and its words, as
 // an edit shows them.
 spec fn keeps_all_but_edits(paste: Paste, known: [Post]) -> Bool {
   are_edits(paste.edits, known, paste.known) and every at in 0..known.size {
-    paste.known[at]
-      == Post { ..known[at], moment: paste.known[at].moment, body: paste.known[at].body }
+    is_retimed(paste.known[at], Post { ..known[at], body: paste.known[at].body })
   }
 }
 
@@ -292,8 +302,9 @@ fn oldest_first(sections: [Section], now: Moment) -> List<Section> {
 }
 
 // All the dates in the thread and the paste have a say in whether days come first.
-fn context_of(sections: [Section], known: [Post]) -> List<Stamp> {
-  known.filter_map(post => read_stamp(post.stamp)) + sections.map(it => it.heading.stamp)
+fn calendar_for(sections: [Section], known: [Post], now: Moment) -> Calendar {
+  stamps = known.filter_map(post => read_stamp(post.stamp)) + sections.map(it => it.heading.stamp)
+  calendar_of(stamps, now)
 }
 
 fn with_edits(known: [Post], pasted: [Post], unsigned: Str, overlap: Overlap) -> List<Post> {
@@ -367,31 +378,24 @@ fn without_known(sections: [Section], places: [Size?]) -> (List<Section>, List<S
   (fresh, turns)
 }
 
-// The posts that the thread lacks, in order. Unsigned words have the time of the paste's earliest
-// post, whether or not that's new.
-fn new_posts(
-  sections: [Section],
-  places: [Size?],
+// Unsigned words have the time of the paste's earliest post, whether or not that's new.
+fn with_unsigned(
+  arrivals: [Arrival],
   unsigned: Str,
-  now: Moment,
-  context: [Stamp],
+  places: [Size?],
   known: [Post],
 ) -> List<Arrival> {
-  proved require sections.size == places.size > 0
+  proved require arrivals.size > 0 or places.any(it => it is not none)
   proved require every place in places {
     if place is some(it) { it < known.size }
   }
 
   claim never panics
-  claim result.is_sorted_by(it => it.post.moment)
-  claim result.size <= sections.size + (if unsigned.is_empty() { 0 } else { 1 })
-  claim if every place in places { place is none } {
-    result.size == sections.size + (if unsigned.is_empty() { 0 } else { 1 })
-  }
-
+  claim if arrivals.is_sorted_by(it => it.post.moment) { result.is_sorted_by(it => it.post.moment) }
+  claim result.size == arrivals.size + (if unsigned.is_empty() { 0 } else { 1 })
   claim every sample: Post {
     copies_in(result.map(it => it.post), sample)
-      == new_copies(sections, places, sections.size, sample)
+      == copies_in(arrivals.map(it => it.post), sample)
         + if not unsigned.is_empty() and is_copy(sample, "Unknown", "undated", unsigned) {
           1
         } else {
@@ -399,17 +403,14 @@ fn new_posts(
         }
   }
 
-  (fresh, turns) = without_known(sections, places)
-  var arrivals = in_order(posts_of(fresh, now, context, known.last()?.moment), turns)
   if unsigned.is_empty() { return arrivals }
   moments = arrivals.map(it => it.post.moment) + places.filter_map(it => known[try it].moment)
   earliest = moments.min() else panic("each section is new or known")
-  arrivals.insert(0, Arrival { post: unsigned_post(earliest, unsigned), turn: -1, rank: -1 })
-  arrivals
+  [Arrival { post: unsigned_post(earliest, unsigned), turn: -1, rank: -1 }] + arrivals
 }
 
 // A time of day with no date is read as the first such time from `after` on.
-fn posts_of(sections: [Section], now: Moment, context: [Stamp], after: Moment?) -> List<Post> {
+fn posts_of(sections: [Section], calendar: Calendar, after: Moment?) -> List<Post> {
   claim never panics
   claim result.size == sections.size
   claim every sample: Post { copies_in(result, sample) == copies_among(sections, sample) }
@@ -417,7 +418,7 @@ fn posts_of(sections: [Section], now: Moment, context: [Stamp], after: Moment?) 
     result[at].author == sections[at].heading.author and result[at].body == sections[at].body
   }
 
-  moments = moments_of(sections.map(it => it.heading.stamp), now, earlier: context, after: after)
+  moments = calendar.moments_of(sections.map(it => it.heading.stamp), after: after)
   List.filled_by(sections.size, at => {
     Section { heading, body } = sections[at]
     numbering: Numbering = if heading.number is none { :counted } else { :forum }

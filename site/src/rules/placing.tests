@@ -109,3 +109,55 @@ test "and even if each post's time is printed in another way" (
   mixed = posts.map(it => if it.form is :day_first { Written { ..it, form: :date } } else { it })
   expect_numbers_to_rise(mixed, copyings)
 }
+
+// Each post is such as "#2 9:10", or has a letter in place of the number. That's its words too.
+fn page(posts: Str) -> Text {
+  posts.split_text("; ")
+    .list()
+    .map(post => {
+      (name, when) = post.cut(' ')
+      "{if name.starts_with("#") { name } else { "" }} Al - {when else ""}\n{name}"
+    })
+    .join("\n\n")
+}
+
+fn words_after(pages: [Str]) -> Text {
+  thread_after(pages.map(it => page(it))).map(post => post.body).join(" ")
+}
+
+test "the thread's own times are read again, to make room for a missed page" {
+  (ends, missed) = each(
+    ("#1 9:00; #4 10:00", "#2 23:00; #3 8:00"),
+    ("#1 Mon 9:00; #4 Tue 9:00", "#2 Wed 9:00; #3 Thu 9:00"),
+    ("#1 Mar 3; #4 Jun 1", "#2 Nov 5; #3 Feb 2"),
+    ("#1 Jan 6, 2027; #4 Jan 6, 2027", "#2 Jan 6, 2027 9:00; #3 Jan 6, 2027 9:10"),
+    ("#1 Yesterday 9:00; #4 10:00", "#2 23:00; #3 8:00"),
+  )
+  expect words_after([ends, missed]) == "#1 #2 #3 #4"
+}
+
+test "a date with no year isn't put in the future, nor an age outside its unit, to fit a number" {
+  (first, second) = each(("#1 Jan 7, 2027", "#2 Jan 5"), ("#1 2 days ago", "#2 5 days ago"))
+  expect words_after([first, second]) == "#2 #1"
+}
+
+test "a post that can't fit doesn't keep the rest of its page from their places" {
+  expect words_after(["#4 Jan 6, 2027 9:30", "#1 Jan 8, 2027; #2 Jan 6 9:10; #3 9:20"])
+    == "#2 #3 #4 #1"
+}
+
+test "a post with no number stays with the numbered ones of its page" {
+  expect words_after(["#1 9:00; #5 9:50", "a 9:10; #3 9:20; b 9:30"]) == "#1 a #3 b #5"
+}
+
+test "numbers place nothing if the forum has renumbered, or if the page only counted them" {
+  expect words_after(["#2 Jan 6, 2027 9:10; #3 9:20", "#1 9:00; #2 9:05"]) == "#2 #3 #1 #2"
+  expect words_after(["a 9:00; b 9:10; c 9:20", "#2 9:05"]) == "a b c #2"
+}
+
+test "an age that was moved to fit is still known when the forum prints its date" {
+  thread = thread_after([page("#1 2 days ago"), page("#2 3 days ago")])
+  expect marks(thread) == "1 2"
+  again = read_paste(page("#1 Jan 7, 2027 9:00"), saturday() + 240h, known: thread)
+  expect again.repeats == 1
+}

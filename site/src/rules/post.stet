@@ -5,13 +5,15 @@ pub type Numbering = counted | forum | lettered
 Numbering is Json
 
 // `number` is what readers call the post, or for a letter, how many others come before it. `stamp`
-// is its time as the forum wrote it.
+// is its time as the forum wrote it. If `moment` was moved to fit a paste, `first_read` is where it
+// began.
 pub data Post {
   number: Int,
   numbering: Numbering = :counted,
   author: Text,
   stamp: Text,
   moment: Moment,
+  first_read: Moment? = none,
   body: Text,
 }
 
@@ -28,6 +30,16 @@ pub fn Post.mark(self) -> Text {
 
 // Such as "#7 Marisol".
 pub fn Post.label(self) -> Text { "#{@mark()} {@author}" }
+
+pub fn Post.moved_to(self, moment: Moment) -> Post {
+  if moment == @moment { return self }
+  Post { ..self, moment, first_read: @first_read else @moment }
+}
+
+// All that differs is how the time is read.
+pub spec fn is_retimed(post: Post, was: Post) -> Bool {
+  post == Post { ..was, moment: post.moment, first_read: post.first_read }
+}
 
 pub const unknown_author = "Unknown"
 

@@ -1,7 +1,7 @@
 // Turns a thread's stamps into moments. A stamp often leaves out its day or its year, and those
 // come from the stamps around it.
 import time
-import ./post { Post }
+import ./post { Post, is_retimed }
 import ./stamp { Day, DayOfMonth, Month, Stamp, Weekday, read_stamp }
 
 pub const week = 168h
@@ -11,33 +11,32 @@ const age_units = [8760h, 720h, week, 24h, 1h]
 const time_to_paste = 10m
 
 // What a stamp is read against. `now` is the time on the moderator's own clock.
-data Calendar { now: Moment, is_day_first: Bool }
+pub data Calendar { now: Moment, is_day_first: Bool }
 
-// The stamps are taken to run forward in time. `earlier` has others that may show that days come
-// first. If they continue a thread, `after` is the moment of its last post.
-pub fn moments_of(
-  stamps: [Stamp],
-  now: Moment,
-  earlier: [Stamp] = [],
-  after: Moment? = none,
-) -> List<Moment> {
-  claim result.size == stamps.size
-
-  calendar = Calendar { now, is_day_first: is_day_first(earlier + stamps) }
-  calendar.moments_from(after else calendar.latest_start(stamps), stamps)
+pub fn calendar_of(stamps: [Stamp], now: Moment) -> Calendar {
+  Calendar { now, is_day_first: is_day_first(stamps) }
 }
 
+// The stamps are taken to run forward in time. If they continue a thread, `after` is the moment of
+// its last post.
+pub fn Calendar.moments_of(self, stamps: [Stamp], after: Moment? = none) -> List<Moment> {
+  claim result.size == stamps.size
+
+  @moments_from(after else @latest_start(stamps), stamps)
+}
+
+pub fn stamp_of(post: Post) -> Stamp { read_stamp(post.stamp) else :written(none, none) }
+
 // A thread's posts, with its dates read again if days come first, and that keeps the posts in their
-// order. `context` has the thread's stamps, and then those that are being added.
-pub fn redated(posts: [Post], context: [Stamp]) -> List<Post> {
+// order.
+pub fn redated(posts: [Post], calendar: Calendar) -> List<Post> {
   claim never panics
   claim terminates
   claim result == posts or result.is_sorted_by(post => post.moment)
-  claim result.size == posts.size and every at in 0..posts.size {
-    result[at] == Post { ..posts[at], moment: result[at].moment }
-  }
+  claim result.size == posts.size
+    and every at in 0..posts.size { is_retimed(result[at], posts[at]) }
 
-  if not is_day_first(context) { return posts }
+  if not calendar.is_day_first { return posts }
   if posts.any(it => read_stamp(it.stamp) is some(:written(some(:numbered(_, 13..=31, _)), _))) {
     return posts
   }
@@ -48,6 +47,7 @@ pub fn redated(posts: [Post], context: [Stamp]) -> List<Post> {
   for at, edit post in moved {
     shift = shifts[at] else shift
     post.moment += shift
+    post.first_read = post.first_read.map(it => it + shift)
   }
 
   // Unsigned words were given the moment of the post after them.
@@ -94,7 +94,7 @@ fn runs_one_way(dates: [(Int, DayOfMonth, DayOfMonth)]) -> Bool {
 // Some forums list the newest post first. One step back may only be two pages in the wrong order,
 // and a clock that goes back twice may only be passing midnight.
 pub fn is_newest_first(stamps: [Stamp], now: Moment, numbers_fall: Bool = false) -> Bool {
-  calendar = Calendar { now, is_day_first: is_day_first(stamps) }
+  calendar = calendar_of(stamps, now)
   recent = stamps.map(stamp => most_recent(stamp, now))
   moments = calendar.moments_from(calendar.first_midnight(recent), recent)
   var forward = 0, back = 0, wraps = 0
@@ -147,8 +147,10 @@ pub data Period { from: Moment, to: Moment }
 
 pub fn Period.overlaps(self, other: Period) -> Bool { @from <= other.to and other.from <= @to }
 
-// `moment` is what the stamp was read as. A stamp with no day says too little to have a period.
-pub fn period_of(stamp: Stamp, moment: Moment) -> Period? {
+// It goes by how the post's stamp was first read, so that an age doesn't creep each time it's
+// moved. A stamp with no day says too little to have a period.
+pub fn period_of(stamp: Stamp, post: Post) -> Period? {
+  moment = post.first_read else post.moment
   match stamp {
     :written(none, _) => none
     :written(_, none) => Period { from: midnight(moment), to: midnight(moment) + 24h - 1s }
@@ -162,7 +164,7 @@ pub fn period_of(stamp: Stamp, moment: Moment) -> Period? {
   }
 }
 
-fn midnight(moment: Moment) -> Moment { time.date(moment).start_of_day() }
+pub fn midnight(moment: Moment) -> Moment { time.date(moment).start_of_day() }
 
 // The start of the first day that any stamp names, or else of today.
 fn Calendar.first_midnight(self, stamps: [Stamp]) -> Moment {
@@ -200,7 +202,7 @@ fn Calendar.moments_from(self, start: Moment, stamps: [Stamp]) -> List<Moment> {
   moments
 }
 
-fn Calendar.moment_of(self, stamp: Stamp, previous: Moment) -> Moment {
+pub fn Calendar.moment_of(self, stamp: Stamp, previous: Moment) -> Moment {
   match stamp {
     :exact(moment) => moment
     :ago(age) => @now - age

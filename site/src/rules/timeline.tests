@@ -11,7 +11,9 @@ fn stamps(texts: [Str]) -> List<Stamp> {
 }
 
 fn placed(texts: [Str]) -> List<Text> {
-  moments_of(stamps(texts), now()).map(it => Text(time.format(it).first_bytes(16)))
+  calendar_of(stamps(texts), now())
+    .moments_of(stamps(texts))
+    .map(it => Text(time.format(it).first_bytes(16)))
 }
 
 test "a clock that goes back has passed midnight" {
