@@ -9,7 +9,7 @@ import ./overlap { Overlap, is_sound, overlap_of }
 import ./placing { place_posts }
 import ./post { Numbering, Post, is_retimed, unsigned_post }
 import ./stamp { read_stamp }
-import ./timeline { Calendar, calendar_of, is_newest_first, redated }
+import ./timeline { Calendar, calendar_of, is_ambiguous, is_newest_first, redated }
 
 // `known` has the thread's posts as the paste leaves them, and `posts` has the new ones.
 // `slots` says how many of the thread's posts come before each of those.
@@ -71,7 +71,7 @@ pub fn read_paste(
       and kept(sifted.lines[..first.line]) returns opening
       and split_title(opening, sifted.style is not none) returns (title, unsigned)
       and set_aside(sifted.lines) returns aside
-      and calendar_for(all, known, now) returns calendar
+      and calendar_for(all, unsigned, now, known, are_all_new) returns calendar
       and redated(known, calendar) returns thread
       and posts_of(all, calendar, none) returns pasted
       and overlap_of(pasted, unsigned, if are_all_new { [] } else { thread }) returns overlap {
@@ -85,7 +85,7 @@ pub fn read_paste(
   (title, unsigned) = split_title(kept(sifted.lines[..first.line]), sifted.style is not none)
 
   all = oldest_first(cut_sections(sifted.lines, sifted.headings), now)
-  calendar = calendar_for(all, known, now)
+  calendar = calendar_for(all, unsigned, now, known, are_all_new)
   thread = redated(known, calendar)
   pasted = posts_of(all, calendar, none)
   overlap = overlap_of(pasted, unsigned, if are_all_new { [] } else { thread })
@@ -301,10 +301,41 @@ fn oldest_first(sections: [Section], now: Moment) -> List<Section> {
   if is_backward { sections.reversed() } else { sections }
 }
 
-// All the dates in the thread and the paste have a say in whether days come first.
-fn calendar_for(sections: [Section], known: [Post], now: Moment) -> Calendar {
+// All the dates in the thread and the paste have a say in whether days come first. If none settles
+// it, they're read in the other way if that gives more of the paste's posts their places.
+fn calendar_for(
+  sections: [Section],
+  unsigned: Str,
+  now: Moment,
+  known: [Post],
+  are_all_new: Bool,
+) -> Calendar {
   stamps = known.filter_map(post => read_stamp(post.stamp)) + sections.map(it => it.heading.stamp)
-  calendar_of(stamps, now)
+  usual = calendar_of(stamps, now)
+  if known.is_empty() or not is_ambiguous(stamps) { return usual }
+  other = Calendar { ..usual, is_day_first: not usual.is_day_first }
+  count = count_placed(sections, unsigned, usual, known, are_all_new)
+  is_other_better =
+    count < sections.size and count < count_placed(sections, unsigned, other, known, are_all_new)
+  if is_other_better { other } else { usual }
+}
+
+// How many sections would be repeats or edits, or go where the paste shows that they belong.
+fn count_placed(
+  sections: [Section],
+  unsigned: Str,
+  calendar: Calendar,
+  known: [Post],
+  are_all_new: Bool,
+) -> Int {
+  thread = redated(known, calendar)
+  if not calendar.agrees_with(thread) { return 0 }
+  pasted = posts_of(sections, calendar, none)
+  places = overlap_of(pasted, unsigned, if are_all_new { [] } else { thread }).places
+  (fresh, turns) = without_known(sections, places)
+  added = posts_of(fresh, calendar, thread.last()?.moment)
+  placed = place_posts(added, turns, thread, landmarks_of(pasted, thread, places), calendar)
+  sections.size - fresh.size + placed.fitted
 }
 
 fn with_edits(known: [Post], pasted: [Post], unsigned: Str, overlap: Overlap) -> List<Post> {

@@ -5,8 +5,9 @@ import ./merging { Arrival, Landmarks, merge }
 import ./post { Post }
 import ./timeline { Calendar, midnight, stamp_of }
 
-// The thread's posts and the new ones, with their times as they're now read.
-pub data Placed { known: List<Post>, added: List<Post> }
+// The thread's posts and the new ones, with their times as they're now read. `fitted` counts
+// the new ones that are where the paste shows.
+pub data Placed { known: List<Post>, added: List<Post>, fitted: Int = 0 }
 
 // `at` is a new post's position among the new ones. At least `from` of the thread's posts go before
 // it, and at most `to`.
@@ -39,6 +40,7 @@ pub fn place_posts(
   for at, room in rooms {
     if moments[slots[at] + at] is some(moment) {
       placed.added[room.at] = posts[at].moved_to(moment)
+      placed.fitted += 1
     }
   }
 

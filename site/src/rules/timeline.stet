@@ -17,6 +17,20 @@ pub fn calendar_of(stamps: [Stamp], now: Moment) -> Calendar {
   Calendar { now, is_day_first: is_day_first(stamps) }
 }
 
+// Some dates could be read with days first or with months first, and none shows which is right.
+pub fn is_ambiguous(stamps: [Stamp]) -> Bool {
+  dates = numbered_dates(stamps)
+  not dates.is_empty() and dates.all(((_, first, second)) => max(first, second) <= 12)
+}
+
+// The posts' dates have been read with days first just if this calendar has them first.
+pub fn Calendar.agrees_with(self, posts: [Post]) -> Bool {
+  posts.all(post => {
+    :written(some(day), _) = stamp_of(post) else return true
+    day is not :numbered(_, _, _) or @start_of(day, post.moment) == midnight(post.moment)
+  })
+}
+
 // The stamps are taken to run forward in time. If they continue a thread, `after` is the moment of
 // its last post.
 pub fn Calendar.moments_of(self, stamps: [Stamp], after: Moment? = none) -> List<Moment> {
@@ -72,19 +86,19 @@ fn shift_to_day_first(post: Post) -> Duration? {
 
 // Days come first if a date can only be read that way, or if only that puts the dates in order.
 fn is_day_first(stamps: [Stamp]) -> Bool {
-  all_dates = stamps.filter_map(
-    stamp => if stamp is :written(some(:numbered(first, second, year)), _) {
-      (year, first, second)
-    } else {
-      none
-    }
-  )
-
   // A paste may go over dates that the thread has.
-  dates = Set.of(all_dates).into_list()
+  dates = Set.of(numbered_dates(stamps)).into_list()
   if dates.any(((_, first, _)) => first > 12) { return true }
   if dates.any(((_, _, second)) => second > 12) or runs_one_way(dates) { return false }
   runs_one_way(dates.map(((year, first, second)) => (year, second, first)))
+}
+
+fn numbered_dates(stamps: [Stamp]) -> List<(Int, DayOfMonth, DayOfMonth)> {
+  stamps.filter_map(stamp => if stamp is :written(some(:numbered(first, second, year)), _) {
+    (year, first, second)
+  } else {
+    none
+  })
 }
 
 fn runs_one_way(dates: [(Int, DayOfMonth, DayOfMonth)]) -> Bool {
