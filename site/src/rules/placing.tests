@@ -189,3 +189,18 @@ test "a missed page doesn't hide a repeat by making days look as if they came fi
   paste = read_paste(page("#1 11/5/2026; #2 12/1/2026; #3 12/8/2026"), saturday(), known: known)
   expect paste.repeats == 2 and marks(paste.merged().posts) == "1 2 3"
 }
+
+test "a time that was left open isn't taken to show that the forum has renumbered" {
+  (before, after) = each(
+    ("Mon 9:00", "Dec 28, 2026"),
+    ("9:00", "Dec 28, 2026 9:00"),
+    ("Dec 28", "Dec 28, 2025"),
+    ("Dec 28, 2026", "Mon 9:00"),
+  )
+  expect words_after(["#2 {before}", "#1 {after}; #2 {after}"]) == "#1 #2"
+}
+
+test "but one that can't be the same is" {
+  (before, after) = each(("Tue 9:00", "Dec 28, 2026"), ("9:10", "Dec 28, 2026 9:00"))
+  expect words_after(["#2 {before}", "#1 {after}; #2 {after}"]) == "#1 #2 #2"
+}
