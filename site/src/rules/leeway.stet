@@ -36,6 +36,10 @@ pub fn leeway_of(post: Post, now: Moment) -> Leeway {
   Leeway { moment: post.moment, others }
 }
 
+pub fn could_be_in(post: Post, period: Period) -> Bool {
+  leeway_of(post, period.to).earliest(period.from) is some(first) and first <= period.to
+}
+
 pub spec fn Leeway.allows(self, moment: Moment) -> Bool {
   moment == @moment or match @others {
     :within(period) => period.from <= moment <= period.to

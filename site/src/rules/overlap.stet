@@ -1,4 +1,5 @@
 // Finds which of a paste's posts the thread has already, with the same words or with older ones.
+import ./leeway { could_be_in }
 import ./numbering { forum_numbers, has_forum_numbers }
 import ./post { Post }
 import ./timeline { Period, period_of, stamp_of }
@@ -97,7 +98,7 @@ pub fn shows_renumbering(pasted: [Post], known: [Post]) -> Bool {
   pasted.any(
     post => post.numbering is :forum
       and numbers.find(post.number) is some(place)
-      and not entry_of(post, none).has_byline_of(entry_of(known[place], none))
+      and not entry_of(post, post.number).is_by_number(entry_of(known[place], post.number))
   )
 }
 
@@ -429,8 +430,15 @@ fn Entry.could_be(self, other: Entry) -> Bool {
   (@number is none or other.number is none or @number == other.number) and @has_byline_of(other)
 }
 
+// With the same number, whatever either time leaves open is read so that they agree.
 fn Entry.is_by_number(self, other: Entry) -> Bool {
-  @number is not none and @number == other.number and @has_byline_of(other)
+  @number is not none
+    and @number == other.number
+    and (@has_byline_of(other) or @could_have_byline_of(other) or other.could_have_byline_of(self))
+}
+
+fn Entry.could_have_byline_of(self, other: Entry) -> Bool {
+  @post.author == other.post.author and other.period is some(period) and could_be_in(@post, period)
 }
 
 // "Today" becomes "Yesterday", so the stamps needn't be written the same.
