@@ -215,3 +215,8 @@ pub fn profiles(numbers: [Int], times: [Str] = weekday_times) -> Text {
     .map(it => "{authors[it - 1]}\nRoad Train Member\n{times[it - 1]}\n#{it}\n{remarks[it - 1]}")
     .join("\n\n")
 }
+
+// Some of those posts, with no profiles or numbers. They're ten minutes apart.
+pub fn plain_posts(numbers: [Int]) -> Text {
+  numbers.map(it => "{authors[it - 1]} - 9:{it - 1}0 am\n{remarks[it - 1]}").join("\n\n")
+}

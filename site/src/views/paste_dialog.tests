@@ -2,7 +2,7 @@ import test_tabs { BrowserTab, becomes_true, css, open_tab, role }
 import ../helpers {
   card, kettle_pass, link, main_title, open_topic, paste_thread, select, shape, topics, with_dee,
 }
-import ../rules/helpers as pages { page_1, page_2, profiles, top_page }
+import ../rules/helpers as pages { page_1, page_2, plain_posts, profiles, top_page }
 
 with test_tabs
 
@@ -411,4 +411,38 @@ test "a missed post of a weekday joins the main topic, and leaves a tangent alon
   expect tab.texts(css(".dot")) == ["1", "2", "3", "4"] and shape(tab) == "1 -2"
   tab.click(css("nav [role=tab]:nth-of-type(2)"))
   expect shape(tab) == "3 -4" and link(tab, 4) == "to #3 · your choice"
+}
+
+test "a missed post with no number keeps its place among the repeats" {
+  (added, repeats) = each((plain_posts([1, 2, 3, 4]), 3), (plain_posts([1, 2]), 1))
+  tab = open_tab("/")
+  paste_thread(tab, plain_posts([1, 3, 4]))
+  begin_adding(tab, added)
+  expect tab.texts(css(".preview h3, .preview .badge"))
+    == ["1 post by 1 person, not counting {repeats} that the thread has", "goes after #1"]
+  tab.click("Add the posts")
+  expect authors_in_order(tab) == ["#1 Ann", "#A Bob", "#2 Cy", "#3 Dee"]
+    and link(tab, 4) == "to #A · quotes it"
+}
+
+test "missed posts with no numbers open the thread, if the paste has them before its repeats" {
+  tab = open_tab("/")
+  paste_thread(tab, plain_posts([3, 4]))
+  begin_adding(tab, plain_posts([1, 2, 3, 4]))
+  expect tab.is_visible("2 posts by 2 people, not counting 2 that the thread has")
+  tab.click("Add the posts")
+  expect authors_in_order(tab) == ["#A Ann", "#B Bob", "#1 Cy", "#2 Dee"]
+    and link(tab, 4) == "to #B · quotes it"
+}
+
+test "missed posts with neither numbers nor repeats come last" {
+  tab = open_tab("/")
+  paste_thread(tab, plain_posts([3, 4]))
+  begin_adding(tab, plain_posts([1, 2]))
+  tab.click("Add the posts")
+  expect authors_in_order(tab) == ["#1 Cy", "#2 Dee", "#3 Ann", "#4 Bob"]
+}
+
+fn authors_in_order(tab: BrowserTab) -> List<Text> {
+  List.filled_by(tab.count(css(".dot")), at => tab.texts(card(at + 1, "h3")).join(""))
 }
