@@ -2,6 +2,8 @@ import time
 import ./helpers { Forum, Gap, after_adding, moments_before, profiles, weekday_times }
 import ./paste { read_paste }
 import ./post { Post }
+import ./stamp { read_stamp }
+import ./timeline { is_newest_first }
 
 fn saturday() -> Moment {
   time.parse("2027-01-09T13:00:00Z") else panic("not a moment")
@@ -45,6 +47,11 @@ test "dates that rule out the order of the numbers still decide" {
 
 // Each of these leaves something open, however old the post is.
 type Form = forum(Forum) | time_of_day | weekday | no_year | date | month_first | day_first
+
+fn all_forms() -> List<Form> {
+  forms: List<Form> = [:time_of_day, :weekday, :no_year, :date, :month_first, :day_first]
+  forms + Forum.all.map(it => Form.forum(it))
+}
 
 fn Form.prints(self, moment: Moment, now: Moment) -> Text {
   (date, clock) = (time.date(moment), Text(time.format(moment)[11..16]))
@@ -94,8 +101,7 @@ test "numbered posts come out in order, however their times are printed and when
   copyings: Copyings,
 ) {
   set_time_limit(120s)
-  forms: List<Form> = [:time_of_day, :weekday, :no_year, :date, :month_first, :day_first]
-  form = each(forms + Forum.all.map(it => Form.forum(it)))
+  form = each(all_forms())
   expect_numbers_to_rise(posts.map(it => Written { ..it, form }), copyings)
 }
 
@@ -108,6 +114,35 @@ test "and even if each post's time is printed in another way" (
   // No forum puts days first in some dates, and months in others.
   mixed = posts.map(it => if it.form is :day_first { Written { ..it, form: :date } } else { it })
   expect_numbers_to_rise(mixed, copyings)
+}
+
+data Unnumbered { gap: Gap, was_missed: Bool, is_edited: Bool }
+type Unnumbereds = List<Unnumbered> where 2 <= it.size <= 8
+
+test "missed posts keep their places among the repeats and edits, however their times are printed" (
+  posts: Unnumbereds,
+  hours_later: u8,
+) {
+  set_time_limit(120s)
+  (form, later) = (each(all_forms()), saturday() + 1h * Int(hours_later % 72))
+  (moments, all) = (moments_before(saturday(), posts.map(it => it.gap)), range_of(posts.size))
+  had = all.filter(at => not posts[at].was_missed)
+  first = had.map(at => "Al{at} - {form.prints(moments[at], saturday())}\n{at}")
+  known = read_paste(first.join("\n\n"), saturday()).posts
+
+  // A new thread is read by its times alone, and so is whether a page is newest first.
+  times = moments.map(it => form.prints(it, later))
+  if had.is_empty() or positions(known) != had { return }
+  if is_newest_first(times.filter_map(it => read_stamp(it)), later) { return }
+
+  // An edit is only known beside a repeat.
+  words = all.map(at => {
+    is_edit = posts[at].is_edited and at % 2 == 1 and had.has(at) and had.has(at - 1)
+    Text(if is_edit and had.last() != at { "{at} again" } else { "{at}" })
+  })
+
+  text = all.map(at => "Al{at} - {times[at]}\n{words[at]}").join("\n\n")
+  expect read_paste(text, later, known: known).merged().posts.map(post => post.body) == words
 }
 
 // Each post is such as "#2 9:10", or has a letter in place of the number. That's its words too.
