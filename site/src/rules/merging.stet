@@ -2,7 +2,7 @@
 // otherwise the thread's own come first. Those never change their order.
 import ./board { are_places }
 import ./numbering { forum_numbers }
-import ./overlap { shows_renumbering }
+import ./overlap { Overlap, shows_renumbering }
 import ./post { Post }
 
 // A new post. `turn` is its position in the paste. `rank` is its number on the forum, or else that
@@ -31,28 +31,27 @@ pub fn in_order(posts: [Post], turns: [Size]) -> List<Arrival> {
   arrivals
 }
 
-// `places` has the position in the thread of each pasted post that's a repeat or an edit.
-pub fn landmarks_of(pasted: [Post], known: [Post], places: [Size?]) -> Landmarks {
-  proved require every place in places {
+pub fn landmarks_of(pasted: [Post], known: [Post], overlap: Overlap) -> Landmarks {
+  proved require every place in overlap.places + [overlap.unsigned_place] {
     if place is some(at) { at < known.size }
   }
 
   claim result.numbers.size == known.size
 
   var turns: List<Int?> = List.filled(known.size, none)
-  for turn, place in places {
+  for turn, place in overlap.places {
     if place is some(at) { turns[at] = turn }
   }
+
+  // Words before the first heading may only be what the forum puts at the top of each page, so they
+  // aren't set against the other repeats.
+  if overlap.unsigned_place is some(at) and turns[..=at].all(it => it is none) { turns[at] = -1 }
 
   is_renumbered = shows_renumbering(pasted, known)
   Landmarks {
     numbers: if is_renumbered { List.filled(known.size, none) } else { forum_numbers(known) },
     turns,
   }
-}
-
-pub fn Landmarks.go_by_number(self, added: [Post]) -> Bool {
-  @numbers.any(it => it is not none) and added.any(it => it.numbering is :forum)
 }
 
 // The least and the most of the thread's posts that can go before a new one, within the limits

@@ -81,7 +81,7 @@ test "repeats are found wherever the paste overlaps the thread" {
 
 test "a paste with no dates overlaps if it runs into the thread's start, or has an older post" {
   expect words_after("B: b\nC: c\nD: d", "A: a\nB: b\nC: c") == "a|b|c|d"
-  expect words_after(page("a1 c3 e5", "_:00"), page("x2 c3 y4", "_:00")) == "a|c|e|x|y"
+  expect words_after(page("a1 c3 e5", "_:00"), page("x2 c3 y4", "_:00")) == "a|x|c|y|e"
 }
 
 test "the next page of a day may say something again, unless its time of day is the same too" {

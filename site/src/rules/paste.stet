@@ -94,7 +94,7 @@ pub fn read_paste(
   }
 
   (fresh, turns) = without_known(all, overlap.places)
-  landmarks = landmarks_of(pasted, thread, overlap.places)
+  landmarks = landmarks_of(pasted, thread, overlap)
   placed = place_posts(
     posts_of(fresh, calendar, thread.last()?.moment),
     turns,
@@ -331,10 +331,10 @@ fn count_placed(
   thread = redated(known, calendar)
   if not calendar.agrees_with(thread) { return 0 }
   pasted = posts_of(sections, calendar, none)
-  places = overlap_of(pasted, unsigned, if are_all_new { [] } else { thread }).places
-  (fresh, turns) = without_known(sections, places)
+  overlap = overlap_of(pasted, unsigned, if are_all_new { [] } else { thread })
+  (fresh, turns) = without_known(sections, overlap.places)
   added = posts_of(fresh, calendar, thread.last()?.moment)
-  placed = place_posts(added, turns, thread, landmarks_of(pasted, thread, places), calendar)
+  placed = place_posts(added, turns, thread, landmarks_of(pasted, thread, overlap), calendar)
   sections.size - fresh.size + placed.fitted
 }
 

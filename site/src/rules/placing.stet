@@ -23,9 +23,11 @@ pub fn place_posts(
   calendar: Calendar,
 ) -> Placed {
   var placed = Placed { known, added }
-  if not landmarks.go_by_number(added) { return placed }
+  has_numbers =
+    landmarks.numbers.any(it => it is not none) and added.any(it => it.numbering is :forum)
+  if not has_numbers and landmarks.turns.all(it => it is none) { return placed }
 
-  rooms = rooms_of(added, turns, landmarks)
+  rooms = rooms_of(added, turns, landmarks, has_numbers)
   posts = read_in_rooms(added, rooms, known, calendar)
   slots = slots_in(rooms, posts, known)
   merged = merge(known, posts, slots)
@@ -47,29 +49,51 @@ pub fn place_posts(
   placed
 }
 
-// The rooms are in the order that the paste shows. A post with no number follows the one above it.
-fn rooms_of(added: [Post], turns: [Size], landmarks: Landmarks) -> List<Room> {
-  var arrivals = List<Arrival>(), rank = -1
-  for at, post in added {
-    if post.numbering is :forum { rank = post.number }
-    arrivals.push(Arrival { post, turn: turns[at], rank })
+// The rooms are in the order that the paste shows. A post with no number follows the one before it.
+fn rooms_of(added: [Post], turns: [Size], landmarks: Landmarks, has_numbers: Bool) -> List<Room> {
+  // A page may be too short for its times to show that it's newest first, as its repeats do.
+  repeats = landmarks.turns.filter_map(it => it)
+  is_backward = repeats.size > 1 and repeats.reversed().is_sorted_by(it => it)
+  oldest_first = Landmarks {
+    ..landmarks,
+    turns: landmarks.turns.map(it => in_direction(try it, is_backward)),
+  }
+
+  var arrivals = List<(Size, Arrival)>(), rank = -1
+  for step in 0..added.size {
+    at: Size = if is_backward { added.size - 1 - step } else { step }
+    if has_numbers and added[at].numbering is :forum { rank = added[at].number }
+    arrivals.push(
+      (at, Arrival { post: added[at], turn: in_direction(turns[at], is_backward), rank })
+    )
   }
 
   var rooms = List<Room>()
-  for at in arrivals.sorted_indexes((first, second) => first.rank < second.rank) {
-    start = if added[at].numbering is :forum { 0 } else { rooms.last()?.from else 0 }
-    (from, to) = landmarks.room_for(arrivals[at], start, landmarks.numbers.size)
+  for (at, arrival) in arrivals.sorted_by(it => it.1.rank) {
+    start = if has_numbers and arrival.post.numbering is :forum {
+      0
+    } else {
+      rooms.last()?.from else 0
+    }
+
+    (from, to) = oldest_first.room_for(arrival, start, landmarks.numbers.size)
     rooms.push(Room { at, from, to })
   }
 
   rooms
 }
 
+fn in_direction(turn: Int, is_backward: Bool) -> Int {
+  if is_backward { -1 - turn } else { turn }
+}
+
 // Each room's post, with its time read on from the one before it, or else back from the one after.
 fn read_in_rooms(added: [Post], rooms: [Room], known: [Post], calendar: Calendar) -> List<Post> {
   var posts = rooms.map(room => added[room.at]), previous: Moment? = none, leading = 0
   for at, room in rooms {
-    if room.from > 0 and (at == 0 or rooms[at - 1].from != room.from) {
+    // Words with no heading have no time to read on from.
+    is_next_room = room.from > 0 and (at == 0 or rooms[at - 1].from != room.from)
+    if is_next_room and not known[room.from - 1].is_unsigned() {
       previous = known[room.from - 1].moment
     }
 

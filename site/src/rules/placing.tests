@@ -145,13 +145,13 @@ test "missed posts keep their places among the repeats and edits, however their 
   expect read_paste(text, later, known: known).merged().posts.map(post => post.body) == words
 }
 
-// Each post is such as "#2 9:10", or has a letter in place of the number. That's its words too.
+// Each post is such as "#2 9:10", which is by Al, or "b 9:10". That first part is its words too.
 fn page(posts: Str) -> Text {
   posts.split_text("; ")
     .list()
     .map(post => {
       (name, when) = post.cut(' ')
-      "{if name.starts_with("#") { name } else { "" }} Al - {when else ""}\n{name}"
+      "{name}{if name.starts_with("#") { " Al" } else { "" }} - {when else ""}\n{name}"
     })
     .join("\n\n")
 }
@@ -238,4 +238,43 @@ test "a time that was left open isn't taken to show that the forum has renumbere
 test "but one that can't be the same is" {
   (before, after) = each(("Tue 9:00", "Dec 28, 2026"), ("9:10", "Dec 28, 2026 9:00"))
   expect words_after(["#2 {before}", "#1 {after}; #2 {after}"]) == "#1 #2 #2"
+}
+
+test "a time is read on from the repeat before it, or else back from the one after it" {
+  thread = "a Jan 4, 2027 9:00; c Jan 5, 2027 9:00; e Jan 6, 2027 9:00"
+  (paste, words) = each(
+    ("a Jan 4, 2027 9:00; x 8:00; y 10:00", "a x c y e"),
+    ("x 10:00; y 8:00; e Jan 6, 2027 9:00", "a c x y e"),
+    ("x Mon 10:00; e Jan 6, 2027 9:00", "a x c e"),
+    ("x Jan 5, 2027; e Jan 6, 2027 9:00", "a c x e"),
+  )
+  expect words_after([thread, paste]) == words
+}
+
+test "a time that can't be read to fit among the repeats still decides" {
+  (a, c) = ("a Jan 6, 2027 9:00", "c Jan 6, 2027 9:20")
+  (when, words) = each(("9:30", "a c x"), ("Jan 7, 2027", "a c x"), ("Jan 5, 2027", "x a c"))
+  expect words_after(["{a}; {c}", "{a}; x {when}; {c}"]) == words
+}
+
+test "repeats show that a short page is newest first" {
+  expect words_after(["a 9:00; b 9:10", "c 9:20; b 9:10; a 9:00"]) == "a b c"
+  expect words_after(["a 9:00; c 9:20", "c 9:20; b 9:10; a 9:00"]) == "a b c"
+}
+
+test "repeats place a post when the forum has renumbered, and numbers outrank them otherwise" {
+  when = each("9:00", "Jan 6, 2027")
+  thread = "#1 A - {when}\na\n#2 B - {when}\nb\n#3 C - {when}\nc\n#4 D - {when}\nd"
+  renumbered = thread_after([thread, "#1 D - {when}\nd\n#2 E - {when}\ne"])
+  expect renumbered.map(post => post.body).join(" ") == "a b c d e"
+  expect words_after(["#1 9:00; #2 9:10", "#3 9:20; #1 9:00"]) == "#1 #2 #3"
+}
+
+test "words before the first heading are a repeat to go by, but have no time of their own" {
+  (first, second, words) = each(
+    (page("a 9:00; c 9:20"), "Title\na\n{page("b 9:10")}", "a b c"),
+    ("Title\nx\n{page("b 9:10")}", "Title\nx\n{page("a 9:00; b 9:10")}", "x a b"),
+    ("Title\nx\n{page("a 9:00; b 23:00")}", "Title\nx\n{page("c 10:00")}", "x a b c"),
+  )
+  expect thread_after([first, second]).map(post => post.body).join(" ") == words
 }
