@@ -195,6 +195,7 @@ pub const page_2 = """
   """
 
 const authors = ["Ann", "Bob", "Cy", "Dee"]
+
 const remarks = [
   "Is Kettle Pass open to doubles today?",
   "Chains are required from mile 12.",

@@ -37,6 +37,9 @@ pub fn leeway_of(post: Post, now: Moment) -> Leeway {
 }
 
 pub fn could_be_in(post: Post, period: Period) -> Bool {
+  claim never panics
+  claim terminates
+
   leeway_of(post, period.to).earliest(period.from) is some(first) and first <= period.to
 }
 

@@ -60,6 +60,21 @@ pub fn Landmarks.room_for(self, arrival: Arrival, least: Size, most: Size) -> (S
   proved require least <= most <= @numbers.size
   claim least <= result.0 <= result.1 <= most
 
+  // It's after each lower number. If the numbers rise, it's before each higher one.
+  claim every at in result.0..most { not (@numbers[at] is some(number) and number < arrival.rank) }
+  claim if arrival.post.numbering is :forum and run_upward(@numbers) {
+    every at in least..result.1 { not (@numbers[at] is some(number) and number > arrival.rank) }
+  }
+
+  // With no numbers, it's after the repeats and edits above it in the paste. If they're all in the
+  // paste's order, it's before the rest.
+  claim if @numbers.all(it => it is none) {
+    (every at in result.0..most { not (@turns[at] is some(turn) and turn < arrival.turn) })
+      and if run_upward(@turns) {
+        every at in least..result.1 { not (@turns[at] is some(turn) and turn > arrival.turn) }
+      }
+  }
+
   var from = least, to = most
   from += (@numbers[from..to].find_last_where(it => it is some(number) and number < arrival.rank)
       else -1)
@@ -73,6 +88,14 @@ pub fn Landmarks.room_for(self, arrival: Arrival, least: Size, most: Size) -> (S
   from += (@turns[from..to].find_last_where(it => it is some(turn) and turn < arrival.turn) else -1)
     + 1
   (from, from + (@turns[from..to].find_where(it => it is not none) else to - from))
+}
+
+spec fn run_upward(numbers: [Int?]) -> Bool {
+  every later in 0..numbers.size {
+    every at in 0..later {
+      if numbers[at] is some(first) and numbers[later] is some(second) { first < second }
+    }
+  }
 }
 
 // For each new post, how many of the thread's come before it.

@@ -94,6 +94,10 @@ fn places_of(pasted: [Post], known: [Post], order: [Int], opening: Size?) -> Lis
 // The paste gives one of the thread's numbers to another author or time. Deleting a post may have
 // moved the later ones up, and then numbers show nothing.
 pub fn shows_renumbering(pasted: [Post], known: [Post]) -> Bool {
+  claim never panics
+  claim terminates
+  claim if result { are_numbered(pasted, known) }
+
   numbers = forum_numbers(known)
   pasted.any(
     post => post.numbering is :forum

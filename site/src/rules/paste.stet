@@ -3,10 +3,10 @@
 import unicode
 import ./clutter { Line, kept, set_aside, sift }
 import ./heading { Heading, are_apart }
-import ./merging { Arrival, Merged, fit_among, in_order, landmarks_of, merge, slots_of }
+import ./merging { Arrival, Landmarks, Merged, fit_among, in_order, landmarks_of, merge, slots_of }
 import ./numbering { are_labeled_apart, renumber }
 import ./overlap { Overlap, is_sound, overlap_of }
-import ./placing { place_posts }
+import ./placing { Placed, are_retimed, place_posts }
 import ./post { Numbering, Post, is_retimed, unsigned_post }
 import ./stamp { read_stamp }
 import ./timeline { Calendar, calendar_of, is_ambiguous, is_newest_first, redated }
@@ -93,17 +93,12 @@ pub fn read_paste(
     overlap.unsigned_place is none and every place in overlap.places { place is none }
   }
 
-  (fresh, turns) = without_known(all, overlap.places)
   landmarks = landmarks_of(pasted, thread, overlap)
-  placed = place_posts(
-    posts_of(fresh, calendar, thread.last()?.moment),
-    turns,
-    thread,
-    landmarks,
-    calendar,
-  )
+  (placed, turns) = new_posts(all, overlap.places, thread, landmarks, calendar)
+  prove every at in 0..known.size { is_retimed(placed.known[at], known[at]) }
 
   revised = with_edits(placed.known, pasted, unsigned, overlap)
+  prove have_their_words(revised, all, overlap.places)
   edits = edits_between(known, revised)
   prove if are_all_new { edits.is_empty() }
   prove every it in edits { overlap.places.has(it.at) or overlap.unsigned_place == it.at }
@@ -118,7 +113,32 @@ pub fn read_paste(
   prove every sample: Post { copies_in(posts, sample) == copies_in(unnumbered, sample) }
   found = all.size + (if unsigned.is_empty() { 0 } else { 1 })
   repeats = found - posts.size - edits.size
-  Paste { title, set_aside: set_aside(sifted.lines), known: revised, posts, slots, edits, repeats }
+  prove if overlap.unsigned_place is some(place) {
+    place < revised.size and revised[place].body == unsigned
+  }
+
+  prove every sample: Post {
+    copies_in(posts, sample)
+      == copies_in(placed.added, sample)
+        + if not new_unsigned.is_empty() and is_copy(sample, "Unknown", "undated", unsigned) {
+          1
+        } else {
+          0
+        }
+  }
+
+  paste = Paste {
+    title,
+    set_aside: set_aside(sifted.lines),
+    known: revised,
+    posts,
+    slots,
+    edits,
+    repeats,
+  }
+
+  prove accounts_for(paste, all, unsigned, overlap)
+  paste
 }
 
 // No post of the thread is lost. All that changes in one is how its time is read, and its words, as
@@ -136,15 +156,8 @@ spec fn accounts_for(paste: Paste, sections: [Section], unsigned: Str, overlap: 
   is_unsigned_new = not unsigned.is_empty() and overlap.unsigned_place is none
   paste.posts.size + paste.edits.size + paste.repeats
       == sections.size + (if unsigned.is_empty() { 0 } else { 1 })
-    and overlap.places.size == sections.size
     and (every it in paste.edits { overlap.places.has(it.at) or overlap.unsigned_place == it.at })
-    and (every at in 0..sections.size {
-      if overlap.places[at] is some(place) {
-        place < paste.known.size
-          and paste.known[place].author == sections[at].heading.author
-          and paste.known[place].body == sections[at].body
-      }
-    })
+    and have_their_words(paste.known, sections, overlap.places)
     and (if overlap.unsigned_place is some(place) {
       place < paste.known.size and paste.known[place].body == unsigned
     })
@@ -153,6 +166,16 @@ spec fn accounts_for(paste: Paste, sections: [Section], unsigned: Str, overlap: 
         == new_copies(sections, overlap.places, sections.size, sample)
           + if is_unsigned_new and is_copy(sample, "Unknown", "undated", unsigned) { 1 } else { 0 }
     }
+}
+
+spec fn have_their_words(known: [Post], sections: [Section], places: [Size?]) -> Bool {
+  places.size == sections.size and every at in 0..sections.size {
+    if places[at] is some(place) {
+      place < known.size
+        and known[place].author == sections[at].heading.author
+        and known[place].body == sections[at].body
+    }
+  }
 }
 
 // How many of the first sections are copies of the sample, and aren't in the thread.
@@ -332,10 +355,9 @@ fn count_placed(
   if not calendar.agrees_with(thread) { return 0 }
   pasted = posts_of(sections, calendar, none)
   overlap = overlap_of(pasted, unsigned, if are_all_new { [] } else { thread })
-  (fresh, turns) = without_known(sections, overlap.places)
-  added = posts_of(fresh, calendar, thread.last()?.moment)
-  placed = place_posts(added, turns, thread, landmarks_of(pasted, thread, overlap), calendar)
-  sections.size - fresh.size + placed.fitted
+  landmarks = landmarks_of(pasted, thread, overlap)
+  (placed, _) = new_posts(sections, overlap.places, thread, landmarks, calendar)
+  sections.size - placed.added.size + placed.fitted
 }
 
 fn with_edits(known: [Post], pasted: [Post], unsigned: Str, overlap: Overlap) -> List<Post> {
@@ -407,6 +429,33 @@ fn without_known(sections: [Section], places: [Size?]) -> (List<Section>, List<S
   }
 
   (fresh, turns)
+}
+
+// Gives the posts that the thread lacks, and their positions in the paste. Unless that shows where
+// they belong, their times are read on from the thread's last post.
+fn new_posts(
+  sections: [Section],
+  places: [Size?],
+  known: [Post],
+  landmarks: Landmarks,
+  calendar: Calendar,
+) -> (Placed, List<Size>) {
+  proved require places.size == sections.size, landmarks.numbers.size == known.size
+  claim never panics
+  claim are_retimed(result.0.known, known)
+  claim if known.is_sorted_by(it => it.moment) { result.0.known.is_sorted_by(it => it.moment) }
+  claim result.1.size == result.0.added.size
+    and 0 <= result.0.fitted <= result.1.size <= sections.size
+  claim if every place in places { place is none } { result.0.added.size == sections.size }
+  claim every sample: Post {
+    copies_in(result.0.added, sample) == new_copies(sections, places, sections.size, sample)
+  }
+
+  (fresh, turns) = without_known(sections, places)
+  added = posts_of(fresh, calendar, known.last()?.moment)
+  placed = place_posts(added, turns, known, landmarks, calendar)
+  prove every sample: Post { copies_in(placed.added, sample) == copies_in(added, sample) }
+  (placed, turns)
 }
 
 // Unsigned words have the time of the paste's earliest post, whether or not that's new.

@@ -1,8 +1,9 @@
 // Reads what the times leave open so that new posts go where the paste shows that they belong.
 // That may take another reading of the thread's own times, but never another order for its posts.
-import ./leeway { leeway_of, settle }
-import ./merging { Arrival, Landmarks, merge }
-import ./post { Post }
+import ./board { are_places }
+import ./leeway { are_old_in_order, leeway_of, settle }
+import ./merging { Arrival, Landmarks, Merged, merge }
+import ./post { Post, is_retimed }
 import ./timeline { Calendar, midnight, stamp_of }
 
 // The thread's posts and the new ones, with their times as they're now read. `fitted` counts
@@ -11,7 +12,7 @@ pub data Placed { known: List<Post>, added: List<Post>, fitted: Int = 0 }
 
 // `at` is a new post's position among the new ones. At least `from` of the thread's posts go before
 // it, and at most `to`.
-data Room { at: Size, from: Size, to: Size }
+data Room { at: Size, from: Size, to: Size } where from <= to
 
 // `added` has the new posts in the paste's order, and `turns` their positions in it. One whose time
 // can't be read to fit is left as it is, and so are all of them if the paste shows nothing.
@@ -22,35 +23,75 @@ pub fn place_posts(
   landmarks: Landmarks,
   calendar: Calendar,
 ) -> Placed {
-  var placed = Placed { known, added }
+  proved require turns.size == added.size, landmarks.numbers.size == known.size
+  claim never panics
+  claim terminates
+  claim are_retimed(result.known, known) and are_retimed(result.added, added)
+  claim 0 <= result.fitted <= added.size
+  claim if known.is_sorted_by(it => it.moment) { result.known.is_sorted_by(it => it.moment) }
+  claim are_read_rightly(result.known, known, calendar.now)
+  claim if landmarks.turns.all(it => it is none)
+      and (landmarks.numbers.all(it => it is none) or added.all(it => it.numbering is not :forum)) {
+    result.known == known and result.added == added
+  }
+
   has_numbers =
     landmarks.numbers.any(it => it is not none) and added.any(it => it.numbering is :forum)
-  if not has_numbers and landmarks.turns.all(it => it is none) { return placed }
+  if not has_numbers and landmarks.turns.all(it => it is none) { return Placed { known, added } }
 
   rooms = rooms_of(added, turns, landmarks, has_numbers)
   posts = read_in_rooms(added, rooms, known, calendar)
   slots = slots_in(rooms, posts, known)
-  merged = merge(known, posts, slots)
-  var is_new = List.filled(merged.posts.size, true)
-  for at in merged.places { is_new[at] = false }
-
-  moments = settle(merged.posts.map(post => leeway_of(post, calendar.now)), is_new)
-  for at, edit post in placed.known {
-    if moments[merged.places[at]] is some(moment) { post = post.moved_to(moment) }
-  }
-
+  (thread, moments) = settle_among(known, merge(known, posts, slots), calendar.now)
+  var placed = added.list(), fitted = 0
   for at, room in rooms {
-    if moments[slots[at] + at] is some(moment) {
-      placed.added[room.at] = posts[at].moved_to(moment)
-      placed.fitted += 1
-    }
+    invariant are_retimed(placed, added) and 0 <= fitted <= at
+
+    moment = moments[slots[at] + at] else continue
+    placed[room.at] = posts[at].moved_to(moment)
+    fitted += 1
   }
 
-  placed
+  Placed { known: thread, added: placed, fitted }
+}
+
+// Gives the thread's posts as they're now read, and the moment of each merged post that fits.
+fn settle_among(known: [Post], merged: Merged, now: Moment) -> (List<Post>, List<Moment?>) {
+  proved require merged.places.size == known.size, are_places(merged.places, merged.posts.size)
+  proved require every at in 0..known.size { merged.posts[merged.places[at]] == known[at] }
+  claim never panics
+  claim are_retimed(result.0, known) and result.1.size == merged.posts.size
+  claim if known.is_sorted_by(it => it.moment) { result.0.is_sorted_by(it => it.moment) }
+  claim are_read_rightly(result.0, known, now)
+
+  times = merged.posts.map(post => leeway_of(post, now))
+  is_new = List.filled_by(times.size, at => not merged.places.has(at))
+  prove if known.is_sorted_by(it => it.moment) { are_old_in_order(times, is_new) }
+  moments = settle(times, is_new)
+  thread = List.filled_by(known.size, at => {
+    if moments[merged.places[at]] is some(moment) { known[at].moved_to(moment) } else { known[at] }
+  })
+
+  (thread, moments)
+}
+
+// Each post's moment is one that its time could mean.
+spec fn are_read_rightly(posts: [Post], were: [Post], now: Moment) -> Bool {
+  posts.size == were.size and every at in 0..were.size {
+    if leeway_of(were[at], now) returns leeway { leeway.allows(posts[at].moment) }
+  }
+}
+
+pub spec fn are_retimed(posts: [Post], were: [Post]) -> Bool {
+  posts.size == were.size and every at in 0..were.size { is_retimed(posts[at], were[at]) }
 }
 
 // The rooms are in the order that the paste shows. A post with no number follows the one before it.
 fn rooms_of(added: [Post], turns: [Size], landmarks: Landmarks, has_numbers: Bool) -> List<Room> {
+  proved require turns.size == added.size
+  claim never panics
+  claim result.size == added.size and are_rooms(result, added.size, landmarks.numbers.size)
+
   // A page may be too short for its times to show that it's newest first, as its repeats do.
   repeats = landmarks.turns.filter_map(it => it)
   is_backward = repeats.size > 1 and repeats.reversed().is_sorted_by(it => it)
@@ -61,6 +102,8 @@ fn rooms_of(added: [Post], turns: [Size], landmarks: Landmarks, has_numbers: Boo
 
   var arrivals = List<(Size, Arrival)>(), rank = -1
   for step in 0..added.size {
+    invariant every it in arrivals { it.0 < added.size }
+
     at: Size = if is_backward { added.size - 1 - step } else { step }
     if has_numbers and added[at].numbering is :forum { rank = added[at].number }
     arrivals.push(
@@ -70,6 +113,8 @@ fn rooms_of(added: [Post], turns: [Size], landmarks: Landmarks, has_numbers: Boo
 
   var rooms = List<Room>()
   for (at, arrival) in arrivals.sorted_by(it => it.1.rank) {
+    invariant are_rooms(rooms, added.size, landmarks.numbers.size)
+
     start = if has_numbers and arrival.post.numbering is :forum {
       0
     } else {
@@ -83,12 +128,21 @@ fn rooms_of(added: [Post], turns: [Size], landmarks: Landmarks, has_numbers: Boo
   rooms
 }
 
+spec fn are_rooms(rooms: [Room], added: Int, known: Int) -> Bool {
+  every room in rooms { room.at < added and room.to <= known }
+}
+
 fn in_direction(turn: Int, is_backward: Bool) -> Int {
   if is_backward { -1 - turn } else { turn }
 }
 
 // Each room's post, with its time read on from the one before it, or else back from the one after.
 fn read_in_rooms(added: [Post], rooms: [Room], known: [Post], calendar: Calendar) -> List<Post> {
+  proved require are_rooms(rooms, added.size, known.size)
+  claim never panics
+  claim result.size == rooms.size
+  claim every at in 0..rooms.size { is_retimed(result[at], added[rooms[at].at]) }
+
   var posts = rooms.map(room => added[room.at]), previous: Moment? = none, leading = 0
   for at, room in rooms {
     // Words with no heading have no time to read on from.
@@ -128,6 +182,10 @@ fn read_back(post: Post, next: Moment, known: [Post], calendar: Calendar) -> Mom
 
 // Within its room, a post goes in at its time.
 fn slots_in(rooms: [Room], posts: [Post], known: [Post]) -> List<Size> {
+  proved require posts.size == rooms.size, every room in rooms { room.to <= known.size }
+  claim never panics
+  claim result.size == rooms.size and every slot in result { slot <= known.size }
+
   var slots: List<Size> = List.filled_by(rooms.size, at => {
     known.partition_point(it => it.moment <= posts[at].moment).clamp(rooms[at].from, rooms[at].to)
   })
