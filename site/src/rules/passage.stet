@@ -65,17 +65,23 @@ spec fn follows_marks(passages: [Passage], lines: [Str]) -> Bool {
     }
 }
 
-// A block is left out if it could be inside a quotation that was copied from the screen.
+// A block is left out if it could be inside a quotation that was copied from the screen. That has
+// ended by its expander, or else by a blank line, if the next expander is another credit's.
 spec fn is_block(lines: [Str], from: Int, to: Int) -> Bool {
   0 <= from < to <= lines.size
     and (every at in from..to { has_mark(lines[at]) })
     and (from == 0 or not has_mark(lines[from - 1]))
     and (to == lines.size or not has_mark(lines[to]))
     and (from == 0
-      or (lines[from - 1].is_blank()
-        and every at in from..lines.size { not is_expander(lines[at]) })
+      or (lines[from - 1].is_blank() and every at in from..lines.size {
+        if is_expander(lines[at]) {
+          any credit in from..at { is_credit(lines[credit]) }
+        }
+      })
       or every at in 0..from {
-        if is_credit(lines[at]) { has_mark(lines[at + 1]) }
+        if is_credit(lines[at]) {
+          has_mark(lines[at + 1]) or any end in at + 1..from { is_expander(lines[end]) }
+        }
       })
 }
 
@@ -351,6 +357,12 @@ fn read_quotation(lines: [Str], earlier: [Reading]) -> (Passage, Int)? {
   // A quotation that was copied from the screen has lost its marks.
   if credit.is_empty() { return none }
   size = size_of_unmarked(credit, rest, earlier)
+  prove every at in 1..start { not is_expander(lines[at]) } by { expander_is_not_blank(lines[at]) }
+  prove every at in 1..start + size { not is_expander(lines[at]) }
+  prove (any end in start + size..lines.size {
+    is_expander(lines[end]) and every at in start..end { not is_credit(lines[at]) }
+  }) or every at in start..start + size { not lines[at].is_blank() }
+
   (:quoted(credit, rest[..size].join("\n")), start + size)
 }
 
@@ -358,8 +370,10 @@ fn read_quotation(lines: [Str], earlier: [Reading]) -> (Passage, Int)? {
 // the answer begins sooner.
 fn size_of_unmarked(credit: Str, lines: [Str], earlier: [Reading]) -> Int {
   claim 0 <= result <= lines.size
-  claim (any at in result..lines.size { is_expander(lines[at]) })
-    or every at in 0..result { not lines[at].is_blank() }
+  claim every at in 0..result { not is_expander(lines[at]) }
+  claim (any end in result..lines.size {
+    is_expander(lines[end]) and every at in 0..end { not is_credit(lines[at]) }
+  }) or every at in 0..result { not lines[at].is_blank() }
 
   // After a second credit, the expander ends the second quotation.
   if lines.find_where(line => is_expander(line) or is_credit(line)) is some(end)
@@ -380,6 +394,12 @@ proof fn marked_is_not_blank(line: Str) {
     spec at = line.size - line.trim_start().size
     utf8_chars_cut(line, at)
   }
+}
+
+proof fn expander_is_not_blank(line: Str) {
+  claim if is_expander(line) { not line.is_blank() }
+
+  utf8_chars_cut(line, 0)
 }
 
 fn block_text(lines: [Str]) -> Text {

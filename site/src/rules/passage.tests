@@ -130,3 +130,12 @@ test "“Click to expand” ends a quotation after blank lines, unless another c
       :own(ending),
     ]
 }
+
+test "marked lines between two quotations from the screen are a quotation" {
+  (first, second) =
+    ("Hank said:\nTwo feet\nClick to expand...", "Al said:\nIcy\nClick to expand...")
+  gap = each("\n", "\n\n")
+  passages = passages_of("{first}{gap}> Open?{gap}{second}\nNo way.", [])
+  expect passages.filter_map(it => if it is :quoted(_, text) { text } else { none })
+    == ["Two feet", "Open?", "Icy"]
+}
