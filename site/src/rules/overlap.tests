@@ -125,3 +125,15 @@ test "unless the forum has renumbered them" {
   first = "#1 A - Jan 6\na\n#2 B - Jan 6\nb\n#3 C - Jan 6\nc"
   expect words_after(first, "#1 A - Jan 6\na\n#2 C - Jan 6\nc\n#3 D - Jan 7\nd") == "a|b|c|d"
 }
+
+test "a copy with no number is a repeat, even if other posts in its paste have numbers" {
+  first = "#1 A - Jan 6\na\n#2 B - Jan 6\nb\n#3 B - Jan 6\nc"
+  (second, words) = each(
+    ("B - Jan 6\nb\n#4 D - Jan 7\nd", "a|b|c|d"),
+    ("#2 B - Jan 6\nx\nB - Jan 6\nc", "a|x|c"),
+    ("#2 B - Jan 6\nx\nB - Jan 6\nb", "a|x|b|c"),
+  )
+  posts = after_adding(read_paste(first, now).posts, second, now) else panic("it's refused")
+  expect posts.map(post => post.body).join("|") == words
+  expect posts.all(post => post.body != "b" or post.mark() == "2")
+}
