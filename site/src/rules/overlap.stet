@@ -16,8 +16,7 @@ pub fn overlap_of(pasted: [Post], unsigned: Str, known: [Post]) -> Overlap {
   claim terminates
   claim is_sound(result, pasted, unsigned, known)
   claim goes_by_numbers(result.places, pasted, known, result.unsigned_place)
-  claim are_numbered(pasted, known)
-    or misses_no_repeat(result.places, pasted, known)
+  claim misses_no_repeat(result.places, pasted, known)
     or picks_up_at_end(result.places, pasted, known)
   claim if known.any(post => post.body == unsigned) and not unsigned.is_empty() {
     result.unsigned_place is some(place) and known[place].body == unsigned
@@ -62,9 +61,7 @@ fn places_of(pasted: [Post], known: [Post], order: [Int], opening: Size?) -> Lis
   }
 
   claim goes_by_numbers(result, pasted, known, opening)
-  claim are_numbered(pasted, known)
-    or misses_no_repeat(result, pasted, known)
-    or picks_up_at_end(result, pasted, known)
+  claim misses_no_repeat(result, pasted, known) or picks_up_at_end(result, pasted, known)
   claim if opening is none
       and not are_numbered(pasted, known)
       and (every post in known {
@@ -81,7 +78,7 @@ fn places_of(pasted: [Post], known: [Post], order: [Int], opening: Size?) -> Lis
   if shows_renumbering(pasted, known) { entries = entries.map(it => Entry { ..it, number: none }) }
 
   add_repeats(edit places, entries, thread, order)
-  prove are_numbered(pasted, known) or misses_no_repeat(places, pasted, known)
+  prove misses_no_repeat(places, pasted, known)
   add_edits(edit places, entries, thread, order, opening, 1)
   add_edits(edit places, entries, thread, order.reversed(), opening, -1)
   if shares_number or overlaps(places, entries, thread, order, opening) {
@@ -204,11 +201,12 @@ spec fn are_paired(places: [Size?], pasted: Int, known: Int) -> Bool {
   }
 }
 
-// A copy of one of the thread's posts is a repeat, unless another pasted post repeats that one.
+// A copy of one of the thread's posts is a repeat, unless another pasted post repeats that one. A
+// copy that has a number, in a thread that has them too, goes by that instead.
 spec fn misses_no_repeat(places: [Size?], pasted: [Post], known: [Post]) -> Bool {
   are_paired(places, pasted.size, known.size) and every at in 0..pasted.size {
     every place in 0..known.size {
-      if are_copies(pasted[at], known[place]) {
+      if are_copies(pasted[at], known[place]) and not is_numbered_among(pasted[at], known) {
         (places[at] is some(own) and known[own].body == pasted[at].body)
           or any other in 0..pasted.size {
             places[other] == place and pasted[other].body == pasted[at].body
@@ -219,16 +217,23 @@ spec fn misses_no_repeat(places: [Size?], pasted: [Post], known: [Post]) -> Bool
 }
 
 spec fn picks_up_at_end(places: [Size?], pasted: [Post], known: [Post]) -> Bool {
-  (every place in places { place is none })
-    and (every post in known { pasted.is_empty() or not are_copies(pasted[0], post) })
-    and (every post in pasted {
-      known.is_empty() or not are_copies(post, known[known.size - 1])
-    })
-    and every it in pasted {
-      every post in known {
-        if are_copies(it, post) { post.moment >= known[known.size - 1].moment }
+  (every place in places { place is none }) and every at in 0..pasted.size {
+    every place in 0..known.size {
+      if are_copies(pasted[at], known[place]) and not is_told_apart(pasted[at], known, place) {
+        at > 0 and place < known.size - 1 and known[place].moment >= known[known.size - 1].moment
       }
     }
+  }
+}
+
+spec fn is_numbered_among(post: Post, known: [Post]) -> Bool {
+  post.numbering is :forum and has_forum_numbers(known)
+}
+
+spec fn is_told_apart(post: Post, known: [Post], place: Int) -> Bool {
+  is_numbered_among(post, known)
+    and not known[place].is_lettered()
+    and known[place].number != post.number
 }
 
 spec fn are_copies(first: Post, second: Post) -> Bool {
