@@ -74,13 +74,40 @@ fn places_of(pasted: [Post], known: [Post], order: [Int], opening: Size?) -> Lis
   var entries =
     entries_of(pasted, pasted.map(it => if it.numbering is :forum { it.number } else { none }))
   var places = pair_by_number(entries, thread, opening)
-  shares_number = places.any(it => it is not none)
+  prove every place in 0..known.size {
+    has_words_of(pasted, known[place]) or not repeat_without_number(entries, thread[place])
+  }
+
+  prove goes_by_numbers(places, pasted, known, opening)
+  prove leaves_copies(places, pasted, known)
+  prove if not are_numbered(pasted, known) {
+    every place in places { place is none }
+  }
+
+  spec by_number = places
+  shares_number =
+    entries.any(entry => entry.number is not none and thread.any(it => entry.is_by_number(it)))
+  prove shares_number or every place in places { place is none }
   if shows_renumbering(pasted, known) { entries = entries.map(it => Entry { ..it, number: none }) }
 
   add_repeats(edit places, entries, thread, order)
-  prove misses_no_repeat(places, pasted, known)
+  prove are_entries_of(entries, pasted) and are_entries_of(thread, known)
+  prove every at in 0..pasted.size {
+    every place in 0..known.size {
+      if are_copies(pasted[at], known[place]) and not is_numbered_among(pasted[at], known) {
+        entries[at].repeats(thread[place])
+      }
+    }
+  }
+
+  proof copies_are_found(by_number, places, entries, thread, pasted, known)
   add_edits(edit places, entries, thread, order, opening, 1)
   add_edits(edit places, entries, thread, order.reversed(), opening, -1)
+  prove every at in 0..pasted.size {
+    if by_number[at] is not none { places[at] == by_number[at] }
+  }
+
+  prove misses_no_repeat(places, pasted, known)
   if shares_number or overlaps(places, entries, thread, order, opening) {
     places
   } else {
@@ -108,8 +135,8 @@ spec fn are_numbered(pasted: [Post], known: [Post]) -> Bool {
 }
 
 // A post is taken for the one with its number, author and time, unless the words before the first
-// heading repeat that one. If the thread has none of the paste's numbers, no post that has a number
-// is taken for another that has.
+// heading repeat that one, or it has other words and a post with no number has the old ones. If the
+// thread has none of the paste's numbers, no post that has a number is taken for another that has.
 spec fn goes_by_numbers(places: [Size?], pasted: [Post], known: [Post], opening: Size?) -> Bool {
   places.size == pasted.size and every at in 0..pasted.size {
     every place in 0..known.size {
@@ -119,7 +146,8 @@ spec fn goes_by_numbers(places: [Size?], pasted: [Post], known: [Post], opening:
             and pasted[at].number == known[place].number
             and pasted[at].author == known[place].author
             and pasted[at].stamp == known[place].stamp
-            and opening != place {
+            and opening != place
+            and (pasted[at].body == known[place].body or not has_words_of(pasted, known[place])) {
           places[at] == place
         })
           and (places[at] != place or any post in known {
@@ -130,25 +158,36 @@ spec fn goes_by_numbers(places: [Size?], pasted: [Post], known: [Post], opening:
   }
 }
 
+spec fn has_words_of(pasted: [Post], post: Post) -> Bool {
+  any it in pasted {
+    it.numbering is not :forum and it.author == post.author and it.body == post.body
+  }
+}
+
 spec fn is_only_with_number(posts: [Post], at: Int) -> Bool {
   every other in 0..posts.size {
     other == at or posts[other].is_lettered() or posts[other].number != posts[at].number
   }
 }
 
-// If the paste has a post twice, the copy that has the thread's words is the one that's paired.
+// If the paste has a post twice, the copy that has the thread's words is the one that's paired. If
+// that has no number, it's left to be found as a repeat.
 fn pair_by_number(pasted: [Entry], known: [Entry], opening: Size?) -> List<Size?> {
   claim are_paired(result, pasted.size, known.size)
   claim every at in 0..pasted.size {
     if result[at] is some(place) {
       pasted[at].is_by_number(known[place])
-        and (opening != place or pasted[at].post.body == known[place].post.body)
+        and (pasted[at].post.body == known[place].post.body
+          or (opening != place and not repeat_without_number(pasted, known[place])))
     }
   }
 
   claim every at in 0..pasted.size {
     if known.find_where(it => pasted[at].is_by_number(it)) is some(place) {
-      opening == place or result.has(place)
+      opening == place
+        or result.has(place)
+        or (pasted[at].post.body != known[place].post.body
+          and repeat_without_number(pasted, known[place]))
     }
   }
 
@@ -156,7 +195,10 @@ fn pair_by_number(pasted: [Entry], known: [Entry], opening: Size?) -> List<Size?
   for at, entry in pasted {
     invariant every done in 0..at {
       if known.find_where(it => pasted[done].is_by_number(it)) is some(place) {
-        opening == place or places.has(place)
+        opening == place
+          or places.has(place)
+          or (pasted[done].post.body != known[place].post.body
+            and repeat_without_number(pasted, known[place]))
       }
     }
 
@@ -170,10 +212,16 @@ fn pair_by_number(pasted: [Entry], known: [Entry], opening: Size?) -> List<Size?
       places[other] = none
     }
 
-    if is_repeat or opening != place { places[at] = place }
+    if is_repeat or (opening != place and not repeat_without_number(pasted, known[place])) {
+      places[at] = place
+    }
   }
 
   places
+}
+
+fn repeat_without_number(pasted: [Entry], post: Entry) -> Bool {
+  pasted.any(it => it.number is none and it.repeats(post))
 }
 
 // A pasted post is only ever taken for one by the same author, and no post of the thread is given
@@ -214,6 +262,44 @@ spec fn misses_no_repeat(places: [Size?], pasted: [Post], known: [Post]) -> Bool
       }
     }
   }
+}
+
+// Such a copy isn't paired yet, and no post with other words has taken its place.
+spec fn leaves_copies(places: [Size?], pasted: [Post], known: [Post]) -> Bool {
+  places.size == pasted.size and every at in 0..pasted.size {
+    every place in 0..known.size {
+      if are_copies(pasted[at], known[place]) and not is_numbered_among(pasted[at], known) {
+        places[at] is none and every other in 0..pasted.size {
+          places[other] != place or pasted[other].body == pasted[at].body
+        }
+      }
+    }
+  }
+}
+
+spec fn are_entries_of(entries: [Entry], posts: [Post]) -> Bool {
+  entries.size == posts.size and every at in 0..posts.size { entries[at].post == posts[at] }
+}
+
+proof fn copies_are_found(
+  before: [Size?],
+  after: [Size?],
+  entries: [Entry],
+  thread: [Entry],
+  pasted: [Post],
+  known: [Post],
+) {
+  require are_entries_of(entries, pasted), are_entries_of(thread, known)
+  require leaves_copies(before, pasted, known), only_adds_repeats(before, after, entries, thread)
+  require every at in 0..pasted.size {
+    every place in 0..known.size {
+      if are_copies(pasted[at], known[place]) and not is_numbered_among(pasted[at], known) {
+        after[at] is not none or after.has(place)
+      }
+    }
+  }
+
+  claim misses_no_repeat(after, pasted, known)
 }
 
 spec fn picks_up_at_end(places: [Size?], pasted: [Post], known: [Post]) -> Bool {

@@ -132,6 +132,7 @@ test "a copy with no number is a repeat, even if other posts in its paste have n
     ("B - Jan 6\nb\n#4 D - Jan 7\nd", "a|b|c|d"),
     ("#2 B - Jan 6\nx\nB - Jan 6\nc", "a|x|c"),
     ("#2 B - Jan 6\nx\nB - Jan 6\nb", "a|x|b|c"),
+    ("#2 B - Jan 6\nx\nB - Jan 6\nb\nD - Jan 6\nd", "a|x|b|c|d"),
   )
   posts = after_adding(read_paste(first, now).posts, second, now) else panic("it's refused")
   expect posts.map(post => post.body).join("|") == words
