@@ -36,7 +36,8 @@ calls, are only tested.
 | Every post is in exactly one topic. | Each heading that's found starts one post, unless it's taken for a post in the thread that has the same author, and that then has its words. No two headings are taken for the same post, and whatever is left out is counted. If the moderator says that they're all new, none is left out. Each post has one topic, that topic is listed once, and its outline has each of its posts once and no others. | Which lines are headings, whether two times could be the same, and which post an edit is of. |
 | Its words are unchanged. | Each line of a paste comes before the first heading, is part of a heading, or is under just one. A post has the lines under its heading byte for byte, apart from the line endings, the blank lines around them and any that are set aside. No move or choice drops or edits a post. A paste drops none, and changes a post's words just when it lists an edit with the old words and the new. A paste that has no post's words has no edits, unless it and the thread both have the forum's numbers. | Words that share a line with their heading, drawing the words, and that the preview draws each edit. |
 | No line is lost by being set aside. | Each line that's set aside and isn't blank is listed. None comes from among a post's words, but only from their end: in Profiles never the first line, in Top nothing above the last "Top", and in any other layout nothing at all. Plain text sets nothing aside. | Which layout applies, which lines are the forum's own, that a profile's other lines are listed, and that the preview draws the list. |
-| Pages can be added in any order. | A paste that has a new post or an edit is never refused. Merging keeps each of the thread's posts, in their order, and puts each new one in at its time. No post changes its label, topic or chosen parent, and a new one joins its parent's topic. The same posts in the same order have the same guesses. A post is taken for the one with its number, author and time as written, if neither side has that number twice and the words before the first heading don't repeat that one. | The order of ties, and so that numbered pages give one thread in any order. Where a paste overlaps the thread, and Undo. |
+| Pages can be added in any order. | A paste that has a new post or an edit is never refused. Merging keeps each of the thread's posts, in their order, and puts each new one in at its time. No post changes its label, topic or chosen parent, and a new one joins its parent's topic. The same posts in the same order have the same guesses. A post is taken for the one with its number, author and time as written, if neither side has that number twice, the words before the first heading don't repeat that one, and it isn't an edit of words that a post with no number repeats. A copy with no number, or any copy in a thread with none, is a repeat unless another post repeats that one or the paste could pick up where the thread ends. | The order of ties, and so that numbered pages give one thread in any order. Where a paste overlaps the thread, and Undo. |
+| An open time is never read against the paste. | A new post's room is after each lower number, and before each higher one if the thread's numbers rise. With no numbers it's after the repeats and edits above it, and before the rest if they're all in order. Given the posts in an order, readings of their times that run forward are found whenever there are any, and none is changed if they run forward already. Fitting gives a post of the thread only a moment that its time allows, and keeps those posts in order. With neither numbers nor repeats to go by, it changes nothing. | That these steps together put each post in its room. Which moments each form of time allows, which new posts are left out if not all can fit, whether days come first, and whether the forum has renumbered. |
 | No two posts share a number or label. | A new post's number or letter is no other post's, and a paste changes none that the thread has. The forum's number is kept just when neither the thread nor an earlier new post has it. No number is made up for a post that goes before the thread's last, or once a paste has kept one of the forum's. | Reading the numbers, and telling that an older save has the forum's. |
 | A reply is never beneath a later post. | A paste's posts are put in order of time, a parent always comes before its reply, and no row of an outline is beneath a later one. Any earlier post is accepted as a parent. That reading a thread's dates again keeps its posts in their order is checked each time. | Reading the forum's dates and times, the order of ties, and telling that a page is newest first. |
 | A chosen parent stays chosen. | A choice is the post's parent. Choosing for one post leaves the others' choices alone, and so do moving, merging, renaming, adding posts and taking edits. | Undo, and a second tab. |
@@ -46,14 +47,15 @@ calls, are only tested.
 | Each topic is exported in reading order. | After its title, an export has each of the topic's posts once, with its byline, its words byte for byte and its pointers, and nothing else. Each post is followed by its replies, oldest first. The download has each topic once. | The wording and escaping of the lines that the page adds. A pointer's line has an extract of the other post. |
 | Work outlasts a reload. | A board that's saved as JSON and opened again has the same posts, topics, titles and chosen parents, and the same guesses if the page hasn't changed. | That each change is saved, the browser's storage, and saves from older versions. |
 
-**Finding quotations.** Once a post's formatting tags are taken out, two kinds of markup are proved to
-be read as a quotation: a block of `>` lines in a post with no `[/quote]`, and a `[quote]` that has no
-other `[` before its end and isn't on a `>` line. That leaves out a block that comes after a quotation
-copied from the screen, if it has no blank line before it or has "Click to expand" anywhere after it.
-The other tags, quotation marks and quotations from the screen are only tested. A block's own words,
-without any quotation that's inside it, are proved to be looked for in the earlier posts, whole or by
-their sentences. What's looked for if it has none, or if it begins with a credit or a heading, is only
-tested. A test compares each kind with a plain search of the words.
+**Finding quotations.** Once a post's formatting tags are taken out, two kinds of markup are proved to be
+read as a quotation: a block of `>` lines in a post with no `[/quote]`, and a `[quote]` that has no other
+`[` before its end and isn't on a `>` line. That leaves out a block that could be inside a quotation
+copied from the screen: it comes after a credit with no "Click to expand" between them, and it either has
+no blank line before it or has "Click to expand" after it with no credit between. The other tags,
+quotation marks and quotations from the screen are only tested. A block's own words, without any quotation
+that's inside it, are proved to be looked for in the earlier posts, whole or by their sentences. What's
+looked for if it has none, or if it begins with a credit or a heading, is only tested. A test compares
+each kind with a plain search of the words.
 
 **Panics.** Reading a paste, adding posts and edits, each move and choice, the outline, the pointers, the export,
 and saving and opening are proved not to panic, given posts and topics that exist and enough memory.
@@ -69,7 +71,8 @@ posts, which takes about two seconds to open.
 Each of these can bend one of the rules, so check the preview.
 
 - **When the clocks go back,** a reply can come before its question, as with 1:50 EDT and 1:10 EST.
-- **A short page that's newest first** can come out backward, unless each post has its number.
+- **A short page that's newest first** can come out backward, unless each post has its number. One that's
+  added with a single repeat has its newer posts put before that one, if their times allow it.
 - **A heading in another layout, or with no blank line before it** where the others have one, can stay
   in the post before it.
 - **In a thread with no times,** "Note: …" starts a post, and one post can't be added by itself.
@@ -81,12 +84,15 @@ Each of these can bend one of the rules, so check the preview.
   author that could be of the same time. Tick "These are all new posts". Pages of one day with no times
   of day, and no post in common, stay in the order in which they were added.
 - **If the forum has renumbered its posts,** one can be taken for an edit of the post that had its number.
-- **A missed page needs its dates in full.** Added times are read on from the thread's last post, even
-  between repeats. So a time of day with no date, a weekday, or a date with no year can land after that
-  post, and a date with no time of day, on that post's day, takes its time. An age such as "2 days
-  ago" is only as exact as its unit. A missed page of dates such as 1/6/2027 can look as if days came first.
+- **A missed page with neither the forum's numbers nor a repeat or an edit needs its dates in full.** Its
+  times are read on from the thread's last post. So a time of day with no date, a weekday, or a date with no
+  year can land after that post, and a date with no time of day, on that post's day, takes its time. An age
+  such as "2 days ago" is only as exact as its unit. Dates such as 1/6/2027 can look as if days came first.
+- **A thread that's out of order stays so,** whether it was saved that way or its first paste was misread,
+  since a new thread goes by its times alone. Start it again to mend it.
 - **Add one page at a time.** If two are pasted together, the second's title and "Page 2 of 2" stay in the
-  post above them in Profiles, and so do that post's buttons.
+  post above them in Profiles, and so do that post's buttons. With no numbers, their order in the paste is
+  taken for the forum's.
 - **A profile is told only by the blank line above it.** Without one, a short last paragraph of the post
   before is taken for the author, and so is a title or an avatar's letter directly above the name.
 - **An author's own last line is set aside** if it's "Reply" or the like in Profiles, or "Top" with no
@@ -137,12 +143,27 @@ The limits on long names, "Closed - 6:15" and misquotations are with their rules
   another date shows that days come first, or only that puts the dates in order. If added dates show
   it, the thread's are read again too, so long as they all can be and its posts keep their order. Times of
   day before a new thread's first date or age are on the latest days that keep the paste's order.
-- **A new post goes in at its time,** and the preview says where, unless that's the end. Ties go by the
-  forum's numbers, then by the paste's order, and otherwise the thread's own come first. Words before the
-  first heading have the time of the paste's earliest post. A new post joins its parent's topic, and the
-  earliest opens the thread, in the main topic. The thread's own posts keep their order, labels, topics
-  and chosen parents. So pages with the forum's numbers, and dates such as "Jan 6, 2027", give the same
-  posts, order and guesses in whatever order they're added.
+- **A new post goes where the paste shows,** if the times can be read to fit.
+  - If the paste and the thread have the forum's numbers, it goes after the last lower number, and before the
+    next higher one. Numbers settle nothing, not even a tie, if the paste shows that the forum has renumbered.
+  - Otherwise, and within that room, it keeps its place among the paste's repeats, edits and other new posts.
+    Repeats that all run backward show that the page is newest first. Words before the first heading count
+    if they repeat a post that's before all the other repeats.
+  - Its time is read on from the post before it, or else back from the one after it. Among posts that the
+    paste says nothing about, it goes by that time.
+  - A time of day can be on any day, and a weekday in any week. A date with no year can be in any that
+    doesn't put it in the future, and one with no time of day at any time that day. An age can be a unit older
+    or half a unit newer, give or take ten minutes. Dates such as 11/5/2026 can have days or months first,
+    unless one of them or the thread's order settles it. Times are always shown as the forum wrote them.
+  - The thread's own times are read again if that makes room, and the earlier post gives way if it can. That
+    can change a guess from timing.
+  - A time that can't be read to fit is read as if the paste showed nothing, and decides.
+- **A new post then goes in at its time,** and the preview says where, unless that's the end. Ties go by
+  the forum's numbers, then by the paste's order, and otherwise the thread's own come first. Words before
+  the first heading have the time of the paste's earliest post. A new post joins its parent's topic, and
+  the earliest opens the thread, in the main topic. The thread's own posts keep their order, labels,
+  topics and chosen parents. So pages with the forum's numbers, and dates such as "Jan 6, 2027", give the
+  same posts, order and guesses in whatever order they're added.
 - **A page is newest first** if it mostly runs backward, with two steps back in its dates or three in
   its times of day, or if its post numbers fall and its times never rise. Times of day above the first
   date are a step back if they could be today's posts, as in "14:05, 9:30, 9:00, Yesterday".
@@ -157,9 +178,11 @@ The limits on long names, "Closed - 6:15" and misquotations are with their rules
   it if it ends with one of the thread's posts or has its first, though with no dates that takes both.
   It may also begin with an edit, if that post's time is before the last's.
 - **The forum's number settles it.** A post with the number and the author of one in the thread, and a
-  time that could be the same, is a repeat or an edit of it, even alone. Posts with different numbers are
-  different posts, unless the paste gives one of the thread's numbers to another author or time, which
-  shows that the forum has renumbered them. A number that the page counted isn't the forum's.
+  time that could be the same, is a repeat or an edit of it, even alone. Here whatever either time leaves
+  open is read so that they agree. But it's new if its words differ and the paste repeats the old ones,
+  even with no number. Posts with different numbers are different posts, unless the paste gives one of the
+  thread's numbers to another author or time, which shows that the forum has renumbered them. A number
+  that the page counted isn't the forum's.
 - **An edit** is a pasted post that isn't a repeat, of a post that the paste doesn't repeat. It has the
   same author, a time that could be the same, and either the same number or the same place directly before
   or after a repeat or another edit. The thread's post takes the new words, and keeps its number, time,
