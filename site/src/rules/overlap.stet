@@ -126,6 +126,7 @@ pub fn shows_renumbering(pasted: [Post], known: [Post]) -> Bool {
   pasted.any(
     post => post.numbering is :forum
       and numbers.find(post.number) is some(place)
+      and (post.author != known[place].author or post.stamp != known[place].stamp)
       and not entry_of(post, post.number).is_by_number(entry_of(known[place], post.number))
   )
 }

@@ -64,6 +64,11 @@ fn settle_among(known: [Post], merged: Merged, now: Moment) -> (List<Post>, List
   claim if known.is_sorted_by(it => it.moment) { result.0.is_sorted_by(it => it.moment) }
   claim are_read_rightly(result.0, known, now)
 
+  // Most pastes fit as they are, and then no time has to be read again.
+  if merged.posts.is_sorted_by(it => it.moment) {
+    return (known, merged.posts.map(it => some(it.moment)))
+  }
+
   times = merged.posts.map(post => leeway_of(post, now))
   is_new = List.filled_by(times.size, at => not merged.places.has(at))
   prove if known.is_sorted_by(it => it.moment) { are_old_in_order(times, is_new) }
