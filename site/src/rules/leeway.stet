@@ -184,7 +184,6 @@ pub fn settle(times: [Leeway], is_new: [Bool]) -> List<Moment?> {
         and if moments[it] is some(moment) { next <= moment and times[it].allows(moment) }
     }
 
-    invariant run_forward(moments)
     invariant if times.is_sorted_by(it => it.moment) {
       (at == 0 or times[at - 1].moment <= next)
         and every it in at..times.size { moments[it] == times[it].moment }
@@ -238,12 +237,6 @@ fn limits_of(times: [Leeway], is_new: [Bool]) -> List<Moment> {
   var limits = List.filled(times.size, all_time.to), limit = all_time.to
   for at in reverse 0..times.size {
     invariant limit == if at < times.size { limits[at] } else { all_time.to }
-    invariant every it in at + 1..times.size { limits[it - 1] <= limits[it] }
-    invariant every moments: List<Moment> {
-      if are_readings(moments, times) {
-        every it in at..times.size { moments[it] <= limits[it] }
-      }
-    }
 
     invariant if are_old_in_order(times, is_new) {
       (every it in 0..at { is_new[it] or times[it].moment <= limit })
@@ -275,7 +268,6 @@ fn earliest_readings(times: [Leeway], limits: [Moment]) -> List<Moment?> {
   var lows: List<Moment?> = List.filled(times.size, none), previous = all_time.from
   for at, leeway in times {
     invariant run_forward(lows) and (at == times.size or previous <= limits[at])
-    invariant every it in at..times.size { lows[it] is none }
     invariant every it in 0..at {
       if lows[it] is some(low) {
         low <= previous and times[it].allows(low)

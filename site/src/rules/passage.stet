@@ -398,8 +398,6 @@ proof fn marked_is_not_blank(line: Str) {
 
 proof fn expander_is_not_blank(line: Str) {
   claim if is_expander(line) { not line.is_blank() }
-
-  utf8_chars_cut(line, 0)
 }
 
 fn block_text(lines: [Str]) -> Text {

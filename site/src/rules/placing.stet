@@ -45,8 +45,6 @@ pub fn place_posts(
   (thread, moments) = settle_among(known, merge(known, posts, slots), calendar.now)
   var placed = added.list(), fitted = 0
   for at, room in rooms {
-    invariant are_retimed(placed, added) and 0 <= fitted <= at
-
     moment = moments[slots[at] + at] else continue
     placed[room.at] = posts[at].moved_to(moment)
     fitted += 1
@@ -118,8 +116,6 @@ fn rooms_of(added: [Post], turns: [Size], landmarks: Landmarks, has_numbers: Boo
 
   var rooms = List<Room>()
   for (at, arrival) in arrivals.sorted_by(it => it.1.rank) {
-    invariant are_rooms(rooms, added.size, landmarks.numbers.size)
-
     start = if has_numbers and arrival.post.numbering is :forum {
       0
     } else {
