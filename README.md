@@ -16,7 +16,8 @@ It opens with a sample, in which truckers wander from a mountain pass to chains,
    layouts, and previews what it found and what it set aside. More pages can be added in any order, and
    edited posts brought up to date, without losing your work.
 2. **Settle the doubts,** which are amber. Select a post to see why it's where it is. Keep the link,
-   pick another parent, or drag the post onto the earlier one that it answers.
+   pick another parent, or drag the post onto the earlier one that it answers. If it's out of place
+   because its time is wrong, use "Correct its time".
 3. **Lift out tangents.** Drag a post to "start a new topic", or take a suggestion. Its replies go
    with it, and pointers appear wherever an answer and its source are now apart. The map along the
    top has a lane for each topic, and its dots can be dragged too.
@@ -71,6 +72,8 @@ posts, which takes about two seconds to open.
 Each of these can bend one of the rules, so check the preview.
 
 - **When the clocks go back,** a reply can come before its question, as with 1:50 EDT and 1:10 EST.
+  Select the reply, and use "Correct its time". That also mends a post from another zone, or a mistyped
+  heading.
 - **A short page that's newest first** can come out backward, unless each post has its number. One that's
   added with a single repeat has its newer posts put before that one, if their times allow it.
 - **A heading in another layout, or with no blank line before it** where the others have one, can stay
@@ -88,8 +91,10 @@ Each of these can bend one of the rules, so check the preview.
   times are read on from the thread's last post. So a time of day with no date, a weekday, or a date with no
   year can land after that post, and a date with no time of day, on that post's day, takes its time. An age
   such as "2 days ago" is only as exact as its unit. Dates such as 1/6/2027 can look as if days came first.
+  "Correct its time" moves a post that has landed in the wrong place.
 - **A thread that's out of order stays so,** whether it was saved that way or its first paste was misread,
-  since a new thread goes by its times alone. Start it again to mend it.
+  since a new thread goes by its times alone. Correct the times of the posts that are out of place, or
+  start it again.
 - **Add one page at a time.** If two are pasted together, the second's title and "Page 2 of 2" stay in the
   post above them in Profiles, and so do that post's buttons. With no numbers, their order in the paste is
   taken for the forum's.
@@ -154,7 +159,8 @@ The limits on long names, "Closed - 6:15" and misquotations are with their rules
   - A time of day can be on any day, and a weekday in any week. A date with no year can be in any that
     doesn't put it in the future, and one with no time of day at any time that day. An age can be a unit older
     or half a unit newer, give or take ten minutes. Dates such as 11/5/2026 can have days or months first,
-    unless one of them or the thread's order settles it. Times are always shown as the forum wrote them.
+    unless one of them or the thread's order settles it. Times are shown as the forum wrote them, unless
+    they've been corrected.
   - The thread's own times are read again if that makes room, and the earlier post gives way if it can. That
     can change a guess from timing.
   - A time that can't be read to fit is read as if the paste showed nothing, and decides.
@@ -164,6 +170,17 @@ The limits on long names, "Closed - 6:15" and misquotations are with their rules
   the earliest opens the thread, in the main topic. The thread's own posts keep their order, labels,
   topics and chosen parents. So pages with the forum's numbers, and dates such as "Jan 6, 2027", give the
   same posts, order and guesses in whatever order they're added.
+- **A corrected time** needs a date that exists, with its year, and a time of day. It's read as a heading's
+  would be, so a zone's name is ignored, and 3/4/2027 is read as the thread's own dates are. The outline and
+  the export show it as it was typed, followed by "(corrected)".
+  - The post goes in at that time, whatever the forum's numbers say, and after any others of that second. The
+    rest keep their order. No post's words, label, topic or chosen parent changes, and guesses are made afresh.
+  - It's refused, with the reason, if it would put a reply before the parent that was chosen for it, or make a
+    post outside the main topic the opening post. Change that link or move that post, and then correct it.
+  - No paste changes it. Repeats and edits are looked for in the thread as it was pasted, with the forum's
+    times and in the order that they gave it.
+  - New posts are placed by the corrected time. If the correction took the post past others, and out of the
+    order of the forum's numbers or of the paste, then its number or its place in the paste doesn't place them.
 - **A page is newest first** if it mostly runs backward, with two steps back in its dates or three in
   its times of day, or if its post numbers fall and its times never rise. Times of day above the first
   date are a step back if they could be today's posts, as in "14:05, 9:30, 9:00, Yesterday".
@@ -194,7 +211,7 @@ The limits on long names, "Closed - 6:15" and misquotations are with their rules
   thread or the paste has kept any of the forum's numbers. The rest are counted from 1.
 - **A zone's name** straight after a time of day is ignored, and so is "(edited)" after a time. A zone
   is two to five capital letters other than AM and PM, or UTC or GMT with an offset. The time is read
-  as written, so posts from different zones may be out of order.
+  as written, so posts from different zones may be out of order until their times are corrected.
 - **A name** has up to four words, and none of `! ? , : ; " >`. In a one-line heading with both a date
   and a time of day it may have six, and `! ? ,`. A heading that breaks these rules, or is over 160
   bytes, stays in the post before it, so check the preview. A line that begins with ">" is never one.
