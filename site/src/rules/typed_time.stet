@@ -1,0 +1,58 @@
+// The time that a moderator types to correct a post's. Unlike a forum's, it may leave nothing open.
+import time
+import ./post { Post }
+import ./stamp { Day, read_stamp }
+import ./timeline { calendar_of, is_ambiguous, stamp_of }
+
+pub table BadTime | words: Str {
+  blank           | "Type a date with its year, and a time of day."
+  unreadable      | "The page can't read that as a date and a time of day."
+  no_date         | "That needs a date, with its year."
+  no_year         | "That date needs its year."
+  no_clock        | "That needs a time of day."
+  no_such_day     | "That month has no such day."
+}
+
+// A date such as 3/4/2027 is read as the dates of the thread's posts are.
+pub fn read_typed_time(text: Str, posts: [Post]) -> Moment {
+  if text.is_blank() { fail BadTime.blank }
+  match read_stamp(text) else fail BadTime.unreadable {
+    :exact(moment) => moment
+    :written(some(day), clock) => {
+      date = date_of(day, posts)
+      date.start_of_day() + 1s * (clock else fail BadTime.no_clock)
+    }
+    else => fail BadTime.no_date
+  }
+}
+
+fn date_of(day: Day, posts: [Post]) -> time.Date {
+  date = match day {
+    :dated(year, month, number) => time.Date.of(year else fail BadTime.no_year, month, number)
+    :numbered(first, second, year) if first > 12 or (second <= 12 and have_days_first(posts)) =>
+      time.Date.of(year, second, first)
+    :numbered(first, second, year) => time.Date.of(year, first, second)
+    else => fail BadTime.no_date
+  }
+
+  date else fail BadTime.no_such_day
+}
+
+// If no date settles it, the forum's numbers may have.
+fn have_days_first(posts: [Post]) -> Bool {
+  first = posts.first() else return false
+  stamps = posts.map(stamp_of)
+  usual = calendar_of(stamps, first.moment)
+  is_overruled = is_ambiguous(stamps) and not usual.agrees_with(posts)
+  usual.is_day_first != is_overruled
+}
+
+// Such as "Nov 1, 2026 2:10 am". Seconds are left out if there are none.
+pub fn in_full(moment: Moment) -> Text {
+  date = time.date(moment)
+  clock = (moment - date.start_of_day()).ms() / 1s.ms()
+  (hour, minute, second) = (clock / 3600, clock / 60 % 60, clock % 60)
+  seconds = if second == 0 { "" } else { ":{second.zero_pad(2)}" }
+  "{time.month_names[date.month - 1].first_bytes(3)} {date.day}, {date.year} "
+    + "{(hour + 11) % 12 + 1}:{minute.zero_pad(2)}{seconds} {if hour < 12 { "am" } else { "pm" }}"
+}
