@@ -1,6 +1,7 @@
 // A thread as the moderator has arranged it: whom each post answers, and which topic it's in.
 // A topic is known by its position in `titles`, and one that has no posts isn't shown.
 import json { Json }
+import ./as_pasted { corrected }
 import ./post { Post }
 import ./thread { Thread }
 
@@ -12,6 +13,10 @@ Choice is Json
 
 pub type Refusal = not_earlier | opening_post | whole_topic
 
+// Why a post can't be given a time. A reply would come before the parent that was chosen for it, or
+// a post that's outside the main topic would open the thread.
+pub type Clash = before_parent(reply: Size, parent: Size) | opens_thread(Size)
+
 pub type Board {
   // The steps of Undo share the thread.
   pub readonly thread: Frozen<Thread>,
@@ -21,15 +26,17 @@ pub type Board {
   pub readonly titles: List<Text>,
 }
   claim fits(@thread.readings.size, @choices, @homes, @titles.size)
-  // Only a new choice replaces a choice. Revising may give it another position.
-  claim every method except [choose, reparent, place_beneath, revise] {
+  // Only a new choice replaces a choice. Revising or correcting may give it another position.
+  claim every method except [choose, reparent, place_beneath, revise, correct_time] {
     @choices.starts_with(old @choices)
   }
-  // No post is ever dropped, and only revising changes one.
+  // No post is ever dropped, and only revising or correcting changes one.
   claim every method { @homes.size >= old @homes.size }
-  claim every method except [revise] { @thread.posts().starts_with((old @thread).posts()) }
-  // Only adding or revising posts changes the thread, and so the guesses.
-  claim every method except [add, add_all, revise] { identical(@thread, old @thread) }
+  claim every method except [revise, correct_time] {
+    @thread.posts().starts_with((old @thread).posts())
+  }
+  // Only adding, revising or correcting posts changes the thread, and so the guesses.
+  claim every method except [add, add_all, revise, correct_time] { identical(@thread, old @thread) }
   // Only renaming a topic changes its title.
   claim every method except [rename] { @titles.starts_with(old @titles) }
 
@@ -268,6 +275,104 @@ spec fn has_joined(board: Board, at: Size) -> Bool {
   at < board.size()
     and board.choices[at] is :inferred
     and board.above(at) == board.thread.evidence[at].guess?.source
+}
+
+// Gives a post the time that the moderator typed as `text`, and makes the guesses afresh. Returns
+// the post's new position.
+pub fn Board.correct_time(edit self, at: Size, text: Str, moment: Moment) -> Size {
+  require at < @size()
+  claim never panics
+  claim fails == would_clash(old self, at, moment)
+  claim if fails { identical(self, old self) }
+  claim if succeeds { result < @size() and @size() == old @size() }
+
+  // The post has the new time, and is after each other post that isn't later.
+  claim if succeeds {
+    @post(result).moment == moment and @post(result).correction?.text == text
+  }
+
+  claim if succeeds {
+    every later in result + 1..@size() { @post(later).moment > moment }
+  }
+
+  // Nothing else about it changes. The other posts are as they were, and in the same order.
+  claim if succeeds {
+    @post(result).uncorrected() == (old self).post(at).uncorrected()
+  }
+
+  claim if succeeds {
+    every other in 0..@size() {
+      other == at or @post(shifted(other, at, result)) == (old self).post(other)
+    }
+  }
+
+  claim if succeeds {
+    keeps_work(old self, self, (old self).places_after(at, result))
+  }
+
+  to = @place_at(at, moment)
+  places = @places_after(at, to)
+  for reply, choice in @choices {
+    if choice is :beneath(parent) and places[parent] > places[reply] {
+      fail Clash.before_parent(reply, parent)
+    }
+  }
+
+  origins = @places_after(to, at)
+  if @homes[origins[0]] != main_topic { fail Clash.opens_thread(origins[0]) }
+
+  post = corrected(@thread.posts(), at, text, moment)
+  posts = origins.map(was => if was == at { post } else { @post(was) })
+  var thread = Thread()
+  for next in posts {
+    thread.add(next) catch _ { panic("the post goes in at its time") }
+  }
+
+  self = Board {
+    thread: Frozen.of(thread),
+    choices: origins.map(was => moved(@choices[was], places)),
+    homes: origins.map(was => @homes[was]),
+    titles: @titles,
+  }
+
+  to
+}
+
+spec fn would_clash(board: Board, at: Size, moment: Moment) -> Bool {
+  (board.choices[at] is :beneath(parent) and moment < board.post(parent).moment)
+    or (any reply in 0..board.size() {
+      board.choices[reply] == :beneath(at) and board.post(reply).moment <= moment
+    })
+    or (board.homes[at] != main_topic and moment < board.post(0).moment)
+    or (at == 0
+      and board.size() > 1
+      and board.homes[1] != main_topic
+      and board.post(1).moment <= moment)
+}
+
+// The position that a post would have at this moment.
+fn Board.place_at(self, at: Size, moment: Moment) -> Size {
+  require at < @size()
+  claim result < @size()
+  claim every other in 0..@size() {
+    other == at or (shifted(other, at, result) < result) == (@post(other).moment <= moment)
+  }
+
+  end = @thread.readings.find_where(it => it.post.moment > moment) else @size()
+  if end > at { end - 1 } else { end }
+}
+
+// Each post's position once one of them has gone from one position to another.
+fn Board.places_after(self, from: Size, to: Size) -> List<Size> {
+  require from < @size(), to < @size()
+
+  List.filled_by(@size(), at => shifted(at, from, to))
+}
+
+fn shifted(at: Size, from: Size, to: Size) -> Size {
+  if at == from { return to }
+  if from < at <= to { return at - 1 }
+  if to <= at < from { at + 1 } else { at }
 }
 
 // Records whom a post answers, and leaves it in its topic.

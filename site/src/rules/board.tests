@@ -1,4 +1,4 @@
-import ./helpers { board_of, post_of }
+import ./helpers { Step, board_after, board_of, post_of }
 
 // 0 ─ 1 ─ 2 ─ 5
 //   │   └ 4
@@ -74,4 +74,92 @@ test "posts that come in among the others join their parents, and leave topics a
   expect board.homes == [0, 0, 0, 0, 1, 1, 0, 1]
   expect board.positions().map(at => board.parent(at)) == [none, 0, 1, 2, 1, 4, 2, 4]
   expect board.choices.count(it => it is not :inferred) == 1 and board.choices[7] == :beneath(4)
+}
+
+// The posts are ten minutes apart.
+fn minute(count: Int) -> Moment { Moment.from_ms(0) + 1m * count }
+
+fn numbers(board: Board) -> List<Int> { board.thread.posts().map(post => post.number) }
+
+test "a corrected post goes in at its time, after any others of that time" {
+  (at, minutes, order) = each(
+    (1, 35, [1, 3, 4, 2, 5, 6]),
+    (1, 30, [1, 3, 4, 2, 5, 6]),
+    (4, 10, [1, 2, 5, 3, 4, 6]),
+    (4, -1, [5, 1, 2, 3, 4, 6]),
+    (0, 50, [2, 3, 4, 5, 6, 1]),
+    (2, 20, [1, 2, 3, 4, 5, 6]),
+  )
+  var board = example()
+  to = board.correct_time(at, "then", minute(minutes))
+  expect numbers(board) == order and order[to] == at + 1
+  expect board.post(to).time_shown() == "then (corrected)"
+}
+
+test "a correction leaves topics and choices with their posts, and the guesses are made afresh" {
+  var board = example()
+  board.place_beneath(5, 3)
+  _ = board.lift_out(3, "Parking")
+  expect board.correct_time(2, "then", minute(60)) == 5
+  expect board.homes == [0, 0, 1, 0, 1, 0] and board.choices[4] == :beneath(2)
+  expect board.correct_time(3, "then", minute(5)) == 1
+  expect numbers(board) == [1, 5, 2, 4, 6, 3] and board.parent(1) == 0 and board.parent(4) == 3
+}
+
+test "a correction can't put a reply before its chosen parent, from either end" {
+  var board = example()
+  board.place_beneath(4, 2)
+  expect board.correct_time(4, "then", minute(19)) fails Clash.before_parent(4, 2)
+  expect board.correct_time(2, "then", minute(40)) fails Clash.before_parent(4, 2)
+  expect board.correct_time(4, "then", minute(20)) == 3 and board.parent(3) == 2
+}
+
+test "nor can it have a tangent's post open the thread" {
+  var board = example()
+  _ = board.lift_out(1, "Chains")
+  expect board.correct_time(4, "then", minute(-1)) fails Clash.opens_thread(4)
+  expect board.correct_time(0, "then", minute(10)) fails Clash.opens_thread(1)
+  expect board.correct_time(4, "then", minute(0)) == 1
+}
+
+// A post as the moderator knows it. `chosen` is its chosen parent's number.
+data Known { number: Int, moment: Moment, words: Text, topic: Size, chosen: Int? }
+
+fn known_of(board: Board) -> List<Known> {
+  board.positions().map(at => {
+    post = board.post(at)
+    chosen = if board.choices[at] is :beneath(parent) {
+      some(board.post(parent).number)
+    } else {
+      none
+    }
+
+    Known {
+      number: post.number,
+      moment: post.moment,
+      words: post.body,
+      topic: board.homes[at],
+      chosen,
+    }
+  })
+}
+
+test "a correction does what a plain sort does, unless that would break a rule" (
+  steps: List<Step>,
+  corrections: List<(u8, u8)>,
+) {
+  var board = board_after(steps)
+  for (pick, fives) in corrections.first_items(6) {
+    (at, moment, before) = (pick % board.size(), minute(5 * (Int(fives % 16) - 1)), known_of(board))
+    var posts = copy before
+    post = posts.remove(at)
+    posts.push(Known { ..post, moment })
+    posts.sort_by(it => it.moment)
+    is_allowed = posts[0].topic == 0 and every it in 0..posts.size {
+      posts[it].chosen is none or posts[..it].any(other => other.number == posts[it].chosen)
+    }
+
+    _ = board.correct_time(at, "then", moment) catch _ { at }
+    expect known_of(board) == if is_allowed { posts } else { before }
+  }
 }

@@ -4,9 +4,14 @@ import json { Json }
 pub type Numbering = counted | forum | lettered
 Numbering is Json
 
+// `text` is a post's time as the moderator typed it. The rest is the moment and the position that
+// the post would have if no time had been corrected.
+pub data Correction { text: Text, pasted_moment: Moment, pasted_place: Size }
+Correction is Json
+
 // `number` is what readers call the post, or for a letter, how many others come before it. `stamp`
 // is its time as the forum wrote it. If `moment` was moved to fit a paste, `first_read` is where it
-// began.
+// began. If there's a correction, `moment` is the moderator's.
 pub data Post {
   number: Int,
   numbering: Numbering = :counted,
@@ -14,6 +19,7 @@ pub data Post {
   stamp: Text,
   moment: Moment,
   first_read: Moment? = none,
+  correction: Correction? = none,
   body: Text,
 }
 
@@ -30,6 +36,15 @@ pub fn Post.mark(self) -> Text {
 
 // Such as "#7 Marisol".
 pub fn Post.label(self) -> Text { "#{@mark()} {@author}" }
+
+// The time as readers see it.
+pub fn Post.time_shown(self) -> Text {
+  if @correction is some(it) { "{it.text} (corrected)" } else { @stamp }
+}
+
+pub fn Post.uncorrected(self) -> Post {
+  Post { ..self, moment: @correction?.pasted_moment else @moment, correction: none }
+}
 
 pub fn Post.moved_to(self, moment: Moment) -> Post {
   if moment == @moment { return self }

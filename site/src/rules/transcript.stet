@@ -87,14 +87,18 @@ fn entry(board: Board, at: Size, format: Format) -> Text {
 fn byline(board: Board, at: Size) -> Text {
   require at < board.size()
   claim result.starts_with("#{board.post(at).mark()} {board.post(at).author} · ")
+  claim if board.post(at).correction is some(it) {
+    result.starts_with("{board.post(at).label()} · {it.text} (corrected)")
+  }
+
   claim if board.parent(at) is some(parent) {
     result.ends_with("replying to #{board.post(parent).mark()} {board.post(parent).author}")
   }
 
   post = board.post(at)
-  parent = board.parent(at) else return "{post.label()} · {post.stamp}"
+  parent = board.parent(at) else return "{post.label()} · {post.time_shown()}"
   hedge = if board.is_doubtful(at) { "probably " } else { "" }
-  "{post.label()} · {post.stamp} · {hedge}replying to {board.post(parent).label()}"
+  "{post.label()} · {post.time_shown()} · {hedge}replying to {board.post(parent).label()}"
 }
 
 fn notes(board: Board, at: Size, direction: Direction, format: Format) -> Text {

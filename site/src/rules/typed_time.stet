@@ -1,5 +1,6 @@
 // The time that a moderator types to correct a post's. Unlike a forum's, it may leave nothing open.
 import time
+import ./as_pasted { as_pasted }
 import ./post { Post }
 import ./stamp { Day, read_stamp }
 import ./timeline { calendar_of, is_ambiguous, stamp_of }
@@ -15,6 +16,15 @@ pub table BadTime | words: Str {
 
 // A date such as 3/4/2027 is read as the dates of the thread's posts are.
 pub fn read_typed_time(text: Str, posts: [Post]) -> Moment {
+  typed = moment_of(text, as_pasted(posts))
+
+  // A post that was dated by its age has a fraction of a second, which nobody is shown.
+  posts.last_where(it => second_of(it.moment) == second_of(typed))?.moment else typed
+}
+
+fn second_of(moment: Moment) -> Int { moment.micros().floor_div(1s.micros()) }
+
+fn moment_of(text: Str, posts: [Post]) -> Moment {
   if text.is_blank() { fail BadTime.blank }
   match read_stamp(text) else fail BadTime.unreadable {
     :exact(moment) => moment

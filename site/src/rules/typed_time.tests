@@ -58,6 +58,13 @@ test "days come first if they do in the thread, or if they have to" {
   expect read_typed_time("{text} 9:00", posts) == moment("2026-{day}T09:00:00")
 }
 
+test "the time that's shown for a post that was dated by its age is that very time" {
+  posts = after_adding([], "Al - 2 hours ago\nYes.", moment("2027-01-09T13:00:07.25"))
+    else panic("it's refused")
+  expect read_typed_time("Jan 9, 2027 11:00:07 am", posts) == posts[0].moment
+  expect read_typed_time("Jan 9, 2027 11:00 am", posts) == moment("2027-01-09T11:00:00")
+}
+
 test "a time is written in full, with its seconds if it has any" {
   expect in_full(moment("2026-11-01T01:10:00")) == "Nov 1, 2026 1:10 am"
   expect in_full(moment("2026-06-30T00:05:00")) == "Jun 30, 2026 12:05 am"

@@ -221,7 +221,7 @@ view Preview(paste: Paste) {
 view Edited(change: Edit) {
   <li>
     <strong>{change.post.label()}</strong>
-    <small>"{change.post.stamp} · edited"</small>
+    <small>"{change.post.time_shown()} · edited"</small>
     <dl>
       <dt>"Was"</dt>
       <dd class="was">{change.post.body}</dd>

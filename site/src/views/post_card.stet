@@ -58,7 +58,7 @@ view Byline(at: Size, is_brief: Bool) {
     if is_brief {
       <span class="gist">{desk.board.thread.readings[at].gist()}</span>
     } else {
-      <small class="stamp">{@post.stamp}</small>
+      <small class="stamp">{@post.time_shown()}</small>
     }
     if not is_brief or desk.board.is_doubtful(at) { <LinkBadge at={at}/> }
   </header>
