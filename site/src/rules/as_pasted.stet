@@ -1,6 +1,8 @@
 // The forum knows nothing of corrections, so its pages are compared with the thread as it was
 // pasted: with the forum's times, and in the order that they gave it.
-import ./post { Correction, Post }
+import ./merging { Landmarks, Merged }
+import ./overlap { Overlap }
+import ./post { Correction, Post, keep_corrections }
 
 pub fn as_pasted(posts: [Post]) -> List<Post> {
   claim never panics
@@ -41,4 +43,42 @@ pub fn corrected(posts: [Post], at: Size, text: Str, moment: Moment) -> Post {
   pasted_place = pasted_order(posts).find(at) else panic("each post has a place")
   pasted_moment = posts[at].uncorrected().moment
   Post { ..posts[at], moment, correction: Correction { text, pasted_moment, pasted_place } }
+}
+
+// Turns positions in the thread as it was pasted into those in the thread as it is.
+pub fn overlap_now(overlap: Overlap, order: [Size]) -> Overlap {
+  Overlap {
+    places: overlap.places.map(place => order[try place]),
+    unsigned_place: overlap.unsigned_place.map(place => order[place]),
+  }
+}
+
+pub fn landmarks_now(landmarks: Landmarks, order: [Size]) -> Landmarks {
+  Landmarks {
+    numbers: marks_now(landmarks.numbers, order),
+    turns: marks_now(landmarks.turns, order),
+  }
+}
+
+fn marks_now(marks: [Int?], order: [Size]) -> List<Int?> {
+  var now: List<Int?> = List.filled(order.size, none)
+  for place, at in order { now[at] = marks[place] }
+  now
+}
+
+// `merged` is what a paste would have made of the thread as it was pasted. Each corrected post
+// notes its time and its place in that, for the next paste.
+pub fn noting_places(posts: [Post], order: [Size], merged: Merged) -> List<Post> {
+  claim keep_corrections(result, posts)
+
+  List.filled_by(posts.size, at => {
+    Correction { text, .. } = posts[at].correction else return posts[at]
+    pasted_place = merged.places[order.find(at) else panic("each post has a place")]
+    Post { moment, first_read, .. } = merged.posts[pasted_place]
+    Post {
+      ..posts[at],
+      first_read,
+      correction: Correction { text, pasted_moment: moment, pasted_place },
+    }
+  })
 }

@@ -1,5 +1,8 @@
-import ./board { Board, Clash }
-import ./helpers { post_of }
+import time
+import ./board { Board }
+import ./helpers { Forum, Gap, moments_before, post_of }
+import ./paste { Paste, read_paste }
+import ./typed_time { in_full, read_typed_time }
 
 test "corrections leave the thread as it was pasted, even among posts of one time" (
   is_later: List<Bool>,
@@ -16,4 +19,160 @@ test "corrections leave the thread as it was pasted, even among posts of one tim
     _ = board.correct_time(at % board.size(), "then", Moment.from_ms(0) + 5m * Int(steps % 12))
     expect as_pasted(board.thread.posts()) == pasted
   }
+}
+
+fn saturday() -> Moment {
+  time.parse("2027-01-09T13:00:00Z") else panic("not a moment")
+}
+
+fn add(edit board: Board, text: Str) -> Paste {
+  paste = read_paste(text, saturday(), known: board.thread.posts())
+  merged = paste.merged()
+  board.revise(merged.posts, merged.places)
+  paste
+}
+
+// Each line is pasted or corrects a post. A paste is such as "#2 9:10; b 9:20", in which the first
+// part of each post is its words, and names its author. "b* 9:20" is an edit of b, and a correction
+// is such as "b = Jan 9, 2027 9:30".
+fn board_from(lines: [Str]) -> Board {
+  var board = Board("Main")
+  for line in lines {
+    if line.cut_text(" = ") is (name, some(text)) {
+      posts = board.thread.posts()
+      at = posts.find_where(it => it.body == name) else panic("there's no such post")
+      _ = board.correct_time(at, text, read_typed_time(text, posts))
+      continue
+    }
+
+    posts = line.split_text("; ").list().map(post => {
+      (words, when) = post.cut(' ')
+      name = words.trim_suffix("*")
+      "{name}{if name.starts_with("#") { " Al" } else { "" }} - {when else ""}\n{words}"
+    })
+
+    _ = add(edit board, posts.join("\n\n"))
+  }
+
+  board
+}
+
+fn words_after(lines: [Str]) -> Text {
+  board_from(lines).thread.posts().map(it => it.body).join(" ")
+}
+
+test "an edit is known beside the repeat that it was pasted beside" {
+  (paste, words) = each(
+    ("a 9:00; b* 9:10", "a c b*"),
+    ("b* 9:10; c 9:20; a 9:00", "a c b*"),
+    ("b 9:10; c* 9:20", "a c* b"),
+    ("a 9:00; b* 9:10; c* 9:20", "a c* b*"),
+  )
+  expect words_after(["a 9:00; b 9:10; c 9:20", "b = Jan 9, 2027 9:30", paste]) == words
+}
+
+test "and beside one that was added since, even if they have one time" {
+  day = "Jan 6, 2027"
+  expect words_after([
+    "c {day}; d {day}",
+    "c = Jan 7, 2027 9:00",
+    "a {day}; b {day}; c {day}; d {day}",
+    "b {day}; c* {day}",
+  ]) == "a b d c*"
+  expect words_after([
+    "b 9:10; c 21:20",
+    "c = Jan 9, 2027 9:20",
+    "c 21:20; d 9:30",
+    "c* 21:20; d 9:30",
+  ]) == "b c* d"
+}
+
+test "the forum's time is known however it's printed, and shows no renumbering" {
+  (first, again) = each(
+    ("Today 9:10", "Jan 9, 2027 9:10"),
+    ("Jan 9, 2027", "Today 9:10"),
+    ("4 hours ago", "Jan 9, 2027"),
+  )
+  lines = ["#2 {first}; #4 Today 12:00", "#2 = Jan 5, 2027 9:00", "#2* {again}; #3 11:00"]
+  expect words_after(lines.map(it => it[..])) == "#2* #3 #4"
+}
+
+test "a corrected time isn't read again, to make room or because days come first" {
+  lines: List<Str> = each(
+    ["#1 9:00; #4 10:00", "#1 = Apr 3, 2026 9:05", "#2 Apr 2, 2026 23:00"],
+    ["#1 3/4/2026 9:00; #2 5/4/2026 9:00", "#1 = Apr 3, 2026 9:05", "#3 13/4/2026 9:00"],
+  )
+  post = board_from(lines).thread.posts().first_where(it => it.body == "#1") else panic("it's lost")
+  expect in_full(post.moment) == "Apr 3, 2026 9:05 am"
+}
+
+test "but the forum's time for that post is, and so are the others" {
+  board =
+    board_from(["#1 3/4/2026 9:00; #2 5/4/2026 9:00", "#1 = Apr 3, 2026 9:05", "#3 13/4/2026 9:00"])
+  expect as_pasted(board.thread.posts()).map(it => in_full(it.moment))
+    == ["Apr 3, 2026 9:00 am", "Apr 5, 2026 9:00 am", "Apr 13, 2026 9:00 am"]
+}
+
+type Form = forum(Forum) | time_of_day | day_first
+
+fn Form.prints(self, moment: Moment) -> Text {
+  date = time.date(moment)
+  match self {
+    :forum(forum) => forum.prints(moment, saturday())
+    :time_of_day => time.format(moment)[11..16]
+    :day_first => "{date.day}/{date.month}/{date.year}"
+  }
+}
+
+// There are few authors and words, so that many posts are alike.
+data Written { gap: Gap, is_by_ann: Bool, says_yes: Bool }
+type Writings = List<Written> where 2 <= it.size <= 8
+
+// Some posts are corrected, each to near the time of another. Then some are pasted, and some of
+// those have been edited. Each bit stands for a post.
+data Round { corrections: List<(u8, u8)>, skipped: u8, edited: u8 }
+type Rounds = List<Round> where 2 <= it.size <= 4
+
+fn times_set(board: Board) -> List<(Text, Moment)> {
+  board.thread.posts()
+    .filter(it => it.correction is not none)
+    .map(it => (it.time_shown(), it.moment))
+}
+
+test "a paste has the repeats and edits that it would have had, and changes no corrected time" (
+  posts: Writings,
+  rounds: Rounds,
+  form: Form,
+  is_numbered: Bool,
+) {
+  set_time_limit(120s)
+  moments = moments_before(saturday(), posts.map(it => it.gap))
+  var board = Board("Main")
+  for round in rounds {
+    before = as_pasted(board.thread.posts())
+    for (pick, near) in round.corrections.first_items(if board.size() > 0 { 3 } else { 0 }) {
+      moment = moments[near % posts.size] + 1h * (Int(near / 8 % 3) - 1)
+      _ = board.correct_time(pick % board.size(), in_full(moment), moment)
+    }
+
+    var texts = List<Text>()
+    for at, post in posts {
+      if (round.skipped >> at) & 1 == 1 { continue }
+      number = if is_numbered { "#{at + 1} " } else { "" }
+      words =
+        "{if post.says_yes { 0 } else { at }}{if (round.edited >> at) & 1 == 1 { "*" } else { "" }}"
+      texts.push(
+        "{number}{if post.is_by_ann { "Ann" } else { "Bob" }} - {form.prints(moments[at])}\n{words}"
+      )
+    }
+
+    (text, times) = (texts.join("\n\n"), times_set(board))
+    (expected, paste) = (read_paste(text, saturday(), known: before), add(edit board, text))
+    expect paste.repeats == expected.repeats and edits_in(paste) == edits_in(expected)
+    expect times_set(board) == times
+  }
+}
+
+fn edits_in(paste: Paste) -> List<(Text, Text)> {
+  paste.edits.map(it => (it.post.label(), it.new_words)).sorted()
 }

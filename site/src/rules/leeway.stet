@@ -21,8 +21,12 @@ const all_time = Period {
 pub fn leeway_of(post: Post, now: Moment) -> Leeway {
   claim never panics
   claim result.moment == post.moment
+  claim if post.correction is not none {
+    every moment: Moment { result.allows(moment) == (moment == post.moment) }
+  }
 
   others: Others = match stamp_of(post) {
+    _ if post.correction is not none => :within(Period { from: post.moment, to: post.moment })
     :written(none, some(_)) => :daily
     :written(some(:weekday(_)), _) => :weekly
     :written(some(:dated(none, month, day)), clock) => {

@@ -1,13 +1,14 @@
 // Cuts pasted text into posts, and puts them in order of time. A post's words are copied as they
 // are, apart from the blank lines around them.
 import unicode
+import ./as_pasted { as_pasted, landmarks_now, noting_places, overlap_now, pasted_order }
 import ./clutter { Line, kept, set_aside, sift }
 import ./heading { Heading, are_apart }
 import ./merging { Arrival, Landmarks, Merged, fit_among, in_order, landmarks_of, merge, slots_of }
 import ./numbering { are_labeled_apart, renumber }
 import ./overlap { Overlap, is_sound, overlap_of }
 import ./placing { Placed, are_retimed, place_posts }
-import ./post { Numbering, Post, is_retimed, unsigned_post }
+import ./post { Numbering, Post, is_retimed, keep_corrections, unsigned_post }
 import ./stamp { read_stamp }
 import ./timeline { Calendar, calendar_of, is_ambiguous, is_newest_first, redated }
 
@@ -56,6 +57,7 @@ pub fn read_paste(
   }
 
   claim keeps_all_but_edits(result, known)
+  claim keep_corrections(result.known, known)
   claim if known.is_sorted_by(post => post.moment) {
     result.known.is_sorted_by(post => post.moment)
       and fit_among(result.posts, result.slots, result.known)
@@ -71,10 +73,13 @@ pub fn read_paste(
       and kept(sifted.lines[..first.line]) returns opening
       and split_title(opening, sifted.style is not none) returns (title, unsigned)
       and set_aside(sifted.lines) returns aside
-      and calendar_for(all, unsigned, now, known, are_all_new) returns calendar
-      and redated(known, calendar) returns thread
+      and as_pasted(known) returns uncorrected
+      and calendar_for(all, unsigned, now, uncorrected, are_all_new) returns calendar
+      and redated(uncorrected, calendar) returns original
       and posts_of(all, calendar, none) returns pasted
-      and overlap_of(pasted, unsigned, if are_all_new { [] } else { thread }) returns overlap {
+      and overlap_of(pasted, unsigned, if are_all_new { [] } else { original }) returns matched
+      and pasted_order(known) returns order
+      and overlap_now(matched, order) returns overlap {
     result.title == title
       and result.set_aside == aside
       and accounts_for(result, all, unsigned, overlap)
@@ -85,19 +90,28 @@ pub fn read_paste(
   (title, unsigned) = split_title(kept(sifted.lines[..first.line]), sifted.style is not none)
 
   all = oldest_first(cut_sections(sifted.lines, sifted.headings), now)
-  calendar = calendar_for(all, unsigned, now, known, are_all_new)
-  thread = redated(known, calendar)
+  (uncorrected, order) = (as_pasted(known), pasted_order(known))
+  calendar = calendar_for(all, unsigned, now, uncorrected, are_all_new)
+  (original, thread) = (redated(uncorrected, calendar), redated(known, calendar))
   pasted = posts_of(all, calendar, none)
-  overlap = overlap_of(pasted, unsigned, if are_all_new { [] } else { thread })
+  matched = overlap_of(pasted, unsigned, if are_all_new { [] } else { original })
+  overlap = overlap_now(matched, order)
   prove if are_all_new {
     overlap.unsigned_place is none and every place in overlap.places { place is none }
   }
 
-  landmarks = landmarks_of(pasted, thread, overlap)
+  landmarks = landmarks_now(landmarks_of(pasted, original, matched), order)
   (placed, turns) = new_posts(all, overlap.places, thread, landmarks, calendar)
   prove every at in 0..known.size { is_retimed(placed.known[at], known[at]) }
 
-  revised = with_edits(placed.known, pasted, unsigned, overlap)
+  spec added = placed.added
+  noted = if known.all(it => it.correction is none) {
+    placed.known
+  } else {
+    noting_places(placed.known, order, merged_with(all, unsigned, original, matched, calendar))
+  }
+
+  revised = with_edits(noted, pasted, unsigned, overlap)
   prove have_their_words(revised, all, overlap.places)
   edits = edits_between(known, revised)
   prove if are_all_new { edits.is_empty() }
@@ -119,7 +133,7 @@ pub fn read_paste(
 
   prove every sample: Post {
     copies_in(posts, sample)
-      == copies_in(placed.added, sample)
+      == copies_in(added, sample)
         + if not new_unsigned.is_empty() and is_copy(sample, "Unknown", "undated", unsigned) {
           1
         } else {
@@ -141,11 +155,30 @@ pub fn read_paste(
   paste
 }
 
-// No post of the thread is lost. All that changes in one is how its time is read, and its words, as
-// an edit shows them.
+// The thread with the paste's new posts in their places, and nothing else done.
+fn merged_with(
+  sections: [Section],
+  unsigned: Str,
+  known: [Post],
+  overlap: Overlap,
+  calendar: Calendar,
+) -> Merged {
+  landmarks = landmarks_of(posts_of(sections, calendar, none), known, overlap)
+  (placed, turns) = new_posts(sections, overlap.places, known, landmarks, calendar)
+  new_unsigned = if overlap.unsigned_place is none { unsigned } else { "" }
+  arrivals =
+    with_unsigned(in_order(placed.added, turns), new_unsigned, overlap.places, placed.known)
+  merge(placed.known, arrivals.map(it => it.post), slots_of(arrivals, placed.known, landmarks))
+}
+
+// No post of the thread is lost. All that changes in one is how the forum's time is read, and its
+// words, as an edit shows them.
 spec fn keeps_all_but_edits(paste: Paste, known: [Post]) -> Bool {
   are_edits(paste.edits, known, paste.known) and every at in 0..known.size {
-    is_retimed(paste.known[at], Post { ..known[at], body: paste.known[at].body })
+    is_retimed(paste.known[at].uncorrected(), Post {
+      ..known[at].uncorrected(),
+      body: paste.known[at].body,
+    })
   }
 }
 
@@ -442,7 +475,7 @@ fn new_posts(
 ) -> (Placed, List<Size>) {
   proved require places.size == sections.size, landmarks.numbers.size == known.size
   claim never panics
-  claim are_retimed(result.0.known, known)
+  claim are_retimed(result.0.known, known) and keep_corrections(result.0.known, known)
   claim if known.is_sorted_by(it => it.moment) { result.0.known.is_sorted_by(it => it.moment) }
   claim result.1.size == result.0.added.size
     and 0 <= result.0.fitted <= result.1.size <= sections.size

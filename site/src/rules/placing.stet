@@ -3,7 +3,7 @@
 import ./board { are_places }
 import ./leeway { are_old_in_order, leeway_of, settle }
 import ./merging { Arrival, Landmarks, Merged, merge }
-import ./post { Post, is_retimed }
+import ./post { Post, is_retimed, keep_corrections }
 import ./timeline { Calendar, midnight, stamp_of }
 
 // The thread's posts and the new ones, with their times as they're now read. `fitted` counts
@@ -30,6 +30,7 @@ pub fn place_posts(
   claim 0 <= result.fitted <= added.size
   claim if known.is_sorted_by(it => it.moment) { result.known.is_sorted_by(it => it.moment) }
   claim are_read_rightly(result.known, known, calendar.now)
+  claim keep_corrections(result.known, known)
   claim if landmarks.turns.all(it => it is none)
       and (landmarks.numbers.all(it => it is none) or added.all(it => it.numbering is not :forum)) {
     result.known == known and result.added == added
@@ -61,6 +62,7 @@ fn settle_among(known: [Post], merged: Merged, now: Moment) -> (List<Post>, List
   claim are_retimed(result.0, known) and result.1.size == merged.posts.size
   claim if known.is_sorted_by(it => it.moment) { result.0.is_sorted_by(it => it.moment) }
   claim are_read_rightly(result.0, known, now)
+  claim keep_corrections(result.0, known)
 
   // Most pastes fit as they are, and then no time has to be read again.
   if merged.posts.is_sorted_by(it => it.moment) {

@@ -56,6 +56,14 @@ pub spec fn is_retimed(post: Post, was: Post) -> Bool {
   post == Post { ..was, moment: post.moment, first_read: post.first_read }
 }
 
+// A corrected time is as the moderator set it, and no other time has become a corrected one.
+pub spec fn keep_corrections(posts: [Post], were: [Post]) -> Bool {
+  posts.size == were.size and every at in 0..were.size {
+    posts[at].correction?.text == were[at].correction?.text
+      and (were[at].correction is none or posts[at].moment == were[at].moment)
+  }
+}
+
 pub const unknown_author = "Unknown"
 
 // Words that were pasted without a heading.

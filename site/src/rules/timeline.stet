@@ -1,7 +1,7 @@
 // Turns a thread's stamps into moments. A stamp often leaves out its day or its year, and those
 // come from the stamps around it.
 import time
-import ./post { Post, is_retimed }
+import ./post { Post, is_retimed, keep_corrections }
 import ./stamp { Day, DayOfMonth, Month, Stamp, Weekday, read_stamp }
 
 pub const week = 168h
@@ -42,13 +42,14 @@ pub fn Calendar.moments_of(self, stamps: [Stamp], after: Moment? = none) -> List
 pub fn stamp_of(post: Post) -> Stamp { read_stamp(post.stamp) else :written(none, none) }
 
 // A thread's posts, with its dates read again if days come first, and that keeps the posts in their
-// order.
+// order. A corrected time stays as it is.
 pub fn redated(posts: [Post], calendar: Calendar) -> List<Post> {
   claim never panics
   claim terminates
   claim result == posts or result.is_sorted_by(post => post.moment)
   claim result.size == posts.size
     and every at in 0..posts.size { is_retimed(result[at], posts[at]) }
+  claim keep_corrections(result, posts)
 
   if not calendar.is_day_first { return posts }
   if posts.any(it => read_stamp(it.stamp) is some(:written(some(:numbered(_, 13..=31, _)), _))) {
@@ -56,17 +57,20 @@ pub fn redated(posts: [Post], calendar: Calendar) -> List<Post> {
   }
 
   // A post with no day moves with the last that has one, or else with the first.
-  shifts = posts.map(shift_to_day_first)
+  shifts = posts.map(post => shift_to_day_first(post.uncorrected()))
   var shift = shifts.filter_map(it => it).first() else 0s, moved = posts.list()
   for at, edit post in moved {
     shift = shifts[at] else shift
+    if post.correction is not none { continue }
     post.moment += shift
     post.first_read = post.first_read.map(it => it + shift)
   }
 
   // Unsigned words were given the moment of the post after them.
   for at in reverse 1..posts.size {
-    if posts[at - 1].is_unsigned() and posts[at - 1].moment == posts[at].moment {
+    if posts[at - 1].is_unsigned()
+        and posts[at - 1].correction is none
+        and posts[at - 1].moment == posts[at].moment {
       moved[at - 1].moment = moved[at].moment
     }
   }
