@@ -53,16 +53,30 @@ pub fn overlap_now(overlap: Overlap, order: [Size]) -> Overlap {
   }
 }
 
-pub fn landmarks_now(landmarks: Landmarks, order: [Size]) -> Landmarks {
+pub fn landmarks_now(landmarks: Landmarks, order: [Size], posts: [Post]) -> Landmarks {
   Landmarks {
-    numbers: marks_now(landmarks.numbers, order),
-    turns: marks_now(landmarks.turns, order),
+    numbers: marks_now(landmarks.numbers, order, posts),
+    turns: marks_now(landmarks.turns, order, posts),
   }
 }
 
-fn marks_now(marks: [Int?], order: [Size]) -> List<Int?> {
-  var now: List<Int?> = List.filled(order.size, none)
-  for place, at in order { now[at] = marks[place] }
+// A corrected post that has gone past another with a mark keeps its own only if the marks then
+// rise. Otherwise its mark says nothing of where it is, and would draw new posts out of place.
+fn marks_now(marks: [Int?], order: [Size], posts: [Post]) -> List<Int?> {
+  var now: List<Int?> = List.filled(order.size, none), movers = List<(Size, Int?)>()
+  for place, at in order {
+    has_passed = posts[at].correction is not none and any other in 0..order.size {
+      marks[other] is not none and (other < place) != (order[other] < at)
+    }
+
+    if has_passed { movers.push((at, marks[place])) } else { now[at] = marks[place] }
+  }
+
+  for (at, mark) in movers {
+    now[at] = mark
+    if not now.filter_map(it => it).is_sorted_by(it => it) { now[at] = none }
+  }
+
   now
 }
 

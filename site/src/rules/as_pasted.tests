@@ -176,3 +176,32 @@ test "a paste has the repeats and edits that it would have had, and changes no c
 fn edits_in(paste: Paste) -> List<(Text, Text)> {
   paste.edits.map(it => (it.post.label(), it.new_words)).sorted()
 }
+
+test "a new post follows a corrected one that's in step with the numbers or the paste" {
+  when = each("Nov 2, 2026", "9:30", "Mon 9:30")
+  (a, b, c) = each(("#1", "#2", "#3"), ("a", "b", "c"))
+  expect words_after([
+    "{a} Nov 1, 2026 9:00; {b} Nov 2, 2025 9:10",
+    "{b} = Nov 2, 2026 9:10",
+    "{b} Nov 2, 2025 9:10; {c} {when}",
+  ]) == "{a} {b} {c}"
+}
+
+test "a post that was corrected out of the numbers' order doesn't draw a missed one after it" {
+  (time, words) = each(("9:50", "#1 #3 #4 #5 #2"), ("8:00", "#2 #1 #3 #4 #5"))
+  expect words_after(["#1 9:00; #2 9:10; #3 9:20; #5 9:40", "#2 = Jan 9, 2027 {time}", "#4 9:30"])
+    == words
+  expect words_after(["#1 9:00; #3 9:20; #5 9:40", "#5 = Jan 9, 2027 9:10", "#2 9:15"])
+    == "#1 #5 #2 #3"
+}
+
+test "nor does one that's out of the paste's order, or make the page look newest first" {
+  thread = "a 9:00; c 9:20"
+  expect words_after([thread, "a = Jan 9, 2027 9:50", "a 9:00; b 9:10; c 9:20; d 9:30; e 9:40"])
+    == "b c d e a"
+}
+
+test "a correction that moves nothing still lets repeats show that a page is newest first" {
+  expect words_after(["a 9:00; b 9:10", "b = Jan 9, 2027 9:12", "c 9:20; b 9:10; a 9:00"])
+    == "a b c"
+}

@@ -100,7 +100,7 @@ pub fn read_paste(
     overlap.unsigned_place is none and every place in overlap.places { place is none }
   }
 
-  landmarks = landmarks_now(landmarks_of(pasted, original, matched), order)
+  landmarks = landmarks_now(landmarks_of(pasted, original, matched), order, known)
   (placed, turns) = new_posts(all, overlap.places, thread, landmarks, calendar)
   prove every at in 0..known.size { is_retimed(placed.known[at], known[at]) }
 
