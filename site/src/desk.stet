@@ -1,7 +1,9 @@
 // What the moderator is working on. The views read this, and change it only by these functions.
 import storage
+import unicode
 import extra/undo
 import widgets/toasts
+import ./rules/as_pasted { as_pasted }
 import ./rules/board { Board, Choice, Refusal, main_topic }
 import ./rules/drop { Target }
 import ./rules/outline { outline_of }
@@ -10,6 +12,7 @@ import ./rules/pointer { is_bridge }
 import ./rules/sample { sample_board, sample_opening }
 import ./rules/saved { Saved }
 import ./rules/tangent { title_for }
+import ./rules/typed_time { read_typed_time }
 
 live store =
   storage.slot("untangle", Saved {}, shows_notice: false, on.outside_change: take_outside_change())
@@ -25,7 +28,7 @@ pub live topics = @board.topics()
 pub live bridges = @board.positions().filter(at => is_bridge(@board, at))
 pub live rows = outline_of(@board, @topic)
 pub live doubts = @board.positions().filter(at => @board.is_doubtful(at))
-pub live is_sample = @board.post(0) == sample_opening
+pub live is_sample = as_pasted(@board.thread.posts())[0] == sample_opening
 pub live has_save_failed = @store.has_failed
 pub live can_undo = @history.can_undo()
 pub live can_redo = @history.can_redo()
@@ -75,6 +78,15 @@ pub fn add_paste(paste: Paste) {
   })
 
   go_to(first)
+}
+
+// It fails, and changes nothing, if the post can't be given that time.
+pub fn correct_time(at: Size, typed: Str) {
+  text = unicode.trim(typed)
+  var corrected = copy @board
+  place = corrected.correct_time(at, text, read_typed_time(text, @board.thread.posts()))
+  change(board => board = copy corrected)
+  go_to(place)
 }
 
 pub fn confirm(at: Size) {
@@ -130,7 +142,7 @@ pub fn redo() {
   if @history.redo(edit @board) { after_undo(mark) }
 }
 
-// A paste may have moved the selected post to another position.
+// A paste or a correction may have moved the selected post to another position.
 fn selected_mark() -> Text? { @board.post(try @selected).mark() }
 
 fn after_undo(mark: Text?) {

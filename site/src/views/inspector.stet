@@ -5,6 +5,7 @@ import widgets/menus { Menu, MenuItem }
 import ../desk
 import ../rules/highlight { highlight }
 import ../rules/link { explain, link_from, other_candidates, search_earlier }
+import ./time_correction { TimeCorrection }
 
 const most_matches = 50
 
@@ -22,6 +23,8 @@ pub view Inspector(at: Size) {
         <Icon name={icons.x}/>
       </button>
     </header>
+    // A half-typed time is dropped if Undo or a paste changes the post.
+    <TimeCorrection key={desk.board.post(at)} at={at}/>
     <Parent at={at}/>
     if at > 0 {
       <OtherParents at={at}/>

@@ -1,0 +1,201 @@
+import test_tabs { BrowserTab, css, open_tab }
+import ../helpers { card, link, open_topic, paste_thread, topics }
+
+with test_tabs
+
+const night = """
+  #1 Ann - Nov 1, 2026 1:40 am EDT
+  Is Kettle Pass open to doubles today?
+
+  #2 Bob - Nov 1, 2026 1:50 am EDT
+  Chains are required from mile 12.
+
+  #3 Cy - Nov 1, 2026 1:10 am EST
+  > Chains are required from mile 12.
+  On the trailer too?
+
+  #4 Dee - Nov 1, 2026 2:30 am EST
+  The diner has pie again.
+  """
+
+const corrected = "Nov 1, 2026 2:10 am (corrected)"
+
+fn open_with(text: Str) -> BrowserTab {
+  tab = open_tab("/")
+  paste_thread(tab, text)
+  tab
+}
+
+// The whole thread, as the map has it.
+fn order(tab: BrowserTab) -> Text { tab.texts(css(".dot")).join(" ") }
+
+fn select(tab: BrowserTab, label: Str) {
+  tab.click(css(".post:has([aria-label='Select {label}']) .words"))
+}
+
+fn correct(tab: BrowserTab, label: Str, time: Str) {
+  select(tab, label)
+  tab.click("Correct its time")
+  tab.type("Date and time", time)
+  tab.click("Correct it")
+}
+
+fn after_case_1() -> BrowserTab {
+  tab = open_with(night)
+  expect order(tab) == "3 1 2 4"
+  correct(tab, "#3 Cy", "Nov 1, 2026 2:10 am")
+  tab
+}
+
+fn expect_case_1(tab: BrowserTab) {
+  expect order(tab) == "1 2 3 4" and tab.texts(card(3, ".stamp")) == [corrected]
+  expect [1, 3, 4].map(it => link(tab, it))
+    == ["opens the thread", "to #2 · quotes it", "maybe to #3 · by timing"]
+}
+
+fn preview(tab: BrowserTab, text: Str) {
+  tab.click("Paste a thread")
+  tab.click("Add to this one")
+  tab.paste("Posts", text)
+}
+
+test "a corrected post goes to its place, stays selected, and is exported so after a reload too" {
+  tab = after_case_1()
+  expect tab.texts(css(".post.selected h3, .inspector h2")) == ["#3 Cy", "#3 Cy"]
+  expect tab.is_visible("Correct its time")
+  if each(false, true) { tab.reload() }
+  expect_case_1(tab)
+  tab.click("Export")
+  for format in ["Plain text", "Markdown", "BBCode"] {
+    tab.click(format)
+    expect tab.has_text(css("pre"), "#3 Cy · {corrected} · replying to #2 Bob")
+  }
+}
+
+test "one Undo takes a correction back, and Redo makes it again" {
+  tab = after_case_1()
+  tab.click("Undo")
+  expect order(tab) == "3 1 2 4" and tab.texts(card(1, ".stamp")) == ["Nov 1, 2026 1:10 am EST"]
+  tab.click("Redo")
+  expect_case_1(tab)
+}
+
+test "it goes after a post that has that very time, and is shown as it was typed" {
+  tab = open_with(night)
+  correct(tab, "#3 Cy", "2026-11-01 01:50")
+  expect order(tab) == "1 2 3 4"
+    and tab.texts(card(3, ".stamp")) == ["2026-11-01 01:50 (corrected)"]
+}
+
+test "it stays in its topic, and its pointers are made afresh" {
+  tab = after_case_1()
+  select(tab, "#4 Dee")
+  tab.click("To a new topic")
+  open_topic(tab, "From #4 Dee")
+  correct(tab, "#4 Dee", "Nov 1, 2026 1:45 am")
+  expect order(tab) == "1 4 2 3" and helpers.shape(tab) == "4"
+  expect link(tab, 2) == "to #1 · by timing"
+  expect tab.has_text(card(2, ".pointer"), "Answers #1 Ann")
+  open_topic(tab, "Untitled thread")
+  expect tab.has_text(card(1, ".pointer"), "Answered by #4 Dee")
+}
+
+test "a later paste has it as a repeat, and leaves its time" {
+  tab = after_case_1()
+  preview(tab, "{night}\n\n#5 Eve - Nov 1, 2026 3:00 am EST\nThe lot is full.")
+  expect tab.is_visible("1 post by 1 person, not counting 4 that the thread has")
+  tab.click("Add the posts")
+  expect order(tab) == "1 2 3 4 5" and tab.texts(card(3, ".stamp")) == [corrected]
+}
+
+test "and so does one with no numbers, which may also edit it" {
+  text = night.lines().map(line => if line.starts_with("#") { line[3..] } else { line }).join("\n")
+  tab = open_with(text)
+  correct(tab, "#1 Cy", "Nov 1, 2026 2:10 am")
+  expect tab.texts(css(".post h3")) == ["#2 Ann", "#3 Bob", "#1 Cy", "#4 Dee"]
+  tab.reload()
+  preview(tab, text)
+  expect tab.is_visible("The thread has all of these posts already.")
+  tab.type("Posts", text.replace("trailer", "dolly"))
+  expect tab.is_visible("1 edit, not counting 3 that the thread has")
+  tab.click("Add the posts")
+  expect order(tab) == "2 3 1 4" and tab.texts(card(3, ".stamp")) == [corrected]
+  expect tab.has_text(card(3), "On the dolly too?")
+}
+
+fn expect_refusal(tab: BrowserTab, label: Str, time: Str, reason: Str) {
+  before = (order(tab), topics(tab))
+  correct(tab, label, time)
+  expect tab.texts(css(".inspector [role=alert]")) == [reason]
+    and tab.value("Date and time") == time
+  expect (order(tab), topics(tab)) == before and not tab.screen().contains("(corrected)")
+}
+
+test "a time that can't be taken is refused, with the reason" {
+  (time, reason) = each(
+    ("soon", "The page can't read that as a date and a time of day."),
+    ("2:10 am", "That needs a date, with its year."),
+    ("Nov 1, 2026", "That needs a time of day."),
+    ("Nov 31, 2026 2:10 am", "That month has no such day."),
+    ("", "Type a date with its year, and a time of day."),
+  )
+  tab = open_with(night)
+  expect_refusal(tab, "#3 Cy", time, reason)
+  tab.type("Date and time", "Nov 1, 2026 2:10 am")
+  expect tab.count(css(".inspector [role=alert]")) == 0
+  tab.press("enter")
+  expect_case_1(tab)
+}
+
+test "so is one that would put a reply before its chosen parent" {
+  tab = open_with(night)
+  select(tab, "#4 Dee")
+  tab.click("Yes, keep this link")
+  (label, time) = each(("#4 Dee", "Nov 1, 2026 1:45 am"), ("#2 Bob", "Nov 1, 2026 2:30 am"))
+  reason =
+    "That would put #4 Dee before #2 Bob, which you chose as its parent. Change that link first."
+  expect_refusal(tab, label, time, reason)
+}
+
+test "or that would have a tangent's post open the thread" {
+  tab = open_with(night)
+  select(tab, "#1 Ann")
+  tab.click("To a new topic")
+  reason =
+    "That would make #1 Ann the opening post, which stays in the main topic. Move it there first."
+  expect_refusal(tab, "#3 Cy", "Nov 1, 2026 2:10 am", reason)
+}
+
+test "the field starts with the time in full, and it can be canceled or corrected again" {
+  tab = open_with("Ann - Jan 6, 2027 9:00\nOpen?\n\nBob - 13:05\nYes.")
+  select(tab, "#2 Bob")
+  tab.click("Correct its time")
+  expect tab.value("Date and time") == "Jan 6, 2027 1:05 pm" and tab.is_focused("Date and time")
+  tab.type("Date and time", "2027-01-06 08:00")
+  if each(true, false) { tab.click("Cancel") } else { tab.press("escape") }
+  expect tab.texts(css(".stamp")) == ["Jan 6, 2027 9:00", "13:05"]
+  expect tab.is_focused("Correct its time")
+
+  correct(tab, "#2 Bob", "2027-01-06 08:00")
+  tab.click("Correct its time")
+  expect order(tab) == "2 1" and tab.value("Date and time") == "Jan 6, 2027 8:00 am"
+  tab.type("Date and time", " Jan 7, 2027 8:00 ")
+  tab.press("enter")
+  expect tab.texts(css(".stamp")) == ["Jan 6, 2027 9:00", "Jan 7, 2027 8:00 (corrected)"]
+}
+
+test "a half-typed time doesn't go to the post that Undo puts in its place" {
+  tab = open_with(night)
+  paste_thread(tab, "#3 Al - 9:00\nOpen?")
+  select(tab, "#3 Al")
+  tab.click("Correct its time")
+  tab.click("Undo")
+  expect tab.texts(css(".inspector h2")) == ["#3 Cy"] and tab.is_visible("Correct its time")
+}
+
+test "the sample is still called one when its opening post is corrected" {
+  tab = open_tab("/")
+  correct(tab, "#1 BigRigRita", "Jan 6, 2027 2:00 pm")
+  tab.click("Close")
+  expect tab.is_visible("This is a sample.")
+}
