@@ -297,7 +297,9 @@ pub fn Board.correct_time(edit self, at: Size, text: Str, moment: Moment) -> Siz
 
   // Nothing else about it changes. The other posts are as they were, and in the same order.
   claim if succeeds {
-    @post(result).uncorrected() == (old self).post(at).uncorrected()
+    spec was = (old self).post(at)
+    @post(result) == Post { ..was, moment, correction: @post(result).correction }
+      and @post(result).uncorrected() == was.uncorrected()
   }
 
   claim if succeeds {
@@ -311,31 +313,55 @@ pub fn Board.correct_time(edit self, at: Size, text: Str, moment: Moment) -> Siz
   }
 
   to = @place_at(at, moment)
-  places = @places_after(at, to)
+  if @clash(at, to) is some(clash) { fail clash }
+
+  post = corrected(@thread.posts(), at, text, moment)
+  self = @with_post_moved(at, to, post)
+  to
+}
+
+// What a correction would break, if it took a post from one position to another.
+fn Board.clash(self, from: Size, to: Size) -> Clash? {
+  require from < @size(), to < @size()
+  claim (result is none) == can_move(self, from, to)
+
   for reply, choice in @choices {
-    if choice is :beneath(parent) and places[parent] > places[reply] {
-      fail Clash.before_parent(reply, parent)
+    if choice is :beneath(parent) and shifted(parent, from, to) >= shifted(reply, from, to) {
+      return :before_parent(reply, parent)
     }
   }
 
-  origins = @places_after(to, at)
-  if @homes[origins[0]] != main_topic { fail Clash.opens_thread(origins[0]) }
+  opening = shifted(0, to, from)
+  if @homes[opening] == main_topic { none } else { :opens_thread(opening) }
+}
 
-  post = corrected(@thread.posts(), at, text, moment)
-  posts = origins.map(was => if was == at { post } else { @post(was) })
-  var thread = Thread()
-  for next in posts {
-    thread.add(next) catch _ { panic("the post goes in at its time") }
+spec fn can_move(board: Board, from: Size, to: Size) -> Bool {
+  board.homes[shifted(0, to, from)] == main_topic and every reply in 0..board.size() {
+    if board.choices[reply] is :beneath(parent) {
+      shifted(parent, from, to) < shifted(reply, from, to)
+    }
+  }
+}
+
+// The board with `post` in place of the one at `from`, and moved to its place in time.
+fn Board.with_post_moved(self, from: Size, to: Size, post: Post) -> Board {
+  proved require from < @size(), to < @size(), can_move(self, from, to)
+  proved require is_place_at(self, from, to, post.moment)
+  claim never panics
+  claim result.size() == @size() and result.titles == @titles and result.post(to) == post
+  claim every at in 0..@size() {
+    at == from or result.post(shifted(at, from, to)) == @post(at)
   }
 
-  self = Board {
-    thread: Frozen.of(thread),
-    choices: origins.map(was => moved(@choices[was], places)),
-    homes: origins.map(was => @homes[was]),
-    titles: @titles,
-  }
+  claim keeps_work(self, result, @places_after(from, to))
 
-  to
+  (places, origins) = (@places_after(from, to), @places_after(to, from))
+  posts: List<Post> = origins.map(was => if was == from { copy post } else { copy @post(was) })
+  prove posts.is_sorted_by(it => it.moment)
+  choices = origins.map(was => moved(@choices[was], places))
+  homes = origins.map(was => @homes[was])
+  prove fits(posts.size, choices, homes, @titles.size)
+  Board { thread: Frozen.of(Thread.of_posts(posts)), choices, homes, titles: copy @titles }
 }
 
 spec fn would_clash(board: Board, at: Size, moment: Moment) -> Bool {
@@ -353,13 +379,16 @@ spec fn would_clash(board: Board, at: Size, moment: Moment) -> Bool {
 // The position that a post would have at this moment.
 fn Board.place_at(self, at: Size, moment: Moment) -> Size {
   require at < @size()
-  claim result < @size()
-  claim every other in 0..@size() {
-    other == at or (shifted(other, at, result) < result) == (@post(other).moment <= moment)
-  }
+  claim result < @size() and is_place_at(self, at, result, moment)
 
   end = @thread.readings.find_where(it => it.post.moment > moment) else @size()
   if end > at { end - 1 } else { end }
+}
+
+spec fn is_place_at(board: Board, from: Size, to: Size, moment: Moment) -> Bool {
+  every other in 0..board.size() {
+    other == from or (shifted(other, from, to) < to) == (board.post(other).moment <= moment)
+  }
 }
 
 // Each post's position once one of them has gone from one position to another.
@@ -373,6 +402,13 @@ fn shifted(at: Size, from: Size, to: Size) -> Size {
   if at == from { return to }
   if from < at <= to { return at - 1 }
   if to <= at < from { at + 1 } else { at }
+}
+
+// So no post is lost by a correction, and the others keep their order.
+pub proof fn shifting_keeps_order(first: Size, second: Size, from: Size, to: Size) {
+  require first < second
+  claim shifted(from, from, to) == to and shifted(first, from, to) != shifted(second, from, to)
+  claim first == from or second == from or shifted(first, from, to) < shifted(second, from, to)
 }
 
 // Records whom a post answers, and leaves it in its topic.

@@ -1,14 +1,16 @@
 // Cuts pasted text into posts, and puts them in order of time. A post's words are copied as they
 // are, apart from the blank lines around them.
 import unicode
-import ./as_pasted { as_pasted, landmarks_now, noting_places, overlap_now, pasted_order }
+import ./as_pasted {
+  as_pasted, landmarks_now, noting_places, overlap_now, pasted_order, stays_sound,
+}
 import ./clutter { Line, kept, set_aside, sift }
 import ./heading { Heading, are_apart }
 import ./merging { Arrival, Landmarks, Merged, fit_among, in_order, landmarks_of, merge, slots_of }
 import ./numbering { are_labeled_apart, renumber }
 import ./overlap { Overlap, is_sound, overlap_of }
 import ./placing { Placed, are_retimed, place_posts }
-import ./post { Numbering, Post, is_retimed, keep_corrections, unsigned_post }
+import ./post { Numbering, Post, are_reread, is_reread, keep_corrections, unsigned_post }
 import ./stamp { read_stamp }
 import ./timeline { Calendar, calendar_of, is_ambiguous, is_newest_first, redated }
 
@@ -34,6 +36,15 @@ pub table Problem | words: Str {
 }
 
 data Section { heading: Heading, body: Text }
+
+// What a paste's posts are to the thread, which has its dates as the paste shows that they're read.
+data Compared {
+  calendar: Calendar,
+  pasted: List<Post>,
+  thread: List<Post>,
+  overlap: Overlap,
+  landmarks: Landmarks,
+}
 
 const longest_title = 140
 
@@ -73,46 +84,31 @@ pub fn read_paste(
       and kept(sifted.lines[..first.line]) returns opening
       and split_title(opening, sifted.style is not none) returns (title, unsigned)
       and set_aside(sifted.lines) returns aside
-      and as_pasted(known) returns uncorrected
-      and calendar_for(all, unsigned, now, uncorrected, are_all_new) returns calendar
-      and redated(uncorrected, calendar) returns original
-      and posts_of(all, calendar, none) returns pasted
-      and overlap_of(pasted, unsigned, if are_all_new { [] } else { original }) returns matched
-      and pasted_order(known) returns order
-      and overlap_now(matched, order) returns overlap {
+      and compare(all, unsigned, now, known, are_all_new) returns compared {
     result.title == title
       and result.set_aside == aside
-      and accounts_for(result, all, unsigned, overlap)
+      and accounts_for(result, all, unsigned, compared.overlap)
   }
 
   sifted = sift(text.lines(), is_plain)
   first = sifted.headings.first() else return Paste { known }
   (title, unsigned) = split_title(kept(sifted.lines[..first.line]), sifted.style is not none)
+  aside = set_aside(sifted.lines)
+  prove if is_plain { aside.is_empty() }
 
   all = oldest_first(cut_sections(sifted.lines, sifted.headings), now)
-  (uncorrected, order) = (as_pasted(known), pasted_order(known))
-  calendar = calendar_for(all, unsigned, now, uncorrected, are_all_new)
-  (original, thread) = (redated(uncorrected, calendar), redated(known, calendar))
-  pasted = posts_of(all, calendar, none)
-  matched = overlap_of(pasted, unsigned, if are_all_new { [] } else { original })
-  overlap = overlap_now(matched, order)
-  prove if are_all_new {
-    overlap.unsigned_place is none and every place in overlap.places { place is none }
-  }
-
-  landmarks = landmarks_now(landmarks_of(pasted, original, matched), order, known)
+  Compared { calendar, pasted, thread, overlap, landmarks } =
+    compare(all, unsigned, now, known, are_all_new)
   (placed, turns) = new_posts(all, overlap.places, thread, landmarks, calendar)
-  prove every at in 0..known.size { is_retimed(placed.known[at], known[at]) }
+  prove are_reread(placed.known, known)
+  prove every at in 0..known.size { placed.known[at].body == known[at].body }
 
-  spec added = placed.added
-  noted = if known.all(it => it.correction is none) {
-    placed.known
-  } else {
-    noting_places(placed.known, order, merged_with(all, unsigned, original, matched, calendar))
+  revised = with_edits(placed.known, pasted, unsigned, overlap)
+  prove have_their_words(revised, all, overlap.places)
+  prove every at in 0..known.size {
+    revised[at].body == known[at].body or overlap.places.has(at) or overlap.unsigned_place == at
   }
 
-  revised = with_edits(noted, pasted, unsigned, overlap)
-  prove have_their_words(revised, all, overlap.places)
   edits = edits_between(known, revised)
   prove if are_all_new { edits.is_empty() }
   prove every it in edits { overlap.places.has(it.at) or overlap.unsigned_place == it.at }
@@ -133,7 +129,7 @@ pub fn read_paste(
 
   prove every sample: Post {
     copies_in(posts, sample)
-      == copies_in(added, sample)
+      == copies_in(placed.added, sample)
         + if not new_unsigned.is_empty() and is_copy(sample, "Unknown", "undated", unsigned) {
           1
         } else {
@@ -141,18 +137,73 @@ pub fn read_paste(
         }
   }
 
-  paste = Paste {
-    title,
-    set_aside: set_aside(sifted.lines),
-    known: revised,
-    posts,
-    slots,
-    edits,
-    repeats,
-  }
+  paste = Paste { title, set_aside: aside, known: revised, posts, slots, edits, repeats }
 
   prove accounts_for(paste, all, unsigned, overlap)
   paste
+}
+
+fn compare(
+  sections: [Section],
+  unsigned: Str,
+  now: Moment,
+  known: [Post],
+  are_all_new: Bool,
+) -> Compared {
+  proved require sections.size > 0
+  claim never panics
+  claim terminates
+  claim are_reread(result.thread, known) and keep_corrections(result.thread, known)
+  claim if known.is_sorted_by(it => it.moment) { result.thread.is_sorted_by(it => it.moment) }
+  claim result.landmarks.numbers.size == known.size
+  claim result.pasted.size == sections.size and every at in 0..sections.size {
+    result.pasted[at].author == sections[at].heading.author
+      and result.pasted[at].body == sections[at].body
+  }
+
+  claim is_sound(result.overlap, result.pasted, unsigned, result.thread)
+  claim if are_all_new {
+    result.overlap.unsigned_place is none and every place in result.overlap.places { place is none }
+  }
+
+  // The repeats and edits are those of the thread as it was pasted.
+  claim if as_pasted(known) returns uncorrected
+      and calendar_for(sections, unsigned, now, uncorrected, are_all_new) returns calendar
+      and redated(uncorrected, calendar) returns original
+      and posts_of(sections, calendar, none) returns pasted
+      and overlap_of(pasted, unsigned, if are_all_new { [] } else { original }) returns overlap
+      and pasted_order(known) returns order
+      and overlap_now(overlap, order) returns moved {
+    result.overlap == moved
+  }
+
+  (uncorrected, order) = (as_pasted(known), pasted_order(known))
+  calendar = calendar_for(sections, unsigned, now, uncorrected, are_all_new)
+  (original, pasted) = (redated(uncorrected, calendar), posts_of(sections, calendar, none))
+  overlap = overlap_of(pasted, unsigned, if are_all_new { [] } else { original })
+  landmarks = landmarks_of(pasted, original, overlap)
+
+  var thread = redated(known, calendar)
+  if known.any(it => it.correction is not none) {
+    merged = merged_with(sections, unsigned, original, overlap, landmarks, calendar)
+    thread = noting_places(thread, order, merged)
+  }
+
+  proof stays_sound(
+    overlap,
+    pasted,
+    unsigned,
+    if are_all_new { [] } else { original },
+    order,
+    thread,
+  )
+  Compared {
+    overlap: overlap_now(overlap, order),
+    landmarks: landmarks_now(landmarks, order, known),
+    calendar,
+    pasted,
+    thread,
+  }
 }
 
 // The thread with the paste's new posts in their places, and nothing else done.
@@ -161,9 +212,18 @@ fn merged_with(
   unsigned: Str,
   known: [Post],
   overlap: Overlap,
+  landmarks: Landmarks,
   calendar: Calendar,
 ) -> Merged {
-  landmarks = landmarks_of(posts_of(sections, calendar, none), known, overlap)
+  proved require overlap.places.size == sections.size > 0, landmarks.numbers.size == known.size
+  proved require every place in overlap.places {
+    if place is some(at) { at < known.size }
+  }
+
+  claim never panics
+  claim result.places.size == known.size
+    and every place in result.places { place < result.posts.size }
+
   (placed, turns) = new_posts(sections, overlap.places, known, landmarks, calendar)
   new_unsigned = if overlap.unsigned_place is none { unsigned } else { "" }
   arrivals =
@@ -175,10 +235,7 @@ fn merged_with(
 // words, as an edit shows them.
 spec fn keeps_all_but_edits(paste: Paste, known: [Post]) -> Bool {
   are_edits(paste.edits, known, paste.known) and every at in 0..known.size {
-    is_retimed(paste.known[at].uncorrected(), Post {
-      ..known[at].uncorrected(),
-      body: paste.known[at].body,
-    })
+    is_reread(paste.known[at], Post { ..known[at], body: paste.known[at].body })
   }
 }
 

@@ -56,6 +56,15 @@ pub spec fn is_retimed(post: Post, was: Post) -> Bool {
   post == Post { ..was, moment: post.moment, first_read: post.first_read }
 }
 
+// All that differs is how the time is read, or its correction.
+pub spec fn is_reread(post: Post, was: Post) -> Bool {
+  is_retimed(post, Post { ..was, correction: post.correction })
+}
+
+pub spec fn are_reread(posts: [Post], were: [Post]) -> Bool {
+  posts.size == were.size and every at in 0..were.size { is_reread(posts[at], were[at]) }
+}
+
 // A corrected time is as the moderator set it, and no other time has become a corrected one.
 pub spec fn keep_corrections(posts: [Post], were: [Post]) -> Bool {
   posts.size == were.size and every at in 0..were.size {

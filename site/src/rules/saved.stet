@@ -32,12 +32,7 @@ pub fn Saved.board(self) -> Board? {
   claim if result is some(board) { is_save_of(self, board) }
 
   if @posts.is_empty() { return none }
-  var thread = Thread()
-  for post in @posts {
-    thread.add(post) catch _ { panic("saved posts are in order of time") }
-  }
-
-  Board.restore(thread, @choices, @homes, @titles)
+  Board.restore(Thread.of_posts(@posts), @choices, @homes, @titles)
 }
 
 spec fn is_save_of(saved: Saved, board: Board) -> Bool {

@@ -105,6 +105,19 @@ pub fn Thread.new() -> Thread {
   Thread { readings: [], evidence: [] }
 }
 
+pub fn Thread.of_posts(posts: [Post]) -> Thread {
+  proved require posts.is_sorted_by(post => post.moment)
+  claim never panics
+  claim result.posts() == posts
+
+  var thread = Thread()
+  for post in posts {
+    thread.add(post) catch _ { panic("the posts are in order of time") }
+  }
+
+  thread
+}
+
 pub fn Thread.size(self) -> Size { @readings.size }
 pub fn Thread.post(self, at: Size) -> read Post { @readings[at].post }
 pub fn Thread.posts(self) -> List<Post> { @readings.map(reading => reading.post) }

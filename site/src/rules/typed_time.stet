@@ -16,6 +16,8 @@ pub table BadTime | words: Str {
 
 // A date such as 3/4/2027 is read as the dates of the thread's posts are.
 pub fn read_typed_time(text: Str, posts: [Post]) -> Moment {
+  claim never panics
+
   typed = moment_of(text, as_pasted(posts))
 
   // A post that was dated by its age has a fraction of a second, which nobody is shown.
