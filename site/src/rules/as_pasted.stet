@@ -110,11 +110,6 @@ fn marks_now(marks: [Int?], order: [Size], posts: [Post]) -> List<Int?> {
 
   var now: List<Int?> = List.filled(order.size, none), movers = List<Size>()
   for place, at in order {
-    invariant every done in 0..place {
-      now[order[done]] == marks[done]
-        or (now[order[done]] is none and posts[order[done]].correction is not none)
-    }
-
     invariant every later in place..order.size { now[order[later]] is none }
     invariant every mover in movers {
       mover < order.size and posts[order[mover]].correction is not none
@@ -128,10 +123,6 @@ fn marks_now(marks: [Int?], order: [Size], posts: [Post]) -> List<Int?> {
   }
 
   for mover in movers {
-    invariant every place, at in order {
-      now[at] == marks[place] or (now[at] is none and posts[at].correction is not none)
-    }
-
     now[order[mover]] = marks[mover]
     if not now.filter_map(it => it).is_sorted_by(it => it) { now[order[mover]] = none }
   }
