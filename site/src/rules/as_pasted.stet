@@ -1,12 +1,12 @@
 // The forum knows nothing of corrections, so its pages are compared with the thread as it was
 // pasted: with the forum's times, and in the order that they gave it.
-import ./merging { Landmarks, Merged }
+import ./merging { Arrival, Landmarks }
 import ./overlap { Overlap, is_sound }
-import ./post { Correction, Post, are_reread, is_reread, keep_corrections }
+import ./post { Pasted, Post, are_reread, is_retimed, keep_corrections }
 
 pub fn as_pasted(posts: [Post]) -> List<Post> {
   claim never panics
-  claim if posts.all(it => it.correction is none) { result == posts }
+  claim if posts.all(it => it.correction is none and it.pasted is none) { result == posts }
 
   pasted_order(posts).map(at => posts[at].uncorrected())
 }
@@ -15,13 +15,12 @@ pub fn as_pasted(posts: [Post]) -> List<Post> {
 pub fn pasted_order(posts: [Post]) -> List<Size> {
   claim never panics
   claim is_order(result, posts.size)
-  claim if posts.all(it => it.correction is none) {
+  claim if posts.all(it => it.pasted is none) {
     every at in 0..posts.size { result[at] == at }
   }
 
   turns = posts.sorted_indexes(
-    (first, second) => (first.correction?.pasted_place else -1)
-      < (second.correction?.pasted_place else -1)
+    (first, second) => (first.pasted?.place else -1) < (second.pasted?.place else -1)
   )
 
   // Only a save that was edited by hand has a place that's past the end.
@@ -33,7 +32,7 @@ pub fn pasted_order(posts: [Post]) -> List<Size> {
       every earlier in 0..later { order[earlier] != order[later] }
     }
 
-    order.insert(min(posts[at].correction?.pasted_place else done, done), at)
+    order.insert(min(posts[at].pasted?.place else done, done), at)
   }
 
   order
@@ -50,12 +49,11 @@ pub spec fn is_order(order: [Size], size: Int) -> Bool {
 pub fn corrected(posts: [Post], at: Size, text: Str, moment: Moment) -> Post {
   require at < posts.size
   claim never panics
-  claim result == Post { ..posts[at], moment, correction: result.correction }
-  claim result.correction?.text == text and result.uncorrected() == posts[at].uncorrected()
+  claim result == Post { ..posts[at], moment, correction: text, pasted: result.pasted }
+  claim result.uncorrected() == posts[at].uncorrected()
 
-  pasted_place = pasted_order(posts).find(at) else panic("each post has a place")
-  pasted_moment = posts[at].uncorrected().moment
-  Post { ..posts[at], moment, correction: Correction { text, pasted_moment, pasted_place } }
+  place = pasted_order(posts).find(at) else panic("each post has a place")
+  Post { ..posts[at], moment, correction: text, pasted: posts[at].uncorrected().pasted_at(place) }
 }
 
 // Turns positions in the thread as it was pasted into those in the thread as it is.
@@ -82,7 +80,7 @@ pub proof fn stays_sound(
   require is_sound(overlap, pasted, unsigned, original),
     is_order(order, posts.size),
     original.size <= posts.size
-  require every at in 0..original.size { is_reread(original[at], posts[order[at]]) }
+  require every at in 0..original.size { is_retimed(original[at], posts[order[at]].uncorrected()) }
   claim overlap_now(overlap, order) returns _
   claim if overlap_now(overlap, order) returns now { is_sound(now, pasted, unsigned, posts) }
 }
@@ -130,23 +128,40 @@ fn marks_now(marks: [Int?], order: [Size], posts: [Post]) -> List<Int?> {
   now
 }
 
-// `merged` is what a paste would have made of the thread as it was pasted. Each corrected post
-// notes its time and its place in that, for the next paste.
-pub fn noting_places(posts: [Post], order: [Size], merged: Merged) -> List<Post> {
-  proved require is_order(order, posts.size), merged.places.size == posts.size
-  proved require every place in merged.places { place < merged.posts.size }
+// What a paste would have made of the thread as it was pasted, which is kept for the next paste.
+// `known` is in that thread's order, and `added` goes by each new post's position in the paste.
+pub data Notes { known: List<Pasted> = [], added: Map<Int, Pasted> = Map() }
+
+// `slots` says how many of the thread's posts come before each new one.
+pub fn notes_of(known: [Post], arrivals: [Arrival], slots: [Size]) -> Notes {
+  proved require slots.size == arrivals.size, every slot in slots { slot <= known.size }
+  claim never panics
+
+  var notes = Notes {}
+  for at, post in known {
+    notes.known.push(post.pasted_at(at + slots.partition_point(it => it <= at)))
+  }
+
+  for at, it in arrivals { notes.added[it.turn] = it.post.pasted_at(slots[at] + at) }
+  notes
+}
+
+pub fn Notes.on_thread(self, posts: [Post], order: [Size]) -> List<Post> {
+  proved require is_order(order, posts.size)
   claim never panics
   claim are_reread(result, posts) and keep_corrections(result, posts)
   claim every at in 0..posts.size { result[at].moment == posts[at].moment }
 
-  List.filled_by(posts.size, at => {
-    Correction { text, .. } = posts[at].correction else return posts[at]
-    pasted_place = merged.places[order.find(at) else panic("each post has a place")]
-    Post { moment, first_read, .. } = merged.posts[pasted_place]
-    Post {
-      ..posts[at],
-      first_read,
-      correction: Correction { text, pasted_moment: moment, pasted_place },
-    }
-  })
+  var noted = posts.list()
+  for place, at in order { noted[at].pasted = @known.get(place) }
+  noted
+}
+
+pub fn Notes.on_arrivals(self, arrivals: [Arrival]) -> List<Arrival> {
+  claim never panics
+  claim result.size == arrivals.size and every at in 0..arrivals.size {
+    result[at].post == Post { ..arrivals[at].post, pasted: result[at].post.pasted }
+  }
+
+  arrivals.map(it => Arrival { ..it, post: Post { ..it.post, pasted: @added.get(it.turn) } })
 }

@@ -87,6 +87,15 @@ test "and beside one that was added since, even if they have one time" {
   ]) == "b c* d"
 }
 
+test "or if one that was added since went elsewhere because of the correction" {
+  expect words_after([
+    "a 9:00; b 9:10",
+    "b = Jan 8, 2027 9:10",
+    "b 9:10; c 9:20",
+    "a 9:00; b* 9:10",
+  ]) == "b* c a"
+}
+
 test "the forum's time is known however it's printed, and shows no renumbering" {
   (first, again) = each(
     ("Today 9:10", "Jan 9, 2027 9:10"),
@@ -139,7 +148,26 @@ fn times_set(board: Board) -> List<(Text, Moment)> {
     .map(it => (it.time_shown(), it.moment))
 }
 
-test "a paste has the repeats and edits that it would have had, and changes no corrected time" (
+fn Round.correct(self, edit board: Board, moments: [Moment]) {
+  for (pick, near) in @corrections.first_items(if board.size() > 0 { 3 } else { 0 }) {
+    moment = moments[near % moments.size] + 1h * (Int(near / 8 % 3) - 1)
+    _ = board.correct_time(pick % board.size(), in_full(moment), moment)
+  }
+}
+
+fn Round.text(self, posts: [Written], times: [Text], is_numbered: Bool) -> Text {
+  var texts = List<Text>()
+  for at, post in posts {
+    if (@skipped >> at) & 1 == 1 { continue }
+    number = if is_numbered { "#{at + 1} " } else { "" }
+    words = "{if post.says_yes { 0 } else { at }}{if (@edited >> at) & 1 == 1 { "*" } else { "" }}"
+    texts.push("{number}{if post.is_by_ann { "Ann" } else { "Bob" }} - {times[at]}\n{words}")
+  }
+
+  texts.join("\n\n")
+}
+
+test "paste after paste has the repeats and edits that it would with no corrections, and changes none" (
   posts: Writings,
   rounds: Rounds,
   form: Form,
@@ -147,34 +175,23 @@ test "a paste has the repeats and edits that it would have had, and changes no c
 ) {
   set_time_limit(120s)
   moments = moments_before(saturday(), posts.map(it => it.gap))
-  var board = Board("Main")
+  var board = Board("Main"), twin = Board("Main")
   for round in rounds {
-    before = as_pasted(board.thread.posts())
-    for (pick, near) in round.corrections.first_items(if board.size() > 0 { 3 } else { 0 }) {
-      moment = moments[near % posts.size] + 1h * (Int(near / 8 % 3) - 1)
-      _ = board.correct_time(pick % board.size(), in_full(moment), moment)
-    }
-
-    var texts = List<Text>()
-    for at, post in posts {
-      if (round.skipped >> at) & 1 == 1 { continue }
-      number = if is_numbered { "#{at + 1} " } else { "" }
-      words =
-        "{if post.says_yes { 0 } else { at }}{if (round.edited >> at) & 1 == 1 { "*" } else { "" }}"
-      texts.push(
-        "{number}{if post.is_by_ann { "Ann" } else { "Bob" }} - {form.prints(moments[at])}\n{words}"
-      )
-    }
-
-    (text, times) = (texts.join("\n\n"), times_set(board))
-    (expected, paste) = (read_paste(text, saturday(), known: before), add(edit board, text))
+    round.correct(edit board, moments)
+    text = round.text(posts, moments.map(it => form.prints(it)), is_numbered)
+    times = times_set(board)
+    (paste, expected) = (add(edit board, text), add(edit twin, text))
     expect paste.repeats == expected.repeats and edits_in(paste) == edits_in(expected)
+    expect as_pasted(board.thread.posts()).map(unlabeled) == twin.thread.posts().map(unlabeled)
     expect times_set(board) == times
   }
 }
 
-fn edits_in(paste: Paste) -> List<(Text, Text)> {
-  paste.edits.map(it => (it.post.label(), it.new_words)).sorted()
+// A new post that goes before a corrected one gets a letter, where its twin may be counted.
+fn unlabeled(post: Post) -> Post { Post { ..post, number: 0, numbering: :counted } }
+
+fn edits_in(paste: Paste) -> List<(Text, Text, Text)> {
+  paste.edits.map(it => (it.post.stamp, it.post.body, it.new_words)).sorted()
 }
 
 test "a new post follows a corrected one that's in step with the numbers or the paste" {

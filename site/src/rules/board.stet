@@ -288,7 +288,7 @@ pub fn Board.correct_time(edit self, at: Size, text: Str, moment: Moment) -> Siz
 
   // The post has the new time, and is after each other post that isn't later.
   claim if succeeds {
-    @post(result).moment == moment and @post(result).correction?.text == text
+    @post(result).moment == moment and @post(result).correction == text
   }
 
   claim if succeeds {
@@ -298,7 +298,7 @@ pub fn Board.correct_time(edit self, at: Size, text: Str, moment: Moment) -> Siz
   // Nothing else about it changes. The other posts are as they were, and in the same order.
   claim if succeeds {
     spec was = (old self).post(at)
-    @post(result) == Post { ..was, moment, correction: @post(result).correction }
+    @post(result) == Post { ..was, moment, correction: text, pasted: @post(result).pasted }
       and @post(result).uncorrected() == was.uncorrected()
   }
 

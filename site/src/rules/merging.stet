@@ -102,7 +102,7 @@ spec fn run_upward(numbers: [Int?]) -> Bool {
 pub fn slots_of(arrivals: [Arrival], known: [Post], landmarks: Landmarks) -> List<Size> {
   proved require landmarks.numbers.size == known.size
   claim never panics
-  claim result.size == arrivals.size
+  claim result.size == arrivals.size and every slot in result { slot <= known.size }
   claim if arrivals.is_sorted_by(it => it.post.moment) and known.is_sorted_by(it => it.moment) {
     fit_among(arrivals.map(it => it.post), result, known)
   }

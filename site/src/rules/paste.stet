@@ -2,7 +2,7 @@
 // are, apart from the blank lines around them.
 import unicode
 import ./as_pasted {
-  as_pasted, landmarks_now, noting_places, overlap_now, pasted_order, stays_sound,
+  Notes, as_pasted, landmarks_now, notes_of, overlap_now, pasted_order, stays_sound,
 }
 import ./clutter { Line, kept, set_aside, sift }
 import ./heading { Heading, are_apart }
@@ -44,6 +44,7 @@ data Compared {
   thread: List<Post>,
   overlap: Overlap,
   landmarks: Landmarks,
+  notes: Notes,
 }
 
 const longest_title = 140
@@ -97,7 +98,7 @@ pub fn read_paste(
   prove if is_plain { aside.is_empty() }
 
   all = oldest_first(cut_sections(sifted.lines, sifted.headings), now)
-  Compared { calendar, pasted, thread, overlap, landmarks } =
+  Compared { calendar, pasted, thread, overlap, landmarks, notes } =
     compare(all, unsigned, now, known, are_all_new)
   (placed, turns) = new_posts(all, overlap.places, thread, landmarks, calendar)
   prove are_reread(placed.known, known)
@@ -114,7 +115,8 @@ pub fn read_paste(
   prove every it in edits { overlap.places.has(it.at) or overlap.unsigned_place == it.at }
 
   new_unsigned = if overlap.unsigned_place is none { unsigned[..] } else { "" }
-  arrivals = with_unsigned(in_order(placed.added, turns), new_unsigned, overlap.places, revised)
+  unnoted = with_unsigned(in_order(placed.added, turns), new_unsigned, overlap.places, revised)
+  arrivals = notes.on_arrivals(unnoted)
   var posts = arrivals.map(it => it.post)
   slots = slots_of(arrivals, revised, landmarks)
   spec unnumbered = posts
@@ -183,12 +185,13 @@ fn compare(
   overlap = overlap_of(pasted, unsigned, if are_all_new { [] } else { original })
   landmarks = landmarks_of(pasted, original, overlap)
 
-  var thread = redated(known, calendar)
-  if known.any(it => it.correction is not none) {
-    merged = merged_with(sections, unsigned, original, overlap, landmarks, calendar)
-    thread = noting_places(thread, order, merged)
+  notes = if known.all(it => it.correction is none) {
+    Notes {}
+  } else {
+    notes_for(sections, unsigned, original, overlap, landmarks, calendar)
   }
 
+  thread = notes.on_thread(redated(known, calendar), order)
   proof stays_sound(
     overlap,
     pasted,
@@ -203,32 +206,31 @@ fn compare(
     calendar,
     pasted,
     thread,
+    notes,
   }
 }
 
-// The thread with the paste's new posts in their places, and nothing else done.
-fn merged_with(
+// Places the new posts in the thread as it was pasted, to note where they and the others would be.
+fn notes_for(
   sections: [Section],
   unsigned: Str,
   known: [Post],
   overlap: Overlap,
   landmarks: Landmarks,
   calendar: Calendar,
-) -> Merged {
+) -> Notes {
   proved require overlap.places.size == sections.size > 0, landmarks.numbers.size == known.size
   proved require every place in overlap.places {
     if place is some(at) { at < known.size }
   }
 
   claim never panics
-  claim result.places.size == known.size
-    and every place in result.places { place < result.posts.size }
 
   (placed, turns) = new_posts(sections, overlap.places, known, landmarks, calendar)
   new_unsigned = if overlap.unsigned_place is none { unsigned } else { "" }
   arrivals =
     with_unsigned(in_order(placed.added, turns), new_unsigned, overlap.places, placed.known)
-  merge(placed.known, arrivals.map(it => it.post), slots_of(arrivals, placed.known, landmarks))
+  notes_of(placed.known, arrivals, slots_of(arrivals, placed.known, landmarks))
 }
 
 // No post of the thread is lost. All that changes in one is how the forum's time is read, and its

@@ -4,14 +4,15 @@ import json { Json }
 pub type Numbering = counted | forum | lettered
 Numbering is Json
 
-// `text` is a post's time as the moderator typed it. The rest is the moment and the position that
-// the post would have if no time had been corrected.
-pub data Correction { text: Text, pasted_moment: Moment, pasted_place: Size }
-Correction is Json
+// How a post's time would be read, and the position that it would have, if no time in its thread
+// had been corrected.
+pub data Pasted { moment: Moment, first_read: Moment?, place: Size }
+Pasted is Json
 
 // `number` is what readers call the post, or for a letter, how many others come before it. `stamp`
 // is its time as the forum wrote it. If `moment` was moved to fit a paste, `first_read` is where it
-// began. If there's a correction, `moment` is the moderator's.
+// began. `correction` is a time that the moderator typed, and then `moment` is that one. Every
+// corrected post has `pasted`, and so do the others once a paste has followed a correction.
 pub data Post {
   number: Int,
   numbering: Numbering = :counted,
@@ -19,7 +20,8 @@ pub data Post {
   stamp: Text,
   moment: Moment,
   first_read: Moment? = none,
-  correction: Correction? = none,
+  correction: Text? = none,
+  pasted: Pasted? = none,
   body: Text,
 }
 
@@ -39,11 +41,20 @@ pub fn Post.label(self) -> Text { "#{@mark()} {@author}" }
 
 // The time as readers see it.
 pub fn Post.time_shown(self) -> Text {
-  if @correction is some(it) { "{it.text} (corrected)" } else { @stamp }
+  if @correction is some(typed) { "{typed} (corrected)" } else { @stamp }
 }
 
 pub fn Post.uncorrected(self) -> Post {
-  Post { ..self, moment: @correction?.pasted_moment else @moment, correction: none }
+  post = Post { ..self, correction: none, pasted: none }
+  if @pasted is some(it) {
+    Post { ..post, moment: it.moment, first_read: it.first_read }
+  } else {
+    post
+  }
+}
+
+pub fn Post.pasted_at(self, place: Size) -> Pasted {
+  Pasted { moment: @moment, first_read: @first_read, place }
 }
 
 pub fn Post.moved_to(self, moment: Moment) -> Post {
@@ -56,9 +67,9 @@ pub spec fn is_retimed(post: Post, was: Post) -> Bool {
   post == Post { ..was, moment: post.moment, first_read: post.first_read }
 }
 
-// All that differs is how the time is read, or its correction.
+// All that differs is how the time is read, or how it would be with no corrections.
 pub spec fn is_reread(post: Post, was: Post) -> Bool {
-  is_retimed(post, Post { ..was, correction: post.correction })
+  is_retimed(post, Post { ..was, pasted: post.pasted })
 }
 
 pub spec fn are_reread(posts: [Post], were: [Post]) -> Bool {
@@ -68,7 +79,7 @@ pub spec fn are_reread(posts: [Post], were: [Post]) -> Bool {
 // A corrected time is as the moderator set it, and no other time has become a corrected one.
 pub spec fn keep_corrections(posts: [Post], were: [Post]) -> Bool {
   posts.size == were.size and every at in 0..were.size {
-    posts[at].correction?.text == were[at].correction?.text
+    posts[at].correction == were[at].correction
       and (were[at].correction is none or posts[at].moment == were[at].moment)
   }
 }

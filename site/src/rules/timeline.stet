@@ -57,7 +57,9 @@ pub fn redated(posts: [Post], calendar: Calendar) -> List<Post> {
   }
 
   // A post with no day moves with the last that has one, or else with the first.
-  shifts = posts.map(post => shift_to_day_first(post.uncorrected()))
+  shifts = posts.map(
+    post => shift_to_day_first(if post.correction is none { post } else { post.uncorrected() })
+  )
   var shift = shifts.filter_map(it => it).first() else 0s, moved = posts.list()
   for at, edit post in moved {
     shift = shifts[at] else shift

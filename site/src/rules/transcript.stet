@@ -87,8 +87,8 @@ fn entry(board: Board, at: Size, format: Format) -> Text {
 fn byline(board: Board, at: Size) -> Text {
   require at < board.size()
   claim result.starts_with("#{board.post(at).mark()} {board.post(at).author} · ")
-  claim if board.post(at).correction is some(it) {
-    result.starts_with("{board.post(at).label()} · {it.text} (corrected)")
+  claim if board.post(at).correction is some(typed) {
+    result.starts_with("{board.post(at).label()} · {typed} (corrected)")
   }
 
   claim if board.parent(at) is some(parent) {
