@@ -85,6 +85,11 @@ test "a thread of a thousand posts can be worked on" {
   expect tab.is_visible("Yes, keep this link")
   tab.press("y")
   expect tab.is_visible("Reset to the guess")
+  tab.click("Show #999 Driver39")
+  tab.click("Correct its time")
+  tab.type("Date and time", "Jan 1, 2024 9:00 am")
+  tab.press("enter")
+  expect link(tab, 1000) == "to #499 · quotes it" and is_in_window(tab, card(1000))
   tab.reload()
   expect topics(tab).size == 2
 }

@@ -14,6 +14,7 @@ data Placed {
   quotes: Int,
   parent: Int?,
   is_chosen: Bool = false,
+  is_corrected: Bool = false,
   topic: Int,
 }
 
@@ -30,6 +31,7 @@ type Edit =
   | add
   | insert(u8)
   | revise(u8, u8)
+  | correct(u8)
 
 type Act = make(Edit) | undo | redo | reload | switch_tabs
 
@@ -38,7 +40,7 @@ fn walk(seed: u64) -> List<Act> {
   var rng = random.new(seed)
   List.filled_by(40, _ => {
     (first, second) = (u8(rng.below(256)), u8(rng.below(256)))
-    match rng.below(17) {
+    match rng.below(18) {
       0 | 1 => :make(:choose(first, second))
       2 => :make(:detach(first))
       3 => :make(:reset(first))
@@ -51,6 +53,7 @@ fn walk(seed: u64) -> List<Act> {
       13 => :reload
       14 => :make(:revise(first, second))
       15 => :make(:insert(first))
+      16 => :make(:correct(first))
       else => :switch_tabs
     }
   })
@@ -198,6 +201,17 @@ fn make_edit(tab: BrowserTab, edit work: Work, step: Edit) {
       if not work.posts[at].is_chosen { work.posts[at].parent = Int(other) % at }
       paste_again(tab, work)
     }
+
+    // This one moves no post, since the pastes here have them in the thread's order. Those that do
+    // have a model in rules/board.tests.
+    :correct(number) => {
+      at = pick(tab, work, number)
+      if work.posts.get(at + 1)?.minute == work.posts[at].minute { return }
+      tab.click("Correct its time")
+      tab.type("Date and time", "2027-01-06 09:{10 + work.posts[at].minute}")
+      tab.press("enter")
+      work.posts[at].is_corrected = true
+    }
   }
 }
 
@@ -209,6 +223,7 @@ fn expect_shown(tab: BrowserTab, work: Work) {
     expect helpers.shape(tab) == work.shape(topic, none, 0).join(" ")
     for at, post in work.posts {
       if at == 0 or post.topic != topic { continue }
+      expect tab.has_text(card(at + 1, ".stamp"), "(corrected)") == post.is_corrected
       expect link(tab, at + 1) == match post.parent {
         some(parent) => "to #{work.posts[parent].mark} · {if post.is_chosen { "your choice" } else { "quotes it" }}"
         none => "not a reply"
