@@ -35,18 +35,20 @@ calls, are only tested.
 | Rule | Proved | Only tested |
 |-|-|-|
 | Every post is in exactly one topic. | Each heading that's found starts one post, unless it's taken for a post in the thread that has the same author, and that then has its words. No two headings are taken for the same post, and whatever is left out is counted. If the moderator says that they're all new, none is left out. Each post has one topic, that topic is listed once, and its outline has each of its posts once and no others. | Which lines are headings, whether two times could be the same, and which post an edit is of. |
-| Its words are unchanged. | Each line of a paste comes before the first heading, is part of a heading, or is under just one. A post has the lines under its heading byte for byte, apart from the line endings, the blank lines around them and any that are set aside. No move or choice drops or edits a post. A paste drops none, and changes a post's words just when it lists an edit with the old words and the new. A paste that has no post's words has no edits, unless it and the thread both have the forum's numbers. | Words that share a line with their heading, drawing the words, and that the preview draws each edit. |
+| Its words are unchanged. | Each line of a paste comes before the first heading, is part of a heading, or is under just one. A post has the lines under its heading byte for byte, apart from the line endings, the blank lines around them and any that are set aside. No move, choice or correction drops a post or changes its words. A paste drops none, and changes a post's words just when it lists an edit with the old words and the new. A paste that has no post's words has no edits, unless it and the thread both have the forum's numbers. | Words that share a line with their heading, drawing the words, and that the preview draws each edit. |
 | No line is lost by being set aside. | Each line that's set aside and isn't blank is listed. None comes from among a post's words, but only from their end: in Profiles never the first line, in Top nothing above the last "Top", and in any other layout nothing at all. Plain text sets nothing aside. | Which layout applies, which lines are the forum's own, that a profile's other lines are listed, and that the preview draws the list. |
 | Pages can be added in any order. | A paste that has a new post or an edit is never refused. Merging keeps each of the thread's posts, in their order, and puts each new one in at its time. No post changes its label, topic or chosen parent, and a new one joins its parent's topic. The same posts in the same order have the same guesses. A post is taken for the one with its number, author and time as written, if neither side has that number twice, the words before the first heading don't repeat that one, and it isn't an edit of words that a post with no number repeats. A copy with no number, or any copy in a thread with none, is a repeat unless another post repeats that one or the paste could pick up where the thread ends. | The order of ties, and so that numbered pages give one thread in any order. Where a paste overlaps the thread, and Undo. |
-| An open time is never read against the paste. | A new post's room is after each lower number, and before each higher one if the thread's numbers rise. With no numbers it's after the repeats and edits above it, and before the rest if they're all in order. Given the posts in an order, readings of their times that run forward are found whenever there are any, and none is changed if they run forward already. Fitting gives a post of the thread only a moment that its time allows, and keeps those posts in order. With neither numbers nor repeats to go by, it changes nothing. | That these steps together put each post in its room. Which moments each form of time allows, which new posts are left out if not all can fit, whether days come first, and whether the forum has renumbered. |
+| An open time is never read against the paste. | Leaving out any corrected post that's out of step, a new post's room is after each lower number, and before each higher one if the thread's numbers rise. With no numbers it's after the repeats and edits above it, and before the rest if they're all in order. Given the posts in an order, readings of their times that run forward are found whenever there are any, and none is changed if they run forward already. Fitting gives a post of the thread only a moment that its time allows, and keeps those posts in order. With neither numbers nor repeats to go by, it changes nothing. | That these steps together put each post in its room. Which moments each form of time allows, which new posts are left out if not all can fit, whether days come first, and whether the forum has renumbered. |
 | No two posts share a number or label. | A new post's number or letter is no other post's, and a paste changes none that the thread has. The forum's number is kept just when neither the thread nor an earlier new post has it. No number is made up for a post that goes before the thread's last, or once a paste has kept one of the forum's. | Reading the numbers, and telling that an older save has the forum's. |
 | A reply is never beneath a later post. | A paste's posts are put in order of time, a parent always comes before its reply, and no row of an outline is beneath a later one. Any earlier post is accepted as a parent. That reading a thread's dates again keeps its posts in their order is checked each time. | Reading the forum's dates and times, the order of ties, and telling that a page is newest first. |
-| A chosen parent stays chosen. | A choice is the post's parent. Choosing for one post leaves the others' choices alone, and so do moving, merging, renaming, adding posts and taking edits. | Undo, and a second tab. |
+| A chosen parent stays chosen. | A choice is the post's parent. Choosing for one post leaves the others' choices alone, and so do moving, merging, renaming, adding posts, taking edits and correcting times. | Undo, and a second tab. |
 | A unique exact quotation outweighs timing. | If a post has a quotation that just one earlier post is the source of, then the page's guess is a post that it quotes in that way. A post is the source of words that it says, in that order, outside any quotation. Words that just one post wrote, and no post before it had, are traced to that post, whatever later posts quote. Which quotations are proved to be found is said below. | Taking out formatting tags, splitting text into words, apostrophes, ellipses, sentences, bulletins, and that a post isn't taken to have written what it only quotes. |
 | Doubtful links are marked. | A guess from timing or from a loose quotation is doubtful if there's another post that it could answer. A choice never is. | Doubts about names, and about words that several posts have. |
 | No answer is stranded. | A post that moves takes along all that's beneath it, and nothing else. One that's beneath its parent follows a new parent to its topic, and any other stays, unless it's dragged. If a reply ends up apart from its parent, or from a post that it was found to quote or name, each has a pointer to the other, unless that was an inexact guess that the moderator has settled otherwise. A post is listed as spanning topics just when it answers posts in two. | Finding the names and the loose quotations. |
 | Each topic is exported in reading order. | After its title, an export has each of the topic's posts once, with its byline, its words byte for byte and its pointers, and nothing else. Each post is followed by its replies, oldest first. The download has each topic once. | The wording and escaping of the lines that the page adds. A pointer's line has an extract of the other post. |
-| Work outlasts a reload. | A board that's saved as JSON and opened again has the same posts, topics, titles and chosen parents, and the same guesses if the page hasn't changed. | That each change is saved, the browser's storage, and saves from older versions. |
+| A correction changes one post's time. | The post has the new time, after each other post that isn't later, and keeps its words and label. The other posts are unchanged, and in the same order. Each keeps its topic and its chosen parent. It's refused just when it would put a reply before its chosen parent, or have a post outside the main topic open the thread, and then nothing changes. An export's byline has the time as typed, and "(corrected)". | Reading what's typed, the time that the field starts with, and Undo. |
+| A corrected time stays as it was set. | No paste changes a corrected time or how it's shown. Repeats and edits are looked for among the thread's posts, each once, with the times and the order that were noted as pasted. | That those notes are what the thread would be with no corrections, so that the same repeats and edits are found. Which corrected posts a new post is placed by. |
+| Work outlasts a reload. | A board that's saved as JSON and opened again has the same posts, corrections, topics, titles and chosen parents, and the same guesses if the page hasn't changed. | That each change is saved, the browser's storage, and saves from older versions. |
 
 **Finding quotations.** Once a post's formatting tags are taken out, two kinds of markup are proved to be
 read as a quotation: a block of `>` lines in a post with no `[/quote]`, and a `[quote]` that has no other
@@ -58,8 +60,8 @@ that's inside it, are proved to be looked for in the earlier posts, whole or by 
 looked for if it has none, or if it begins with a credit or a heading, is only tested. A test compares
 each kind with a plain search of the words.
 
-**Panics.** Reading a paste, adding posts and edits, each move and choice, the outline, the pointers, the export,
-and saving and opening are proved not to panic, given posts and topics that exist and enough memory.
+**Panics.** Reading a paste, adding posts and edits, each move, choice and correction, the outline, the pointers,
+the export, and saving and opening are proved not to panic, given posts and topics that exist and enough memory.
 The one exception is numbering new posts after a save whose numbers were edited to be near 2^63. That
 the page only passes posts and topics that exist is checked at run time.
 
@@ -80,7 +82,7 @@ Each of these can bend one of the rules, so check the preview.
   in the post before it.
 - **In a thread with no times,** "Note: …" starts a post, and one post can't be added by itself.
 - **A browser that's killed** may lose the last minute of saves.
-- **A title that's still being typed** is lost on a reload.
+- **A title or a time that's still being typed** is lost on a reload.
 - **An edited post is taken for a new one** if it has neither the forum's number nor a repeat beside it.
   So it's there twice.
 - **Without the forum's numbers, a missed post can be taken for a repeat or an edit** of one by the same
@@ -177,8 +179,8 @@ The limits on long names, "Closed - 6:15" and misquotations are with their rules
     rest keep their order. No post's words, label, topic or chosen parent changes, and guesses are made afresh.
   - It's refused, with the reason, if it would put a reply before the parent that was chosen for it, or make a
     post outside the main topic the opening post. Change that link or move that post, and then correct it.
-  - No paste changes it. Repeats and edits are looked for in the thread as it was pasted, with the forum's
-    times and in the order that they gave it.
+  - No paste changes it. Repeats and edits are looked for in the thread as it would be with no corrections,
+    which has the forum's times and the order that they give it.
   - New posts are placed by the corrected time. If the correction took the post past others, and out of the
     order of the forum's numbers or of the paste, then its number or its place in the paste doesn't place them.
 - **A page is newest first** if it mostly runs backward, with two steps back in its dates or three in
