@@ -115,8 +115,7 @@ pub fn read_paste(
   prove every it in edits { overlap.places.has(it.at) or overlap.unsigned_place == it.at }
 
   new_unsigned = if overlap.unsigned_place is none { unsigned[..] } else { "" }
-  unnoted = with_unsigned(in_order(placed.added, turns), new_unsigned, overlap.places, revised)
-  arrivals = notes.on_arrivals(unnoted)
+  arrivals = arrivals_of(placed.added, turns, new_unsigned, overlap.places, revised, notes)
   var posts = arrivals.map(it => it.post)
   slots = slots_of(arrivals, revised, landmarks)
   spec unnumbered = posts
@@ -228,8 +227,7 @@ fn notes_for(
 
   (placed, turns) = new_posts(sections, overlap.places, known, landmarks, calendar)
   new_unsigned = if overlap.unsigned_place is none { unsigned } else { "" }
-  arrivals =
-    with_unsigned(in_order(placed.added, turns), new_unsigned, overlap.places, placed.known)
+  arrivals = arrivals_of(placed.added, turns, new_unsigned, overlap.places, placed.known, Notes {})
   notes_of(placed.known, arrivals, slots_of(arrivals, placed.known, landmarks))
 }
 
@@ -548,6 +546,36 @@ fn new_posts(
   placed = place_posts(added, turns, known, landmarks, calendar)
   prove every sample: Post { copies_in(placed.added, sample) == copies_in(added, sample) }
   (placed, turns)
+}
+
+// The new posts and any unsigned words, in order of time.
+fn arrivals_of(
+  added: [Post],
+  turns: [Size],
+  unsigned: Str,
+  places: [Size?],
+  known: [Post],
+  notes: Notes,
+) -> List<Arrival> {
+  proved require turns.size == added.size, added.size > 0 or places.any(it => it is not none)
+  proved require every place in places {
+    if place is some(it) { it < known.size }
+  }
+
+  claim never panics
+  claim result.is_sorted_by(it => it.post.moment)
+  claim result.size == added.size + (if unsigned.is_empty() { 0 } else { 1 })
+  claim every sample: Post {
+    copies_in(result.map(it => it.post), sample)
+      == copies_in(added, sample)
+        + if not unsigned.is_empty() and is_copy(sample, "Unknown", "undated", unsigned) {
+          1
+        } else {
+          0
+        }
+  }
+
+  notes.on_arrivals(with_unsigned(in_order(added, turns), unsigned, places, known))
 }
 
 // Unsigned words have the time of the paste's earliest post, whether or not that's new.
