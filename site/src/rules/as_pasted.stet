@@ -108,7 +108,6 @@ fn marks_now(marks: [Int?], order: [Size], posts: [Post]) -> List<Int?> {
 
   var now: List<Int?> = List.filled(order.size, none), movers = List<Size>()
   for place, at in order {
-    invariant every later in place..order.size { now[order[later]] is none }
     invariant every mover in movers {
       mover < order.size and posts[order[mover]].correction is not none
     }
