@@ -29,45 +29,55 @@ Every drag has a button that does the same, changes can be undone until the page
 ## The rules, and what's proved
 
 The rules are in site/src/rules, which has no vars or views. The proofs begin with the pasted text,
-and end with the outline, the export and the save. What the page draws, and which rule each control
-calls, are only tested.
+and end with the outline, the export and the save. Every rule rests on these, which are only tested:
+
+- **Reading the forum's text:** which lines are headings, and the names, numbers and times in them.
+  "Earlier" and "later" below go by the times as the page has read them, so a misread date can still
+  put an answer above its question.
+- **Telling that two times are the same** when they're written differently, as "Today" and a later
+  "Yesterday" are. A mistake there can put a post in the thread twice.
+- **The page itself:** what it draws, the preview, which rule each control calls, Undo and a second tab.
+
+REVIEWS.md has cases in which reading a paste, or tracing a quotation, is known to go wrong.
+
+A *repeat* is a pasted post that the thread has already. An *edit* is one that it has with other words.
 
 | Rule | Proved | Only tested |
 |-|-|-|
-| Every post is in exactly one topic. | Each heading that's found starts one post, unless it's taken for a post in the thread that has the same author, and that then has its words. No two headings are taken for the same post, and whatever is left out is counted. If the moderator says that they're all new, none is left out. Each post has one topic, that topic is listed once, and its outline has each of its posts once and no others. | Which lines are headings, whether two times could be the same, and which post an edit is of. |
-| Its words are unchanged. | Each line of a paste comes before the first heading, is part of a heading, or is under just one. A post has the lines under its heading byte for byte, apart from the line endings, the blank lines around them and any that are set aside. No move, choice or correction drops a post or changes its words. A paste drops none, and changes a post's words just when it lists an edit with the old words and the new. A paste that has no post's words has no edits, unless it and the thread both have the forum's numbers. | Words that share a line with their heading, drawing the words, and that the preview draws each edit. |
-| No line is lost by being set aside. | Each line that's set aside and isn't blank is listed. None comes from among a post's words, but only from their end: in Profiles never the first line, in Top nothing above the last "Top", and in any other layout nothing at all. Plain text sets nothing aside. | Which layout applies, which lines are the forum's own, that a profile's other lines are listed, and that the preview draws the list. |
-| Pages can be added in any order. | A paste that has a new post or an edit is never refused. Merging keeps each of the thread's posts, in their order, and puts each new one in at its time. No post changes its label, topic or chosen parent, and a new one joins its parent's topic. The same posts in the same order have the same guesses. A post is taken for the one with its number, author and time as written, if neither side has that number twice, the words before the first heading don't repeat that one, and it isn't an edit of words that a post with no number repeats. A copy with no number, or any copy in a thread with none, is a repeat unless another post repeats that one or the paste could pick up where the thread ends. | The order of ties, and so that numbered pages give one thread in any order. Where a paste overlaps the thread, and Undo. |
-| An open time is never read against the paste. | Leaving out any corrected post that's out of step, a new post's room is after each lower number, and before each higher one if the thread's numbers rise. With no numbers it's after the repeats and edits above it, and before the rest if they're all in order. Given the posts in an order, readings of their times that run forward are found whenever there are any, and none is changed if they run forward already. Fitting gives a post of the thread only a moment that its time allows, and keeps those posts in order. With neither numbers nor repeats to go by, it changes nothing. | That these steps together put each post in its room. Which moments each form of time allows, which new posts are left out if not all can fit, whether days come first, and whether the forum has renumbered. |
-| No two posts share a number or label. | A new post's number or letter is no other post's, and a paste changes none that the thread has. The forum's number is kept just when neither the thread nor an earlier new post has it. No number is made up for a post that goes before the thread's last, or once a paste has kept one of the forum's. | Reading the numbers, and telling that an older save has the forum's. |
-| A reply is never beneath a later post. | A paste's posts are put in order of time, a parent always comes before its reply, and no row of an outline is beneath a later one. Any earlier post is accepted as a parent. That reading a thread's dates again keeps its posts in their order is checked each time. | Reading the forum's dates and times, the order of ties, and telling that a page is newest first. |
-| A chosen parent stays chosen. | A choice is the post's parent. Choosing for one post leaves the others' choices alone, and so do moving, merging, renaming, adding posts, taking edits and correcting times. | Undo, and a second tab. |
-| A unique exact quotation outweighs timing. | If a post has a quotation that just one earlier post is the source of, then the page's guess is a post that it quotes in that way. A post is the source of words that it says, in that order, outside any quotation. Words that just one post wrote, and no post before it had, are traced to that post, whatever later posts quote. Which quotations are proved to be found is said below. | Taking out formatting tags, splitting text into words, apostrophes, ellipses, sentences, bulletins, and that a post isn't taken to have written what it only quotes. |
-| Doubtful links are marked. | A guess from timing or from a loose quotation is doubtful if there's another post that it could answer. A choice never is. | Doubts about names, and about words that several posts have. |
-| No answer is stranded. | A post that moves takes along all that's beneath it, and nothing else. One that's beneath its parent follows a new parent to its topic, and any other stays, unless it's dragged. If a reply ends up apart from its parent, or from a post that it was found to quote or name, each has a pointer to the other, unless that was an inexact guess that the moderator has settled otherwise. A post is listed as spanning topics just when it answers posts in two. | Finding the names and the loose quotations. |
-| Each topic is exported in reading order. | After its title, an export has each of the topic's posts once, with its byline, its words byte for byte and its pointers, and nothing else. Each post is followed by its replies, oldest first. The download has each topic once. | The wording and escaping of the lines that the page adds. A pointer's line has an extract of the other post. |
-| A correction changes one post's time. | The post has the new time, after each other post that isn't later, and keeps its words and label. The other posts are unchanged, and in the same order. Each keeps its topic and its chosen parent. It's refused just when it would put a reply before its chosen parent, or have a post outside the main topic open the thread, and then nothing changes. An export's byline has the time as typed, and "(corrected)". | Reading what's typed, the time that the field starts with, and Undo. |
-| A corrected time stays as it was set. | No paste changes a corrected time or how it's shown. Repeats and edits are looked for among the thread's posts, each once, with the times and the order that were noted as pasted. | That those notes are what the thread would be with no corrections, so that the same repeats and edits are found. Which corrected posts a new post is placed by. |
-| Work outlasts a reload. | A board that's saved as JSON and opened again has the same posts, corrections, topics, titles and chosen parents, and the same guesses if the page hasn't changed. | That each change is saved, the browser's storage, and saves from older versions. |
+| Every post is in exactly one topic. | Each post has one topic, and is in that topic's outline once and in no other. Each heading that's found starts one post, unless it's counted as a repeat or an edit of a post by the same author. No two headings are matched with the same post. With "These are all new posts", each starts a post. | Which post an edit is of. |
+| Its words are unchanged. | A post has the lines under its heading byte for byte, apart from the line endings, the blank lines around them and any lines that are set aside. No move, choice, correction or paste drops a post. Only an edit changes its words, and each edit is listed with the old words and the new. A paste with no post's words in common with the thread has no edits, unless both have the forum's numbers. | Words that share a line with their heading. |
+| No line is lost by being set aside. | Each line that's set aside is listed, unless it's blank. Of a post's words, only the last lines can be set aside, and only in the Profiles and Top layouts. A post keeps its first line in Profiles, and all that's above its last "Top" in Top. "Read it as plain text" sets nothing aside. | Which layout applies, which lines are the forum's own, and that a profile's lines are listed. |
+| Pages can be added in any order. | A paste that has a new post or an edit is never refused. Each new post goes in at its time, and joins its parent's topic. The thread's own posts keep their order, labels, topics and chosen parents. The same posts in the same order have the same guesses. | That numbered pages give the same thread in any order, and the order of posts with the same time. |
+| A post that's pasted again isn't added twice. | Just for a post whose author and time are written as before. With the forum's numbers, it's then matched with the post that has its number, unless that number is there twice or the paste also has that post's words with no number. With none, it's a repeat if it has the same words, unless another pasted post repeats that one or the paste could pick up where the thread ends. | Every other repeat. |
+| A vague time, such as "Monday", is read to fit the forum's numbers or the paste's order. | Only the steps. The thread's numbers, or else the repeats and edits, show which posts a new one belongs between, so long as they're in order. If the times can all be read to fit an order, such a reading is found, and times that fit already are left alone. The thread's own posts keep their order. | That the steps together put each post in its place. What each form of time can mean, whether days come first, whether the forum has renumbered, and what happens if not all the posts can fit. |
+| No two posts share a number or label. | A new post's number or letter is no other post's, and a paste changes none that the thread has. A new post keeps the forum's number unless that's taken. No number is made up for a post that goes before the thread's last, or in a thread that has kept one of the forum's. | Telling that an older save has the forum's numbers. |
+| A reply is never beneath a later post. | Posts are kept in order of time, a parent always comes before its reply, and no post in an outline is beneath a later one. Any earlier post can be chosen as a parent. That reading a thread's dates again keeps its posts in order is checked each time. | Telling that a page is newest first. |
+| A chosen parent stays chosen. | The post that the moderator chooses is the parent. It stays so through choices for other posts, moves, merges, renaming, pastes and corrections. | |
+| A unique exact quotation outweighs timing. | Suppose that just one earlier post says the quoted words outside any quotation, and no post before it has them. Then the page's guess is that post, or another that the reply quotes exactly. Which quotations are proved to be found is said below. | Which post is the source if it had some of the words inside a quotation or in quotation marks, and that a post isn't taken to have written what it only quotes. Taking out formatting tags, and splitting text into words and sentences, with its apostrophes and ellipses. |
+| Doubtful links are marked. | A guess from timing or from a loose quotation is marked if there's another earlier post. A chosen parent never is. | Doubts about names, and about words that several posts have. |
+| No answer is stranded. | A post that's moved takes along all that's beneath it, and nothing else. A post that's beneath its parent follows a new parent to its topic. If a reply is in another topic than its parent, or than a post that it was found to quote or name, each has a pointer to the other. The exception is a guess that the moderator has overruled, if it wasn't from an exact quotation. A post is listed as spanning topics just when it answers posts in two or more. | Finding the names and the loose quotations. |
+| Each topic is exported in reading order. | After its title, an export has each of the topic's posts once, with its byline, its words byte for byte and its pointers, and nothing else. Each post is followed by its replies, oldest first. The download has each topic once. | The wording and escaping of the lines that the page adds, and a pointer's extract of the other post. |
+| A correction changes one post's time. | The post gets the new time, and goes after any others of that time. The rest keep their order, and no post's words, label, topic or chosen parent changes. A time that can be read is refused just when it would put a reply before its chosen parent, or have a post outside the main topic open the thread. Then nothing changes. The export has the time as typed, and "(corrected)". | Reading what's typed, and the time that the field starts with. |
+| A corrected time stays as it was set. | No paste changes a corrected time, or how it's shown. | That later pastes find the same repeats and edits as with no corrections, and where their new posts go around a corrected one. |
+| Work outlasts a reload. | A thread that's saved and opened again has the same posts, corrections, topics, titles and chosen parents. In the same version of the page, it has the same guesses. | That each change is saved, the browser's storage, and saves from older versions. |
 
-**Finding quotations.** Once a post's formatting tags are taken out, two kinds of markup are proved to be
-read as a quotation: a block of `>` lines in a post with no `[/quote]`, and a `[quote]` that has no other
-`[` before its end and isn't on a `>` line. That leaves out a block that could be inside a quotation
-copied from the screen: it comes after a credit with no "Click to expand" between them, and it either has
-no blank line before it or has "Click to expand" after it with no credit between. The other tags,
-quotation marks and quotations from the screen are only tested. A block's own words, without any quotation
-that's inside it, are proved to be looked for in the earlier posts, whole or by their sentences. What's
-looked for if it has none, or if it begins with a credit or a heading, is only tested. A test compares
-each kind with a plain search of the words.
+**Finding quotations.** Once a post's formatting tags are taken out, these are proved to be read as quotations:
+
+- A block of `>` lines, in a post with no `[/quote]`. That leaves out some blocks that follow a credit, such as
+  "Hank said:", with no "Click to expand" between them. They could be inside a quotation copied from the screen.
+- A post's first `[quote]`, if there's no other `[` before it or inside it, and it isn't on a `>` line.
+
+Their words, without any quotation that's inside them, are proved to be looked for in the earlier posts, whole or
+a sentence at a time. All else is only tested, against a plain search of the words: other tags, quotation marks,
+quotations from the screen, and a block that begins with a credit or a heading or holds only another quotation.
 
 **Panics.** Reading a paste, adding posts and edits, each move, choice and correction, the outline, the pointers,
 the export, and saving and opening are proved not to panic, given posts and topics that exist and enough memory.
-The one exception is numbering new posts after a save whose numbers were edited to be near 2^63. That
-the page only passes posts and topics that exist is checked at run time.
+That leaves out counting up the new posts' numbers, which can overflow if a save was edited to have one near 2^63.
+That the page only passes posts and topics that exist is checked at run time.
 
-The guesses from names and timing, the suggested tangents and titles, the map and all the controls
-are only tested. The page tests compare two tabs with a plain model, and include a thread of 1,000
-posts, which takes about two seconds to open.
+The guesses from names and timing, the suggested tangents and titles, and the map are only tested. The page
+tests compare two tabs with a plain model, and include a thread of 1,000 posts, which takes about two seconds to open.
 
 ## Limits
 
