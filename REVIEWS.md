@@ -123,3 +123,110 @@ These look deliberate, or README.md names them. I saw each, and each could hurt.
 - **With no numbers, pages can come out of order.** Three posts with times of day, newest first, stay backward. Monday's
   and Tuesday's posts go after Thursday's and Friday's, if they're added later.
 - **Some quotation marks aren't read:** «…», „…“, and a pair around two paragraphs. The link is then a doubtful one, by timing.
+
+## January 9, 2027, a second review, at 96d5f2d
+
+This one looked where the first didn't, and repeats none of its findings. The code is the same. All of it was seen on
+the built page in Chromium. Pastes are written as above. Where a post is just "Ann: words", its heading is
+"Ann - Jan 6, 2027 9:00 am", and each next one is ten minutes later.
+
+**What I tried.** Dragging by mouse and by touch, in short and long outlines and on the map. A phone's screen. Two tabs,
+with one frozen, left and returned to, or changed at the same moment. Double clicks, keys, Ctrl+V, files in several
+encodings, a full storage and a save that's cut short. Downloading, rendering the Markdown, and pasting an export back.
+Some 80 threads by hand, on names, nested quotations and headings. In 1,200 random steps in two tabs, there was no
+panic, the tabs agreed on their topics, and those added up to the thread. With 2,000 posts of about 700 bytes each,
+opening, adding and reloading each take 6 seconds or less. I didn't try another browser, a real phone or a screen reader.
+
+### Bugs, worst first
+
+**1. Canceling a paste, and pasting the thread again later, doubles its posts.** Start with
+
+    #1 Ann - Jan 6, 2027 9:00 am / Is Kettle Pass open?
+    #2 Bob - Jan 6, 2027 9:10 am / Chains are required from mile 12.
+
+Paste the same on the page with Ctrl+V, and choose "Add to this one". It says "The thread has all of these posts
+already", so press Cancel. When the forum has one more post, paste all three with Ctrl+V, and add them:
+
+    #3 Cy - Jan 6, 2027 9:20 am / > Chains are required from mile 12. / On the trailer too?
+
+- Right: #1, #2, #3. SPEC.md says that a post appears once, and README.md that one that's pasted again isn't added twice.
+- Seen: #A Ann, #1 Ann, #B Bob, #2 Bob, #3 Cy. A copy opens the thread, and Cy's exact quotation has become doubtful.
+  The canceled text was still in the dialog, as README.md says that it is. The preview lists the copies as new posts,
+  though each has the number, author, time and words of one in the thread. Only Undo takes them out. Starting a thread
+  from two overlapping pages, as #1, #2, #2, #3, doubles #2 as well.
+
+**2. A quotation inside a quotation, copied from the screen, leads to the wrong post, and is called certain.** Start with
+
+    Ann: Is Kettle Pass open?
+    Bob: Ann said: / Is Kettle Pass open? / Click to expand... / Chains are required from mile 12.
+    Cy: Bob said: / Ann said: / Is Kettle Pass open? / Click to expand... / Chains are required from mile 12. / Click to expand... / On the trailer too?
+
+- Right: Cy answers Bob, whom he credits and whose whole post he quotes. That's the answer with ">>" and ">" marks,
+  and with only the last "Click to expand".
+- Seen: Cy is beneath Ann, with "It quotes this post word for word, and no other post fits." Bob's sentence is drawn as
+  Cy's own words. Lifting Bob out leaves Cy's answer behind, with no pointer between them. README.md's limit is about
+  a "Click to expand" whose credit wasn't copied, but both credits are here.
+
+**3. An author who gives his own name is taken to answer someone else, with no doubt marked.** Start with
+
+    Dan Webb: Is Kettle Pass open?
+    Bob: Chains are required from mile 12.
+    Dan Ortiz: Dan Ortiz here. Are chains required on the trailer too?
+
+- Right: #3 names nobody else, so it's a doubtful guess, as SPEC.md asks. Without "Dan Ortiz here.", it's a doubtful
+  answer to Bob, and goes with Bob when he's lifted out.
+- Seen: it's beneath Dan Webb, with "It names “Dan”, and this is the post of theirs that fits." Lifting Bob out leaves
+  it behind, with no pointer between them. Signing the post "- Dan" does the same, and "Dan Ortiz here." even outranks
+  an "@Bob" after it.
+
+**4. A heading with a weekday and a comma is lost in the post before it.** Start with
+
+    Ann Jan 2, 9:00 AM / Is Kettle Pass open?
+    Bob Tuesday, 9:10 AM / Chains are required from mile 12.
+    Cy Yesterday, 9:20 AM / The diner has pie again.
+
+- Right: three posts. The headings are all laid out alike, and each follows a blank line. Without Bob's comma, there are three.
+- Seen: two posts, with Bob's heading and words as part of Ann's. If most of the headings have weekdays, the authors are
+  "Ann Monday" and "Bob Tuesday", and it's Cy's post that's lost. The dialog doesn't list this layout, but the page reads it.
+
+**5. "Click to expand" is taken for what a tangent is about.** Start with
+
+    Ann: Is Kettle Pass open?
+    Bob: The diner has pie again.
+    Cy: Bob said: / The diner has pie again. / Click to expand... / What kind of pie?
+    Dee: Cy said: / What kind of pie? / Click to expand... / Cherry, mostly.
+    Eve: Dee said: / Cherry, mostly. / Click to expand... / My favorite.
+
+- Right: titles and a pointer's extract come from what people wrote. The page knows that line as the end of a
+  quotation, and README.md only says that it stays in the post's words.
+- Seen: the one likely tangent is "Click and expand", and lifting Bob out makes a topic called "Pie and click". Lifting Cy
+  out exports the pointer `[Answered by #3 Cy in “Click and expand”: Click to expand... What kind of pie?]`.
+  A title can be retyped, but an extract can't.
+
+**6. On a phone, a drag scrolls down but never up.** Open the sample at 390 by 800, scroll to #9, and hold it by its grip
+at the top of the outline, or over the strip of topics.
+
+- Right: the outline scrolls up, as it does in a wide window. A parent is always an earlier post, so that's usually the way to it.
+- Seen: nothing moves, so the drag can't reach a parent that's off the top of the screen. Holding a post at the bottom does
+  scroll. It's the same with a mouse, in a window 880 pixels wide. "Find an earlier post" is the way round it.
+
+### For the owner to decide
+
+These look deliberate, or README.md names them. I saw each, and each could hurt.
+
+- **Editing a post makes those who quoted it answer each other.** Cy and Dee each quote Bob, with `[quote=Bob]`. Bob mends
+  a typo, and the thread is added again. Dee moves from Bob to Cy, with no doubt marked, since Cy's quotation now counts
+  as a bulletin. It's the same if Bob's post is on a page that wasn't pasted.
+- **In the Markdown export, an answer becomes part of its quotation** if it's on the line after a ">", as in the sample's
+  #2. Once it's rendered, one author seems to have written the other's words.
+- **A replaced thread is easily gone for good.** "Start a new thread" is the default, and only Undo brings the old one back.
+  A reload, or any change in a second tab, ends that. An export is no backup: pasted back, its plain text is one post
+  under a row of "=". Of two changes made at the same moment in two tabs, one is dropped without a word.
+- **Chance words make links that aren't marked as doubtful.** "Snow is deep up there. @Bob on the trailer too?" goes beneath
+  the author Snow Dog. `My boss just says "so... what"` is an exact quotation of "So is the pass open? And what about chains?"
+  A "Blue Moose" in quotation marks outranks a ">" block that comes after it.
+- **A copy that's cut short is an edit.** If an added page ends at a post's heading, that post loses all its words. The
+  preview shows it.
+- **A time that the page can't read gives a post to the author before it,** with no warning. "Jan 6, 2027 9 am" and
+  "One hour ago" both do, and so does an invisible left-to-right mark before a date. "Correct its time" refuses "9 am" too.
+- **A file in UTF-16 or Windows-1252** "isn't a text file". One "é" or curly apostrophe is enough for the second.
