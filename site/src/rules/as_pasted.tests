@@ -1,6 +1,6 @@
 import time
 import ./board { Board }
-import ./helpers { Forum, Gap, moments_before, post_of }
+import ./helpers { Forum, Gap, moments_before, post_of, saturday }
 import ./paste { Paste, read_paste }
 import ./typed_time { in_full, read_typed_time }
 
@@ -19,10 +19,6 @@ test "corrections leave the thread as it was pasted, even among posts of one tim
     _ = board.correct_time(at % board.size(), "then", Moment.from_ms(0) + 5m * Int(steps % 12))
     expect as_pasted(board.thread.posts()) == pasted
   }
-}
-
-fn saturday() -> Moment {
-  time.parse("2027-01-09T13:00:00Z") else panic("not a moment")
 }
 
 fn add(edit board: Board, text: Str) -> Paste {

@@ -221,3 +221,42 @@ pub fn profiles(numbers: [Int], times: [Str] = weekday_times) -> Text {
 pub fn plain_posts(numbers: [Int]) -> Text {
   numbers.map(it => "{authors[it - 1]} - 9:{it - 1}0 am\n{remarks[it - 1]}").join("\n\n")
 }
+
+// It's 1 pm on January 9, 2027.
+pub fn saturday() -> Moment {
+  time.parse("2027-01-09T13:00:00Z") else panic("not a moment")
+}
+
+const pass_words = [
+  "Is Kettle Pass open?",
+  "Chains are required from mile 12.",
+  "> Chains are required from mile 12.\nOn the trailer too?",
+]
+
+pub const pass_times = ["Jan 6, 2027 9:00 am", "Jan 6, 2027 9:10 am", "Jan 6, 2027 9:20 am"]
+
+// Ann's question, Bob's answer and Cy's quotation of it, or as many of them as there are times.
+pub fn pass_posts(times: [Str] = pass_times, is_numbered: Bool = true) -> List<Text> {
+  List.filled_by(
+    times.size,
+    at => "{if is_numbered { "#{at + 1} " } else { "" }}{authors[at]} - {times[at]}\n{pass_words[at]}",
+  )
+}
+
+pub fn pass_page(times: [Str] = pass_times, is_numbered: Bool = true) -> Text {
+  pass_posts(times: times, is_numbered: is_numbered).join("\n\n")
+}
+
+// Such as "#1 Ann, #2 Bob, #3 Cy quotes #2". Only an exact quotation is given.
+pub fn labels_and_quotations(posts: [Post]) -> Text {
+  thread = Thread.of_posts(posts)
+  labels = List.filled_by(posts.size, at => match thread.evidence[at].guess {
+    some(guess) if guess.basis is :exact =>
+      "{posts[at].label()} quotes #{posts[guess.source].mark()}"
+    else => posts[at].label()
+  })
+
+  labels.join(", ")
+}
+
+pub const pass_thread = "#1 Ann, #2 Bob, #3 Cy quotes #2"

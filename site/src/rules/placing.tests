@@ -1,13 +1,9 @@
 import time
-import ./helpers { Forum, Gap, after_adding, moments_before, profiles, weekday_times }
+import ./helpers { Forum, Gap, after_adding, moments_before, profiles, saturday, weekday_times }
 import ./paste { read_paste }
 import ./post { Post }
 import ./stamp { read_stamp }
 import ./timeline { is_newest_first }
-
-fn saturday() -> Moment {
-  time.parse("2027-01-09T13:00:00Z") else panic("not a moment")
-}
 
 // The thread that the pastes make, if each is added `pause` after the one before it.
 fn thread_after(pastes: [Text], now: Moment = saturday(), pause: Duration = 0s) -> List<Post> {

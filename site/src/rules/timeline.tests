@@ -1,4 +1,7 @@
-import ./helpers { Forum, Gaps, after_adding, moments_before }
+import ./helpers {
+  Forum, Gaps, after_adding, labels_and_quotations, moments_before, pass_page, pass_posts,
+  pass_thread, saturday,
+}
 import ./paste { read_paste }
 import ./post { Post }
 import ./stamp { read_stamp }
@@ -200,4 +203,44 @@ test "today's times of day above earlier dates are still a page that's newest fi
     ["Jan 5 10:00", "Yesterday 20:00", "9:30", "14:05"],
   )
   expect order_of(pasted(times, is_reversed: true)) == [0, 1, 2, 3]
+}
+
+test "a day-first thread that reaches today isn't read as months in the future" {
+  (mark, is_numbered) = (each("-", "/"), each(true, false))
+  times: List<Text> = [
+    "06-01-2027, 9:00 AM",
+    "07-01-2027, 9:10 AM",
+    each("Today, 9:20 AM", "2 hours ago"),
+  ]
+  posts = pass_posts(times: times.map(it => it[..]), is_numbered: is_numbered)
+    .map(it => it.replace("-01-", "{mark}01{mark}"))
+  cut = each(3, 2)
+  known = read_paste(posts[..cut].join("\n\n"), saturday()).posts
+  thread = read_paste(posts[cut..].join("\n\n"), saturday(), known: known).merged().posts
+  expect labels_and_quotations(thread) == pass_thread
+}
+
+test "and its posts are repeats once the forum prints today's date" {
+  first = pass_page(
+    times: ["06-01-2027, 9:00 AM", "07-01-2027, 9:10 AM", "Today, 9:20 AM"],
+    is_numbered: each(true, false),
+  )
+  known = read_paste(first, saturday()).posts
+  again = read_paste(first.replace("Today", "09-01-2027"), saturday() + 72h, known: known)
+  expect again.repeats == 3 and again.problem() == :nothing_new
+}
+
+test "months still come first unless that's past tomorrow, and days first can read it all and isn't" {
+  (dates, days): (List<Str>, Text) = each(
+    (["01-06-2027", "01-07-2027"], "01-06 01-07"),
+    (["01-10-2027"], "01-10"),
+    (["10-01-2027"], "01-10"),
+    (["11-01-2027"], "11-01"),
+    (["06-01-2027", "06-02-2027"], "06-01 06-02"),
+    (["12-13-2026", "06-01-2027"], "12-13 06-01"),
+  )
+  expect read_paste(pass_page(times: dates), saturday()).posts
+      .map(it => Text(time.format(it.moment)[5..10]))
+      .join(" ")
+    == days
 }
