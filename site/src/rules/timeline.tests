@@ -244,3 +244,30 @@ test "months still come first unless that's past tomorrow, and days first can re
       .join(" ")
     == days
 }
+
+fn numbered(when: Moment, is_day_first: Bool) -> Text {
+  date = time.date(when)
+  (first, second) = if is_day_first { (date.day, date.month) } else { (date.month, date.day) }
+  "{first}/{second}/{date.year} {time.format(when)[11..16]}"
+}
+
+test "no post is dated after tomorrow, and a thread that's read rightly stays so as it grows" (
+  gaps: Gaps,
+  month: u8,
+  day: u8,
+  days_later: u8,
+) {
+  is_day_first = each(true, false)
+  today = start_of_date(2027, 1 + Int(month % 12), 1 + Int(day % 13)) + 13h
+  written = moments_before(today - 24h, gaps)
+  times = written.map(it => numbered(it, is_day_first))
+  thread = read_paste(pasted(times + ["Today 9:00"]), today).posts
+  expect thread.all(post => post.moment < midnight(today) + 48h)
+
+  // Dates that are in the past either way may be misread, and those that read alike show nothing.
+  if thread.map(post => post.moment) != written + [today - 4h] { return }
+  if times == written.map(it => numbered(it, not is_day_first)) { return }
+  later = today + 24h * Int(days_later)
+  added = read_paste("Bo - {numbered(today, is_day_first)}\nYes.", later, known: thread)
+  expect added.merged().posts.map(post => post.moment) == written + [today - 4h, today]
+}
