@@ -157,8 +157,10 @@ The limits on long names, "Closed - 6:15" and misquotations are with their rules
   its parent, as a pointer. The opening post stays in the main topic.
 - **Time.** Posts are sorted by their times. A missing day or
   year comes from the post before, and a weekday is in the past week. 3/4/2027 is in March, unless
-  another date shows that days come first, or only that puts the dates in order. If added dates show
-  it, the thread's are read again too, so long as they all can be and its posts keep their order. Times of
+  another date shows that days come first, or only that puts the dates in order. Days also come first if
+  months first would put a date later than tomorrow, and days first can read every date and puts none that
+  late. If added dates show it, the thread's are read again too, so long as they all can be and its posts keep
+  their order. Once a thread has days first, so do the dates that are added, unless one rules that out. Times of
   day before a new thread's first date or age are on the latest days that keep the paste's order.
 - **A new post goes where the paste shows,** if the times can be read to fit.
   - If the paste and the thread have the forum's numbers, it goes after the last lower number, and before the
@@ -171,7 +173,7 @@ The limits on long names, "Closed - 6:15" and misquotations are with their rules
   - A time of day can be on any day, and a weekday in any week. A date with no year can be in any that
     doesn't put it in the future, and one with no time of day at any time that day. An age can be a unit older
     or half a unit newer, give or take ten minutes. Dates such as 11/5/2026 can have days or months first,
-    unless one of them or the thread's order settles it. Times are shown as the forum wrote them, unless
+    unless one of them, today's date or the thread's order settles it. Times are shown as the forum wrote them, unless
     they've been corrected.
   - The thread's own times are read again if that makes room, and the earlier post gives way if it can. That
     can change a guess from timing.

@@ -12,7 +12,9 @@ import ./overlap { Overlap, is_sound, overlap_of }
 import ./placing { Placed, are_retimed, place_posts }
 import ./post { Numbering, Post, are_reread, is_reread, keep_corrections, unsigned_post }
 import ./stamp { read_stamp }
-import ./timeline { Calendar, calendar_of, is_ambiguous, is_newest_first, redated }
+import ./timeline {
+  Calendar, are_past_only_by_days, calendar_of, is_ambiguous, is_newest_first, redated,
+}
 
 // `known` has the thread's posts as the paste leaves them, and `posts` has the new ones.
 // `slots` says how many of the thread's posts come before each of those.
@@ -425,8 +427,17 @@ fn calendar_for(
 ) -> Calendar {
   stamps = known.filter_map(post => read_stamp(post.stamp)) + sections.map(it => it.heading.stamp)
   usual = calendar_of(stamps, now)
-  if known.is_empty() or not is_ambiguous(stamps) { return usual }
+  if known.is_empty() or not is_ambiguous(stamps) or are_past_only_by_days(stamps, now) {
+    return usual
+  }
+
   other = Calendar { ..usual, is_day_first: not usual.is_day_first }
+
+  // What showed that days come first may be gone, once months first is in the past too.
+  if other.is_day_first and other.agrees_with(known) and not usual.agrees_with(known) {
+    return other
+  }
+
   count = count_placed(sections, unsigned, usual, known, are_all_new)
   is_other_better =
     count < sections.size and count < count_placed(sections, unsigned, other, known, are_all_new)

@@ -14,13 +14,25 @@ const time_to_paste = 10m
 pub data Calendar { now: Moment, is_day_first: Bool }
 
 pub fn calendar_of(stamps: [Stamp], now: Moment) -> Calendar {
-  Calendar { now, is_day_first: is_day_first(stamps) }
+  Calendar { now, is_day_first: show_days_first(stamps) or are_past_only_by_days(stamps, now) }
 }
 
 // Some dates could be read with days first or with months first, and none shows which is right.
 pub fn is_ambiguous(stamps: [Stamp]) -> Bool {
   dates = numbered_dates(stamps)
   not dates.is_empty() and dates.all(((_, first, second)) => max(first, second) <= 12)
+}
+
+// Months first would put a date later than tomorrow. Days first can read them all, and doesn't.
+pub fn are_past_only_by_days(stamps: [Stamp], now: Moment) -> Bool {
+  dates = numbered_dates(stamps)
+  dates.any(
+    ((year, month, day)) => month <= 12 and is_still_to_come(start_of_date(year, month, day), now)
+  )
+    and dates.all(
+      ((year, day, month)) => month <= 12
+        and not is_still_to_come(start_of_date(year, month, day), now)
+    )
 }
 
 // The posts' dates have been read with days first just if this calendar has them first.
@@ -91,7 +103,7 @@ fn shift_to_day_first(post: Post) -> Duration? {
 }
 
 // Days come first if a date can only be read that way, or if only that puts the dates in order.
-fn is_day_first(stamps: [Stamp]) -> Bool {
+pub fn show_days_first(stamps: [Stamp]) -> Bool {
   // A paste may go over dates that the thread has.
   dates = Set.of(numbered_dates(stamps)).into_list()
   if dates.any(((_, first, _)) => first > 12) { return true }

@@ -271,3 +271,9 @@ test "no post is dated after tomorrow, and a thread that's read rightly stays so
   added = read_paste("Bo - {numbered(today, is_day_first)}\nYes.", later, known: thread)
   expect added.merged().posts.map(post => post.moment) == written + [today - 4h, today]
 }
+
+test "the forum's numbers can't put a date after tomorrow, if days first doesn't" {
+  known = read_paste("#1 Al - Jan 8, 2027\nOpen?", saturday()).posts
+  added = read_paste("#2 Bo - 6/1/2027 9:00\nYes.", saturday(), known: known)
+  expect added.posts.map(post => post.moment) == [moment("2027-01-06T09:00")]
+}

@@ -3,7 +3,7 @@ import time
 import ./as_pasted { as_pasted }
 import ./post { Post }
 import ./stamp { Day, read_stamp }
-import ./timeline { calendar_of, is_ambiguous, stamp_of }
+import ./timeline { Calendar, is_ambiguous, show_days_first, stamp_of }
 
 pub table BadTime | words: Str {
   blank           | "Type a date with its year, and a time of day."
@@ -50,11 +50,11 @@ fn date_of(day: Day, posts: [Post]) -> time.Date {
   date else fail BadTime.no_such_day
 }
 
-// If no date settles it, the forum's numbers may have.
+// If no date settles it, the forum's numbers may have, or the day on which they were pasted.
 fn have_days_first(posts: [Post]) -> Bool {
   first = posts.first() else return false
   stamps = posts.map(stamp_of)
-  usual = calendar_of(stamps, first.moment)
+  usual = Calendar { now: first.moment, is_day_first: show_days_first(stamps) }
   is_overruled = is_ambiguous(stamps) and not usual.agrees_with(posts)
   usual.is_day_first != is_overruled
 }

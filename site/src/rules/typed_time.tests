@@ -79,3 +79,10 @@ test "a time that's written in full is read back" (seconds: u32, is_before_1970:
 test "no text makes the reader panic" (text: Text) {
   _ = read_typed_time(text, []) catch _ { return }
 }
+
+test "a thread whose days come first because of today's date has a typed date read so too" {
+  (date, day) = each(("6/1/2027", "01-05"), ("1/6/2027", "05-01"))
+  posts =
+    after_adding([], "Al - {date}\nYes.", moment("2027-01-09T13:00:00")) else panic("it's refused")
+  expect read_typed_time("5/1/2027 9:00", posts) == moment("2027-{day}T09:00:00")
+}
