@@ -1,5 +1,6 @@
 import test_tabs { BrowserTab, css, open_tab }
 import ../helpers { card, link, open_topic, paste_thread, topics }
+import ../rules/helpers as pages { pass_page }
 
 with test_tabs
 
@@ -198,4 +199,18 @@ test "the sample is still called one when its opening post is corrected" {
   correct(tab, "#1 BigRigRita", "Jan 6, 2027 2:00 pm")
   tab.click("Close")
   expect tab.is_visible("This is a sample.")
+}
+
+test "a typed date that can be read both ways is read again with the thread's own" {
+  (time, marks) = each(("12/4/2026 9:05", "1 3 2 4"), ("12/4/2026 9:20", "1 2 3 4"))
+  first = pass_page(times: ["12/4/2026 9:00", "12/4/2026 9:10"])
+  tab = open_with("{first}\n\n#3 Dee - 12/4/2026 8:05\nThe diner has pie again.")
+  correct(tab, "#3 Dee", time)
+  preview(tab, "#4 Cy - 13/4/2026 9:00\n> Chains are required from mile 12.\nOn the trailer too?")
+  tab.click("Add the posts")
+  for _ in 0..2 {
+    expect order(tab) == marks and link(tab, 4) == "to #2 · quotes it"
+    expect tab.texts(css(".stamp")).has("{time} (corrected)")
+    tab.reload()
+  }
 }
