@@ -218,3 +218,35 @@ test "a correction that moves nothing still lets repeats show that a page is new
   expect words_after(["a 9:00; b 9:10", "b = Jan 9, 2027 9:12", "c 9:20; b 9:10; a 9:00"])
     == "a b c"
 }
+
+// A post is on one of the first twelve days of April. One on the day of the post before it may have
+// just its time of day. It may be corrected to another day and hour.
+data Early { days_later: u8, has_date: Bool, correction: (u8, u8)? }
+type Earlies = List<Early> where 1 <= it.size <= 6
+
+fn april_thread(posts: [Early], prints: fn(Int) -> Text) -> Board {
+  var texts = List<Text>(), day = 1
+  for at, post in posts {
+    step = Int(post.days_later % 3)
+    day += if at > 0 { step } else { 0 }
+    date = if at == 0 or step > 0 or post.has_date { prints(day) } else { "" }
+    texts.push("#{at + 1} {date} {10 + at}:00")
+  }
+
+  var lines = [texts.join("; ")].list()
+  for at, post in posts {
+    (to_day, hour) = post.correction else continue
+    lines.push("#{at + 1} = {prints(1 + Int(to_day) % day)} {9 + hour % 8}:30")
+  }
+
+  lines.push("#9 {prints(13)} 9:00")
+  board_from(lines.map(it => it[..]))
+}
+
+test "a day-first thread ends up as it would with the month's name, whatever was corrected" (
+  posts: Earlies,
+) {
+  times = april_thread(posts, day => "{day}/4/2026").thread.posts().map(it => (it.body, it.moment))
+  expect times
+    == april_thread(posts, day => "Apr {day}, 2026").thread.posts().map(it => (it.body, it.moment))
+}
