@@ -58,7 +58,7 @@ A *repeat* is a pasted post that the thread has already. An *edit* is one that i
 | No answer is stranded. | A post that's moved takes along all that's beneath it, and nothing else. A post that's beneath its parent follows a new parent to its topic. If a reply is in another topic than its parent, or than a post that it was found to quote or name, each has a pointer to the other. The exception is a guess that the moderator has overruled, if it wasn't from an exact quotation. A post is listed as spanning topics just when it answers posts in two or more. | Finding the names and the loose quotations. |
 | Each topic is exported in reading order. | After its title, an export has each of the topic's posts once, with its byline, its words byte for byte and its pointers, and nothing else. Each post is followed by its replies, oldest first. The download has each topic once. | The wording and escaping of the lines that the page adds, and a pointer's extract of the other post. |
 | A correction changes one post's time. | The post gets the new time, and goes after any others of that time. The rest keep their order, and no post's words, label, topic or chosen parent changes. A time that can be read is refused just when it would put a reply before its chosen parent, or have a post outside the main topic open the thread. Then nothing changes. The export has the time as typed, and "(corrected)". | Reading what's typed, and the time that the field starts with. |
-| A corrected time stays as it was set. | No paste changes a corrected time, or how it's shown. | That later pastes find the same repeats and edits as with no corrections, and where their new posts go around a corrected one. |
+| A corrected time stays as it was set. | No paste changes how a corrected time is shown. Nor does it change the time, except to put days first in a date such as 3/4/2027. | When such a date is read again. That later pastes find the same repeats and edits as with no corrections, and where their new posts go around a corrected one. |
 | Work outlasts a reload. | A thread that's saved and opened again has the same posts, corrections, topics, titles and chosen parents. In the same version of the page, it has the same guesses. | That each change is saved, the browser's storage, and saves from older versions. |
 
 **Finding quotations.** Once a post's formatting tags are taken out, these are proved to be read as quotations:
@@ -107,6 +107,10 @@ Each of these can bend one of the rules, so check the preview.
 - **A thread that's out of order stays so,** whether it was saved that way or its first paste was misread,
   since a new thread goes by its times alone. Correct the times of the posts that are out of place, or
   start it again.
+- **A correction can hold back the thread's dates** when added ones show that days come first, since the posts
+  have to keep their order. One with the month's name or the year first is never read again, so it stays while
+  the posts around it would move. One such as 1/5/2026 does the same if reading it again would take it past another post.
+  The new posts can then land before the old ones. In such a thread, type a date as the forum does, or start it again.
 - **Add one page at a time.** If two are pasted together, the second's title and "Page 2 of 2" stay in the
   post above them in Profiles, and so do that post's buttons. With no numbers, their order in the paste is
   taken for the forum's.
@@ -191,7 +195,9 @@ The limits on long names, "Closed - 6:15" and misquotations are with their rules
     rest keep their order. No post's words, label, topic or chosen parent changes, and guesses are made afresh.
   - It's refused, with the reason, if it would put a reply before the parent that was chosen for it, or make a
     post outside the main topic the opening post. Change that link or move that post, and then correct it.
-  - No paste changes it. Repeats and edits are looked for in the thread as it would be with no corrections,
+  - A date that can be read both ways is read again whenever the thread's own dates are, and is still shown as it
+    was typed. No paste changes a correction in any other way.
+  - Repeats and edits are looked for in the thread as it would be with no corrections,
     which has the forum's times and the order that they give it.
   - New posts are placed by the corrected time. If the correction took the post past others, and out of the
     order of the forum's numbers or of the paste, then its number or its place in the paste doesn't place them.

@@ -102,7 +102,7 @@ test "the forum's time is known however it's printed, and shows no renumbering" 
   expect words_after(lines.map(it => it[..])) == "#2* #3 #4"
 }
 
-test "a corrected time isn't read again, to make room or because days come first" {
+test "a corrected time with the month's name isn't read again, to make room or because days come first" {
   lines: List<Str> = each(
     ["#1 9:00; #4 10:00", "#1 = Apr 3, 2026 9:05", "#2 Apr 2, 2026 23:00"],
     ["#1 3/4/2026 9:00; #2 5/4/2026 9:00", "#1 = Apr 3, 2026 9:05", "#3 13/4/2026 9:00"],
@@ -249,4 +249,20 @@ test "a day-first thread ends up as it would with the month's name, whatever was
   times = april_thread(posts, day => "{day}/4/2026").thread.posts().map(it => (it.body, it.moment))
   expect times
     == april_thread(posts, day => "Apr {day}, 2026").thread.posts().map(it => (it.body, it.moment))
+}
+
+test "a correction that has the month's name or the year first can hold back the thread's dates" {
+  typed = each("Dec 4, 2026 9:05", "2026-12-04 9:05")
+  first = "#1 12/4/2026 9:00; #2 12/4/2026 8:05; #3 12/4/2026 9:10"
+  board = board_from([first, "#2 = {typed}", "#4 13/4/2026 9:00"])
+  expect board.thread.posts().map(it => in_full(it.moment))
+    == ["Apr 13, 2026 9:00 am", "Dec 4, 2026 9:00 am", "Dec 4, 2026 9:05 am", "Dec 4, 2026 9:10 am"]
+}
+
+test "so can one that would change places if it were read again" {
+  expect words_after([
+    "#1 3/4/2026 9:00; #2 5/4/2026 9:00",
+    "#2 = 1/5/2026 9:00",
+    "#3 13/5/2026 9:00",
+  ]) == "#2 #1 #3"
 }

@@ -13,7 +13,8 @@ import ./placing { Placed, are_retimed, place_posts }
 import ./post { Numbering, Post, are_reread, is_reread, keep_corrections, unsigned_post }
 import ./stamp { read_stamp }
 import ./timeline {
-  Calendar, are_past_only_by_days, calendar_of, is_ambiguous, is_newest_first, redated,
+  Calendar, are_past_only_by_days, calendar_of, follow_typed_times, is_ambiguous, is_newest_first,
+  redated,
 }
 
 // `known` has the thread's posts as the paste leaves them, and `posts` has the new ones.
@@ -71,7 +72,7 @@ pub fn read_paste(
   }
 
   claim keeps_all_but_edits(result, known)
-  claim keep_corrections(result.known, known)
+  claim follow_typed_times(result.known, known)
   claim if known.is_sorted_by(post => post.moment) {
     result.known.is_sorted_by(post => post.moment)
       and fit_among(result.posts, result.slots, result.known)
@@ -156,7 +157,7 @@ fn compare(
   proved require sections.size > 0
   claim never panics
   claim terminates
-  claim are_reread(result.thread, known) and keep_corrections(result.thread, known)
+  claim are_reread(result.thread, known) and follow_typed_times(result.thread, known)
   claim if known.is_sorted_by(it => it.moment) { result.thread.is_sorted_by(it => it.moment) }
   claim result.landmarks.numbers.size == known.size
   claim result.pasted.size == sections.size and every at in 0..sections.size {

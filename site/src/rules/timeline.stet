@@ -1,7 +1,7 @@
 // Turns a thread's stamps into moments. A stamp often leaves out its day or its year, and those
 // come from the stamps around it.
 import time
-import ./post { Post, is_retimed, keep_corrections }
+import ./post { Post, is_retimed }
 import ./stamp { Day, DayOfMonth, Month, Stamp, Weekday, read_stamp }
 
 pub const week = 168h
@@ -54,28 +54,30 @@ pub fn Calendar.moments_of(self, stamps: [Stamp], after: Moment? = none) -> List
 pub fn stamp_of(post: Post) -> Stamp { read_stamp(post.stamp) else :written(none, none) }
 
 // A thread's posts, with its dates read again if days come first, and that keeps the posts in their
-// order. A corrected time stays as it is.
+// order. A corrected date is read again with them, if it can be read both ways.
 pub fn redated(posts: [Post], calendar: Calendar) -> List<Post> {
   claim never panics
   claim terminates
   claim result == posts or result.is_sorted_by(post => post.moment)
   claim result.size == posts.size
     and every at in 0..posts.size { is_retimed(result[at], posts[at]) }
-  claim keep_corrections(result, posts)
+  claim follow_typed_times(result, posts)
 
   if not calendar.is_day_first { return posts }
   if posts.any(it => read_stamp(it.stamp) is some(:written(some(:numbered(_, 13..=31, _)), _))) {
     return posts
   }
 
-  // A post with no day moves with the last that has one, or else with the first.
+  // A post with no day moves with the last that has one, or else with the first. That may be a post
+  // that has since been corrected to another day.
   shifts = posts.map(
     post => shift_to_day_first(if post.correction is none { post } else { post.uncorrected() })
   )
+  days_left = shifts_of_days_left(posts)
   var shift = shifts.filter_map(it => it).first() else 0s, moved = posts.list()
   for at, edit post in moved {
-    shift = shifts[at] else shift
-    if post.correction is not none { continue }
+    shift = shifts[at] else (days_left.get(midnight(post.moment)) else shift)
+    if post.correction is not none { shift = shift_of_correction(post) else continue }
     post.moment += shift
     post.first_read = post.first_read.map(it => it + shift)
   }
@@ -90,6 +92,38 @@ pub fn redated(posts: [Post], calendar: Calendar) -> List<Post> {
   }
 
   if moved.is_sorted_by(post => post.moment) { moved } else { posts }
+}
+
+// Each correction is shown as before. It has the same time too, or else it has a date that can be
+// read both ways, and the same time of day on the date that days first gives.
+pub spec fn follow_typed_times(posts: [Post], were: [Post]) -> Bool {
+  posts.size == were.size and every at in 0..were.size {
+    posts[at].correction == were[at].correction
+      and if were[at].correction is some(typed) {
+        posts[at].moment == were[at].moment or is_by_days(posts[at].moment, typed, were[at].moment)
+      }
+  }
+}
+
+spec fn is_by_days(moment: Moment, typed: Str, was: Moment) -> Bool {
+  if read_stamp(typed) returns stamp {
+    stamp is some(:written(some(:numbered(day, month, year)), _))
+      and max(day, month) <= 12
+      and moment == was + (start_of_date(year, month, day) - midnight(was))
+  }
+}
+
+// It's none unless the post has a corrected date that can be read both ways.
+fn shift_of_correction(post: Post) -> Duration? {
+  :written(some(:numbered(day, month, year)), _) =
+    try read_stamp(try post.correction) else return none
+  if max(day, month) > 12 { none } else { start_of_date(year, month, day) - midnight(post.moment) }
+}
+
+// How far each day moves that a corrected post was pasted on.
+fn shifts_of_days_left(posts: [Post]) -> Map<Moment, Duration> {
+  originals = posts.filter(it => it.correction is not none).map(it => it.uncorrected())
+  Map.of(originals.filter_map(it => (midnight(it.moment), try shift_to_day_first(it))), it => it)
 }
 
 // It's none if the post's stamp has no day.
