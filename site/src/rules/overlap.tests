@@ -1,4 +1,4 @@
-import ./helpers { after_adding }
+import ./helpers { after_adding, labels_and_quotations, pass_page, pass_thread, saturday }
 import ./paste { read_paste }
 
 const now = Moment.from_ms(1_800_000_000_000)
@@ -137,4 +137,21 @@ test "a copy with no number is a repeat, even if other posts in its paste have n
   posts = after_adding(read_paste(first, now).posts, second, now) else panic("it's refused")
   expect posts.map(post => post.body).join("|") == words
   expect posts.all(post => post.body != "b" or post.mark() == "2")
+}
+
+test "posts that had only a time of day are repeats once the forum gives their day" {
+  (later, times): (Duration, List<Str>) = each(
+    (24h, ["Yesterday at 9:00 AM", "Yesterday at 9:10 AM", "8:00 AM"]),
+    (72h, ["Jan 9, 2027 9:00 AM", "Jan 9, 2027 9:10 AM", "Jan 10, 2027 8:00 AM"]),
+  )
+  is_numbered = each(false, true)
+  first = pass_page(times: ["9:00 AM", "9:10 AM"], is_numbered: is_numbered)
+  text = pass_page(times: times, is_numbered: is_numbered)
+  paste = read_paste(text, saturday() + later, known: read_paste(first, saturday()).posts)
+  expect paste.repeats == 2 and labels_and_quotations(paste.merged().posts) == pass_thread
+}
+
+test "but not if it gives another time of day" {
+  (before, after) = each(("9:00", "Jan 6 9:01"), ("Jan 6 9:00", "21:00"), ("9:00", "9:00 PM"))
+  expect words_after("A - {before}\na", "A - {after}\na") == "a|a"
 }
