@@ -1,4 +1,8 @@
-import ./helpers { after_adding, labels_and_quotations, pass_page, pass_thread, saturday }
+import time
+import ./helpers {
+  Forum, Gaps, after_adding, labels_and_quotations, moments_before, pass_page, pass_thread,
+  saturday,
+}
 import ./paste { read_paste }
 
 const now = Moment.from_ms(1_800_000_000_000)
@@ -154,4 +158,40 @@ test "posts that had only a time of day are repeats once the forum gives their d
 test "but not if it gives another time of day" {
   (before, after) = each(("9:00", "Jan 6 9:01"), ("Jan 6 9:00", "21:00"), ("9:00", "9:00 PM"))
   expect words_after("A - {before}\na", "A - {after}\na") == "a|a"
+}
+
+type Form = forum(Forum) | time_of_day | with_seconds
+
+fn Form.prints(self, moment: Moment, at_time: Moment) -> Text {
+  match self {
+    :forum(forum) => forum.prints(moment, at_time)
+    :time_of_day => time.format(moment)[11..16]
+    :with_seconds => time.format(moment)[11..19]
+  }
+}
+
+test "a post is in the thread once, whichever of its pastes has only its time of day" (
+  gaps: Gaps,
+  other: Form,
+  hours_later: u8,
+) {
+  set_time_limit(120s)
+  (first, second) = each((Form.time_of_day, other), (other, Form.time_of_day))
+  (is_numbered, later) = (each(false, true), saturday() + 1h * Int(hours_later))
+  moments = moments_before(saturday(), gaps)
+  names = List.filled_by(gaps.size, at => "{if is_numbered { "#{at + 1} " } else { "" }}Al{at}")
+  [before, after] = [(first, saturday()), (second, later)].map(((form, when)) => {
+    List
+      .filled_by(gaps.size, at => "{names[at]} - {form.prints(moments[at], when)}\nYes.")
+      .join("\n\n")
+  }) else panic("there are two")
+
+  known = read_paste(before, saturday()).posts
+  paste = read_paste(after, later, known: known)
+  expect paste.repeats == gaps.size and paste.merged().posts == known
+
+  // An edit is only known beside a repeat, so the thread has to be in the paste's order.
+  if known.map(it => it.author) != List.filled_by(gaps.size, at => Text("Al{at}")) { return }
+  edited = read_paste("{after} No.", later, known: known)
+  expect edited.posts.is_empty() and edited.edits.map(it => it.at) == [gaps.size - 1]
 }
