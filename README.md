@@ -205,7 +205,8 @@ The limits on long names, "Closed - 6:15" and misquotations are with their rules
   its times of day, or if its post numbers fall and its times never rise. Times of day above the first
   date are a step back if they could be today's posts, as in "14:05, 9:30, 9:00, Yesterday".
 - **A repeat** in added posts has the same author and words as a post in the thread, and a time that's
-  written the same or could be the same, as "Today" and a later "Yesterday" could. It's left out, and the
+  written the same or could be the same, as "Today" and a later "Yesterday" could. A time of day with no date
+  could be that time on any day, for an edit too. A repeat is left out, and the
   preview counts it. Each post accounts for one repeat. Words before the first heading are a repeat if any
   post is just those words. Of posts that are alike, a repeat is of the one that lines up best with the
   rest of the paste, or else of the latest.

@@ -2,14 +2,15 @@
 import ./leeway { could_be_in }
 import ./numbering { forum_numbers, has_forum_numbers }
 import ./post { Post }
+import ./stamp { SecondOfDay }
 import ./timeline { Period, period_of, stamp_of }
 
 // `places` has the position in the thread of each pasted post that's a repeat or an edit, and
 // `unsigned_place` has that of the words before the first heading.
 pub data Overlap { places: List<Size?>, unsigned_place: Size? = none }
 
-// `number` is the forum's.
-data Entry { post: Post, period: Period?, number: Int? }
+// `clock` is a time of day that has no date, and `number` is the forum's.
+data Entry { post: Post, period: Period?, clock: SecondOfDay?, number: Int? }
 
 pub fn overlap_of(pasted: [Post], unsigned: Str, known: [Post]) -> Overlap {
   claim never panics
@@ -516,7 +517,9 @@ fn entries_of(posts: [Post], numbers: [Int?]) -> List<Entry> {
 }
 
 fn entry_of(post: Post, number: Int?) -> Entry {
-  Entry { post, period: period_of(stamp_of(post), post), number }
+  stamp = stamp_of(post)
+  clock = if stamp is :written(none, time) { time } else { none }
+  Entry { post, period: period_of(stamp, post), clock, number }
 }
 
 fn Entry.has_exact_time(self) -> Bool { @period is some(period) and period.from == period.to }
@@ -541,5 +544,12 @@ fn Entry.could_have_byline_of(self, other: Entry) -> Bool {
 fn Entry.has_byline_of(self, other: Entry) -> Bool {
   @post.author == other.post.author
     and (@post.stamp == other.post.stamp
-      or (@period is some(period) and other.period?.overlaps(period) == true))
+      or (@period is some(period) and other.could_fall_in(period))
+      or (@clock is some(clock)
+        and (other.clock == clock or other.period?.has_clock(clock) == true)))
+}
+
+// A time of day with no date could be on any day.
+fn Entry.could_fall_in(self, period: Period) -> Bool {
+  @period?.overlaps(period) == true or (@clock is some(clock) and period.has_clock(clock))
 }

@@ -4,6 +4,8 @@ import ./helpers {
   saturday,
 }
 import ./paste { read_paste }
+import ./stamp { read_stamp }
+import ./timeline { is_newest_first }
 
 const now = Moment.from_ms(1_800_000_000_000)
 
@@ -190,8 +192,12 @@ test "a post is in the thread once, whichever of its pastes has only its time of
   paste = read_paste(after, later, known: known)
   expect paste.repeats == gaps.size and paste.merged().posts == known
 
-  // An edit is only known beside a repeat, so the thread has to be in the paste's order.
+  // An edit is only known beside a repeat, so both pastes have to be read in the order written.
   if known.map(it => it.author) != List.filled_by(gaps.size, at => Text("Al{at}")) { return }
+  if is_newest_first(moments.filter_map(it => read_stamp(second.prints(it, later))), later) {
+    return
+  }
+
   edited = read_paste("{after} No.", later, known: known)
   expect edited.posts.is_empty() and edited.edits.map(it => it.at) == [gaps.size - 1]
 }

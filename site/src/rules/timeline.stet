@@ -2,7 +2,7 @@
 // come from the stamps around it.
 import time
 import ./post { Post, is_retimed }
-import ./stamp { Day, DayOfMonth, Month, Stamp, Weekday, read_stamp }
+import ./stamp { Day, DayOfMonth, Month, SecondOfDay, Stamp, Weekday, read_stamp }
 
 pub const week = 168h
 const age_units = [8760h, 720h, week, 24h, 1h]
@@ -212,6 +212,11 @@ pub fn is_still_to_come(moment: Moment, now: Moment) -> Bool { moment > now + 24
 pub data Period { from: Moment, to: Moment }
 
 pub fn Period.overlaps(self, other: Period) -> Bool { @from <= other.to and other.from <= @to }
+
+// Whether it has this time of day, on any day.
+pub fn Period.has_clock(self, clock: SecondOfDay) -> Bool {
+  ((1s * clock).micros() - @from.micros()).floor_mod(24h.micros()) <= @to.micros() - @from.micros()
+}
 
 // It goes by how the post's stamp was first read, so that an age doesn't creep each time it's
 // moved. A stamp with no day says too little to have a period.
