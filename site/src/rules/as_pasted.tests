@@ -1,6 +1,8 @@
 import time
 import ./board { Board }
-import ./helpers { Forum, Gap, moments_before, post_of, saturday }
+import ./helpers {
+  Forum, Gap, labels_and_quotations, moments_before, pass_page, pass_thread, post_of, saturday,
+}
 import ./paste { Paste, read_paste }
 import ./typed_time { in_full, read_typed_time }
 
@@ -265,4 +267,42 @@ test "so can one that would change places if it were read again" {
     "#2 = 1/5/2026 9:00",
     "#3 13/5/2026 9:00",
   ]) == "#2 #1 #3"
+}
+
+// Ann's and Bob's posts, with Bob's time mistyped and then corrected to the forum's.
+fn after_mistyping(is_numbered: Bool) -> Board {
+  var board = Board("Main")
+  _ = add(
+    edit board,
+    pass_page(times: ["Jan 6, 2027 9:00 am", "Jan 6, 2027 8:10 am"], is_numbered: is_numbered),
+  )
+  text = "Jan 6, 2027 9:10 am"
+  _ = board.correct_time(0, text, read_typed_time(text, board.thread.posts()))
+  board
+}
+
+test "a post that was corrected to the forum's time is a repeat in the forum's page" {
+  (is_numbered, labels) = each((true, pass_thread), (false, "#2 Ann, #1 Bob, #3 Cy quotes #1"))
+  var board = after_mistyping(is_numbered)
+  expect add(edit board, pass_page(is_numbered: is_numbered)).repeats == 2
+  expect labels_and_quotations(board.thread.posts()) == labels
+}
+
+test "or an edit, which keeps its corrected time" {
+  is_numbered = each(true, false)
+  var board = after_mistyping(is_numbered)
+  paste = add(
+    edit board,
+    pass_page(is_numbered: is_numbered)
+      .replace("\nChains are required from mile 12", "\nChains are required from mile 14"),
+  )
+  expect paste.repeats == 1 and paste.posts.map(it => it.author) == ["Cy"]
+  expect edits_in(paste) == [
+    (
+      "Jan 6, 2027 8:10 am",
+      "Chains are required from mile 12.",
+      "Chains are required from mile 14.",
+    ),
+  ]
+  expect board.post(1).time_shown() == "Jan 6, 2027 9:10 am (corrected)"
 }
