@@ -306,3 +306,44 @@ test "or an edit, which keeps its corrected time" {
   ]
   expect board.post(1).time_shown() == "Jan 6, 2027 9:10 am (corrected)"
 }
+
+// A post's time may have been mistyped, by some hours. Then it was corrected to the forum's.
+data Copied { gap: Gap, slip: i8?, is_edited: Bool }
+type Copies = List<Copied> where 2 <= it.size <= 7
+
+test "once mistyped times are corrected, the forum's pages do what they would with no mistakes" (
+  posts: Copies,
+  cut: u8,
+  form: Form,
+  is_numbered: Bool,
+) {
+  set_time_limit(120s)
+  var moments = moments_before(saturday(), posts.map(it => it.gap))
+  for at, edit moment in moments { moment -= 1m * (posts.size - at) }
+  names = List.filled_by(posts.size, at => "{if is_numbered { "#{at + 1} " } else { "" }}Al{at}")
+  had = 1 + Int(cut) % posts.size
+  var board = Board("Main"), twin = Board("Main")
+  for at in 0..had {
+    typed = in_full(moments[at] + 1h * Int(posts[at].slip else 0))
+    _ = add(edit board, "{names[at]} - {typed}\n{at}")
+    _ = add(edit twin, "{names[at]} - {in_full(moments[at])}\n{at}")
+  }
+
+  for at in 0..had {
+    if posts[at].slip is none { continue }
+    place = board.thread.posts().find_where(it => it.body == "{at}") else panic("it's lost")
+    _ = board.correct_time(place, in_full(moments[at]), moments[at])
+  }
+
+  // The whole thread is added, and then the posts that were new, with the last of them edited.
+  page = List.filled_by(posts.size, at => {
+    time = if at < had { in_full(moments[at]) } else { form.prints(moments[at]) }
+    "{names[at]} - {time}\n{at}{if posts[at].is_edited { "*" } else { "" }}"
+  })
+
+  for text in [page.join("\n\n"), "{page[had..].join("\n\n")}!"] {
+    (paste, expected) = (add(edit board, text), add(edit twin, text))
+    expect paste.repeats == expected.repeats and paste.edits.size == expected.edits.size
+    expect board.thread.posts().map(it => it.body) == twin.thread.posts().map(it => it.body)
+  }
+}
