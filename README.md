@@ -58,7 +58,7 @@ A *repeat* is a pasted post that the thread has already. An *edit* is one that i
 | No answer is stranded. | A post that's moved takes along all that's beneath it, and nothing else. A post that's beneath its parent follows a new parent to its topic. If a reply is in another topic than its parent, or than a post that it was found to quote or name, each has a pointer to the other. The exception is a guess that the moderator has overruled, if it wasn't from an exact quotation. A post is listed as spanning topics just when it answers posts in two or more. | Finding the names and the loose quotations. |
 | Each topic is exported in reading order. | After its title, an export has each of the topic's posts once, with its byline, its words byte for byte and its pointers, and nothing else. Each post is followed by its replies, oldest first. The download has each topic once. | The wording and escaping of the lines that the page adds, and a pointer's extract of the other post. |
 | A correction changes one post's time. | The post gets the new time, and goes after any others of that time. The rest keep their order, and no post's words, label, topic or chosen parent changes. A time that can be read is refused just when it would put a reply before its chosen parent, or have a post outside the main topic open the thread. Then nothing changes. The export has the time as typed, and "(corrected)". | Reading what's typed, and the time that the field starts with. |
-| A corrected time stays as it was set. | No paste changes how a corrected time is shown. Nor does it change the time, except to put days first in a date such as 3/4/2027. | When such a date is read again. That later pastes find the same repeats and edits as with no corrections, and where their new posts go around a corrected one. |
+| A corrected time stays as it was set. | No paste changes how a corrected time is shown. Nor does it change the time, except to put days first in a date such as 3/4/2027. | When such a date is read again. That later pastes know the post by either of its times, and otherwise find the same repeats and edits as with no corrections, and where their new posts go around a corrected one. |
 | Work outlasts a reload. | A thread that's saved and opened again has the same posts, corrections, topics, titles and chosen parents. In the same version of the page, it has the same guesses. | That each change is saved, the browser's storage, and saves from older versions. |
 
 **Finding quotations.** Once a post's formatting tags are taken out, these are proved to be read as quotations:
@@ -198,7 +198,9 @@ The limits on long names, "Closed - 6:15" and misquotations are with their rules
   - A date that can be read both ways is read again whenever the thread's own dates are, and is still shown as it
     was typed. No paste changes a correction in any other way.
   - Repeats and edits are looked for in the thread as it would be with no corrections,
-    which has the forum's times and the order that they give it.
+    which has the times that were pasted and the order that they give it.
+  - A corrected post is also known by its corrected time, though not by one that it had from an earlier correction.
+    If a paste has a post that's known only in that way, an edit's place can be its place in the thread as it is now.
   - New posts are placed by the corrected time. If the correction took the post past others, and out of the
     order of the forum's numbers or of the paste, then its number or its place in the paste doesn't place them.
 - **A page is newest first** if it mostly runs backward, with two steps back in its dates or three in

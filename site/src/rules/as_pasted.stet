@@ -1,8 +1,11 @@
 // The forum knows nothing of corrections, so its pages are compared with the thread as it was
-// pasted: with the forum's times, and in the order that they gave it.
+// pasted: with the forum's times, and in the order that they gave it. But a correction may be to
+// the forum's own time, so a post is known by that too.
 import ./merging { Arrival, Landmarks }
-import ./overlap { Overlap, is_sound }
+import ./overlap { Corrections, Overlap, has_corrected_time, is_sound }
 import ./post { Pasted, Post, are_reread, is_retimed, keep_corrections }
+import ./stamp { read_stamp }
+import ./timeline { Calendar }
 
 pub fn as_pasted(posts: [Post]) -> List<Post> {
   claim never panics
@@ -36,6 +39,21 @@ pub fn pasted_order(posts: [Post]) -> List<Size> {
   }
 
   order
+}
+
+// What was typed is read as the paste's dates are, since it's compared with them.
+pub fn corrections_of(posts: [Post], calendar: Calendar) -> Corrections {
+  claim never panics
+
+  var times = Map<Int, Moment>()
+  positions = pasted_order(posts)
+  for place, at in positions {
+    if posts[at].correction is some(typed) and read_stamp(typed) is some(stamp) {
+      times[place] = calendar.moment_of(stamp, posts[at].moment)
+    }
+  }
+
+  Corrections { times, positions }
 }
 
 // It has each position once.
@@ -83,6 +101,26 @@ pub proof fn stays_sound(
   require every at in 0..original.size { is_retimed(original[at], posts[order[at]].uncorrected()) }
   claim overlap_now(overlap, order) returns _
   claim if overlap_now(overlap, order) returns now { is_sound(now, pasted, unsigned, posts) }
+}
+
+// A page that has a corrected time says nothing of where the corrected posts were as pasted.
+pub fn landmarks_as_pasted(
+  landmarks: Landmarks,
+  pasted: [Post],
+  original: [Post],
+  corrections: Corrections,
+) -> Landmarks {
+  claim never panics
+  claim result.numbers == landmarks.numbers
+
+  if not has_corrected_time(pasted, original, corrections) { return landmarks }
+  turns = List.filled_by(landmarks.turns.size, at => if corrections.times.has(at) {
+    none
+  } else {
+    landmarks.turns[at]
+  })
+
+  Landmarks { ..landmarks, turns }
 }
 
 pub fn landmarks_now(landmarks: Landmarks, order: [Size], posts: [Post]) -> Landmarks {

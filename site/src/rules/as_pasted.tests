@@ -3,7 +3,9 @@ import ./board { Board }
 import ./helpers {
   Forum, Gap, labels_and_quotations, moments_before, pass_page, pass_thread, post_of, saturday,
 }
+import ./leeway { could_be_in }
 import ./paste { Paste, read_paste }
+import ./timeline { Period }
 import ./typed_time { in_full, read_typed_time }
 
 test "corrections leave the thread as it was pasted, even among posts of one time" (
@@ -173,16 +175,31 @@ test "paste after paste has the repeats and edits that it would with no correcti
 ) {
   set_time_limit(120s)
   moments = moments_before(saturday(), posts.map(it => it.gap))
-  var board = Board("Main"), twin = Board("Main")
+  var board = Board("Main"), twin = Board("Main"), are_alike = true
   for round in rounds {
     round.correct(edit board, moments)
     text = round.text(posts, moments.map(it => form.prints(it)), is_numbered)
     times = times_set(board)
+    are_alike = are_alike and not could_have_corrected_time(text, board)
     (paste, expected) = (add(edit board, text), add(edit twin, text))
+    expect times_set(board) == times
+    if not are_alike { continue }
     expect paste.repeats == expected.repeats and edits_in(paste) == edits_in(expected)
     expect as_pasted(board.thread.posts()).map(unlabeled) == twin.thread.posts().map(unlabeled)
-    expect times_set(board) == times
   }
+}
+
+// A post is known by its corrected time too, which its twin doesn't have.
+fn could_have_corrected_time(text: Str, board: Board) -> Bool {
+  pasted = read_paste(text, saturday(), known: board.thread.posts(), are_all_new: true).posts
+  corrected = board.thread.posts().filter(it => it.correction is not none)
+  corrected.any(
+    post => pasted.any(
+      it => it.author == post.author
+        and it.stamp != post.stamp
+        and could_be_in(it, Period { from: post.moment, to: post.moment })
+    )
+  )
 }
 
 // A new post that goes before a corrected one gets a letter, where its twin may be counted.
@@ -341,7 +358,12 @@ test "once mistyped times are corrected, the forum's pages do what they would wi
     "{names[at]} - {time}\n{at}{if posts[at].is_edited { "*" } else { "" }}"
   })
 
-  for text in [page.join("\n\n"), "{page[had..].join("\n\n")}!"] {
+  // A page with no corrected time is compared with the order as pasted, so that has to be theirs.
+  is_among_new = as_pasted(board.thread.posts()).any(it => it.moment > moments[had - 1])
+  for text in [
+    page.join("\n\n"),
+    "{page[had..].join("\n\n")}{if is_among_new { "" } else { "!" }}",
+  ] {
     (paste, expected) = (add(edit board, text), add(edit twin, text))
     expect paste.repeats == expected.repeats and paste.edits.size == expected.edits.size
     expect board.thread.posts().map(it => it.body) == twin.thread.posts().map(it => it.body)

@@ -2,7 +2,7 @@
 // otherwise the thread's own come first. Those never change their order.
 import ./board { are_places }
 import ./numbering { forum_numbers }
-import ./overlap { Overlap, shows_renumbering }
+import ./overlap { Corrections, Overlap, shows_renumbering }
 import ./post { Post }
 
 // A new post. `turn` is its position in the paste. `rank` is its number on the forum, or else that
@@ -31,7 +31,12 @@ pub fn in_order(posts: [Post], turns: [Size]) -> List<Arrival> {
   arrivals
 }
 
-pub fn landmarks_of(pasted: [Post], known: [Post], overlap: Overlap) -> Landmarks {
+pub fn landmarks_of(
+  pasted: [Post],
+  known: [Post],
+  corrections: Corrections,
+  overlap: Overlap,
+) -> Landmarks {
   proved require every place in overlap.places + [overlap.unsigned_place] {
     if place is some(at) { at < known.size }
   }
@@ -47,7 +52,7 @@ pub fn landmarks_of(pasted: [Post], known: [Post], overlap: Overlap) -> Landmark
   // aren't set against the other repeats.
   if overlap.unsigned_place is some(at) and turns[..=at].all(it => it is none) { turns[at] = -1 }
 
-  is_renumbered = shows_renumbering(pasted, known)
+  is_renumbered = shows_renumbering(pasted, known, corrections)
   Landmarks {
     numbers: if is_renumbered { List.filled(known.size, none) } else { forum_numbers(known) },
     turns,

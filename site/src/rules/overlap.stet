@@ -9,10 +9,19 @@ import ./timeline { Period, period_of, stamp_of }
 // `unsigned_place` has that of the words before the first heading.
 pub data Overlap { places: List<Size?>, unsigned_place: Size? = none }
 
-// `clock` is a time of day that has no date, and `number` is the forum's.
-data Entry { post: Post, period: Period?, clock: SecondOfDay?, number: Int? }
+// What the moderator has made of the thread as it was pasted. Both go by a post's position in that.
+// `times` has the corrected times, and `positions` has where each post is now.
+pub data Corrections { times: Map<Int, Moment>, positions: List<Size> }
 
-pub fn overlap_of(pasted: [Post], unsigned: Str, known: [Post]) -> Overlap {
+// `clock` is a time of day that has no date, and `number` is the forum's.
+data Entry { post: Post, period: Period?, clock: SecondOfDay?, corrected: Period?, number: Int? }
+
+pub fn overlap_of(
+  pasted: [Post],
+  unsigned: Str,
+  known: [Post],
+  corrections: Corrections,
+) -> Overlap {
   claim never panics
   claim terminates
   claim is_sound(result, pasted, unsigned, known)
@@ -38,7 +47,7 @@ pub fn overlap_of(pasted: [Post], unsigned: Str, known: [Post]) -> Overlap {
     known.find_where(it => it.body == unsigned)
   }
 
-  places = places_of(pasted, known, order, opening)
+  places = places_of(pasted, known, corrections, order, opening)
   if unsigned.is_empty() or opening is not none {
     return Overlap { places, unsigned_place: opening }
   }
@@ -51,7 +60,13 @@ pub fn overlap_of(pasted: [Post], unsigned: Str, known: [Post]) -> Overlap {
 
 // `order` has the pasted posts' positions in order of time. `opening` is the post that the words
 // before the first heading repeat.
-fn places_of(pasted: [Post], known: [Post], order: [Int], opening: Size?) -> List<Size?> {
+fn places_of(
+  pasted: [Post],
+  known: [Post],
+  corrections: Corrections,
+  order: [Int],
+  opening: Size?,
+) -> List<Size?> {
   proved require order.size == pasted.size, every at in order { 0 <= at < pasted.size }
   claim are_paired(result, pasted.size, known.size)
   claim every at in 0..pasted.size {
@@ -71,9 +86,12 @@ fn places_of(pasted: [Post], known: [Post], order: [Int], opening: Size?) -> Lis
     every place in result { place is none }
   }
 
-  thread = entries_of(known, forum_numbers(known))
-  var entries =
-    entries_of(pasted, pasted.map(it => if it.numbering is :forum { it.number } else { none }))
+  thread = entries_of(known, forum_numbers(known), corrections.times)
+  var entries = entries_of(
+    pasted,
+    pasted.map(it => if it.numbering is :forum { it.number } else { none }),
+    Map(),
+  )
   var places = pair_by_number(entries, thread, opening)
   prove every place in 0..known.size {
     has_words_of(pasted, known[place]) or not repeat_without_number(entries, thread[place])
@@ -89,7 +107,9 @@ fn places_of(pasted: [Post], known: [Post], order: [Int], opening: Size?) -> Lis
   shares_number =
     entries.any(entry => entry.number is not none and thread.any(it => entry.is_by_number(it)))
   prove shares_number or every place in places { place is none }
-  if shows_renumbering(pasted, known) { entries = entries.map(it => Entry { ..it, number: none }) }
+  if shows_renumbering(pasted, known, corrections) {
+    entries = entries.map(it => Entry { ..it, number: none })
+  }
 
   add_repeats(edit places, entries, thread, order)
   prove are_entries_of(entries, pasted) and are_entries_of(thread, known)
@@ -102,8 +122,16 @@ fn places_of(pasted: [Post], known: [Post], order: [Int], opening: Size?) -> Lis
   }
 
   proof copies_are_found(by_number, places, entries, thread, pasted, known)
-  add_edits(edit places, entries, thread, order, opening, 1)
-  add_edits(edit places, entries, thread, order.reversed(), opening, -1)
+
+  // A page that has a corrected time has the posts in the order that it gives them.
+  positions: List<Size> = if has_corrected_time(pasted, known, corrections) {
+    corrections.positions
+  } else {
+    []
+  }
+
+  add_edits(edit places, entries, thread, positions, order, opening, 1)
+  add_edits(edit places, entries, thread, positions, order.reversed(), opening, -1)
   prove every at in 0..pasted.size {
     if by_number[at] is not none { places[at] == by_number[at] }
   }
@@ -118,7 +146,7 @@ fn places_of(pasted: [Post], known: [Post], order: [Int], opening: Size?) -> Lis
 
 // The paste gives one of the thread's numbers to another author or time. Deleting a post may have
 // moved the later ones up, and then numbers show nothing.
-pub fn shows_renumbering(pasted: [Post], known: [Post]) -> Bool {
+pub fn shows_renumbering(pasted: [Post], known: [Post], corrections: Corrections) -> Bool {
   claim never panics
   claim terminates
   claim if result { are_numbered(pasted, known) }
@@ -128,8 +156,22 @@ pub fn shows_renumbering(pasted: [Post], known: [Post]) -> Bool {
     post => post.numbering is :forum
       and numbers.find(post.number) is some(place)
       and (post.author != known[place].author or post.stamp != known[place].stamp)
-      and not entry_of(post, post.number).is_by_number(entry_of(known[place], post.number))
+      and not entry_of(post, post.number, none)
+        .is_by_number(entry_of(known[place], post.number, corrections.times.get(place)))
   )
+}
+
+// Some pasted post could be one of the thread's by its corrected time alone.
+pub fn has_corrected_time(pasted: [Post], known: [Post], corrections: Corrections) -> Bool {
+  claim never panics
+  claim terminates
+
+  if corrections.times.is_empty() { return false }
+  entries = pasted.map(it => entry_of(it, none, none))
+  corrections.times.any((place, time) => {
+    post = entry_of(known.get(place) else return false, none, time)
+    entries.any(it => it.has_only_corrected_time_of(post))
+  })
 }
 
 spec fn are_numbered(pasted: [Post], known: [Post]) -> Bool {
@@ -359,6 +401,10 @@ fn overlaps(
     return true
   }
 
+  if known.any(post => pasted.any(it => it.repeats(post) and it.has_only_corrected_time_of(post))) {
+    return true
+  }
+
   // With dates, any one sign will do that the paste comes before some of the thread.
   (earliest, latest) = (pasted[order[0]], pasted[order[order.size - 1]])
   ends_inside = known.any(it => latest.repeats(it))
@@ -458,6 +504,7 @@ fn add_edits(
   edit places: List<Size?>,
   pasted: [Entry],
   known: [Entry],
+  positions: [Size],
   order: [Int],
   opening: Size?,
   direction: Int,
@@ -476,16 +523,23 @@ fn add_edits(
 
     if places[at] is none
         and neighbor is some(beside)
-        and Size.of(beside + direction) is some(place)
-        and place < known.size
-        and pasted[at].could_be(known[place])
-        and opening != place
-        and not places.has(place) {
+        and places_beside(beside, direction, positions).first_where(
+          it => it < known.size
+            and pasted[at].could_be(known[it])
+            and opening != it
+            and not places.has(it)
+        ) is some(place) {
       places[at] = place
     }
 
     neighbor = places[at]
   }
+}
+
+// The next post in the thread as it was pasted, and the next by `positions`, if there are any.
+fn places_beside(place: Size, direction: Int, positions: [Size]) -> List<Size> {
+  now: Size? = positions.find_where(it => positions.get(place) == it - direction)
+  [Size.of(place + direction), now].filter_map(it => it)
 }
 
 spec fn only_adds_edits(
@@ -506,20 +560,21 @@ spec fn only_adds_edits(
     }
 }
 
-fn entries_of(posts: [Post], numbers: [Int?]) -> List<Entry> {
+fn entries_of(posts: [Post], numbers: [Int?], corrected: Map<Int, Moment>) -> List<Entry> {
   proved require numbers.size == posts.size
   claim result.size == posts.size
   claim every at in 0..posts.size {
     result[at].post == posts[at] and result[at].number == numbers[at]
   }
 
-  List.filled_by(posts.size, at => entry_of(posts[at], numbers[at]))
+  List.filled_by(posts.size, at => entry_of(posts[at], numbers[at], corrected.get(at)))
 }
 
-fn entry_of(post: Post, number: Int?) -> Entry {
+fn entry_of(post: Post, number: Int?, correction: Moment?) -> Entry {
   stamp = stamp_of(post)
   clock = if stamp is :written(none, time) { time } else { none }
-  Entry { post, period: period_of(stamp, post), clock, number }
+  corrected = correction.map(it => Period { from: it, to: it })
+  Entry { post, period: period_of(stamp, post), clock, corrected, number }
 }
 
 fn Entry.has_exact_time(self) -> Bool { @period is some(period) and period.from == period.to }
@@ -537,16 +592,28 @@ fn Entry.is_by_number(self, other: Entry) -> Bool {
 }
 
 fn Entry.could_have_byline_of(self, other: Entry) -> Bool {
-  @post.author == other.post.author and other.period is some(period) and could_be_in(@post, period)
+  @post.author == other.post.author
+    and [other.period, other.corrected].any(it => it is some(period) and could_be_in(@post, period))
+}
+
+fn Entry.has_byline_of(self, other: Entry) -> Bool {
+  @post.author == other.post.author
+    and (@has_pasted_time_of(other) or @has_corrected_time_of(other))
+}
+
+fn Entry.has_only_corrected_time_of(self, other: Entry) -> Bool {
+  @has_byline_of(other) and not @has_pasted_time_of(other)
+}
+
+fn Entry.has_corrected_time_of(self, other: Entry) -> Bool {
+  other.corrected is some(period) and @could_fall_in(period)
 }
 
 // "Today" becomes "Yesterday", so the stamps needn't be written the same.
-fn Entry.has_byline_of(self, other: Entry) -> Bool {
-  @post.author == other.post.author
-    and (@post.stamp == other.post.stamp
-      or (@period is some(period) and other.could_fall_in(period))
-      or (@clock is some(clock)
-        and (other.clock == clock or other.period?.has_clock(clock) == true)))
+fn Entry.has_pasted_time_of(self, other: Entry) -> Bool {
+  @post.stamp == other.post.stamp
+    or (@period is some(period) and other.could_fall_in(period))
+    or (@clock is some(clock) and (other.clock == clock or other.period?.has_clock(clock) == true))
 }
 
 // A time of day with no date could be on any day.

@@ -2,13 +2,14 @@
 // are, apart from the blank lines around them.
 import unicode
 import ./as_pasted {
-  Notes, as_pasted, landmarks_now, notes_of, overlap_now, pasted_order, stays_sound,
+  Notes, as_pasted, corrections_of, landmarks_as_pasted, landmarks_now, notes_of, overlap_now,
+  pasted_order, stays_sound,
 }
 import ./clutter { Line, kept, set_aside, sift }
 import ./heading { Heading, are_apart }
 import ./merging { Arrival, Landmarks, Merged, fit_among, in_order, landmarks_of, merge, slots_of }
 import ./numbering { are_labeled_apart, renumber }
-import ./overlap { Overlap, is_sound, overlap_of }
+import ./overlap { Overlap, has_corrected_time, is_sound, overlap_of }
 import ./placing { Placed, are_retimed, place_posts }
 import ./post { Numbering, Post, are_reread, is_reread, keep_corrections, unsigned_post }
 import ./stamp { read_stamp }
@@ -170,27 +171,35 @@ fn compare(
     result.overlap.unsigned_place is none and every place in result.overlap.places { place is none }
   }
 
-  // The repeats and edits are those of the thread as it was pasted.
+  // The repeats and edits are those of the thread as it was pasted, with its corrected times too.
   claim if as_pasted(known) returns uncorrected
-      and calendar_for(sections, unsigned, now, uncorrected, are_all_new) returns calendar
+      and calendar_for(sections, unsigned, now, known, are_all_new) returns calendar
       and redated(uncorrected, calendar) returns original
       and posts_of(sections, calendar, none) returns pasted
-      and overlap_of(pasted, unsigned, if are_all_new { [] } else { original }) returns overlap
+      and corrections_of(known, calendar) returns corrections
+      and overlap_of(
+        pasted,
+        unsigned,
+        if are_all_new { [] } else { original },
+        corrections,
+      ) returns overlap
       and pasted_order(known) returns order
       and overlap_now(overlap, order) returns moved {
     result.overlap == moved
   }
 
   (uncorrected, order) = (as_pasted(known), pasted_order(known))
-  calendar = calendar_for(sections, unsigned, now, uncorrected, are_all_new)
+  calendar = calendar_for(sections, unsigned, now, known, are_all_new)
   (original, pasted) = (redated(uncorrected, calendar), posts_of(sections, calendar, none))
-  overlap = overlap_of(pasted, unsigned, if are_all_new { [] } else { original })
-  landmarks = landmarks_of(pasted, original, overlap)
+  corrections = corrections_of(known, calendar)
+  overlap = overlap_of(pasted, unsigned, if are_all_new { [] } else { original }, corrections)
+  landmarks = landmarks_of(pasted, original, corrections, overlap)
 
   notes = if known.all(it => it.correction is none) {
     Notes {}
   } else {
-    notes_for(sections, unsigned, original, overlap, landmarks, calendar)
+    marks = landmarks_as_pasted(landmarks, pasted, original, corrections)
+    notes_for(sections, unsigned, original, overlap, marks, calendar)
   }
 
   thread = notes.on_thread(redated(known, calendar), order)
@@ -426,7 +435,9 @@ fn calendar_for(
   known: [Post],
   are_all_new: Bool,
 ) -> Calendar {
-  stamps = known.filter_map(post => read_stamp(post.stamp)) + sections.map(it => it.heading.stamp)
+  uncorrected = as_pasted(known)
+  stamps =
+    uncorrected.filter_map(post => read_stamp(post.stamp)) + sections.map(it => it.heading.stamp)
   usual = calendar_of(stamps, now)
   if known.is_empty() or not is_ambiguous(stamps) or are_past_only_by_days(stamps, now) {
     return usual
@@ -435,7 +446,7 @@ fn calendar_for(
   other = Calendar { ..usual, is_day_first: not usual.is_day_first }
 
   // What showed that days come first may be gone, once months first is in the past too.
-  if other.is_day_first and other.agrees_with(known) and not usual.agrees_with(known) {
+  if other.is_day_first and other.agrees_with(uncorrected) and not usual.agrees_with(uncorrected) {
     return other
   }
 
@@ -453,12 +464,20 @@ fn count_placed(
   known: [Post],
   are_all_new: Bool,
 ) -> Int {
-  thread = redated(known, calendar)
+  thread = redated(as_pasted(known), calendar)
   if not calendar.agrees_with(thread) { return 0 }
   pasted = posts_of(sections, calendar, none)
-  overlap = overlap_of(pasted, unsigned, if are_all_new { [] } else { thread })
-  landmarks = landmarks_of(pasted, thread, overlap)
-  (placed, _) = new_posts(sections, overlap.places, thread, landmarks, calendar)
+  corrections = corrections_of(known, calendar)
+  overlap = overlap_of(pasted, unsigned, if are_all_new { [] } else { thread }, corrections)
+  landmarks = landmarks_of(pasted, thread, corrections, overlap)
+  (placed, _) = if has_corrected_time(pasted, thread, corrections) {
+    order = pasted_order(known)
+    (places, marks) = (overlap_now(overlap, order).places, landmarks_now(landmarks, order, known))
+    new_posts(sections, places, redated(known, calendar), marks, calendar)
+  } else {
+    new_posts(sections, overlap.places, thread, landmarks, calendar)
+  }
+
   sections.size - placed.added.size + placed.fitted
 }
 
