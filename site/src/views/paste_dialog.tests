@@ -2,7 +2,9 @@ import test_tabs { BrowserTab, becomes_true, css, open_tab, role }
 import ../helpers {
   card, kettle_pass, link, main_title, open_topic, paste_thread, select, shape, topics, with_dee,
 }
-import ../rules/helpers as pages { page_1, page_2, plain_posts, profiles, top_page }
+import ../rules/helpers as pages {
+  page_1, page_2, pass_page, pass_times, plain_posts, profiles, top_page,
+}
 
 with test_tabs
 
@@ -445,4 +447,44 @@ test "missed posts with neither numbers nor repeats come last" {
 
 fn authors_in_order(tab: BrowserTab) -> List<Text> {
   List.filled_by(tab.count(css(".dot")), at => tab.texts(card(at + 1, "h3")).join(""))
+}
+
+fn paste_on_page(tab: BrowserTab, text: Str) {
+  tab.paste(css("h1"), text)
+  tab.click("Add to this one")
+}
+
+test "a paste that was given up doesn't double the next one" {
+  (first, second) = (pass_page(times: pass_times[..2]), pass_page())
+  tab = open_tab("/")
+  paste_thread(tab, first)
+  paste_on_page(tab, first)
+  is_canceled = each(true, false)
+  if is_canceled { tab.click("Cancel") } else { tab.press("escape") }
+  paste_on_page(tab, second)
+  expect tab.value("Posts") == if is_canceled { second } else { "{first}\n\n{second}" }
+  tab.click("Add the posts")
+  tab.reload()
+  expect authors_in_order(tab) == ["#1 Ann", "#2 Bob", "#3 Cy"]
+}
+
+test "a new thread from overlapping pages has each numbered post once, unless they're called new" {
+  [ann, bob, cy] = pages.pass_posts() else panic("not three posts")
+  tab = open_tab("/")
+  tab.click("Paste a thread")
+  tab.paste("Posts", [ann, bob, bob, cy].join("\n\n"))
+  expect tab.texts(css(".preview h3"))
+    == ["3 posts by 3 people, not counting 1 that the thread has"]
+  tab.click(all_new)
+  expect tab.texts(css(".preview strong")) == ["#1 Ann", "#2 Bob", "#A Bob", "#3 Cy"]
+  tab.click(all_new)
+  tab.click("Untangle it")
+  expect authors_in_order(tab) == ["#1 Ann", "#2 Bob", "#3 Cy"]
+}
+
+test "with no numbers, a post that's there twice stays twice" {
+  [ann, bob, cy] = pages.pass_posts(is_numbered: false) else panic("not three posts")
+  tab = open_tab("/")
+  paste_thread(tab, [ann, bob, bob, cy].join("\n\n"))
+  expect authors_in_order(tab) == ["#1 Ann", "#2 Bob", "#3 Bob", "#4 Cy"]
 }
