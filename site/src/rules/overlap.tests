@@ -201,3 +201,50 @@ test "a post is in the thread once, whichever of its pastes has only its time of
   edited = read_paste("{after} No.", later, known: known)
   expect edited.posts.is_empty() and edited.edits.map(it => it.at) == [gaps.size - 1]
 }
+
+// A run of a thread's posts. One that waited in the dialog was copied some hours before the paste.
+data Run { from: u8, size: u8, hours_waited: u8? }
+type Runs = List<Run> where 1 <= it.size <= 3
+
+test "however often a paste has a numbered post, it does what it would with each post once" (
+  gaps: Gaps,
+  runs: Runs,
+  form: Form,
+  had: u8,
+  is_newest_first: Bool,
+) {
+  set_time_limit(120s)
+  moments = moments_before(saturday(), gaps)
+  later = saturday() + 256h
+  whole = numbered_posts(form, moments, later)
+  known = read_paste(
+    numbered_posts(form, moments, saturday()).first_items(had % 8).join("\n\n"),
+    saturday(),
+  ).posts
+  var waiting = List<Text>(), copies = List<Text>()
+  for run in runs {
+    from = Int(run.from) % gaps.size
+    to = min(from + 1 + run.size % 4, gaps.size)
+    if run.hours_waited is some(hours) {
+      waiting.extend(numbered_posts(form, moments, later - 1h * Int(hours))[from..to])
+    } else {
+      copies.extend(whole[from..to])
+    }
+  }
+
+  fresh = whole + copies
+  text = (waiting + if is_newest_first { fresh.reversed() } else { fresh }).join("\n\n")
+  (paste, once) =
+    (read_paste(text, later, known: known), read_paste(whole.join("\n\n"), later, known: known))
+  expect paste.merged().posts.map(it => it.number).sorted()
+    == List.filled_by(gaps.size, at => at + 1)
+  expect paste.merged() == once.merged()
+    and paste.repeats == once.repeats + waiting.size + copies.size
+  expect read_paste(text, later, known: known, are_all_new: true).posts.size
+    == waiting.size + fresh.size
+}
+
+// They all have one author and the same words.
+fn numbered_posts(form: Form, moments: [Moment], at_time: Moment) -> List<Text> {
+  List.filled_by(moments.size, at => "#{at + 1} Al - {form.prints(moments[at], at_time)}\nYes.")
+}
