@@ -261,7 +261,8 @@ The limits on long names, "Closed - 6:15" and misquotations are with their rules
   - In Top, headings begin "Post by", and everything from a post's last line that's just "Top" to the next
     heading is set aside. Between such a heading and its first "Top", no other kind starts a post. A first
     line that's the first author's name begins a profile.
-- **Files,** and text that's pasted on the page itself, are added to any text that's in the dialog.
+- **Files,** and text that's pasted on the page itself, are added to any text that's in the dialog. Cancel
+  empties the dialog, and closing it in any other way keeps the text.
 - **Markup.** The outline draws `>` and `[quote]` as quotations. The export leaves a post's own markup as
   it was, and the format applies only to the lines that the page adds.
 - **One thread is kept at a time,** with its posts, topics and choices. Its guesses are made afresh when

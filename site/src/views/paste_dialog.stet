@@ -20,7 +20,7 @@ const placeholder = """
   Seven percent for six miles.
   """
 
-// The text outlasts the dialog, so that a stray click outside it loses nothing.
+// The text outlasts the dialog, so that a stray click outside it loses nothing. Cancel empties it.
 var text = ""
 var purpose = Purpose.replace
 var file_problem = ""
@@ -46,6 +46,12 @@ fn add_text(more: Str) {
 }
 
 fn close() { @opened_at = none }
+
+fn cancel() {
+  read_file.stop()
+  @text = ""
+  close()
+}
 
 action read_file(file: File) {
   queue if running
@@ -174,7 +180,7 @@ view PasteForm(now: Moment) {
           "Your topics and choices are kept."
         }
       </small>
-      <button type="button" on.click={close()}>"Cancel"</button>
+      <button type="button" on.click={cancel()}>"Cancel"</button>
       <button class="primary" disabled={@problem is not none}>
         if @purpose is :replace { "Untangle it" } else { "Add the posts" }
       </button>

@@ -106,7 +106,7 @@ test "text that's waiting in the dialog is kept, however more is brought in" {
     "one drop" => tab.drop_files("Posts", ["two.txt", "three.txt"])
     "two drops" => for name in ["two.txt", "three.txt"] { tab.drop_files("Posts", [name]) }
     else => for text in ["Bob - 9:05\nTwo", "Cy - 9:10\nThree"] {
-      tab.click("Cancel")
+      tab.press("escape")
       tab.paste(css("h1"), text)
     }
   }
