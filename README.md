@@ -98,6 +98,8 @@ Each of these can bend one of the rules, so check the preview.
 - **Without the forum's numbers, a missed post can be taken for a repeat or an edit** of one by the same
   author that could be of the same time. Tick "These are all new posts". Pages of one day with no times
   of day, and no post in common, stay in the order in which they were added.
+- **With no numbers, a post that's in one paste twice stays twice,** since people do post twice. So do two copies of
+  a numbered post that have different words. Cancel a paste that you don't want, since Escape leaves it in the dialog.
 - **If the forum has renumbered its posts,** one can be taken for an edit of the post that had its number.
 - **A missed page with neither the forum's numbers nor a repeat or an edit needs its dates in full.** Its
   times are read on from the thread's last post. So a time of day with no date, a weekday, or a date with no
@@ -212,6 +214,10 @@ The limits on long names, "Closed - 6:15" and misquotations are with their rules
   preview counts it. Each post accounts for one repeat. Words before the first heading are a repeat if any
   post is just those words. Of posts that are alike, a repeat is of the one that lines up best with the
   rest of the paste, or else of the latest.
+- **If a paste has a post more than once,** with the same forum number, author and words, and a time that could
+  be the same, the extra copies are repeats, even in a new thread. A copy that's further up may have waited in the
+  dialog, so its "Today" or its age may be older than it says. The last copy is kept. If all such a paste's posts have
+  numbers, it's read in their order.
 - **Repeats are found wherever the paste overlaps the thread.** But people repeat themselves, so a paste
   that could pick up where the thread ends has none. It can't if it begins with one of the thread's posts,
   has its last, is older than that, or has a repeat that's older or has a date and a time of day. Nor can

@@ -369,3 +369,10 @@ test "once mistyped times are corrected, the forum's pages do what they would wi
     expect board.thread.posts().map(it => it.body) == twin.thread.posts().map(it => it.body)
   }
 }
+
+test "a paste that has a corrected post at both of its times has it twice" {
+  var board = after_mistyping(true)
+  mistyped = pass_page(times: ["Jan 6, 2027 9:00 am", "Jan 6, 2027 8:10 am"])
+  expect add(edit board, "{mistyped}\n\n{pass_page()}").repeats == 4
+  expect labels_and_quotations(board.thread.posts()) == pass_thread
+}

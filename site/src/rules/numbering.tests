@@ -6,8 +6,8 @@ const now = Moment.from_ms(1_800_000_000_000)
 fn marks_after(known: [Post], pages: [Str]) -> Text {
   var thread = known.list()
   for number, page in pages {
-    posts =
-      page.words().list().map(word => "{word.trim_prefix("-")} Al{number} - 9:00\nPage {number}")
+    marks = page.words().list().map(word => word.trim_prefix("-"))
+    posts = List.filled_by(marks.size, at => "{marks[at]} Al{number} - 9:00\nPage {number}, {at}")
     thread = after_adding(thread, posts.join("\n"), now) else panic("it's refused")
   }
 

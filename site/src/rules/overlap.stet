@@ -174,6 +174,31 @@ pub fn has_corrected_time(pasted: [Post], known: [Post], corrections: Correction
   })
 }
 
+// Whether two pasted posts with one number and author are of the same time. `second` is further
+// down the paste. `known` is the thread as it is now, where a corrected post has two times.
+pub fn are_of_one_time(first: Post, second: Post, known: [Post]) -> Bool {
+  claim never panics
+  claim terminates
+
+  (one, other) = (entry_of(first, first.number, none), entry_of(second, second.number, none))
+  one.is_by_number(other) or one.could_age_into(other) or known.any(post => {
+    if post.correction is none or post.number != first.number { return false }
+    entry = entry_of(post.uncorrected(), post.number, post.moment)
+    one.is_by_number(entry) and other.is_by_number(entry)
+  })
+}
+
+// Text may have waited in the dialog, and then its "Today" or "5 minutes ago" is older than it
+// says.
+fn Entry.could_age_into(self, later: Entry) -> Bool {
+  (some(own), some(period)) = (@period, later.period) else return false
+  period.from <= own.to and match stamp_of(@post) {
+    :ago(_) | :written(some(:days_ago(_)), none) => true
+    :written(some(:days_ago(_)), some(clock)) => period.has_clock(clock)
+    else => false
+  }
+}
+
 spec fn are_numbered(pasted: [Post], known: [Post]) -> Bool {
   pasted.any(it => it.numbering is :forum) and has_forum_numbers(known)
 }

@@ -248,3 +248,34 @@ test "however often a paste has a numbered post, it does what it would with each
 fn numbered_posts(form: Form, moments: [Moment], at_time: Moment) -> List<Text> {
   List.filled_by(moments.size, at => "#{at + 1} Al - {form.prints(moments[at], at_time)}\nYes.")
 }
+
+test "a numbered post is an extra copy only with the same author, time and words" {
+  (second, count) = each(
+    ("#2 B - 2027-01-06 09:10\nb", 1),
+    ("#2 B - 6/1/2027 9:10\nb", 1),
+    ("#2 B - 9:10\nb", 1),
+    ("#3 B - Jan 6, 2027 9:10\nb", 2),
+    ("B - Jan 6, 2027 9:10\nb", 2),
+    ("#2 C - Jan 6, 2027 9:10\nb", 2),
+    ("#2 B - Jan 6, 2027 9:11\nb", 2),
+    ("#2 B - Today 9:10\nb", 2),
+    ("#2 B - Jan 6, 2027 9:10\nb!", 2),
+  )
+  paste = read_paste("#2 B - Jan 6, 2027 9:10\nb\n\n{second}", saturday())
+  expect paste.posts.size == count and paste.repeats == 2 - count
+}
+
+test "a time that waited in the dialog can only have got older" {
+  (first, second, count) = each(
+    ("Today 9:10", "Yesterday 9:10", 1),
+    ("Today 9:10", "Today 9:05", 2),
+    ("Yesterday 9:10", "Today 9:10", 2),
+    ("5 minutes ago", "2 hours ago", 1),
+    ("2 hours ago", "5 minutes ago", 2),
+  )
+  expect read_paste("#2 B - {first}\nb\n\n#2 B - {second}\nb", saturday()).posts.size == count
+}
+
+test "an edit that's in a paste twice is one edit" {
+  expect words_after("#1 A - Jan 6\na", "#1 A - Jan 6\nx\n\n#1 A - Jan 6\nx") == "x"
+}

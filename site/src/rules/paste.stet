@@ -9,7 +9,7 @@ import ./clutter { Line, kept, set_aside, sift }
 import ./heading { Heading, are_apart }
 import ./merging { Arrival, Landmarks, Merged, fit_among, in_order, landmarks_of, merge, slots_of }
 import ./numbering { are_labeled_apart, renumber }
-import ./overlap { Overlap, has_corrected_time, is_sound, overlap_of }
+import ./overlap { Overlap, are_of_one_time, has_corrected_time, is_sound, overlap_of }
 import ./placing { Placed, are_retimed, place_posts }
 import ./post { Numbering, Post, are_reread, is_reread, keep_corrections, unsigned_post }
 import ./stamp { read_stamp }
@@ -20,7 +20,8 @@ import ./timeline {
 
 // `known` has the thread's posts as the paste leaves them, and `posts` has the new ones.
 // `slots` says how many of the thread's posts come before each of those.
-// `repeats` counts the posts that were left out because the thread has them already.
+// `repeats` counts the posts that were left out because the thread has them already, or the paste
+// has them twice.
 pub data Paste {
   title: Text = "",
   set_aside: List<Text> = [],
@@ -85,14 +86,15 @@ pub fn read_paste(
       and sift(texts, is_plain) returns sifted
       and sifted.headings is [first, ..]
       and cut_sections(sifted.lines, sifted.headings) returns sections
-      and oldest_first(sections, now) returns all
+      and without_copies(sections, now, known, are_all_new) returns distinct
+      and oldest_first(distinct, now) returns all
       and kept(sifted.lines[..first.line]) returns opening
       and split_title(opening, sifted.style is not none) returns (title, unsigned)
       and set_aside(sifted.lines) returns aside
       and compare(all, unsigned, now, known, are_all_new) returns compared {
     result.title == title
       and result.set_aside == aside
-      and accounts_for(result, all, unsigned, compared.overlap)
+      and accounts_for(result, all, sections.size - all.size, unsigned, compared.overlap)
   }
 
   sifted = sift(text.lines(), is_plain)
@@ -101,7 +103,8 @@ pub fn read_paste(
   aside = set_aside(sifted.lines)
   prove if is_plain { aside.is_empty() }
 
-  all = oldest_first(cut_sections(sifted.lines, sifted.headings), now)
+  sections = cut_sections(sifted.lines, sifted.headings)
+  all = oldest_first(without_copies(sections, now, known, are_all_new), now)
   Compared { calendar, pasted, thread, overlap, landmarks, notes } =
     compare(all, unsigned, now, known, are_all_new)
   (placed, turns) = new_posts(all, overlap.places, thread, landmarks, calendar)
@@ -126,7 +129,7 @@ pub fn read_paste(
   inserted = (slots.find_last_where(slot => slot < known.size) else -1) + 1
   renumber(edit posts, known, inserted)
   prove every sample: Post { copies_in(posts, sample) == copies_in(unnumbered, sample) }
-  found = all.size + (if unsigned.is_empty() { 0 } else { 1 })
+  found = sections.size + (if unsigned.is_empty() { 0 } else { 1 })
   repeats = found - posts.size - edits.size
   prove if overlap.unsigned_place is some(place) {
     place < revised.size and revised[place].body == unsigned
@@ -144,7 +147,7 @@ pub fn read_paste(
 
   paste = Paste { title, set_aside: aside, known: revised, posts, slots, edits, repeats }
 
-  prove accounts_for(paste, all, unsigned, overlap)
+  prove accounts_for(paste, all, sections.size - all.size, unsigned, overlap)
   paste
 }
 
@@ -253,11 +256,17 @@ spec fn keeps_all_but_edits(paste: Paste, known: [Post]) -> Bool {
 
 // Each section is one new post, or else the thread's post that it's taken for now has its words.
 // The same goes for any unsigned words. There are no other posts or edits, and whatever is left out
-// is counted.
-spec fn accounts_for(paste: Paste, sections: [Section], unsigned: Str, overlap: Overlap) -> Bool {
+// is counted, with the extra copies that aren't among the sections.
+spec fn accounts_for(
+  paste: Paste,
+  sections: [Section],
+  extra: Int,
+  unsigned: Str,
+  overlap: Overlap,
+) -> Bool {
   is_unsigned_new = not unsigned.is_empty() and overlap.unsigned_place is none
   paste.posts.size + paste.edits.size + paste.repeats
-      == sections.size + (if unsigned.is_empty() { 0 } else { 1 })
+      == sections.size + extra + (if unsigned.is_empty() { 0 } else { 1 })
     and (every it in paste.edits { overlap.places.has(it.at) or overlap.unsigned_place == it.at })
     and have_their_words(paste.known, sections, overlap.places)
     and (if overlap.unsigned_place is some(place) {
@@ -413,6 +422,67 @@ fn body_of(lines: [Str]) -> Text {
   last = lines.find_last_where(line => not line.is_blank()) else first
   prove is_written_from(lines, first, last)
   lines[first..=last].join("\n")
+}
+
+// Of a post that the paste has more than once, the last copy is kept, since its time is the
+// freshest. Pages that overlap may be in any order, so their posts are put in the order of their
+// numbers.
+fn without_copies(
+  sections: [Section],
+  now: Moment,
+  known: [Post],
+  are_all_new: Bool,
+) -> List<Section> {
+  claim never panics
+  claim terminates
+  claim result.size <= sections.size and every it in result { sections.has(it) }
+  claim if are_all_new { result == sections }
+
+  // No post is lost, and those with no number all stay.
+  claim every section in sections {
+    any it in result { it == section or are_alike(it, section) }
+  }
+
+  claim result.count(it => it.heading.number is none)
+    == sections.count(it => it.heading.number is none)
+
+  // No numbered post is left twice.
+  claim are_all_new or every section in result {
+    result.count(
+      it => are_alike(it, section) and it.heading.stamp_text == section.heading.stamp_text
+    ) <= 1
+  }
+
+  if are_all_new { return sections }
+  var distinct = List<Section>()
+  for section in reverse sections {
+    if not distinct.any(it => are_alike(section, it) and have_one_time(section, it, now, known)) {
+      distinct.push(section)
+    }
+  }
+
+  distinct.reverse()
+  if distinct.size < sections.size and distinct.all(it => it.heading.number is not none) {
+    distinct.sort_by(it => it.heading.number else 0)
+  }
+
+  distinct
+}
+
+// They have the same number on the forum, author and words.
+fn are_alike(first: Section, second: Section) -> Bool {
+  first.heading.number is not none
+    and first.heading.number == second.heading.number
+    and first.heading.author == second.heading.author
+    and first.body == second.body
+}
+
+// It isn't known yet whether days come first.
+fn have_one_time(first: Section, second: Section, now: Moment, known: [Post]) -> Bool {
+  first.heading.stamp_text == second.heading.stamp_text or [false, true].any(is_day_first => {
+    posts = posts_of([first, second], Calendar { now, is_day_first }, none)
+    are_of_one_time(posts[0], posts[1], known)
+  })
 }
 
 fn oldest_first(sections: [Section], now: Moment) -> List<Section> {
