@@ -1,7 +1,7 @@
 import time
 import ./helpers {
-  Forum, Gaps, after_adding, labels_and_quotations, moments_before, pass_page, pass_thread,
-  saturday,
+  Forum, Gaps, after_adding, labels_and_quotations, moments_before, page_1, page_2, pass_page,
+  pass_thread, pass_times, saturday,
 }
 import ./paste { read_paste }
 import ./stamp { read_stamp }
@@ -278,4 +278,19 @@ test "a time that waited in the dialog can only have got older" {
 
 test "an edit that's in a paste twice is one edit" {
   expect words_after("#1 A - Jan 6\na", "#1 A - Jan 6\nx\n\n#1 A - Jan 6\nx") == "x"
+}
+
+test "a post isn't doubled because the next page's title comes under one of its copies" {
+  (first, second, count) = each(
+    ("Kettle Pass\n{pass_page(times: pass_times[..2])}", "Kettle Pass\n{pass_page()}", 3),
+    (Text(page_1), "{page_1}\n\n{page_2.cut_text("\n\n").1 else ""}", 5),
+  )
+  known: List<Post> = each([], read_paste(first, saturday()).posts)
+  thread = after_adding(known, "{first}\n\n{second}", saturday())
+  expect thread?.size == count and thread == read_paste(second, saturday()).posts
+}
+
+test "but a copy with more of its author's words isn't left out" {
+  more = each("Reply", "Also icy.\n\nTitle")
+  expect read_paste("Title\n#2 B - 9:10\nb\n{more}\n#2 B - 9:10\nb", saturday()).posts.size == 2
 }
