@@ -114,7 +114,7 @@ Each of these can bend one of the rules, so check the preview.
   the posts around it would move. One such as 1/5/2026 does the same if reading it again would take it past another post.
   The new posts can then land before the old ones. In such a thread, type a date as the forum does, or start it again.
 - **Add one page at a time.** If two are pasted together, the second's title and "Page 2 of 2" stay in the
-  post above them in Profiles, and so do that post's buttons. With no numbers, their order in the paste is
+  post above them in Profiles, and so do that post's buttons, unless a later copy of it has none. With no numbers, their order in the paste is
   taken for the forum's.
 - **A profile is told only by the blank line above it.** Without one, a short last paragraph of the post
   before is taken for the author, and so is a title or an avatar's letter directly above the name.
@@ -216,7 +216,8 @@ The limits on long names, "Closed - 6:15" and misquotations are with their rules
   rest of the paste, or else of the latest.
 - **If a paste has a post more than once,** with the same forum number, author and words, and a time that could
   be the same, the extra copies are repeats, even in a new thread. A copy that's further up may have waited in the
-  dialog, so its "Today" or its age may be older than it says. The last copy is kept. If all such a paste's posts have
+  dialog, so its "Today" or its age may be older than it says. It may also end with the next page's title and number,
+  and the buttons above them. The last copy is kept. If all such a paste's posts have
   numbers, it's read in their order.
 - **Repeats are found wherever the paste overlaps the thread.** But people repeat themselves, so a paste
   that could pick up where the thread ends has none. It can't if it begins with one of the thread's posts,

@@ -227,6 +227,16 @@ pub fn set_aside(lines: [Line]) -> List<Text> {
   lines.filter(line => line.is_aside and not line.text.is_blank()).map(line => Text(line.text))
 }
 
+// The lines are what comes between two pages that are pasted together: the second's title or its
+// number, and any buttons that end the first.
+pub fn are_between_pages(lines: [Str], title: Str) -> Bool {
+  claim never panics
+  claim terminates
+
+  others = lines.filter(it => not it.is_blank() and not is_closing(it))
+  not others.is_empty() and others.all(it => unicode.trim(it) == title or is_page_number(it))
+}
+
 // Such as "Page 3 of 3".
 fn is_page_number(line: Str) -> Bool {
   words = unicode.words(line.lower_ascii().replace(",", "")).map(word => Text(word))

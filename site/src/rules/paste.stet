@@ -5,7 +5,7 @@ import ./as_pasted {
   Notes, as_pasted, corrections_of, landmarks_as_pasted, landmarks_now, notes_of, overlap_now,
   pasted_order, stays_sound,
 }
-import ./clutter { Line, kept, set_aside, sift }
+import ./clutter { Line, are_between_pages, kept, set_aside, sift }
 import ./heading { Heading, are_apart }
 import ./merging { Arrival, Landmarks, Merged, fit_among, in_order, landmarks_of, merge, slots_of }
 import ./numbering { are_labeled_apart, renumber }
@@ -86,10 +86,10 @@ pub fn read_paste(
       and sift(texts, is_plain) returns sifted
       and sifted.headings is [first, ..]
       and cut_sections(sifted.lines, sifted.headings) returns sections
-      and without_copies(sections, now, known, are_all_new) returns distinct
-      and oldest_first(distinct, now) returns all
       and kept(sifted.lines[..first.line]) returns opening
       and split_title(opening, sifted.style is not none) returns (title, unsigned)
+      and without_copies(sections, title, now, known, are_all_new) returns distinct
+      and oldest_first(distinct, now) returns all
       and set_aside(sifted.lines) returns aside
       and compare(all, unsigned, now, known, are_all_new) returns compared {
     result.title == title
@@ -104,7 +104,7 @@ pub fn read_paste(
   prove if is_plain { aside.is_empty() }
 
   sections = cut_sections(sifted.lines, sifted.headings)
-  all = oldest_first(without_copies(sections, now, known, are_all_new), now)
+  all = oldest_first(without_copies(sections, title, now, known, are_all_new), now)
   Compared { calendar, pasted, thread, overlap, landmarks, notes } =
     compare(all, unsigned, now, known, are_all_new)
   (placed, turns) = new_posts(all, overlap.places, thread, landmarks, calendar)
@@ -429,6 +429,7 @@ fn body_of(lines: [Str]) -> Text {
 // numbers.
 fn without_copies(
   sections: [Section],
+  title: Str,
   now: Moment,
   known: [Post],
   are_all_new: Bool,
@@ -440,7 +441,9 @@ fn without_copies(
 
   // No post is lost, and those with no number all stay.
   claim every section in sections {
-    any it in result { it == section or are_alike(it, section) }
+    any it in result {
+      it == section or (have_one_label(section, it) and has_words_of(section.body, it.body, title))
+    }
   }
 
   claim result.count(it => it.heading.number is none)
@@ -449,16 +452,21 @@ fn without_copies(
   // No numbered post is left twice.
   claim are_all_new or every section in result {
     result.count(
-      it => are_alike(it, section) and it.heading.stamp_text == section.heading.stamp_text
+      it => have_one_label(it, section)
+        and it.heading.stamp_text == section.heading.stamp_text
+        and it.body == section.body
     ) <= 1
   }
 
   if are_all_new { return sections }
   var distinct = List<Section>()
   for section in reverse sections {
-    if not distinct.any(it => are_alike(section, it) and have_one_time(section, it, now, known)) {
-      distinct.push(section)
-    }
+    is_extra = distinct.any(
+      it => have_one_label(section, it)
+        and has_words_of(section.body, it.body, title)
+        and have_one_time(section, it, now, known)
+    )
+    if not is_extra { distinct.push(section) }
   }
 
   distinct.reverse()
@@ -469,12 +477,16 @@ fn without_copies(
   distinct
 }
 
-// They have the same number on the forum, author and words.
-fn are_alike(first: Section, second: Section) -> Bool {
+fn have_one_label(first: Section, second: Section) -> Bool {
   first.heading.number is not none
     and first.heading.number == second.heading.number
     and first.heading.author == second.heading.author
-    and first.body == second.body
+}
+
+// The last post of a page has the top of the next one under its words.
+fn has_words_of(body: Str, words: Str, title: Str) -> Bool {
+  body == words
+    or (body.strip_prefix("{words}\n") is some(rest) and are_between_pages(rest.lines(), title))
 }
 
 // It isn't known yet whether days come first.
