@@ -1,5 +1,5 @@
 import time
-import ./helpers { thread_of }
+import ./helpers { pass_page, pass_posts, pass_times, saturday, thread_of }
 import ./paste { read_paste }
 
 table Form    | opener: Str  | separator: Str | closer: Str {
@@ -151,4 +151,33 @@ test "a post that quotes another's heading is one post, and answers that one" (r
       and guess.basis is :exact
       and guess.source == source
   }
+}
+
+fn labels_and_words(text: Str, known: Str = "") -> List<(Text, Text)> {
+  paste = read_paste(text, saturday(), known: read_paste(known, saturday()).posts)
+  paste.posts.map(post => (post.label(), post.body))
+}
+
+test "a road report's lines don't take the place of its heading" {
+  report = "Here's the road report.\nClosed at 6:15\nReopened at 8:40\nTake it slow."
+  known = pass_page(times: pass_times[..2])
+  expect labels_and_words("#3 Cy - Jan 6, 2027 9:20 am\n{report}", known: known)
+    == [("#3 Cy", report)]
+}
+
+// The three posts, with more lines under Bob's sentence, are still three.
+fn expect_lines_to_be_bobs(posts: [Text], lines: Str) {
+  var expected = labels_and_words(pass_page())
+  expected[1].1.add("\n{lines}")
+  expect labels_and_words("{posts[0]}\n\n{posts[1]}\n{lines}\n\n{posts[2]}") == expected
+}
+
+test "nor do more such lines than there are headings" {
+  lines = "Left Denver 6:15\nLeft Limon 7:40\nLeft Burlington 9:05\nLeft Colby 10:30"
+  expect_lines_to_be_bobs(pass_posts(), lines)
+}
+
+test "“Last edited” starts no post" {
+  lines = "{each("", "\n")}Last edited by Bob on Jan 6, 2027 9:15 am"
+  expect_lines_to_be_bobs(pass_posts().map(it => it.replace(" - ", " on ")), lines)
 }
