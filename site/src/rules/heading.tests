@@ -181,3 +181,57 @@ test "“Last edited” starts no post" {
   lines = "{each("", "\n")}Last edited by Bob on Jan 6, 2027 9:15 am"
   expect_lines_to_be_bobs(pass_posts().map(it => it.replace(" - ", " on ")), lines)
 }
+
+// A line that looks like a heading with only a time of day.
+table Logged | text: Str {
+  dash       | "Closed - 6:15"
+  two_lines  | "Shut since\n6:15"
+  radio      | "[6:15] Radio: closed"
+  comma      | "Closed, 6:15"
+  spaces     | "Left Denver 6:15"
+}
+
+type Logs = List<List<Logged>> where 1 <= it.size <= 4
+
+test "times of day in the posts never change the layout, if the first heading has a day" (
+  logs: Logs,
+) {
+  (layout, own) = each(
+    (Layout.ruled, Logged.dash),
+    (Layout.stacked, Logged.two_lines),
+    (Layout.chat, Logged.radio),
+    (Layout.loose, Logged.comma),
+    (Layout.bare, Logged.spaces),
+  )
+  day = each("Jan 6, 2027", "Yesterday at", "Wed")
+
+  // A line in the headings' own layout can't always be told from them.
+  bodies = logs.map(log => (["Look."] + log.filter(it => it != own).map(it => it.text)).join("\n"))
+  posts = List.filled_by(
+    bodies.size,
+    at => "{layout.written(at).replace("Jan 6, 2027", day)}{bodies[at]}",
+  )
+  expect read_paste(posts.join("\n\n"), saturday()).posts.map(post => post.body) == bodies
+}
+
+test "a line that begins “Last edited” stays in its post, however it and the headings are laid out" (
+  are_edited: List<Bool>,
+) {
+  (layout, note, gap) = (each(Layout.all), each(Layout.all), each("\n", "\n\n", "\n \u{a0}"))
+  if note is :chat | :profile { return }
+  line = note.written(5).replace("Al5", each("Last edited", "Last edited by Bob")).trim_end()
+  bodies = ([true, false] + are_edited.first_items(4)).map(
+    it => Text(if it { "Yes.{gap}{line}" } else { "No." })
+  )
+  posts = List.filled_by(bodies.size, at => "{layout.written(at)}{bodies[at]}")
+  expect read_paste(posts.join("\n\n"), saturday()).posts.map(post => post.body) == bodies
+}
+
+test "nor is it a profile's name" {
+  posts = read_paste(
+    "{Layout.profile.written(0)}Yes.\n\nLast edited by Al0\n{Layout.profile.written(1)}No.",
+    saturday(),
+  ).posts
+  expect posts.map(post => post.author) == ["Al0", "Unknown"]
+    and posts[0].body.contains("Last edited")
+}
