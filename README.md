@@ -90,6 +90,10 @@ Each of these can bend one of the rules, so check the preview.
   added with a single repeat has its newer posts put before that one, if their times allow it.
 - **A heading in another layout, or with no blank line before it** where the others have one, can stay
   in the post before it.
+- **Lines such as "Closed at 6:15" can still outnumber the headings,** and take their place, if they have dates or
+  follow blank lines, or if the first heading lacks a day or a time of day. One in the headings' own layout can start
+  a post. The other way round, a title that looks like a heading, with a day and a time, can hide real headings that
+  have only a time of day and no blank line above them. Take the time out of the title.
 - **In a thread with no times,** "Note: …" starts a post, and one post can't be added by itself.
 - **A browser that's killed** may lose the last minute of saves.
 - **A title or a time that's still being typed** is lost on a reload.
@@ -244,9 +248,11 @@ The limits on long names, "Closed - 6:15" and misquotations are with their rules
   as written, so posts from different zones may be out of order until their times are corrected.
 - **A name** has up to four words, and none of `! ? , : ; " >`. In a one-line heading with both a date
   and a time of day it may have six, and `! ? ,`. A heading that breaks these rules, or is over 160
-  bytes, stays in the post before it, so check the preview. A line that begins with ">" is never one.
+  bytes, stays in the post before it, so check the preview. A line that begins with ">" or
+  "Last edited" is never one, and stays in the words.
 - **A paste has one layout of heading,** the one that most of its headings have, so that a line such as
-  "Closed - 6:15" stays in its post. Dashes, bars and the like all count as one layout, and a line in
+  "Closed - 6:15" stays in its post. If the first heading gives a day and a time of day, a line with only a time of
+  day and no blank line above it has no say in that. Dashes, bars and the like all count as one layout, and a line in
   the headings' own layout can't always be told from them. It does start a post if it has both a date
   and a time of day, if it follows a blank line, or if too few of the headings follow one, as in a paste
   of two posts. A first line with no heading is the title. Signatures stay in the words, and so do a

@@ -69,7 +69,7 @@ fn profile_headings(texts: [Str], usual: [Heading]) -> List<Heading>? {
   others = usual.count(other => {
     is_likely = other.layout is not :undated
       and (other.line < first.line or other.follows_gap(texts) or other.stamp.has_day_and_clock())
-    (is_likely or not has_name)
+    (is_likely or (not has_name and (usual[0].line < first.line or other.has_say(first, texts))))
       and not headings.any(it => other.line < it.end() and it.line < other.end())
       and read_numbered_time(texts, other.end() - 1) is none
   })

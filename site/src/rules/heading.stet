@@ -31,6 +31,9 @@ const rules = [" — ", " – ", " - ", " · ", " • ", " | ", " » ", "\t"]
 const loose_separators = [", ", " (", " on "]
 const longest_heading = 160
 
+// A forum's note under a post. It has a name and a time, as a heading does.
+const last_edited = "Last edited"
+
 // What a name may look like. A line that has both a date and a time of day is seldom a sentence, so
 // it's given more room.
 table NameRule | most_words: Int | barred_marks: Str {
@@ -53,6 +56,7 @@ pub fn find_headings(lines: [Str], needs_times: Bool = false) -> List<Heading> {
   }
 
   drop_quoted(edit found, lines)
+  var voters = found.filter(it => it.has_say(found[0], lines))
 
   // A time is a much surer sign of a heading than a colon is, unless there are hardly any times.
   var undated =
@@ -61,14 +65,15 @@ pub fn find_headings(lines: [Str], needs_times: Bool = false) -> List<Heading> {
   drop_quoted(edit undated, lines)
   if not needs_times
       and undated.size >= 2
-      and found.all(it => it.layout is :loose | :bare)
-      and found.size * 2 < undated.size {
+      and voters.all(it => it.layout is :loose | :bare)
+      and voters.size * 2 < undated.size {
+    voters = undated
     found = undated
   }
 
   prove are_apart(found, lines.size)
 
-  usual = Layout.all.max_by(layout => found.count(it => it.layout == layout)) else return []
+  usual = Layout.all.max_by(layout => voters.count(it => it.layout == layout)) else return []
   found.retain(it => it.layout == usual)
   prove are_apart(found, lines.size)
   if found.count(it => it.follows_gap(lines)) * 2 > found.size + 1 {
@@ -115,6 +120,7 @@ pub fn read_numbered_time(lines: [Str], line: Size) -> Heading? {
 // The name that's alone on a line, if it has one.
 pub fn read_name(line: Str) -> Text? {
   name = unicode.words(line).join(" ")
+  if name.starts_with(last_edited) { return none }
   if name.size <= longest_heading and could_be_name(name, :strict) { name } else { none }
 }
 
@@ -201,6 +207,15 @@ pub fn Heading.end(self) -> Int {
 
 pub fn Heading.follows_gap(self, lines: [Str]) -> Bool { @line == 0 or lines[@line - 1].is_blank() }
 
+// Whether it counts in choosing the paste's layout. If the first heading has a day and a time of
+// day, a time of day in the middle of a paragraph is more likely part of a post, as in "Closed at
+// 6:15".
+pub fn Heading.has_say(self, first: Heading, lines: [Str]) -> Bool {
+  first.stamp is not :written(some(_), some(_)) | :exact(_)
+    or @stamp is not :written(none, some(_))
+    or @follows_gap(lines)
+}
+
 fn read_heading(lines: [Str], line: Size) -> Heading? {
   require line < lines.size
   claim if result is some(heading) { heading.line == line and heading.end() <= lines.size }
@@ -208,7 +223,12 @@ fn read_heading(lines: [Str], line: Size) -> Heading? {
   written = unicode.trim(lines[line])
   if written.starts_with("[") and read_chat(written, line) is some(heading) { return heading }
   text = written.replace("\u{a0}", " ")
-  if text.size > longest_heading or text.starts_with(credit_opener) { return none }
+  if text.size > longest_heading
+      or text.starts_with(credit_opener)
+      or text.starts_with(last_edited) {
+    return none
+  }
+
   if read_ruled(text, line) is some(heading) { return heading }
 
   // The comma in "Rita Jan 8, 6:12" is part of the time, so a reading that finds the date wins.
@@ -267,6 +287,7 @@ fn read_undated(text: Str, line: Size) -> Heading? {
   (author, some(rest)) = unicode.trim(text).cut(':') else return none
   is_credit = author.ends_with(" wrote") or author.ends_with(" said")
   if is_credit
+      or author.replace("\u{a0}", " ").starts_with(last_edited)
       or not could_be_name(author, :strict)
       or not (rest.is_empty() or rest.starts_with(" ")) {
     return none

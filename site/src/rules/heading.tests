@@ -235,3 +235,14 @@ test "nor is it a profile's name" {
   expect posts.map(post => post.author) == ["Al0", "Unknown"]
     and posts[0].body.contains("Last edited")
 }
+
+test "times of day don't outvote a profile that has no name" {
+  body = "Look.\nClosed at 6:15\nReopened at 8:40"
+  expect labels_and_words("Jan 6, 2027 9:20\n#3\n{body}") == [("#3 Unknown", body)]
+}
+
+test "they still count after a blank line, or if the first heading lacks a day or a time of day" {
+  (time, gap) = each(("9:20", "\n"), ("Jan 6, 2027", "\n"), ("Jan 6, 2027 9:20", "\n\n"))
+  text = "Title - {time}{gap}Ann 9:30\nOpen?{gap}Bob 9:40\nYes."
+  expect labels_and_words(text) == [("#1 Ann", "Open?"), ("#2 Bob", "Yes.")]
+}
