@@ -1,5 +1,5 @@
-import test_tabs { css, open_tab }
-import ../helpers { card, main_title, open_topic }
+import test_tabs { BrowserTab, css, open_tab }
+import ../helpers { card, main_title, open_topic, paste_posts, select, topics }
 
 with test_tabs
 
@@ -26,4 +26,39 @@ test "the posts that answer several topics are found" {
   expect tab.texts(card(21, ".pointer strong")) == ["Diner and pie", "Parking"]
   open_topic(tab, "Parking")
   expect tab.texts(card(15, ".pointer strong")) == ["Tire chains", main_title]
+}
+
+const pie = [
+  "Ann: Is Kettle Pass open?",
+  "Bob: The diner has pie again.",
+  "Cy: Bob said:\nThe diner has pie again.\nClick to expand...\nWhat kind of pie?",
+  "Dee: Cy said:\nWhat kind of pie?\nClick to expand...\nCherry, mostly.",
+  "Eve: Dee said:\nCherry, mostly.\nClick to expand...\nMy favorite.",
+]
+
+fn lift_out_of_pie(number: Int) -> BrowserTab {
+  tab = open_tab("/")
+  paste_posts(tab, pie)
+  select(tab, number)
+  tab.click("To a new topic")
+  tab
+}
+
+test "“Click to expand” is in no pointer's extract, and stays in the words" {
+  tab = lift_out_of_pie(3)
+  expect tab.texts(card(2, ".pointer q")) == ["What kind of pie?"]
+  tab.click("Export")
+  expect tab.has_text(css("pre"), "[Answered by #3 Cy in “From #3 Cy”: What kind of pie?]")
+  tab.press("escape")
+  open_topic(tab, "From #3 Cy")
+  expect tab.texts(css(".words")).count(it => it.contains("Click to expand...")) == 3
+  tab.click("Export")
+  tab.click("Copy this topic")
+  for post in pie[2..] {
+    expect tab.copied()?.contains(post.cut_text(": ").1 else post) == true
+  }
+}
+
+test "nor is it in a title" {
+  expect topics(lift_out_of_pie(2)) == ["Untitled thread 1 post", "Pie 4 posts"]
 }
