@@ -160,6 +160,9 @@ The limits on long names, "Closed - 6:15" and misquotations are with their rules
   the author whose whole name is credited comes first, and then the one with the most lines. So a
   misquoted first line takes the answer into the quotation, and so does an answer such as "Yes." that
   the post has too. A later line that's misquoted is taken for the start of the answer.
+- **"Click to expand..." is nobody's words** where it ends a quotation: inside one, straight after one, or after
+  a credit that no other such line has closed. It has no part in any title, suggested tangent, extract or guess from
+  timing. A sentence such as "Click to expand the map" is its author's.
 - **The order of clues** is a unique exact quotation, one that several posts share, a loose one, a
   name, and then timing. Of two equal clues the first gives the parent, and the post also answers the
   other. The moderator's choice outranks them all, but an exact quotation keeps its pointer.

@@ -9,7 +9,7 @@ pub type Passage = own(Text) | quoted(credit: Text, text: Text)
 pub const closing_tag = "[/quote]"
 
 // Some forums end a quotation with this when it's copied from the screen.
-const expander = "Click to expand"
+pub const expander = "Click to expand"
 
 // Others begin a credit with these words, or end it with this link to the post, and perhaps a time.
 pub const credit_opener = "Originally Posted by "
@@ -411,7 +411,7 @@ fn block_text(lines: [Str]) -> Text {
 
 fn is_marked(line: Str) -> Bool { line.trim_start().starts_with(">") }
 
-fn is_credit(line: Str) -> Bool {
+pub fn is_credit(line: Str) -> Bool {
   (start, after_arrow) = line.cut_text(credit_arrow)
   has_link = after_arrow is some(time) and (time.is_blank() or read_stamp(time) is not none)
   credit = if has_link { unicode.trim(start) } else { line }

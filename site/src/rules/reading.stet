@@ -1,4 +1,5 @@
 // What a post says and what it quotes, in the form in which posts are compared.
+import ./expander { without_any_expander, without_expanders }
 import ./heading { cut_heading }
 import ./name { Name, name_of }
 import ./passage {
@@ -80,7 +81,9 @@ pub fn read_post(post: Post, earlier: [Reading]) -> Reading {
     own_text,
     phrase: phrase_with(own_text, new_blocks),
     unquoted: unquoted_phrase(passages, earlier),
-    keywords: keywords_of("{own_text}\n{new_blocks.join("\n")}"),
+    keywords: keywords_of(
+      "{written_words(passages)}\n{without_any_expander(new_blocks.join("\n"))}"
+    ),
     all_words: phrase_of(body),
     passages,
     quotations,
@@ -237,9 +240,12 @@ fn Reading.has_line(self, line: Quotation) -> Bool {
 
 // Enough of the post to know it by.
 pub fn Reading.gist(self) -> Text {
-  words = own_words(@as_written)
-  excerpt(if words.is_empty() { @post.body } else { words }, gist_characters)
+  words = written_words(@as_written)
+  excerpt(if words.is_empty() { without_any_expander(@post.body) } else { words }, gist_characters)
 }
+
+// What the author wrote outside the blocks, without the forum's lines that end them.
+pub fn written_words(passages: [Passage]) -> Text { own_words(without_expanders(passages)) }
 
 pub fn Reading.count_shared(self, keywords: Set<Text>) -> Int {
   claim result >= 0
