@@ -11,19 +11,19 @@ pub fn without_expanders(passages: [Passage]) -> List<Passage> {
   claim terminates
 
   if not passages.any(has_expander) { return passages }
-  var written = List<Passage>(), open = 0
+  var written = List<Passage>(), open = List<Text>()
   for at, passage in passages {
     match passage {
       :quoted(credit, text) => {
-        for line in "{credit}\n{text}".lines() { open = open_after(line, open) }
+        for line in "{credit}\n{text}".lines() { follow_credits(edit open, line) }
         written.push(:quoted(credit, without_any_expander(text)))
       }
       :own(text) => {
         var lines = List<Text>()
         for number, line in text.lines() {
-          ends_quotation = open > 0 or (at > 0 and number == 0)
+          ends_quotation = not open.is_empty() or (at > 0 and number == 0)
           lines.push(if ends_quotation { after_expander(line) else line } else { line })
-          open = open_after(line, open)
+          follow_credits(edit open, line)
         }
 
         words = lines.join("\n").trim()
@@ -50,10 +50,13 @@ fn has_expander(passage: Passage) -> Bool {
   }
 }
 
-// How many credits are still open after this line.
-fn open_after(line: Str, open: Int) -> Int {
-  if after_expander(line) is not none { return max(open - 1, 0) }
-  if is_credit(without_formatting(line)) { open + 1 } else { open }
+// `open` has the credits that are still to be closed.
+fn follow_credits(edit open: List<Text>, line: Str) {
+  if after_expander(line) is not none {
+    _ = open.pop()
+  } else if is_credit(without_formatting(line)) {
+    open.push(line)
+  }
 }
 
 // The rest of the line, which may have the answer. It's none for "Click to expand the map".
