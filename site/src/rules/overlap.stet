@@ -426,7 +426,10 @@ fn overlaps(
     return true
   }
 
-  if known.any(post => pasted.any(it => it.repeats(post) and it.has_only_corrected_time_of(post))) {
+  if known.any(
+    post => post.corrected is not none
+      and pasted.any(it => it.repeats(post) and it.has_only_corrected_time_of(post))
+  ) {
     return true
   }
 
