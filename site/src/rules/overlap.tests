@@ -294,3 +294,28 @@ test "but a copy with more of its author's words isn't left out" {
   more = each("Reply", "Also icy.\n\nTitle")
   expect read_paste("Title\n#2 B - 9:10\nb\n{more}\n#2 B - 9:10\nb", saturday()).posts.size == 2
 }
+
+test "a post that was given a letter doesn't take the place of the one that has its number" {
+  expect words_after("#2 B - Jan 6\nb\n\n#2 B - Jan 6\nx", "#2 B - Jan 6\nx") == "refused"
+}
+
+// With so few numbers, many are given to several posts. All but one of those get a letter.
+data Clashing { number: u8, is_by_ann: Bool, day: u8, says_yes: Bool }
+type Sheet = List<Clashing> where 1 <= it.size <= 8
+
+test "no run of a numbered paste goes in again, even if its numbers clash" (
+  sheet: Sheet,
+  from: u8,
+  size: u8,
+  form: Form,
+) {
+  posts = sheet.map(it => {
+    number = 1 + Int(it.number % 4)
+    time = form.prints(saturday() - 24h * Int(it.day % 2), saturday())
+    "#{number} {if it.is_by_ann { "Ann" } else { "Bob" }} - {time}\nI'm #{number} of day {it.day % 2}: {it.says_yes}"
+  })
+
+  known = read_paste(posts.join("\n\n"), saturday()).posts
+  again = posts[Int(from) % posts.size..].first_items(1 + size % 8)
+  expect read_paste(again.join("\n\n"), saturday(), known: known).problem() == :nothing_new
+}
