@@ -48,7 +48,7 @@ A *repeat* is a pasted post that the thread has already. An *edit* is one that i
 | Its words are unchanged. | A post has the lines under its heading byte for byte, apart from the line endings, the blank lines around them and any lines that are set aside. No move, choice, correction or paste drops a post. Only an edit changes its words, and each edit is listed with the old words and the new. A paste with no post's words in common with the thread has no edits, unless both have the forum's numbers. | Words that share a line with their heading. |
 | No line is lost by being set aside. | Each line that's set aside is listed, unless it's blank. Of a post's words, only the last lines can be set aside, and only in the Profiles and Top layouts. A post keeps its first line in Profiles, and all that's above its last "Top" in Top. "Read it as plain text" sets nothing aside. | Which layout applies, which lines are the forum's own, and that a profile's lines are listed. |
 | Pages can be added in any order. | A paste that has a new post or an edit is never refused. Each new post goes in at its time, and joins its parent's topic. The thread's own posts keep their order, labels, topics and chosen parents. The same posts in the same order have the same guesses. | That numbered pages give the same thread in any order, and the order of posts with the same time. |
-| A post that's pasted again isn't added twice. | Just for a post whose author and time are written as before. With the forum's numbers, it's then matched with the post that has its number, unless that number is there twice or the paste also has that post's words with no number. With none, it's a repeat if it has the same words, unless another pasted post repeats that one or the paste could pick up where the thread ends. | Every other repeat. |
+| A post that's pasted again isn't added twice. | Just for a post whose author and time are written as before. With the forum's numbers, it's then matched with the post that has its number, unless that number is there twice, or it has other words and either the paste has the old ones with no number or a post with a letter has the new ones. With none, it's a repeat if it has the same words, unless another pasted post repeats that one or the paste could pick up where the thread ends. | Every other repeat. |
 | A vague time, such as "Monday", is read to fit the forum's numbers or the paste's order. | Only the steps. The thread's numbers, or else the repeats and edits, show which posts a new one belongs between, so long as they're in order. If the times can all be read to fit an order, such a reading is found, and times that fit already are left alone. The thread's own posts keep their order. | That the steps together put each post in its place. What each form of time can mean, whether days come first, whether the forum has renumbered, and what happens if not all the posts can fit. |
 | No two posts share a number or label. | A new post's number or letter is no other post's, and a paste changes none that the thread has. A new post keeps the forum's number unless that's taken. No number is made up for a post that goes before the thread's last, or in a thread that has kept one of the forum's. | Telling that an older save has the forum's numbers. |
 | A reply is never beneath a later post. | Posts are kept in order of time, a parent always comes before its reply, and no post in an outline is beneath a later one. Any earlier post can be chosen as a parent. That reading a thread's dates again keeps its posts in order is checked each time. | Telling that a page is newest first. |
@@ -234,7 +234,7 @@ The limits on long names, "Closed - 6:15" and misquotations are with their rules
 - **The forum's number settles it.** A post with the number and the author of one in the thread, and a
   time that could be the same, is a repeat or an edit of it, even alone. Here whatever either time leaves
   open is read so that they agree. But it's new if its words differ and the paste repeats the old ones,
-  even with no number. Posts with different numbers are different posts, unless the paste gives one of the
+  even with no number. And it's a repeat of a post with a letter, if that has its words. Posts with different numbers are different posts, unless the paste gives one of the
   thread's numbers to another author or time, which shows that the forum has renumbered them. A number
   that the page counted isn't the forum's.
 - **An edit** is a pasted post that isn't a repeat, of a post that the paste doesn't repeat. It has the

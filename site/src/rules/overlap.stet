@@ -204,8 +204,9 @@ spec fn are_numbered(pasted: [Post], known: [Post]) -> Bool {
 }
 
 // A post is taken for the one with its number, author and time, unless the words before the first
-// heading repeat that one, or it has other words and a post with no number has the old ones. If the
-// thread has none of the paste's numbers, no post that has a number is taken for another that has.
+// heading repeat that one, or it has other words, and a post with no number has the old ones or one
+// with a letter has the new. If the thread has none of the paste's numbers, no post that has a
+// number is taken for another that has.
 spec fn goes_by_numbers(places: [Size?], pasted: [Post], known: [Post], opening: Size?) -> Bool {
   places.size == pasted.size and every at in 0..pasted.size {
     every place in 0..known.size {
@@ -216,7 +217,8 @@ spec fn goes_by_numbers(places: [Size?], pasted: [Post], known: [Post], opening:
             and pasted[at].author == known[place].author
             and pasted[at].stamp == known[place].stamp
             and opening != place
-            and (pasted[at].body == known[place].body or not has_words_of(pasted, known[place])) {
+            and (pasted[at].body == known[place].body
+              or not (has_words_of(pasted, known[place]) or is_lettered_in(known, pasted[at]))) {
           places[at] == place
         })
           and (places[at] != place or any post in known {
@@ -233,6 +235,12 @@ spec fn has_words_of(pasted: [Post], post: Post) -> Bool {
   }
 }
 
+spec fn is_lettered_in(known: [Post], post: Post) -> Bool {
+  any it in known {
+    it.is_lettered() and it.author == post.author and it.body == post.body
+  }
+}
+
 spec fn is_only_with_number(posts: [Post], at: Int) -> Bool {
   every other in 0..posts.size {
     other == at or posts[other].is_lettered() or posts[other].number != posts[at].number
@@ -240,7 +248,8 @@ spec fn is_only_with_number(posts: [Post], at: Int) -> Bool {
 }
 
 // If the paste has a post twice, the copy that has the thread's words is the one that's paired. If
-// that has no number, it's left to be found as a repeat.
+// that has no number, it's left to be found as a repeat, and so is a post that has been given a
+// letter.
 fn pair_by_number(pasted: [Entry], known: [Entry], opening: Size?) -> List<Size?> {
   claim are_paired(result, pasted.size, known.size)
   claim every at in 0..pasted.size {
@@ -256,7 +265,7 @@ fn pair_by_number(pasted: [Entry], known: [Entry], opening: Size?) -> List<Size?
       opening == place
         or result.has(place)
         or (pasted[at].post.body != known[place].post.body
-          and repeat_without_number(pasted, known[place]))
+          and is_another_post(pasted[at], known[place], pasted, known))
     }
   }
 
@@ -267,7 +276,7 @@ fn pair_by_number(pasted: [Entry], known: [Entry], opening: Size?) -> List<Size?
         opening == place
           or places.has(place)
           or (pasted[done].post.body != known[place].post.body
-            and repeat_without_number(pasted, known[place]))
+            and is_another_post(pasted[done], known[place], pasted, known))
       }
     }
 
@@ -281,12 +290,18 @@ fn pair_by_number(pasted: [Entry], known: [Entry], opening: Size?) -> List<Size?
       places[other] = none
     }
 
-    if is_repeat or (opening != place and not repeat_without_number(pasted, known[place])) {
+    if is_repeat or (opening != place and not is_another_post(entry, known[place], pasted, known)) {
       places[at] = place
     }
   }
 
   places
+}
+
+// Whether a pasted post with this one's number, and other words, can't be an edit of it.
+fn is_another_post(entry: Entry, post: Entry, pasted: [Entry], known: [Entry]) -> Bool {
+  repeat_without_number(pasted, post)
+    or known.any(it => it.post.is_lettered() and entry.repeats(it))
 }
 
 fn repeat_without_number(pasted: [Entry], post: Entry) -> Bool {
