@@ -40,15 +40,16 @@ and end with the outline, the export and the save. Every rule rests on these, wh
 
 REVIEWS.md has cases in which reading a paste, or tracing a quotation, is known to go wrong.
 
-A *repeat* is a pasted post that the thread has already. An *edit* is one that it has with other words.
+A *repeat* is a pasted post that the thread has already, or an extra copy of a numbered post in one paste.
+An *edit* is a pasted post that the thread has with other words.
 
 | Rule | Proved | Only tested |
 |-|-|-|
-| Every post is in exactly one topic. | Each post has one topic, and is in that topic's outline once and in no other. Each heading that's found starts one post, unless it's counted as a repeat or an edit of a post by the same author. No two headings are matched with the same post. With "These are all new posts", each starts a post. | Which post an edit is of. |
+| Every post is in exactly one topic. | Each post has one topic, and is in that topic's outline once and in no other. Each heading that's found starts one post, unless it's counted as a repeat or an edit of a post by the same author. An extra copy is left out only if one with its number, author and words is kept. Apart from those, no two headings are matched with the same post. With "These are all new posts", each starts a post. | Which post an edit is of. That an extra copy has the same time, and that any more lines under its words are only the top of the next page. |
 | Its words are unchanged. | A post has the lines under its heading byte for byte, apart from the line endings, the blank lines around them and any lines that are set aside. No move, choice, correction or paste drops a post. Only an edit changes its words, and each edit is listed with the old words and the new. A paste with no post's words in common with the thread has no edits, unless both have the forum's numbers. | Words that share a line with their heading. |
 | No line is lost by being set aside. | Each line that's set aside is listed, unless it's blank. Of a post's words, only the last lines can be set aside, and only in the Profiles and Top layouts. A post keeps its first line in Profiles, and all that's above its last "Top" in Top. "Read it as plain text" sets nothing aside. | Which layout applies, which lines are the forum's own, and that a profile's lines are listed. |
 | Pages can be added in any order. | A paste that has a new post or an edit is never refused. Each new post goes in at its time, and joins its parent's topic. The thread's own posts keep their order, labels, topics and chosen parents. The same posts in the same order have the same guesses. | That numbered pages give the same thread in any order, and the order of posts with the same time. |
-| A post that's pasted again isn't added twice. | Just for a post whose author and time are written as before. With the forum's numbers, it's then matched with the post that has its number, unless that number is there twice, or it has other words and either the paste has the old ones with no number or a post with a letter has the new ones. With none, it's a repeat if it has the same words, unless another pasted post repeats that one or the paste could pick up where the thread ends. | Every other repeat. |
+| A post that's pasted again isn't added twice. | Just for a post whose author and time are written as before. Of a paste's copies with one number and the same words, at most one is kept, and posts with no number all are. With the forum's numbers, a post is then matched with the one that has its number, unless that number is still there twice. Nor is it if it has other words, and the paste has the old ones with no number or a post with a letter has the new ones. With none, it's a repeat if it has the same words, unless another pasted post repeats that one or the paste could pick up where the thread ends. | Every other repeat. |
 | A vague time, such as "Monday", is read to fit the forum's numbers or the paste's order. | Only the steps. The thread's numbers, or else the repeats and edits, show which posts a new one belongs between, so long as they're in order. If the times can all be read to fit an order, such a reading is found, and times that fit already are left alone. The thread's own posts keep their order. | That the steps together put each post in its place. What each form of time can mean, whether days come first, whether the forum has renumbered, and what happens if not all the posts can fit. |
 | No two posts share a number or label. | A new post's number or letter is no other post's, and a paste changes none that the thread has. A new post keeps the forum's number unless that's taken. No number is made up for a post that goes before the thread's last, or in a thread that has kept one of the forum's. | Telling that an older save has the forum's numbers. |
 | A reply is never beneath a later post. | Posts are kept in order of time, a parent always comes before its reply, and no post in an outline is beneath a later one. Any earlier post can be chosen as a parent. That reading a thread's dates again keeps its posts in order is checked each time. | Telling that a page is newest first. |
@@ -76,8 +77,9 @@ the export, and saving and opening are proved not to panic, given posts and topi
 That leaves out counting up the new posts' numbers, which can overflow if a save was edited to have one near 2^63.
 That the page only passes posts and topics that exist is checked at run time.
 
-The guesses from names and timing, the suggested tangents and titles, and the map are only tested. The page
-tests compare two tabs with a plain model, and include a thread of 1,000 posts, which takes about two seconds to open.
+The guesses from names and timing, the suggested tangents and titles, leaving "Click to expand" out of them, and
+the map are only tested. The page tests compare two tabs with a plain model, and include a thread of 1,000
+posts, which takes about two seconds to open.
 
 ## Limits
 
@@ -104,7 +106,8 @@ Each of these can bend one of the rules, so check the preview.
   of day, and no post in common, stay in the order in which they were added.
 - **With no numbers, a post that's in one paste twice stays twice,** since people do post twice. So do two copies of
   a numbered post that have different words. Cancel a paste that you don't want, since Escape leaves it in the dialog.
-- **If the forum has renumbered its posts,** one can be taken for an edit of the post that had its number.
+- **If the forum has renumbered its posts,** one can be taken for an edit of the post that had its number. One
+  that's pasted under its new number goes in again, unless that paste shows the renumbering.
 - **A missed page with neither the forum's numbers nor a repeat or an edit needs its dates in full.** Its
   times are read on from the thread's last post. So a time of day with no date, a weekday, or a date with no
   year can land after that post, and a date with no time of day, on that post's day, takes its time. An age
@@ -115,11 +118,12 @@ Each of these can bend one of the rules, so check the preview.
   start it again.
 - **A correction can hold back the thread's dates** when added ones show that days come first, since the posts
   have to keep their order. One with the month's name or the year first is never read again, so it stays while
-  the posts around it would move. One such as 1/5/2026 does the same if reading it again would take it past another post.
-  The new posts can then land before the old ones. In such a thread, type a date as the forum does, or start it again.
-- **Add one page at a time.** If two are pasted together, the second's title and "Page 2 of 2" stay in the
-  post above them in Profiles, and so do that post's buttons, unless a later copy of it has none. With no numbers, their order in the paste is
-  taken for the forum's.
+  the posts around it would move. One such as 1/5/2026 does the same if reading it again would take it past
+  another post. The new posts can then land before the old ones. In such a thread, type a date as the forum
+  does, or start it again.
+- **Add one page at a time.** If two are pasted together, the second's title and "Page 2 of 2" stay in the post
+  above them in Profiles, and so do that post's buttons, unless a later copy of it has none. With no numbers,
+  their order in the paste is taken for the forum's.
 - **A profile is told only by the blank line above it.** Without one, a short last paragraph of the post
   before is taken for the author, and so is a title or an avatar's letter directly above the name.
 - **An author's own last line is set aside** if it's "Reply" or the like in Profiles, or "Top" with no
@@ -168,13 +172,13 @@ The limits on long names, "Closed - 6:15" and misquotations are with their rules
   other. The moderator's choice outranks them all, but an exact quotation keeps its pointer.
 - **A post that answers two topics** stays in one, and is never copied. A post that's lifted out keeps
   its parent, as a pointer. The opening post stays in the main topic.
-- **Time.** Posts are sorted by their times. A missing day or
-  year comes from the post before, and a weekday is in the past week. 3/4/2027 is in March, unless
-  another date shows that days come first, or only that puts the dates in order. Days also come first if
-  months first would put a date later than tomorrow, and days first can read every date and puts none that
-  late. If added dates show it, the thread's are read again too, so long as they all can be and its posts keep
-  their order. Once a thread has days first, so do the dates that are added, unless one rules that out. Times of
-  day before a new thread's first date or age are on the latest days that keep the paste's order.
+- **Time.** Posts are sorted by their times. A missing day or year comes from the post before, and a weekday is
+  in the past week. 3/4/2027 is in March, unless another date shows that days come first, or only that puts the
+  dates in order. Days also come first if months first would put a date later than tomorrow, and days first can
+  read every date and puts none that late. If added dates show it, the thread's are read again too, so long as
+  they all can be and its posts keep their order. Once a thread has days first, so do the dates that are added,
+  unless one rules that out. Times of day before a new thread's first date or age are on the latest days that
+  keep the paste's order.
 - **A new post goes where the paste shows,** if the times can be read to fit.
   - If the paste and the thread have the forum's numbers, it goes after the last lower number, and before the
     next higher one. Numbers settle nothing, not even a tie, if the paste shows that the forum has renumbered.
@@ -206,8 +210,8 @@ The limits on long names, "Closed - 6:15" and misquotations are with their rules
     post outside the main topic the opening post. Change that link or move that post, and then correct it.
   - A date that can be read both ways is read again whenever the thread's own dates are, and is still shown as it
     was typed. No paste changes a correction in any other way.
-  - Repeats and edits are looked for in the thread as it would be with no corrections,
-    which has the times that were pasted and the order that they give it.
+  - Repeats and edits are looked for in the thread as it would be with no corrections, which has the times that
+    were pasted and the order that they give it.
   - A corrected post is also known by its corrected time, though not by one that it had from an earlier correction.
     If a paste has a post that's known only in that way, an edit's place can be its place in the thread as it is now.
   - New posts are placed by the corrected time. If the correction took the post past others, and out of the
@@ -215,28 +219,27 @@ The limits on long names, "Closed - 6:15" and misquotations are with their rules
 - **A page is newest first** if it mostly runs backward, with two steps back in its dates or three in
   its times of day, or if its post numbers fall and its times never rise. Times of day above the first
   date are a step back if they could be today's posts, as in "14:05, 9:30, 9:00, Yesterday".
-- **A repeat** in added posts has the same author and words as a post in the thread, and a time that's
-  written the same or could be the same, as "Today" and a later "Yesterday" could. A time of day with no date
-  could be that time on any day, for an edit too. A repeat is left out, and the
-  preview counts it. Each post accounts for one repeat. Words before the first heading are a repeat if any
-  post is just those words. Of posts that are alike, a repeat is of the one that lines up best with the
-  rest of the paste, or else of the latest.
+- **A repeat** in added posts has the same author and words as a post in the thread, and a time that's written
+  the same or could be the same, as "Today" and a later "Yesterday" could. A time of day with no date could be
+  that time on any day, for an edit too. A repeat is left out, and the preview counts it. Each post accounts for
+  one repeat. Words before the first heading are a repeat if any post is just those words. Of posts that are
+  alike, a repeat is of the one that lines up best with the rest of the paste, or else of the latest.
 - **If a paste has a post more than once,** with the same forum number, author and words, and a time that could
-  be the same, the extra copies are repeats, even in a new thread. A copy that's further up may have waited in the
-  dialog, so its "Today" or its age may be older than it says. It may also end with the next page's title and number,
-  and the buttons above them. The last copy is kept. If all such a paste's posts have
-  numbers, it's read in their order.
+  be the same, the extra copies are repeats, even in a new thread. A copy that's further up may have waited in
+  the dialog, so its "Today" or its age may be older than it says. It may also end with the next page's title
+  and number, and the buttons above them. The last copy is kept. If all such a paste's posts have numbers, it's
+  read in their order.
 - **Repeats are found wherever the paste overlaps the thread.** But people repeat themselves, so a paste
   that could pick up where the thread ends has none. It can't if it begins with one of the thread's posts,
   has its last, is older than that, or has a repeat that's older or has a date and a time of day. Nor can
   it if it ends with one of the thread's posts or has its first, though with no dates that takes both.
   It may also begin with an edit, if that post's time is before the last's.
-- **The forum's number settles it.** A post with the number and the author of one in the thread, and a
-  time that could be the same, is a repeat or an edit of it, even alone. Here whatever either time leaves
-  open is read so that they agree. But it's new if its words differ and the paste repeats the old ones,
-  even with no number. And it's a repeat of a post with a letter, if that has its words. Posts with different numbers are different posts, unless the paste gives one of the
-  thread's numbers to another author or time, which shows that the forum has renumbered them. A number
-  that the page counted isn't the forum's.
+- **The forum's number settles it.** A post with the number and the author of one in the thread, and a time that
+  could be the same, is a repeat or an edit of it, even alone. Here whatever either time leaves open is read so
+  that they agree. But it's new if its words differ and the paste repeats the old ones, even with no number. And
+  it's a repeat of a post with a letter, if that has its words. Posts with different numbers are different
+  posts, unless the paste gives one of the thread's numbers to another author or time, which shows that the
+  forum has renumbered them. A number that the page counted isn't the forum's.
 - **An edit** is a pasted post that isn't a repeat, of a post that the paste doesn't repeat. It has the
   same author, a time that could be the same, and either the same number or the same place directly before
   or after a repeat or another edit. The thread's post takes the new words, and keeps its number, time,
@@ -249,10 +252,10 @@ The limits on long names, "Closed - 6:15" and misquotations are with their rules
 - **A zone's name** straight after a time of day is ignored, and so is "(edited)" after a time. A zone
   is two to five capital letters other than AM and PM, or UTC or GMT with an offset. The time is read
   as written, so posts from different zones may be out of order until their times are corrected.
-- **A name** has up to four words, and none of `! ? , : ; " >`. In a one-line heading with both a date
-  and a time of day it may have six, and `! ? ,`. A heading that breaks these rules, or is over 160
-  bytes, stays in the post before it, so check the preview. A line that begins with ">" or
-  "Last edited" is never one, and stays in the words.
+- **A name** has up to four words, and none of `! ? , : ; " >`. In a one-line heading with both a date and a
+  time of day it may have six, and `! ? ,`. A heading that breaks these rules, or is over 160 bytes, stays in
+  the post before it, so check the preview. A line that begins with ">" or "Last edited" is never one, and stays
+  in the words.
 - **A paste has one layout of heading,** the one that most of its headings have, so that a line such as
   "Closed - 6:15" stays in its post. If the first heading gives a day and a time of day, a line with only a time of
   day and no blank line above it has no say in that. Dashes, bars and the like all count as one layout, and a line in

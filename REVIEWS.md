@@ -1,5 +1,7 @@
 # Reviews
 
+Bugs 1, 2, 3, 5 and 7 of the first review have since been fixed, and so have 1 and 5 of the second. The rest are open.
+
 ## January 9, 2027, at ff63129
 
 Each bug was seen on the page in Chromium, with its clock at 1 pm on January 9, 2027. Their variations, and most of
