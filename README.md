@@ -38,8 +38,6 @@ and end with the outline, the export and the save. Every rule rests on these, wh
   "Yesterday" are. A mistake there can put a post in the thread twice.
 - **The page itself:** what it draws, the preview, which rule each control calls, Undo and a second tab.
 
-REVIEWS.md has cases in which reading a paste, or tracing a quotation, is known to go wrong.
-
 A *repeat* is a pasted post that the thread has already, or an extra copy of a numbered post in one paste.
 An *edit* is a pasted post that the thread has with other words.
 
@@ -83,54 +81,100 @@ posts, which takes about two seconds to open.
 
 ## Limits
 
-Each of these can bend one of the rules, so check the preview.
+Each of these can bend one of the rules, so check the preview and read the outline. The worst come first.
+
+### Wrong links that aren't marked as doubtful
+
+- **A quotation of a post that's mostly a quotation itself** can lead past that post. If Cy writes `"Don't stop on the
+  grade." Why?` and Dee quotes all of that, Dee goes beneath whoever wrote "Don't stop on the grade."
+- **A quotation inside a quotation, both copied from the screen,** leads to the inner one's source. The rest of the outer
+  one is drawn as the reply's own words.
+- **Editing a post can make those who quoted it answer each other,** since the first to quote the old words now seems to
+  have brought them in. It's the same if the quoted post is on a page that wasn't pasted.
+- **A signature in quotation marks** counts as an exact quotation of the first post that has it.
+- **An author who gives his own name,** as in "Dan Ortiz here" or "- Dan", is taken to answer an earlier author who shares
+  part of it, such as Dan Webb.
+- **Chance words make links.** "Snow is deep up there" names the author Snow Dog, and `"so... what"` is an exact quotation
+  of a post that has those two words in that order. A "Blue Moose" in quotation marks outranks a ">" block after it.
+- **"Click to expand..." inside a ">" block** can count as an exact quotation of a post that says those words itself.
+
+### Words that are lost, or given to the wrong author
+
+- **A new post can replace another's words.** Without the forum's numbers, a new or missed post can be taken for a repeat
+  or an edit of one by the same author that could be of the same time. With them, it can be taken for an edit of the
+  post that had its number, if the forum has renumbered or numbers each page from #1. Tick "These are all new posts".
+- **A number in a name,** as in "Driver #7", is taken for the post's number. So that author's next post of the same date
+  can be taken for an edit of the first.
+- **A copy that's cut short is an edit.** If an added page ends at a post's heading, that post loses all its words.
+- **A replaced thread is easily gone for good.** "Start a new thread" is the default, and only Undo brings the old one back,
+  until a reload or a change in another tab. An export is no backup, since it can't be pasted back as the same posts.
+- **Of two changes that are made at the same moment in two tabs,** one is dropped with no warning.
+- **A browser that's killed** may lose the last minute of saves, and a reload loses a title or a time that's still being typed.
+- **A heading that isn't recognized stays in the post before it,** with its words, and there's no warning. That can happen:
+  - if it's in another layout, or has no blank line before it where the others have one;
+  - if the page can't read its time, as with "Jan 6, 2027 9 am", "One hour ago" or an invisible left-to-right mark before
+    the date. "Correct its time" refuses "9 am" too;
+  - if it has a weekday and a comma straight after the name, as in "Bob Tuesday, 9:10 AM". If most headings are like that,
+    the weekdays become part of the names, and it's the other headings that are missed;
+  - if it has a number such as "#1,000" after its time, outside the Profiles layout. Before the name, that becomes part of
+    the name.
+- **Lines such as "Closed at 6:15" can still outnumber the headings,** and take their place, if they have dates or
+  follow blank lines, or if the first heading lacks a day or a time of day. One in the headings' own layout can start
+  a post. The other way round, a title that looks like a heading, with a day and a time, can hide real headings that
+  have only a time of day and no blank line above them. Take the time out of the title.
+- **In a thread with no times,** "Note: …" starts a post, and one post can't be added by itself.
+- **A profile is told only by the blank line above it.** Without one, a short last paragraph of the post
+  before is taken for the author, and so is a title or an avatar's letter directly above the name.
+- **An author's own last line is set aside** if it's "Reply" or the like in Profiles, or "Top" with no
+  "Top" of the forum's after it. Words before the first post are set aside in both, even if they're the
+  end of a post. "Read it as plain text" keeps them.
+- **Add one page at a time.** If two are pasted together, the second's title and "Page 2 of 2" stay in the post
+  above them in Profiles, and so do that post's buttons, unless a later copy of it has none. With no numbers,
+  their order in the paste is taken for the forum's.
+- **A "Click to expand" whose own credit wasn't copied** ends the quotation before it, which then takes in
+  the answer between them.
+- **Once the Markdown export is rendered,** an answer on the line straight after a ">" line becomes part of the quotation.
+
+### Posts that are doubled, or false
+
+- **No post can be removed.** Only Undo takes out a doubled or false one, so it stays once the page is reloaded.
+- **A title such as "Kettle Pass - Jan 6" becomes an empty post,** if the headings have dashes too.
+- **An edited post is taken for a new one** if it has neither the forum's number nor a repeat beside it.
+  So it's there twice.
+- **With no numbers, a post that's in one paste twice stays twice,** since people do post twice. So do two copies of
+  a numbered post that have different words. Cancel a paste that you don't want, since Escape leaves it in the dialog.
+- **If the forum has renumbered its posts,** one that's pasted under its new number goes in again, unless that paste shows
+  the renumbering.
+
+### Posts that are out of order
 
 - **When the clocks go back,** a reply can come before its question, as with 1:50 EDT and 1:10 EST.
   Select the reply, and use "Correct its time". That also mends a post from another zone, or a mistyped
   heading.
 - **A short page that's newest first** can come out backward, unless each post has its number. One that's
   added with a single repeat has its newer posts put before that one, if their times allow it.
-- **A heading in another layout, or with no blank line before it** where the others have one, can stay
-  in the post before it.
-- **Lines such as "Closed at 6:15" can still outnumber the headings,** and take their place, if they have dates or
-  follow blank lines, or if the first heading lacks a day or a time of day. One in the headings' own layout can start
-  a post. The other way round, a title that looks like a heading, with a day and a time, can hide real headings that
-  have only a time of day and no blank line above them. Take the time out of the title.
-- **In a thread with no times,** "Note: …" starts a post, and one post can't be added by itself.
-- **A browser that's killed** may lose the last minute of saves.
-- **A title or a time that's still being typed** is lost on a reload.
-- **An edited post is taken for a new one** if it has neither the forum's number nor a repeat beside it.
-  So it's there twice.
-- **Without the forum's numbers, a missed post can be taken for a repeat or an edit** of one by the same
-  author that could be of the same time. Tick "These are all new posts". Pages of one day with no times
-  of day, and no post in common, stay in the order in which they were added.
-- **With no numbers, a post that's in one paste twice stays twice,** since people do post twice. So do two copies of
-  a numbered post that have different words. Cancel a paste that you don't want, since Escape leaves it in the dialog.
-- **If the forum has renumbered its posts,** one can be taken for an edit of the post that had its number. One
-  that's pasted under its new number goes in again, unless that paste shows the renumbering.
 - **A missed page with neither the forum's numbers nor a repeat or an edit needs its dates in full.** Its
   times are read on from the thread's last post. So a time of day with no date, a weekday, or a date with no
-  year can land after that post, and a date with no time of day, on that post's day, takes its time. An age
-  such as "2 days ago" is only as exact as its unit. Dates such as 1/6/2027 can look as if days came first.
-  "Correct its time" moves a post that has landed in the wrong place.
+  year can land after that post, and a date with no time of day, on that post's day, takes its time. Such pages of one
+  day stay in the order in which they were added. An age such as "2 days ago" is only as exact as its unit. Dates such
+  as 1/6/2027 can look as if days came first. "Correct its time" moves a post that has landed in the wrong place.
 - **A thread that's out of order stays so,** whether it was saved that way or its first paste was misread,
   since a new thread goes by its times alone. Correct the times of the posts that are out of place, or
   start it again.
+- **A correction can't put a post among others that have only a date.** If they're all "Jan 6, 2027", one that's corrected
+  to 9:00 am that day goes after the rest.
 - **A correction can hold back the thread's dates** when added ones show that days come first, since the posts
   have to keep their order. One with the month's name or the year first is never read again, so it stays while
   the posts around it would move. One such as 1/5/2026 does the same if reading it again would take it past
   another post. The new posts can then land before the old ones. In such a thread, type a date as the forum
   does, or start it again.
-- **Add one page at a time.** If two are pasted together, the second's title and "Page 2 of 2" stay in the post
-  above them in Profiles, and so do that post's buttons, unless a later copy of it has none. With no numbers,
-  their order in the paste is taken for the forum's.
-- **A profile is told only by the blank line above it.** Without one, a short last paragraph of the post
-  before is taken for the author, and so is a title or an avatar's letter directly above the name.
-- **An author's own last line is set aside** if it's "Reply" or the like in Profiles, or "Top" with no
-  "Top" of the forum's after it. Words before the first post are set aside in both, even if they're the
-  end of a post. "Read it as plain text" keeps them.
-- **A "Click to expand" whose own credit wasn't copied** ends the quotation before it, which then takes in
-  the answer between them.
+
+### Smaller limits
+
+- **Some quotation marks aren't read:** «…», „…“, and a pair around two paragraphs. The link is then a doubtful guess.
+- **A file in UTF-16,** or in Windows-1252 with an accent or a curly apostrophe, is refused as not being a text file.
+- **On a phone or in a narrow window, a drag scrolls down but never up.** Use "Find an earlier post" to reach a parent that's
+  off the top of the screen.
 
 The limits on long names, "Closed - 6:15" and misquotations are with their rules below.
 
