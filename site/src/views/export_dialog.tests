@@ -28,3 +28,15 @@ test "the download has every post once, with its words unchanged" {
   expect file.text().lines().count(line => line.starts_with("# ")) == 4
   for post in sample_board().thread.posts() { expect file.text().count("\n{post.body}\n") == 1 }
 }
+
+test "the download is called “thread” if the main topic's title has no words" {
+  tab = open_tab("/")
+  tab.click("Lift out Parking")
+  tab.type("Topic title", "???")
+  tab.press("enter")
+  tab.click("Export")
+  tab.click("BBCode")
+  tab.click("Download all")
+  file = tab.downloads()[0]
+  expect file.name == "thread.txt" and file.text().lines()[0] == "[size=150][b]???[/b][/size]"
+}

@@ -1,5 +1,5 @@
 import test_tabs { BrowserTab, css, open_tab }
-import ../helpers { link, topics }
+import ../helpers { link, main_title, topics }
 
 with test_tabs
 
@@ -35,4 +35,13 @@ test "the shortcuts are listed" {
   tab = open_tab("/")
   tab.press("?")
   expect tab.is_visible("Lift out as a new topic")
+}
+
+test "the keys undo and redo a tangent that a button lifted out" {
+  tab = open_tab("/")
+  tab.click("Lift out Parking")
+  tab.press("ctrl+z")
+  expect topics(tab) == ["{main_title} 24 posts"]
+  tab.press("ctrl+shift+z")
+  expect topics(tab) == ["{main_title} 19 posts", "Parking 5 posts"]
 }

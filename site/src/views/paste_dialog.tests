@@ -488,3 +488,24 @@ test "with no numbers, a post that's there twice stays twice" {
   paste_thread(tab, [ann, bob, bob, cy].join("\n\n"))
   expect authors_in_order(tab) == ["#1 Ann", "#2 Bob", "#3 Bob", "#4 Cy"]
 }
+
+test "the dialog holds a text once, and Cancel empties it but keeps what it was for" {
+  posts = pass_page(times: pass_times[..2])
+  tab = open_tab("/")
+  paste_on_page(tab, posts)
+  tab.press("escape")
+  paste_on_page(tab, posts)
+  expect tab.value("Posts") == posts
+  tab.click("Cancel")
+  tab.click("Paste a thread")
+  expect tab.value("Posts") == "" and tab.attribute("Add to this one", "aria-pressed") == "true"
+}
+
+test "an empty dialog offers the sample" {
+  tab = open_tab("/")
+  tab.click("Paste a thread")
+  tab.click("Use the sample")
+  expect tab.texts(css(".preview h3, .preview .title"))
+    == ["24 posts by 8 people", "Title: {main_title}"]
+  expect not tab.is_visible("Use the sample")
+}

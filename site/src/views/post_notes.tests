@@ -62,3 +62,16 @@ test "“Click to expand” is in no pointer's extract, and stays in the words" 
 test "nor is it in a title" {
   expect topics(lift_out_of_pie(2)) == ["Untitled thread 1 post", "Pie 4 posts"]
 }
+
+test "a post that only quotes has its quotation for an extract, without “Click to expand”" {
+  words = "Ann said:\nIs Kettle Pass open?\nClick to expand..."
+  tab = open_tab("/")
+  paste_posts(tab, ["Ann: Is Kettle Pass open?", "Bob: {words}"])
+  select(tab, 2)
+  tab.click("To a new topic")
+  expect tab.texts(card(1, ".pointer q")) == ["Ann said: Is Kettle Pass open?"]
+  open_topic(tab, "From #2 Bob")
+  tab.click("Export")
+  tab.click("Copy this topic")
+  expect tab.copied()?.ends_with("\n{words}\n") == true
+}

@@ -1,8 +1,10 @@
+import clock { FakeClock }
 import test_tabs { BrowserTab, css, open_tab }
 import ../helpers { card, link, open_topic, paste_thread, topics }
-import ../rules/helpers as pages { pass_page }
+import ../rules/helpers as pages { pass_page, saturday }
 
 with test_tabs
+with Clock = FakeClock { ms: saturday().ms() }
 
 const night = """
   #1 Ann - Nov 1, 2026 1:40 am EDT
@@ -213,4 +215,52 @@ test "a typed date that can be read both ways is read again with the thread's ow
     expect tab.texts(css(".stamp")).has("{time} (corrected)")
     tab.reload()
   }
+}
+
+// The mistyped #2 is corrected, and then the dialog has an edit of it, a date that shows that days
+// come first, and an extra copy.
+fn begin_adding_to_corrected_thread() -> BrowserTab {
+  tab = open_with(pass_page(times: ["12/4/2026 9:00", "12/4/2026 8:10"]))
+  correct(tab, "#2 Bob", "12/4/2026 9:10")
+  cy = "#3 Cy - 13/4/2026 9:20\n> Chains are required from mile 14.\nOn the trailer too?"
+  preview(tab, "#2 Bob - 12/4/2026 9:10\nChains are required from mile 14.\n\n{cy}\n\n{cy}")
+  tab
+}
+
+test "one paste can edit a corrected post, put days first and have an extra copy" {
+  tab = begin_adding_to_corrected_thread()
+  expect tab.is_visible("1 post by 1 person and 1 edit, not counting 1 that the thread has")
+  tab.click("Add the posts")
+  if each(false, true) { tab.reload() }
+  expect order(tab) == "1 2 3" and link(tab, 3) == "to #2 · quotes it"
+  expect tab.texts(card(2, ".words")) == ["Chains are required from mile 14."]
+  expect tab.texts(card(2, ".stamp")) == ["12/4/2026 9:10 (corrected)"]
+}
+
+test "posts that are said to be new leave a corrected post alone, and keep their extra copies" {
+  tab = begin_adding_to_corrected_thread()
+  tab.click("These are all new posts")
+  expect tab.is_visible("3 posts by 2 people")
+  tab.click("Add the posts")
+  expect [1, 2, 3, 4, 5].flat_map(it => tab.texts(card(it, "h3")))
+    == ["#1 Ann", "#2 Bob", "#A Bob", "#3 Cy", "#B Cy"]
+  expect order(tab) == "1 2 A 3 B"
+  expect tab.texts(card(2, ".words")) == ["Chains are required from mile 12."]
+  expect link(tab, 4) == "to #A · quotes it" and link(tab, 5) == "to #A · quotes it"
+}
+
+test "words with no heading can be corrected and then edited, and keep their corrected time" {
+  text = "Kettle Pass\nIs it open?\n\nBob - Jan 6, 2027 9:10 am\nChains are required from mile 12."
+  tab = open_with(text)
+  correct(tab, "#1 Unknown", "Jan 6, 2027 9:00 am")
+  cy = "Cy - Jan 6, 2027 9:20 am\n> Chains are required from mile 12."
+  preview(tab, "{text.replace("open?", "open today?")}\n\n{cy}")
+  expect tab.texts(css(".preview h3, .preview .title")) == [
+    "1 post by 1 person and 1 edit, not counting 1 that the thread has",
+    "Left out as a title: Kettle Pass",
+  ]
+  tab.click("Add the posts")
+  expect tab.texts(css(".post h3")) == ["#1 Unknown", "#2 Bob", "#3 Cy"] and order(tab) == "1 2 3"
+  expect tab.texts(card(1, ".words")) == ["Is it open today?"]
+  expect tab.texts(card(1, ".stamp")) == ["Jan 6, 2027 9:00 am (corrected)"]
 }
