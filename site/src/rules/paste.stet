@@ -1,21 +1,19 @@
-// Cuts pasted text into posts, and puts them in order of time. A post's words are copied as they
-// are, apart from the blank lines around them.
-import unicode
+// Works out what pasted text does to a thread: which posts it adds, and where, and which it edits.
 import ./as_pasted {
   Notes, as_pasted, corrections_of, landmarks_as_pasted, landmarks_now, notes_of, overlap_now,
   pasted_order, stays_sound,
 }
-import ./clutter { Line, are_between_pages, kept, set_aside, sift }
-import ./heading { Heading, are_apart }
+import ./clutter { are_between_pages }
 import ./merging { Arrival, Landmarks, Merged, fit_among, in_order, landmarks_of, merge, slots_of }
 import ./numbering { are_labeled_apart, renumber }
 import ./overlap { Overlap, are_of_one_time, has_corrected_time, is_sound, overlap_of }
 import ./placing { Placed, are_retimed, place_posts }
-import ./post { Numbering, Post, are_reread, is_reread, keep_corrections, unsigned_post }
+import ./post { Post, are_reread, is_reread, keep_corrections, unsigned_post }
+import ./section { Cut, Section, cut_up, oldest_first, posts_of }
 import ./stamp { read_stamp }
+import ./tally { copies_among, copies_in, new_copies, unsigned_copies }
 import ./timeline {
-  Calendar, are_past_only_by_days, calendar_of, follow_typed_times, is_ambiguous, is_newest_first,
-  redated,
+  Calendar, are_past_only_by_days, calendar_of, follow_typed_times, is_ambiguous, redated,
 }
 
 // `known` has the thread's posts as the paste leaves them, and `posts` has the new ones.
@@ -40,8 +38,6 @@ pub table Problem | words: Str {
   nothing_new     | "The thread has all of these posts already."
 }
 
-data Section { heading: Heading, body: Text }
-
 // What a paste's posts are to the thread, which has its dates as the paste shows that they're read.
 data Compared {
   calendar: Calendar,
@@ -51,8 +47,6 @@ data Compared {
   landmarks: Landmarks,
   notes: Notes,
 }
-
-const longest_title = 140
 
 // `known` has the posts of the thread that this text continues, if there is one. `are_all_new` is
 // the moderator's word that the text has none of them, and `is_plain` that nothing is to be set
@@ -82,28 +76,16 @@ pub fn read_paste(
 
   claim if are_all_new { result.repeats == 0 and result.edits.is_empty() }
   claim if is_plain { result.set_aside.is_empty() }
-  claim if text.lines() returns texts
-      and sift(texts, is_plain) returns sifted
-      and sifted.headings is [first, ..]
-      and cut_sections(sifted.lines, sifted.headings) returns sections
-      and kept(sifted.lines[..first.line]) returns opening
-      and split_title(opening, sifted.style is not none) returns (title, unsigned)
-      and without_copies(sections, title, now, known, are_all_new) returns distinct
+  claim if cut_up(text, is_plain) returns some(cut)
+      and without_copies(cut.sections, cut.title, now, known, are_all_new) returns distinct
       and oldest_first(distinct, now) returns all
-      and set_aside(sifted.lines) returns aside
-      and compare(all, unsigned, now, known, are_all_new) returns compared {
-    result.title == title
-      and result.set_aside == aside
-      and accounts_for(result, all, sections.size - all.size, unsigned, compared.overlap)
+      and compare(all, cut.unsigned, now, known, are_all_new) returns compared {
+    result.title == cut.title
+      and result.set_aside == cut.set_aside
+      and accounts_for(result, all, cut.sections.size - all.size, cut.unsigned, compared.overlap)
   }
 
-  sifted = sift(text.lines(), is_plain)
-  first = sifted.headings.first() else return Paste { known }
-  (title, unsigned) = split_title(kept(sifted.lines[..first.line]), sifted.style is not none)
-  aside = set_aside(sifted.lines)
-  prove if is_plain { aside.is_empty() }
-
-  sections = cut_sections(sifted.lines, sifted.headings)
+  Cut { title, unsigned, sections, set_aside } = cut_up(text, is_plain) else return Paste { known }
   all = oldest_first(without_copies(sections, title, now, known, are_all_new), now)
   Compared { calendar, pasted, thread, overlap, landmarks, notes } =
     compare(all, unsigned, now, known, are_all_new)
@@ -137,15 +119,10 @@ pub fn read_paste(
 
   prove every sample: Post {
     copies_in(posts, sample)
-      == copies_in(placed.added, sample)
-        + if not new_unsigned.is_empty() and is_copy(sample, "Unknown", "undated", unsigned) {
-          1
-        } else {
-          0
-        }
+      == copies_in(placed.added, sample) + unsigned_copies(new_unsigned, sample)
   }
 
-  paste = Paste { title, set_aside: aside, known: revised, posts, slots, edits, repeats }
+  paste = Paste { title, set_aside, known: revised, posts, slots, edits, repeats }
 
   prove accounts_for(paste, all, sections.size - all.size, unsigned, overlap)
   paste
@@ -264,7 +241,6 @@ spec fn accounts_for(
   unsigned: Str,
   overlap: Overlap,
 ) -> Bool {
-  is_unsigned_new = not unsigned.is_empty() and overlap.unsigned_place is none
   paste.posts.size + paste.edits.size + paste.repeats
       == sections.size + extra + (if unsigned.is_empty() { 0 } else { 1 })
     and (every it in paste.edits { overlap.places.has(it.at) or overlap.unsigned_place == it.at })
@@ -275,7 +251,7 @@ spec fn accounts_for(
     and every sample: Post {
       copies_in(paste.posts, sample)
         == new_copies(sections, overlap.places, sections.size, sample)
-          + if is_unsigned_new and is_copy(sample, "Unknown", "undated", unsigned) { 1 } else { 0 }
+          + if overlap.unsigned_place is none { unsigned_copies(unsigned, sample) } else { 0 }
     }
 }
 
@@ -289,33 +265,6 @@ spec fn have_their_words(known: [Post], sections: [Section], places: [Size?]) ->
   }
 }
 
-// How many of the first sections are copies of the sample, and aren't in the thread.
-spec fn new_copies(sections: [Section], places: [Size?], count: Int, sample: Post) -> Int {
-  require 0 <= count <= sections.size, places.size == sections.size
-
-  range_list(0, count).count(
-    at => places[at] is none
-      and is_copy(
-        sample,
-        sections[at].heading.author,
-        sections[at].heading.stamp_text,
-        sections[at].body,
-      )
-  )
-}
-
-spec fn copies_in(posts: [Post], sample: Post) -> Int {
-  posts.count(post => is_copy(sample, post.author, post.stamp, post.body))
-}
-
-spec fn copies_among(sections: [Section], sample: Post) -> Int {
-  sections.count(it => is_copy(sample, it.heading.author, it.heading.stamp_text, it.body))
-}
-
-spec fn is_copy(post: Post, author: Str, stamp: Str, body: Str) -> Bool {
-  post.author == author and post.stamp == stamp and post.body == body
-}
-
 pub fn Paste.problem(self) -> Problem? {
   claim (result is none) == (@posts.size > 0 or @edits.size > 0)
 
@@ -325,104 +274,6 @@ pub fn Paste.problem(self) -> Problem? {
 
 // The whole thread, as the paste leaves it.
 pub fn Paste.merged(self) -> Merged { merge(@known, @posts, @slots) }
-
-// What comes before the first heading is a title, and perhaps a post whose heading wasn't copied.
-// On a forum's page it's only the title, however long.
-fn split_title(lines: [Str], is_from_forum: Bool) -> (Text, Text) {
-  claim (result.0.is_empty() and is_body_of(result.1, lines)) or any start in 0..lines.size {
-    are_blank(lines[..start])
-      and result.0 == unicode.trim(lines[start])
-      and is_body_of(result.1, lines[start + 1..])
-  }
-
-  start = lines.find_where(line => not line.is_blank()) else return ("", "")
-  if not is_from_forum and lines[start].char_count() > longest_title { return ("", body_of(lines)) }
-  (unicode.trim(lines[start]), body_of(lines[start + 1..]))
-}
-
-fn cut_sections(lines: [Line], headings: [Heading]) -> List<Section> {
-  proved require are_apart(headings, lines.size)
-  claim result.size == headings.size
-  claim every at in 0..headings.size {
-    result[at].heading == headings[at]
-      and is_body_of(
-        result[at].body,
-        [headings[at].first_words] + words_among(lines_under(lines, headings, at)),
-      )
-  }
-
-  List.filled_by(headings.size, at => {
-    heading = headings[at]
-    end = headings.get(at + 1)?.line else lines.size
-    var own_lines: List<Str> = [heading.first_words]
-    own_lines.append(kept(lines[heading.end()..end]))
-    Section { heading, body: body_of(own_lines) }
-  })
-}
-
-spec fn words_among(lines: [Line]) -> [Str] {
-  lines.filter(line => not line.is_aside).map(line => line.text)
-}
-
-spec fn lines_under(lines: [Line], headings: [Heading], at: Int) -> [Line] {
-  require are_apart(headings, lines.size), 0 <= at < headings.size
-
-  lines[headings[at].end()..if at + 1 < headings.size { headings[at + 1].line } else { lines.size }]
-}
-
-// What comes before the first heading, and then each heading and the lines under it, add up to the
-// text. So no line is lost or repeated.
-pub proof fn cuts_add_up(lines: [Line], headings: [Heading]) {
-  require are_apart(headings, lines.size), headings.size > 0
-  claim lines
-    == lines[..headings[0].line] + range_list(0, headings.size).flat_map(
-      at => lines[headings[at].line..headings[at].end()] + lines_under(lines, headings, at)
-    )
-
-  first_cuts_add_up(lines, headings, headings.size)
-}
-
-proof fn first_cuts_add_up(lines: [Line], headings: [Heading], count: Size) {
-  require are_apart(headings, lines.size), count <= headings.size, headings.size > 0
-  claim lines[..headings[0].line] + range_list(0, count).flat_map(
-    at => lines[headings[at].line..headings[at].end()] + lines_under(lines, headings, at)
-  ) == lines[..if count < headings.size { headings[count].line } else { lines.size }]
-
-  if count > 0 { first_cuts_add_up(lines, headings, count - 1) }
-}
-
-// The body is the lines byte for byte, without the blank ones at each end.
-spec fn is_body_of(body: [u8], lines: [[u8]]) -> Bool {
-  (body.is_empty() and are_blank(lines)) or any first in 0..lines.size {
-    any last in first..lines.size {
-      is_written_from(lines, first, last) and body == lines[first..last + 1].join("\n")
-    }
-  }
-}
-
-spec fn is_written_from(lines: [[u8]], first: Int, last: Int) -> Bool {
-  0 <= first <= last < lines.size
-    and not is_blank(lines[first])
-    and not is_blank(lines[last])
-    and every at in 0..lines.size { first <= at <= last or is_blank(lines[at]) }
-}
-
-spec fn are_blank(lines: [[u8]]) -> Bool {
-  every line in lines { is_blank(line) }
-}
-
-spec fn is_blank(line: [u8]) -> Bool {
-  every c in utf8_chars(line) { is_blank_char(c) }
-}
-
-fn body_of(lines: [Str]) -> Text {
-  claim is_body_of(result, lines)
-
-  first = lines.find_where(line => not line.is_blank()) else return ""
-  last = lines.find_last_where(line => not line.is_blank()) else first
-  prove is_written_from(lines, first, last)
-  lines[first..=last].join("\n")
-}
 
 // Of a post that the paste has more than once, the last copy is kept, since its time is the
 // freshest. Pages that overlap may be in any order, so their posts are put in the order of their
@@ -495,17 +346,6 @@ fn have_one_time(first: Section, second: Section, now: Moment, known: [Post]) ->
     posts = posts_of([first, second], Calendar { now, is_day_first }, none)
     are_of_one_time(posts[0], posts[1], known)
   })
-}
-
-fn oldest_first(sections: [Section], now: Moment) -> List<Section> {
-  claim result == sections or result == sections.reversed()
-
-  numbers = sections.filter_map(it => it.heading.number)
-  numbers_fall = numbers.size == sections.size
-    and every at in 1..numbers.size { numbers[at] < numbers[at - 1] }
-  is_backward =
-    is_newest_first(sections.map(it => it.heading.stamp), now, numbers_fall: numbers_fall)
-  if is_backward { sections.reversed() } else { sections }
 }
 
 // All the dates in the thread and the paste have a say in whether days come first. If none settles
@@ -680,12 +520,7 @@ fn arrivals_of(
   claim result.size == added.size + (if unsigned.is_empty() { 0 } else { 1 })
   claim every sample: Post {
     copies_in(result.map(it => it.post), sample)
-      == copies_in(added, sample)
-        + if not unsigned.is_empty() and is_copy(sample, "Unknown", "undated", unsigned) {
-          1
-        } else {
-          0
-        }
+      == copies_in(added, sample) + unsigned_copies(unsigned, sample)
   }
 
   notes.on_arrivals(with_unsigned(in_order(added, turns), unsigned, places, known))
@@ -708,40 +543,11 @@ fn with_unsigned(
   claim result.size == arrivals.size + (if unsigned.is_empty() { 0 } else { 1 })
   claim every sample: Post {
     copies_in(result.map(it => it.post), sample)
-      == copies_in(arrivals.map(it => it.post), sample)
-        + if not unsigned.is_empty() and is_copy(sample, "Unknown", "undated", unsigned) {
-          1
-        } else {
-          0
-        }
+      == copies_in(arrivals.map(it => it.post), sample) + unsigned_copies(unsigned, sample)
   }
 
   if unsigned.is_empty() { return arrivals }
   moments = arrivals.map(it => it.post.moment) + places.filter_map(it => known[try it].moment)
   earliest = moments.min() else panic("each section is new or known")
   [Arrival { post: unsigned_post(earliest, unsigned), turn: -1, rank: -1 }] + arrivals
-}
-
-// A time of day with no date is read as the first such time from `after` on.
-fn posts_of(sections: [Section], calendar: Calendar, after: Moment?) -> List<Post> {
-  claim never panics
-  claim result.size == sections.size
-  claim every sample: Post { copies_in(result, sample) == copies_among(sections, sample) }
-  claim every at in 0..sections.size {
-    result[at].author == sections[at].heading.author and result[at].body == sections[at].body
-  }
-
-  moments = calendar.moments_of(sections.map(it => it.heading.stamp), after: after)
-  List.filled_by(sections.size, at => {
-    Section { heading, body } = sections[at]
-    numbering: Numbering = if heading.number is none { :counted } else { :forum }
-    Post {
-      number: heading.number else 0,
-      numbering,
-      author: heading.author,
-      stamp: heading.stamp_text,
-      moment: moments[at],
-      body,
-    }
-  })
 }
