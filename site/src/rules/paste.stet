@@ -3,10 +3,11 @@ import ./as_pasted {
   Notes, as_pasted, corrections_of, landmarks_as_pasted, landmarks_now, notes_of, overlap_now,
   pasted_order, stays_sound,
 }
-import ./clutter { are_between_pages }
+import ./edits { Edit, are_edits, edits_between, with_edits }
+import ./extra_copies { without_copies }
 import ./merging { Arrival, Landmarks, Merged, fit_among, in_order, landmarks_of, merge, slots_of }
 import ./numbering { are_labeled_apart, renumber }
-import ./overlap { Overlap, are_of_one_time, has_corrected_time, is_sound, overlap_of }
+import ./overlap { Overlap, has_corrected_time, is_sound, overlap_of }
 import ./placing { Placed, are_retimed, place_posts }
 import ./post { Post, are_reread, is_reread, keep_corrections, unsigned_post }
 import ./section { Cut, Section, cut_up, oldest_first, posts_of }
@@ -29,9 +30,6 @@ pub data Paste {
   edits: List<Edit> = [],
   repeats: Int = 0,
 }
-
-// The thread's post at this position has been given other words on the forum.
-pub data Edit { key at: Size, post: Post, new_words: Text }
 
 pub table Problem | words: Str {
   no_posts        | "No posts were found in this text."
@@ -77,16 +75,16 @@ pub fn read_paste(
   claim if are_all_new { result.repeats == 0 and result.edits.is_empty() }
   claim if is_plain { result.set_aside.is_empty() }
   claim if cut_up(text, is_plain) returns some(cut)
-      and without_copies(cut.sections, cut.title, now, known, are_all_new) returns distinct
-      and oldest_first(distinct, now) returns all
+      and sections_to_compare(cut, now, known, are_all_new) returns all
       and compare(all, cut.unsigned, now, known, are_all_new) returns compared {
     result.title == cut.title
       and result.set_aside == cut.set_aside
       and accounts_for(result, all, cut.sections.size - all.size, cut.unsigned, compared.overlap)
   }
 
-  Cut { title, unsigned, sections, set_aside } = cut_up(text, is_plain) else return Paste { known }
-  all = oldest_first(without_copies(sections, title, now, known, are_all_new), now)
+  cut = cut_up(text, is_plain) else return Paste { known }
+  Cut { title, unsigned, sections, set_aside } = cut
+  all = sections_to_compare(cut, now, known, are_all_new)
   Compared { calendar, pasted, thread, overlap, landmarks, notes } =
     compare(all, unsigned, now, known, are_all_new)
   (placed, turns) = new_posts(all, overlap.places, thread, landmarks, calendar)
@@ -126,6 +124,13 @@ pub fn read_paste(
 
   prove accounts_for(paste, all, sections.size - all.size, unsigned, overlap)
   paste
+}
+
+fn sections_to_compare(cut: Cut, now: Moment, known: [Post], are_all_new: Bool) -> List<Section> {
+  claim if are_all_new { result == cut.sections or result == cut.sections.reversed() }
+
+  if are_all_new { return oldest_first(cut.sections, now) }
+  oldest_first(without_copies(cut.sections, cut.title, now, known), now)
 }
 
 fn compare(
@@ -275,79 +280,6 @@ pub fn Paste.problem(self) -> Problem? {
 // The whole thread, as the paste leaves it.
 pub fn Paste.merged(self) -> Merged { merge(@known, @posts, @slots) }
 
-// Of a post that the paste has more than once, the last copy is kept, since its time is the
-// freshest. Pages that overlap may be in any order, so their posts are put in the order of their
-// numbers.
-fn without_copies(
-  sections: [Section],
-  title: Str,
-  now: Moment,
-  known: [Post],
-  are_all_new: Bool,
-) -> List<Section> {
-  claim never panics
-  claim terminates
-  claim result.size <= sections.size and every it in result { sections.has(it) }
-  claim if are_all_new { result == sections }
-
-  // No post is lost, and those with no number all stay.
-  claim every section in sections {
-    any it in result {
-      it == section or (have_one_label(section, it) and has_words_of(section.body, it.body, title))
-    }
-  }
-
-  claim result.count(it => it.heading.number is none)
-    == sections.count(it => it.heading.number is none)
-
-  // No numbered post is left twice.
-  claim are_all_new or every section in result {
-    result.count(
-      it => have_one_label(it, section)
-        and it.heading.stamp_text == section.heading.stamp_text
-        and it.body == section.body
-    ) <= 1
-  }
-
-  if are_all_new { return sections }
-  var distinct = List<Section>()
-  for section in reverse sections {
-    is_extra = distinct.any(
-      it => have_one_label(section, it)
-        and has_words_of(section.body, it.body, title)
-        and have_one_time(section, it, now, known)
-    )
-    if not is_extra { distinct.push(section) }
-  }
-
-  distinct.reverse()
-  if distinct.size < sections.size and distinct.all(it => it.heading.number is not none) {
-    distinct.sort_by(it => it.heading.number else 0)
-  }
-
-  distinct
-}
-
-fn have_one_label(first: Section, second: Section) -> Bool {
-  first.heading.number is not none
-    and first.heading.number == second.heading.number
-    and first.heading.author == second.heading.author
-}
-
-// The last post of a page has the top of the next one under its words.
-fn has_words_of(body: Str, words: Str, title: Str) -> Bool {
-  body == words
-    or (body.strip_prefix("{words}\n") is some(rest) and are_between_pages(rest.lines(), title))
-}
-
-// It isn't known yet whether days come first.
-fn have_one_time(first: Section, second: Section, now: Moment, known: [Post]) -> Bool {
-  first.heading.stamp_text == second.heading.stamp_text or [false, true].any(is_day_first => {
-    posts = posts_of([first, second], Calendar { now, is_day_first }, none)
-    are_of_one_time(posts[0], posts[1], known)
-  })
-}
-
 // All the dates in the thread and the paste have a say in whether days come first. If none settles
 // it, they're read in the other way if that gives more of the paste's posts their places.
 fn calendar_for(
@@ -401,54 +333,6 @@ fn count_placed(
   }
 
   sections.size - placed.added.size + placed.fitted
-}
-
-fn with_edits(known: [Post], pasted: [Post], unsigned: Str, overlap: Overlap) -> List<Post> {
-  proved require is_sound(overlap, pasted, unsigned, known)
-  claim result.size == known.size
-  claim every place in 0..known.size {
-    result[place] == Post { ..known[place], body: result[place].body }
-      and (result[place] == known[place]
-        or overlap.unsigned_place == place
-        or overlap.places.has(place))
-  }
-
-  claim if overlap.unsigned_place is some(place) { result[place].body == unsigned }
-  claim every at in 0..pasted.size {
-    if overlap.places[at] is some(place) { result[place].body == pasted[at].body }
-  }
-
-  List.filled_by(known.size, place => {
-    if overlap.unsigned_place == place { return Post { ..known[place], body: unsigned } }
-    at = overlap.places.find(place) else return known[place]
-    Post { ..known[place], body: pasted[at].body }
-  })
-}
-
-fn edits_between(known: [Post], revised: [Post]) -> List<Edit> {
-  require revised.size == known.size
-  claim are_edits(result, known, revised)
-
-  var edits = List<Edit>()
-  for at, post in known {
-    if revised[at].body != post.body { edits.push(Edit { at, post, new_words: revised[at].body }) }
-  }
-
-  edits
-}
-
-// There's an edit for each post whose words differ, with both sets of words, and no other edit.
-spec fn are_edits(edits: [Edit], known: [Post], revised: [Post]) -> Bool {
-  known.size == revised.size
-    and (every it in edits {
-      it.at < known.size
-        and it.post == known[it.at]
-        and it.new_words == revised[it.at].body
-        and it.new_words != it.post.body
-    })
-    and every at in 0..known.size {
-      revised[at].body == known[at].body or any it in edits { it.at == at }
-    }
 }
 
 // Gives the sections that the thread lacks, and their positions in the paste.

@@ -3,7 +3,8 @@ import icons { Icon }
 import uploads { DropZone, FileButton }
 import widgets/dialog { Dialog }
 import ../desk
-import ../rules/paste { Edit, Paste, read_paste }
+import ../rules/edits { Edit }
+import ../rules/paste { Paste, read_paste }
 import ../rules/sample { sample_text }
 import ../rules/words { excerpt }
 
