@@ -10,9 +10,7 @@ pub fn with_edits(known: [Post], pasted: [Post], unsigned: Str, overlap: Overlap
   claim result.size == known.size
   claim every place in 0..known.size {
     result[place] == Post { ..known[place], body: result[place].body }
-      and (result[place] == known[place]
-        or overlap.unsigned_place == place
-        or overlap.places.has(place))
+      and (result[place] == known[place] or overlap.takes(place))
   }
 
   claim if overlap.unsigned_place is some(place) { result[place].body == unsigned }

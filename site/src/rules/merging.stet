@@ -1,8 +1,9 @@
 // Puts each new post in at its time. Ties go by the forum's numbers, then by the paste's order, and
 // otherwise the thread's own come first. Those never change their order.
+import ./as_pasted { AsPasted }
 import ./board { are_places }
 import ./numbering { forum_numbers }
-import ./overlap { Corrections, Overlap, shows_renumbering }
+import ./overlap { Overlap, shows_renumbering }
 import ./post { Post }
 
 // A new post. `turn` is its position in the paste. `rank` is its number on the forum, or else that
@@ -31,19 +32,11 @@ pub fn in_order(posts: [Post], turns: [Size]) -> List<Arrival> {
   arrivals
 }
 
-pub fn landmarks_of(
-  pasted: [Post],
-  known: [Post],
-  corrections: Corrections,
-  overlap: Overlap,
-) -> Landmarks {
-  proved require every place in overlap.places + [overlap.unsigned_place] {
-    if place is some(at) { at < known.size }
-  }
+pub fn landmarks_of(pasted: [Post], original: AsPasted, overlap: Overlap) -> Landmarks {
+  proved require overlap.is_within(original.posts.size)
+  claim result.numbers.size == original.posts.size
 
-  claim result.numbers.size == known.size
-
-  var turns: List<Int?> = List.filled(known.size, none)
+  var turns: List<Int?> = List.filled(original.posts.size, none)
   for turn, place in overlap.places {
     if place is some(at) { turns[at] = turn }
   }
@@ -52,9 +45,13 @@ pub fn landmarks_of(
   // aren't set against the other repeats.
   if overlap.unsigned_place is some(at) and turns[..=at].all(it => it is none) { turns[at] = -1 }
 
-  is_renumbered = shows_renumbering(pasted, known, corrections)
+  is_renumbered = shows_renumbering(pasted, original)
   Landmarks {
-    numbers: if is_renumbered { List.filled(known.size, none) } else { forum_numbers(known) },
+    numbers: if is_renumbered {
+      List.filled(original.posts.size, none)
+    } else {
+      forum_numbers(original.posts)
+    },
     turns,
   }
 }

@@ -1,4 +1,6 @@
 // Finds which of a paste's posts the thread has already, with the same words or with older ones.
+// The thread here is always the one as it was pasted, and its posts are the `originals`.
+import ./as_pasted { AsPasted }
 import ./leeway { could_be_in }
 import ./numbering { forum_numbers, has_forum_numbers }
 import ./post { Post }
@@ -9,9 +11,16 @@ import ./timeline { Period, period_of, stamp_of }
 // `unsigned_place` has that of the words before the first heading.
 pub data Overlap { places: List<Size?>, unsigned_place: Size? = none }
 
-// What the moderator has made of the thread as it was pasted. Both go by a post's position in that.
-// `times` has the corrected times, and `positions` has where each post is now.
-pub data Corrections { times: Map<Int, Moment>, positions: List<Size> }
+pub fn Overlap.is_within(self, size: Size) -> Bool {
+  (@unsigned_place else -1) < size and @places.all(place => (place else -1) < size)
+}
+
+// Some part of the paste is taken for the post at this position.
+pub spec fn Overlap.takes(self, at: Int) -> Bool { @places.has(at) or @unsigned_place == at }
+
+pub spec fn Overlap.is_empty(self) -> Bool {
+  @unsigned_place is none and every place in @places { place is none }
+}
 
 // `clock` is a time of day that has no date, and `number` is the forum's.
 data Entry { post: Post, period: Period?, clock: SecondOfDay?, corrected: Period?, number: Int? }
@@ -19,42 +28,42 @@ data Entry { post: Post, period: Period?, clock: SecondOfDay?, corrected: Period
 pub fn overlap_of(
   pasted: [Post],
   unsigned: Str,
-  known: [Post],
-  corrections: Corrections,
+  original: AsPasted,
+  follows_corrections: Bool,
 ) -> Overlap {
   claim never panics
   claim terminates
-  claim is_sound(result, pasted, unsigned, known)
-  claim goes_by_numbers(result.places, pasted, known, result.unsigned_place)
-  claim misses_no_repeat(result.places, pasted, known)
-    or picks_up_at_end(result.places, pasted, known)
-  claim if known.any(post => post.body == unsigned) and not unsigned.is_empty() {
-    result.unsigned_place is some(place) and known[place].body == unsigned
+  claim is_sound(result, pasted, unsigned, original.posts)
+  claim goes_by_numbers(result.places, pasted, original.posts, result.unsigned_place)
+  claim misses_no_repeat(result.places, pasted, original.posts)
+    or picks_up_at_end(result.places, pasted, original.posts)
+  claim if original.posts.any(post => post.body == unsigned) and not unsigned.is_empty() {
+    result.unsigned_place is some(place) and original.posts[place].body == unsigned
   }
 
   // A paste with no repeats has no edits, unless the forum's numbers show them.
-  claim if not are_numbered(pasted, known)
-      and (every post in known {
+  claim if not are_numbered(pasted, original.posts)
+      and (every post in original.posts {
         post.body != unsigned and every it in pasted { it.body != post.body }
       }) {
-    result.unsigned_place is none and every place in result.places { place is none }
+    result.is_empty()
   }
 
   order = pasted.sorted_indexes((first, second) => first.moment < second.moment)
   opening: Size? = if unsigned.is_empty() {
     none
   } else {
-    known.find_where(it => it.body == unsigned)
+    original.posts.find_where(it => it.body == unsigned)
   }
 
-  places = places_of(pasted, known, corrections, order, opening)
+  places = places_of(pasted, original, follows_corrections, order, opening)
   if unsigned.is_empty() or opening is not none {
     return Overlap { places, unsigned_place: opening }
   }
 
   first = order.first() else return Overlap { places }
   before = Size.of((places[first] else 0) - 1) else return Overlap { places }
-  is_edit = known[before].is_unsigned() and not places.has(before)
+  is_edit = original.posts[before].is_unsigned() and not places.has(before)
   Overlap { places, unsigned_place: if is_edit { before } else { none } }
 }
 
@@ -62,44 +71,45 @@ pub fn overlap_of(
 // before the first heading repeat.
 fn places_of(
   pasted: [Post],
-  known: [Post],
-  corrections: Corrections,
+  original: AsPasted,
+  follows_corrections: Bool,
   order: [Int],
   opening: Size?,
 ) -> List<Size?> {
   proved require order.size == pasted.size, every at in order { 0 <= at < pasted.size }
-  claim are_paired(result, pasted.size, known.size)
+  claim are_paired(result, pasted.size, original.posts.size)
   claim every at in 0..pasted.size {
     if result[at] is some(place) {
-      known[place].author == pasted[at].author
-        and (opening != place or known[place].body == pasted[at].body)
+      original.posts[place].author == pasted[at].author
+        and (opening != place or original.posts[place].body == pasted[at].body)
     }
   }
 
-  claim goes_by_numbers(result, pasted, known, opening)
-  claim misses_no_repeat(result, pasted, known) or picks_up_at_end(result, pasted, known)
+  claim goes_by_numbers(result, pasted, original.posts, opening)
+  claim misses_no_repeat(result, pasted, original.posts)
+    or picks_up_at_end(result, pasted, original.posts)
   claim if opening is none
-      and not are_numbered(pasted, known)
-      and (every post in known {
+      and not are_numbered(pasted, original.posts)
+      and (every post in original.posts {
         every it in pasted { it.body != post.body }
       }) {
     every place in result { place is none }
   }
 
-  thread = entries_of(known, forum_numbers(known), corrections.times)
+  thread = entries_of(original.posts, forum_numbers(original.posts), original.corrected)
   var entries = entries_of(
     pasted,
     pasted.map(it => if it.numbering is :forum { it.number } else { none }),
     Map(),
   )
   var places = pair_by_number(entries, thread, opening)
-  prove every place in 0..known.size {
-    has_words_of(pasted, known[place]) or not repeat_without_number(entries, thread[place])
+  prove every place in 0..original.posts.size {
+    has_words_of(pasted, original.posts[place]) or not repeat_without_number(entries, thread[place])
   }
 
-  prove goes_by_numbers(places, pasted, known, opening)
-  prove leaves_copies(places, pasted, known)
-  prove if not are_numbered(pasted, known) {
+  prove goes_by_numbers(places, pasted, original.posts, opening)
+  prove leaves_copies(places, pasted, original.posts)
+  prove if not are_numbered(pasted, original.posts) {
     every place in places { place is none }
   }
 
@@ -107,36 +117,32 @@ fn places_of(
   shares_number =
     entries.any(entry => entry.number is not none and thread.any(it => entry.is_by_number(it)))
   prove shares_number or every place in places { place is none }
-  if shows_renumbering(pasted, known, corrections) {
+  if shows_renumbering(pasted, original) {
     entries = entries.map(it => Entry { ..it, number: none })
   }
 
   add_repeats(edit places, entries, thread, order)
-  prove are_entries_of(entries, pasted) and are_entries_of(thread, known)
+  prove are_entries_of(entries, pasted) and are_entries_of(thread, original.posts)
   prove every at in 0..pasted.size {
-    every place in 0..known.size {
-      if are_copies(pasted[at], known[place]) and not is_numbered_among(pasted[at], known) {
+    every place in 0..original.posts.size {
+      if are_copies(pasted[at], original.posts[place])
+          and not is_numbered_among(pasted[at], original.posts) {
         entries[at].repeats(thread[place])
       }
     }
   }
 
-  proof copies_are_found(by_number, places, entries, thread, pasted, known)
+  proof copies_are_found(by_number, places, entries, thread, pasted, original.posts)
 
-  // A page that has a corrected time has the posts in the order that it gives them.
-  positions: List<Size> = if has_corrected_time(pasted, known, corrections) {
-    corrections.positions
-  } else {
-    []
-  }
-
+  // If the page follows the corrections, a post's neighbor may be the one that it has now.
+  positions: [Size] = if follows_corrections { original.positions } else { [] }
   add_edits(edit places, entries, thread, positions, order, opening, 1)
   add_edits(edit places, entries, thread, positions, order.reversed(), opening, -1)
   prove every at in 0..pasted.size {
     if by_number[at] is not none { places[at] == by_number[at] }
   }
 
-  prove misses_no_repeat(places, pasted, known)
+  prove misses_no_repeat(places, pasted, original.posts)
   if shares_number or overlaps(places, entries, thread, order, opening) {
     places
   } else {
@@ -146,30 +152,30 @@ fn places_of(
 
 // The paste gives one of the thread's numbers to another author or time. Deleting a post may have
 // moved the later ones up, and then numbers show nothing.
-pub fn shows_renumbering(pasted: [Post], known: [Post], corrections: Corrections) -> Bool {
+pub fn shows_renumbering(pasted: [Post], original: AsPasted) -> Bool {
   claim never panics
   claim terminates
-  claim if result { are_numbered(pasted, known) }
+  claim if result { are_numbered(pasted, original.posts) }
 
-  numbers = forum_numbers(known)
+  numbers = forum_numbers(original.posts)
   pasted.any(
     post => post.numbering is :forum
       and numbers.find(post.number) is some(place)
-      and (post.author != known[place].author or post.stamp != known[place].stamp)
+      and (post.author != original.posts[place].author or post.stamp != original.posts[place].stamp)
       and not entry_of(post, post.number, none)
-        .is_by_number(entry_of(known[place], post.number, corrections.times.get(place)))
+        .is_by_number(entry_of(original.posts[place], post.number, original.corrected.get(place)))
   )
 }
 
 // Some pasted post could be one of the thread's by its corrected time alone.
-pub fn has_corrected_time(pasted: [Post], known: [Post], corrections: Corrections) -> Bool {
+pub fn has_corrected_time(pasted: [Post], original: AsPasted) -> Bool {
   claim never panics
   claim terminates
 
-  if corrections.times.is_empty() { return false }
+  if original.corrected.is_empty() { return false }
   entries = pasted.map(it => entry_of(it, none, none))
-  corrections.times.any((place, time) => {
-    post = entry_of(known.get(place) else return false, none, time)
+  original.corrected.any((place, time) => {
+    post = entry_of(original.posts.get(place) else return false, none, time)
     entries.any(it => it.has_only_corrected_time_of(post))
   })
 }
@@ -199,29 +205,35 @@ fn Entry.could_age_into(self, later: Entry) -> Bool {
   }
 }
 
-spec fn are_numbered(pasted: [Post], known: [Post]) -> Bool {
-  pasted.any(it => it.numbering is :forum) and has_forum_numbers(known)
+spec fn are_numbered(pasted: [Post], originals: [Post]) -> Bool {
+  pasted.any(it => it.numbering is :forum) and has_forum_numbers(originals)
 }
 
 // A post is taken for the one with its number, author and time, unless the words before the first
 // heading repeat that one, or it has other words, and a post with no number has the old ones or one
 // with a letter has the new. If the thread has none of the paste's numbers, no post that has a
 // number is taken for another that has.
-spec fn goes_by_numbers(places: [Size?], pasted: [Post], known: [Post], opening: Size?) -> Bool {
+spec fn goes_by_numbers(
+  places: [Size?],
+  pasted: [Post],
+  originals: [Post],
+  opening: Size?,
+) -> Bool {
   places.size == pasted.size and every at in 0..pasted.size {
-    every place in 0..known.size {
-      if pasted[at].numbering is :forum and known[place].numbering is :forum {
+    every place in 0..originals.size {
+      if pasted[at].numbering is :forum and originals[place].numbering is :forum {
         (if pasted.count(it => it.numbering is :forum and it.number == pasted[at].number) == 1
-            and is_only_with_number(known, place)
-            and pasted[at].number == known[place].number
-            and pasted[at].author == known[place].author
-            and pasted[at].stamp == known[place].stamp
+            and is_only_with_number(originals, place)
+            and pasted[at].number == originals[place].number
+            and pasted[at].author == originals[place].author
+            and pasted[at].stamp == originals[place].stamp
             and opening != place
-            and (pasted[at].body == known[place].body
-              or not (has_words_of(pasted, known[place]) or is_lettered_in(known, pasted[at]))) {
+            and (pasted[at].body == originals[place].body
+              or not (has_words_of(pasted, originals[place])
+                or is_lettered_in(originals, pasted[at]))) {
           places[at] == place
         })
-          and (places[at] != place or any post in known {
+          and (places[at] != place or any post in originals {
             any it in pasted { it.numbering is :forum and it.number == post.number }
           })
       }
@@ -235,8 +247,8 @@ spec fn has_words_of(pasted: [Post], post: Post) -> Bool {
   }
 }
 
-spec fn is_lettered_in(known: [Post], post: Post) -> Bool {
-  any it in known {
+spec fn is_lettered_in(originals: [Post], post: Post) -> Bool {
+  any it in originals {
     it.is_lettered() and it.author == post.author and it.body == post.body
   }
 }
@@ -250,47 +262,48 @@ spec fn is_only_with_number(posts: [Post], at: Int) -> Bool {
 // If the paste has a post twice, the copy that has the thread's words is the one that's paired. If
 // that has no number, it's left to be found as a repeat, and so is a post that has been given a
 // letter.
-fn pair_by_number(pasted: [Entry], known: [Entry], opening: Size?) -> List<Size?> {
-  claim are_paired(result, pasted.size, known.size)
+fn pair_by_number(pasted: [Entry], originals: [Entry], opening: Size?) -> List<Size?> {
+  claim are_paired(result, pasted.size, originals.size)
   claim every at in 0..pasted.size {
     if result[at] is some(place) {
-      pasted[at].is_by_number(known[place])
-        and (pasted[at].post.body == known[place].post.body
-          or (opening != place and not repeat_without_number(pasted, known[place])))
+      pasted[at].is_by_number(originals[place])
+        and (pasted[at].post.body == originals[place].post.body
+          or (opening != place and not repeat_without_number(pasted, originals[place])))
     }
   }
 
   claim every at in 0..pasted.size {
-    if known.find_where(it => pasted[at].is_by_number(it)) is some(place) {
+    if originals.find_where(it => pasted[at].is_by_number(it)) is some(place) {
       opening == place
         or result.has(place)
-        or (pasted[at].post.body != known[place].post.body
-          and is_another_post(pasted[at], known[place], pasted, known))
+        or (pasted[at].post.body != originals[place].post.body
+          and is_another_post(pasted[at], originals[place], pasted, originals))
     }
   }
 
   var places: List<Size?> = List.filled(pasted.size, none)
   for at, entry in pasted {
     invariant every done in 0..at {
-      if known.find_where(it => pasted[done].is_by_number(it)) is some(place) {
+      if originals.find_where(it => pasted[done].is_by_number(it)) is some(place) {
         opening == place
           or places.has(place)
-          or (pasted[done].post.body != known[place].post.body
-            and is_another_post(pasted[done], known[place], pasted, known))
+          or (pasted[done].post.body != originals[place].post.body
+            and is_another_post(pasted[done], originals[place], pasted, originals))
       }
     }
 
     invariant every later in at..pasted.size { places[later] is none }
 
     if entry.number is none { continue }
-    place = known.find_where(it => entry.is_by_number(it)) else continue
-    is_repeat = entry.post.body == known[place].post.body
+    place = originals.find_where(it => entry.is_by_number(it)) else continue
+    is_repeat = entry.post.body == originals[place].post.body
     if places.find(place) is some(other) {
       if not is_repeat { continue }
       places[other] = none
     }
 
-    if is_repeat or (opening != place and not is_another_post(entry, known[place], pasted, known)) {
+    if is_repeat
+        or (opening != place and not is_another_post(entry, originals[place], pasted, originals)) {
       places[at] = place
     }
   }
@@ -299,9 +312,9 @@ fn pair_by_number(pasted: [Entry], known: [Entry], opening: Size?) -> List<Size?
 }
 
 // Whether a pasted post with this one's number, and other words, can't be an edit of it.
-fn is_another_post(entry: Entry, post: Entry, pasted: [Entry], known: [Entry]) -> Bool {
+fn is_another_post(entry: Entry, post: Entry, pasted: [Entry], originals: [Entry]) -> Bool {
   repeat_without_number(pasted, post)
-    or known.any(it => it.post.is_lettered() and entry.repeats(it))
+    or originals.any(it => it.post.is_lettered() and entry.repeats(it))
 }
 
 fn repeat_without_number(pasted: [Entry], post: Entry) -> Bool {
@@ -310,36 +323,36 @@ fn repeat_without_number(pasted: [Entry], post: Entry) -> Bool {
 
 // A pasted post is only ever taken for one by the same author, and no post of the thread is given
 // two sets of words.
-pub spec fn is_sound(overlap: Overlap, pasted: [Post], unsigned: Str, known: [Post]) -> Bool {
-  are_paired(overlap.places, pasted.size, known.size)
+pub spec fn is_sound(overlap: Overlap, pasted: [Post], unsigned: Str, originals: [Post]) -> Bool {
+  are_paired(overlap.places, pasted.size, originals.size)
     and (every at in 0..pasted.size {
-      if overlap.places[at] is some(place) { known[place].author == pasted[at].author }
+      if overlap.places[at] is some(place) { originals[place].author == pasted[at].author }
     })
     and if overlap.unsigned_place is some(place) {
-      place < known.size
+      place < originals.size
         and not unsigned.is_empty()
-        and (known[place].body == unsigned or known[place].is_unsigned())
+        and (originals[place].body == unsigned or originals[place].is_unsigned())
         and every at in 0..pasted.size {
           overlap.places[at] != place or pasted[at].body == unsigned
         }
     }
 }
 
-spec fn are_paired(places: [Size?], pasted: Int, known: Int) -> Bool {
+spec fn are_paired(places: [Size?], pasted: Int, originals: Int) -> Bool {
   places.size == pasted and every at in 0..pasted {
     if places[at] is some(place) {
-      place < known and every other in 0..pasted { other == at or places[other] != place }
+      place < originals and every other in 0..pasted { other == at or places[other] != place }
     }
   }
 }
 
 // A copy of one of the thread's posts is a repeat, unless another pasted post repeats that one. A
 // copy that has a number, in a thread that has them too, goes by that instead.
-spec fn misses_no_repeat(places: [Size?], pasted: [Post], known: [Post]) -> Bool {
-  are_paired(places, pasted.size, known.size) and every at in 0..pasted.size {
-    every place in 0..known.size {
-      if are_copies(pasted[at], known[place]) and not is_numbered_among(pasted[at], known) {
-        (places[at] is some(own) and known[own].body == pasted[at].body)
+spec fn misses_no_repeat(places: [Size?], pasted: [Post], originals: [Post]) -> Bool {
+  are_paired(places, pasted.size, originals.size) and every at in 0..pasted.size {
+    every place in 0..originals.size {
+      if are_copies(pasted[at], originals[place]) and not is_numbered_among(pasted[at], originals) {
+        (places[at] is some(own) and originals[own].body == pasted[at].body)
           or any other in 0..pasted.size {
             places[other] == place and pasted[other].body == pasted[at].body
           }
@@ -349,10 +362,10 @@ spec fn misses_no_repeat(places: [Size?], pasted: [Post], known: [Post]) -> Bool
 }
 
 // Such a copy isn't paired yet, and no post with other words has taken its place.
-spec fn leaves_copies(places: [Size?], pasted: [Post], known: [Post]) -> Bool {
+spec fn leaves_copies(places: [Size?], pasted: [Post], originals: [Post]) -> Bool {
   places.size == pasted.size and every at in 0..pasted.size {
-    every place in 0..known.size {
-      if are_copies(pasted[at], known[place]) and not is_numbered_among(pasted[at], known) {
+    every place in 0..originals.size {
+      if are_copies(pasted[at], originals[place]) and not is_numbered_among(pasted[at], originals) {
         places[at] is none and every other in 0..pasted.size {
           places[other] != place or pasted[other].body == pasted[at].body
         }
@@ -371,39 +384,43 @@ proof fn copies_are_found(
   entries: [Entry],
   thread: [Entry],
   pasted: [Post],
-  known: [Post],
+  originals: [Post],
 ) {
-  require are_entries_of(entries, pasted), are_entries_of(thread, known)
-  require leaves_copies(before, pasted, known), only_adds_repeats(before, after, entries, thread)
+  require are_entries_of(entries, pasted), are_entries_of(thread, originals)
+  require leaves_copies(before, pasted, originals),
+    only_adds_repeats(before, after, entries, thread)
   require every at in 0..pasted.size {
-    every place in 0..known.size {
-      if are_copies(pasted[at], known[place]) and not is_numbered_among(pasted[at], known) {
+    every place in 0..originals.size {
+      if are_copies(pasted[at], originals[place]) and not is_numbered_among(pasted[at], originals) {
         after[at] is not none or after.has(place)
       }
     }
   }
 
-  claim misses_no_repeat(after, pasted, known)
+  claim misses_no_repeat(after, pasted, originals)
 }
 
-spec fn picks_up_at_end(places: [Size?], pasted: [Post], known: [Post]) -> Bool {
+spec fn picks_up_at_end(places: [Size?], pasted: [Post], originals: [Post]) -> Bool {
   (every place in places { place is none }) and every at in 0..pasted.size {
-    every place in 0..known.size {
-      if are_copies(pasted[at], known[place]) and not is_told_apart(pasted[at], known, place) {
-        at > 0 and place < known.size - 1 and known[place].moment >= known[known.size - 1].moment
+    every place in 0..originals.size {
+      if are_copies(pasted[at], originals[place])
+          and not is_told_apart(pasted[at], originals, place) {
+        at > 0
+          and place < originals.size - 1
+          and originals[place].moment >= originals[originals.size - 1].moment
       }
     }
   }
 }
 
-spec fn is_numbered_among(post: Post, known: [Post]) -> Bool {
-  post.numbering is :forum and has_forum_numbers(known)
+spec fn is_numbered_among(post: Post, originals: [Post]) -> Bool {
+  post.numbering is :forum and has_forum_numbers(originals)
 }
 
-spec fn is_told_apart(post: Post, known: [Post], place: Int) -> Bool {
-  is_numbered_among(post, known)
-    and not known[place].is_lettered()
-    and known[place].number != post.number
+spec fn is_told_apart(post: Post, originals: [Post], place: Int) -> Bool {
+  is_numbered_among(post, originals)
+    and not originals[place].is_lettered()
+    and originals[place].number != post.number
 }
 
 spec fn are_copies(first: Post, second: Post) -> Bool {
@@ -415,33 +432,39 @@ spec fn are_copies(first: Post, second: Post) -> Bool {
 fn overlaps(
   places: [Size?],
   pasted: [Entry],
-  known: [Entry],
+  originals: [Entry],
   order: [Int],
   opening: Size?,
 ) -> Bool {
-  claim result or every post in known { pasted.is_empty() or not pasted[0].repeats(post) }
-  claim result or every it in pasted { known.is_empty() or not it.repeats(known[known.size - 1]) }
+  claim result or every post in originals { pasted.is_empty() or not pasted[0].repeats(post) }
   claim result or every it in pasted {
-    every post in known {
-      if it.repeats(post) { post.post.moment >= known[known.size - 1].post.moment }
+    originals.is_empty() or not it.repeats(originals[originals.size - 1])
+  }
+
+  claim result or every it in pasted {
+    every post in originals {
+      if it.repeats(post) {
+        post.post.moment >= originals[originals.size - 1].post.moment
+      }
     }
   }
 
-  (some(first), some(last)) = (pasted.first(), known.last()) else return false
-  if known.any(it => first.repeats(it)) or pasted.any(it => it.repeats(last)) { return true }
+  (some(first), some(last)) = (pasted.first(), originals.last()) else return false
+  if originals.any(it => first.repeats(it)) or pasted.any(it => it.repeats(last)) { return true }
   if places[order[0]] is some(place)
-      and (known[place].post.moment < last.post.moment or (place > 0 and opening == place - 1)) {
+      and (originals[place].post.moment < last.post.moment
+        or (place > 0 and opening == place - 1)) {
     return true
   }
 
-  if known.any(
+  if originals.any(
     post => (post.post.moment < last.post.moment or post.has_exact_time())
       and pasted.any(it => it.repeats(post))
   ) {
     return true
   }
 
-  if known.any(
+  if originals.any(
     post => post.corrected is not none
       and pasted.any(it => it.repeats(post) and it.has_only_corrected_time_of(post))
   ) {
@@ -450,33 +473,33 @@ fn overlaps(
 
   // With dates, any one sign will do that the paste comes before some of the thread.
   (earliest, latest) = (pasted[order[0]], pasted[order[order.size - 1]])
-  ends_inside = known.any(it => latest.repeats(it))
-  has_first = pasted.any(it => it.repeats(known[0]))
+  ends_inside = originals.any(it => latest.repeats(it))
+  has_first = pasted.any(it => it.repeats(originals[0]))
   if earliest.period is none { return ends_inside and has_first }
   ends_inside or has_first or earliest.post.moment < last.post.moment
 }
 
 // People repeat themselves, so each of the thread's posts accounts for just one pasted post. Those
 // that line up are paired first.
-fn add_repeats(edit places: List<Size?>, pasted: [Entry], known: [Entry], order: [Int]) {
-  proved require are_paired(places, pasted.size, known.size)
+fn add_repeats(edit places: List<Size?>, pasted: [Entry], originals: [Entry], order: [Int]) {
+  proved require are_paired(places, pasted.size, originals.size)
   proved require every at in order { 0 <= at < pasted.size }
-  claim only_adds_repeats(old places, places, pasted, known)
+  claim only_adds_repeats(old places, places, pasted, originals)
   claim every at in 0..pasted.size {
-    every place in 0..known.size {
-      if pasted[at].repeats(known[place]) { places[at] is not none or places.has(place) }
+    every place in 0..originals.size {
+      if pasted[at].repeats(originals[place]) { places[at] is not none or places.has(place) }
     }
   }
 
   numbered = places.filter_map(it => it)
-  var is_taken = List.filled_by(known.size, place => numbered.has(place))
-  start = likeliest_start(pasted, known, order)
+  var is_taken = List.filled_by(originals.size, place => numbered.has(place))
+  start = likeliest_start(pasted, originals, order)
   for step, at in order {
     place = start + step
     if places[at] is not none
-        or not (0 <= place < known.size
+        or not (0 <= place < originals.size
           and not is_taken[place]
-          and pasted[at].repeats(known[place])) {
+          and pasted[at].repeats(originals[place])) {
       continue
     }
 
@@ -485,19 +508,19 @@ fn add_repeats(edit places: List<Size?>, pasted: [Entry], known: [Entry], order:
   }
 
   for at, entry in pasted {
-    invariant every place in 0..known.size { is_taken[place] == places.has(place) }
+    invariant every place in 0..originals.size { is_taken[place] == places.has(place) }
 
     if places[at] is not none { continue }
-    place = first_free(entry, known, is_taken) else continue
+    place = first_free(entry, originals, is_taken) else continue
     places[at] = place
     is_taken[place] = true
   }
 }
 
-fn first_free(entry: Entry, known: [Entry], is_taken: [Bool]) -> Size? {
-  require is_taken.size == known.size
+fn first_free(entry: Entry, originals: [Entry], is_taken: [Bool]) -> Size? {
+  require is_taken.size == originals.size
 
-  for place, post in known {
+  for place, post in originals {
     if not is_taken[place] and entry.repeats(post) { return place }
   }
 
@@ -508,26 +531,28 @@ spec fn only_adds_repeats(
   before: [Size?],
   after: [Size?],
   pasted: [Entry],
-  known: [Entry],
+  originals: [Entry],
 ) -> Bool {
   before.size == pasted.size
-    and are_paired(after, pasted.size, known.size)
+    and are_paired(after, pasted.size, originals.size)
     and every at in 0..pasted.size {
       after[at] == before[at]
-        or (before[at] is none and after[at] is some(place) and pasted[at].repeats(known[place]))
+        or (before[at] is none
+          and after[at] is some(place)
+          and pasted[at].repeats(originals[place]))
     }
 }
 
 // The position in the thread from which the paste lines up the most repeats, and then the fewest
 // posts that don't fit, and the closest times. Of equal ones it's the latest, so that a new post
 // isn't made an edit.
-fn likeliest_start(pasted: [Entry], known: [Entry], order: [Int]) -> Int {
-  var best = (0, 0, 0s, known.size)
-  for start in 1 - order.size..known.size {
+fn likeliest_start(pasted: [Entry], originals: [Entry], order: [Int]) -> Int {
+  var best = (0, 0, 0s, originals.size)
+  for start in 1 - order.size..originals.size {
     before_thread = max(-start, 0)
     var repeats = 0, misfits = before_thread, drift = 0s
-    for step in before_thread..min(order.size, known.size - start) {
-      (entry, other) = (pasted[order[step]], known[start + step])
+    for step in before_thread..min(order.size, originals.size - start) {
+      (entry, other) = (pasted[order[step]], originals[start + step])
       if entry.repeats(other) {
         repeats += 1
         drift += (entry.post.moment - other.post.moment).abs()
@@ -546,20 +571,20 @@ fn likeliest_start(pasted: [Entry], known: [Entry], order: [Int]) -> Int {
 fn add_edits(
   edit places: List<Size?>,
   pasted: [Entry],
-  known: [Entry],
+  originals: [Entry],
   positions: [Size],
   order: [Int],
   opening: Size?,
   direction: Int,
 ) {
-  proved require are_paired(places, pasted.size, known.size)
+  proved require are_paired(places, pasted.size, originals.size)
   proved require every at in order { 0 <= at < pasted.size }
-  claim only_adds_edits(old places, places, pasted, known, opening)
+  claim only_adds_edits(old places, places, pasted, originals, opening)
   claim if opening is none and (every it in old places { it is none }) { places == old places }
 
   var neighbor = if direction > 0 { opening } else { none }
   for at in order {
-    invariant only_adds_edits(old places, places, pasted, known, opening)
+    invariant only_adds_edits(old places, places, pasted, originals, opening)
     invariant if opening is none and (every it in old places { it is none }) {
       places == old places and neighbor is none
     }
@@ -567,8 +592,8 @@ fn add_edits(
     if places[at] is none
         and neighbor is some(beside)
         and places_beside(beside, direction, positions).first_where(
-          it => it < known.size
-            and pasted[at].could_be(known[it])
+          it => it < originals.size
+            and pasted[at].could_be(originals[it])
             and opening != it
             and not places.has(it)
         ) is some(place) {
@@ -589,17 +614,17 @@ spec fn only_adds_edits(
   before: [Size?],
   after: [Size?],
   pasted: [Entry],
-  known: [Entry],
+  originals: [Entry],
   opening: Size?,
 ) -> Bool {
   before.size == pasted.size
-    and are_paired(after, pasted.size, known.size)
+    and are_paired(after, pasted.size, originals.size)
     and every at in 0..pasted.size {
       after[at] == before[at]
         or (before[at] is none
           and after[at] is some(place)
           and opening != place
-          and pasted[at].could_be(known[place]))
+          and pasted[at].could_be(originals[place]))
     }
 }
 

@@ -76,6 +76,12 @@ pub spec fn are_reread(posts: [Post], were: [Post]) -> Bool {
   posts.size == were.size and every at in 0..were.size { is_reread(posts[at], were[at]) }
 }
 
+// All that differs is how they would be with no corrections.
+pub spec fn are_noted(posts: [Post], were: [Post]) -> Bool {
+  posts.size == were.size
+    and every at in 0..were.size { posts[at] == Post { ..were[at], pasted: posts[at].pasted } }
+}
+
 // A corrected time is as the moderator set it, and no other time has become a corrected one.
 pub spec fn keep_corrections(posts: [Post], were: [Post]) -> Bool {
   posts.size == were.size and every at in 0..were.size {

@@ -12,6 +12,10 @@ pub data Section { heading: Heading, body: Text }
 // `unsigned` has any words between the title and the first heading.
 pub data Cut { title: Text, unsigned: Text, sections: List<Section>, set_aside: List<Text> }
 
+pub fn Cut.count_posts(self) -> Int {
+  @sections.size + (if @unsigned.is_empty() { 0 } else { 1 })
+}
+
 const longest_title = 140
 
 // It's none if the text has no heading. `is_plain` is the moderator's word that nothing is to be
@@ -152,11 +156,8 @@ pub fn oldest_first(sections: [Section], now: Moment) -> List<Section> {
 // A time of day with no date is read as the first such time from `after` on.
 pub fn posts_of(sections: [Section], calendar: Calendar, after: Moment?) -> List<Post> {
   claim never panics
-  claim result.size == sections.size
+  claim are_posts_of(result, sections)
   claim every sample: Post { copies_in(result, sample) == copies_among(sections, sample) }
-  claim every at in 0..sections.size {
-    result[at].author == sections[at].heading.author and result[at].body == sections[at].body
-  }
 
   moments = calendar.moments_of(sections.map(it => it.heading.stamp), after: after)
   List.filled_by(sections.size, at => {
@@ -171,4 +172,10 @@ pub fn posts_of(sections: [Section], calendar: Calendar, after: Moment?) -> List
       body,
     }
   })
+}
+
+pub spec fn are_posts_of(posts: [Post], sections: [Section]) -> Bool {
+  posts.size == sections.size and every at in 0..sections.size {
+    posts[at].author == sections[at].heading.author and posts[at].body == sections[at].body
+  }
 }

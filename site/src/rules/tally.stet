@@ -1,5 +1,7 @@
 // Claims say that no post is lost or doubled by counting, for any sample, the posts that have its
 // author, its time as written and its words.
+import ./incoming { Incoming }
+import ./overlap { Overlap }
 import ./post { Post }
 import ./section { Section }
 
@@ -31,6 +33,23 @@ pub spec fn new_copies(sections: [Section], places: [Size?], count: Int, sample:
 }
 
 // The words before the first heading are one post, if there are any.
+pub spec fn count_unsigned(unsigned: Str) -> Int {
+  if unsigned.is_empty() { 0 } else { 1 }
+}
+
 pub spec fn unsigned_copies(unsigned: Str, sample: Post) -> Int {
   if not unsigned.is_empty() and is_copy(sample, "Unknown", "undated", unsigned) { 1 } else { 0 }
+}
+
+// Each section that the thread lacks is one of the posts, and so are any unsigned words that it
+// lacks. There are no others.
+pub spec fn are_the_new_posts(posts: [Post], incoming: Incoming, overlap: Overlap) -> Bool {
+  Incoming { sections, unsigned, .. } = incoming
+  overlap.places.size == sections.size
+    and (if overlap.is_empty() { posts.size == sections.size + count_unsigned(unsigned) })
+    and every sample: Post {
+      copies_in(posts, sample)
+        == new_copies(sections, overlap.places, sections.size, sample)
+          + if overlap.unsigned_place is none { unsigned_copies(unsigned, sample) } else { 0 }
+    }
 }
