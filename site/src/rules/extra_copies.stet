@@ -1,6 +1,6 @@
 // Pages that overlap, or a paste that was left in the dialog, can bring one numbered post twice.
 import ./clutter { are_between_pages }
-import ./overlap { are_of_one_time }
+import ./matching { entry_of }
 import ./post { Post }
 import ./section { Section, posts_of }
 import ./timeline { Calendar }
@@ -21,7 +21,8 @@ pub fn without_copies(
   // No post is lost, and those with no number all stay.
   claim every section in sections {
     any it in result {
-      it == section or (have_one_label(section, it) and has_words_of(section.body, it.body, title))
+      it == section
+        or (have_one_label(section, it) and is_same_up_to_page_break(section.body, it.body, title))
     }
   }
 
@@ -41,8 +42,8 @@ pub fn without_copies(
   for section in reverse sections {
     is_extra = distinct.any(
       it => have_one_label(section, it)
-        and has_words_of(section.body, it.body, title)
-        and have_one_time(section, it, now, known)
+        and is_same_up_to_page_break(section.body, it.body, title)
+        and match_as_copies(section, it, now, known)
     )
     if not is_extra { distinct.push(section) }
   }
@@ -62,15 +63,18 @@ fn have_one_label(first: Section, second: Section) -> Bool {
 }
 
 // The last post of a page has the top of the next one under its words.
-fn has_words_of(body: Str, words: Str, title: Str) -> Bool {
+fn is_same_up_to_page_break(body: Str, words: Str, title: Str) -> Bool {
   body == words
     or (body.strip_prefix("{words}\n") is some(rest) and are_between_pages(rest.lines(), title))
 }
 
-// It isn't known yet whether days come first.
-fn have_one_time(first: Section, second: Section, now: Moment, known: [Post]) -> Bool {
-  first.heading.stamp_text == second.heading.stamp_text or [false, true].any(is_day_first => {
-    posts = posts_of([first, second], Calendar { now, is_day_first }, none)
-    are_of_one_time(posts[0], posts[1], known)
+// It isn't known yet whether days come first, so both ways are tried.
+fn match_as_copies(first: Section, later: Section, now: Moment, known: [Post]) -> Bool {
+  proved require have_one_label(first, later)
+
+  first.heading.stamp_text == later.heading.stamp_text or [false, true].any(is_day_first => {
+    posts = posts_of([first, later], Calendar { now, is_day_first }, none)
+    entries = posts.map(it => entry_of(it, first.heading.number, none))
+    entries[0].matches_as_copy(entries[1], known)
   })
 }

@@ -1,11 +1,9 @@
 // Finds which of a paste's posts the thread has already, with the same words or with older ones.
 // The thread here is always the one as it was pasted, and its posts are the `originals`.
 import ./as_pasted { AsPasted }
-import ./leeway { could_be_in }
+import ./matching { Entry, entries_of, entry_of }
 import ./numbering { forum_numbers, has_forum_numbers }
 import ./post { Post }
-import ./stamp { SecondOfDay }
-import ./timeline { Period, period_of, stamp_of }
 
 // `places` has the position in the thread of each pasted post that's a repeat or an edit, and
 // `unsigned_place` has that of the words before the first heading.
@@ -21,9 +19,6 @@ pub spec fn Overlap.takes(self, at: Int) -> Bool { @places.has(at) or @unsigned_
 pub spec fn Overlap.is_empty(self) -> Bool {
   @unsigned_place is none and every place in @places { place is none }
 }
-
-// `clock` is a time of day that has no date, and `number` is the forum's.
-data Entry { post: Post, period: Period?, clock: SecondOfDay?, corrected: Period?, number: Int? }
 
 pub fn overlap_of(
   pasted: [Post],
@@ -104,7 +99,8 @@ fn places_of(
   )
   var places = pair_by_number(entries, thread, opening)
   prove every place in 0..original.posts.size {
-    has_words_of(pasted, original.posts[place]) or not repeat_without_number(entries, thread[place])
+    has_unnumbered_copy(pasted, original.posts[place])
+      or not repeat_without_number(entries, thread[place])
   }
 
   prove goes_by_numbers(places, pasted, original.posts, opening)
@@ -115,7 +111,7 @@ fn places_of(
 
   spec by_number = places
   shares_number =
-    entries.any(entry => entry.number is not none and thread.any(it => entry.is_by_number(it)))
+    entries.any(entry => entry.number is not none and thread.any(it => entry.matches_by_number(it)))
   prove shares_number or every place in places { place is none }
   if shows_renumbering(pasted, original) {
     entries = entries.map(it => Entry { ..it, number: none })
@@ -143,7 +139,7 @@ fn places_of(
   }
 
   prove misses_no_repeat(places, pasted, original.posts)
-  if shares_number or overlaps(places, entries, thread, order, opening) {
+  if shares_number or goes_over_thread(places, entries, thread, order, opening) {
     places
   } else {
     List.filled(pasted.size, none)
@@ -162,8 +158,9 @@ pub fn shows_renumbering(pasted: [Post], original: AsPasted) -> Bool {
     post => post.numbering is :forum
       and numbers.find(post.number) is some(place)
       and (post.author != original.posts[place].author or post.stamp != original.posts[place].stamp)
-      and not entry_of(post, post.number, none)
-        .is_by_number(entry_of(original.posts[place], post.number, original.corrected.get(place)))
+      and not entry_of(post, post.number, none).matches_by_number(
+        entry_of(original.posts[place], post.number, original.corrected.get(place))
+      )
   )
 }
 
@@ -178,31 +175,6 @@ pub fn has_corrected_time(pasted: [Post], original: AsPasted) -> Bool {
     post = entry_of(original.posts.get(place) else return false, none, time)
     entries.any(it => it.has_only_corrected_time_of(post))
   })
-}
-
-// Whether two pasted posts with one number and author are of the same time. `second` is further
-// down the paste. `known` is the thread as it is now, where a corrected post has two times.
-pub fn are_of_one_time(first: Post, second: Post, known: [Post]) -> Bool {
-  claim never panics
-  claim terminates
-
-  (one, other) = (entry_of(first, first.number, none), entry_of(second, second.number, none))
-  one.is_by_number(other) or one.could_age_into(other) or known.any(post => {
-    if post.correction is none or post.number != first.number { return false }
-    entry = entry_of(post.uncorrected(), post.number, post.moment)
-    one.is_by_number(entry) and other.is_by_number(entry)
-  })
-}
-
-// Text may have waited in the dialog, and then its "Today" or "5 minutes ago" is older than it
-// says.
-fn Entry.could_age_into(self, later: Entry) -> Bool {
-  (some(own), some(period)) = (@period, later.period) else return false
-  period.from <= own.to and match stamp_of(@post) {
-    :ago(_) | :written(some(:days_ago(_)), none) => true
-    :written(some(:days_ago(_)), some(clock)) => period.has_clock(clock)
-    else => false
-  }
 }
 
 spec fn are_numbered(pasted: [Post], originals: [Post]) -> Bool {
@@ -229,7 +201,7 @@ spec fn goes_by_numbers(
             and pasted[at].stamp == originals[place].stamp
             and opening != place
             and (pasted[at].body == originals[place].body
-              or not (has_words_of(pasted, originals[place])
+              or not (has_unnumbered_copy(pasted, originals[place])
                 or is_lettered_in(originals, pasted[at]))) {
           places[at] == place
         })
@@ -241,7 +213,7 @@ spec fn goes_by_numbers(
   }
 }
 
-spec fn has_words_of(pasted: [Post], post: Post) -> Bool {
+spec fn has_unnumbered_copy(pasted: [Post], post: Post) -> Bool {
   any it in pasted {
     it.numbering is not :forum and it.author == post.author and it.body == post.body
   }
@@ -266,14 +238,14 @@ fn pair_by_number(pasted: [Entry], originals: [Entry], opening: Size?) -> List<S
   claim are_paired(result, pasted.size, originals.size)
   claim every at in 0..pasted.size {
     if result[at] is some(place) {
-      pasted[at].is_by_number(originals[place])
+      pasted[at].matches_by_number(originals[place])
         and (pasted[at].post.body == originals[place].post.body
           or (opening != place and not repeat_without_number(pasted, originals[place])))
     }
   }
 
   claim every at in 0..pasted.size {
-    if originals.find_where(it => pasted[at].is_by_number(it)) is some(place) {
+    if originals.find_where(it => pasted[at].matches_by_number(it)) is some(place) {
       opening == place
         or result.has(place)
         or (pasted[at].post.body != originals[place].post.body
@@ -284,7 +256,7 @@ fn pair_by_number(pasted: [Entry], originals: [Entry], opening: Size?) -> List<S
   var places: List<Size?> = List.filled(pasted.size, none)
   for at, entry in pasted {
     invariant every done in 0..at {
-      if originals.find_where(it => pasted[done].is_by_number(it)) is some(place) {
+      if originals.find_where(it => pasted[done].matches_by_number(it)) is some(place) {
         opening == place
           or places.has(place)
           or (pasted[done].post.body != originals[place].post.body
@@ -295,7 +267,7 @@ fn pair_by_number(pasted: [Entry], originals: [Entry], opening: Size?) -> List<S
     invariant every later in at..pasted.size { places[later] is none }
 
     if entry.number is none { continue }
-    place = originals.find_where(it => entry.is_by_number(it)) else continue
+    place = originals.find_where(it => entry.matches_by_number(it)) else continue
     is_repeat = entry.post.body == originals[place].post.body
     if places.find(place) is some(other) {
       if not is_repeat { continue }
@@ -427,9 +399,9 @@ spec fn are_copies(first: Post, second: Post) -> Bool {
   first.author == second.author and first.stamp == second.stamp and first.body == second.body
 }
 
-// A paste that could pick up where the thread ends is taken to, even if someone says the same thing
-// in both. It's only known to begin with an edit if a time or a repeat before that shows it.
-fn overlaps(
+// People repeat themselves, so a paste that could be the thread's next page is taken for that, even
+// if someone says the same thing in both. Each case here shows that it can't be.
+fn goes_over_thread(
   places: [Size?],
   pasted: [Entry],
   originals: [Entry],
@@ -450,33 +422,42 @@ fn overlaps(
   }
 
   (some(first), some(last)) = (pasted.first(), originals.last()) else return false
-  if originals.any(it => first.repeats(it)) or pasted.any(it => it.repeats(last)) { return true }
-  if places[order[0]] is some(place)
-      and (originals[place].post.moment < last.post.moment
-        or (place > 0 and opening == place - 1)) {
-    return true
+
+  // The next page would begin after all of the thread's posts, and so wouldn't have its last.
+  originals.any(it => first.repeats(it))
+    or pasted.any(it => it.repeats(last))
+    or begins_with_edit(places[order[0]], originals, last, opening)
+    or originals.any(post => is_surely_repeated(post, pasted, last))
+    or comes_before_end(pasted[order[0]], pasted[order[order.size - 1]], pasted, originals)
+}
+
+// `place` is that of the paste's earliest post. If it has the time of the thread's last, it may as
+// well be its author's next post, unless the words before the first heading repeat the one before.
+fn begins_with_edit(place: Size?, originals: [Entry], last: Entry, opening: Size?) -> Bool {
+  place is some(at) and (originals[at].post.moment < last.post.moment or opening == at - 1)
+}
+
+// Someone may say a thing again on the next page, but not before the thread's end, nor at the very
+// same moment, which takes a date with a time of day, or a corrected time, to show.
+fn is_surely_repeated(original: Entry, pasted: [Entry], last: Entry) -> Bool {
+  if original.post.moment < last.post.moment or original.written.is_exact() {
+    return pasted.any(it => it.repeats(original))
   }
 
-  if originals.any(
-    post => (post.post.moment < last.post.moment or post.has_exact_time())
-      and pasted.any(it => it.repeats(post))
-  ) {
-    return true
-  }
+  original.corrected is not none
+    and pasted.any(it => it.repeats(original) and it.has_only_corrected_time_of(original))
+}
 
-  if originals.any(
-    post => post.corrected is not none
-      and pasted.any(it => it.repeats(post) and it.has_only_corrected_time_of(post))
-  ) {
-    return true
-  }
+// A missed page may end with one of the thread's posts, have its first, or be older than its last.
+// With dates, any one of those will do. With none, its age is unknown and a lone repeat may be
+// chance, so it takes both of the others.
+fn comes_before_end(earliest: Entry, latest: Entry, pasted: [Entry], originals: [Entry]) -> Bool {
+  require originals.size > 0
 
-  // With dates, any one sign will do that the paste comes before some of the thread.
-  (earliest, latest) = (pasted[order[0]], pasted[order[order.size - 1]])
   ends_inside = originals.any(it => latest.repeats(it))
   has_first = pasted.any(it => it.repeats(originals[0]))
-  if earliest.period is none { return ends_inside and has_first }
-  ends_inside or has_first or earliest.post.moment < last.post.moment
+  if earliest.written is not :within(_) { return ends_inside and has_first }
+  ends_inside or has_first or earliest.post.moment < originals[originals.size - 1].post.moment
 }
 
 // People repeat themselves, so each of the thread's posts accounts for just one pasted post. Those
@@ -556,7 +537,7 @@ fn likeliest_start(pasted: [Entry], originals: [Entry], order: [Int]) -> Int {
       if entry.repeats(other) {
         repeats += 1
         drift += (entry.post.moment - other.post.moment).abs()
-      } else if not entry.could_be(other) {
+      } else if not entry.matches(other) {
         misfits += 1
       }
     }
@@ -593,7 +574,7 @@ fn add_edits(
         and neighbor is some(beside)
         and places_beside(beside, direction, positions).first_where(
           it => it < originals.size
-            and pasted[at].could_be(originals[it])
+            and pasted[at].matches(originals[it])
             and opening != it
             and not places.has(it)
         ) is some(place) {
@@ -624,67 +605,6 @@ spec fn only_adds_edits(
         or (before[at] is none
           and after[at] is some(place)
           and opening != place
-          and pasted[at].could_be(originals[place]))
+          and pasted[at].matches(originals[place]))
     }
-}
-
-fn entries_of(posts: [Post], numbers: [Int?], corrected: Map<Int, Moment>) -> List<Entry> {
-  proved require numbers.size == posts.size
-  claim result.size == posts.size
-  claim every at in 0..posts.size {
-    result[at].post == posts[at] and result[at].number == numbers[at]
-  }
-
-  List.filled_by(posts.size, at => entry_of(posts[at], numbers[at], corrected.get(at)))
-}
-
-fn entry_of(post: Post, number: Int?, correction: Moment?) -> Entry {
-  stamp = stamp_of(post)
-  clock = if stamp is :written(none, time) { time } else { none }
-  corrected = correction.map(it => Period { from: it, to: it })
-  Entry { post, period: period_of(stamp, post), clock, corrected, number }
-}
-
-fn Entry.has_exact_time(self) -> Bool { @period is some(period) and period.from == period.to }
-fn Entry.repeats(self, other: Entry) -> Bool { @could_be(other) and @post.body == other.post.body }
-
-fn Entry.could_be(self, other: Entry) -> Bool {
-  (@number is none or other.number is none or @number == other.number) and @has_byline_of(other)
-}
-
-// With the same number, whatever either time leaves open is read so that they agree.
-fn Entry.is_by_number(self, other: Entry) -> Bool {
-  @number is not none
-    and @number == other.number
-    and (@has_byline_of(other) or @could_have_byline_of(other) or other.could_have_byline_of(self))
-}
-
-fn Entry.could_have_byline_of(self, other: Entry) -> Bool {
-  @post.author == other.post.author
-    and [other.period, other.corrected].any(it => it is some(period) and could_be_in(@post, period))
-}
-
-fn Entry.has_byline_of(self, other: Entry) -> Bool {
-  @post.author == other.post.author
-    and (@has_pasted_time_of(other) or @has_corrected_time_of(other))
-}
-
-fn Entry.has_only_corrected_time_of(self, other: Entry) -> Bool {
-  @has_byline_of(other) and not @has_pasted_time_of(other)
-}
-
-fn Entry.has_corrected_time_of(self, other: Entry) -> Bool {
-  other.corrected is some(period) and @could_fall_in(period)
-}
-
-// "Today" becomes "Yesterday", so the stamps needn't be written the same.
-fn Entry.has_pasted_time_of(self, other: Entry) -> Bool {
-  @post.stamp == other.post.stamp
-    or (@period is some(period) and other.could_fall_in(period))
-    or (@clock is some(clock) and (other.clock == clock or other.period?.has_clock(clock) == true))
-}
-
-// A time of day with no date could be on any day.
-fn Entry.could_fall_in(self, period: Period) -> Bool {
-  @period?.overlaps(period) == true or (@clock is some(clock) and period.has_clock(clock))
 }
