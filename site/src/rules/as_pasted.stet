@@ -4,10 +4,11 @@
 //
 // Between pastes, each post keeps its share of that thread in `Post.pasted`. Where a function could
 // mean either thread, `known` is the one that's shown now, and `original` is the one as pasted.
+import ./days_first { redated }
 import ./lineup { Placement }
 import ./post { Pasted, Post, are_noted, is_retimed }
 import ./stamp { read_stamp }
-import ./timeline { Calendar, redated }
+import ./timeline { Calendar }
 
 // `corrected` has the moderator's times, and `positions` has where each post is in the thread now.
 // Both go by a post's position in `posts`.

@@ -1,16 +1,14 @@
 // Compares a paste with the thread as it was pasted, and carries what that shows over to the thread
 // as it is now.
 import ./as_pasted { AsPasted, as_pasted, is_order }
+import ./days_first { calendar_for, follow_typed_times, redated }
 import ./incoming { Incoming }
 import ./lineup { Lineup, Placement }
 import ./merging { Landmarks, landmarks_of }
 import ./overlap { Overlap, has_corrected_time, is_sound, overlap_of }
 import ./post { Post, are_noted, are_reread }
 import ./section { are_posts_of, posts_of }
-import ./stamp { read_stamp }
-import ./timeline {
-  Calendar, are_past_only_by_days, calendar_of, follow_typed_times, is_ambiguous, redated,
-}
+import ./timeline { Calendar }
 
 // `pasted` has a post for each section. The positions in `overlap` and `landmarks` are
 // `original`'s.
@@ -36,7 +34,7 @@ pub fn compare(incoming: Incoming, known: [Post], now: Moment) -> Comparison {
 
   // The repeats and edits are those of the thread as it was pasted, with its corrected times too.
   claim if not incoming.are_all_new
-      and calendar_for(incoming, known, now) returns calendar
+      and choose_calendar(incoming, known, now) returns calendar
       and AsPasted(known, calendar) returns original
       and posts_of(incoming.sections, calendar, none) returns pasted
       and has_corrected_time(pasted, original) returns follows_corrections
@@ -44,11 +42,11 @@ pub fn compare(incoming: Incoming, known: [Post], now: Moment) -> Comparison {
     result.overlap == overlap and result.original.positions == original.positions
   }
 
-  calendar = calendar_for(incoming, known, now)
-  compare_by(calendar, incoming, AsPasted(known, calendar))
+  compare_by(choose_calendar(incoming, known, now), incoming, known)
 }
 
-fn compare_by(calendar: Calendar, incoming: Incoming, take original: AsPasted) -> Comparison {
+fn compare_by(calendar: Calendar, incoming: Incoming, known: [Post]) -> Comparison {
+  original = AsPasted(known, calendar)
   pasted = posts_of(incoming.sections, calendar, none)
   follows_corrections = has_corrected_time(pasted, original)
   overlap = if incoming.are_all_new {
@@ -68,41 +66,18 @@ pub spec fn Comparison.is_of(self, incoming: Incoming, known: [Post]) -> Bool {
     and is_sound(@overlap, @pasted, incoming.unsigned, @original.posts)
 }
 
-// All the dates in the thread and the paste have a say in whether days come first. If none settles
-// it, they're read in the other way if that gives more of the paste's posts their places.
-fn calendar_for(incoming: Incoming, known: [Post], now: Moment) -> Calendar {
-  sections = incoming.sections
-  uncorrected = as_pasted(known)
-  stamps =
-    uncorrected.filter_map(post => read_stamp(post.stamp)) + sections.map(it => it.heading.stamp)
-  usual = calendar_of(stamps, now)
-  if known.is_empty() or not is_ambiguous(stamps) or are_past_only_by_days(stamps, now) {
-    return usual
-  }
+fn choose_calendar(incoming: Incoming, known: [Post], now: Moment) -> Calendar {
+  stamps = incoming.sections.map(it => it.heading.stamp)
+  calendar_for(stamps, as_pasted(known), now, calendar => {
+    comparison = compare_by(calendar, incoming, known)
+    lineup = if comparison.follows_corrections {
+      comparison.lineup_now(known)
+    } else {
+      comparison.lineup_as_pasted()
+    }
 
-  other = Calendar { ..usual, is_day_first: not usual.is_day_first }
-
-  // What showed that days come first may be gone, once months first is in the past too.
-  if other.is_day_first and other.agrees_with(uncorrected) and not usual.agrees_with(uncorrected) {
-    return other
-  }
-
-  count = count_placed(usual, incoming, known)
-  is_other_better = count < sections.size and count < count_placed(other, incoming, known)
-  if is_other_better { other } else { usual }
-}
-
-fn count_placed(calendar: Calendar, incoming: Incoming, known: [Post]) -> Int {
-  original = AsPasted(known, calendar)
-  if not calendar.agrees_with(original.posts) { return 0 }
-  comparison = compare_by(calendar, incoming, original)
-  lineup = if comparison.follows_corrections {
-    comparison.lineup_now(known)
-  } else {
-    comparison.lineup_as_pasted()
-  }
-
-  lineup.count_placed(incoming.sections)
+    lineup.count_placed(incoming.sections)
+  })
 }
 
 // The same comparison, with each position turned into that post's in the thread as it is now.

@@ -1,5 +1,5 @@
+import ./days_first { calendar_of }
 import ./stamp { read_stamp }
-import ./timeline { calendar_of }
 
 fn moment(text: Str) -> Moment { time.parse("{text}:00Z") else panic("not a moment") }
 fn now() -> Moment { moment("2027-01-09T13:00") }

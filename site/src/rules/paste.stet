@@ -1,6 +1,7 @@
 // Works out what pasted text does to a thread: which posts it adds, and where, and which it edits.
 // `read_paste` takes the steps in order, and other files do the work.
 import ./comparison { compare }
+import ./days_first { follow_typed_times }
 import ./edits { Edit, are_edits, edits_between, with_edits }
 import ./incoming { Incoming, incoming_of }
 import ./lineup { Placement }
@@ -10,7 +11,6 @@ import ./overlap { Overlap }
 import ./post { Post, is_reread }
 import ./section { Cut, Section, cut_up }
 import ./tally { are_the_new_posts, copies_in, count_unsigned }
-import ./timeline { follow_typed_times }
 
 // `known` has the thread's posts as the paste leaves them, and `posts` has the new ones.
 // `slots` says how many of the thread's posts come before each of those.

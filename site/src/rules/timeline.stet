@@ -1,7 +1,8 @@
 // Turns a thread's stamps into moments. A stamp often leaves out its day or its year, and those
 // come from the stamps around it.
 import time
-import ./post { Post, is_retimed }
+import ./days_first { calendar_of, start_of_numbered }
+import ./post { Post }
 import ./stamp { Day, DayOfMonth, Month, SecondOfDay, Stamp, Weekday, read_stamp }
 
 pub const week = 168h
@@ -13,36 +14,6 @@ const time_to_paste = 10m
 // What a stamp is read against. `now` is the time on the moderator's own clock.
 pub data Calendar { now: Moment, is_day_first: Bool }
 
-pub fn calendar_of(stamps: [Stamp], now: Moment) -> Calendar {
-  Calendar { now, is_day_first: show_days_first(stamps) or are_past_only_by_days(stamps, now) }
-}
-
-// Some dates could be read with days first or with months first, and none shows which is right.
-pub fn is_ambiguous(stamps: [Stamp]) -> Bool {
-  dates = numbered_dates(stamps)
-  not dates.is_empty() and dates.all(((_, first, second)) => max(first, second) <= 12)
-}
-
-// Months first would put a date later than tomorrow. Days first can read them all, and doesn't.
-pub fn are_past_only_by_days(stamps: [Stamp], now: Moment) -> Bool {
-  dates = numbered_dates(stamps)
-  dates.any(
-    ((year, month, day)) => month <= 12 and is_still_to_come(start_of_date(year, month, day), now)
-  )
-    and dates.all(
-      ((year, day, month)) => month <= 12
-        and not is_still_to_come(start_of_date(year, month, day), now)
-    )
-}
-
-// The posts' dates have been read with days first just if this calendar has them first.
-pub fn Calendar.agrees_with(self, posts: [Post]) -> Bool {
-  posts.all(post => {
-    :written(some(day), _) = stamp_of(post) else return true
-    day is not :numbered(_, _, _) or @start_of(day, post.moment) == midnight(post.moment)
-  })
-}
-
 // The stamps are taken to run forward in time. If they continue a thread, `after` is the moment of
 // its last post.
 pub fn Calendar.moments_of(self, stamps: [Stamp], after: Moment? = none) -> List<Moment> {
@@ -52,110 +23,6 @@ pub fn Calendar.moments_of(self, stamps: [Stamp], after: Moment? = none) -> List
 }
 
 pub fn stamp_of(post: Post) -> Stamp { read_stamp(post.stamp) else :written(none, none) }
-
-// A thread's posts, with its dates read again if days come first, and that keeps the posts in their
-// order. A corrected date is read again with them, if it can be read both ways.
-pub fn redated(posts: [Post], calendar: Calendar) -> List<Post> {
-  claim never panics
-  claim terminates
-  claim result == posts or result.is_sorted_by(post => post.moment)
-  claim result.size == posts.size
-    and every at in 0..posts.size { is_retimed(result[at], posts[at]) }
-  claim follow_typed_times(result, posts)
-
-  if not calendar.is_day_first { return posts }
-  if posts.any(it => read_stamp(it.stamp) is some(:written(some(:numbered(_, 13..=31, _)), _))) {
-    return posts
-  }
-
-  // A post with no day moves with the last that has one, or else with the first. That may be a post
-  // that has since been corrected to another day.
-  shifts = posts.map(
-    post => shift_to_day_first(if post.correction is none { post } else { post.uncorrected() })
-  )
-  days_left = shifts_of_days_left(posts)
-  var shift = shifts.filter_map(it => it).first() else 0s, moved = posts.list()
-  for at, edit post in moved {
-    shift = shifts[at] else (days_left.get(midnight(post.moment)) else shift)
-    if post.correction is not none { shift = shift_of_correction(post) else continue }
-    post.moment += shift
-    post.first_read = post.first_read.map(it => it + shift)
-  }
-
-  // Unsigned words were given the moment of the post after them.
-  for at in reverse 1..posts.size {
-    if posts[at - 1].is_unsigned()
-        and posts[at - 1].correction is none
-        and posts[at - 1].moment == posts[at].moment {
-      moved[at - 1].moment = moved[at].moment
-    }
-  }
-
-  if moved.is_sorted_by(post => post.moment) { moved } else { posts }
-}
-
-// Each correction is shown as before. It has the same time too, or else it has a date that can be
-// read both ways, and the same time of day on the date that days first gives.
-pub spec fn follow_typed_times(posts: [Post], were: [Post]) -> Bool {
-  posts.size == were.size and every at in 0..were.size {
-    posts[at].correction == were[at].correction
-      and if were[at].correction is some(typed) {
-        posts[at].moment == were[at].moment or is_by_days(posts[at].moment, typed, were[at].moment)
-      }
-  }
-}
-
-spec fn is_by_days(moment: Moment, typed: Str, was: Moment) -> Bool {
-  if read_stamp(typed) returns stamp {
-    stamp is some(:written(some(:numbered(day, month, year)), _))
-      and max(day, month) <= 12
-      and moment == was + (start_of_date(year, month, day) - midnight(was))
-  }
-}
-
-// It's none unless the post has a corrected date that can be read both ways.
-fn shift_of_correction(post: Post) -> Duration? {
-  :written(some(:numbered(day, month, year)), _) =
-    try read_stamp(try post.correction) else return none
-  if max(day, month) > 12 { none } else { start_of_date(year, month, day) - midnight(post.moment) }
-}
-
-// How far each day moves that a corrected post was pasted on.
-fn shifts_of_days_left(posts: [Post]) -> Map<Moment, Duration> {
-  originals = posts.filter(it => it.correction is not none).map(it => it.uncorrected())
-  Map.of(originals.filter_map(it => (midnight(it.moment), try shift_to_day_first(it))), it => it)
-}
-
-// It's none if the post's stamp has no day.
-fn shift_to_day_first(post: Post) -> Duration? {
-  match try read_stamp(post.stamp) {
-    :written(none, _) => none
-    :written(some(:numbered(day, month, year)), _) if month <= 12 =>
-      start_of_date(year, month, day) - midnight(post.moment)
-    else => 0s
-  }
-}
-
-// Days come first if a date can only be read that way, or if only that puts the dates in order.
-pub fn show_days_first(stamps: [Stamp]) -> Bool {
-  // A paste may go over dates that the thread has.
-  dates = Set.of(numbered_dates(stamps)).into_list()
-  if dates.any(((_, first, _)) => first > 12) { return true }
-  if dates.any(((_, _, second)) => second > 12) or runs_one_way(dates) { return false }
-  runs_one_way(dates.map(((year, first, second)) => (year, second, first)))
-}
-
-fn numbered_dates(stamps: [Stamp]) -> List<(Int, DayOfMonth, DayOfMonth)> {
-  stamps.filter_map(stamp => if stamp is :written(some(:numbered(first, second, year)), _) {
-    (year, first, second)
-  } else {
-    none
-  })
-}
-
-fn runs_one_way(dates: [(Int, DayOfMonth, DayOfMonth)]) -> Bool {
-  dates.is_sorted_by(it => it) or dates.reversed().is_sorted_by(it => it)
-}
 
 // Some forums list the newest post first. One step back may only be two pages in the wrong order,
 // and a clock that goes back twice may only be passing midnight.
@@ -299,9 +166,7 @@ fn Calendar.start_of(self, day: Day, previous: Moment) -> Moment {
     }
     :dated(some(year), month, number) => start_of_date(year, month, number)
     :dated(none, month, number) => @nearest_date(month, number, previous)
-    :numbered(first, second, year) if first > 12 or (@is_day_first and second <= 12) =>
-      start_of_date(year, second, first)
-    :numbered(first, second, year) => start_of_date(year, first, second)
+    :numbered(first, second, year) => start_of_numbered(first, second, year, @is_day_first)
   }
 }
 

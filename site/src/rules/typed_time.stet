@@ -1,9 +1,9 @@
 // The time that a moderator types to correct a post's. Unlike a forum's, it may leave nothing open.
 import time
 import ./as_pasted { as_pasted }
+import ./days_first { have_days_first, month_and_day }
 import ./post { Post }
 import ./stamp { Day, read_stamp }
-import ./timeline { Calendar, is_ambiguous, show_days_first, stamp_of }
 
 pub table BadTime | words: Str {
   blank           | "Type a date with its year, and a time of day."
@@ -18,7 +18,7 @@ pub table BadTime | words: Str {
 pub fn read_typed_time(text: Str, posts: [Post]) -> Moment {
   claim never panics
 
-  typed = moment_of(text, as_pasted(posts))
+  typed = moment_of(text, posts)
 
   // A post that was dated by its age has a fraction of a second, which nobody is shown.
   posts.last_where(it => second_of(it.moment) == second_of(typed))?.moment else typed
@@ -41,22 +41,14 @@ fn moment_of(text: Str, posts: [Post]) -> Moment {
 fn date_of(day: Day, posts: [Post]) -> time.Date {
   date = match day {
     :dated(year, month, number) => time.Date.of(year else fail BadTime.no_year, month, number)
-    :numbered(first, second, year) if first > 12 or (second <= 12 and have_days_first(posts)) =>
-      time.Date.of(year, second, first)
-    :numbered(first, second, year) => time.Date.of(year, first, second)
+    :numbered(first, second, year) => {
+      (month, number) = month_and_day(first, second, have_days_first(as_pasted(posts)))
+      time.Date.of(year, month, number)
+    }
     else => fail BadTime.no_date
   }
 
   date else fail BadTime.no_such_day
-}
-
-// If no date settles it, the forum's numbers may have, or the day on which they were pasted.
-fn have_days_first(posts: [Post]) -> Bool {
-  first = posts.first() else return false
-  stamps = posts.map(stamp_of)
-  usual = Calendar { now: first.moment, is_day_first: show_days_first(stamps) }
-  is_overruled = is_ambiguous(stamps) and not usual.agrees_with(posts)
-  usual.is_day_first != is_overruled
 }
 
 // Such as "Nov 1, 2026 2:10 am". Seconds are left out if there are none.
