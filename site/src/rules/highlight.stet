@@ -1,8 +1,8 @@
 // Picks out the words in an earlier post that tie a reply to it.
-import ./expander { without_any_expander, without_expanders }
 import ./passage { Passage }
 import ./reading { Quotation, Reading }
-import ./words { Word, keyword_of, keywords_of, without_formatting, words_of }
+import ./subject { all_keywords, written_passages }
+import ./words { Word, keyword_of, words_of }
 
 pub data Span { text: Text, is_marked: Bool }
 
@@ -11,12 +11,12 @@ const words_shown = 40
 
 // An extract of the source. What the reply quotes is marked, or else the keywords that they share.
 pub fn highlight(source: Reading, reply: Reading) -> List<Span> {
-  text = running_text(without_expanders(source.passages))
+  text = running_text(written_passages(source))
   quotations = reply.quotations.filter(quotation => source.has(quotation))
   words = words_of(text, ignores_apostrophes: not quotations.is_empty())
   if words.is_empty() { return [Span { text, is_marked: false }] }
 
-  keywords = keywords_of(without_formatting(without_any_expander(reply.post.body)))
+  keywords = all_keywords(reply)
   marks = if quotations.is_empty() {
     words.map(word => keyword_of(word.key) is some(keyword) and keywords.has(keyword))
   } else {

@@ -1,5 +1,6 @@
 // Tells a post's own words from those that it quotes.
 import unicode
+import ./expander { ends_screen_quotation }
 import ./reading { Reading, count_copied_lines, is_in_any }
 import ./stamp { read_stamp }
 
@@ -8,10 +9,8 @@ pub type Passage = own(Text) | quoted(credit: Text, text: Text)
 
 pub const closing_tag = "[/quote]"
 
-// Some forums end a quotation with this when it's copied from the screen.
-pub const expander = "Click to expand"
-
-// Others begin a credit with these words, or end it with this link to the post, and perhaps a time.
+// Some forums begin a credit with these words, or end it with this link to the post, and perhaps a
+// time.
 pub const credit_opener = "Originally Posted by "
 pub const credit_arrow = "↑"
 
@@ -74,13 +73,13 @@ spec fn is_block(lines: [Str], from: Int, to: Int) -> Bool {
     and (to == lines.size or not has_mark(lines[to]))
     and (from == 0
       or (lines[from - 1].is_blank() and every at in from..lines.size {
-        if is_expander(lines[at]) {
+        if ends_screen_quotation(lines[at]) {
           any credit in from..at { is_credit(lines[credit]) }
         }
       })
       or every at in 0..from {
         if is_credit(lines[at]) {
-          has_mark(lines[at + 1]) or any end in at + 1..from { is_expander(lines[end]) }
+          has_mark(lines[at + 1]) or any end in at + 1..from { ends_screen_quotation(lines[end]) }
         }
       })
 }
@@ -357,10 +356,13 @@ fn read_quotation(lines: [Str], earlier: [Reading]) -> (Passage, Int)? {
   // A quotation that was copied from the screen has lost its marks.
   if credit.is_empty() { return none }
   size = size_of_unmarked(credit, rest, earlier)
-  prove every at in 1..start { not is_expander(lines[at]) } by { expander_is_not_blank(lines[at]) }
-  prove every at in 1..start + size { not is_expander(lines[at]) }
+  prove every at in 1..start { not ends_screen_quotation(lines[at]) } by {
+    expander_is_not_blank(lines[at])
+  }
+
+  prove every at in 1..start + size { not ends_screen_quotation(lines[at]) }
   prove (any end in start + size..lines.size {
-    is_expander(lines[end]) and every at in start..end { not is_credit(lines[at]) }
+    ends_screen_quotation(lines[end]) and every at in start..end { not is_credit(lines[at]) }
   }) or every at in start..start + size { not lines[at].is_blank() }
 
   (:quoted(credit, rest[..size].join("\n")), start + size)
@@ -370,22 +372,20 @@ fn read_quotation(lines: [Str], earlier: [Reading]) -> (Passage, Int)? {
 // the answer begins sooner.
 fn size_of_unmarked(credit: Str, lines: [Str], earlier: [Reading]) -> Int {
   claim 0 <= result <= lines.size
-  claim every at in 0..result { not is_expander(lines[at]) }
+  claim every at in 0..result { not ends_screen_quotation(lines[at]) }
   claim (any end in result..lines.size {
-    is_expander(lines[end]) and every at in 0..end { not is_credit(lines[at]) }
+    ends_screen_quotation(lines[end]) and every at in 0..end { not is_credit(lines[at]) }
   }) or every at in 0..result { not lines[at].is_blank() }
 
   // After a second credit, the expander ends the second quotation.
-  if lines.find_where(line => is_expander(line) or is_credit(line)) is some(end)
-      and is_expander(lines[end]) {
+  if lines.find_where(line => ends_screen_quotation(line) or is_credit(line)) is some(end)
+      and ends_screen_quotation(lines[end]) {
     return (lines[..end].find_last_where(line => not line.is_blank()) else -1) + 1
   }
 
-  size = lines.find_where(line => line.is_blank() or is_expander(line)) else lines.size
+  size = lines.find_where(line => line.is_blank() or ends_screen_quotation(line)) else lines.size
   count_copied_lines(credit, lines[..size], earlier) else size
 }
-
-fn is_expander(line: Str) -> Bool { line.starts_with(expander) }
 
 proof fn marked_is_not_blank(line: Str) {
   claim if has_mark(line) { not line.is_blank() }
@@ -397,7 +397,7 @@ proof fn marked_is_not_blank(line: Str) {
 }
 
 proof fn expander_is_not_blank(line: Str) {
-  claim if is_expander(line) { not line.is_blank() }
+  claim if ends_screen_quotation(line) { not line.is_blank() }
 }
 
 fn block_text(lines: [Str]) -> Text {

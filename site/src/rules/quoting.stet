@@ -1,8 +1,7 @@
 // Finds the posts that a post's quotations came from.
 import ./clue { Clue }
-import ./expander { without_any_expander }
 import ./reading { Quotation, Reading, is_source, sources_of }
-import ./words { keywords_of }
+import ./subject { quoted_keywords }
 
 const fewest_loose_keywords = 3
 
@@ -62,7 +61,7 @@ fn choose_among_sources(quotation: Quotation, earlier: [Reading], sources: [Bool
 
 // A quotation that was retyped from memory still has most of its source's keywords.
 fn trace_loosely(quotation: Quotation, earlier: [Reading]) -> Clue? {
-  keywords = keywords_of(without_any_expander(quotation.text))
+  keywords = quoted_keywords(quotation)
   source = try earlier.find_max_by(it => it.count_shared(keywords))
   shared = earlier[source].count_shared(keywords)
   if shared < fewest_loose_keywords or shared * 2 < keywords.size { return none }

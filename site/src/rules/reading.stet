@@ -1,16 +1,19 @@
 // What a post says and what it quotes, in the form in which posts are compared.
-import ./expander { without_any_expander, without_expanders }
 import ./heading { cut_heading }
 import ./name { Name, name_of }
 import ./passage {
   Passage, credit_arrow, cut_at_quotation_marks, own_words, passages_inside, passages_of,
 }
 import ./post { Post }
-import ./words { excerpt, has_word, keywords_of, phrase_of, without_formatting, words_of }
+import ./subject { gist_of, own_keywords }
+import ./words { has_word, phrase_of, without_formatting, words_of }
 
 // `pieces` has a phrase for each stretch between the quotation's ellipses and blank lines.
 pub data Quotation { text: Text, credit: Text, pieces: List<Text>, is_inline: Bool }
 
+// Apart from `keywords`, the texts here and in a Quotation still have any "Click to expand...",
+// since they're for drawing the post and finding its exact words. subject.stet gives them without
+// it.
 pub data Reading {
   post: Post,
   name: Name,
@@ -36,7 +39,6 @@ const fewest_sentence_words = 3
 // Any marks that are deeper than this are left in, and count as punctuation.
 const deepest_wrapping = 8
 
-const gist_characters = 70
 const omissions = ["[snip]", "…", "...", "\n\n"]
 
 pub fn read_post(post: Post, earlier: [Reading]) -> Reading {
@@ -81,9 +83,7 @@ pub fn read_post(post: Post, earlier: [Reading]) -> Reading {
     own_text,
     phrase: phrase_with(own_text, new_blocks),
     unquoted: unquoted_phrase(passages, earlier),
-    keywords: keywords_of(
-      "{written_words(passages)}\n{without_any_expander(new_blocks.join("\n"))}"
-    ),
+    keywords: own_keywords(passages, new_blocks),
     all_words: phrase_of(body),
     passages,
     quotations,
@@ -239,13 +239,7 @@ fn Reading.has_line(self, line: Quotation) -> Bool {
 }
 
 // Enough of the post to know it by.
-pub fn Reading.gist(self) -> Text {
-  words = written_words(@as_written)
-  excerpt(if words.is_empty() { without_any_expander(@post.body) } else { words }, gist_characters)
-}
-
-// What the author wrote outside the blocks, without the forum's lines that end them.
-pub fn written_words(passages: [Passage]) -> Text { own_words(without_expanders(passages)) }
+pub fn Reading.gist(self) -> Text { gist_of(@as_written, @post.body) }
 
 pub fn Reading.count_shared(self, keywords: Set<Text>) -> Int {
   claim result >= 0

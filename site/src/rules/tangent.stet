@@ -3,7 +3,8 @@
 import unicode
 import ./board { Board, main_topic }
 import ./outline { Row, end_of_branch, outline_of }
-import ./reading { written_words }
+import ./passage { own_words }
+import ./subject { written_passages }
 import ./words { keyword_of, words_of }
 
 pub data Tangent { key root: Size, size: Size, title: Text }
@@ -43,7 +44,7 @@ pub fn title_for(board: Board, root: Size) -> Text {
   if keywords.is_empty() { return "From {board.post(root).label()}" }
   text = board.positions()
     .filter(at => branch[at])
-    .map(at => written_words(board.thread.readings[at].passages))
+    .map(at => own_words(written_passages(board.thread.readings[at])))
     .join("\n")
   capitalized(phrase_from(keywords.map(keyword => usual_form(keyword, text)), text))
 }
