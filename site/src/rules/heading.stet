@@ -31,9 +31,6 @@ const rules = [" — ", " – ", " - ", " · ", " • ", " | ", " » ", "\t"]
 const loose_separators = [", ", " (", " on "]
 const longest_heading = 160
 
-// A forum's note under a post. It has a name and a time, as a heading does.
-const last_edited = "Last edited"
-
 // What a name may look like. A line that has both a date and a time of day is seldom a sentence, so
 // it's given more room.
 table NameRule | most_words: Int | barred_marks: Str {
@@ -59,8 +56,9 @@ pub fn find_headings(lines: [Str], needs_times: Bool = false) -> List<Heading> {
   var voters = found.filter(it => it.has_say(found[0], lines))
 
   // A time is a much surer sign of a heading than a colon is, unless there are hardly any times.
-  var undated =
-    List.filled_by(lines.size, line => read_undated(lines[line], line)).filter_map(it => it)
+  var undated = List
+    .filled_by(lines.size, line => read_heading(lines, line, has_time: false))
+    .filter_map(it => it)
   prove are_apart(undated, lines.size)
   drop_quoted(edit undated, lines)
   if not needs_times
@@ -120,8 +118,14 @@ pub fn read_numbered_time(lines: [Str], line: Size) -> Heading? {
 // The name that's alone on a line, if it has one.
 pub fn read_name(line: Str) -> Text? {
   name = unicode.words(line).join(" ")
-  if name.starts_with(last_edited) { return none }
-  if name.size <= longest_heading and could_be_name(name, :strict) { name } else { none }
+  if name.size > longest_heading or is_edit_notice(name) { return none }
+  if could_be_name(name, :strict) { name } else { none }
+}
+
+// A forum puts this under a post. It has a name and a time, but is no heading and nobody's name.
+fn is_edit_notice(line: Str) -> Bool {
+  text = unicode.trim(line)
+  text.starts_with("Last edited") or text.starts_with("Last\u{a0}edited")
 }
 
 // A heading that's the first thing inside a [quote] starts no post, if the tag closes before the
@@ -181,7 +185,7 @@ pub fn cut_heading(quotation: Str) -> (Text, Text)? {
     }
   }
 
-  heading = read_heading(lines, 0) else (try read_undated(lines[0], 0))
+  heading = read_heading(lines, 0) else (try read_heading(lines, 0, has_time: false))
   (heading.author, "{heading.first_words}\n{lines[heading.end()..].join("\n")}".trim_start())
 }
 
@@ -216,19 +220,27 @@ pub fn Heading.has_say(self, first: Heading, lines: [Str]) -> Bool {
     or @follows_gap(lines)
 }
 
-fn read_heading(lines: [Str], line: Size) -> Heading? {
+// This is for every layout but Profiles, which has its name on a line of its own.
+fn read_heading(lines: [Str], line: Size, has_time: Bool = true) -> Heading? {
+  require line < lines.size
+  claim if result is some(heading) {
+    heading.line == line
+      and heading.end() <= lines.size
+      and (has_time or heading.layout is :undated)
+  }
+
+  if is_edit_notice(lines[line]) { return none }
+  if has_time { read_timed(lines, line) } else { read_undated(lines[line], line) }
+}
+
+fn read_timed(lines: [Str], line: Size) -> Heading? {
   require line < lines.size
   claim if result is some(heading) { heading.line == line and heading.end() <= lines.size }
 
   written = unicode.trim(lines[line])
   if written.starts_with("[") and read_chat(written, line) is some(heading) { return heading }
   text = written.replace("\u{a0}", " ")
-  if text.size > longest_heading
-      or text.starts_with(credit_opener)
-      or text.starts_with(last_edited) {
-    return none
-  }
-
+  if text.size > longest_heading or text.starts_with(credit_opener) { return none }
   if read_ruled(text, line) is some(heading) { return heading }
 
   // The comma in "Rita Jan 8, 6:12" is part of the time, so a reading that finds the date wins.
@@ -287,7 +299,6 @@ fn read_undated(text: Str, line: Size) -> Heading? {
   (author, some(rest)) = unicode.trim(text).cut(':') else return none
   is_credit = author.ends_with(" wrote") or author.ends_with(" said")
   if is_credit
-      or author.replace("\u{a0}", " ").starts_with(last_edited)
       or not could_be_name(author, :strict)
       or not (rest.is_empty() or rest.starts_with(" ")) {
     return none
