@@ -1,7 +1,7 @@
-import time
 import ./board { Board }
 import ./helpers {
-  Forum, Gap, labels_and_quotations, moments_before, pass_page, pass_thread, post_of, saturday,
+  Form, Gap, add_to, labels_and_quotations, moments_before, pass_page, pass_thread, post_of,
+  saturday, thread_after, words_after,
 }
 import ./leeway { could_be_in }
 import ./paste { Paste, read_paste }
@@ -23,42 +23,6 @@ test "corrections leave the thread as it was pasted, even among posts of one tim
     _ = board.correct_time(at % board.size(), "then", Moment.from_ms(0) + 5m * Int(steps % 12))
     expect as_pasted(board.thread.posts()) == pasted
   }
-}
-
-fn add(edit board: Board, text: Str) -> Paste {
-  paste = read_paste(text, saturday(), known: board.thread.posts())
-  merged = paste.merged()
-  board.revise(merged.posts, merged.places)
-  paste
-}
-
-// Each line is pasted or corrects a post. A paste is such as "#2 9:10; b 9:20", in which the first
-// part of each post is its words, and names its author. "b* 9:20" is an edit of b, and a correction
-// is such as "b = Jan 9, 2027 9:30".
-fn board_from(lines: [Str]) -> Board {
-  var board = Board("Main")
-  for line in lines {
-    if line.cut_text(" = ") is (name, some(text)) {
-      posts = board.thread.posts()
-      at = posts.find_where(it => it.body == name) else panic("there's no such post")
-      _ = board.correct_time(at, text, read_typed_time(text, posts))
-      continue
-    }
-
-    posts = line.split_text("; ").list().map(post => {
-      (words, when) = post.cut(' ')
-      name = words.trim_suffix("*")
-      "{name}{if name.starts_with("#") { " Al" } else { "" }} - {when else ""}\n{words}"
-    })
-
-    _ = add(edit board, posts.join("\n\n"))
-  }
-
-  board
-}
-
-fn words_after(lines: [Str]) -> Text {
-  board_from(lines).thread.posts().map(it => it.body).join(" ")
 }
 
 test "an edit is known beside the repeat that it was pasted beside" {
@@ -111,27 +75,21 @@ test "a corrected time with the month's name isn't read again, to make room or b
     ["#1 9:00; #4 10:00", "#1 = Apr 3, 2026 9:05", "#2 Apr 2, 2026 23:00"],
     ["#1 3/4/2026 9:00; #2 5/4/2026 9:00", "#1 = Apr 3, 2026 9:05", "#3 13/4/2026 9:00"],
   )
-  post = board_from(lines).thread.posts().first_where(it => it.body == "#1") else panic("it's lost")
+  post = thread_after(lines).first_where(it => it.body == "#1") else panic("it's lost")
   expect in_full(post.moment) == "Apr 3, 2026 9:05 am"
 }
 
 test "but the forum's time for that post is, and so are the others" {
-  board =
-    board_from(["#1 3/4/2026 9:00; #2 5/4/2026 9:00", "#1 = Apr 3, 2026 9:05", "#3 13/4/2026 9:00"])
-  expect as_pasted(board.thread.posts()).map(it => in_full(it.moment))
+  thread = thread_after([
+    "#1 3/4/2026 9:00; #2 5/4/2026 9:00",
+    "#1 = Apr 3, 2026 9:05",
+    "#3 13/4/2026 9:00",
+  ])
+  expect as_pasted(thread).map(it => in_full(it.moment))
     == ["Apr 3, 2026 9:00 am", "Apr 5, 2026 9:00 am", "Apr 13, 2026 9:00 am"]
 }
 
-type Form = forum(Forum) | time_of_day | day_first
-
-fn Form.prints(self, moment: Moment) -> Text {
-  date = time.date(moment)
-  match self {
-    :forum(forum) => forum.prints(moment, saturday())
-    :time_of_day => time.format(moment)[11..16]
-    :day_first => "{date.day}/{date.month}/{date.year}"
-  }
-}
+type DrawnForm = Form where it is :forum(_) | :time_of_day | :day_first
 
 // There are few authors and words, so that many posts are alike.
 data Written { gap: Gap, is_by_ann: Bool, says_yes: Bool }
@@ -170,7 +128,7 @@ fn Round.text(self, posts: [Written], times: [Text], is_numbered: Bool) -> Text 
 test "paste after paste has the repeats and edits that it would with no corrections, and changes none" (
   posts: Writings,
   rounds: Rounds,
-  form: Form,
+  form: DrawnForm,
   is_numbered: Bool,
 ) {
   set_time_limit(120s)
@@ -178,10 +136,10 @@ test "paste after paste has the repeats and edits that it would with no correcti
   var board = Board("Main"), twin = Board("Main"), are_alike = true
   for round in rounds {
     round.correct(edit board, moments)
-    text = round.text(posts, moments.map(it => form.prints(it)), is_numbered)
+    text = round.text(posts, moments.map(it => form.prints(it, saturday())), is_numbered)
     times = times_set(board)
     are_alike = are_alike and not could_have_corrected_time(text, board)
-    (paste, expected) = (add(edit board, text), add(edit twin, text))
+    (paste, expected) = (add_to(edit board, text), add_to(edit twin, text))
     expect times_set(board) == times
     if not are_alike { continue }
     expect paste.repeats == expected.repeats and edits_in(paste) == edits_in(expected)
@@ -243,7 +201,7 @@ test "a correction that moves nothing still lets repeats show that a page is new
 data Early { days_later: u8, has_date: Bool, correction: (u8, u8)? }
 type Earlies = List<Early> where 1 <= it.size <= 6
 
-fn april_thread(posts: [Early], prints: fn(Int) -> Text) -> Board {
+fn april_thread(posts: [Early], prints: fn(Int) -> Text) -> List<Post> {
   var texts = List<Text>(), day = 1
   for at, post in posts {
     step = Int(post.days_later % 3)
@@ -259,22 +217,20 @@ fn april_thread(posts: [Early], prints: fn(Int) -> Text) -> Board {
   }
 
   lines.push("#9 {prints(13)} 9:00")
-  board_from(lines.map(it => it[..]))
+  thread_after(lines.map(it => it[..]))
 }
 
 test "a day-first thread ends up as it would with the month's name, whatever was corrected" (
   posts: Earlies,
 ) {
-  times = april_thread(posts, day => "{day}/4/2026").thread.posts().map(it => (it.body, it.moment))
-  expect times
-    == april_thread(posts, day => "Apr {day}, 2026").thread.posts().map(it => (it.body, it.moment))
+  times = april_thread(posts, day => "{day}/4/2026").map(it => (it.body, it.moment))
+  expect times == april_thread(posts, day => "Apr {day}, 2026").map(it => (it.body, it.moment))
 }
 
 test "a correction that has the month's name or the year first can hold back the thread's dates" {
   typed = each("Dec 4, 2026 9:05", "2026-12-04 9:05")
   first = "#1 12/4/2026 9:00; #2 12/4/2026 8:05; #3 12/4/2026 9:10"
-  board = board_from([first, "#2 = {typed}", "#4 13/4/2026 9:00"])
-  expect board.thread.posts().map(it => in_full(it.moment))
+  expect thread_after([first, "#2 = {typed}", "#4 13/4/2026 9:00"]).map(it => in_full(it.moment))
     == ["Apr 13, 2026 9:00 am", "Dec 4, 2026 9:00 am", "Dec 4, 2026 9:05 am", "Dec 4, 2026 9:10 am"]
 }
 
@@ -289,7 +245,7 @@ test "so can one that would change places if it were read again" {
 // Ann's and Bob's posts, with Bob's time mistyped and then corrected to the forum's.
 fn after_mistyping(is_numbered: Bool) -> Board {
   var board = Board("Main")
-  _ = add(
+  _ = add_to(
     edit board,
     pass_page(times: ["Jan 6, 2027 9:00 am", "Jan 6, 2027 8:10 am"], is_numbered: is_numbered),
   )
@@ -301,14 +257,14 @@ fn after_mistyping(is_numbered: Bool) -> Board {
 test "a post that was corrected to the forum's time is a repeat in the forum's page" {
   (is_numbered, labels) = each((true, pass_thread), (false, "#2 Ann, #1 Bob, #3 Cy quotes #1"))
   var board = after_mistyping(is_numbered)
-  expect add(edit board, pass_page(is_numbered: is_numbered)).repeats == 2
+  expect add_to(edit board, pass_page(is_numbered: is_numbered)).repeats == 2
   expect labels_and_quotations(board.thread.posts()) == labels
 }
 
 test "or an edit, which keeps its corrected time" {
   is_numbered = each(true, false)
   var board = after_mistyping(is_numbered)
-  paste = add(
+  paste = add_to(
     edit board,
     pass_page(is_numbered: is_numbered)
       .replace("\nChains are required from mile 12", "\nChains are required from mile 14"),
@@ -331,7 +287,7 @@ type Copies = List<Copied> where 2 <= it.size <= 7
 test "once mistyped times are corrected, the forum's pages do what they would with no mistakes" (
   posts: Copies,
   cut: u8,
-  form: Form,
+  form: DrawnForm,
   is_numbered: Bool,
 ) {
   set_time_limit(120s)
@@ -342,8 +298,8 @@ test "once mistyped times are corrected, the forum's pages do what they would wi
   var board = Board("Main"), twin = Board("Main")
   for at in 0..had {
     typed = in_full(moments[at] + 1h * Int(posts[at].slip else 0))
-    _ = add(edit board, "{names[at]} - {typed}\n{at}")
-    _ = add(edit twin, "{names[at]} - {in_full(moments[at])}\n{at}")
+    _ = add_to(edit board, "{names[at]} - {typed}\n{at}")
+    _ = add_to(edit twin, "{names[at]} - {in_full(moments[at])}\n{at}")
   }
 
   for at in 0..had {
@@ -354,7 +310,7 @@ test "once mistyped times are corrected, the forum's pages do what they would wi
 
   // The whole thread is added, and then the posts that were new, with the last of them edited.
   page = List.filled_by(posts.size, at => {
-    time = if at < had { in_full(moments[at]) } else { form.prints(moments[at]) }
+    time = if at < had { in_full(moments[at]) } else { form.prints(moments[at], saturday()) }
     "{names[at]} - {time}\n{at}{if posts[at].is_edited { "*" } else { "" }}"
   })
 
@@ -364,7 +320,7 @@ test "once mistyped times are corrected, the forum's pages do what they would wi
     page.join("\n\n"),
     "{page[had..].join("\n\n")}{if is_among_new { "" } else { "!" }}",
   ] {
-    (paste, expected) = (add(edit board, text), add(edit twin, text))
+    (paste, expected) = (add_to(edit board, text), add_to(edit twin, text))
     expect paste.repeats == expected.repeats and paste.edits.size == expected.edits.size
     expect board.thread.posts().map(it => it.body) == twin.thread.posts().map(it => it.body)
   }
@@ -373,6 +329,6 @@ test "once mistyped times are corrected, the forum's pages do what they would wi
 test "a paste that has a corrected post at both of its times has it twice" {
   var board = after_mistyping(true)
   mistyped = pass_page(times: ["Jan 6, 2027 9:00 am", "Jan 6, 2027 8:10 am"])
-  expect add(edit board, "{mistyped}\n\n{pass_page()}").repeats == 4
+  expect add_to(edit board, "{mistyped}\n\n{pass_page()}").repeats == 4
   expect labels_and_quotations(board.thread.posts()) == pass_thread
 }

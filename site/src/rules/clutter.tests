@@ -1,12 +1,10 @@
-import ./helpers { page_1, top_page }
+import ./helpers { next_friday, page_1, top_page }
 import ./paste { read_paste }
 import ./words { words_of }
 
-const now = Moment.from_ms(1_800_000_000_000)
-
 // The title, each post, and the lines that are set aside.
 fn parts(text: Str, is_plain: Bool = false) -> (Text, List<Text>, List<Text>) {
-  paste = read_paste(text, now, is_plain: is_plain)
+  paste = read_paste(text, next_friday(), is_plain: is_plain)
   (paste.title, paste.posts.map(post => "{post.label()}: {post.body}"), paste.set_aside)
 }
 
@@ -75,7 +73,7 @@ test "a profile gives the author, and the rest of it is set aside with the butto
     ]
   expect aside.join("|")
     == "Page 1 of 2|Light Load Member|Messages: 312|Like Reply|Road Train Member|Joined: Mar 3, 2015|Reactions: Ann|Like Reply"
-  expect read_paste(page_1, now, is_plain: true).posts.map(post => post.author)
+  expect read_paste(page_1, next_friday(), is_plain: true).posts.map(post => post.author)
     == ["Unknown", "Messages", "Joined", "Reactions"]
 }
 
@@ -167,7 +165,7 @@ test "each line is in the title, a heading, one post or the lines that are set a
       lines[at].written(at)
     })
     .join("\n")
-  paste = read_paste(text, now)
+  paste = read_paste(text, next_friday())
   if paste.posts.is_empty() { return }
   found = [paste.title] + paste.posts.map(post => "{post.author} {post.body}") + paste.set_aside
   expect counted_words(found.join(" ")) == counted_words(text)

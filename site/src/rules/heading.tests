@@ -1,5 +1,5 @@
 import time
-import ./helpers { pass_page, pass_posts, pass_times, saturday, thread_of }
+import ./helpers { next_friday, pass_page, pass_posts, pass_times, saturday, thread_of }
 import ./paste { read_paste }
 
 table Form    | opener: Str  | separator: Str | closer: Str {
@@ -98,7 +98,7 @@ test "a post's age is read however it's worded, and whichever spaces it has" {
   )
   hedge = each("", "About ", "over ", "almost ", "less than ")
   line = heading(form, "Old Hank", "{hedge}{words} ago").replace(" ", each(" ", "\u{a0}"))
-  now = Moment.from_ms(1_800_000_000_000)
+  now = next_friday()
   expect read_paste("{line}\nYes.", now).posts.map(post => (post.author, post.moment, post.body))
     == [("Old Hank", now - age, "Yes.")]
 }
@@ -141,7 +141,7 @@ test "a post that quotes another's heading is one post, and answers that one" (r
   }
 
   text = List.filled_by(bodies.size, at => "{layout.written(at)}{bodies[at]}").join("\n\n")
-  posts = read_paste(text, Moment.from_ms(1_800_000_000_000)).posts
+  posts = read_paste(text, next_friday()).posts
   expect posts.map(post => post.body) == bodies
 
   lines = posts.map(post => "{post.author}: {post.body}")

@@ -1,8 +1,17 @@
 import time
 import ./board { Board, Refusal }
-import ./paste { read_paste }
+import ./paste { Paste, read_paste }
 import ./post { Post }
 import ./thread { Thread }
+import ./typed_time { read_typed_time }
+
+// Such as "2027-01-09T13:00", with or without seconds.
+pub fn moment(text: Str) -> Moment {
+  time.parse("{text}Z") else (time.parse("{text}:00Z") else panic("not a moment"))
+}
+
+pub fn saturday() -> Moment { moment("2027-01-09T13:00") }
+pub fn next_friday() -> Moment { moment("2027-01-15T08:00") }
 
 // Each line is "Author: words". The posts are ten minutes apart.
 pub fn thread_of(lines: [Str]) -> Thread {
@@ -32,6 +41,63 @@ pub fn board_of(parents: [Int]) -> Board {
 pub fn after_adding(known: [Post], text: Str, now: Moment) -> List<Post>? {
   paste = read_paste(text, now, known: known)
   if paste.problem() is none { paste.merged().posts } else { none }
+}
+
+pub fn add_to(edit board: Board, text: Str, now: Moment = saturday()) -> Paste {
+  paste = read_paste(text, now, known: board.thread.posts())
+  merged = paste.merged()
+  board.revise(merged.posts, merged.places)
+  paste
+}
+
+// Writes out posts such as "a 9:00; b#2 9:10; #3* 9:20". A name is a post's author and its words.
+// One with only a number is by Al, and says its number. A "*" is added to the words, as an edit.
+// What follows goes in place of the "_" in `when`.
+pub fn page(posts: Str, when: Str = "_") -> Text {
+  texts = posts.split_text("; ").list().map(post => {
+    (label, own_time) = post.cut(' ')
+    (name, number) = label.trim_suffix("*").cut('#')
+    mark: Text = if number is some(it) { "#{it} " } else { "" }
+    (author, words) = if name.is_empty() { ("Al", mark.trim()) } else { (name, name) }
+    ending = if label.ends_with("*") { "*" } else { "" }
+    "{mark}{author} - {when.replace("_", own_time else "")}\n{words}{ending}"
+  })
+
+  texts.join("\n\n")
+}
+
+// The thread that the steps make, if each is `pause` after the one before it. A step of several
+// lines is pasted as it is. One such as "b = Jan 9, 2027 9:30" corrects the post that says "b", and
+// any other is pasted as a `page`.
+pub fn thread_after(steps: [Str], now: Moment = saturday(), pause: Duration = 0s) -> List<Post> {
+  take_steps(steps, now, pause) else panic("it's refused")
+}
+
+// Each of that thread's posts' words, or "refused" if a paste is.
+pub fn words_after(steps: [Str], now: Moment = saturday()) -> Text {
+  posts = take_steps(steps, now, 0s) else return "refused"
+  posts.map(post => post.body).join(" ")
+}
+
+fn take_steps(steps: [Str], now: Moment, pause: Duration) -> List<Post>? {
+  var board = Board("Main")
+  for turn, step in steps {
+    if not step.has('\n') and step.cut_text(" = ") is (words, some(typed)) {
+      posts = board.thread.posts()
+      at = posts.find_where(it => it.body == words) else panic("there's no such post")
+      _ = board.correct_time(at, typed, read_typed_time(typed, posts))
+    } else {
+      text: Text = if step.has('\n') { step } else { page(step) }
+      if add_to(edit board, text, now: now + pause * turn).problem() is not none { return none }
+    }
+  }
+
+  board.thread.posts()
+}
+
+// Such as "04-28 05-03".
+pub fn days_of(posts: [Post]) -> Text {
+  posts.map(post => Text(time.format(post.moment)[5..10])).join(" ")
 }
 
 // What a moderator might do. The numbers are wrapped to fit the board.
@@ -72,6 +138,8 @@ fn take_step(edit board: Board, step: Step) {
   }
 }
 
+const weekday_names = ["Mon", "Tue", "Wed", "Thu", "Fri", "Sat", "Sun"]
+
 // The ways in which forums print a post's time. All but the last two change as the post gets older.
 pub type Forum = weekdays | this_year | ages | no_years | in_full
 
@@ -89,9 +157,33 @@ pub fn Forum.prints(self, moment: Moment, now: Moment) -> Text {
     :ages => "{age.ms() / 720h.ms()} months ago"
     :this_year if date.year == time.date(now).year => day
     :weekdays if days < 2 => "{["Today", "Yesterday"][days]} at {clock}"
-    :weekdays if days < 7 =>
-      "{["Mon", "Tue", "Wed", "Thu", "Fri", "Sat", "Sun"][date.weekday() - 1]} at {clock}"
+    :weekdays if days < 7 => "{weekday_names[date.weekday() - 1]} at {clock}"
     else => "{day}, {date.year}"
+  }
+}
+
+// Those ways, and others that don't change. Each test draws from the ones that suit it.
+pub type Form =
+  | forum(Forum)
+  | time_of_day
+  | with_seconds
+  | weekday
+  | no_year
+  | date
+  | month_first
+  | day_first
+
+pub fn Form.prints(self, moment: Moment, now: Moment) -> Text {
+  (date, clock) = (time.date(moment), Text(time.format(moment)[11..16]))
+  match self {
+    :forum(forum) => forum.prints(moment, now)
+    :time_of_day => clock
+    :with_seconds => time.format(moment)[11..19]
+    :weekday => "{weekday_names[date.weekday() - 1]} {clock}"
+    :no_year => "{time.month_names[date.month - 1]} {date.day}"
+    :date => "{date}"
+    :month_first => "{date.month}/{date.day}/{date.year}"
+    :day_first => "{date.day}/{date.month}/{date.year}"
   }
 }
 
@@ -220,11 +312,6 @@ pub fn profiles(numbers: [Int], times: [Str] = weekday_times) -> Text {
 // Some of those posts, with no profiles or numbers. They're ten minutes apart.
 pub fn plain_posts(numbers: [Int]) -> Text {
   numbers.map(it => "{authors[it - 1]} - 9:{it - 1}0 am\n{remarks[it - 1]}").join("\n\n")
-}
-
-// It's 1 pm on January 9, 2027.
-pub fn saturday() -> Moment {
-  time.parse("2027-01-09T13:00:00Z") else panic("not a moment")
 }
 
 const pass_words = [

@@ -1,8 +1,6 @@
 import ./days_first { calendar_of }
+import ./helpers { moment, saturday }
 import ./stamp { read_stamp }
-
-fn moment(text: Str) -> Moment { time.parse("{text}:00Z") else panic("not a moment") }
-fn now() -> Moment { moment("2027-01-09T13:00") }
 
 fn shown(found: Moment?) -> Text {
   if found is some(it) { time.format(it)[..16] } else { "none" }
@@ -10,8 +8,8 @@ fn shown(found: Moment?) -> Text {
 
 // The time as it's read by itself.
 fn leeway(stamp: Str) -> Leeway {
-  read = calendar_of([], now()).moments_of([read_stamp(stamp) else :written(none, none)])[0]
-  leeway_of(Post { number: 1, author: "Al", stamp, moment: read, body: "" }, now())
+  read = calendar_of([], saturday()).moments_of([read_stamp(stamp) else :written(none, none)])[0]
+  leeway_of(Post { number: 1, author: "Al", stamp, moment: read, body: "" }, saturday())
 }
 
 test "each form of time has its nearest readings on each side of a moment" {

@@ -1,35 +1,28 @@
 import ./board { Board }
-import ./helpers { Step, after_adding, try_step }
+import ./helpers { Step, after_adding, next_friday, page, thread_after, try_step }
 import ./paste { read_paste }
 
-const now = Moment.from_ms(1_800_000_000_000)
+// The posts are all of one day, and have no time of day.
+fn tied(posts: Str) -> Text { page(posts, when: "Jan 6, 2027") }
 
-// Each word is a post of one day, such as "b" or "b#2". The letter is its author and its words.
-fn page(posts: Str) -> Text {
-  posts.words()
-    .list()
-    .map(post => "{post[1..]} {post[..1]} - Jan 6, 2027\n{post[..1]}")
-    .join("\n\n")
-}
-
+// Each post's words and then its number or letter, as in "a1 bA".
 fn labels_after(first: Str, second: Str) -> Text {
-  posts = after_adding(read_paste(first, now).posts, second, now) else panic("it's refused")
-  posts.map(post => "{post.body}{post.mark()}").join(" ")
+  thread_after([first, second]).map(post => "{post.body}{post.mark()}").join(" ")
 }
 
 test "ties go by the forum's numbers, then by the paste's order, and then the thread's come first" {
   (first, second, labels) = each(
-    ("c#3 a#1", "d#4 b#2", "a1 b2 c3 d4"),
-    ("a#1 c#3", "a#1 c#3 b#2", "a1 b2 c3"),
-    ("a#1 d#4", "b c#3 e", "a1 bA c3 d4 eB"),
-    ("a#1 x d#4", "c#3", "a1 xA c3 d4"),
-    ("a#1 b#2 c#3", "x#2", "a1 b2 c3 xA"),
-    ("a c e", "a b c d e f", "a1 bA c2 dB e3 f4"),
-    ("a b c", "c x b", "a1 b2 c3 x4"),
-    ("a b", "x y", "a1 b2 x3 y4"),
-    ("a b", "x#1 y#7", "a1 b2 xA y7"),
+    ("c#3; a#1", "d#4; b#2", "a1 b2 c3 d4"),
+    ("a#1; c#3", "a#1; c#3; b#2", "a1 b2 c3"),
+    ("a#1; d#4", "b; c#3; e", "a1 bA c3 d4 eB"),
+    ("a#1; x; d#4", "c#3", "a1 xA c3 d4"),
+    ("a#1; b#2; c#3", "x#2", "a1 b2 c3 xA"),
+    ("a; c; e", "a; b; c; d; e; f", "a1 bA c2 dB e3 f4"),
+    ("a; b; c", "c; x; b", "a1 b2 c3 x4"),
+    ("a; b", "x; y", "a1 b2 x3 y4"),
+    ("a; b", "x#1; y#7", "a1 b2 xA y7"),
   )
-  expect labels_after(page(first), page(second)) == labels
+  expect labels_after(tied(first), tied(second)) == labels
 }
 
 test "a time comes before any number, unless it can be read to fit" {
@@ -49,8 +42,9 @@ test "with nothing to place it by, a time of day is read on from the thread's la
 }
 
 test "ties in an older save go by its numbers, if they're plainly the forum's" {
-  saved = read_paste(page("a#41 c#43"), now).posts.map(post => Post { ..post, numbering: :counted })
-  posts = after_adding(saved, page("b#42"), now) else panic("it's refused")
+  saved = read_paste(tied("a#41; c#43"), next_friday()).posts
+    .map(post => Post { ..post, numbering: :counted })
+  posts = after_adding(saved, tied("b#42"), next_friday()) else panic("it's refused")
   expect posts.map(post => post.number) == [41, 42, 43]
 }
 
@@ -113,7 +107,8 @@ test "numbered pages give one thread in any order, and adding one undoes no work
     is_copied[from..to].fill(true)
     sheet = if copied.is_newest_first { texts[from..to].reversed() } else { texts[from..to].list() }
     text = "Title\nPage 1 of 9\n\n{sheet.join("\n\n")}"
-    (merged, before) = (read_paste(text, now, known: board.thread.posts()).merged(), work_on(board))
+    (merged, before) =
+      (read_paste(text, next_friday(), known: board.thread.posts()).merged(), work_on(board))
     board.revise(merged.posts, merged.places)
     expect work_on(board).filter(it => before.has(it)) == before
     if copied.step is not :add(_, _) { try_step(edit board, copied.step) }
@@ -121,7 +116,7 @@ test "numbered pages give one thread in any order, and adding one undoes no work
 
   all = List.filled_by(texts.size, at => at).filter(at => is_copied[at]).map(at => texts[at])
   var at_once = Board("Main")
-  at_once.add_all(read_paste(all.join("\n\n"), now).posts)
+  at_once.add_all(read_paste(all.join("\n\n"), next_friday()).posts)
   expect board.size() == all.size and board.thread == at_once.thread
 }
 
@@ -135,8 +130,8 @@ test "whichever posts were missed, pasting the whole thread puts it in the paste
     if not was_missed { first.push(all[at]) }
   }
 
-  known = read_paste(first.join("\n"), now).posts
-  thread = read_paste(all.join("\n"), now, known: known).merged().posts
+  known = read_paste(first.join("\n"), next_friday()).posts
+  thread = read_paste(all.join("\n"), next_friday(), known: known).merged().posts
   expect thread.map(post => post.body) == List.filled_by(all.size, at => Text("{at}"))
   expect thread.filter(post => known.has(post)) == known
 }

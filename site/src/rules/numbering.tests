@@ -1,6 +1,4 @@
-import ./helpers { after_adding, post_of }
-
-const now = Moment.from_ms(1_800_000_000_000)
+import ./helpers { after_adding, next_friday, post_of }
 
 // Each of a page's words is a post, with that number or with none.
 fn marks_after(known: [Post], pages: [Str]) -> Text {
@@ -8,7 +6,7 @@ fn marks_after(known: [Post], pages: [Str]) -> Text {
   for number, page in pages {
     marks = page.words().list().map(word => word.trim_prefix("-"))
     posts = List.filled_by(marks.size, at => "{marks[at]} Al{number} - 9:00\nPage {number}, {at}")
-    thread = after_adding(thread, posts.join("\n"), now) else panic("it's refused")
+    thread = after_adding(thread, posts.join("\n"), next_friday()) else panic("it's refused")
   }
 
   thread.map(post => post.mark()).join(" ")

@@ -1,147 +1,138 @@
 import time
 import ./helpers {
-  Forum, Gaps, after_adding, labels_and_quotations, moments_before, page_1, page_2, pass_page,
-  pass_thread, pass_times, saturday,
+  Form, Gaps, after_adding, labels_and_quotations, moments_before, next_friday, page, page_1,
+  page_2, pass_page, pass_thread, pass_times, saturday, words_after,
 }
 import ./paste { read_paste }
 import ./stamp { read_stamp }
 import ./timeline { is_newest_first }
 
-const now = Moment.from_ms(1_800_000_000_000)
-
-// The words of each post once the second text has been added to the first, as in "a|b".
-fn words_after(first: Str, second: Str) -> Text {
-  posts = after_adding(read_paste(first, now).posts, second, now) else return "refused"
-  posts.map(post => post.body).join("|")
-}
-
 test "an edit has the author, the time and the place of a post that the paste doesn't repeat" {
   (second, words) = each(
-    ("A - 9:00\na\nB - 9:10\nx\nC - 9:20\ny", "a|x|y"),
-    ("A - 9:00\nx\nB - 9:10\ny\nC - 9:20\nc", "x|y|c"),
-    ("A - 9:00\nx\nB - 9:10\nb\nC - 9:20\ny", "x|b|y"),
-    ("B - 9:10\nb\nD - 9:20\nx", "a|b|c|x"),
-    ("B - 9:10\nb\nC - 9:21\nx", "a|b|c|x"),
-    ("A - 9:00\na\nC - 9:20\nx", "a|b|c|x"),
-    ("A - 9:00\na\nB - 9:10\nb\nC - 9:20\nx\nC - 9:20\nc", "a|b|x|c"),
+    ("A - 9:00\na\nB - 9:10\nx\nC - 9:20\ny", "a x y"),
+    ("A - 9:00\nx\nB - 9:10\ny\nC - 9:20\nc", "x y c"),
+    ("A - 9:00\nx\nB - 9:10\nb\nC - 9:20\ny", "x b y"),
+    ("B - 9:10\nb\nD - 9:20\nx", "a b c x"),
+    ("B - 9:10\nb\nC - 9:21\nx", "a b c x"),
+    ("A - 9:00\na\nC - 9:20\nx", "a b c x"),
+    ("A - 9:00\na\nB - 9:10\nb\nC - 9:20\nx\nC - 9:20\nc", "a b x c"),
   )
-  expect words_after("A - 9:00\na\nB - 9:10\nb\nC - 9:20\nc", second) == words
+  expect words_after(["A - 9:00\na\nB - 9:10\nb\nC - 9:20\nc", second]) == words
 }
 
 test "a paste with no repeats has no edits" {
   first = "A - Jan 6 9:00\na\nB - Jan 6 9:10\nb"
-  expect words_after(first, "A - Jan 6 9:00\nx\nB - Jan 6 9:10\ny") == "a|x|b|y"
-  expect words_after(first, "B - Jan 6 9:10\ny") == "a|b|y"
+  expect words_after([first, "A - Jan 6 9:00\nx\nB - Jan 6 9:10\ny"]) == "a x b y"
+  expect words_after([first, "B - Jan 6 9:10\ny"]) == "a b y"
 }
 
 test "of posts that are alike, a repeat is of the one that lines up, or else of the latest" {
   (first, second, words) = each(
-    ("B: Yes\nA: a\nB: Yes", "B: No\nA: a\nB: Yes", "No|a|Yes"),
-    ("B: No\nA: a\nB: Yes", "B: Yes\nA: a\nB: Yes", "Yes|a|Yes"),
-    ("B: Yes\nA: a\nB: Yes", "B: Yes\nA: x", "Yes|a|Yes|x"),
-    ("B: Yes\nA: a\nB: Yes\nC: c", "B: Yes\nA: x", "Yes|x|Yes|c"),
+    ("B: Yes\nA: a\nB: Yes", "B: No\nA: a\nB: Yes", "No a Yes"),
+    ("B: No\nA: a\nB: Yes", "B: Yes\nA: a\nB: Yes", "Yes a Yes"),
+    ("B: Yes\nA: a\nB: Yes", "B: Yes\nA: x", "Yes a Yes x"),
+    ("B: Yes\nA: a\nB: Yes\nC: c", "B: Yes\nA: x", "Yes x Yes c"),
   )
-  expect words_after(first, second) == words
+  expect words_after([first, second]) == words
 }
 
 test "a post's place is in the order of time, however the paste has its pages" {
   first = "C - Jan 9 7:00\nc\nA - Jan 8 7:00\na\nB - Jan 8 8:00\nb"
-  expect words_after(first, first.replace("\nc", "\nx")) == "a|b|x"
+  expect words_after([first, first.replace("\nc", "\nx")]) == "a b x"
 }
 
 test "words before the first heading can be edited, and can be the repeat that an edit follows" {
-  first = "Title\nPart 1 of 1\nA - 9:00\na"
-  expect words_after(first, "Title\nPart 1 of 2\nA - 9:00\na") == "Part 1 of 2|a"
-  expect words_after(first, "Title\nPart 1 of 1\nA - 9:00\nx") == "Part 1 of 1|x"
-  expect words_after(first, "Title\nPart 2 of 2\nB - 9:10\nb") == "Part 1 of 1|a|Part 2 of 2|b"
+  first = "Title\nPart1/1\nA - 9:00\na"
+  expect words_after([first, "Title\nPart1/2\nA - 9:00\na"]) == "Part1/2 a"
+  expect words_after([first, "Title\nPart1/1\nA - 9:00\nx"]) == "Part1/1 x"
+  expect words_after([first, "Title\nPart2/2\nB - 9:10\nb"]) == "Part1/1 a Part2/2 b"
 }
 
 test "of posts that are alike and could be of one time, a repeat is of the closest" {
   first = "B - 24 days ago\nYes\nB - 21 days ago\nYes"
-  expect words_after(first, "B - 24 days ago\nYes\nB - 21 days ago\nNo") == "Yes|No"
+  expect words_after([first, "B - 24 days ago\nYes\nB - 21 days ago\nNo"]) == "Yes No"
 }
 
 test "but not if that leaves a post before the thread's first" {
-  expect words_after("B - 32 hours ago\nYes", "B - Jan 13\nYes\nB - Jan 14\nYes") == "Yes|Yes"
-}
-
-// Each word is a post, such as "b6". Its letter is its author and its words, and the rest its time.
-fn page(posts: Str, time: Str) -> Text {
-  posts.words()
-    .list()
-    .map(post => "{post[..1]} - {time.replace("_", post[1..])}\n{post[..1]}")
-    .join("\n")
+  expect words_after(
+    ["B - 32 hours ago\nYes", "B - Jan 13\nYes\nB - Jan 14\nYes"],
+    now: next_friday(),
+  ) == "Yes Yes"
 }
 
 test "repeats are found wherever the paste overlaps the thread" {
   time = each("Jan _, 2027", "Jan _, 2027 9:00")
   (first, second, words) = each(
-    ("a1 c3 e5", "b2 c3 d4", "a|b|c|d|e"),
-    ("b6 c6 d6", "a6 b6", "a|b|c|d"),
-    ("b6 d6", "a6 b6 c6", "a|b|d|c"),
-    ("a6 c6 d6", "b6 c6", "a|b|c|d"),
-    ("a4 c6 e6", "b5 c6 d6", "a|b|c|e|d"),
+    ("a 1; c 3; e 5", "b 2; c 3; d 4", "a b c d e"),
+    ("b 6; c 6; d 6", "a 6; b 6", "a b c d"),
+    ("b 6; d 6", "a 6; b 6; c 6", "a b d c"),
+    ("a 6; c 6; d 6", "b 6; c 6", "a b c d"),
+    ("a 4; c 6; e 6", "b 5; c 6; d 6", "a b c e d"),
   )
-  expect words_after(page(first, time), page(second, time)) == words
+  expect words_after([page(first, when: time), page(second, when: time)]) == words
 }
 
 test "a paste with no dates overlaps if it runs into the thread's start, or has an older post" {
-  expect words_after("B: b\nC: c\nD: d", "A: a\nB: b\nC: c") == "a|b|c|d"
-  expect words_after(page("a1 c3 e5", "_:00"), page("x2 c3 y4", "_:00")) == "a|x|c|y|e"
+  expect words_after(["B: b\nC: c\nD: d", "A: a\nB: b\nC: c"]) == "a b c d"
+  expect words_after([page("a 1; c 3; e 5", when: "_:00"), page("x 2; c 3; y 4", when: "_:00")])
+    == "a x c y e"
 }
 
 test "the next page of a day may say something again, unless its time of day is the same too" {
-  (time, words) = each(("Jan _, 2027", "a|b|c|x|b|y"), ("Jan _, 2027 9:00", "a|x|b|c|y"))
-  expect words_after(page("a6 b6 c6", time), page("x6 b6 y6", time)) == words
+  (time, words) = each(("Jan _, 2027", "a b c x b y"), ("Jan _, 2027 9:00", "a x b c y"))
+  expect words_after([page("a 6; b 6; c 6", when: time), page("x 6; b 6; y 6", when: time)])
+    == words
 }
 
 test "an edit is found in the middle of a paste that begins with a missed post" {
   first = "B - Jan 6 9:10\nb\nC - Jan 6 9:20\nc\nD - Jan 6 9:30\nd"
-  expect words_after(first, "A - Jan 6 9:00\na\nB - Jan 6 9:10\nx\nC - Jan 6 9:20\nc") == "a|x|c|d"
+  expect words_after([first, "A - Jan 6 9:00\na\nB - Jan 6 9:10\nx\nC - Jan 6 9:20\nc"])
+    == "a x c d"
 }
 
 test "a post with the number, author and time of one in the thread is that post, even alone" {
   first = "#1 A - Jan 6\na\n#2 B - Jan 6\nb\n#3 B - Jan 6\nc"
   (second, words) = each(
-    ("#2 B - Jan 6\nx", "a|x|c"),
-    ("#2 B - Jan 6 9:00\nc", "a|c|c"),
+    ("#2 B - Jan 6\nx", "a x c"),
+    ("#2 B - Jan 6 9:00\nc", "a c c"),
     ("#2 B - Jan 6\nb", "refused"),
-    ("#1 A - Jan 6\nx\n#3 B - Jan 6\ny", "x|b|y"),
-    ("#2 B - Jan 6\nx\n#2 B - Jan 6\nb", "a|x|b|c"),
-    ("#2 C - Jan 6\nx", "a|b|c|x"),
-    ("#2 B - Jan 7\nx", "a|b|c|x"),
+    ("#1 A - Jan 6\nx\n#3 B - Jan 6\ny", "x b y"),
+    ("#2 B - Jan 6\nx\n#2 B - Jan 6\nb", "a x b c"),
+    ("#2 C - Jan 6\nx", "a b c x"),
+    ("#2 B - Jan 7\nx", "a b c x"),
   )
-  expect words_after(first, second) == words
+  expect words_after([first, second]) == words
 }
 
 test "a number that the page counted isn't the forum's, but one in an older save may be" {
-  (number, words) = each((1, "a|x"), (41, "x"))
-  saved = [Post { ..read_paste("A - Jan 6\na", now).posts[0], number }]
-  posts = after_adding(saved, "#{number} A - Jan 6\nx", now) else panic("it's refused")
-  expect posts.map(post => post.body).join("|") == words
+  (number, words) = each((1, "a x"), (41, "x"))
+  saved = [Post { ..read_paste("A - Jan 6\na", next_friday()).posts[0], number }]
+  posts = after_adding(saved, "#{number} A - Jan 6\nx", next_friday()) else panic("it's refused")
+  expect posts.map(post => post.body).join(" ") == words
 }
 
 test "posts with different numbers are neither repeats nor edits of each other" {
   first = "#1 A - Jan 6\nYes\n#3 A - Jan 6\nNo"
-  expect words_after(first, "#4 A - Jan 6\nNo") == "Yes|No|No"
-  expect words_after(first, "#1 A - Jan 6\nYes\n#2 A - Jan 6\nx") == "Yes|x|No"
+  expect words_after([first, "#4 A - Jan 6\nNo"]) == "Yes No No"
+  expect words_after([first, "#1 A - Jan 6\nYes\n#2 A - Jan 6\nx"]) == "Yes x No"
 }
 
 test "unless the forum has renumbered them" {
   first = "#1 A - Jan 6\na\n#2 B - Jan 6\nb\n#3 C - Jan 6\nc"
-  expect words_after(first, "#1 A - Jan 6\na\n#2 C - Jan 6\nc\n#3 D - Jan 7\nd") == "a|b|c|d"
+  expect words_after([first, "#1 A - Jan 6\na\n#2 C - Jan 6\nc\n#3 D - Jan 7\nd"]) == "a b c d"
 }
 
 test "a copy with no number is a repeat, even if other posts in its paste have numbers" {
   first = "#1 A - Jan 6\na\n#2 B - Jan 6\nb\n#3 B - Jan 6\nc"
   (second, words) = each(
-    ("B - Jan 6\nb\n#4 D - Jan 7\nd", "a|b|c|d"),
-    ("#2 B - Jan 6\nx\nB - Jan 6\nc", "a|x|c"),
-    ("#2 B - Jan 6\nx\nB - Jan 6\nb", "a|x|b|c"),
-    ("#2 B - Jan 6\nx\nB - Jan 6\nb\nD - Jan 6\nd", "a|x|b|c|d"),
+    ("B - Jan 6\nb\n#4 D - Jan 7\nd", "a b c d"),
+    ("#2 B - Jan 6\nx\nB - Jan 6\nc", "a x c"),
+    ("#2 B - Jan 6\nx\nB - Jan 6\nb", "a x b c"),
+    ("#2 B - Jan 6\nx\nB - Jan 6\nb\nD - Jan 6\nd", "a x b c d"),
   )
-  posts = after_adding(read_paste(first, now).posts, second, now) else panic("it's refused")
-  expect posts.map(post => post.body).join("|") == words
+  posts = after_adding(read_paste(first, next_friday()).posts, second, next_friday())
+    else panic("it's refused")
+  expect posts.map(post => post.body).join(" ") == words
   expect posts.all(post => post.body != "b" or post.mark() == "2")
 }
 
@@ -159,22 +150,14 @@ test "posts that had only a time of day are repeats once the forum gives their d
 
 test "but not if it gives another time of day" {
   (before, after) = each(("9:00", "Jan 6 9:01"), ("Jan 6 9:00", "21:00"), ("9:00", "9:00 PM"))
-  expect words_after("A - {before}\na", "A - {after}\na") == "a|a"
+  expect words_after(["A - {before}\na", "A - {after}\na"]) == "a a"
 }
 
-type Form = forum(Forum) | time_of_day | with_seconds
-
-fn Form.prints(self, moment: Moment, at_time: Moment) -> Text {
-  match self {
-    :forum(forum) => forum.prints(moment, at_time)
-    :time_of_day => time.format(moment)[11..16]
-    :with_seconds => time.format(moment)[11..19]
-  }
-}
+type DrawnForm = Form where it is :forum(_) | :time_of_day | :with_seconds
 
 test "a post is in the thread once, whichever of its pastes has only its time of day" (
   gaps: Gaps,
-  other: Form,
+  other: DrawnForm,
   hours_later: u8,
 ) {
   set_time_limit(120s)
@@ -209,7 +192,7 @@ type Runs = List<Run> where 1 <= it.size <= 3
 test "however often a paste has a numbered post, it does what it would with each post once" (
   gaps: Gaps,
   runs: Runs,
-  form: Form,
+  form: DrawnForm,
   had: u8,
   is_newest_first: Bool,
 ) {
@@ -277,7 +260,7 @@ test "a time that waited in the dialog can only have got older" {
 }
 
 test "an edit that's in a paste twice is one edit" {
-  expect words_after("#1 A - Jan 6\na", "#1 A - Jan 6\nx\n\n#1 A - Jan 6\nx") == "x"
+  expect words_after(["#1 A - Jan 6\na", "#1 A - Jan 6\nx\n\n#1 A - Jan 6\nx"]) == "x"
 }
 
 test "a post isn't doubled because the next page's title comes under one of its copies" {
@@ -296,7 +279,7 @@ test "but a copy with more of its author's words isn't left out" {
 }
 
 test "a post that was given a letter doesn't take the place of the one that has its number" {
-  expect words_after("#2 B - Jan 6\nb\n\n#2 B - Jan 6\nx", "#2 B - Jan 6\nx") == "refused"
+  expect words_after(["#2 B - Jan 6\nb\n\n#2 B - Jan 6\nx", "#2 B - Jan 6\nx"]) == "refused"
 }
 
 // With so few numbers, many are given to several posts. All but one of those get a letter.
@@ -307,7 +290,7 @@ test "no run of a numbered paste goes in again, even if its numbers clash" (
   sheet: Sheet,
   from: u8,
   size: u8,
-  form: Form,
+  form: DrawnForm,
 ) {
   posts = sheet.map(it => {
     number = 1 + Int(it.number % 4)

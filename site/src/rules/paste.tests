@@ -1,10 +1,8 @@
-import ./helpers { Forum, Gaps, after_adding, moments_before }
+import ./helpers { Forum, Gaps, after_adding, moments_before, next_friday }
 import ./words { words_of }
 
-const now = Moment.from_ms(1_800_000_000_000)
-
 fn summary(text: Str) -> List<Text> {
-  read_paste(text, now).posts.map(post => "{post.label()}: {post.body}")
+  read_paste(text, next_friday()).posts.map(post => "{post.label()}: {post.body}")
 }
 
 test "each layout of heading is read" {
@@ -84,14 +82,14 @@ test "a zone's name and “(edited)” are ignored in each layout" {
     "Rita 6:12 AM(edited)\n",
     "Rita — 2027-01-08T06:12:00Z (edited)\n",
   )
-  [post] = read_paste("{heading}Open? (edited)", now).posts else panic("not one post")
+  [post] = read_paste("{heading}Open? (edited)", next_friday()).posts else panic("not one post")
   expect post.author == "Rita" and post.body == "Open? (edited)"
 }
 
 test "a post isn't added again just because it's now marked as edited" {
-  known = read_paste("A - 6:12 EDT\nThanks", now).posts
+  known = read_paste("A - 6:12 EDT\nThanks", next_friday()).posts
   expect known[0].stamp == "6:12 EDT"
-  expect read_paste("A - 6:12 EDT (edited)\nThanks", now, known: known).repeats == 1
+  expect read_paste("A - 6:12 EDT (edited)\nThanks", next_friday(), known: known).repeats == 1
 }
 
 test "there's room for a long name with a long time" {
@@ -129,7 +127,7 @@ test "colons in a post don't make it several, when the thread has times" {
 
 test "the first line is the title, and other words before the first heading are a post" {
   text = "\nKettle Pass\nIs it open?\n\nHank - 6:20\nYes."
-  expect read_paste(text, now).title == "Kettle Pass"
+  expect read_paste(text, next_friday()).title == "Kettle Pass"
   expect summary(text) == ["#1 Unknown: Is it open?", "#2 Hank: Yes."]
 }
 
@@ -147,8 +145,8 @@ test "the forum's numbers are kept unless they clash" {
 }
 
 test "a later paste leaves out the posts that the thread has, and carries on its clock" {
-  known = read_paste("A - 23:50\nThanks", now).posts
-  more = read_paste("A - 23:50\nThanks\nA - 0:10\nThanks", now, known: known)
+  known = read_paste("A - 23:50\nThanks", next_friday()).posts
+  more = read_paste("A - 23:50\nThanks\nA - 0:10\nThanks", next_friday(), known: known)
   expect more.repeats == 1 and more.posts.map(post => post.number) == [2]
   expect more.posts[0].moment - known[0].moment == 20m
 }
@@ -158,38 +156,39 @@ test "a new post isn't left out because its author has said the same thing befor
     ("Rita: Yes.\nHank: Sure?", "Rita: Yes."),
     ("Rita - 6:12\nYes.\nHank - 6:12\nSure?", "Rita - 6:12\nYes."),
   )
-  more = read_paste("{before}\n{again}", now, known: read_paste(before, now).posts)
+  more =
+    read_paste("{before}\n{again}", next_friday(), known: read_paste(before, next_friday()).posts)
   expect more.posts.map(post => "{post.label()}: {post.body}") == ["#3 Rita: Yes."]
   expect more.repeats == 2
 }
 
 test "posts that are added from a newest-first page are put in order, however few are new" {
   before = "[9:04] D: d\n[9:03] C: c\n[9:02] B: b\n[9:01] A: a"
-  known = read_paste(before, now).posts
-  more = read_paste("[9:06] F: f\n[9:05] E: e\n{before}", now, known: known)
+  known = read_paste(before, next_friday()).posts
+  more = read_paste("[9:06] F: f\n[9:05] E: e\n{before}", next_friday(), known: known)
   expect more.posts.map(post => (post.body, post.moment - known[0].moment))
     == [("e", 4m), ("f", 5m)]
 }
 
 test "words before the first heading are counted if they're left out as a repeat" {
-  known = read_paste("Rita - 6:10\nOpen?", now).posts
-  more = read_paste("Kettle Pass\nOpen?\nHank - 6:20\nYes.", now, known: known)
+  known = read_paste("Rita - 6:10\nOpen?", next_friday()).posts
+  more = read_paste("Kettle Pass\nOpen?\nHank - 6:20\nYes.", next_friday(), known: known)
   expect more.posts.map(post => post.body) == ["Yes."] and more.repeats == 1
 }
 
 test "text with no headings has no posts" {
-  expect read_paste(each("", "Just a sentence.\nAnd another."), now).posts.is_empty()
+  expect read_paste(each("", "Just a sentence.\nAnd another."), next_friday()).posts.is_empty()
 }
 
 test "whatever a post says comes through unchanged" (middles: List<Text>) {
   // The ">" keeps a generated line from being a heading, which would rightly start a new post.
   bodies = middles.map(text => "  >{text.replace("\r", "").replace("\n", "\n\n> ")}| ")
   text = bodies.map(body => "Rita — Jan 8, 2027 6:12\n{body}\n").join("\n")
-  expect read_paste(text, now).posts.map(post => post.body) == bodies
+  expect read_paste(text, next_friday()).posts.map(post => post.body) == bodies
 }
 
 test "no text makes the reader panic" (text: Text) {
-  _ = read_paste("{text}\nA - 7:00\n{text}", now)
+  _ = read_paste("{text}\nA - 7:00\n{text}", next_friday())
 }
 
 type Speaker = rita | hank
@@ -201,9 +200,9 @@ test "pasting a thread again as it grows gives the posts that one paste would" (
 ) {
   // With so few words and one time, many of the posts are alike.
   posts = remarks.map(((speaker, remark)) => "{speaker.name} - 6:12\n{remark.name}")
-  known = read_paste(posts[..cut % (posts.size + 1)].join("\n"), now).posts
-  more = read_paste(posts.join("\n"), now, known: known)
-  expect known + more.posts == read_paste(posts.join("\n"), now).posts
+  known = read_paste(posts[..cut % (posts.size + 1)].join("\n"), next_friday()).posts
+  more = read_paste(posts.join("\n"), next_friday(), known: known)
+  expect known + more.posts == read_paste(posts.join("\n"), next_friday()).posts
   expect more.repeats == known.size
 }
 
@@ -235,7 +234,7 @@ test "wherever a paste is cut, each of its words is in the title, a name or a po
   is_from_windows: Bool,
 ) {
   text = List.filled_by(lines.size, at => lines[at].written(at)).join("\n")
-  paste = read_paste(if is_from_windows { text.replace("\n", "\r\n") } else { text }, now)
+  paste = read_paste(if is_from_windows { text.replace("\n", "\r\n") } else { text }, next_friday())
   if paste.posts.is_empty() {
     expect not lines.any(line => line is :ruled | :chat) and paste.problem() == :no_posts
     return
@@ -253,8 +252,9 @@ test "a post isn't added again just because the forum now prints its time differ
     ("Today at 6:12", "Yesterday at 6:12", 24h),
     ("Yesterday at 6:12", "Jan 14, 2027", 720h),
   )
-  known = read_paste("Rita\n{before}\nOpen?", now).posts
-  more = read_paste("Rita\n{after}\nOpen?\n\nHank\njust now\nYes.", now + later, known: known)
+  known = read_paste("Rita\n{before}\nOpen?", next_friday()).posts
+  more =
+    read_paste("Rita\n{after}\nOpen?\n\nHank\njust now\nYes.", next_friday() + later, known: known)
   expect more.posts.map(post => post.body) == ["Yes."] and more.repeats == 1
 }
 
@@ -264,20 +264,20 @@ test "the same words at another time are a new post" {
     ("Today at 6:12", "Today at 6:13"),
     ("Jan 13, 2027", "Yesterday at 6:12"),
   )
-  known = read_paste("Rita\n{before}\nThanks", now).posts
-  expect read_paste("Rita\n{after}\nThanks", now, known: known).posts.size == 1
+  known = read_paste("Rita\n{before}\nThanks", next_friday()).posts
+  expect read_paste("Rita\n{after}\nThanks", next_friday(), known: known).posts.size == 1
 }
 
 test "a paste of only new posts keeps one that's the same as an old post" {
-  known = read_paste("Rita: Open?\nHank: Yes.\nDan: Icy.", now).posts
-  more = read_paste("Rita: Chains?\nHank: Yes.", now, known: known)
+  known = read_paste("Rita: Open?\nHank: Yes.\nDan: Icy.", next_friday()).posts
+  more = read_paste("Rita: Chains?\nHank: Yes.", next_friday(), known: known)
   expect more.posts.map(post => post.body) == ["Chains?", "Yes."] and more.repeats == 0
 }
 
 test "the rest are still repeats if the thread's first or last post has been edited" {
-  known = read_paste("Rita: Open?\nHank: Yes.\nDan: Icy.", now).posts
+  known = read_paste("Rita: Open?\nHank: Yes.\nDan: Icy.", next_friday()).posts
   text = each("Rita: Open now?\nHank: Yes.\nDan: Icy.", "Rita: Open?\nHank: Yes.\nDan: Very icy.")
-  expect read_paste(text, now, known: known).repeats == 2
+  expect read_paste(text, next_friday(), known: known).repeats == 2
 }
 
 fn printed(forum: Forum, moments: [Moment], words: [Text], at_time: Moment) -> Text {
@@ -293,14 +293,18 @@ test "each post is in the thread once, however much later it's pasted again" (
 ) {
   set_time_limit(120s)
   (forum, are_alike) = (each(Forum.all), each(false, true))
-  moments = moments_before(now, gaps)
+  moments = moments_before(next_friday(), gaps)
   words = List.filled_by(gaps.size, at => if are_alike { Text("Yes.") } else { "Post {at}." })
 
   // The first paste is made just before the next post is written.
   end = 1 + Int(cut) % (gaps.size - 1)
   known = read_paste(printed(forum, moments[..end], words, moments[end]), moments[end]).posts
   start = if are_alike { 0 } else { Int(overlap) % (end + 1) }
-  more = read_paste(printed(forum, moments[start..], words[start..], now), now, known: known)
+  more = read_paste(
+    printed(forum, moments[start..], words[start..], next_friday()),
+    next_friday(),
+    known: known,
+  )
   expect more.problem() is none and (known + more.posts).map(post => post.body) == words
 }
 
@@ -311,8 +315,8 @@ test "a paste that picks up where the thread ends loses none of its posts" (
   time = each(":", " - 6:12")
   (old_posts, new_posts) =
     (said(before, time) + ["Al{time}\nBye"], ["Al{time}\nHi"] + said(after, time))
-  known = read_paste(old_posts.join("\n"), now).posts
-  more = read_paste((new_posts + ["Al{time}\nOh"]).join("\n"), now, known: known)
+  known = read_paste(old_posts.join("\n"), next_friday()).posts
+  more = read_paste((new_posts + ["Al{time}\nOh"]).join("\n"), next_friday(), known: known)
   expect more.posts.size == after.size + 2 and more.repeats == 0
 }
 
@@ -373,8 +377,9 @@ test "a thread that's pasted again says what the forum now says, and each post k
 
   if after == before or ends.all(it => it.is_edited) { return }
 
-  known = read_paste(times.page(before, 0, 0), now).posts
-  thread = after_adding(known, times.page(after, from, 2), now + 48h) else panic("it's refused")
+  known = read_paste(times.page(before, 0, 0), next_friday()).posts
+  thread =
+    after_adding(known, times.page(after, from, 2), next_friday() + 48h) else panic("it's refused")
   expect thread.map(post => (post.author, post.body)) == after.map(it => (Text(it.0.name), it.1))
   for at, post in known { expect Post { ..thread[at], body: post.body } == post }
 }
@@ -399,7 +404,7 @@ test "the forum's numbers are kept from page to page, and no two posts share a l
       text.add("{mark} Al - Jan 6, 2027 9:{10 + number}\n{mark}\n")
     }
 
-    longer = after_adding(thread, text, now) else panic("it's refused")
+    longer = after_adding(thread, text, next_friday()) else panic("it's refused")
     expect longer.starts_with(thread)
     thread = longer
   }

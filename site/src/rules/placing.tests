@@ -1,19 +1,11 @@
-import time
-import ./helpers { Forum, Gap, after_adding, moments_before, profiles, saturday, weekday_times }
+import ./helpers {
+  Form, Forum, Gap, days_of, moments_before, page, profiles, saturday, thread_after, weekday_times,
+  words_after,
+}
 import ./paste { read_paste }
 import ./post { Post }
 import ./stamp { read_stamp }
 import ./timeline { is_newest_first }
-
-// The thread that the pastes make, if each is added `pause` after the one before it.
-fn thread_after(pastes: [Text], now: Moment = saturday(), pause: Duration = 0s) -> List<Post> {
-  var thread = List<Post>()
-  for at, text in pastes {
-    thread = after_adding(thread, text, now + pause * at) else panic("it's refused")
-  }
-
-  thread
-}
 
 fn marks(thread: [Post]) -> Text { thread.map(post => post.mark()).join(" ") }
 
@@ -42,28 +34,15 @@ test "dates that rule out the order of the numbers still decide" {
 }
 
 // Each of these leaves something open, however old the post is.
-type Form = forum(Forum) | time_of_day | weekday | no_year | date | month_first | day_first
+type OpenForm = Form where it is not :with_seconds
 
-fn all_forms() -> List<Form> {
-  forms: List<Form> = [:time_of_day, :weekday, :no_year, :date, :month_first, :day_first]
+fn all_forms() -> List<OpenForm> {
+  forms: List<OpenForm> = [:time_of_day, :weekday, :no_year, :date, :month_first, :day_first]
   forms + Forum.all.map(it => Form.forum(it))
 }
 
-fn Form.prints(self, moment: Moment, now: Moment) -> Text {
-  (date, clock) = (time.date(moment), Text(time.format(moment)[11..16]))
-  match self {
-    :forum(forum) => forum.prints(moment, now)
-    :time_of_day => clock
-    :weekday => "{["Mon", "Tue", "Wed", "Thu", "Fri", "Sat", "Sun"][date.weekday() - 1]} {clock}"
-    :no_year => "{time.month_names[date.month - 1]} {date.day}"
-    :date => "{date}"
-    :month_first => "{date.month}/{date.day}/{date.year}"
-    :day_first => "{date.day}/{date.month}/{date.year}"
-  }
-}
-
 // A post is `gap` before the next. It's first copied in the paste whose turn it has.
-data Written { gap: Gap, turn: u8, form: Form }
+data Written { gap: Gap, turn: u8, form: OpenForm }
 type Writings = List<Written> where 2 <= it.size <= 8
 
 // Some time after the last post or paste, the moderator copies the posts whose turn it is, and
@@ -141,21 +120,6 @@ test "missed posts keep their places among the repeats and edits, however their 
   expect read_paste(text, later, known: known).merged().posts.map(post => post.body) == words
 }
 
-// Each post is such as "#2 9:10", which is by Al, or "b 9:10". That first part is its words too.
-fn page(posts: Str) -> Text {
-  posts.split_text("; ")
-    .list()
-    .map(post => {
-      (name, when) = post.cut(' ')
-      "{name}{if name.starts_with("#") { " Al" } else { "" }} - {when else ""}\n{name}"
-    })
-    .join("\n\n")
-}
-
-fn words_after(pages: [Str]) -> Text {
-  thread_after(pages.map(it => page(it))).map(post => post.body).join(" ")
-}
-
 test "the thread's own times are read again, to make room for a missed page" {
   (ends, missed) = each(
     ("#1 9:00; #4 10:00", "#2 23:00; #3 8:00"),
@@ -187,36 +151,30 @@ test "numbers place nothing if the forum has renumbered, or if the page only cou
 }
 
 test "an age that was moved to fit is still known when the forum prints its date" {
-  thread = thread_after([page("#1 2 days ago"), page("#2 3 days ago")])
+  thread = thread_after(["#1 2 days ago", "#2 3 days ago"])
   expect marks(thread) == "1 2"
   again = read_paste(page("#1 Jan 7, 2027 9:00"), saturday() + 240h, known: thread)
   expect again.repeats == 1
 }
 
-fn days_after(pages: [Str]) -> Text {
-  thread_after(pages.map(it => page(it)))
-    .map(post => Text(time.format(post.moment)[5..10]))
-    .join(" ")
-}
-
 test "days come first, or months do, as the numbers show" {
-  expect days_after(["#3 12/1/2026; #4 12/3/2026", "#1 11/5/2026; #2 11/6/2026"])
+  expect days_of(thread_after(["#3 12/1/2026; #4 12/3/2026", "#1 11/5/2026; #2 11/6/2026"]))
     == "11-05 11-06 12-01 12-03"
-  expect days_after(["#3 1/12/2026; #4 3/12/2026", "#1 5/11/2026; #2 6/11/2026"])
+  expect days_of(thread_after(["#3 1/12/2026; #4 3/12/2026", "#1 5/11/2026; #2 6/11/2026"]))
     == "11-05 11-06 12-01 12-03"
-  expect days_after(["#2 4/2/2026", "#1 5/1/2026"]) == "01-05 02-04"
-  expect days_after(["#1 9/1/2026", "#2 2/2/2026; #5 9/6/2026", "#3 3/2/2026"])
+  expect days_of(thread_after(["#2 4/2/2026", "#1 5/1/2026"])) == "01-05 02-04"
+  expect days_of(thread_after(["#1 9/1/2026", "#2 2/2/2026; #5 9/6/2026", "#3 3/2/2026"]))
     == "01-09 02-02 02-03 06-09"
 }
 
 test "but not if a date, or the thread's own order, rules that out" {
-  expect days_after(["#2 4/2/2026; #3 4/13/2026", "#1 5/1/2026"]) == "04-02 04-13 05-01"
-  expect days_after(["#1 1/5/2026; #2 2/1/2026; #4 6/6/2026", "#3 7/3/2026"])
+  expect days_of(thread_after(["#2 4/2/2026; #3 4/13/2026", "#1 5/1/2026"])) == "04-02 04-13 05-01"
+  expect days_of(thread_after(["#1 1/5/2026; #2 2/1/2026; #4 6/6/2026", "#3 7/3/2026"]))
     == "01-05 02-01 06-06 07-03"
 }
 
 test "a missed page doesn't hide a repeat by making days look as if they came first" {
-  known = thread_after([page("#2 12/1/2026; #3 Dec 8, 2026")])
+  known = thread_after(["#2 12/1/2026; #3 Dec 8, 2026"])
   paste = read_paste(page("#1 11/5/2026; #2 12/1/2026; #3 12/8/2026"), saturday(), known: known)
   expect paste.repeats == 2 and marks(paste.merged().posts) == "1 2 3"
 }
@@ -261,8 +219,7 @@ test "repeats show that a short page is newest first" {
 test "repeats place a post when the forum has renumbered, and numbers outrank them otherwise" {
   when = each("9:00", "Jan 6, 2027")
   thread = "#1 A - {when}\na\n#2 B - {when}\nb\n#3 C - {when}\nc\n#4 D - {when}\nd"
-  renumbered = thread_after([thread, "#1 D - {when}\nd\n#2 E - {when}\ne"])
-  expect renumbered.map(post => post.body).join(" ") == "a b c d e"
+  expect words_after([thread, "#1 D - {when}\nd\n#2 E - {when}\ne"]) == "a b c d e"
   expect words_after(["#1 9:00; #2 9:10", "#3 9:20; #1 9:00"]) == "#1 #2 #3"
 }
 
@@ -272,5 +229,5 @@ test "words before the first heading are a repeat to go by, but have no time of 
     ("Title\nx\n{page("b 9:10")}", "Title\nx\n{page("a 9:00; b 9:10")}", "x a b"),
     ("Title\nx\n{page("a 9:00; b 23:00")}", "Title\nx\n{page("c 10:00")}", "x a b c"),
   )
-  expect thread_after([first, second]).map(post => post.body).join(" ") == words
+  expect words_after([first, second]) == words
 }

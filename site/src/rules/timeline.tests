@@ -1,12 +1,11 @@
 import ./helpers {
-  Forum, Gaps, after_adding, labels_and_quotations, moments_before, pass_page, pass_posts,
-  pass_thread, saturday,
+  Forum, Gaps, after_adding, days_of, labels_and_quotations, moment, moments_before, pass_page,
+  pass_posts, pass_thread, saturday, thread_after,
 }
 import ./paste { read_paste }
 import ./post { Post }
 import ./stamp { read_stamp }
 
-fn moment(text: Str) -> Moment { time.parse("{text}:00Z") else panic("not a moment") }
 fn now() -> Moment { moment("2027-01-08T21:00") }
 
 fn stamps(texts: [Str]) -> List<Stamp> {
@@ -137,9 +136,7 @@ test "a day-first thread takes each later page, and its dates are right once the
 
 // The days of a thread's posts once the second dates have been added to the first.
 fn days_after(first: [Text], second: [Text]) -> Text {
-  known = read_paste(pasted(first), now()).posts
-  posts = after_adding(known, pasted(second), now()) else return "refused"
-  posts.map(post => Text(time.format(post.moment)[5..10])).join(" ")
+  days_of(thread_after([pasted(first), pasted(second)], now: now()))
 }
 
 test "a thread's dates are read again only if they can be, and stay in order" {
@@ -239,10 +236,7 @@ test "months still come first unless that's past tomorrow, and days first can re
     (["06-01-2027", "06-02-2027"], "06-01 06-02"),
     (["12-13-2026", "06-01-2027"], "12-13 06-01"),
   )
-  expect read_paste(pass_page(times: dates), saturday()).posts
-      .map(it => Text(time.format(it.moment)[5..10]))
-      .join(" ")
-    == days
+  expect days_of(thread_after([pass_page(times: dates)])) == days
 }
 
 fn numbered(when: Moment, is_day_first: Bool) -> Text {

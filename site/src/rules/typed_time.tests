@@ -1,6 +1,4 @@
-import ./helpers { after_adding }
-
-fn moment(text: Str) -> Moment { time.parse("{text}Z") else panic("not a moment") }
+import ./helpers { after_adding, moment, saturday }
 
 test "a date with its year and a time of day is read as a heading's would be" {
   text = each(
@@ -51,8 +49,7 @@ test "days come first if they do in the thread, or if they have to" {
   )
   var posts = List<Post>()
   for heading in dates {
-    posts = after_adding(posts, "{heading}\nYes.", moment("2027-01-09T13:00:00"))
-      else panic("it's refused")
+    posts = after_adding(posts, "{heading}\nYes.", saturday()) else panic("it's refused")
   }
 
   expect read_typed_time("{text} 9:00", posts) == moment("2026-{day}T09:00:00")
@@ -82,7 +79,6 @@ test "no text makes the reader panic" (text: Text) {
 
 test "a thread whose days come first because of today's date has a typed date read so too" {
   (date, day) = each(("6/1/2027", "01-05"), ("1/6/2027", "05-01"))
-  posts =
-    after_adding([], "Al - {date}\nYes.", moment("2027-01-09T13:00:00")) else panic("it's refused")
+  posts = after_adding([], "Al - {date}\nYes.", saturday()) else panic("it's refused")
   expect read_typed_time("5/1/2027 9:00", posts) == moment("2027-{day}T09:00:00")
 }
