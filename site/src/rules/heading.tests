@@ -1,6 +1,140 @@
 import time
-import ./helpers { next_friday, pass_page, pass_posts, pass_times, saturday, thread_of }
+import ./helpers { next_friday, pass_page, pass_posts, pass_times, saturday, summary, thread_of }
 import ./paste { read_paste }
+
+test "each layout of heading is read" {
+  text = each(
+    "Rita — Jan 8, 2027 6:12 am\nOpen?\n\nOld Hank — Jan 8, 2027 6:20 am\nYes.",
+    "Post by Rita » Fri Jan 08, 2027 6:12 am\r\nOpen?\r\nPost by Old Hank » 6:20 am\r\nYes.\r\n",
+    "Rita\nYesterday at 6:12 PM\n\nOpen?\n\nOld Hank\n2 hours ago\nYes.",
+    "[06:12] Rita: Open?\n[06:20] <Old Hank> Yes.",
+    "Rita, Jan 8, 6:12\nOpen?\nOld Hank (6:20):\nYes.",
+    "Rita  6:12 AM\nOpen?\nOld Hank 6:20 AM\nYes.",
+    "Rita: Open?\nOld Hank:\nYes.",
+  )
+  expect summary(text) == ["#1 Rita: Open?", "#2 Old Hank: Yes."]
+}
+
+test "a line in a post isn't a heading just because it has a time" {
+  line = each(
+    "Closed - 6:15",
+    "Closed - 6:15 MDT",
+    "Sorry, yesterday",
+    "[06:15] Radio: closed",
+    "> Rita - Jan 8 6:12",
+    "Well, I came over on Jan 8 at 6:12",
+  )
+  text = "Rita - 6:12\nOpen?\n\nHank - 6:20\nNews:\n{line}\n\nDan - 6:30\nThanks."
+  expect summary(text) == ["#1 Rita: Open?", "#2 Hank: News:\n{line}", "#3 Dan: Thanks."]
+}
+
+test "a zone's name or “(edited)” after a time doesn't hide a post" {
+  (usual, last) = each(
+    ("MST", "MDT"),
+    ("MST", "EDT"),
+    ("MST", "ET"),
+    ("MST", "CET"),
+    ("MST", "AEST"),
+    ("MST", "UTC+1"),
+    ("MST", "(edited)"),
+    ("EDT", "EDT"),
+  )
+  text = """
+    Rita — Mar 7, 2026 9:42 pm {usual}
+    Is the pass open?
+
+    Hank — Mar 7, 2026 9:51 pm {usual}
+    Yes.
+
+    Tuck — Mar 8, 2026 7:05 am {last}
+    Closed now.
+    """
+  expect summary(text) == ["#1 Rita: Is the pass open?", "#2 Hank: Yes.", "#3 Tuck: Closed now."]
+}
+
+test "nor does a vague or shortened age, or a no-break space" {
+  heading = each(
+    "Hank — A moment ago",
+    "Hank — about 1 hour ago",
+    "Hank — 5m ago",
+    "Hank\u{a0}—\u{a0}Today",
+  )
+  expect summary("Rita — Yesterday\nOpen?\n\n{heading}\nYes.")
+    == ["#1 Rita: Open?", "#2 Hank: Yes."]
+}
+
+test "a long name, or one with punctuation, doesn't hide a post" {
+  names = ["Rita", "Haulin' Oats!", "Got Chains?", "Smith, J.", "Big Dan from the Dalles", "Al"]
+  posts = List.filled_by(6, at => "{names[at]} — Jan 6, 2027 1:{10 + 5 * at} pm\nHello.")
+  expect summary(posts.join("\n\n")) == List.filled_by(6, at => "#{at + 1} {names[at]}: Hello.")
+}
+
+test "a zone's name and “(edited)” are ignored in each layout" {
+  heading = each(
+    "Rita · 6:12 am EDT · (edited) · #4\n",
+    "Rita\nJan 8, 2027 6:12 am EDT (edited)\n",
+    "Rita\n2 hours ago (edited)\n",
+    "[06:12 EDT (edited)] Rita: ",
+    "Rita (6:12 EDT) (edited)\n",
+    "Rita 6:12 AM(edited)\n",
+    "Rita — 2027-01-08T06:12:00Z (edited)\n",
+  )
+  [post] = read_paste("{heading}Open? (edited)", next_friday()).posts else panic("not one post")
+  expect post.author == "Rita" and post.body == "Open? (edited)"
+}
+
+test "there's room for a long name with a long time" {
+  name = "Christopher Montgomery-Smythe, Interstate Refrigerated Transport Association"
+  text = "{name} — Wednesday, September 16, 2026 at 10:12:30 pm UTC+05:30 (edited)\nHello."
+  expect summary(text) == ["#1 {name}: Hello."]
+  expect summary("#12 Posted by {name} Sep 16, 2026 10:12\nHello.") == ["#12 {name}: Hello."]
+}
+
+test "a longer or punctuated name needs a date and a time of day on its own line" {
+  line = each(
+    "Closed again, sorry! - 6:15",
+    "Shut at the north end - Jan 6",
+    "One two three four five six seven - Jan 6, 2027 6:15",
+    "Note: shut - Jan 6, 2027 6:15",
+    "> Got Chains? - Jan 6, 2027 6:15",
+  )
+  expect summary("Rita - Jan 6, 2027 6:12\nNews.\n\n{line}") == ["#1 Rita: News.\n\n{line}"]
+}
+
+test "the last words of a post aren't a name just because a time comes next" {
+  body = "When did it shut?\nJan 6, 2027 6:15"
+  expect summary("Rita\nJan 6, 2027 6:20\n{body}") == ["#1 Rita: {body}"]
+}
+
+test "a thread with no times keeps its order, even if a post mentions one" {
+  expect summary("Rita: Open?\nHank: Yes.\nLeft Boise at 6:15\n[MOD] Dan: Hank said:\nYes.")
+    == ["#1 Rita: Open?", "#2 Hank: Yes.\nLeft Boise at 6:15", "#3 [MOD] Dan: Hank said:\nYes."]
+}
+
+test "colons in a post don't make it several, when the thread has times" {
+  body = "Roads: icy\nWind: strong\nChains: on"
+  expect summary("[MOD] Rita - 6:12\n{body}") == ["#1 [MOD] Rita: {body}"]
+}
+
+test "a heading after a [quote] starts a post, unless it's first in a tag that closes in time" {
+  (before, after) = each(
+    ("[quote]", "Yes.\n\nCy - 6:30\n[/quote]"),
+    ("[quote]", "[quote]Open?[/quote] Yes."),
+    ("[quote]Open?", "Yes.[/quote]"),
+    ("[quote]Open?[/quote]", "Yes.[/quote]"),
+  )
+  expect summary("Rita - 6:12\n{before}\n\nHank - 6:20\n{after}")[0] == "#1 Rita: {before}"
+}
+
+test "a line that only looks like a heading doesn't end a quotation of one" {
+  body = "[quote]\nRita - 6:12\nShut, 6:15\n[/quote]\nStill?"
+  expect summary("Rita - 6:12\nShut.\nHank - 6:20\n{body}") == ["#1 Rita: Shut.", "#2 Hank: {body}"]
+}
+
+test "a credit isn't a heading, even if the words that it quotes are a time" {
+  body = "Originally Posted by Rita\n6:15\nThat early?"
+  expect summary("Rita\n6:12\nShut at:\n6:15\nHank\n6:20\n{body}")[1] == "#2 Hank: {body}"
+}
 
 table Form    | opener: Str  | separator: Str | closer: Str {
   dash        | ""           | " — "          | ""

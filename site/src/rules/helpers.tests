@@ -37,6 +37,11 @@ pub fn board_of(parents: [Int]) -> Board {
   board
 }
 
+// Each post of a new thread, as in "#1 Rita: Open?".
+pub fn summary(text: Str) -> List<Text> {
+  read_paste(text, next_friday()).posts.map(post => "{post.label()}: {post.body}")
+}
+
 // The thread's posts once the text has been added to them, or none if it's refused.
 pub fn after_adding(known: [Post], text: Str, now: Moment) -> List<Post>? {
   paste = read_paste(text, now, known: known)
@@ -93,6 +98,15 @@ fn take_steps(steps: [Str], now: Moment, pause: Duration) -> List<Post>? {
   }
 
   board.thread.posts()
+}
+
+// Post 0 is the oldest, and each post says its position. It's first, or last if `is_reversed`.
+pub fn page_at(times: [Text], is_reversed: Bool = false, is_numbered: Bool = false) -> Text {
+  posts = List.filled_by(
+    times.size,
+    at => "{if is_numbered { "#{at + 1} " } else { "" }}Al - {times[at]}\n{at}",
+  )
+  (if is_reversed { posts.reversed() } else { posts }).join("\n\n")
 }
 
 // Such as "04-28 05-03".
@@ -186,6 +200,9 @@ pub fn Form.prints(self, moment: Moment, now: Moment) -> Text {
     :day_first => "{date.day}/{date.month}/{date.year}"
   }
 }
+
+// The forms in which tests draw a post that is pasted more than once.
+pub type RepeatedForm = Form where it is :forum(_) | :time_of_day | :with_seconds
 
 pub type Gap = minutes(u8) | hours(u8) | days(u8)
 pub type Gaps = List<Gap> where 2 <= it.size <= 7
@@ -347,3 +364,7 @@ pub fn labels_and_quotations(posts: [Post]) -> Text {
 }
 
 pub const pass_thread = "#1 Ann, #2 Bob, #3 Cy quotes #2"
+
+// With so few authors and words, many drawn posts are alike.
+pub type Speaker = rita | hank
+pub type Remark = yes | no

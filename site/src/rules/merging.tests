@@ -1,5 +1,5 @@
 import ./board { Board }
-import ./helpers { Step, after_adding, next_friday, page, thread_after, try_step }
+import ./helpers { Speaker, Step, after_adding, next_friday, page, thread_after, try_step }
 import ./paste { read_paste }
 
 // The posts are all of one day, and have no time of day.
@@ -48,7 +48,6 @@ test "ties in an older save go by its numbers, if they're plainly the forum's" {
   expect posts.map(post => post.number) == [41, 42, 43]
 }
 
-type Speaker = rita | hank
 type Remark = yes | no | quotes(u8)
 
 // With so few authors, words and days, many posts differ only in their numbers.

@@ -1,4 +1,4 @@
-import ./helpers { after_adding, next_friday, post_of }
+import ./helpers { after_adding, next_friday, post_of, summary }
 
 // Each of a page's words is a post, with that number or with none.
 fn marks_after(known: [Post], pages: [Str]) -> Text {
@@ -28,4 +28,39 @@ test "a thread that was saved with the forum's numbers goes on with them" {
 
 test "the letters don't run out" {
   expect marks_after([], ["#1{" -".repeat(28)}"]).ends_with(" Y Z A2 B2")
+}
+
+test "the forum's numbers are kept unless they clash" {
+  expect summary("#41 A · 7:00\na\nB · 7:05 · #43\nb") == ["#41 A: a", "#43 B: b"]
+  expect summary("#41 A · 7:00\na\n#41 B · 7:05\nb") == ["#41 A: a", "#A B: b"]
+  expect summary("#43 A · 7:00\na\n#41 B · 7:05\nb") == ["#43 A: a", "#41 B: b"]
+}
+
+// A post's number is this much more than the one before it, and it may not have been copied.
+data Numbered { step: u8, is_shown: Bool }
+data Sheet { has_unsigned: Bool, posts: List<Numbered> } where 1 <= posts.size <= 4
+type Sheets = List<Sheet> where 1 <= it.size <= 4
+
+test "the forum's numbers are kept from page to page, and no two posts share a label" (
+  sheets: Sheets,
+  first: u8,
+) {
+  // A post says its own number, if it's shown. The first page shows at least one.
+  var thread = List<Post>(), number = Int(first % 3) - 1
+  for page, sheet in sheets {
+    var text = if sheet.has_unsigned { Text("Title\nPage {page}\n") } else { "" }
+    for at, post in sheet.posts {
+      number += 1 + post.step % 2
+      is_shown = post.is_shown or (page == 0 and at == sheet.posts.size - 1)
+      mark = if is_shown { Text("#{number}") } else { "" }
+      text.add("{mark} Al - Jan 6, 2027 9:{10 + number}\n{mark}\n")
+    }
+
+    longer = after_adding(thread, text, next_friday()) else panic("it's refused")
+    expect longer.starts_with(thread)
+    thread = longer
+  }
+
+  expect thread.all(post => not post.body.starts_with("#") or post.label() == "{post.body} Al")
+  expect Set.of(thread.map(post => Text(post.label().cut(' ').0))).size == thread.size
 }

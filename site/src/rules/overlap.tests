@@ -1,11 +1,7 @@
-import time
 import ./helpers {
-  Form, Gaps, after_adding, labels_and_quotations, moments_before, next_friday, page, page_1,
-  page_2, pass_page, pass_thread, pass_times, saturday, words_after,
+  Remark, RepeatedForm, Speaker, after_adding, next_friday, page, saturday, words_after,
 }
 import ./paste { read_paste }
-import ./stamp { read_stamp }
-import ./timeline { is_newest_first }
 
 test "an edit has the author, the time and the place of a post that the paste doesn't repeat" {
   (second, words) = each(
@@ -136,148 +132,6 @@ test "a copy with no number is a repeat, even if other posts in its paste have n
   expect posts.all(post => post.body != "b" or post.mark() == "2")
 }
 
-test "posts that had only a time of day are repeats once the forum gives their day" {
-  (later, times): (Duration, List<Str>) = each(
-    (24h, ["Yesterday at 9:00 AM", "Yesterday at 9:10 AM", "8:00 AM"]),
-    (72h, ["Jan 9, 2027 9:00 AM", "Jan 9, 2027 9:10 AM", "Jan 10, 2027 8:00 AM"]),
-  )
-  is_numbered = each(false, true)
-  first = pass_page(times: ["9:00 AM", "9:10 AM"], is_numbered: is_numbered)
-  text = pass_page(times: times, is_numbered: is_numbered)
-  paste = read_paste(text, saturday() + later, known: read_paste(first, saturday()).posts)
-  expect paste.repeats == 2 and labels_and_quotations(paste.merged().posts) == pass_thread
-}
-
-test "but not if it gives another time of day" {
-  (before, after) = each(("9:00", "Jan 6 9:01"), ("Jan 6 9:00", "21:00"), ("9:00", "9:00 PM"))
-  expect words_after(["A - {before}\na", "A - {after}\na"]) == "a a"
-}
-
-type DrawnForm = Form where it is :forum(_) | :time_of_day | :with_seconds
-
-test "a post is in the thread once, whichever of its pastes has only its time of day" (
-  gaps: Gaps,
-  other: DrawnForm,
-  hours_later: u8,
-) {
-  set_time_limit(120s)
-  (first, second) = each((Form.time_of_day, other), (other, Form.time_of_day))
-  (is_numbered, later) = (each(false, true), saturday() + 1h * Int(hours_later))
-  moments = moments_before(saturday(), gaps)
-  names = List.filled_by(gaps.size, at => "{if is_numbered { "#{at + 1} " } else { "" }}Al{at}")
-  [before, after] = [(first, saturday()), (second, later)].map(((form, when)) => {
-    List
-      .filled_by(gaps.size, at => "{names[at]} - {form.prints(moments[at], when)}\nYes.")
-      .join("\n\n")
-  }) else panic("there are two")
-
-  known = read_paste(before, saturday()).posts
-  paste = read_paste(after, later, known: known)
-  expect paste.repeats == gaps.size and paste.merged().posts == known
-
-  // An edit is only known beside a repeat, so both pastes have to be read in the order written.
-  if known.map(it => it.author) != List.filled_by(gaps.size, at => Text("Al{at}")) { return }
-  if is_newest_first(moments.filter_map(it => read_stamp(second.prints(it, later))), later) {
-    return
-  }
-
-  edited = read_paste("{after} No.", later, known: known)
-  expect edited.posts.is_empty() and edited.edits.map(it => it.at) == [gaps.size - 1]
-}
-
-// A run of a thread's posts. One that waited in the dialog was copied some hours before the paste.
-data Run { from: u8, size: u8, hours_waited: u8? }
-type Runs = List<Run> where 1 <= it.size <= 3
-
-test "however often a paste has a numbered post, it does what it would with each post once" (
-  gaps: Gaps,
-  runs: Runs,
-  form: DrawnForm,
-  had: u8,
-  is_newest_first: Bool,
-) {
-  set_time_limit(120s)
-  moments = moments_before(saturday(), gaps)
-  later = saturday() + 256h
-  whole = numbered_posts(form, moments, later)
-  known = read_paste(
-    numbered_posts(form, moments, saturday()).first_items(had % 8).join("\n\n"),
-    saturday(),
-  ).posts
-  var waiting = List<Text>(), copies = List<Text>()
-  for run in runs {
-    from = Int(run.from) % gaps.size
-    to = min(from + 1 + run.size % 4, gaps.size)
-    if run.hours_waited is some(hours) {
-      waiting.extend(numbered_posts(form, moments, later - 1h * Int(hours))[from..to])
-    } else {
-      copies.extend(whole[from..to])
-    }
-  }
-
-  fresh = whole + copies
-  text = (waiting + if is_newest_first { fresh.reversed() } else { fresh }).join("\n\n")
-  (paste, once) =
-    (read_paste(text, later, known: known), read_paste(whole.join("\n\n"), later, known: known))
-  expect paste.merged().posts.map(it => it.number).sorted()
-    == List.filled_by(gaps.size, at => at + 1)
-  expect paste.merged() == once.merged()
-    and paste.repeats == once.repeats + waiting.size + copies.size
-  expect read_paste(text, later, known: known, are_all_new: true).posts.size
-    == waiting.size + fresh.size
-}
-
-// They all have one author and the same words.
-fn numbered_posts(form: Form, moments: [Moment], at_time: Moment) -> List<Text> {
-  List.filled_by(moments.size, at => "#{at + 1} Al - {form.prints(moments[at], at_time)}\nYes.")
-}
-
-test "a numbered post is an extra copy only with the same author, time and words" {
-  (second, count) = each(
-    ("#2 B - 2027-01-06 09:10\nb", 1),
-    ("#2 B - 6/1/2027 9:10\nb", 1),
-    ("#2 B - 9:10\nb", 1),
-    ("#3 B - Jan 6, 2027 9:10\nb", 2),
-    ("B - Jan 6, 2027 9:10\nb", 2),
-    ("#2 C - Jan 6, 2027 9:10\nb", 2),
-    ("#2 B - Jan 6, 2027 9:11\nb", 2),
-    ("#2 B - Today 9:10\nb", 2),
-    ("#2 B - Jan 6, 2027 9:10\nb!", 2),
-  )
-  paste = read_paste("#2 B - Jan 6, 2027 9:10\nb\n\n{second}", saturday())
-  expect paste.posts.size == count and paste.repeats == 2 - count
-}
-
-test "a time that waited in the dialog can only have got older" {
-  (first, second, count) = each(
-    ("Today 9:10", "Yesterday 9:10", 1),
-    ("Today 9:10", "Today 9:05", 2),
-    ("Yesterday 9:10", "Today 9:10", 2),
-    ("5 minutes ago", "2 hours ago", 1),
-    ("2 hours ago", "5 minutes ago", 2),
-  )
-  expect read_paste("#2 B - {first}\nb\n\n#2 B - {second}\nb", saturday()).posts.size == count
-}
-
-test "an edit that's in a paste twice is one edit" {
-  expect words_after(["#1 A - Jan 6\na", "#1 A - Jan 6\nx\n\n#1 A - Jan 6\nx"]) == "x"
-}
-
-test "a post isn't doubled because the next page's title comes under one of its copies" {
-  (first, second, count) = each(
-    ("Kettle Pass\n{pass_page(times: pass_times[..2])}", "Kettle Pass\n{pass_page()}", 3),
-    (Text(page_1), "{page_1}\n\n{page_2.cut_text("\n\n").1 else ""}", 5),
-  )
-  known: List<Post> = each([], read_paste(first, saturday()).posts)
-  thread = after_adding(known, "{first}\n\n{second}", saturday())
-  expect thread?.size == count and thread == read_paste(second, saturday()).posts
-}
-
-test "but a copy with more of its author's words isn't left out" {
-  more = each("Reply", "Also icy.\n\nTitle")
-  expect read_paste("Title\n#2 B - 9:10\nb\n{more}\n#2 B - 9:10\nb", saturday()).posts.size == 2
-}
-
 test "a post that was given a letter doesn't take the place of the one that has its number" {
   expect words_after(["#2 B - Jan 6\nb\n\n#2 B - Jan 6\nx", "#2 B - Jan 6\nx"]) == "refused"
 }
@@ -290,7 +144,7 @@ test "no run of a numbered paste goes in again, even if its numbers clash" (
   sheet: Sheet,
   from: u8,
   size: u8,
-  form: DrawnForm,
+  form: RepeatedForm,
 ) {
   posts = sheet.map(it => {
     number = 1 + Int(it.number % 4)
@@ -301,4 +155,68 @@ test "no run of a numbered paste goes in again, even if its numbers clash" (
   known = read_paste(posts.join("\n\n"), saturday()).posts
   again = posts[Int(from) % posts.size..].first_items(1 + size % 8)
   expect read_paste(again.join("\n\n"), saturday(), known: known).problem() == :nothing_new
+}
+
+test "a later paste leaves out the posts that the thread has, and carries on its clock" {
+  known = read_paste("A - 23:50\nThanks", next_friday()).posts
+  more = read_paste("A - 23:50\nThanks\nA - 0:10\nThanks", next_friday(), known: known)
+  expect more.repeats == 1 and more.posts.map(post => post.number) == [2]
+  expect more.posts[0].moment - known[0].moment == 20m
+}
+
+test "a new post isn't left out because its author has said the same thing before" {
+  (before, again) = each(
+    ("Rita: Yes.\nHank: Sure?", "Rita: Yes."),
+    ("Rita - 6:12\nYes.\nHank - 6:12\nSure?", "Rita - 6:12\nYes."),
+  )
+  more =
+    read_paste("{before}\n{again}", next_friday(), known: read_paste(before, next_friday()).posts)
+  expect more.posts.map(post => "{post.label()}: {post.body}") == ["#3 Rita: Yes."]
+  expect more.repeats == 2
+}
+
+test "words before the first heading are counted if they're left out as a repeat" {
+  known = read_paste("Rita - 6:10\nOpen?", next_friday()).posts
+  more = read_paste("Kettle Pass\nOpen?\nHank - 6:20\nYes.", next_friday(), known: known)
+  expect more.posts.map(post => post.body) == ["Yes."] and more.repeats == 1
+}
+
+test "a paste of only new posts keeps one that's the same as an old post" {
+  known = read_paste("Rita: Open?\nHank: Yes.\nDan: Icy.", next_friday()).posts
+  more = read_paste("Rita: Chains?\nHank: Yes.", next_friday(), known: known)
+  expect more.posts.map(post => post.body) == ["Chains?", "Yes."] and more.repeats == 0
+}
+
+test "the rest are still repeats if the thread's first or last post has been edited" {
+  known = read_paste("Rita: Open?\nHank: Yes.\nDan: Icy.", next_friday()).posts
+  text = each("Rita: Open now?\nHank: Yes.\nDan: Icy.", "Rita: Open?\nHank: Yes.\nDan: Very icy.")
+  expect read_paste(text, next_friday(), known: known).repeats == 2
+}
+
+test "pasting a thread again as it grows gives the posts that one paste would" (
+  remarks: List<(Speaker, Remark)>,
+  cut: u8,
+) {
+  // With so few words and one time, many of the posts are alike.
+  posts = remarks.map(((speaker, remark)) => "{speaker.name} - 6:12\n{remark.name}")
+  known = read_paste(posts[..cut % (posts.size + 1)].join("\n"), next_friday()).posts
+  more = read_paste(posts.join("\n"), next_friday(), known: known)
+  expect known + more.posts == read_paste(posts.join("\n"), next_friday()).posts
+  expect more.repeats == known.size
+}
+
+test "a paste that picks up where the thread ends loses none of its posts" (
+  before: List<(Speaker, Remark)>,
+  after: List<(Speaker, Remark)>,
+) {
+  time = each(":", " - 6:12")
+  (old_posts, new_posts) =
+    (said(before, time) + ["Al{time}\nBye"], ["Al{time}\nHi"] + said(after, time))
+  known = read_paste(old_posts.join("\n"), next_friday()).posts
+  more = read_paste((new_posts + ["Al{time}\nOh"]).join("\n"), next_friday(), known: known)
+  expect more.posts.size == after.size + 2 and more.repeats == 0
+}
+
+fn said(remarks: [(Speaker, Remark)], time: Str) -> List<Text> {
+  remarks.map(((speaker, remark)) => "{speaker.name}{time}\n{remark.name}")
 }

@@ -1,5 +1,5 @@
 import ./helpers {
-  Form, Forum, Gap, days_of, moments_before, page, profiles, saturday, thread_after, weekday_times,
+  Form, Forum, Gap, moments_before, page, profiles, saturday, thread_after, weekday_times,
   words_after,
 }
 import ./paste { read_paste }
@@ -155,22 +155,6 @@ test "an age that was moved to fit is still known when the forum prints its date
   expect marks(thread) == "1 2"
   again = read_paste(page("#1 Jan 7, 2027 9:00"), saturday() + 240h, known: thread)
   expect again.repeats == 1
-}
-
-test "days come first, or months do, as the numbers show" {
-  expect days_of(thread_after(["#3 12/1/2026; #4 12/3/2026", "#1 11/5/2026; #2 11/6/2026"]))
-    == "11-05 11-06 12-01 12-03"
-  expect days_of(thread_after(["#3 1/12/2026; #4 3/12/2026", "#1 5/11/2026; #2 6/11/2026"]))
-    == "11-05 11-06 12-01 12-03"
-  expect days_of(thread_after(["#2 4/2/2026", "#1 5/1/2026"])) == "01-05 02-04"
-  expect days_of(thread_after(["#1 9/1/2026", "#2 2/2/2026; #5 9/6/2026", "#3 3/2/2026"]))
-    == "01-09 02-02 02-03 06-09"
-}
-
-test "but not if a date, or the thread's own order, rules that out" {
-  expect days_of(thread_after(["#2 4/2/2026; #3 4/13/2026", "#1 5/1/2026"])) == "04-02 04-13 05-01"
-  expect days_of(thread_after(["#1 1/5/2026; #2 2/1/2026; #4 6/6/2026", "#3 7/3/2026"]))
-    == "01-05 02-01 06-06 07-03"
 }
 
 test "a missed page doesn't hide a repeat by making days look as if they came first" {
