@@ -5,7 +5,7 @@ with test_tabs
 
 test "topics and choices outlast a reload, and what was undone stays undone" {
   tab = open_tab("/")
-  helpers.select(tab, 21)
+  helpers.select(tab, "#21 BigRigRita")
   tab.click("Put it under #7 Flatbed Joe")
   tab.click("Lift out Tire chains")
   tab.click("Lift out Parking")
@@ -26,7 +26,7 @@ test "two tabs build on each other's work, and neither can undo the other's" {
 
 test "another tab's shorter thread replaces this one, with its selection" {
   (first, second) = (open_tab("/"), open_tab("/"))
-  helpers.select(first, 24)
+  helpers.select(first, "#24 BigRigRita")
   paste_thread(second, "Ann - 9:00\nAnyone there?")
   expect helpers.topics(first) == ["Untitled thread 1 post"]
     and first.is_visible("No doubtful links")

@@ -14,7 +14,8 @@ pub fn shape(tab: BrowserTab) -> Text {
 // The card of one of the sample's posts.
 pub fn card(number: Int, part: Str = "") -> Text { css("#post-{number - 1} {part}") }
 
-pub fn select(tab: BrowserTab, number: Int) { tab.click(card(number, "h3 button")) }
+// The label is such as "#7 Marisol".
+pub fn select(tab: BrowserTab, label: Str) { tab.click("Select {label}") }
 
 pub fn link(tab: BrowserTab, number: Int) -> Text {
   tab.texts(card(number, ".reply-link")).join("")
@@ -29,6 +30,12 @@ pub fn paste_thread(tab: BrowserTab, text: Str) {
   tab.click("Paste a thread")
   tab.paste("Posts", text)
   tab.click("Untangle it")
+}
+
+pub fn begin_adding(tab: BrowserTab, text: Str) {
+  tab.click("Paste a thread")
+  tab.click("Add to this one")
+  tab.paste("Posts", text)
 }
 
 // Each line is "Author: words". The posts are five minutes apart, and there are at most ten.

@@ -2,7 +2,7 @@
 // rules.
 import random
 import test_tabs { BrowserTab, css, open_tab }
-import ./helpers { card, link, paste_thread }
+import ./helpers { begin_adding, card, link, paste_thread }
 
 with test_tabs
 
@@ -75,9 +75,7 @@ fn Work.reply_at(self, at: Int, mark: Str, minute: Int) -> Placed {
 }
 
 fn paste_again(tab: BrowserTab, work: Work) {
-  tab.click("Paste a thread")
-  tab.click("Add to this one")
-  tab.paste("Posts", work.pasted())
+  begin_adding(tab, work.pasted())
   tab.click("Add the posts")
 }
 

@@ -5,7 +5,7 @@ with test_tabs
 
 test "the inspector marks the quoted words in the parent" {
   tab = open_tab("/")
-  select(tab, 10)
+  select(tab, "#10 BigRigRita")
   expect tab.texts(css(".parent strong")) == ["#2 Old Hank"]
   expect tab.texts(css("mark")) == ["Pick your gear at the summit and stay in it"]
   expect tab.is_visible("It quotes this post word for word, and no other post fits.")
@@ -29,7 +29,7 @@ test "doubts are settled one after another" {
 
 test "a wrong guess is corrected by search, and its replies go along" {
   tab = open_tab("/")
-  select(tab, 16)
+  select(tab, "#16 NightOwlPete")
   tab.type("Find an earlier post", "hank")
   expect tab.texts(css(".option strong")) == ["#14 Old Hank", "#2 Old Hank"]
   tab.press("enter")
@@ -40,14 +40,14 @@ test "a wrong guess is corrected by search, and its replies go along" {
 
 test "a later post is never offered as a parent" {
   tab = open_tab("/")
-  select(tab, 9)
+  select(tab, "#9 Priya")
   tab.type("Find an earlier post", each("#9", "12", "runaway"))
   expect tab.count(css(".option")) == 0
 }
 
 test "another clue's post can be chosen, and that can be undone" {
   tab = open_tab("/")
-  select(tab, 17)
+  select(tab, "#17 Tuck77")
   tab.click("Put it under #15 Priya")
   expect link(tab, 17) == "to #15 · your choice"
   tab.click("Undo")
@@ -58,21 +58,21 @@ test "another clue's post can be chosen, and that can be undone" {
 
 test "a post that isn't a reply starts a branch of its own" {
   tab = open_tab("/")
-  select(tab, 20)
+  select(tab, "#20 Marisol")
   tab.click("It isn't a reply")
   expect shape(tab).ends_with(" 20 -21") and link(tab, 20) == "not a reply"
 }
 
 test "the other parents on offer are those with a clue, the strongest first" {
   tab = open_tab("/")
-  select(tab, 21)
+  select(tab, "#21 BigRigRita")
   expect tab.texts(css(".candidate strong"))
     == ["#7 Flatbed Joe · quotes it", "#15 Priya · names the author", "#19 Flatbed Joe · by timing"]
 }
 
 test "keeping a link between topics moves nothing, even by a double click" {
   tab = open_tab("/")
-  select(tab, 16)
+  select(tab, "#16 NightOwlPete")
   tab.click("To a new topic")
   tab.click("Show #16 NightOwlPete")
   tab.double_click("Yes, keep this link")

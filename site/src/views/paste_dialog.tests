@@ -1,6 +1,7 @@
 import test_tabs { BrowserTab, becomes_true, css, open_tab, role }
 import ../helpers {
-  card, kettle_pass, link, main_title, open_topic, paste_thread, select, shape, topics, with_dee,
+  begin_adding, card, kettle_pass, link, main_title, open_topic, paste_thread, select, shape,
+  topics, with_dee,
 }
 import ../rules/helpers as pages {
   page_1, page_2, pass_page, pass_times, plain_posts, profiles, top_page,
@@ -22,15 +23,9 @@ const bread = """
   Fixed it. <b>Fed it twice</b>.
   """
 
-fn begin_adding(tab: BrowserTab, posts: Str) {
-  tab.click("Paste a thread")
-  tab.click("Add to this one")
-  tab.paste("Posts", posts)
-}
-
 test "a thread is previewed and untangled, and Undo brings back the last one" {
   tab = open_tab("/")
-  select(tab, 24)
+  select(tab, "#24 BigRigRita")
   tab.click("Paste a thread")
   expect tab.is_disabled("Untangle it")
   tab.paste("Posts", bread)
@@ -62,7 +57,7 @@ test "text with no posts is explained, and is kept if the dialog is closed" {
 
 test "added posts join their parents' topics, and choices stay" {
   tab = open_tab("/")
-  select(tab, 17)
+  select(tab, "#17 Tuck77")
   tab.click("Put it under #15 Priya")
   tab.click("Lift out Parking")
   begin_adding(tab, "{sample_text}\nZed — Jan 8, 2027 7:00\n> Plowed gravel\nIt's paved now.")
@@ -122,7 +117,7 @@ fn words_shown(tab: BrowserTab) -> List<Text> { tab.texts(css(".words")) }
 test "posts that were edited on the forum take their new words, and the work on them is kept" {
   tab = open_tab("/")
   paste_thread(tab, kettle_pass)
-  select(tab, 3)
+  select(tab, "#3 Cy")
   tab.type("Find an earlier post", "#1")
   tab.press("enter")
   tab.click("To a new topic")
@@ -234,7 +229,7 @@ test "the forum's numbers are kept when a page's own line is an unsigned post" {
   tab.reload()
   expect tab.texts(css(".dot")) == ["A", "41", "42", "43", "B", "44"]
   expect tab.texts(card(6, "h3")) == ["#44 Dee"] and link(tab, 6) == "maybe to #B · by timing"
-  select(tab, 6)
+  select(tab, "#44 Dee")
   tab.type("Find an earlier post", "#A")
   tab.press("enter")
   tab.click("Export")
@@ -326,7 +321,7 @@ test "a missed first page opens the thread, and leaves the work on the second al
   tab = open_tab("/")
   paste_thread(tab, page_2)
   expect shape(tab) == "3 -4 --5" and link(tab, 1) == "opens the thread"
-  select(tab, 2)
+  select(tab, "#4 Dee")
   tab.press("y")
   tab.click("To a new topic")
   before = topics(tab)
@@ -341,7 +336,7 @@ test "a missed first page opens the thread, and leaves the work on the second al
   }
 
   // The selection follows its post, which has another position.
-  select(tab, 4)
+  select(tab, "#4 Dee")
   tab.click("Undo")
   expect topics(tab) == before and shape(tab) == "4 -5" and link(tab, 2) == "to #3 · your choice"
   expect tab.texts(css(".post.selected h3")) == ["#4 Dee"]
@@ -403,10 +398,10 @@ test "a missed page of weekdays goes where its numbers put it, and is linked to 
 test "a missed post of a weekday joins the main topic, and leaves a tangent alone" {
   tab = open_tab("/")
   paste_thread(tab, profiles([1, 3, 4]))
-  select(tab, 3)
+  select(tab, "#4 Dee")
   tab.type("Find an earlier post", "#3")
   tab.press("enter")
-  select(tab, 2)
+  select(tab, "#3 Cy")
   tab.click("To a new topic")
   begin_adding(tab, profiles([2]))
   tab.click("Add the posts")

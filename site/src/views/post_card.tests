@@ -25,7 +25,7 @@ test "a block that quotes two people answers both, and a reply leaves with the o
   ])
   expect link(tab, 5) == "to #3 · quotes it" and link(tab, 4) == "to #2 · quotes it"
   expect tab.texts(card(4, ".notes")) == ["Also answers #3 Tuck"]
-  select(tab, 3)
+  select(tab, "#3 Tuck")
   tab.click("To a new topic")
   expect shape(tab) == "1 -2 --4"
   expect tab.texts(card(4, ".pointer"))
@@ -74,7 +74,7 @@ test "an answer straight after a quotation from the screen is the writer's own" 
   expect tab.texts(card(4, "blockquote p")) == ["Be ready to hang iron."]
   expect tab.texts(card(4, ".words > p")) == [answer]
   expect link(tab, 4) == "to #2 · quotes it"
-  select(tab, 4)
+  select(tab, "#4 Dan")
   expect tab.texts(css(".parent mark")) == ["Be ready to hang iron"]
   tab.click("Export")
   tab.click("Copy this topic")

@@ -36,16 +36,16 @@ const pie = [
   "Eve: Dee said:\nCherry, mostly.\nClick to expand...\nMy favorite.",
 ]
 
-fn lift_out_of_pie(number: Int) -> BrowserTab {
+fn lift_out_of_pie(label: Str) -> BrowserTab {
   tab = open_tab("/")
   paste_posts(tab, pie)
-  select(tab, number)
+  select(tab, label)
   tab.click("To a new topic")
   tab
 }
 
 test "“Click to expand” is in no pointer's extract, and stays in the words" {
-  tab = lift_out_of_pie(3)
+  tab = lift_out_of_pie("#3 Cy")
   expect tab.texts(card(2, ".pointer q")) == ["What kind of pie?"]
   tab.click("Export")
   expect tab.has_text(css("pre"), "[Answered by #3 Cy in “From #3 Cy”: What kind of pie?]")
@@ -60,14 +60,14 @@ test "“Click to expand” is in no pointer's extract, and stays in the words" 
 }
 
 test "nor is it in a title" {
-  expect topics(lift_out_of_pie(2)) == ["Untitled thread 1 post", "Pie 4 posts"]
+  expect topics(lift_out_of_pie("#2 Bob")) == ["Untitled thread 1 post", "Pie 4 posts"]
 }
 
 test "a post that only quotes has its quotation for an extract, without “Click to expand”" {
   words = "Ann said:\nIs Kettle Pass open?\nClick to expand..."
   tab = open_tab("/")
   paste_posts(tab, ["Ann: Is Kettle Pass open?", "Bob: {words}"])
-  select(tab, 2)
+  select(tab, "#2 Bob")
   tab.click("To a new topic")
   expect tab.texts(card(1, ".pointer q")) == ["Ann said: Is Kettle Pass open?"]
   open_topic(tab, "From #2 Bob")

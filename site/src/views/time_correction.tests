@@ -1,6 +1,6 @@
 import clock { FakeClock }
 import test_tabs { BrowserTab, css, open_tab }
-import ../helpers { card, link, open_topic, paste_thread, topics }
+import ../helpers { begin_adding, card, link, open_topic, paste_thread, select, shape, topics }
 import ../rules/helpers as pages { pass_page, saturday }
 
 with test_tabs
@@ -32,10 +32,6 @@ fn open_with(text: Str) -> BrowserTab {
 // The whole thread, as the map has it.
 fn order(tab: BrowserTab) -> Text { tab.texts(css(".dot")).join(" ") }
 
-fn select(tab: BrowserTab, label: Str) {
-  tab.click(css(".post:has([aria-label='Select {label}']) .words"))
-}
-
 fn correct(tab: BrowserTab, label: Str, time: Str) {
   select(tab, label)
   tab.click("Correct its time")
@@ -43,31 +39,25 @@ fn correct(tab: BrowserTab, label: Str, time: Str) {
   tab.click("Correct it")
 }
 
-fn after_case_1() -> BrowserTab {
+fn open_with_cy_corrected() -> BrowserTab {
   tab = open_with(night)
   expect order(tab) == "3 1 2 4"
   correct(tab, "#3 Cy", "Nov 1, 2026 2:10 am")
   tab
 }
 
-fn expect_case_1(tab: BrowserTab) {
+fn expect_cy_in_place(tab: BrowserTab) {
   expect order(tab) == "1 2 3 4" and tab.texts(card(3, ".stamp")) == [corrected]
   expect [1, 3, 4].map(it => link(tab, it))
     == ["opens the thread", "to #2 · quotes it", "maybe to #3 · by timing"]
 }
 
-fn preview(tab: BrowserTab, text: Str) {
-  tab.click("Paste a thread")
-  tab.click("Add to this one")
-  tab.paste("Posts", text)
-}
-
 test "a corrected post goes to its place, stays selected, and is exported so after a reload too" {
-  tab = after_case_1()
+  tab = open_with_cy_corrected()
   expect tab.texts(css(".post.selected h3, .inspector h2")) == ["#3 Cy", "#3 Cy"]
   expect tab.is_visible("Correct its time")
   if each(false, true) { tab.reload() }
-  expect_case_1(tab)
+  expect_cy_in_place(tab)
   tab.click("Export")
   for format in ["Plain text", "Markdown", "BBCode"] {
     tab.click(format)
@@ -76,11 +66,11 @@ test "a corrected post goes to its place, stays selected, and is exported so aft
 }
 
 test "one Undo takes a correction back, and Redo makes it again" {
-  tab = after_case_1()
+  tab = open_with_cy_corrected()
   tab.click("Undo")
   expect order(tab) == "3 1 2 4" and tab.texts(card(1, ".stamp")) == ["Nov 1, 2026 1:10 am EST"]
   tab.click("Redo")
-  expect_case_1(tab)
+  expect_cy_in_place(tab)
 }
 
 test "it goes after a post that has that very time, and is shown as it was typed" {
@@ -91,12 +81,12 @@ test "it goes after a post that has that very time, and is shown as it was typed
 }
 
 test "it stays in its topic, and its pointers are made afresh" {
-  tab = after_case_1()
+  tab = open_with_cy_corrected()
   select(tab, "#4 Dee")
   tab.click("To a new topic")
   open_topic(tab, "From #4 Dee")
   correct(tab, "#4 Dee", "Nov 1, 2026 1:45 am")
-  expect order(tab) == "1 4 2 3" and helpers.shape(tab) == "4"
+  expect order(tab) == "1 4 2 3" and shape(tab) == "4"
   expect link(tab, 2) == "to #1 · by timing"
   expect tab.has_text(card(2, ".pointer"), "Answers #1 Ann")
   open_topic(tab, "Untitled thread")
@@ -104,8 +94,8 @@ test "it stays in its topic, and its pointers are made afresh" {
 }
 
 test "a later paste has it as a repeat, and leaves its time" {
-  tab = after_case_1()
-  preview(tab, "{night}\n\n#5 Eve - Nov 1, 2026 3:00 am EST\nThe lot is full.")
+  tab = open_with_cy_corrected()
+  begin_adding(tab, "{night}\n\n#5 Eve - Nov 1, 2026 3:00 am EST\nThe lot is full.")
   expect tab.is_visible("1 post by 1 person, not counting 4 that the thread has")
   tab.click("Add the posts")
   expect order(tab) == "1 2 3 4 5" and tab.texts(card(3, ".stamp")) == [corrected]
@@ -117,7 +107,7 @@ test "and so does one with no numbers, which may also edit it" {
   correct(tab, "#1 Cy", "Nov 1, 2026 2:10 am")
   expect tab.texts(css(".post h3")) == ["#2 Ann", "#3 Bob", "#1 Cy", "#4 Dee"]
   tab.reload()
-  preview(tab, text)
+  begin_adding(tab, text)
   expect tab.is_visible("The thread has all of these posts already.")
   tab.type("Posts", text.replace("trailer", "dolly"))
   expect tab.is_visible("1 edit, not counting 3 that the thread has")
@@ -147,7 +137,7 @@ test "a time that can't be taken is refused, with the reason" {
   tab.type("Date and time", "Nov 1, 2026 2:10 am")
   expect tab.count(css(".inspector [role=alert]")) == 0
   tab.press("enter")
-  expect_case_1(tab)
+  expect_cy_in_place(tab)
 }
 
 test "so is one that would put a reply before its chosen parent" {
@@ -208,7 +198,10 @@ test "a typed date that can be read both ways is read again with the thread's ow
   first = pass_page(times: ["12/4/2026 9:00", "12/4/2026 9:10"])
   tab = open_with("{first}\n\n#3 Dee - 12/4/2026 8:05\nThe diner has pie again.")
   correct(tab, "#3 Dee", time)
-  preview(tab, "#4 Cy - 13/4/2026 9:00\n> Chains are required from mile 12.\nOn the trailer too?")
+  begin_adding(
+    tab,
+    "#4 Cy - 13/4/2026 9:00\n> Chains are required from mile 12.\nOn the trailer too?",
+  )
   tab.click("Add the posts")
   for _ in 0..2 {
     expect order(tab) == marks and link(tab, 4) == "to #2 · quotes it"
@@ -223,7 +216,7 @@ fn begin_adding_to_corrected_thread() -> BrowserTab {
   tab = open_with(pass_page(times: ["12/4/2026 9:00", "12/4/2026 8:10"]))
   correct(tab, "#2 Bob", "12/4/2026 9:10")
   cy = "#3 Cy - 13/4/2026 9:20\n> Chains are required from mile 14.\nOn the trailer too?"
-  preview(tab, "#2 Bob - 12/4/2026 9:10\nChains are required from mile 14.\n\n{cy}\n\n{cy}")
+  begin_adding(tab, "#2 Bob - 12/4/2026 9:10\nChains are required from mile 14.\n\n{cy}\n\n{cy}")
   tab
 }
 
@@ -254,7 +247,7 @@ test "words with no heading can be corrected and then edited, and keep their cor
   tab = open_with(text)
   correct(tab, "#1 Unknown", "Jan 6, 2027 9:00 am")
   cy = "Cy - Jan 6, 2027 9:20 am\n> Chains are required from mile 12."
-  preview(tab, "{text.replace("open?", "open today?")}\n\n{cy}")
+  begin_adding(tab, "{text.replace("open?", "open today?")}\n\n{cy}")
   expect tab.texts(css(".preview h3, .preview .title")) == [
     "1 post by 1 person and 1 edit, not counting 1 that the thread has",
     "Left out as a title: Kettle Pass",

@@ -27,10 +27,10 @@ test "a double click lifts out one tangent" {
 
 test "a branch is moved to a new topic, and another joins it" {
   tab = open_tab("/")
-  select(tab, 13)
+  select(tab, "#13 Flatbed Joe")
   expect tab.is_visible("Move it and its 4 replies")
   tab.click("To a new topic")
-  select(tab, 20)
+  select(tab, "#20 Marisol")
   tab.click("To another topic")
   tab.click(role(:menuitem, "Parking"))
   open_topic(tab, "Parking")
