@@ -35,7 +35,7 @@ test "an edit is known beside the repeat that it was pasted beside" {
   expect words_after(["a 9:00; b 9:10; c 9:20", "b = Jan 9, 2027 9:30", paste]) == words
 }
 
-test "and beside one that was added since, even if they have one time" {
+test "an edit of a corrected post is known beside a post that was added since, even at one time" {
   day = "Jan 6, 2027"
   expect words_after([
     "c {day}; d {day}",
@@ -51,7 +51,7 @@ test "and beside one that was added since, even if they have one time" {
   ]) == "b c* d"
 }
 
-test "or if one that was added since went elsewhere because of the correction" {
+test "an edit is known even if a correction sent a later post elsewhere" {
   expect words_after([
     "a 9:00; b 9:10",
     "b = Jan 8, 2027 9:10",
@@ -79,7 +79,7 @@ test "a corrected time with the month's name isn't read again, to make room or b
   expect in_full(post.moment) == "Apr 3, 2026 9:05 am"
 }
 
-test "but the forum's time for that post is, and so are the others" {
+test "the forum's time for a corrected post is read again with the others when days come first" {
   thread = thread_after([
     "#1 3/4/2026 9:00; #2 5/4/2026 9:00",
     "#1 = Apr 3, 2026 9:05",
@@ -185,7 +185,7 @@ test "a post that was corrected out of the numbers' order doesn't draw a missed 
     == "#1 #5 #2 #3"
 }
 
-test "nor does one that's out of the paste's order, or make the page look newest first" {
+test "a post corrected out of the paste's order draws no new one after it, and turns no page round" {
   thread = "a 9:00; c 9:20"
   expect words_after([thread, "a = Jan 9, 2027 9:50", "a 9:00; b 9:10; c 9:20; d 9:30; e 9:40"])
     == "b c d e a"
@@ -234,7 +234,7 @@ test "a correction that has the month's name or the year first can hold back the
     == ["Apr 13, 2026 9:00 am", "Dec 4, 2026 9:00 am", "Dec 4, 2026 9:05 am", "Dec 4, 2026 9:10 am"]
 }
 
-test "so can one that would change places if it were read again" {
+test "a correction that would change places if it were read again holds back the thread's dates" {
   expect words_after([
     "#1 3/4/2026 9:00; #2 5/4/2026 9:00",
     "#2 = 1/5/2026 9:00",
@@ -261,7 +261,7 @@ test "a post that was corrected to the forum's time is a repeat in the forum's p
   expect labels_and_quotations(board.thread.posts()) == labels
 }
 
-test "or an edit, which keeps its corrected time" {
+test "a post that was corrected to the forum's time takes an edit, and keeps that time" {
   is_numbered = each(true, false)
   var board = after_mistyping(is_numbered)
   paste = add_to(

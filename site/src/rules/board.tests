@@ -114,7 +114,7 @@ test "a correction can't put a reply before its chosen parent, from either end" 
   expect board.correct_time(4, "then", minute(20)) == 3 and board.parent(3) == 2
 }
 
-test "nor can it have a tangent's post open the thread" {
+test "a correction can't have a tangent's post open the thread" {
   var board = example()
   _ = board.lift_out(1, "Chains")
   expect board.correct_time(4, "then", minute(-1)) fails Clash.opens_thread(4)

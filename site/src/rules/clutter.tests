@@ -19,7 +19,7 @@ test "a page's number is set aside anywhere before the first heading" {
     == ("Title", ["#1 Unknown: Is it\nopen?", "#2 Al: Page 1 of 2"], [page])
 }
 
-test "other words about pages are kept, and so is everything in plain text" {
+test "words that only resemble a page's number are kept, and so is everything in plain text" {
   line = each("Page 3 of the manual", "See page 3 of 3", "Page 3")
   expect parts("Title\n{line}\nAl - 9:00\nYes.")
     == ("Title", ["#1 Unknown: {line}", "#2 Al: Yes."], [])

@@ -76,7 +76,7 @@ test "a day-first thread that reaches today isn't read as months in the future" 
   expect labels_and_quotations(thread) == pass_thread
 }
 
-test "and its posts are repeats once the forum prints today's date" {
+test "a day-first thread's posts are repeats once the forum prints a date for “Today”" {
   first = pass_page(
     times: ["06-01-2027, 9:00 AM", "07-01-2027, 9:10 AM", "Today, 9:20 AM"],
     is_numbered: each(true, false),
@@ -141,7 +141,7 @@ test "days come first, or months do, as the numbers show" {
     == "01-09 02-02 02-03 06-09"
 }
 
-test "but not if a date, or the thread's own order, rules that out" {
+test "the numbers don't put days first if a date, or the thread's own order, rules that out" {
   expect days_of(thread_after(["#2 4/2/2026; #3 4/13/2026", "#1 5/1/2026"])) == "04-02 04-13 05-01"
   expect days_of(thread_after(["#1 1/5/2026; #2 2/1/2026; #4 6/6/2026", "#3 7/3/2026"]))
     == "01-05 02-01 06-06 07-03"

@@ -92,7 +92,7 @@ test "a post isn't doubled because the next page's title comes under one of its 
   expect thread?.size == count and thread == read_paste(second, saturday()).posts
 }
 
-test "but a copy with more of its author's words isn't left out" {
+test "a copy with more of its author's words isn't left out" {
   more = each("Reply", "Also icy.\n\nTitle")
   expect read_paste("Title\n#2 B - 9:10\nb\n{more}\n#2 B - 9:10\nb", saturday()).posts.size == 2
 }

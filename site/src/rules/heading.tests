@@ -52,7 +52,7 @@ test "a zone's name or “(edited)” after a time doesn't hide a post" {
   expect summary(text) == ["#1 Rita: Is the pass open?", "#2 Hank: Yes.", "#3 Tuck: Closed now."]
 }
 
-test "nor does a vague or shortened age, or a no-break space" {
+test "a vague or shortened age, or a no-break space, doesn't hide a post" {
   heading = each(
     "Hank — A moment ago",
     "Hank — about 1 hour ago",
@@ -306,7 +306,7 @@ fn expect_lines_to_be_bobs(posts: [Text], lines: Str) {
   expect labels_and_words("{posts[0]}\n\n{posts[1]}\n{lines}\n\n{posts[2]}") == expected
 }
 
-test "nor do more such lines than there are headings" {
+test "lines that end in a time of day don't take the headings' place by outnumbering them" {
   lines = "Left Denver 6:15\nLeft Limon 7:40\nLeft Burlington 9:05\nLeft Colby 10:30"
   expect_lines_to_be_bobs(pass_posts(), lines)
 }
@@ -361,7 +361,7 @@ test "a line that begins “Last edited” stays in its post, however it and the
   expect read_paste(posts.join("\n\n"), saturday()).posts.map(post => post.body) == bodies
 }
 
-test "nor is it a profile's name" {
+test "“Last edited” isn't a profile's name" {
   posts = read_paste(
     "{Layout.profile.written(0)}Yes.\n\nLast edited by Al0\n{Layout.profile.written(1)}No.",
     saturday(),
@@ -375,7 +375,7 @@ test "times of day don't outvote a profile that has no name" {
   expect labels_and_words("Jan 6, 2027 9:20\n#3\n{body}") == [("#3 Unknown", body)]
 }
 
-test "they still count after a blank line, or if the first heading lacks a day or a time of day" {
+test "times of day count for the layout after a blank line, or if the first heading lacks a day or a time" {
   (time, gap) = each(("9:20", "\n"), ("Jan 6, 2027", "\n"), ("Jan 6, 2027 9:20", "\n\n"))
   text = "Title - {time}{gap}Ann 9:30\nOpen?{gap}Bob 9:40\nYes."
   expect labels_and_words(text) == [("#1 Ann", "Open?"), ("#2 Bob", "Yes.")]

@@ -74,7 +74,7 @@ test "posts that had only a time of day are repeats once the forum gives their d
   expect paste.repeats == 2 and labels_and_quotations(paste.merged().posts) == pass_thread
 }
 
-test "but not if it gives another time of day" {
+test "a post with another time of day isn't a repeat of one that had no date" {
   (before, after) = each(("9:00", "Jan 6 9:01"), ("Jan 6 9:00", "21:00"), ("9:00", "9:00 PM"))
   expect words_after(["A - {before}\na", "A - {after}\na"]) == "a a"
 }

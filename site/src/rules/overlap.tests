@@ -49,7 +49,7 @@ test "of posts that are alike and could be of one time, a repeat is of the close
   expect words_after([first, "B - 24 days ago\nYes\nB - 21 days ago\nNo"]) == "Yes No"
 }
 
-test "but not if that leaves a post before the thread's first" {
+test "a repeat isn't of the closest post if that would leave one before the thread's first" {
   expect words_after(
     ["B - 32 hours ago\nYes", "B - Jan 13\nYes\nB - Jan 14\nYes"],
     now: next_friday(),
@@ -113,7 +113,7 @@ test "posts with different numbers are neither repeats nor edits of each other" 
   expect words_after([first, "#1 A - Jan 6\nYes\n#2 A - Jan 6\nx"]) == "Yes x No"
 }
 
-test "unless the forum has renumbered them" {
+test "posts with different numbers can be repeats if the forum has renumbered them" {
   first = "#1 A - Jan 6\na\n#2 B - Jan 6\nb\n#3 C - Jan 6\nc"
   expect words_after([first, "#1 A - Jan 6\na\n#2 C - Jan 6\nc\n#3 D - Jan 7\nd"]) == "a b c d"
 }
@@ -187,7 +187,7 @@ test "a paste of only new posts keeps one that's the same as an old post" {
   expect more.posts.map(post => post.body) == ["Chains?", "Yes."] and more.repeats == 0
 }
 
-test "the rest are still repeats if the thread's first or last post has been edited" {
+test "a paste still has its repeats if the thread's first or last post has been edited" {
   known = read_paste("Rita: Open?\nHank: Yes.\nDan: Icy.", next_friday()).posts
   text = each("Rita: Open now?\nHank: Yes.\nDan: Icy.", "Rita: Open?\nHank: Yes.\nDan: Very icy.")
   expect read_paste(text, next_friday(), known: known).repeats == 2

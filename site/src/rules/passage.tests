@@ -26,7 +26,7 @@ const earlier_posts = [
   "Tuck: Take it slow. Agreed.",
 ]
 
-test "it ends sooner, at the first line that isn't in the post that has its first line" {
+test "a quotation from the screen ends at the first line that isn't in the post that it quotes" {
   (credit, quotation, answer) = each(
     ("Hank said:", "Two feet of snow.\nHANG IRON", "No way.\nHang iron."),
     ("Hank said:", "Two feet of snow.", "Good luck."),
@@ -39,7 +39,7 @@ test "it ends sooner, at the first line that isn't in the post that has its firs
     == [:quoted(credit, quotation), :own(answer)]
 }
 
-test "it doesn't if its first line is in no post, or if something else ends it" {
+test "a quotation from the screen isn't cut short if no post has its first line, or if it has an end" {
   (words, quotation) = each(
     ("Three feet\nHang iron.\nNo way.", "Three feet\nHang iron.\nNo way."),
     ("...\nThree feet", "...\nThree feet"),
@@ -112,7 +112,7 @@ test "a forum's credit works as “Hank said:” does" {
     == [:quoted(credit, "Two feet of snow."), :own("No way.")]
 }
 
-test "a line that only resembles one is its author's own" {
+test "a line that only resembles a credit is its author's own" {
   body = "{each("Hank said: ↑ is the way", "Look ↑", "Originally Posted by ", "Hank said: 9:00")}\nNo way."
   expect passages_of(body, []) == [:own(body)]
 }

@@ -15,6 +15,6 @@ test "posts that are added from a newest-first page are put in order, however fe
     == [("e", 4m), ("f", 5m)]
 }
 
-test "no text makes the reader panic" (text: Text) {
+test "no text makes the reading of a paste panic" (text: Text) {
   _ = read_paste("{text}\nA - 7:00\n{text}", next_friday())
 }

@@ -80,7 +80,7 @@ test "numbered posts come out in order, however their times are printed and when
   expect_numbers_to_rise(posts.map(it => Written { ..it, form }), copyings)
 }
 
-test "and even if each post's time is printed in another way" (
+test "numbered posts come out in order, even if each one's time is printed in another way" (
   posts: Writings,
   copyings: Copyings,
 ) {
@@ -173,7 +173,7 @@ test "a time that was left open isn't taken to show that the forum has renumbere
   expect words_after(["#2 {before}", "#1 {after}; #2 {after}"]) == "#1 #2"
 }
 
-test "but one that can't be the same is" {
+test "a time that can't be the same shows that the forum has renumbered" {
   (before, after) = each(("Tue 9:00", "Dec 28, 2026"), ("9:10", "Dec 28, 2026 9:00"))
   expect words_after(["#2 {before}", "#1 {after}; #2 {after}"]) == "#1 #2 #2"
 }

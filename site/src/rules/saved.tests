@@ -5,7 +5,7 @@ test "a board that's saved comes back the same" (steps: List<Step>) {
   expect json.decode<Saved>(json.encode(Saved.of_board(board))).board() == board
 }
 
-test "and so does one with a corrected time" {
+test "a saved board with a corrected time comes back the same" {
   var board = board_after([:place(3, 2), :lift(4)])
   _ = board.correct_time(1, "then", Moment.from_ms(0) + 1h)
   expect json.decode<Saved>(json.encode(Saved.of_board(board))).board() == board

@@ -31,15 +31,15 @@ test "capitals after a time that mean something else aren't a zone" {
   expect read_stamp("6:12 TODAY") == :written(:days_ago(0), at(6, 12))
 }
 
-test "nothing else is taken for a zone" {
+test "only a zone's name straight after a time of day is taken for a zone" {
   ending = each("Z", "CLOSED", "Mdt", "mdt", "PM", "AM", "UTC+", "CET+1", "MDT +1", "NO WAY")
   expect read_stamp("18:12 {ending}") is none
   expect read_stamp(each("MDT 18:12", "Jan 8 MDT")) is none
 }
 
-test "other text isn't a time" {
+test "text that's more or less than a time isn't read as one" {
   text = each("", "Monday", "25:00", "13:00 pm", "3:1", "closed at 6:12", "May", "13/13/2027")
   expect read_stamp(text) is none
 }
 
-test "no text makes the reader panic" (text: Text) { _ = read_stamp(text) }
+test "no text makes the reading of a heading's time panic" (text: Text) { _ = read_stamp(text) }

@@ -19,7 +19,7 @@ test "“Click to expand” is nobody's words, even if its quotation is inside a
   expect reading.post.body == body
 }
 
-test "but the same words are their author's if they end no quotation" {
+test "“Click to expand” is its author's own words if it ends no quotation" {
   (quotation, words) = each(
     ("", "Click to expand...\nis all that I see."),
     ("> Is it open?\n", "Click to expand the map."),

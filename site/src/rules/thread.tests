@@ -41,7 +41,7 @@ test "a post that quoted the words first isn't their source" {
   expect last_guess([ice, first, "Cy: > north tunnel\nWorse."]) == "exact 0"
 }
 
-test "nor is one that trimmed them, however short they are, or misquoted them in a sentence" {
+test "a post that trimmed some words, or misquoted them in a sentence, isn't their source" {
   (first, quotation) = each(
     ("> Open? Icy?\nYes.", "> Open? Icy?"),
     (`"I've got apples on board," you say.`, "> apples on"),

@@ -73,7 +73,7 @@ test "a time that's written in full is read back" (seconds: u32, is_before_1970:
   expect read_typed_time(in_full(written), []) == written
 }
 
-test "no text makes the reader panic" (text: Text) {
+test "no text makes the reading of a typed time panic" (text: Text) {
   _ = read_typed_time(text, []) catch _ { return }
 }
 

@@ -24,7 +24,7 @@ test "each letter and digit is in a word, and nothing else is" (text: Text) {
 
 expect without_formatting("un[B]believ[/b]able [url=a.example]link[/url]") == "unbelievable link"
 
-test "other brackets aren't formatting" {
+test "brackets that hold no formatting tag are kept" {
   text = each("[snip]", "[bold]", "[quote=b]", "[b", "b]", "[[]]", "[size=1\n2]")
   expect without_formatting(text) == text
 }

@@ -59,7 +59,7 @@ test "“Click to expand” is in no pointer's extract, and stays in the words" 
   }
 }
 
-test "nor is it in a title" {
+test "“Click to expand” is in no topic's title" {
   expect topics(lift_out_of_pie("#2 Bob")) == ["Untitled thread 1 post", "Pie 4 posts"]
 }
 

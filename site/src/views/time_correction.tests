@@ -73,14 +73,14 @@ test "one Undo takes a correction back, and Redo makes it again" {
   expect_cy_in_place(tab)
 }
 
-test "it goes after a post that has that very time, and is shown as it was typed" {
+test "a corrected post goes after one that has that very time, and its time is shown as typed" {
   tab = open_with(night)
   correct(tab, "#3 Cy", "2026-11-01 01:50")
   expect order(tab) == "1 2 3 4"
     and tab.texts(card(3, ".stamp")) == ["2026-11-01 01:50 (corrected)"]
 }
 
-test "it stays in its topic, and its pointers are made afresh" {
+test "a corrected post stays in its topic, and its pointers are made afresh" {
   tab = open_with_cy_corrected()
   select(tab, "#4 Dee")
   tab.click("To a new topic")
@@ -93,7 +93,7 @@ test "it stays in its topic, and its pointers are made afresh" {
   expect tab.has_text(card(1, ".pointer"), "Answered by #4 Dee")
 }
 
-test "a later paste has it as a repeat, and leaves its time" {
+test "a later paste has a corrected post as a repeat, and leaves its time" {
   tab = open_with_cy_corrected()
   begin_adding(tab, "{night}\n\n#5 Eve - Nov 1, 2026 3:00 am EST\nThe lot is full.")
   expect tab.is_visible("1 post by 1 person, not counting 4 that the thread has")
@@ -101,7 +101,7 @@ test "a later paste has it as a repeat, and leaves its time" {
   expect order(tab) == "1 2 3 4 5" and tab.texts(card(3, ".stamp")) == [corrected]
 }
 
-test "and so does one with no numbers, which may also edit it" {
+test "a later paste with no numbers repeats or edits a corrected post, and leaves its time" {
   text = night.lines().map(line => if line.starts_with("#") { line[3..] } else { line }).join("\n")
   tab = open_with(text)
   correct(tab, "#1 Cy", "Nov 1, 2026 2:10 am")
@@ -140,7 +140,7 @@ test "a time that can't be taken is refused, with the reason" {
   expect_cy_in_place(tab)
 }
 
-test "so is one that would put a reply before its chosen parent" {
+test "a time is refused if it would put a reply before its chosen parent" {
   tab = open_with(night)
   select(tab, "#4 Dee")
   tab.click("Yes, keep this link")
@@ -150,7 +150,7 @@ test "so is one that would put a reply before its chosen parent" {
   expect_refusal(tab, label, time, reason)
 }
 
-test "or that would have a tangent's post open the thread" {
+test "a time is refused if it would have a tangent's post open the thread" {
   tab = open_with(night)
   select(tab, "#1 Ann")
   tab.click("To a new topic")
