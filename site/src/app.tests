@@ -163,3 +163,22 @@ test "“Originally Posted by” leads to the post that's quoted, and stays in t
   tab.click("Copy this topic")
   expect tab.copied()?.contains("\n{words}\n") == true
 }
+
+const readme: Str = embed "../../README.md"
+
+test "README.md's example gives the export that it shows" {
+  blocks = readme.split_text("```text\n").list()[1..].map(it => Text(it.cut_text("```").0))
+  [thread, exported] = blocks else panic("it has a thread and an export")
+  tab = open_tab("/")
+  tab.click("Paste a thread")
+  tab.paste("Posts", thread)
+  expect tab.is_visible("5 posts by 4 people")
+  tab.click("Untangle it")
+  expect helpers.shape(tab) == "1 -2 --3 ---4 --5"
+  helpers.select(tab, "#3 Cy")
+  tab.click("To a new topic")
+  tab.click("Export")
+  tab.click("Download all")
+  file = tab.downloads()[0]
+  expect file.name == "kettle-pass.txt" and file.text() == exported
+}
