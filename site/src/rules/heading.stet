@@ -123,8 +123,7 @@ pub fn read_name(line: Str) -> Text? {
 }
 
 // A forum puts this under a post. It has a name and a time, but is no heading and nobody's name.
-fn is_edit_notice(line: Str) -> Bool {
-  text = unicode.trim(line)
+fn is_edit_notice(text: Str) -> Bool {
   text.starts_with("Last edited") or text.starts_with("Last\u{a0}edited")
 }
 
@@ -229,15 +228,15 @@ fn read_heading(lines: [Str], line: Size, has_time: Bool = true) -> Heading? {
       and (has_time or heading.layout is :undated)
   }
 
-  if is_edit_notice(lines[line]) { return none }
-  if has_time { read_timed(lines, line) } else { read_undated(lines[line], line) }
+  written = unicode.trim(lines[line])
+  if is_edit_notice(written) { return none }
+  if has_time { read_timed(written, lines, line) } else { read_undated(written, line) }
 }
 
-fn read_timed(lines: [Str], line: Size) -> Heading? {
+fn read_timed(written: Str, lines: [Str], line: Size) -> Heading? {
   require line < lines.size
   claim if result is some(heading) { heading.line == line and heading.end() <= lines.size }
 
-  written = unicode.trim(lines[line])
   if written.starts_with("[") and read_chat(written, line) is some(heading) { return heading }
   text = written.replace("\u{a0}", " ")
   if text.size > longest_heading or text.starts_with(credit_opener) { return none }
@@ -296,7 +295,7 @@ fn read_bare(text: Str, line: Size) -> Heading? {
 fn read_undated(text: Str, line: Size) -> Heading? {
   claim if result is some(heading) { heading.line == line and heading.layout is :undated }
 
-  (author, some(rest)) = unicode.trim(text).cut(':') else return none
+  (author, some(rest)) = text.cut(':') else return none
   is_credit = author.ends_with(" wrote") or author.ends_with(" said")
   if is_credit
       or not could_be_name(author, :strict)

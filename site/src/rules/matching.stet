@@ -10,7 +10,7 @@ import ./stamp { SecondOfDay }
 import ./timeline { Period, period_of, stamp_of }
 
 // A post with its time read once, since it's compared with many. `number` is the forum's.
-pub data Entry { post: Post, number: Int?, written: When, corrected: Moment? }
+pub data Entry { post: Post, number: Int?, written: When, corrected: Period? }
 
 // When a post may have been written. A time of day with no date could be on any day.
 pub type When = within(Period) | any_day_at(SecondOfDay) | unknown
@@ -18,13 +18,13 @@ pub type When = within(Period) | any_day_at(SecondOfDay) | unknown
 // Which readings of two times are tried. Each has all those of the one before it.
 type Readings = as_pasted | or_corrected | or_any_other
 
-pub fn entry_of(post: Post, number: Int?, corrected: Moment?) -> Entry {
+pub fn entry_of(post: Post, number: Int?, correction: Moment?) -> Entry {
   written: When = match stamp_of(post) {
     :written(none, some(clock)) => :any_day_at(clock)
     stamp => if period_of(stamp, post) is some(period) { :within(period) } else { :unknown }
   }
 
-  Entry { post, number, written, corrected }
+  Entry { post, number, written, corrected: correction.map(it => Period { from: it, to: it }) }
 }
 
 pub fn entries_of(posts: [Post], numbers: [Int?], corrected: Map<Int, Moment>) -> List<Entry> {
@@ -81,15 +81,14 @@ fn Entry.has_byline_of(self, other: Entry, readings: Readings) -> Bool {
   // "Today" becomes "Yesterday", so the stamps needn't be written the same.
   if @post.stamp == other.post.stamp or @written.meets(other.written) { return true }
   if readings is :as_pasted { return false }
-  if @written.meets(other.when_corrected()) { return true }
+  if other.corrected is some(period) and @written.meets_period(period) { return true }
   readings is :or_any_other and (@could_be_read_as(other) or other.could_be_read_as(self))
 }
 
 // Whatever its time leaves open, such as a weekday's week, is read to fit either of the other's.
 fn Entry.could_be_read_as(self, other: Entry) -> Bool {
-  [other.written, other.when_corrected()].any(
-    it => it is :within(period) and could_be_in(@post, period)
-  )
+  (other.written is :within(period) and could_be_in(@post, period))
+    or (other.corrected is some(period) and could_be_in(@post, period))
 }
 
 // Text may have waited in the dialog, and then its "Today" or "5 minutes ago" is older than it
@@ -103,18 +102,21 @@ fn Entry.could_age_into(self, later: Entry) -> Bool {
   }
 }
 
-fn Entry.when_corrected(self) -> When {
-  if @corrected is some(moment) { :within(Period { from: moment, to: moment }) } else { :unknown }
-}
-
 pub fn When.is_exact(self) -> Bool { self is :within(period) and period.from == period.to }
 
 fn When.meets(self, other: When) -> Bool {
-  match (self, other) {
-    (:within(first), :within(second)) => first.overlaps(second)
-    (:within(period), :any_day_at(clock)) | (:any_day_at(clock), :within(period)) =>
-      period.has_clock(clock)
-    (:any_day_at(first), :any_day_at(second)) => first == second
-    (:unknown, _) | (_, :unknown) => false
+  match self {
+    :within(period) => other.meets_period(period)
+    :any_day_at(_) if other is :within(period) => @meets_period(period)
+    :any_day_at(_) => self == other
+    :unknown => false
+  }
+}
+
+fn When.meets_period(self, period: Period) -> Bool {
+  match self {
+    :within(own) => own.overlaps(period)
+    :any_day_at(clock) => period.has_clock(clock)
+    :unknown => false
   }
 }
