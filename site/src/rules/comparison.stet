@@ -8,6 +8,7 @@ import ./merging { Landmarks, landmarks_of }
 import ./overlap { Overlap, has_corrected_time, is_sound, overlap_of }
 import ./post { Post, are_noted, are_reread }
 import ./section { are_posts_of, posts_of }
+import ./tally { copies_in }
 import ./timeline { Calendar }
 
 // `pasted` has a post for each section. The positions in `overlap` and `landmarks` are
@@ -133,6 +134,9 @@ pub fn Comparison.noted(self, take placement: Placement, incoming: Incoming) -> 
   claim terminates
   claim are_noted(result.thread, placement.thread) and are_noted(result.posts, placement.posts)
   claim result.slots == placement.slots
+  claim every sample: Post {
+    copies_in(result.posts, sample) == copies_in(placement.posts, sample)
+  }
 
   if placement.thread.all(it => it.correction is none) { return placement }
   @original.noted(placement, @lineup_as_pasted().place(incoming))

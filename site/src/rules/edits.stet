@@ -1,11 +1,51 @@
 // Gives the thread's posts the words that a paste has for them, and lists those that change.
 import ./overlap { Overlap, is_sound }
-import ./post { Post }
+import ./post { Post, are_reread }
+import ./section { Section, are_posts_of }
 
 // The thread's post at this position has been given other words on the forum.
 pub data Edit { key at: Size, post: Post, new_words: Text }
 
-pub fn with_edits(known: [Post], pasted: [Post], unsigned: Str, overlap: Overlap) -> List<Post> {
+// `thread` is `known` with its times as the paste reads them. Gives that with the paste's words,
+// and the edits that those make.
+pub fn revise(
+  known: [Post],
+  thread: [Post],
+  pasted: [Post],
+  unsigned: Str,
+  overlap: Overlap,
+) -> (List<Post>, List<Edit>) {
+  proved require is_sound(overlap, pasted, unsigned, thread), are_reread(thread, known)
+  claim never panics
+  claim terminates
+  claim are_edits(result.1, known, result.0)
+  claim every it in result.1 { overlap.takes(it.at) }
+  claim if overlap.is_empty() { result.1.is_empty() }
+  claim every at in 0..known.size {
+    result.0[at] == Post { ..thread[at], body: result.0[at].body }
+  }
+
+  claim if overlap.unsigned_place is some(place) { result.0[place].body == unsigned }
+  claim every sections: List<Section> {
+    if are_posts_of(pasted, sections) { have_their_words(result.0, sections, overlap.places) }
+  }
+
+  revised = with_edits(thread, pasted, unsigned, overlap)
+  edits = edits_between(known, revised)
+  (revised, edits)
+}
+
+pub spec fn have_their_words(known: [Post], sections: [Section], places: [Size?]) -> Bool {
+  places.size == sections.size and every at in 0..sections.size {
+    if places[at] is some(place) {
+      place < known.size
+        and known[place].author == sections[at].heading.author
+        and known[place].body == sections[at].body
+    }
+  }
+}
+
+fn with_edits(known: [Post], pasted: [Post], unsigned: Str, overlap: Overlap) -> List<Post> {
   proved require is_sound(overlap, pasted, unsigned, known)
   claim result.size == known.size
   claim every place in 0..known.size {
@@ -25,7 +65,7 @@ pub fn with_edits(known: [Post], pasted: [Post], unsigned: Str, overlap: Overlap
   })
 }
 
-pub fn edits_between(known: [Post], revised: [Post]) -> List<Edit> {
+fn edits_between(known: [Post], revised: [Post]) -> List<Edit> {
   require revised.size == known.size
   claim are_edits(result, known, revised)
 

@@ -2,14 +2,14 @@
 // `read_paste` takes the steps in order, and other files do the work.
 import ./comparison { compare }
 import ./days_first { follow_typed_times }
-import ./edits { Edit, are_edits, edits_between, with_edits }
+import ./edits { Edit, are_edits, have_their_words, revise }
 import ./incoming { Incoming, incoming_of }
 import ./lineup { Placement }
 import ./merging { Merged, fit_among, merge }
 import ./numbering { are_labeled_apart, renumber }
 import ./overlap { Overlap }
 import ./post { Post, is_reread }
-import ./section { Cut, Section, cut_up }
+import ./section { Cut, cut_up }
 import ./tally { are_the_new_posts, copies_in, count_unsigned }
 
 // `known` has the thread's posts as the paste leaves them, and `posts` has the new ones.
@@ -73,14 +73,16 @@ pub fn read_paste(
   comparison = compare(incoming, known, now)
   lineup = comparison.lineup_now(known)
   placement = comparison.noted(lineup.place(incoming), incoming)
-  revised = with_edits(placement.thread, comparison.pasted, incoming.unsigned, lineup.overlap)
-  edits = edits_between(known, revised)
+  (revised, edits) =
+    revise(known, placement.thread, comparison.pasted, incoming.unsigned, lineup.overlap)
   posts = numbered(placement, known)
   repeats = cut.count_posts() - posts.size - edits.size
 
   prove are_the_new_posts(posts, incoming, lineup.overlap)
-  prove every it in edits { lineup.overlap.takes(it.at) }
   prove have_their_words(revised, incoming.sections, lineup.overlap.places)
+  prove if known.is_sorted_by(it => it.moment) {
+    fit_among(placement.posts, placement.slots, placement.thread)
+  }
 
   Cut { title, set_aside, .. } = cut
   Paste { title, set_aside, known: revised, posts, slots: placement.slots, edits, repeats }
@@ -125,16 +127,6 @@ spec fn accounts_for(paste: Paste, incoming: Incoming, headings: Int, overlap: O
     and if overlap.unsigned_place is some(place) {
       place < paste.known.size and paste.known[place].body == incoming.unsigned
     }
-}
-
-spec fn have_their_words(known: [Post], sections: [Section], places: [Size?]) -> Bool {
-  places.size == sections.size and every at in 0..sections.size {
-    if places[at] is some(place) {
-      place < known.size
-        and known[place].author == sections[at].heading.author
-        and known[place].body == sections[at].body
-    }
-  }
 }
 
 pub fn Paste.problem(self) -> Problem? {
