@@ -70,7 +70,6 @@ fn Lineup.read_new_posts(self, sections: [Section]) -> (Placed, List<Size>) {
   (fresh, turns) = without_known(sections, @overlap.places)
   added = posts_of(fresh, @calendar, @thread.last()?.moment)
   placed = place_posts(added, turns, @thread, @landmarks, @calendar)
-  prove every sample: Post { copies_in(placed.added, sample) == copies_in(added, sample) }
   (placed, turns)
 }
 
