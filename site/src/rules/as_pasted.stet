@@ -2,8 +2,9 @@
 // pasted: with the forum's times, and in the order that they gave it. But a correction may be to
 // the forum's own time, so a post is known by that too.
 //
-// Between pastes, each post keeps its share of that thread in `Post.pasted`. Where a function could
-// mean either thread, `known` is the one that's shown now, and `original` is the one as pasted.
+// Between pastes, each post keeps its share of that thread in `Post.pasted`. In the files that read
+// a paste, `known` is the thread that's shown now, `original` is the one as pasted, and code that
+// serves for either says `thread`.
 import ./days_first { redated }
 import ./lineup { Placement }
 import ./post { Pasted, Post, are_noted, is_retimed }

@@ -35,12 +35,12 @@ pub fn Lineup.place(self, incoming: Incoming) -> Placement {
 
   (placed, turns) = @read_new_posts(incoming.sections)
   unsigned = if @overlap.unsigned_place is none { incoming.unsigned[..] } else { "" }
-  arrivals = with_unsigned(in_order(placed.added, turns), unsigned, @overlap.places, placed.known)
+  arrivals = with_unsigned(in_order(placed.added, turns), unsigned, @overlap.places, placed.thread)
   Placement {
-    slots: slots_of(arrivals, placed.known, @landmarks),
+    slots: slots_of(arrivals, placed.thread, @landmarks),
     posts: arrivals.map(it => it.post),
     turns: arrivals.map(it => it.turn),
-    thread: placed.known,
+    thread: placed.thread,
   }
 }
 
@@ -57,8 +57,8 @@ pub fn Lineup.count_placed(self, sections: [Section]) -> Int {
 fn Lineup.read_new_posts(self, sections: [Section]) -> (Placed, List<Size>) {
   proved require @overlap.places.size == sections.size
   claim never panics
-  claim are_retimed(result.0.known, @thread) and keep_corrections(result.0.known, @thread)
-  claim if @thread.is_sorted_by(it => it.moment) { result.0.known.is_sorted_by(it => it.moment) }
+  claim are_retimed(result.0.thread, @thread) and keep_corrections(result.0.thread, @thread)
+  claim if @thread.is_sorted_by(it => it.moment) { result.0.thread.is_sorted_by(it => it.moment) }
   claim result.1.size == result.0.added.size
     and 0 <= result.0.fitted <= result.1.size <= sections.size
   claim if every place in @overlap.places { place is none } { result.0.added.size == sections.size }
@@ -67,14 +67,14 @@ fn Lineup.read_new_posts(self, sections: [Section]) -> (Placed, List<Size>) {
       == new_copies(sections, @overlap.places, sections.size, sample)
   }
 
-  (fresh, turns) = without_known(sections, @overlap.places)
+  (fresh, turns) = new_sections(sections, @overlap.places)
   added = posts_of(fresh, @calendar, @thread.last()?.moment)
   placed = place_posts(added, turns, @thread, @landmarks, @calendar)
   (placed, turns)
 }
 
 // Gives the sections that the thread lacks, and their positions in the paste.
-fn without_known(sections: [Section], places: [Size?]) -> (List<Section>, List<Size>) {
+fn new_sections(sections: [Section], places: [Size?]) -> (List<Section>, List<Size>) {
   proved require places.size == sections.size
   claim result.1.size == result.0.size <= sections.size
   claim if every place in places { place is none } { result.0.size == sections.size }

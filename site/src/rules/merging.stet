@@ -101,20 +101,20 @@ spec fn run_upward(numbers: [Int?]) -> Bool {
 }
 
 // For each new post, how many of the thread's come before it.
-pub fn slots_of(arrivals: [Arrival], known: [Post], landmarks: Landmarks) -> List<Size> {
-  proved require landmarks.numbers.size == known.size
+pub fn slots_of(arrivals: [Arrival], thread: [Post], landmarks: Landmarks) -> List<Size> {
+  proved require landmarks.numbers.size == thread.size
   claim never panics
-  claim result.size == arrivals.size and every slot in result { slot <= known.size }
-  claim if arrivals.is_sorted_by(it => it.post.moment) and known.is_sorted_by(it => it.moment) {
-    fit_among(arrivals.map(it => it.post), result, known)
+  claim result.size == arrivals.size and every slot in result { slot <= thread.size }
+  claim if arrivals.is_sorted_by(it => it.post.moment) and thread.is_sorted_by(it => it.moment) {
+    fit_among(arrivals.map(it => it.post), result, thread)
   }
 
-  var slots = arrivals.map(it => latest_slot(it, known, landmarks))
+  var slots = arrivals.map(it => latest_slot(it, thread, landmarks))
   for at in reverse 1..slots.size {
     invariant every later in at + 1..slots.size { slots[later - 1] <= slots[later] }
     invariant if arrivals.is_sorted_by(it => it.post.moment)
-        and known.is_sorted_by(it => it.moment) {
-      every it in 0..slots.size { fits_at(arrivals[it].post, slots[it], known) }
+        and thread.is_sorted_by(it => it.moment) {
+      every it in 0..slots.size { fits_at(arrivals[it].post, slots[it], thread) }
     }
 
     slots[at - 1] = min(slots[at - 1], slots[at])
@@ -123,53 +123,55 @@ pub fn slots_of(arrivals: [Arrival], known: [Post], landmarks: Landmarks) -> Lis
   slots
 }
 
-fn latest_slot(arrival: Arrival, known: [Post], landmarks: Landmarks) -> Size {
-  proved require landmarks.numbers.size == known.size
-  claim result <= known.size
-  claim if known.is_sorted_by(it => it.moment) { fits_at(arrival.post, result, known) }
+fn latest_slot(arrival: Arrival, thread: [Post], landmarks: Landmarks) -> Size {
+  proved require landmarks.numbers.size == thread.size
+  claim result <= thread.size
+  claim if thread.is_sorted_by(it => it.moment) { fits_at(arrival.post, result, thread) }
 
-  from = known.partition_point(it => it.moment < arrival.post.moment)
-  to = from + known[from..].partition_point(it => it.moment <= arrival.post.moment)
+  from = thread.partition_point(it => it.moment < arrival.post.moment)
+  to = from + thread[from..].partition_point(it => it.moment <= arrival.post.moment)
   landmarks.room_for(arrival, from, to).1
 }
 
 // Each new post goes in at its time, and after the new posts before it.
-pub spec fn fit_among(posts: [Post], slots: [Size], known: [Post]) -> Bool {
+pub spec fn fit_among(posts: [Post], slots: [Size], thread: [Post]) -> Bool {
   slots.size == posts.size and every at in 0..posts.size {
-    fits_at(posts[at], slots[at], known) and (at == 0 or slots[at - 1] <= slots[at])
+    fits_at(posts[at], slots[at], thread) and (at == 0 or slots[at - 1] <= slots[at])
   }
 }
 
-spec fn fits_at(post: Post, slot: Size, known: [Post]) -> Bool {
-  slot <= known.size
-    and (slot == 0 or known[slot - 1].moment <= post.moment)
-    and (slot == known.size or post.moment <= known[slot].moment)
+spec fn fits_at(post: Post, slot: Size, thread: [Post]) -> Bool {
+  slot <= thread.size
+    and (slot == 0 or thread[slot - 1].moment <= post.moment)
+    and (slot == thread.size or post.moment <= thread[slot].moment)
 }
 
-pub fn merge(known: [Post], added: [Post], slots: [Size]) -> Merged {
+pub fn merge(thread: [Post], added: [Post], slots: [Size]) -> Merged {
   require slots.size == added.size
   claim never panics
   claim terminates
-  claim result.posts.size == known.size + added.size
-  claim result.places.size == known.size and are_places(result.places, result.posts.size)
-  claim every at in 0..known.size { result.posts[result.places[at]] == known[at] }
-  claim if fit_among(added, slots, known) {
+  claim result.posts.size == thread.size + added.size
+  claim result.places.size == thread.size and are_places(result.places, result.posts.size)
+  claim every at in 0..thread.size { result.posts[result.places[at]] == thread[at] }
+  claim if fit_among(added, slots, thread) {
     every at in 0..added.size {
       result.posts[slots[at] + at] == added[at] and not result.places.has(slots[at] + at)
     }
   }
 
-  claim if fit_among(added, slots, known)
-      and known.is_sorted_by(it => it.moment)
+  claim if fit_among(added, slots, thread)
+      and thread.is_sorted_by(it => it.moment)
       and added.is_sorted_by(it => it.moment) {
     result.posts.is_sorted_by(it => it.moment)
   }
 
   var posts = List<Post>(), places = List<Size>()
-  for at in 0..known.size + added.size {
-    invariant posts.size == at and places.size <= known.size and 0 <= at - places.size <= added.size
+  for at in 0..thread.size + added.size {
+    invariant posts.size == at
+      and places.size <= thread.size
+      and 0 <= at - places.size <= added.size
     invariant are_places(places, at)
-    invariant if fit_among(added, slots, known) {
+    invariant if fit_among(added, slots, thread) {
       (at - places.size == added.size or places.size <= slots[at - places.size])
         and every it in 0..at - places.size {
           slots[it] + it < at
@@ -178,21 +180,21 @@ pub fn merge(known: [Post], added: [Post], slots: [Size]) -> Merged {
         }
     }
 
-    invariant if fit_among(added, slots, known)
-        and known.is_sorted_by(it => it.moment)
+    invariant if fit_among(added, slots, thread)
+        and thread.is_sorted_by(it => it.moment)
         and added.is_sorted_by(it => it.moment) {
       posts.is_sorted_by(it => it.moment)
         and if posts.last() is some(last) {
-          (places.size == known.size or last.moment <= known[places.size].moment)
+          (places.size == thread.size or last.moment <= thread[places.size].moment)
             and (at - places.size == added.size or last.moment <= added[at - places.size].moment)
         }
     }
 
     next = at - places.size
-    if next < added.size and (slots[next] <= places.size or places.size == known.size) {
+    if next < added.size and (slots[next] <= places.size or places.size == thread.size) {
       posts.push(added[next])
     } else {
-      posts.push(known[places.size])
+      posts.push(thread[places.size])
       places.push(at)
     }
   }

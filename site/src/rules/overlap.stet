@@ -5,8 +5,8 @@ import ./matching { Entry, entries_of, entry_of }
 import ./numbering { forum_numbers, has_forum_numbers }
 import ./post { Post }
 
-// `places` has the position in the thread of each pasted post that's a repeat or an edit, and
-// `unsigned_place` has that of the words before the first heading.
+// `places` has the position of each pasted post that's a repeat or an edit, and `unsigned_place`
+// has that of the words before the first heading. A Lineup keeps them with the thread they're in.
 pub data Overlap { places: List<Size?>, unsigned_place: Size? = none }
 
 pub fn Overlap.is_within(self, size: Size) -> Bool {
@@ -91,16 +91,16 @@ fn places_of(
     every place in result { place is none }
   }
 
-  thread = entries_of(original.posts, forum_numbers(original.posts), original.corrected)
+  originals = entries_of(original.posts, forum_numbers(original.posts), original.corrected)
   var entries = entries_of(
     pasted,
     pasted.map(it => if it.numbering is :forum { it.number } else { none }),
     Map(),
   )
-  var places = pair_by_number(entries, thread, opening)
+  var places = pair_by_number(entries, originals, opening)
   prove every place in 0..original.posts.size {
     has_unnumbered_copy(pasted, original.posts[place])
-      or not repeat_without_number(entries, thread[place])
+      or not repeat_without_number(entries, originals[place])
   }
 
   prove goes_by_numbers(places, pasted, original.posts, opening)
@@ -110,36 +110,37 @@ fn places_of(
   }
 
   spec by_number = places
-  shares_number =
-    entries.any(entry => entry.number is not none and thread.any(it => entry.matches_by_number(it)))
+  shares_number = entries.any(
+    entry => entry.number is not none and originals.any(it => entry.matches_by_number(it))
+  )
   prove shares_number or every place in places { place is none }
   if shows_renumbering(pasted, original) {
     entries = entries.map(it => Entry { ..it, number: none })
   }
 
-  add_repeats(edit places, entries, thread, order)
-  prove are_entries_of(entries, pasted) and are_entries_of(thread, original.posts)
+  add_repeats(edit places, entries, originals, order)
+  prove are_entries_of(entries, pasted) and are_entries_of(originals, original.posts)
   prove every at in 0..pasted.size {
     every place in 0..original.posts.size {
       if are_copies(pasted[at], original.posts[place])
           and not is_numbered_among(pasted[at], original.posts) {
-        entries[at].repeats(thread[place])
+        entries[at].repeats(originals[place])
       }
     }
   }
 
-  proof copies_are_found(by_number, places, entries, thread, pasted, original.posts)
+  proof copies_are_found(by_number, places, entries, originals, pasted, original.posts)
 
   // If the page follows the corrections, a post's neighbor may be the one that it has now.
   positions: [Size] = if follows_corrections { original.positions } else { [] }
-  add_edits(edit places, entries, thread, positions, order, opening, 1)
-  add_edits(edit places, entries, thread, positions, order.reversed(), opening, -1)
+  add_edits(edit places, entries, originals, positions, order, opening, 1)
+  add_edits(edit places, entries, originals, positions, order.reversed(), opening, -1)
   prove every at in 0..pasted.size {
     if by_number[at] is not none { places[at] == by_number[at] }
   }
 
   prove misses_no_repeat(places, pasted, original.posts)
-  if shares_number or goes_over_thread(places, entries, thread, order, opening) {
+  if shares_number or goes_over_thread(places, entries, originals, order, opening) {
     places
   } else {
     List.filled(pasted.size, none)

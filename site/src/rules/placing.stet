@@ -8,7 +8,7 @@ import ./timeline { Calendar, midnight, stamp_of }
 
 // The thread's posts and the new ones, with their times as they're now read. `fitted` counts
 // the new ones that are where the paste shows.
-pub data Placed { known: List<Post>, added: List<Post>, fitted: Int = 0 }
+pub data Placed { thread: List<Post>, added: List<Post>, fitted: Int = 0 }
 
 // `at` is a new post's position among the new ones. At least `from` of the thread's posts go before
 // it, and at most `to`.
@@ -19,31 +19,31 @@ data Room { at: Size, from: Size, to: Size } where from <= to
 pub fn place_posts(
   added: [Post],
   turns: [Size],
-  known: [Post],
+  thread: [Post],
   landmarks: Landmarks,
   calendar: Calendar,
 ) -> Placed {
-  proved require turns.size == added.size, landmarks.numbers.size == known.size
+  proved require turns.size == added.size, landmarks.numbers.size == thread.size
   claim never panics
   claim terminates
-  claim are_retimed(result.known, known) and are_retimed(result.added, added)
+  claim are_retimed(result.thread, thread) and are_retimed(result.added, added)
   claim 0 <= result.fitted <= added.size
-  claim if known.is_sorted_by(it => it.moment) { result.known.is_sorted_by(it => it.moment) }
-  claim are_read_rightly(result.known, known, calendar.now)
-  claim keep_corrections(result.known, known)
+  claim if thread.is_sorted_by(it => it.moment) { result.thread.is_sorted_by(it => it.moment) }
+  claim are_read_rightly(result.thread, thread, calendar.now)
+  claim keep_corrections(result.thread, thread)
   claim if landmarks.turns.all(it => it is none)
       and (landmarks.numbers.all(it => it is none) or added.all(it => it.numbering is not :forum)) {
-    result.known == known and result.added == added
+    result.thread == thread and result.added == added
   }
 
   has_numbers =
     landmarks.numbers.any(it => it is not none) and added.any(it => it.numbering is :forum)
-  if not has_numbers and landmarks.turns.all(it => it is none) { return Placed { known, added } }
+  if not has_numbers and landmarks.turns.all(it => it is none) { return Placed { thread, added } }
 
   rooms = rooms_of(added, turns, landmarks, has_numbers)
-  posts = read_in_rooms(added, rooms, known, calendar)
-  slots = slots_in(rooms, posts, known)
-  (thread, moments) = settle_among(known, merge(known, posts, slots), calendar.now)
+  posts = read_in_rooms(added, rooms, thread, calendar)
+  slots = slots_in(rooms, posts, thread)
+  (reread, moments) = settle_among(thread, merge(thread, posts, slots), calendar.now)
   var placed = added.list(), fitted = 0
   for at, room in rooms {
     moment = moments[slots[at] + at] else continue
@@ -51,33 +51,37 @@ pub fn place_posts(
     fitted += 1
   }
 
-  Placed { known: thread, added: placed, fitted }
+  Placed { thread: reread, added: placed, fitted }
 }
 
 // Gives the thread's posts as they're now read, and the moment of each merged post that fits.
-fn settle_among(known: [Post], merged: Merged, now: Moment) -> (List<Post>, List<Moment?>) {
-  proved require merged.places.size == known.size, are_places(merged.places, merged.posts.size)
-  proved require every at in 0..known.size { merged.posts[merged.places[at]] == known[at] }
+fn settle_among(thread: [Post], merged: Merged, now: Moment) -> (List<Post>, List<Moment?>) {
+  proved require merged.places.size == thread.size, are_places(merged.places, merged.posts.size)
+  proved require every at in 0..thread.size { merged.posts[merged.places[at]] == thread[at] }
   claim never panics
-  claim are_retimed(result.0, known) and result.1.size == merged.posts.size
-  claim if known.is_sorted_by(it => it.moment) { result.0.is_sorted_by(it => it.moment) }
-  claim are_read_rightly(result.0, known, now)
-  claim keep_corrections(result.0, known)
+  claim are_retimed(result.0, thread) and result.1.size == merged.posts.size
+  claim if thread.is_sorted_by(it => it.moment) { result.0.is_sorted_by(it => it.moment) }
+  claim are_read_rightly(result.0, thread, now)
+  claim keep_corrections(result.0, thread)
 
   // Most pastes fit as they are, and then no time has to be read again.
   if merged.posts.is_sorted_by(it => it.moment) {
-    return (known, merged.posts.map(it => some(it.moment)))
+    return (thread, merged.posts.map(it => some(it.moment)))
   }
 
   times = merged.posts.map(post => leeway_of(post, now))
   is_new = List.filled_by(times.size, at => not merged.places.has(at))
-  prove if known.is_sorted_by(it => it.moment) { are_old_in_order(times, is_new) }
+  prove if thread.is_sorted_by(it => it.moment) { are_old_in_order(times, is_new) }
   moments = settle(times, is_new)
-  thread = List.filled_by(known.size, at => {
-    if moments[merged.places[at]] is some(moment) { known[at].moved_to(moment) } else { known[at] }
+  reread = List.filled_by(thread.size, at => {
+    if moments[merged.places[at]] is some(moment) {
+      thread[at].moved_to(moment)
+    } else {
+      thread[at]
+    }
   })
 
-  (thread, moments)
+  (reread, moments)
 }
 
 // Each post's moment is one that its time could mean.
@@ -131,8 +135,8 @@ fn rooms_of(added: [Post], turns: [Size], landmarks: Landmarks, has_numbers: Boo
   rooms
 }
 
-spec fn are_rooms(rooms: [Room], added: Int, known: Int) -> Bool {
-  every room in rooms { room.at < added and room.to <= known }
+spec fn are_rooms(rooms: [Room], added: Int, thread: Int) -> Bool {
+  every room in rooms { room.at < added and room.to <= thread }
 }
 
 fn in_direction(turn: Int, is_backward: Bool) -> Int {
@@ -140,8 +144,8 @@ fn in_direction(turn: Int, is_backward: Bool) -> Int {
 }
 
 // Each room's post, with its time read on from the one before it, or else back from the one after.
-fn read_in_rooms(added: [Post], rooms: [Room], known: [Post], calendar: Calendar) -> List<Post> {
-  proved require are_rooms(rooms, added.size, known.size)
+fn read_in_rooms(added: [Post], rooms: [Room], thread: [Post], calendar: Calendar) -> List<Post> {
+  proved require are_rooms(rooms, added.size, thread.size)
   claim never panics
   claim result.size == rooms.size
   claim every at in 0..rooms.size { is_retimed(result[at], added[rooms[at].at]) }
@@ -150,8 +154,8 @@ fn read_in_rooms(added: [Post], rooms: [Room], known: [Post], calendar: Calendar
   for at, room in rooms {
     // Words with no heading have no time to read on from.
     is_next_room = room.from > 0 and (at == 0 or rooms[at - 1].from != room.from)
-    if is_next_room and not known[room.from - 1].is_unsigned() {
-      previous = known[room.from - 1].moment
+    if is_next_room and not thread[room.from - 1].is_unsigned() {
+      previous = thread[room.from - 1].moment
     }
 
     if previous is some(moment) {
@@ -163,16 +167,16 @@ fn read_in_rooms(added: [Post], rooms: [Room], known: [Post], calendar: Calendar
   }
 
   for at in reverse 0..leading {
-    after = [known.get(rooms[at].to)?.moment, posts.get(at + 1)?.moment].filter_map(it => it)
+    after = [thread.get(rooms[at].to)?.moment, posts.get(at + 1)?.moment].filter_map(it => it)
     if after.min() is some(next) {
-      posts[at].moment = read_back(posts[at], next, known, calendar)
+      posts[at].moment = read_back(posts[at], next, thread, calendar)
     }
   }
 
   posts
 }
 
-fn read_back(post: Post, next: Moment, known: [Post], calendar: Calendar) -> Moment {
+fn read_back(post: Post, next: Moment, thread: [Post], calendar: Calendar) -> Moment {
   stamp = stamp_of(post)
   if stamp is :ago(_) { return post.moment }
   latest = leeway_of(post, calendar.now).latest(next) else return post.moment
@@ -180,17 +184,17 @@ fn read_back(post: Post, next: Moment, known: [Post], calendar: Calendar) -> Mom
 
   // As ever, a date with no time of day takes that of a post before it on that day.
   start = midnight(latest)
-  max(start, known[..known.partition_point(it => it.moment <= latest)].last()?.moment else start)
+  max(start, thread[..thread.partition_point(it => it.moment <= latest)].last()?.moment else start)
 }
 
 // Within its room, a post goes in at its time.
-fn slots_in(rooms: [Room], posts: [Post], known: [Post]) -> List<Size> {
-  proved require posts.size == rooms.size, every room in rooms { room.to <= known.size }
+fn slots_in(rooms: [Room], posts: [Post], thread: [Post]) -> List<Size> {
+  proved require posts.size == rooms.size, every room in rooms { room.to <= thread.size }
   claim never panics
-  claim result.size == rooms.size and every slot in result { slot <= known.size }
+  claim result.size == rooms.size and every slot in result { slot <= thread.size }
 
   var slots: List<Size> = List.filled_by(rooms.size, at => {
-    known.partition_point(it => it.moment <= posts[at].moment).clamp(rooms[at].from, rooms[at].to)
+    thread.partition_point(it => it.moment <= posts[at].moment).clamp(rooms[at].from, rooms[at].to)
   })
 
   for at in reverse 1..slots.size { slots[at - 1] = min(slots[at - 1], slots[at]) }
